@@ -1,0 +1,24 @@
+# Notes
+
+## Open questions about the spec
+- **Which traces does a missing source mark incomplete?** The entry that hasn't arrived could have
+  taken from any batch. So one missing source anywhere on the sheet marks every forward trace
+  incomplete, until it arrives or is corrected. A trace back is only marked by one on its way.
+- **Which versions are "unsettled"?** Those that no other version replaces. A version that has been
+  corrected is left out of weights and traces, even while its corrections are rivals.
+- **Is an entry that names no source at all one with "a missing source"?** It's refused, unless it's
+  a delivery. The station should name the batch that it took, whether or not anyone has recorded it.
+- **Who may do what?** The spec doesn't say how people sign in. Each tablet and person has a token,
+  and any station may correct any entry.
+
+## What must always hold
+1. Every gram is accounted for. What goes into an entry or a batch equals what comes out, is left
+   or is shown as a discrepancy.
+2. A trace never leaves out a carton or an ingredient that any unsettled version leads to.
+3. A trace never says that it's complete while a source that could matter to it is missing.
+4. What a station recorded is never lost or rewritten, even if its source is missing or overdrawn.
+5. The order in which entries arrive makes no difference, and neither does sending one twice.
+6. Overdrawn batches and rival corrections stay flagged until they're put right, and only a
+   supervisor can settle rivals.
+
+## Other rules
