@@ -1,0 +1,43 @@
+// What one version of an entry says was done, and what it all weighed.
+import json { Json }
+
+// Stations choose the names of entries, versions and batches, so that they can work offline. Names
+// are compared exactly and go in URLs, so they're kept to what a barcode would hold.
+pub type Label = Text
+  where is_label(it),
+    "must be 1 to 64 ASCII letters, digits or -_.: and begin with a letter or digit"
+
+fn is_label(text: Str) -> Bool {
+  first = text.get(0) else return false
+  text.size <= 64
+    and (first.is_letter() or first.is_digit())
+    and text.bytes.all(byte => byte.is_letter() or byte.is_digit() or "-_.:".bytes.has(byte))
+}
+
+pub type EntryId = Label
+pub type VersionId = Label
+pub type BatchId = Label
+
+pub type Grams = Int where 1 <= it <= 1_000_000_000
+
+pub type Description = Text
+  where not it.is_blank() and it.char_count() <= 200, "must have 1 to 200 characters"
+
+// A delivery brings something into the plant, and the batches that packing makes are cartons.
+pub type Step = delivery | salting | rinsing | seasoning | packing
+
+// Something that went in without being a batch on the sheet, such as water or a farm's cabbage.
+pub data Addition { ingredient: Description, grams: Grams, lot: Description? = none }
+pub data Loss { reason: Description, grams: Grams }
+
+pub type Weights = Map<BatchId, Grams> where it.size <= 1_000, "can have at most 1,000 batches"
+pub type Additions = List<Addition> where it.size <= 100, "can have at most 100 lines"
+pub type Losses = List<Loss> where it.size <= 100, "can have at most 100 lines"
+
+pub data Work is Json {
+  step: Step,
+  takes: Weights = Map(),
+  additions: Additions = [],
+  makes: Weights = Map(),
+  losses: Losses = [],
+}
