@@ -62,3 +62,26 @@ test "a weight is a whole number of grams, under a name that's given once" {
     }
   })
 }
+
+fn get(path: Str) -> Reply { client("inspector").get(path) }
+
+test "an entry that doesn't balance is kept, and shows its discrepancy" {
+  with_server(() => {
+    reply = send("truck/v1", delivery.replace(`"cabbage":1000`, `"cabbage":997`))
+    expect reply.status() == 201 and reply.int_at("totals.discrepancy") == 3
+
+    shown = get("/entries/truck/versions/v1")
+    expect shown.body == reply.body
+    expect shown.text_at("author") == "tablet-a"
+    expect shown.text_at("work.additions.0.ingredient") == "배추"
+    expect get("/entries/truck/versions/v2").status() == 404
+  })
+}
+
+test "an entry that makes no sense is refused" {
+  with_server(() => {
+    reply = send("salt/v1", `{"step":"salting","makes":{"tub":5}}`)
+    expect reply.status() == 400 and reply.text_at("error") == "no_source"
+    expect get("/entries/salt/versions/v1").status() == 404
+  })
+}

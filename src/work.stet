@@ -41,3 +41,38 @@ pub data Work is Json {
   makes: Weights = Map(),
   losses: Losses = [],
 }
+
+// The two sides of an entry. The discrepancy is what went in and isn't accounted for, so it's
+// negative if more came out than went in.
+pub data Totals is Json { taken: Int, added: Int, made: Int, lost: Int, discrepancy: Int }
+
+pub fn Work.totals(self) -> Totals {
+  claim result.taken == @takes.values().sum() and result.made == @makes.values().sum()
+  claim result.added == @additions.sum(addition => addition.grams)
+  claim result.lost == @losses.sum(loss => loss.grams)
+  claim result.taken + result.added == result.made + result.lost + result.discrepancy
+
+  taken = weigh(@takes)
+  added = @additions.sum(addition => Int(addition.grams))
+  made = weigh(@makes)
+  lost = @losses.sum(loss => Int(loss.grams))
+  Totals { taken, added, made, lost, discrepancy: taken + added - made - lost }
+}
+
+fn weigh(weights: Weights) -> Int { weights.values().sum(grams => Int(grams)) }
+
+// The ways in which an entry can make no sense, whatever else is on the sheet. Weights that don't
+// add up aren't among them, since those are kept and shown.
+pub type Flaw = delivery_takes_batches | delivery_of_nothing | no_source | takes_own_batch
+
+pub fn Work.flaw(self) -> Flaw? {
+  match @step {
+    :delivery => {
+      if not @takes.is_empty() { return :delivery_takes_batches }
+      if @additions.is_empty() { return :delivery_of_nothing }
+    }
+    :salting | :rinsing | :seasoning | :packing => if @takes.is_empty() { return :no_source }
+  }
+
+  if @takes.any((batch, _) => @makes.has(batch)) { :takes_own_batch } else { none }
+}

@@ -1,0 +1,32 @@
+fn salting(made: Grams) -> Work {
+  Work {
+    step: :salting,
+    takes: Map.of_pairs([("north", 600), ("south", 400)]),
+    additions: [Addition { ingredient: "salt", grams: 100 }],
+    makes: Map.of_pairs([("tub", made)]),
+    losses: [Loss { reason: "outer leaves", grams: 50 }, Loss { reason: "water", grams: 150 }],
+  }
+}
+
+test "one gram too few or too many is a discrepancy" {
+  expect salting(900).totals()
+    == Totals { taken: 1000, added: 100, made: 900, lost: 200, discrepancy: 0 }
+  expect salting(899).totals().discrepancy == 1
+  expect salting(901).totals().discrepancy == -1
+}
+
+test "weights that don't add up aren't a flaw, and nor is a batch that's thrown away whole" {
+  expect salting(1).flaw() is none
+  expect Work { ..salting(1), makes: Map() }.flaw() is none
+}
+
+test "only a delivery starts from no batch, and it says what came" {
+  expect Work { ..salting(900), takes: Map() }.flaw() == :no_source
+  expect Work { ..salting(900), takes: Map(), step: :delivery }.flaw() is none
+  expect Work { ..salting(900), step: :delivery }.flaw() == :delivery_takes_batches
+  expect Work { step: :delivery }.flaw() == :delivery_of_nothing
+}
+
+test "an entry can't take a batch that it makes" {
+  expect Work { ..salting(900), makes: Map.of_pairs([("south", 900)]) }.flaw() == :takes_own_batch
+}
