@@ -22,3 +22,11 @@
    supervisor can settle rivals.
 
 ## Other rules
+- Versions that say the same thing under different names are still rivals.
+- A correction that arrives before the version that it replaces counts at once. Until a gap in a
+  chain of corrections is filled, the versions on either side of it are rivals.
+- A station may correct a supervisor's settlement. A late correction of any version that was
+  settled is a new rival.
+- A version that would replace itself, directly or through others, gets 409 `circular_correction`.
+- An entry may make no batch, as when a spoiled one is all declared as a loss. It may not take a
+  batch that it makes. Steps may come in any order, so a batch can be rinsed twice or repacked.

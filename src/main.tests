@@ -85,3 +85,83 @@ test "an entry that makes no sense is refused" {
     expect get("/entries/salt/versions/v1").status() == 404
   })
 }
+
+// `names` is the inside of a JSON list.
+fn replacing(names: Str, body: Str) -> Text { `{"replaces":[` + names + "]," + body[1..] }
+
+fn standing(entry: Str) -> List<Text> {
+  shown = get("/entries/{entry}")
+  List.filled_by(Size(shown.int_at("standing.size")), i => shown.text_at("standing.{i}.version"))
+}
+
+test "a correction replaces its original, whichever arrives first" {
+  with_server(() => {
+    expect send("truck/v2", replacing(`"v1"`, delivery)).status() == 201
+    expect send("truck/v1", delivery).json_at("stands") == "false"
+    expect standing("truck") == ["v2"]
+    expect get("/entries/truck").json_at("replaced") == `["v1"]`
+    expect get("/entries/van").status() == 404
+  })
+}
+
+test "rival corrections stand until a supervisor replaces them all" {
+  with_server(() => {
+    _ = send("truck/v1", delivery)
+    _ = send("truck/a2", replacing(`"v1"`, delivery))
+    _ = send_as("tablet-b", "truck/b2", replacing(`"v1"`, `{"step":"withdrawal"}`))
+    expect standing("truck") == ["a2", "b2"]
+
+    // A station can't get rid of a rival, either along with its own version or alone.
+    expect send("truck/a3", replacing(`"a2","b2"`, delivery)).status() == 403
+    expect send("truck/a3", replacing(`"b2"`, delivery)).status() == 201
+    expect standing("truck") == ["a2", "a3"]
+
+    expect send_as("supervisor", "truck/s", replacing(`"a2","a3"`, delivery)).status() == 201
+    expect standing("truck") == ["s"]
+
+    // The supervisor hadn't seen this one, so it isn't settled.
+    _ = send_as("tablet-b", "truck/b3", replacing(`"b2"`, delivery))
+    expect standing("truck") == ["b3", "s"]
+  })
+}
+
+test "corrections can't go in a circle" {
+  with_server(() => {
+    expect send("truck/a", replacing(`"a"`, delivery)).text_at("error") == "circular_correction"
+    _ = send("truck/a", replacing(`"b"`, delivery))
+    _ = send("truck/b", replacing(`"c"`, delivery))
+    expect send("truck/c", replacing(`"a"`, delivery)).text_at("error") == "circular_correction"
+    expect standing("truck") == ["a"]
+  })
+}
+
+test "an eleventh rival has to wait for the supervisor" {
+  with_server(() => {
+    for i in 0..10 { expect send("truck/v{i}", delivery).status() == 201 }
+    expect send("truck/late", delivery).text_at("error") == "too_many_rivals"
+    expect get("/entries/truck/versions/late").status() == 404
+
+    all_ten = standing("truck").map(name => `"` + name + `"`).join(",")
+    expect send_as("supervisor", "truck/s", replacing(all_ten, delivery)).status() == 201
+    expect send("truck/late", delivery).status() == 201
+  })
+}
+
+test "a misspelled field is refused, so that its weights aren't dropped" {
+  with_server(() => {
+    expect send("truck/v1", delivery.replace(`"makes"`, `"make"`)).status() == 400
+  })
+}
+
+test "the sheet lists the standing versions, in pages" {
+  with_server(() => {
+    _ = send("truck/v1", delivery)
+    _ = send("truck/v2", replacing(`"v1"`, delivery))
+    _ = send("van/v1", delivery)
+
+    first = get("/sheet?limit=1")
+    expect first.int_at("versions.size") == 1 and first.text_at("versions.0.version") == "v2"
+    second = get("/sheet?limit=1&from={first.text_at("next")}")
+    expect second.text_at("versions.0.entry") == "van" and second.json_at("next") == "null"
+  })
+}

@@ -1,19 +1,47 @@
 // The one way that the sheet changes, which is by gaining a version of an entry.
 import error
-import ./state { State, Version, VersionKey }
-import ./work { Flaw }
+import graph
+import ./access { supervisor_role }
+import ./state { max_rivals, Replaced, State, Version, VersionKey }
+import ./work { Flaw, VersionId }
 
 pub type Outcome = recorded | already_recorded
 
-pub fn record(edit state: State, key: VersionKey, take version: Version) -> Outcome {
+// This may fail after it has edited the state, so call it in a change, which then saves nothing.
+pub fn record(edit state: State, role: Int, key: VersionKey, take version: Version) -> Outcome {
+  if version.replaces.size > 1 and role < supervisor_role {
+    fail error.new(403, "Only a supervisor can settle rival versions.", code: "supervisor_only")
+  }
+
   if version.work.flaw() is some(flaw) { fail refusal(flaw) }
   if state.versions.get(key) is some(saved) {
-    if saved.work == version.work { return :already_recorded }
+    if saved.work == version.work and saved.replaces == version.replaces {
+      return :already_recorded
+    }
+
     fail error.conflict("That version already says something else.", code: "version_taken")
   }
 
+  if would_replace_itself(state, key, version.replaces) {
+    fail error.conflict("That version would replace itself.", code: "circular_correction")
+  }
+
   state.versions.insert(key, Frozen.of(version))
+  if state.standing(key.0).size > max_rivals {
+    fail error.conflict("A supervisor has to settle this entry first.", code: "too_many_rivals")
+  }
+
   :recorded
+}
+
+// If versions replaced each other in a circle, none would stand, and the entry would vanish.
+fn would_replace_itself(state: State, key: VersionKey, replaces: Replaced) -> Bool {
+  ancestors = graph.reachable<VersionId>(replaces.keys(), id => {
+    version = state.versions.get((key.0, id)) else return []  // It hasn't arrived.
+    version.replaces.keys()
+  })
+
+  ancestors.has(key.1)
 }
 
 fn refusal(flaw: Flaw) -> error.Error {
@@ -22,5 +50,6 @@ fn refusal(flaw: Flaw) -> error.Error {
     :delivery_of_nothing => error.bad_request("List what came under additions.", code: "{flaw}")
     :no_source => error.bad_request("Name a batch to take, even one not yet made.", code: "{flaw}")
     :takes_own_batch => error.bad_request("A batch that's made needs a new name.", code: "{flaw}")
+    :withdrawal_has_weights => error.bad_request("A withdrawal has no weights.", code: "{flaw}")
   }
 }

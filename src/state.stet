@@ -1,17 +1,45 @@
 // The stored sheet, and the rules that every change to it follows.
+//
+// An entry is the set of its versions. A correction is a new version that names the one it
+// replaces, and a version *stands* until another names it. That doesn't depend on which of them
+// arrived first. If several versions of an entry stand, they're rivals.
 import server/saved_state { Tx }
 import server/store
+import ./access { supervisor_role }
 import ./work { EntryId, VersionId, Work }
 
+// Recording a version takes work for each batch of each rival, so this bounds a change's size.
+pub const max_rivals = 10
+
 pub type VersionKey = (EntryId, VersionId)
+pub type Replaced = Set<VersionId> where it.size <= max_rivals, "can name at most 10 versions"
 
-// One account of an entry, as a station sent it.
-pub data Version { work: Work, author: Text, received: Moment }
+// One account of an entry, as it was sent. The versions that it replaces may not have arrived.
+pub data Version { replaces: Replaced, work: Work, author: Text, received: Moment }
 
-pub type State { pub versions: store.Table<VersionKey, Frozen<Version>> = store.Table() }
+pub data VersionIndexes { replaces: store.Index<VersionKey> }
+
+pub VersionIndexes is store.Indexes<VersionKey, Frozen<Version>> {
+  fn add_keys(edit self, key: VersionKey, version: Frozen<Version>) {
+    for replaced in version.replaces { @replaces.add((key.0, replaced)) }
+  }
+}
+
+pub type Versions = store.Table<VersionKey, Frozen<Version>, store.InMemory, VersionIndexes>
+
+pub type State { pub versions: Versions = store.Table() }
 pub State is store.Tables
 
 pub const database = saved_state.Database<State>.new()
+
+pub fn State.is_replaced(self, key: VersionKey) -> Bool {
+  @versions.count_by(it => it.replaces, key) > 0
+}
+
+// The versions of this entry that stand, in the order of their names.
+pub fn State.standing(self, entry: EntryId) -> List<VersionKey> {
+  @versions.all().under(entry).keys().filter(key => not @is_replaced(key))
+}
 
 pub State is saved_state.Stored {
   fn rules(before: State, after: State, edit tx: Tx) {
@@ -20,5 +48,16 @@ pub State is saved_state.Stored {
     history_is_fixed = versions.all_old_rows(before.versions, _ => false)
     kept_history = tx.keeps_rule("a version is never changed or removed", history_is_fixed)
     proved require kept_history
+
+    // Replacing a single rival leaves its replacement as a rival, so this is how rivals are
+    // settled.
+    may_settle = versions.all_new_values(
+      before.versions,
+      version => version.replaces.size,
+      count => count <= 1 or tx.role >= supervisor_role,
+    )
+
+    kept_settling = tx.keeps_rule("only a supervisor replaces several versions at once", may_settle)
+    proved require kept_settling
   }
 }

@@ -23,8 +23,9 @@ pub type Grams = Int where 1 <= it <= 1_000_000_000
 pub type Description = Text
   where not it.is_blank() and it.char_count() <= 200, "must have 1 to 200 characters"
 
-// A delivery brings something into the plant, and the batches that packing makes are cartons.
-pub type Step = delivery | salting | rinsing | seasoning | packing
+// A delivery brings something into the plant, and the batches that packing makes are cartons. A
+// withdrawal is a correction which says that the entry never happened.
+pub type Step = delivery | salting | rinsing | seasoning | packing | withdrawal
 
 // Something that went in without being a batch on the sheet, such as water or a farm's cabbage.
 pub data Addition { ingredient: Description, grams: Grams, lot: Description? = none }
@@ -63,7 +64,12 @@ fn weigh(weights: Weights) -> Int { weights.values().sum(grams => Int(grams)) }
 
 // The ways in which an entry can make no sense, whatever else is on the sheet. Weights that don't
 // add up aren't among them, since those are kept and shown.
-pub type Flaw = delivery_takes_batches | delivery_of_nothing | no_source | takes_own_batch
+pub type Flaw =
+  | delivery_takes_batches
+  | delivery_of_nothing
+  | no_source
+  | takes_own_batch
+  | withdrawal_has_weights
 
 pub fn Work.flaw(self) -> Flaw? {
   match @step {
@@ -72,6 +78,7 @@ pub fn Work.flaw(self) -> Flaw? {
       if @additions.is_empty() { return :delivery_of_nothing }
     }
     :salting | :rinsing | :seasoning | :packing => if @takes.is_empty() { return :no_source }
+    :withdrawal => if self != (Work { step: :withdrawal }) { return :withdrawal_has_weights }
   }
 
   if @takes.any((batch, _) => @makes.has(batch)) { :takes_own_batch } else { none }

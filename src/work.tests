@@ -30,3 +30,8 @@ test "only a delivery starts from no batch, and it says what came" {
 test "an entry can't take a batch that it makes" {
   expect Work { ..salting(900), makes: Map.of_pairs([("south", 900)]) }.flaw() == :takes_own_batch
 }
+
+test "a withdrawal has no weights" {
+  expect Work { step: :withdrawal }.flaw() is none
+  expect Work { ..salting(900), step: :withdrawal }.flaw() == :withdrawal_has_weights
+}
