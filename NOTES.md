@@ -30,3 +30,4 @@
 - A version that would replace itself, directly or through others, gets 409 `circular_correction`.
 - An entry may make no batch, as when a spoiled one is all declared as a loss. It may not take a
   batch that it makes. Steps may come in any order, so a batch can be rinsed twice or repacked.
+- A batch that no standing version mentions gets 404, even if a replaced one does.

@@ -7,11 +7,13 @@ import server/config
 import server/http
 import server/saved_state
 import ./access
+import ./batch_routes
 import ./entry_routes
 import ./state { database }
 
 fn add_routes(edit router: http.Router<Text>) {
   entry_routes.add_routes(edit router)
+  batch_routes.add_routes(edit router)
   router.health("/healthz", () => true)
 }
 

@@ -1,4 +1,5 @@
 // These tests run the real server on a simulated network, disk and clock.
+import json
 import server/scenarios { Reply, TestClient, anonymous, as_user, kill, start }
 
 with scenarios
@@ -163,5 +164,51 @@ test "the sheet lists the standing versions, in pages" {
     expect first.int_at("versions.size") == 1 and first.text_at("versions.0.version") == "v2"
     second = get("/sheet?limit=1&from={first.text_at("next")}")
     expect second.text_at("versions.0.entry") == "van" and second.json_at("next") == "null"
+  })
+}
+
+// The body of an entry. `takes` and `makes` are lists such as "tub-1=500 tub-2=20".
+fn step(name: Str, takes: Str, makes: Str) -> Text {
+  json.object().put("step", name).put("takes", weights(takes)).put("makes", weights(makes)).finish()
+}
+
+fn weights(text: Str) -> Map<Text, Int> {
+  var grams = Map<Text, Int>()
+  for word in text.words() {
+    (batch, amount) = word.cut('=')
+    grams[batch] = amount?.to_int() else panic("a weight in a test is mistyped")
+  }
+
+  grams
+}
+
+fn left(batch: Str) -> (Int, Int) {
+  shown = get("/batches/{batch}")
+  (shown.int_at("left.least"), shown.int_at("left.most"))
+}
+
+test "a batch that's taken before it's made is joined up when its maker arrives" {
+  with_server(() => {
+    expect send("salt/v1", step("salting", "cabbage=600", "tub=590")).status() == 201
+    expect left("cabbage") == (-600, -600)
+
+    _ = send("truck/v1", delivery)
+    expect left("cabbage") == (400, 400)
+    expect get("/batches/cabbage").json_at("lines.1")
+      == `{"entry":"salt","version":"v1","step":"salting","made":0,"taken":600,"discrepancy":10}`
+  })
+}
+
+test "a batch's weight spans its rivals, and is exact again once they're settled" {
+  with_server(() => {
+    _ = send("truck/v1", delivery)
+    _ = send("salt/a", step("salting", "cabbage=600", "tub=600"))
+    _ = send("salt/b", step("salting", "cabbage=700", "vat=700"))
+    expect left("cabbage") == (300, 400) and left("tub") == (0, 600)
+
+    settled = replacing(`"a","b"`, step("salting", "cabbage=650", "vat=650"))
+    _ = send_as("supervisor", "salt/s", settled)
+    expect left("cabbage") == (350, 350) and left("vat") == (650, 650)
+    expect get("/batches/tub").status() == 404
   })
 }

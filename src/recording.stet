@@ -2,8 +2,9 @@
 import error
 import graph
 import ./access { supervisor_role }
+import ./balance { Balance, movement, share }
 import ./state { max_rivals, Replaced, State, Version, VersionKey }
-import ./work { Flaw, VersionId }
+import ./work { BatchId, EntryId, Flaw, VersionId }
 
 pub type Outcome = recorded | already_recorded
 
@@ -26,12 +27,46 @@ pub fn record(edit state: State, role: Int, key: VersionKey, take version: Versi
     fail error.conflict("That version would replace itself.", code: "circular_correction")
   }
 
+  before = standing_versions(state, key.0)
   state.versions.insert(key, Frozen.of(version))
-  if state.standing(key.0).size > max_rivals {
+  after = standing_versions(state, key.0)
+  if after.size > max_rivals {
     fail error.conflict("A supervisor has to settle this entry first.", code: "too_many_rivals")
   }
 
+  for batch in batches_in(before + after) {
+    rebalance(edit state, batch, share_of(before, batch), share_of(after, batch))
+  }
+
   :recorded
+}
+
+fn standing_versions(state: State, entry: EntryId) -> List<Frozen<Version>> {
+  state.standing(entry).map(key => state.version(key))
+}
+
+fn batches_in(versions: [Frozen<Version>]) -> Set<BatchId> {
+  var batches = Set<BatchId>()
+  for version in versions {
+    batches.extend(version.work.takes.keys())
+    batches.extend(version.work.makes.keys())
+  }
+
+  batches
+}
+
+fn share_of(rivals: [Frozen<Version>], batch: BatchId) -> Balance {
+  share(rivals.map(rival => movement(rival.work, batch)))
+}
+
+fn rebalance(edit state: State, batch: BatchId, was: Balance, now: Balance) {
+  if was == now { return }
+  balance = (state.balances.get(batch) else Balance {}).exchange(was, now)
+  if balance == (Balance {}) {
+    state.balances.remove(batch)
+  } else {
+    state.balances.put(batch, balance)
+  }
 }
 
 // If versions replaced each other in a circle, none would stand, and the entry would vanish.

@@ -6,7 +6,8 @@
 import server/saved_state { Tx }
 import server/store
 import ./access { supervisor_role }
-import ./work { EntryId, VersionId, Work }
+import ./balance { Balance }
+import ./work { BatchId, EntryId, VersionId, Work }
 
 // Recording a version takes work for each batch of each rival, so this bounds a change's size.
 pub const max_rivals = 10
@@ -17,20 +18,37 @@ pub type Replaced = Set<VersionId> where it.size <= max_rivals, "can name at mos
 // One account of an entry, as it was sent. The versions that it replaces may not have arrived.
 pub data Version { replaces: Replaced, work: Work, author: Text, received: Moment }
 
-pub data VersionIndexes { replaces: store.Index<VersionKey> }
+pub data VersionIndexes {
+  replaces: store.Index<VersionKey>,
+  takes: store.Index<BatchId>,
+  makes: store.Index<BatchId>,
+}
 
 pub VersionIndexes is store.Indexes<VersionKey, Frozen<Version>> {
   fn add_keys(edit self, key: VersionKey, version: Frozen<Version>) {
     for replaced in version.replaces { @replaces.add((key.0, replaced)) }
+    for batch, _ in version.work.takes { @takes.add(batch) }
+    for batch, _ in version.work.makes { @makes.add(batch) }
   }
 }
 
 pub type Versions = store.Table<VersionKey, Frozen<Version>, store.InMemory, VersionIndexes>
 
-pub type State { pub versions: Versions = store.Table() }
+pub type State {
+  pub versions: Versions = store.Table(),
+
+  // A running total for each batch that a standing version mentions. It could be worked out from
+  // the versions, but then every use of a long-lived batch of salt would read all the earlier ones.
+  pub balances: store.Table<BatchId, Balance> = store.Table(),
+}
+
 pub State is store.Tables
 
 pub const database = saved_state.Database<State>.new()
+
+pub fn State.version(self, key: VersionKey) -> Frozen<Version> {
+  @versions.get(key) else panic("a key that was found in the table has no row")
+}
 
 pub fn State.is_replaced(self, key: VersionKey) -> Bool {
   @versions.count_by(it => it.replaces, key) > 0
@@ -41,9 +59,19 @@ pub fn State.standing(self, entry: EntryId) -> List<VersionKey> {
   @versions.all().under(entry).keys().filter(key => not @is_replaced(key))
 }
 
+// The standing versions that take from this batch.
+pub fn State.takers(self, batch: BatchId) -> List<VersionKey> {
+  @versions.all_with_key(it => it.takes, batch).keys().filter(key => not @is_replaced(key))
+}
+
+// The standing versions that make this batch.
+pub fn State.makers(self, batch: BatchId) -> List<VersionKey> {
+  @versions.all_with_key(it => it.makes, batch).keys().filter(key => not @is_replaced(key))
+}
+
 pub State is saved_state.Stored {
   fn rules(before: State, after: State, edit tx: Tx) {
-    State { versions } = after  // A new table won't compile until it's listed here.
+    State { versions, balances: _ } = after  // A new table won't compile until it's listed here.
 
     history_is_fixed = versions.all_old_rows(before.versions, _ => false)
     kept_history = tx.keeps_rule("a version is never changed or removed", history_is_fixed)
