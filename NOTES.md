@@ -31,3 +31,5 @@
 - An entry may make no batch, as when a spoiled one is all declared as a loss. It may not take a
   batch that it makes. Steps may come in any order, so a batch can be rinsed twice or repacked.
 - A batch that no standing version mentions gets 404, even if a replaced one does.
+- A batch that nothing makes is flagged as a missing source, and not as overdrawn.
+- If two entries make the same batch, its weight is the sum of both, and traces follow both.

@@ -9,11 +9,13 @@ import server/saved_state
 import ./access
 import ./batch_routes
 import ./entry_routes
+import ./flag_routes
 import ./state { database }
 
 fn add_routes(edit router: http.Router<Text>) {
   entry_routes.add_routes(edit router)
   batch_routes.add_routes(edit router)
+  flag_routes.add_routes(edit router)
   router.health("/healthz", () => true)
 }
 

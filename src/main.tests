@@ -1,6 +1,6 @@
 // These tests run the real server on a simulated network, disk and clock.
 import json
-import server/scenarios { Reply, TestClient, anonymous, as_user, kill, start }
+import server/scenarios { Reply, TestClient, anonymous, as_user, kill, start, wait }
 
 with scenarios
 
@@ -210,5 +210,65 @@ test "a batch's weight spans its rivals, and is exact again once they're settled
     _ = send_as("supervisor", "salt/s", settled)
     expect left("cabbage") == (350, 350) and left("vat") == (650, 650)
     expect get("/batches/tub").status() == 404
+  })
+}
+
+fn flags() -> List<Text> {
+  shown = json.parse(get("/flags").body)
+  shown.at("flags").items().map(flag => {
+    "{flag.at("flag").text()} {flag.at("batch").opt_text() else flag.at("entry").text()}"
+  })
+}
+
+test "a source is flagged as missing until it arrives, and then as overdrawn by one gram" {
+  with_server(() => {
+    _ = send("salt/v1", step("salting", "cabbage=1001", "tub=1001"))
+    expect flags() == ["missing_source cabbage"]
+
+    _ = send("truck/v1", delivery)
+    expect flags() == ["overdrawn cabbage"]
+    expect get("/flags").int_at("flags.0.left.least") == -1
+
+    _ = send("salt/v2", replacing(`"v1"`, step("salting", "cabbage=1000", "tub=1000")))
+    expect flags() == []
+  })
+}
+
+test "rivals are flagged, along with what any one of them would cause" {
+  with_server(() => {
+    _ = send("truck/v1", delivery)
+    _ = send("salt/a", step("salting", "cabbage=1000", "tub=1000"))
+    _ = send("salt/b", step("salting", "cabbage=1200", "vat=1100"))
+    _ = send("pack/v1", step("packing", "tub=1000", "carton=1000"))
+    expect flags() == [
+      "missing_source tub",
+      "overdrawn cabbage",
+      "overdrawn tub",
+      "rival_versions salt",
+      "unbalanced salt",
+    ]
+
+    expect get("/flags?flag=unbalanced").json_at("flags.0.standing")
+      == `[{"version":"a","discrepancy":0},{"version":"b","discrepancy":100}]`
+
+    settled = replacing(`"a","b"`, step("salting", "cabbage=1000", "tub=1000"))
+    _ = send_as("supervisor", "salt/s", settled)
+    expect flags() == []
+  })
+}
+
+test "a batch that two entries make is flagged from when that began, until one is withdrawn" {
+  with_server(() => {
+    _ = send("truck/v1", delivery)
+    raised = send("van/v1", delivery).text_at("received")
+    wait(1h)
+    _ = send("cart/v1", delivery)
+    expect flags() == ["made_twice cabbage"] and get("/flags").text_at("flags.0.since") == raised
+
+    for entry in ["van", "cart"] {
+      _ = send("{entry}/v2", replacing(`"v1"`, `{"step":"withdrawal"}`))
+    }
+
+    expect flags() == [] and left("cabbage") == (1000, 1000)
   })
 }

@@ -3,8 +3,9 @@ import error
 import graph
 import ./access { supervisor_role }
 import ./balance { Balance, movement, share }
+import ./flags { batch_flags, entry_flags, Flag }
 import ./state { max_rivals, Replaced, State, Version, VersionKey }
-import ./work { BatchId, EntryId, Flaw, VersionId }
+import ./work { BatchId, EntryId, Flaw, Label, VersionId }
 
 pub type Outcome = recorded | already_recorded
 
@@ -27,6 +28,7 @@ pub fn record(edit state: State, role: Int, key: VersionKey, take version: Versi
     fail error.conflict("That version would replace itself.", code: "circular_correction")
   }
 
+  now = version.received
   before = standing_versions(state, key.0)
   state.versions.insert(key, Frozen.of(version))
   after = standing_versions(state, key.0)
@@ -35,8 +37,10 @@ pub fn record(edit state: State, role: Int, key: VersionKey, take version: Versi
   }
 
   for batch in batches_in(before + after) {
-    rebalance(edit state, batch, share_of(before, batch), share_of(after, batch))
+    rebalance(edit state, batch, share_of(before, batch), share_of(after, batch), now)
   }
+
+  reflag(edit state, key.0, flags_of(before), flags_of(after), now)
 
   :recorded
 }
@@ -59,13 +63,38 @@ fn share_of(rivals: [Frozen<Version>], batch: BatchId) -> Balance {
   share(rivals.map(rival => movement(rival.work, batch)))
 }
 
-fn rebalance(edit state: State, batch: BatchId, was: Balance, now: Balance) {
-  if was == now { return }
-  balance = (state.balances.get(batch) else Balance {}).exchange(was, now)
-  if balance == (Balance {}) {
+fn flags_of(rivals: [Frozen<Version>]) -> List<Flag> {
+  entry_flags(rivals.map(rival => rival.work.totals().discrepancy))
+}
+
+// Exchanges one entry's share of this batch.
+fn rebalance(
+  edit state: State,
+  batch: BatchId,
+  old_share: Balance,
+  new_share: Balance,
+  now: Moment,
+) {
+  if old_share == new_share { return }
+  before = state.balance(batch)
+  after = before.exchange(old_share, new_share)
+  if after == (Balance {}) {
     state.balances.remove(batch)
   } else {
-    state.balances.put(batch, balance)
+    state.balances.put(batch, after)
+  }
+
+  reflag(edit state, batch, batch_flags(before), batch_flags(after), now)
+}
+
+// A flag that stays up keeps the time when it was raised.
+fn reflag(edit state: State, subject: Label, before: [Flag], after: [Flag], now: Moment) {
+  for flag in before {
+    if not after.has(flag) { state.flags.remove((flag.name, subject)) }
+  }
+
+  for flag in after {
+    if not before.has(flag) { state.flags.put((flag.name, subject), now) }
   }
 }
 

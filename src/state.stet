@@ -7,7 +7,7 @@ import server/saved_state { Tx }
 import server/store
 import ./access { supervisor_role }
 import ./balance { Balance }
-import ./work { BatchId, EntryId, VersionId, Work }
+import ./work { BatchId, EntryId, Label, VersionId, Work }
 
 // Recording a version takes work for each batch of each rival, so this bounds a change's size.
 pub const max_rivals = 10
@@ -34,12 +34,18 @@ pub VersionIndexes is store.Indexes<VersionKey, Frozen<Version>> {
 
 pub type Versions = store.Table<VersionKey, Frozen<Version>, store.InMemory, VersionIndexes>
 
+// A flag's name, and the batch or the entry that it's about.
+pub type FlagKey = (Text, Label)
+
 pub type State {
   pub versions: Versions = store.Table(),
 
   // A running total for each batch that a standing version mentions. It could be worked out from
   // the versions, but then every use of a long-lived batch of salt would read all the earlier ones.
   pub balances: store.Table<BatchId, Balance> = store.Table(),
+
+  // The flags that are up, and when each was raised.
+  pub flags: store.Table<FlagKey, Moment> = store.Table(),
 }
 
 pub State is store.Tables
@@ -49,6 +55,9 @@ pub const database = saved_state.Database<State>.new()
 pub fn State.version(self, key: VersionKey) -> Frozen<Version> {
   @versions.get(key) else panic("a key that was found in the table has no row")
 }
+
+// Every figure is 0 for a batch that no standing version mentions.
+pub fn State.balance(self, batch: BatchId) -> Balance { @balances.get(batch) else Balance {} }
 
 pub fn State.is_replaced(self, key: VersionKey) -> Bool {
   @versions.count_by(it => it.replaces, key) > 0
@@ -71,7 +80,8 @@ pub fn State.makers(self, batch: BatchId) -> List<VersionKey> {
 
 pub State is saved_state.Stored {
   fn rules(before: State, after: State, edit tx: Tx) {
-    State { versions, balances: _ } = after  // A new table won't compile until it's listed here.
+    // A new table won't compile until it's listed here.
+    State { versions, balances: _, flags: _ } = after
 
     history_is_fixed = versions.all_old_rows(before.versions, _ => false)
     kept_history = tx.keeps_rule("a version is never changed or removed", history_is_fixed)
