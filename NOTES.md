@@ -33,3 +33,5 @@
 - A batch that no standing version mentions gets 404, even if a replaced one does.
 - A batch that nothing makes is flagged as a missing source, and not as overdrawn.
 - If two entries make the same batch, its weight is the sum of both, and traces follow both.
+- A source that only some of an entry's rivals make counts as missing, since the others may win.
+- A trace may mix the rivals of one entry, so it can list more cartons than any one settlement gives.

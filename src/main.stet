@@ -11,11 +11,13 @@ import ./batch_routes
 import ./entry_routes
 import ./flag_routes
 import ./state { database }
+import ./trace_routes
 
 fn add_routes(edit router: http.Router<Text>) {
   entry_routes.add_routes(edit router)
   batch_routes.add_routes(edit router)
   flag_routes.add_routes(edit router)
+  trace_routes.add_routes(edit router)
   router.health("/healthz", () => true)
 }
 

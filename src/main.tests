@@ -272,3 +272,70 @@ test "a batch that two entries make is flagged from when that began, until one i
     expect flags() == [] and left("cabbage") == (1000, 1000)
   })
 }
+
+fn names(reply: Reply, field: Str) -> List<Text> { json.decode<List<Text>>(reply.json_at(field)) }
+
+fn delivery_of(batch: Str) -> Text { delivery.replace("cabbage", batch) }
+
+// Two deliveries. Half of the north one is packed alone, and the rest is mixed with the south one.
+// The rinsing of that mix is left for the test to send.
+fn send_all_but_rinsing() {
+  for (at, body) in [
+    ("pack-mix/v1", step("packing", "seasoned=1500", "carton-1=700 carton-2=800")),
+    ("season/v1", step("seasoning", "rinsed=1500", "seasoned=1500")),
+    ("pack-north/v1", step("packing", "north=400", "carton-3=400")),
+    ("salt/v1", step("salting", "north=500 south=1000", "salted=1500")),
+    ("truck-north/v1", delivery_of("north")),
+    ("truck-south/v1", delivery_of("south")),
+  ] {
+    expect send(at, body).status() == 201
+  }
+}
+
+fn send_rinsing() -> Reply {
+  send("rinse/v1", step("rinsing", "salted=1500", "rinsed=1500"))
+}
+
+test "a delivery is traced through mixed and divided batches to its cartons" {
+  with_server(() => {
+    send_all_but_rinsing()
+    _ = send_rinsing()
+
+    north = get("/entries/truck-north/forward")
+    expect north.json_at("complete") == "true"
+    expect names(north, "cartons") == ["carton-1", "carton-2", "carton-3"]
+    expect north.json_at("batches.0") == `{"batch":"north","left":{"least":100,"most":100}}`
+    expect names(get("/batches/south/forward"), "cartons") == ["carton-1", "carton-2"]
+    expect names(get("/batches/carton-3/forward"), "cartons") == ["carton-3"]
+    expect get("/batches/east/forward").status() == 404
+    expect get("/entries/truck-east/forward").status() == 404
+  })
+}
+
+test "a forward trace that stops short of a gap is incomplete, and names the cartons beyond it" {
+  with_server(() => {
+    send_all_but_rinsing()
+    north = get("/batches/north/forward")
+    expect north.json_at("complete") == "false" and names(north, "missing_sources") == ["rinsed"]
+    expect names(north, "cartons") == ["carton-3"]
+    expect names(north, "cartons_in_doubt") == ["carton-1", "carton-2"]
+  })
+}
+
+test "a trace has the cartons of every rival, until they're settled" {
+  with_server(() => {
+    send_all_but_rinsing()
+    _ = send_rinsing()
+    from_north = step("packing", "north=400", "carton-3=400")
+    _ = send("pack-north/a", replacing(`"v1"`, from_north))
+    _ = send("pack-north/b", replacing(`"v1"`, step("packing", "south=400", "carton-4=400")))
+
+    south = get("/batches/south/forward")
+    expect names(south, "cartons") == ["carton-1", "carton-2", "carton-4"]
+    expect names(south, "rival_entries") == ["pack-north"]
+    expect names(get("/batches/north/forward"), "cartons") == ["carton-1", "carton-2", "carton-3"]
+
+    _ = send_as("supervisor", "pack-north/s", replacing(`"a","b"`, from_north))
+    expect names(get("/batches/south/forward"), "cartons") == ["carton-1", "carton-2"]
+  })
+}

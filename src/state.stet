@@ -7,6 +7,7 @@ import server/saved_state { Tx }
 import server/store
 import ./access { supervisor_role }
 import ./balance { Balance }
+import ./flags { Flag }
 import ./work { BatchId, EntryId, Label, VersionId, Work }
 
 // Recording a version takes work for each batch of each rival, so this bounds a change's size.
@@ -76,6 +77,15 @@ pub fn State.takers(self, batch: BatchId) -> List<VersionKey> {
 // The standing versions that make this batch.
 pub fn State.makers(self, batch: BatchId) -> List<VersionKey> {
   @versions.all_with_key(it => it.makes, batch).keys().filter(key => not @is_replaced(key))
+}
+
+pub fn State.is_flagged(self, flag: Flag, subject: Label) -> Bool {
+  @flags.has((flag.name, subject))
+}
+
+// The batches or the entries that have this flag, in the order of their names.
+pub fn State.flagged(self, flag: Flag) -> List<Label> {
+  @flags.all().under(flag.name).keys().map(key => copy key.1)
 }
 
 pub State is saved_state.Stored {

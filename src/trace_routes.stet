@@ -1,0 +1,30 @@
+// The routes that trace a delivery or a batch.
+import error
+import server/http { Request }
+import server/verbs { Verbs }
+import ./access { Reader }
+import ./state { database }
+import ./trace { Forward, Stop }
+import ./work { BatchId, EntryId }
+
+pub fn add_routes(edit router: http.Router<Text>) {
+  router.read("GET /batches/:batch/forward", batch_forward)
+  router.read("GET /entries/:entry/forward", entry_forward)
+}
+
+// A name that isn't on the sheet gets 404, since an empty trace would look like good news.
+fn batch_forward(_: Reader, request: Request, batch: BatchId) -> Forward {
+  database.read(request, state => {
+    if not state.balances.has(batch) { fail error.not_found() }
+    trace.forward(state, [Stop.batch(batch)])
+  })
+}
+
+// This follows all that an entry made, such as each pallet of one delivery.
+fn entry_forward(_: Reader, request: Request, entry: EntryId) -> Forward {
+  database.read(request, state => {
+    starts = state.standing(entry).map(key => Stop.version(key))
+    if starts.is_empty() { fail error.not_found() }
+    trace.forward(state, starts)
+  })
+}
