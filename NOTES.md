@@ -35,3 +35,5 @@
 - If two entries make the same batch, its weight is the sum of both, and traces follow both.
 - A source that only some of an entry's rivals make counts as missing, since the others may win.
 - A trace may mix the rivals of one entry, so it can list more cartons than any one settlement gives.
+- Entries whose batches come from each other in a circle are kept, since either may be the wrong
+  one. A trace back through them is incomplete. The circle has no flag of its own.

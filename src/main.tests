@@ -339,3 +339,44 @@ test "a trace has the cartons of every rival, until they're settled" {
     expect names(get("/batches/south/forward"), "cartons") == ["carton-1", "carton-2"]
   })
 }
+
+test "a carton is traced back to its deliveries and to what was added on the way" {
+  with_server(() => {
+    send_all_but_rinsing()
+    water = `{"step":"rinsing","takes":{"salted":1500},"makes":{"rinsed":1500},`
+      + `"additions":[{"ingredient":"water","grams":90}],"losses":[{"reason":"drained","grams":90}]}`
+    _ = send("rinse/v1", water)
+
+    back = get("/batches/carton-1/back")
+    expect back.json_at("complete") == "true" and back.int_at("ingredients.size") == 3
+    expect back.json_at("ingredients.0")
+      == `{"ingredient":"water","grams":90,"entry":"rinse","version":"v1","step":"rinsing"}`
+    expect back.text_at("ingredients.1.entry") == "truck-north"
+    expect back.text_at("ingredients.2.lot") == "Farm 7"
+    expect names(get("/batches/carton-3/back"), "entries") == ["pack-north", "truck-north"]
+    expect get("/batches/carton-9/back").status() == 404
+  })
+}
+
+test "a trace back is incomplete only if a source on its own way is missing" {
+  with_server(() => {
+    send_all_but_rinsing()
+    cut_off = get("/batches/carton-1/back")
+    expect cut_off.json_at("complete") == "false"
+      and names(cut_off, "missing_sources") == ["rinsed"]
+    expect get("/batches/carton-3/back").json_at("complete") == "true"
+  })
+}
+
+test "batches that come from each other are kept, and make a trace back incomplete" {
+  with_server(() => {
+    _ = send("salt/v1", step("salting", "rinsed=5", "salted=5"))
+    _ = send("rinse/v1", step("rinsing", "salted=5", "rinsed=6"))
+    _ = send("pack/v1", step("packing", "rinsed=1", "carton=1"))
+
+    back = get("/batches/carton/back")
+    expect back.json_at("complete") == "false"
+    expect names(back, "circular_batches") == ["rinsed", "salted"]
+    expect names(get("/batches/salted/forward"), "cartons") == ["carton"]
+  })
+}

@@ -5,7 +5,7 @@ import json { Json }
 import ./balance { Range }
 import ./flags { Flag }
 import ./state { State, VersionKey }
-import ./work { BatchId, EntryId }
+import ./work { BatchId, Description, EntryId, Grams, Step, VersionId }
 
 // Versions are stops of their own, so that one which takes many batches and makes many is only
 // followed once.
@@ -18,8 +18,19 @@ fn stops_after(state: State, stop: Stop) -> List<Stop> {
   }
 }
 
+fn stops_before(state: State, stop: Stop) -> List<Stop> {
+  match stop {
+    :batch(batch) => state.makers(batch).map(key => Stop.version(key))
+    :version(key) => state.version(key).work.takes.keys().map(batch => Stop.batch(batch))
+  }
+}
+
 fn downstream(state: State, starts: [Stop]) -> Set<Stop> {
   graph.reachable<Stop>(starts, stop => stops_after(state, stop))
+}
+
+fn upstream(state: State, starts: [Stop]) -> Set<Stop> {
+  graph.reachable<Stop>(starts, stop => stops_before(state, stop))
 }
 
 fn batches_among(stops: Set<Stop>) -> List<BatchId> {
@@ -83,4 +94,68 @@ pub fn forward(state: State, starts: [Stop]) -> Forward {
     cartons_in_doubt: batches_among(beyond_gaps)
       .filter(batch => not packed.has(batch) and is_carton(state, batch)),
   }
+}
+
+// The weight is all that went into that entry, and not the traced batch's part of it.
+pub data Ingredient {
+  ingredient: Description,
+  lot: Description?,
+  grams: Grams,
+  entry: EntryId,
+  version: VersionId,
+  step: Step,
+}
+
+pub data Back is Json {
+  complete: Bool,
+  ingredients: List<Ingredient>,
+  batches: List<BatchId>,
+  entries: List<EntryId>,
+  rival_entries: List<EntryId>,
+  missing_sources: List<BatchId>,
+
+  // These are recorded as coming from themselves, so a true source has gone unnamed.
+  circular_batches: List<BatchId>,
+}
+
+pub fn back(state: State, start: BatchId) -> Back {
+  reached = upstream(state, [Stop.batch(start)])
+  batches = batches_among(reached)
+  entries = entries_among(reached)
+  missing_sources = batches.filter(batch => state.is_flagged(:missing_source, batch))
+  circular_batches = batches_among(on_circles(state, reached))
+  Back {
+    complete: missing_sources.is_empty() and circular_batches.is_empty(),
+    ingredients: versions_among(reached).flat_map(key => ingredients_of(state, key)),
+    batches,
+    entries,
+    rival_entries: entries.filter(entry => state.is_flagged(:rival_versions, entry)),
+    missing_sources,
+    circular_batches,
+  }
+}
+
+fn ingredients_of(state: State, key: VersionKey) -> List<Ingredient> {
+  version = state.version(key)
+  version.work.additions.map(added => Ingredient {
+    ingredient: added.ingredient,
+    lot: added.lot,
+    grams: added.grams,
+    entry: key.0,
+    version: key.1,
+    step: version.work.step,
+  })
+}
+
+// Batches and versions alternate, so every circle has at least two stops.
+fn on_circles(state: State, reached: Set<Stop>) -> Set<Stop> {
+  stops = reached.keys()
+  edges =
+    stops.flat_map(stop => stops_before(state, stop).map(earlier => (copy stop, copy earlier)))
+  var circular = Set<Stop>()
+  for group in graph.strongly_connected_components<Stop>(stops, edges) {
+    if group.size > 1 { circular.extend(group) }
+  }
+
+  circular
 }

@@ -1,15 +1,16 @@
-// The routes that trace a delivery or a batch.
+// The routes that trace a delivery, a batch or a carton.
 import error
 import server/http { Request }
 import server/verbs { Verbs }
 import ./access { Reader }
 import ./state { database }
-import ./trace { Forward, Stop }
+import ./trace { Back, Forward, Stop }
 import ./work { BatchId, EntryId }
 
 pub fn add_routes(edit router: http.Router<Text>) {
   router.read("GET /batches/:batch/forward", batch_forward)
   router.read("GET /entries/:entry/forward", entry_forward)
+  router.read("GET /batches/:batch/back", batch_back)
 }
 
 // A name that isn't on the sheet gets 404, since an empty trace would look like good news.
@@ -26,5 +27,12 @@ fn entry_forward(_: Reader, request: Request, entry: EntryId) -> Forward {
     starts = state.standing(entry).map(key => Stop.version(key))
     if starts.is_empty() { fail error.not_found() }
     trace.forward(state, starts)
+  })
+}
+
+fn batch_back(_: Reader, request: Request, batch: BatchId) -> Back {
+  database.read(request, state => {
+    if not state.balances.has(batch) { fail error.not_found() }
+    trace.back(state, batch)
   })
 }
