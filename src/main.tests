@@ -1,5 +1,8 @@
 // These tests run the real server on a simulated network, disk and clock.
 import json
+import tasks
+import server/access_test { Customer }
+import server/request_search
 import server/scenarios { Reply, TestClient, anonymous, as_user, kill, start, wait }
 
 with scenarios
@@ -379,4 +382,77 @@ test "batches that come from each other are kept, and make a trace back incomple
     expect names(back, "circular_batches") == ["rinsed", "salted"]
     expect names(get("/batches/salted/forward"), "cartons") == ["carton"]
   })
+}
+
+// With `only: []` there are no faults, and just the order of the server's tasks changes.
+test "when two stations overdraw a batch between them, both entries are kept and it's flagged" {
+  with_server(() => {
+    _ = send("truck/v1", delivery)
+    tablets = ["tablet-a", "tablet-b"]
+    statuses = simulate(only: [], () => tasks.map_index(2, i => {
+      send_as(tablets[i], "salt-{i}/v1", step("salting", "cabbage=600", "tub-{i}=600")).status()
+    }))
+
+    expect statuses == [201, 201]
+    expect left("cabbage") == (-200, -200) and flags() == ["overdrawn cabbage"]
+  })
+}
+
+test "a correction that races with a settlement is never settled unseen" {
+  with_server(() => {
+    for name in ["a", "b"] { _ = send("truck/{name}", delivery) }
+    _ = simulate(only: [], () => tasks.map_index(2, i => match i {
+      0 => send_as("supervisor", "truck/s", replacing(`"a","b"`, delivery))
+      else => send("truck/c", replacing(`"b"`, delivery))
+    }))
+
+    expect standing("truck") == ["c", "s"] and flags() == ["rival_versions truck"]
+  })
+}
+
+fn send_salting(i: Int) -> Reply {
+  send("salt-{i}/v1", step("salting", "cabbage=400", "tub-{i}=400"))
+}
+
+// This runs many times, each with a different fault: a crash, a power loss, a full disk and so on.
+test "whatever fails, an acknowledged entry is kept and a retry doesn't count twice" {
+  with_server(() => {
+    _ = send("truck/v1", delivery)
+    replies = simulate(() => tasks.map_index(3, i => send_salting(i)))
+
+    for i, reply in replies {
+      is_kept = get("/entries/salt-{i}").status() == 200
+      if reply.end is :status(201) { expect is_kept }
+      expect send_salting(i).status() == if is_kept { 200 } else { 201 }
+    }
+
+    expect left("cabbage") == (-200, -200) and flags() == ["overdrawn cabbage"]
+  })
+}
+
+// The whole plant shares one sheet, so the two tests below are about roles and strangers.
+fn set_up_plant(name: Str) -> Customer {
+  _ = send("truck-{name}/v1", delivery_of(name))
+  _ = send("pack-{name}/a", step("packing", "{name}=1100", "carton-{name}=1100"))
+  _ = send("pack-{name}/b", step("packing", "{name}=900", "carton-{name}=900"))
+  _ = send("pack-{name}/c", replacing(`"b"`, `{"step":"withdrawal"}`))
+  for kind in ["salting", "rinsing", "seasoning"] {
+    mix = step(kind, "{name}=1 brine=2", "{kind}-1=1 {kind}-2=1")
+    _ = send("{kind}-{name}/v1", `{"losses":[{"reason":"spilled","grams":1}],` + mix[1..])
+  }
+
+  _ = get("/batches/{name}")
+  Customer {
+    people: [client("supervisor"), client("tablet-a"), client("inspector")],
+    refused: [(client("inspector"), "POST PUT PATCH DELETE /*")],
+  }
+}
+
+test "strangers see nothing, and quality staff change nothing" {
+  set_time_limit(5m)
+  access_test.run(with_server, set_up_plant, [:shared("/*")])
+}
+
+test "no sequence of requests breaks a rule or causes a panic" (seed: request_search.Seed) {
+  request_search.run(with_server, seed, set_up_plant)
 }
