@@ -436,6 +436,7 @@ fn set_up_plant(name: Str) -> Customer {
   _ = send("pack-{name}/a", step("packing", "{name}=1100", "carton-{name}=1100"))
   _ = send("pack-{name}/b", step("packing", "{name}=900", "carton-{name}=900"))
   _ = send("pack-{name}/c", replacing(`"b"`, `{"step":"withdrawal"}`))
+  _ = send_as("supervisor", "van-{name}/s", replacing(`"a","b"`, delivery_of("brine")))
   for kind in ["salting", "rinsing", "seasoning"] {
     mix = step(kind, "{name}=1 brine=2", "{kind}-1=1 {kind}-2=1")
     _ = send("{kind}-{name}/v1", `{"losses":[{"reason":"spilled","grams":1}],` + mix[1..])

@@ -8,9 +8,12 @@ import ./trace { Back, Forward, Stop }
 import ./work { BatchId, EntryId }
 
 pub fn add_routes(edit router: http.Router<Text>) {
-  router.read("GET /batches/:batch/forward", batch_forward)
-  router.read("GET /entries/:entry/forward", entry_forward)
-  router.read("GET /batches/:batch/back", batch_back)
+  // A trace is never cut short, and one of a million cartons needs more than the usual memory.
+  router.with(http.Options { memory: 2 << 30 }, group => {
+    group.read("GET /batches/:batch/forward", batch_forward)
+    group.read("GET /entries/:entry/forward", entry_forward)
+    group.read("GET /batches/:batch/back", batch_back)
+  })
 }
 
 // A name that isn't on the sheet gets 404, since an empty trace would look like good news.
