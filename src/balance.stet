@@ -13,6 +13,8 @@ pub fn movement(work: Work, batch: BatchId) -> Movement {
 
 pub data Range is Json { least: Int = 0, most: Int = 0 }
 
+spec fn Range.covers(self, grams: Int) -> Bool { @least <= grams <= @most }
+
 fn Range.of(values: [Int]) -> Range {
   least = values.min() else return Range {}
   most = values.max() else return Range {}
@@ -31,6 +33,19 @@ pub data Balance {
 // One entry's share of a batch's balance, given a movement for each of its standing versions.
 // Entries are settled independently, so a batch's balance is the sum of their shares.
 pub fn share(rivals: [Movement]) -> Balance {
+  // Whichever rival wins, its weights are in the ranges.
+  claim every rival in rivals {
+    result.made.covers(rival.made)
+      and result.taken.covers(rival.taken)
+      and result.left.covers(rival.made - rival.taken)
+  }
+
+  // Each end of what's left is some rival's figure, so an entry with one version is exact.
+  claim if not rivals.is_empty() {
+    (any rival in rivals { result.left.least == rival.made - rival.taken })
+      and (any rival in rivals { result.left.most == rival.made - rival.taken })
+  }
+
   Balance {
     made: Range.of(rivals.map(rival => Int(rival.made))),
     taken: Range.of(rivals.map(rival => Int(rival.taken))),

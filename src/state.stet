@@ -27,6 +27,19 @@ pub data VersionIndexes {
 
 pub VersionIndexes is store.Indexes<VersionKey, Frozen<Version>> {
   fn add_keys(edit self, key: VersionKey, version: Frozen<Version>) {
+    claim every batch: BatchId {
+      @takes.has(batch) == ((old self).takes.has(batch) or version.work.takes.has(batch))
+    }
+
+    claim every batch: BatchId {
+      @makes.has(batch) == ((old self).makes.has(batch) or version.work.makes.has(batch))
+    }
+
+    claim every other: VersionKey {
+      @replaces.has(other)
+        == ((old self).replaces.has(other) or (other.0 == key.0 and version.replaces.has(other.1)))
+    }
+
     for replaced in version.replaces { @replaces.add((key.0, replaced)) }
     for batch, _ in version.work.takes { @takes.add(batch) }
     for batch, _ in version.work.makes { @makes.add(batch) }
@@ -60,22 +73,52 @@ pub fn State.version(self, key: VersionKey) -> Frozen<Version> {
 // Every figure is 0 for a batch that no standing version mentions.
 pub fn State.balance(self, batch: BatchId) -> Balance { @balances.get(batch) else Balance {} }
 
+// The terms in which the claims describe the sheet. They read the versions, and no index.
+pub spec fn State.has_replacement(self, key: VersionKey) -> Bool {
+  any other: VersionKey {
+    other.0 == key.0 and @versions.row(other) is some(version) and version.replaces.has(key.1)
+  }
+}
+
+pub spec fn State.takes(self, key: VersionKey, batch: BatchId) -> Bool {
+  @versions.row(key) is some(version) and version.work.takes.has(batch)
+}
+
+pub spec fn State.makes(self, key: VersionKey, batch: BatchId) -> Bool {
+  @versions.row(key) is some(version) and version.work.makes.has(batch)
+}
+
 pub fn State.is_replaced(self, key: VersionKey) -> Bool {
+  claim result == @has_replacement(key)
+
   @versions.count_by(it => it.replaces, key) > 0
 }
 
 // The versions of this entry that stand, in the order of their names.
 pub fn State.standing(self, entry: EntryId) -> List<VersionKey> {
+  claim every key: VersionKey {
+    result.has(key)
+      == (key.0 == entry and @versions.row(key) is not none and not @has_replacement(key))
+  }
+
   @versions.all().under(entry).keys().filter(key => not @is_replaced(key))
 }
 
 // The standing versions that take from this batch.
 pub fn State.takers(self, batch: BatchId) -> List<VersionKey> {
+  claim every key: VersionKey {
+    result.has(key) == (@takes(key, batch) and not @has_replacement(key))
+  }
+
   @versions.all_with_key(it => it.takes, batch).keys().filter(key => not @is_replaced(key))
 }
 
 // The standing versions that make this batch.
 pub fn State.makers(self, batch: BatchId) -> List<VersionKey> {
+  claim every key: VersionKey {
+    result.has(key) == (@makes(key, batch) and not @has_replacement(key))
+  }
+
   @versions.all_with_key(it => it.makes, batch).keys().filter(key => not @is_replaced(key))
 }
 
