@@ -11,6 +11,13 @@ pub type Outcome = recorded | already_recorded
 
 // This may fail after it has edited the state, so call it in a change, which then saves nothing.
 pub fn record(edit state: State, role: Int, key: VersionKey, take version: Version) -> Outcome {
+  // What's acknowledged is on the sheet, as it was sent.
+  claim if succeeds {
+    state.versions.row(key) is some(saved)
+      and saved.work == (old version).work
+      and saved.replaces == (old version).replaces
+  }
+
   if version.replaces.size > 1 and role < supervisor_role {
     fail error.new(403, "Only a supervisor can settle rival versions.", code: "supervisor_only")
   }
