@@ -2,7 +2,8 @@
 // keeps no totals or indexes, and calls none of the code that it checks.
 import random
 import ./balance { Range }
-import ./trace { Stop }
+import ./trace
+import ./walking { Stop }
 import ./work { Addition, Step, Work }
 
 const entry_names: List<Text> = ["e0", "e1", "e2", "e3", "e4"]

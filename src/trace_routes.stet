@@ -4,7 +4,8 @@ import server/http { Request }
 import server/verbs { Verbs }
 import ./access { Reader }
 import ./state { database }
-import ./trace { Back, Forward, Stop }
+import ./trace { Back, Forward }
+import ./walking { Stop }
 import ./work { BatchId, EntryId }
 
 pub fn add_routes(edit router: http.Router<Text>) {

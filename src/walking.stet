@@ -1,0 +1,102 @@
+// Following batches through the entries that mix and divide them. A walk goes through every
+// standing version, so it covers each way in which the rivals could be settled.
+import graph
+import ./state { State, VersionKey }
+import ./work { BatchId, EntryId, Weights }
+
+// Versions are stops of their own, so that one which takes many batches and makes many is only
+// followed once.
+pub type Stop = batch(BatchId) | version(VersionKey)
+
+pub type Direction = downstream | upstream
+
+spec fn flows(state: State, earlier: Stop, later: Stop) -> Bool {
+  match (earlier, later) {
+    (:batch(batch), :version(key)) => state.takes(key, batch)
+    (:version(key), :batch(batch)) => state.makes(key, batch)
+    else => false
+  }
+}
+
+// A walk goes along the flow or against it, and never steps onto a version that's been replaced.
+pub spec fn leads(state: State, direction: Direction, stop: Stop, next: Stop) -> Bool {
+  not (next is :version(key) and state.has_replacement(key)) and match direction {
+    :downstream => flows(state, stop, next)
+    :upstream => flows(state, next, stop)
+  }
+}
+
+fn next_stops(state: State, direction: Direction, stop: Stop) -> List<Stop> {
+  claim every next: Stop {
+    if leads(state, direction, stop, next) { result.has(next) }
+  }
+
+  match (direction, stop) {
+    (:downstream, :batch(batch)) => state.takers(batch).map(key => Stop.version(key))
+    (:upstream, :batch(batch)) => state.makers(batch).map(key => Stop.version(key))
+    (:downstream, :version(key)) => batch_stops(state.version(key).work.makes)
+    (:upstream, :version(key)) => batch_stops(state.version(key).work.takes)
+  }
+}
+
+fn batch_stops(weights: Weights) -> List<Stop> { weights.keys().map(batch => Stop.batch(batch)) }
+
+// This isn't `graph.reachable`, whose claims say nothing of a closure that reads an index.
+pub fn walk(state: State, direction: Direction, starts: [Stop]) -> Set<Stop> {
+  claim every start in starts { result.has(start) }
+  claim every stop: Stop, next: Stop {
+    if result.has(stop) and leads(state, direction, stop, next) { result.has(next) }
+  }
+
+  var reached = Set.of(starts), pending = copy starts
+  while pending.pop() is some(current) {
+    invariant every start in starts { reached.has(start) }
+    invariant every stop: Stop, next: Stop {
+      if reached.has(stop) and leads(state, direction, stop, next) {
+        reached.has(next) or pending.has(stop)
+      }
+    }
+
+    fresh = next_stops(state, direction, current).filter(next => not reached.has(next))
+    reached.extend(fresh)
+    pending.extend(fresh)
+  }
+
+  reached
+}
+
+pub fn batches_among(stops: Set<Stop>) -> List<BatchId> {
+  claim every batch: BatchId { result.has(batch) == stops.has(:batch(batch)) }
+
+  stops.keys()
+    .filter_map(stop => if stop is :batch(batch) { some(copy batch) } else { none })
+    .sorted()
+}
+
+pub fn versions_among(stops: Set<Stop>) -> List<VersionKey> {
+  claim every key: VersionKey { result.has(key) == stops.has(:version(key)) }
+
+  stops.keys()
+    .filter_map(stop => if stop is :version(key) { some(copy key) } else { none })
+    .sorted()
+}
+
+pub fn entries_among(stops: Set<Stop>) -> List<EntryId> {
+  var entries = versions_among(stops).map(key => copy key.0)
+  entries.dedup()
+  entries
+}
+
+// Batches and versions alternate, so every circle has at least two stops.
+pub fn on_circles(state: State, reached: Set<Stop>) -> Set<Stop> {
+  stops = reached.keys()
+  edges = stops.flat_map(
+    stop => next_stops(state, :upstream, stop).map(earlier => (copy stop, copy earlier))
+  )
+  var circular = Set<Stop>()
+  for group in graph.strongly_connected_components<Stop>(stops, edges) {
+    if group.size > 1 { circular.extend(group) }
+  }
+
+  circular
+}
