@@ -37,3 +37,6 @@
 - A trace may mix the rivals of one entry, so it can list more cartons than any one settlement gives.
 - Entries whose batches come from each other in a circle are kept, since either may be the wrong
   one. A trace back through them is incomplete. The circle has no flag of its own.
+- The order of arrival only decides which of two clashing versions gets 409: the second under one
+  name, the one that closes a circle of corrections, or an eleventh rival.
+- The server doesn't start if one token is listed for two roles.

@@ -1,3 +1,92 @@
 # Kimchi Batch Sheet
 
-An HTTP service where a kimchi plant's stations fill in one production sheet, in any order.
+An HTTP service where a kimchi plant's stations fill in one production sheet, in any order. It
+balances each entry and batch to the gram, flags problems for a supervisor, and traces a delivery
+forward to its cartons or a carton back to its ingredients.
+
+## Running it
+
+Build it with `stet build`, which writes tmp/main, or for shipping with `stet release`. Each of the
+three settings below is a list of `name:token` pairs, with commas between them. Use long, random
+tokens. `HOST`, `PORT` and `DATA` default to 127.0.0.1, 8080 and data/.
+
+    STATION_TOKENS=packing-1:example-station-token \
+    SUPERVISOR_TOKENS=mina:example-supervisor-token \
+    QUALITY_TOKENS=joon:example-quality-token tmp/main
+
+Here the packing arrives before the delivery that it takes from, so the first trace is incomplete.
+
+    call() { curl -s -H 'Authorization: Bearer example-station-token' "$@"; echo; }
+    at=127.0.0.1:8080
+
+    call -X PUT $at/entries/pack-1/versions/packing-1.1 --json '{"step": "packing",
+      "takes": {"cabbage-7": 20500}, "makes": {"carton-1": 10000, "carton-2": 10000},
+      "losses": [{"reason": "spilled", "grams": 500}]}'
+    call $at/batches/carton-1/back
+
+    call -X PUT $at/entries/truck-7/versions/dock.1 --json '{"step": "delivery",
+      "additions": [{"ingredient": "cabbage", "lot": "Farm 7", "grams": 20000}],
+      "makes": {"cabbage-7": 20000}}'
+    call $at/entries/truck-7/forward
+    call $at/flags
+
+That flags cabbage-7 as overdrawn by 500 g. A correction clears the flag.
+
+    call -X PUT $at/entries/pack-1/versions/packing-1.2 --json '{"step": "packing",
+      "replaces": ["packing-1.1"],
+      "takes": {"cabbage-7": 20000}, "makes": {"carton-1": 10000, "carton-2": 10000}}'
+    call $at/batches/cabbage-7
+
+## Entries
+
+An entry `takes` grams from batches and `makes` new ones, with declared `additions` and `losses`. Its
+`step` is `delivery`, `salting`, `rinsing`, `seasoning` or `packing`. A delivery takes nothing, and
+lists what came as additions. What packing makes are cartons. To trace an ingredient such as salt
+forward, record its delivery and take from that batch.
+
+Tablets choose all names, so they can work offline, and may safely send a version again. Two tablets
+mustn't choose the same name for different versions, so put the tablet's name in it.
+
+A correction is a whole new version that `replaces` another, and one with the step `withdrawal`
+cancels the entry. A version *stands* until it's replaced, and several that stand are *rivals*. A
+supervisor settles them by sending the right version with all of them in `replaces`. Until then, a
+batch's `least` and `most` weights may differ, and traces follow every rival.
+
+| Route | What it does |
+|-|-|
+| `PUT /entries/:entry/versions/:version` | Records a version: 201, 200 for a repeat, or 409 if it already says something else. Quality staff can't call this, and only a supervisor can replace several versions |
+| `GET /entries/:entry/versions/:version` | A version, its totals and its `discrepancy`, which is what went in less what came out |
+| `GET /entries/:entry` | The standing versions, and the names of the replaced ones |
+| `GET /sheet` | Every standing version |
+| `GET /batches/:batch` | The grams `made`, `taken` and `left`, and the entries behind them |
+| `GET /flags` | Batches that are `overdrawn`, `made_twice` or a `missing_source`, and entries that have `rival_versions` or are `unbalanced`. `?flag=overdrawn` lists one kind |
+| `GET /batches/:batch/forward`, `GET /entries/:entry/forward` | The `cartons` that it reached, and what's left of the batches on the way. While any source on the sheet is missing, `complete` is false, and `cartons_in_doubt` lists the other cartons that came from those sources |
+| `GET /batches/:batch/back` | Its `ingredients`, with the whole weight of each delivery or addition. `complete` is false if it meets `missing_sources` or `circular_batches` |
+| `GET /healthz` | Says that the server is up, and needs no token |
+
+/sheet and /flags come in pages: pass `limit` (up to 200), and the last page's `next` as `from`.
+
+A name has 1 to 64 ASCII letters, digits or `-_.:`, and begins with a letter or a digit. A weight is
+1 to 1,000,000,000 whole grams. A version can take 1,000 batches and make 1,000, and have 100
+additions and 100 losses, each described in up to 200 characters. An entry can have 10 rivals, and an
+eleventh gets 409 until they're settled. The sheet is held in memory and journaled to disk. With a
+million cartons it took about 200 MB, and tracing all of them at once took 3 s and 400 MB more.
+
+## What's proved, and what's tested
+
+Proved, taking the store's word for its tables:
+- A forward trace includes every carton that can be reached through standing versions, rivals
+  included. A trace back includes every batch on the way, and all that their makers added.
+- A version's discrepancy is exactly what it takes and adds, less what it makes and loses.
+- One entry's share of a batch covers the weights of each rival that it's given, and its share of
+  what's left is exact if there's just one.
+- A version that `record` accepts is in the table with the weights that it was given. No route
+  changes or removes a version, or lets anyone but a supervisor replace several at once.
+
+Only tested, against a model that tries every way of settling the rivals: that shares add up to each
+batch's balance, which flags are up, when a trace is marked incomplete, that a trace lists nothing
+extra, and that order and repeats make no difference.
+
+Only tested, on the whole server: the routes and their JSON, sign-in, that an entry with a missing
+source is accepted, the refusal of circular corrections, races, crashes and disk faults, and the
+largest entries.
