@@ -1,16 +1,16 @@
 // Compares the sheet with a slow model, which tries every way of settling the rivals. The model
 // keeps no totals or indexes, and calls none of the code that it checks.
 import random
+import ./access { station_role }
 import ./balance { Range }
 import ./trace
-import ./walking { Stop }
-import ./work { Addition, Step, Work }
+import ./work { Addition, Loss, Step, Work }
 
 const entry_names: List<Text> = ["e0", "e1", "e2", "e3", "e4"]
 const version_names: List<Text> = ["v0", "v1", "v2", "v3"]
 const batch_names: List<Text> = ["b0", "b1", "b2", "b3", "b4", "b5", "b6"]
 
-data Sent { entry: Text, name: Text, version: Version }
+data Sent { entry: Text, name: Text, role: Int, version: Version }
 
 // There are few names and small weights, so that rivals, ties, gaps and circles are all common.
 fn random_work(edit rng: random.Rng) -> Work {
@@ -26,11 +26,22 @@ fn random_work(edit rng: random.Rng) -> Work {
     work.additions.push(Addition { ingredient: "salt", grams: 1 + rng.below(3) })
   }
 
+  for _ in 0..rng.below(3) {
+    work.losses.push(Loss { reason: "spilled", grams: 1 + rng.below(2) })
+  }
+
   work
 }
 
+// A station sends all that it may.
+fn sent_of(entry: Str, name: Str, take replaces: Set<VersionId>, take work: Work) -> Sent {
+  role = if replaces.size > 1 { supervisor_role } else { station_role }
+  version = Version { replaces, work, author: "ann", received: Moment.epoch() }
+  Sent { entry, name, role, version }
+}
+
 // A version only replaces those with earlier names, which may never be sent.
-fn random_sheet(edit rng: random.Rng) -> List<Sent> {
+fn busy_sheet(edit rng: random.Rng) -> List<Sent> {
   var sheet = List<Sent>()
   for entry in entry_names {
     for at, name in version_names {
@@ -40,18 +51,50 @@ fn random_sheet(edit rng: random.Rng) -> List<Sent> {
         if rng.below(2) == 0 { replaces.add(earlier) }
       }
 
-      work = random_work(edit rng)
-      version = Version { replaces, work, author: "ann", received: Moment.epoch() }
-      sheet.push(Sent { entry, name, version })
+      sheet.push(sent_of(entry, name, replaces, random_work(edit rng)))
     }
   }
 
+  sheet
+}
+
+// A busy sheet seldom has a complete trace. On this one each entry takes what an earlier one made,
+// apart from an occasional mis-scan of a later batch, which may be corrected.
+fn quiet_sheet(edit rng: random.Rng) -> List<Sent> {
+  var sheet = List<Sent>()
+  for at, entry in entry_names {
+    var work = Work { step: :delivery, makes: Map.of_pairs([(copy batch_names[at], 2)]) }
+    if at == 0 or rng.below(5) == 0 {
+      work.additions.push(Addition { ingredient: "cabbage", grams: 2 })
+      sheet.push(sent_of(entry, "v0", Set(), work))
+      continue
+    }
+
+    work.step = if rng.below(2) == 0 { :packing } else { :salting }
+    work.takes[batch_names[rng.below(at)]] = 2
+    if rng.below(2) == 0 {
+      sheet.push(sent_of(entry, "v0", Set(), work))
+      continue
+    }
+
+    later = batch_names[at + 1 + rng.below(2)]
+    sheet.push(sent_of(entry, "v0", Set(), Work { ..work, takes: Map.of_pairs([(copy later, 2)]) }))
+    for name in version_names[1..1 + rng.below(3)] {
+      sheet.push(sent_of(entry, name, Set.of<VersionId>(["v0"]), work))
+    }
+  }
+
+  sheet
+}
+
+fn random_sheet(edit rng: random.Rng) -> List<Sent> {
+  var sheet = if rng.below(2) == 0 { busy_sheet(edit rng) } else { quiet_sheet(edit rng) }
   rng.shuffle(edit sheet)
   sheet
 }
 
 fn send(edit state: State, sent: Sent) -> Outcome {
-  record(edit state, supervisor_role, (sent.entry, sent.name), sent.version)
+  record(edit state, sent.role, (sent.entry, sent.name), sent.version)
 }
 
 fn unsettled(sheet: [Sent]) -> List<Sent> {
@@ -127,24 +170,50 @@ fn expect_weights_and_flags(state: State, sheet: [Sent]) {
     expect state.is_flagged(:rival_versions, entry) == (rivals.size > 1)
     expect state.is_flagged(:unbalanced, entry) == rivals.any(sent => {
       added = sent.version.work.additions.sum(addition => Int(addition.grams))
-      batch_names.sum(batch => made([sent], batch) - taken([sent], batch)) != added
+      lost = sent.version.work.losses.sum(loss => Int(loss.grams))
+      batch_names.sum(batch => made([sent], batch) - taken([sent], batch)) != added - lost
     })
   }
 }
 
-fn expect_traces(state: State, sheet: [Sent], start: BatchId) {
-  (ways, versions) = (settlements(sheet), unsettled(sheet))
-  missing = batch_names.filter(batch => is_missing(ways, batch))
+fn rivals_among(versions: [Sent], entries: [Text]) -> List<Text> {
+  entries.filter(entry => versions.count(sent => sent.entry == entry) > 1)
+}
 
-  forward = trace.forward(state, [Stop.batch(start)])
-  expect ways.all(chosen => cartons_from(chosen, start).all(carton => forward.cartons.has(carton)))
-  expect forward.cartons == cartons_from(versions, start)
+// `starts` are the batches that the trace begins with, and `first_entry` made them, if it's given.
+fn expect_forward(forward: trace.Forward, sheet: [Sent], starts: [Text], first_entry: Text?) {
+  (ways, versions) = (settlements(sheet), unsettled(sheet))
+  for start in starts {
+    expect ways.all(way => cartons_from(way, start).all(carton => forward.cartons.has(carton)))
+  }
+
+  reached =
+    batch_names.filter(batch => starts.any(start => descendants(versions, start).has(batch)))
+  expect forward.cartons
+    == reached.filter(batch => starts.any(start => cartons_from(versions, start).has(batch)))
+  expect forward.batches.map(stock => copy stock.batch)
+    == reached.filter(batch => not forward.cartons.has(batch))
+  for stock in forward.batches {
+    expect stock.left == spread(ways, way => made(way, stock.batch) - taken(way, stock.batch))
+  }
+
+  entries = entry_names.filter(entry => {
+    rivals = versions.filter(sent => sent.entry == entry)
+    first_entry == entry or reached.any(batch => taken(rivals, batch) > 0)
+  })
+
+  expect forward.entries == entries and forward.rival_entries == rivals_among(versions, entries)
+
+  missing = batch_names.filter(batch => is_missing(ways, batch))
   expect forward.missing_sources == missing and forward.complete == missing.is_empty()
   expect forward.cartons_in_doubt == batch_names.filter(batch => {
     not forward.cartons.has(batch) and missing.any(gap => cartons_from(versions, gap).has(batch))
   })
+}
 
-  back = trace.back(state, start)
+fn expect_back(back: trace.Back, sheet: [Sent], start: Str) {
+  (ways, versions) = (settlements(sheet), unsettled(sheet))
+  missing = batch_names.filter(batch => is_missing(ways, batch))
   ancestors = batch_names.filter(batch => descendants(versions, batch).has(start))
   makers = versions.filter(sent => ancestors.any(batch => made([sent], batch) > 0))
   circular = ancestors.filter(batch => ancestors.any(other => {
@@ -162,6 +231,29 @@ fn expect_traces(state: State, sheet: [Sent], start: BatchId) {
         sent => sent.version.work.additions.map(added => "{sent.entry} {sent.name} {added.grams}")
       )
       .sorted()
+
+  entries = entry_names.filter(entry => makers.any(sent => sent.entry == entry))
+  expect back.entries == entries and back.rival_entries == rivals_among(versions, entries)
+}
+
+fn expect_traces(state: State, sheet: [Sent]) {
+  versions = unsettled(sheet)
+  for batch in batch_names {
+    is_mentioned = made(versions, batch) + taken(versions, batch) > 0
+    (forward, back) = (trace.forward_from_batch(state, batch), trace.back_from_batch(state, batch))
+    expect (forward is not none) == is_mentioned and (back is not none) == is_mentioned
+    if forward is some(found) { expect_forward(found, sheet, [copy batch], none) }
+    if back is some(found) { expect_back(found, sheet, batch) }
+  }
+
+  for entry in entry_names {
+    rivals = versions.filter(sent => sent.entry == entry)
+    forward = trace.forward_from_entry(state, entry)
+    expect (forward is none) == rivals.is_empty()
+    if forward is some(found) {
+      expect_forward(found, sheet, batch_names.filter(batch => made(rivals, batch) > 0), copy entry)
+    }
+  }
 }
 
 test "weights and flags match the model after each arrival" (seed: u64) {
@@ -177,7 +269,7 @@ test "traces match the model" (seed: u64) {
   var rng = random.new(seed), state = State {}
   sheet = random_sheet(edit rng)
   for sent in sheet { _ = send(edit state, sent) }
-  for batch in batch_names { expect_traces(state, sheet, batch) }
+  expect_traces(state, sheet)
 }
 
 test "neither the order of arrival nor a repeat makes any difference" (seed: u64) {
@@ -191,4 +283,46 @@ test "neither the order of arrival nor a repeat makes any difference" (seed: u64
   expect first.versions.all().to_list() == second.versions.all().to_list()
   expect first.balances.all().to_list() == second.balances.all().to_list()
   expect first.flags.all().keys() == second.flags.all().keys()
+}
+
+// The error code that the model gives this version, if it's refused.
+fn expected_refusal(sheet: [Sent], sent: Sent) -> Text? {
+  if sent.role == station_role and sent.version.replaces.size > 1 { return "supervisor_only" }
+  history = sheet.filter(other => other.entry == sent.entry)
+  if history.first_where(other => other.name == sent.name) is some(saved) {
+    return if saved.version == sent.version { none } else { "version_taken" }
+  }
+
+  var older = copy sent.version.replaces
+  for _ in version_names {
+    for other in history {
+      if older.has(other.name) { older.add_all(other.version.replaces) }
+    }
+  }
+
+  if older.has(sent.name) { "circular_correction" } else { none }
+}
+
+fn refusal_of(edit state: State, sent: Sent) -> Text? {
+  _ = send(edit state, sent) catch e { return "{e.code}" }
+  none
+}
+
+// Here anyone sends anything, so names clash, corrections go in circles and stations try to settle.
+test "only what the model refuses is refused, and it leaves no mark" (seed: u64) {
+  var rng = random.new(seed), state = State {}, sheet = List<Sent>()
+  for _ in 0..12 {
+    replaces =
+      Set.of(List.filled_by(Size(rng.below(3)), _ => VersionId(version_names[rng.below(4)])))
+    (entry, name) = (entry_names[rng.below(2)], version_names[rng.below(4)])
+    role = if rng.below(3) == 0 { supervisor_role } else { station_role }
+    sent = Sent { ..sent_of(entry, name, replaces, random_work(edit rng)), role }
+
+    expected = expected_refusal(sheet, sent)
+    expect refusal_of(edit state, sent) == expected
+    is_new = not sheet.any(other => (other.entry, other.name) == (entry, name))
+    if expected is none and is_new { sheet.push(sent) }
+    expect state.versions.size() == sheet.size
+    expect_weights_and_flags(state, sheet)
+  }
 }

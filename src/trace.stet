@@ -48,7 +48,18 @@ spec fn Forward.lists(self, batch: BatchId) -> Bool {
   @cartons.has(batch) or any stock in @batches { stock.batch == batch }
 }
 
-pub fn forward(state: State, starts: [Stop]) -> Forward {
+// It's none if no standing version mentions the batch.
+pub fn forward_from_batch(state: State, batch: BatchId) -> Forward? {
+  if state.balances.has(batch) { forward(state, [Stop.batch(batch)]) } else { none }
+}
+
+// This follows all that an entry made, such as each pallet of one delivery.
+pub fn forward_from_entry(state: State, entry: EntryId) -> Forward? {
+  starts = state.standing(entry).map(key => Stop.version(key))
+  if starts.is_empty() { none } else { forward(state, starts) }
+}
+
+fn forward(state: State, starts: [Stop]) -> Forward {
   // It lists where it starts, and whatever an unsettled version makes from something that it lists.
   claim every batch: BatchId {
     if starts.has(:batch(batch)) { result.lists(batch) }
@@ -126,7 +137,12 @@ spec fn lists_additions(ingredients: [Ingredient], state: State, key: VersionKey
   }
 }
 
-pub fn back(state: State, start: BatchId) -> Back {
+// It's none if no standing version mentions the batch.
+pub fn back_from_batch(state: State, batch: BatchId) -> Back? {
+  if state.balances.has(batch) { back(state, batch) } else { none }
+}
+
+fn back(state: State, start: BatchId) -> Back {
   // It lists where it starts, and whatever an unsettled version takes to make something that it
   // lists.
   claim result.batches.has(start)

@@ -5,7 +5,6 @@ import server/verbs { Verbs }
 import ./access { Reader }
 import ./state { database }
 import ./trace { Back, Forward }
-import ./walking { Stop }
 import ./work { BatchId, EntryId }
 
 pub fn add_routes(edit router: http.Router<Text>) {
@@ -19,24 +18,13 @@ pub fn add_routes(edit router: http.Router<Text>) {
 
 // A name that isn't on the sheet gets 404, since an empty trace would look like good news.
 fn batch_forward(_: Reader, request: Request, batch: BatchId) -> Forward {
-  database.read(request, state => {
-    if not state.balances.has(batch) { fail error.not_found() }
-    trace.forward(state, [Stop.batch(batch)])
-  })
+  database.read(request, state => error.found(trace.forward_from_batch(state, batch)))
 }
 
-// This follows all that an entry made, such as each pallet of one delivery.
 fn entry_forward(_: Reader, request: Request, entry: EntryId) -> Forward {
-  database.read(request, state => {
-    starts = state.standing(entry).map(key => Stop.version(key))
-    if starts.is_empty() { fail error.not_found() }
-    trace.forward(state, starts)
-  })
+  database.read(request, state => error.found(trace.forward_from_entry(state, entry)))
 }
 
 fn batch_back(_: Reader, request: Request, batch: BatchId) -> Back {
-  database.read(request, state => {
-    if not state.balances.has(batch) { fail error.not_found() }
-    trace.back(state, batch)
-  })
+  database.read(request, state => error.found(trace.back_from_batch(state, batch)))
 }
