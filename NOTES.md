@@ -4,6 +4,8 @@
 - **Which traces does a missing source mark incomplete?** The entry that hasn't arrived could have
   taken from any batch. So one missing source anywhere on the sheet marks every forward trace
   incomplete, until it arrives or is corrected. A trace back is only marked by one on its way.
+  Batches that come from each other in a circle count in the same way, since a true source of
+  theirs has gone unnamed.
 - **Which versions are "unsettled"?** Those that no other version replaces. A version that has been
   corrected is left out of weights and traces, even while its corrections are rivals.
 - **Is an entry that names no source at all one with "a missing source"?** It's refused, unless it's
@@ -36,7 +38,7 @@
 - A source that only some of an entry's rivals make counts as missing, since the others may win.
 - A trace may mix the rivals of one entry, so it can list more cartons than any one settlement gives.
 - Entries whose batches come from each other in a circle are kept, since either may be the wrong
-  one. A trace back through them is incomplete. The circle has no flag of its own.
+  one. The circle has no flag of its own, and traces list it under `circular_batches`.
 - The order of arrival only decides which of two clashing versions gets 409: the second under one
   name, the one that closes a circle of corrections, or an eleventh rival.
 - The server doesn't start if one token is listed for two roles.

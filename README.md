@@ -60,7 +60,7 @@ batch's `least` and `most` weights may differ, and traces follow every rival.
 | `GET /sheet` | Every standing version |
 | `GET /batches/:batch` | The grams `made`, `taken` and `left`, and the entries behind them |
 | `GET /flags` | Batches that are `overdrawn`, `made_twice` or a `missing_source`, and entries that have `rival_versions` or are `unbalanced`. `?flag=overdrawn` lists one kind |
-| `GET /batches/:batch/forward`, `GET /entries/:entry/forward` | The `cartons` that it reached, and what's left of the batches on the way. While any source on the sheet is missing, `complete` is false, and `cartons_in_doubt` lists the other cartons that came from those sources |
+| `GET /batches/:batch/forward`, `GET /entries/:entry/forward` | The `cartons` that it reached, and what's left of the batches on the way. While the sheet has any `missing_sources` or `circular_batches`, `complete` is false, and `cartons_in_doubt` lists the other cartons that came from those |
 | `GET /batches/:batch/back` | Its `ingredients`, with the whole weight of each delivery or addition. `complete` is false if it meets `missing_sources` or `circular_batches` |
 | `GET /healthz` | Says that the server is up, and needs no token |
 

@@ -384,6 +384,40 @@ test "batches that come from each other are kept, and make a trace back incomple
   })
 }
 
+test "a mis-scan that makes a circle leaves the true source's trace incomplete, until corrected" {
+  with_server(() => {
+    _ = send("truck/v1", delivery_of("cab"))
+    _ = send("salt/v1", step("salting", "rinsed=1000", "tub=1000"))
+    _ = send("rinse/v1", step("rinsing", "tub=1000", "rinsed=1000"))
+    _ = send("pack/v1", step("packing", "rinsed=1000", "c=1000"))
+    kill()
+    start([])
+
+    for path in ["/batches/cab/forward", "/entries/truck/forward"] {
+      doubted = get(path)
+      expect doubted.json_at("complete") == "false" and names(doubted, "cartons") == []
+      expect names(doubted, "circular_batches") == ["rinsed", "tub"]
+      expect names(doubted, "cartons_in_doubt") == ["c"]
+    }
+
+    _ = send("salt/v2", replacing(`"v1"`, step("salting", "cab=1000", "tub=1000")))
+    mended = get("/batches/cab/forward")
+    expect mended.json_at("complete") == "true" and names(mended, "cartons") == ["c"]
+  })
+}
+
+test "a circle that two stations close at the same moment is noticed" {
+  with_server(() => {
+    _ = send("truck/v1", delivery)
+    _ = simulate(only: [], () => tasks.map_index(2, i => match i {
+      0 => send("salt/v1", step("salting", "rinsed=5", "tub=5"))
+      else => send_as("tablet-b", "rinse/v1", step("rinsing", "tub=5", "rinsed=5"))
+    }))
+
+    expect names(get("/batches/cabbage/forward"), "circular_batches") == ["rinsed", "tub"]
+  })
+}
+
 // With `only: []` there are no faults, and just the order of the server's tasks changes.
 test "when two stations overdraw a batch between them, both entries are kept and it's flagged" {
   with_server(() => {

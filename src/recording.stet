@@ -3,6 +3,7 @@ import error
 import graph
 import ./access { supervisor_role }
 import ./balance { Balance, movement, share }
+import ./circles
 import ./flags { batch_flags, entry_flags, Flag }
 import ./state { max_rivals, Replaced, State, Version, VersionKey }
 import ./work { BatchId, EntryId, Flaw, Label, VersionId }
@@ -48,6 +49,7 @@ pub fn record(edit state: State, role: Int, key: VersionKey, take version: Versi
   }
 
   reflag(edit state, key.0, flags_of(before), flags_of(after), now)
+  if circles.may_close_circle(state, key) { state.suspects.put(key, ()) }
 
   :recorded
 }

@@ -144,6 +144,12 @@ fn descendants(chosen: [Sent], start: Str) -> Set<Text> {
   found
 }
 
+fn is_circular(versions: [Sent], batch: Str) -> Bool {
+  descendants(versions, batch)
+    .keys()
+    .any(other => { other != batch and descendants(versions, other).has(batch) })
+}
+
 fn cartons_from(chosen: [Sent], start: Str) -> List<Text> {
   packings = chosen.filter(sent => sent.version.work.step is :packing)
   descendants(chosen, start).keys().filter(batch => made(packings, batch) > 0).sorted()
@@ -205,9 +211,12 @@ fn expect_forward(forward: trace.Forward, sheet: [Sent], starts: [Text], first_e
   expect forward.entries == entries and forward.rival_entries == rivals_among(versions, entries)
 
   missing = batch_names.filter(batch => is_missing(ways, batch))
-  expect forward.missing_sources == missing and forward.complete == missing.is_empty()
+  circular = batch_names.filter(batch => is_circular(versions, batch))
+  gaps = missing + circular
+  expect forward.missing_sources == missing and forward.circular_batches == circular
+  expect forward.complete == gaps.is_empty()
   expect forward.cartons_in_doubt == batch_names.filter(batch => {
-    not forward.cartons.has(batch) and missing.any(gap => cartons_from(versions, gap).has(batch))
+    not forward.cartons.has(batch) and gaps.any(gap => cartons_from(versions, gap).has(batch))
   })
 }
 
@@ -216,11 +225,7 @@ fn expect_back(back: trace.Back, sheet: [Sent], start: Str) {
   missing = batch_names.filter(batch => is_missing(ways, batch))
   ancestors = batch_names.filter(batch => descendants(versions, batch).has(start))
   makers = versions.filter(sent => ancestors.any(batch => made([sent], batch) > 0))
-  circular = ancestors.filter(batch => ancestors.any(other => {
-    other != batch
-      and descendants(versions, batch).has(other)
-      and descendants(versions, other).has(batch)
-  }))
+  circular = ancestors.filter(batch => is_circular(versions, batch))
 
   expect back.batches == ancestors and back.circular_batches == circular
   expect back.missing_sources == missing.filter(batch => ancestors.has(batch))

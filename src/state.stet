@@ -60,6 +60,9 @@ pub type State {
 
   // The flags that are up, and when each was raised.
   pub flags: store.Table<FlagKey, Moment> = store.Table(),
+
+  // The versions that may have closed a circle of batches when they arrived (see circles.stet).
+  pub suspects: store.Table<VersionKey, ()> = store.Table(),
 }
 
 pub State is store.Tables
@@ -134,7 +137,7 @@ pub fn State.flagged(self, flag: Flag) -> List<Label> {
 pub State is saved_state.Stored {
   fn rules(before: State, after: State, edit tx: Tx) {
     // A new table won't compile until it's listed here.
-    State { versions, balances: _, flags: _ } = after
+    State { versions, balances: _, flags: _, suspects: _ } = after
 
     history_is_fixed = versions.all_old_rows(before.versions, _ => false)
     kept_history = tx.keeps_rule("a version is never changed or removed", history_is_fixed)

@@ -1,9 +1,10 @@
 // What a trace reports: forward to the cartons, or back to the ingredients.
 import json { Json }
 import ./balance { Range }
+import ./circles
 import ./flags { Flag }
 import ./state { State, VersionKey }
-import ./walking { batches_among, entries_among, on_circles, Stop, versions_among, walk }
+import ./walking { batches_among, entries_among, Stop, versions_among, walk }
 import ./work { BatchId, Description, EntryId, Grams, Step, VersionId }
 
 // Whether some unsettled version takes from one batch and makes the other.
@@ -39,8 +40,9 @@ pub data Forward is Json {
   entries: List<EntryId>,
   rival_entries: List<EntryId>,
   missing_sources: List<BatchId>,
+  circular_batches: List<BatchId>,
 
-  // These aren't known to come from the start, but do come from a missing source.
+  // These aren't known to come from the start, but do come from a missing source or a circle.
   cartons_in_doubt: List<BatchId>,
 }
 
@@ -82,14 +84,16 @@ fn forward(state: State, starts: [Stop]) -> Forward {
   cartons = batches.filter(batch => is_carton(state, batch))
   entries = entries_among(reached)
 
-  // The entry that made a missing source could have taken from any batch. The walk stops short of
-  // such a gap and never sees it, so every missing source on the sheet counts.
+  // The entry that made a missing source could have taken from any batch, and so could an entry on
+  // a circle. The walk stops short of such a gap and never sees it, so all on the sheet count.
   missing_sources = state.flagged(Flag.missing_source)
-  beyond_gaps = walk(state, :downstream, missing_sources.map(batch => Stop.batch(batch)))
+  circular_batches = batches_among(circles.on_sheet(state))
+  gaps = missing_sources + circular_batches
+  beyond_gaps = walk(state, :downstream, gaps.map(batch => Stop.batch(batch)))
 
   packed = Set.of(cartons)
   Forward {
-    complete: missing_sources.is_empty(),
+    complete: gaps.is_empty(),
     cartons,
     batches: batches
       .filter(batch => not packed.has(batch))
@@ -97,6 +101,7 @@ fn forward(state: State, starts: [Stop]) -> Forward {
     entries,
     rival_entries: entries.filter(entry => state.is_flagged(:rival_versions, entry)),
     missing_sources,
+    circular_batches,
     cartons_in_doubt: batches_among(beyond_gaps)
       .filter(batch => not packed.has(batch) and is_carton(state, batch)),
   }
@@ -161,7 +166,7 @@ fn back(state: State, start: BatchId) -> Back {
   batches = batches_among(reached)
   entries = entries_among(reached)
   missing_sources = batches.filter(batch => state.is_flagged(:missing_source, batch))
-  circular_batches = batches_among(on_circles(state, reached))
+  circular_batches = batches_among(circles.among(state, reached))
   Back {
     complete: missing_sources.is_empty() and circular_batches.is_empty(),
     ingredients: ingredients_among(state, reached),

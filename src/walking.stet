@@ -1,6 +1,6 @@
 // Following batches through the entries that mix and divide them. A walk goes through every
 // standing version, so it covers each way in which the rivals could be settled.
-import graph
+import system
 import ./state { State, VersionKey }
 import ./work { BatchId, EntryId, Weights }
 
@@ -26,7 +26,7 @@ pub spec fn leads(state: State, direction: Direction, stop: Stop, next: Stop) ->
   }
 }
 
-fn next_stops(state: State, direction: Direction, stop: Stop) -> List<Stop> {
+pub fn next_stops(state: State, direction: Direction, stop: Stop) -> List<Stop> {
   claim every next: Stop {
     if leads(state, direction, stop, next) { result.has(next) }
   }
@@ -41,10 +41,16 @@ fn next_stops(state: State, direction: Direction, stop: Stop) -> List<Stop> {
 
 fn batch_stops(weights: Weights) -> List<Stop> { weights.keys().map(batch => Stop.batch(batch)) }
 
-// This isn't `graph.reachable`, whose claims say nothing of a closure that reads an index.
-pub fn walk(state: State, direction: Direction, starts: [Stop]) -> Set<Stop> {
+// This isn't `graph.reachable`, whose claims say nothing of a closure that reads an index. It
+// stops early if it has reached more than `limit` stops.
+pub fn walk(
+  state: State,
+  direction: Direction,
+  starts: [Stop],
+  limit: Int = system.no_limit,
+) -> Set<Stop> {
   claim every start in starts { result.has(start) }
-  claim every stop: Stop, next: Stop {
+  claim result.size > limit or every stop: Stop, next: Stop {
     if result.has(stop) and leads(state, direction, stop, next) { result.has(next) }
   }
 
@@ -57,6 +63,7 @@ pub fn walk(state: State, direction: Direction, starts: [Stop]) -> Set<Stop> {
       }
     }
 
+    if reached.size > limit { break }
     fresh = next_stops(state, direction, current).filter(next => not reached.has(next))
     reached.extend(fresh)
     pending.extend(fresh)
@@ -85,18 +92,4 @@ pub fn entries_among(stops: Set<Stop>) -> List<EntryId> {
   var entries = versions_among(stops).map(key => copy key.0)
   entries.dedup()
   entries
-}
-
-// Batches and versions alternate, so every circle has at least two stops.
-pub fn on_circles(state: State, reached: Set<Stop>) -> Set<Stop> {
-  stops = reached.keys()
-  edges = stops.flat_map(
-    stop => next_stops(state, :upstream, stop).map(earlier => (copy stop, copy earlier))
-  )
-  var circular = Set<Stop>()
-  for group in graph.strongly_connected_components<Stop>(stops, edges) {
-    if group.size > 1 { circular.extend(group) }
-  }
-
-  circular
 }
