@@ -7,7 +7,7 @@
 // only searches from those.
 import graph
 import ./state { State, VersionKey }
-import ./walking { next_stops, Stop, walk }
+import ./walking { next_stops, Stop, versions_among, walk }
 
 // Other writers wait for `may_close_circle`, so it gives up after this many stops.
 const search_limit = 2_000
@@ -24,6 +24,15 @@ pub fn may_close_circle(state: State, key: VersionKey) -> Bool {
 fn is_taken_from(state: State, key: VersionKey) -> Bool {
   state.version(key).work.makes
     .any((batch, _) => state.versions.count_by(it => it.takes, batch) > 0)
+}
+
+// Searches the whole sheet, for circles that were closed without a note.
+pub fn note_all_suspects(edit state: State) {
+  for key in versions_among(upstream_of(state, state.versions.all().keys())) {
+    state.suspects.put(key, ())
+  }
+
+  state.has_all_suspects = true
 }
 
 // The stops that are on a circle, anywhere on the sheet.

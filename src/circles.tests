@@ -1,3 +1,4 @@
+import server/store
 import ./access { station_role }
 import ./recording
 import ./state { Version }
@@ -39,4 +40,14 @@ test "a suspect with a long history and no circle isn't reported" {
   send_rinsing(edit state, "later", "rinsed", "rinsed-again")
   send_rinsing(edit state, "gap", "b{search_limit}", "rinsed")
   expect state.suspects.size() == 1 and on_sheet(state).is_empty()
+}
+
+test "a circle that was saved before there were suspects is found by searching the sheet" {
+  var state = chain(3)
+  send_rinsing(edit state, "closer", "b2", "b1")
+  circular = on_sheet(state)
+  state.suspects = store.Table()
+
+  note_all_suspects(edit state)
+  expect circular.size == 4 and on_sheet(state) == circular and state.has_all_suspects
 }

@@ -5,9 +5,11 @@ import settings
 import system
 import server/config
 import server/http
+import server/rules
 import server/saved_state
 import ./access
 import ./batch_routes
+import ./circles
 import ./entry_routes
 import ./flag_routes
 import ./state { database }
@@ -21,6 +23,14 @@ fn add_routes(edit router: http.Router<Text>) {
   router.health("/healthz", () => true)
 }
 
+fn upgrade_sheet() {
+  if database.state().has_all_suspects { return }
+  database.change(rules.no_caller(), (state, tx) => {
+    tx.allow_when_full()  // A full sheet can still be traced, so the server has to start.
+    circles.note_all_suspects(edit state)
+  })
+}
+
 fn main() {
   system.private_file_modes()  // so that this machine's other users can't read what it saves
   host = settings.host("HOST") else "127.0.0.1"
@@ -31,6 +41,7 @@ fn main() {
   // Check the settings first, since opening the data may upgrade it, and that can't be undone.
   http_config.validate(host)
   with saved_state.Store = database.open() {
+    upgrade_sheet()
     cores.each(config.core_count(port), _ => {
       http.serve(
         host,

@@ -63,6 +63,9 @@ pub type State {
 
   // The versions that may have closed a circle of batches when they arrived (see circles.stet).
   pub suspects: store.Table<VersionKey, ()> = store.Table(),
+
+  // False for a sheet that was saved before there were suspects, until `main` has searched it.
+  pub has_all_suspects: Bool = false,
 }
 
 pub State is store.Tables
@@ -137,7 +140,7 @@ pub fn State.flagged(self, flag: Flag) -> List<Label> {
 pub State is saved_state.Stored {
   fn rules(before: State, after: State, edit tx: Tx) {
     // A new table won't compile until it's listed here.
-    State { versions, balances: _, flags: _, suspects: _ } = after
+    State { versions, balances: _, flags: _, suspects: _, has_all_suspects: _ } = after
 
     history_is_fixed = versions.all_old_rows(before.versions, _ => false)
     kept_history = tx.keeps_rule("a version is never changed or removed", history_is_fixed)
