@@ -30,6 +30,50 @@ pub data Balance {
   makers: Int = 0,
 }
 
+// The claims name a balance's numbers in this way, so that they can speak of all seven at once.
+pub type Column = least(Figure) | most(Figure) | makers
+pub type Figure = made | taken | left
+
+pub spec fn Balance.column(self, column: Column) -> Int {
+  match column {
+    :least(figure) => @range(figure).least
+    :most(figure) => @range(figure).most
+    :makers => @makers
+  }
+}
+
+pub spec fn Balance.range(self, figure: Figure) -> Range {
+  match figure {
+    :made => @made
+    :taken => @taken
+    :left => @left
+  }
+}
+
+// What a version that makes and takes these weights counts for in this column.
+pub spec fn Column.amount(self, made: Int, taken: Int) -> Int {
+  match self {
+    :least(:made) | :most(:made) => made
+    :least(:taken) | :most(:taken) => taken
+    :least(:left) | :most(:left) => made - taken
+    :makers => if made > 0 { 1 } else { 0 }
+  }
+}
+
+pub spec fn Column.bounds(self, bound: Int, amount: Int) -> Bool {
+  if self is :least(_) { bound <= amount } else { amount <= bound }
+}
+
+// The least of the amounts or the most, as this column calls for.
+pub spec fn Column.extreme(self, amounts: [Int]) -> Int {
+  claim every amount in amounts { @bounds(result, amount) }
+  claim if amounts.is_empty() { result == 0 } else { amounts.has(result) }
+
+  last = amounts.last() else return 0
+  others = @extreme(amounts[..amounts.size - 1])
+  if amounts.size > 1 and @bounds(others, last) { others } else { last }
+}
+
 // One entry's share of a batch's balance, given a movement for each of its standing versions.
 // Entries are settled independently, so a batch's balance is the sum of their shares.
 pub fn share(rivals: [Movement]) -> Balance {
@@ -46,6 +90,22 @@ pub fn share(rivals: [Movement]) -> Balance {
       and (any rival in rivals { result.left.most == rival.made - rival.taken })
   }
 
+  claim every column: Column {
+    every rival in rivals {
+      column.bounds(result.column(column), column.amount(rival.made, rival.taken))
+    }
+  }
+
+  claim every column: Column {
+    if rivals.is_empty() {
+      result.column(column) == 0
+    } else {
+      any rival in rivals {
+        result.column(column) == column.amount(rival.made, rival.taken)
+      }
+    }
+  }
+
   Balance {
     made: Range.of(rivals.map(rival => Int(rival.made))),
     taken: Range.of(rivals.map(rival => Int(rival.taken))),
@@ -56,6 +116,10 @@ pub fn share(rivals: [Movement]) -> Balance {
 
 // The balance after one entry's share has changed.
 pub fn Balance.exchange(self, was: Balance, now: Balance) -> Balance {
+  claim every column: Column {
+    result.column(column) == @column(column) - was.column(column) + now.column(column)
+  }
+
   Balance {
     made: @made.exchange(was.made, now.made),
     taken: @taken.exchange(was.taken, now.taken),

@@ -2,10 +2,11 @@
 import error
 import graph
 import ./access { supervisor_role }
-import ./balance { Balance, movement, share }
+import ./balance { Balance, Column, movement, share }
 import ./circles
 import ./flags { batch_flags, entry_flags, Flag }
-import ./state { max_rivals, Replaced, State, Version, VersionKey }
+import ./ledger { adds_up, amount, has_no_empty_row, stored }
+import ./state { max_rivals, Replaced, stands, State, Version, VersionKey, Versions }
 import ./work { BatchId, EntryId, Flaw, Label, VersionId }
 
 pub type Outcome = recorded | already_recorded
@@ -18,6 +19,8 @@ pub fn record(edit state: State, role: Int, key: VersionKey, take version: Versi
       and saved.work == (old version).work
       and saved.replaces == (old version).replaces
   }
+
+  claim if succeeds and (old state).is_valid() { state.is_valid() }
 
   if version.replaces.size > 1 and role < supervisor_role {
     fail error.new(403, "Only a supervisor can settle rival versions.", code: "supervisor_only")
@@ -44,8 +47,12 @@ pub fn record(edit state: State, role: Int, key: VersionKey, take version: Versi
     fail error.conflict("A supervisor has to settle this entry first.", code: "too_many_rivals")
   }
 
-  for batch in batches_in(before + after) {
-    rebalance(edit state, batch, share_of(before, batch), share_of(after, batch), now)
+  exchange_shares(edit state, before, after, now)
+  prove every batch: BatchId, column: Column {
+    ledger.total(state.versions, batch, column) - ledger.total((old state).versions, batch, column)
+      == share_among(after, batch, column) - share_among(before, batch, column)
+  } by {
+    ledger.total_after_arrival((old state).versions, state.versions, key, batch, column)
   }
 
   reflag(edit state, key.0, flags_of(before), flags_of(after), now)
@@ -55,10 +62,91 @@ pub fn record(edit state: State, role: Int, key: VersionKey, take version: Versi
 }
 
 fn standing_versions(state: State, entry: EntryId) -> List<Frozen<Version>> {
-  state.standing(entry).map(key => state.version(key))
+  claim every batch: BatchId, column: Column {
+    share_among(result, batch, column) == ledger.share(state.versions, entry, batch, column)
+  }
+
+  keys = state.standing(entry)
+  rivals = keys.map(key => state.version(key))
+  prove every batch: BatchId, column: Column {
+    share_among(rivals, batch, column) == ledger.share(state.versions, entry, batch, column)
+  } by {
+    share_among_standing(state.versions, entry, keys, rivals, batch, column)
+  }
+
+  rivals
+}
+
+proof fn share_among_standing(
+  versions: Versions,
+  entry: EntryId,
+  keys: [VersionKey],
+  rivals: [Frozen<Version>],
+  batch: BatchId,
+  column: Column,
+) {
+  require every key: VersionKey { keys.has(key) == (key.0 == entry and stands(versions, key)) }
+  require keys.size == rivals.size,
+    every i, key in keys { identical(versions.row(key), some(rivals[i])) }
+  claim share_among(rivals, batch, column) == ledger.share(versions, entry, batch, column)
+
+  prove every i, rival in rivals {
+    amount(rival.work, batch, column) == ledger.amount_of(versions, keys[i], batch, column)
+  }
+}
+
+spec fn share_among(rivals: [Frozen<Version>], batch: BatchId, column: Column) -> Int {
+  opaque
+
+  claim every rival in rivals { column.bounds(result, amount(rival.work, batch, column)) }
+  claim if rivals.is_empty() {
+    result == 0
+  } else {
+    any rival in rivals { result == amount(rival.work, batch, column) }
+  }
+
+  amounts = rivals.map(rival => amount(rival.work, batch, column))
+  column.extreme(amounts)
+}
+
+// Brings the balances up to date, after an entry's standing versions have changed.
+fn exchange_shares(
+  edit state: State,
+  before: [Frozen<Version>],
+  after: [Frozen<Version>],
+  now: Moment,
+) {
+  claim identical(state.versions, (old state).versions)
+  claim if has_no_empty_row(old state) { has_no_empty_row(state) }
+  claim every batch: BatchId, column: Column {
+    stored(state, batch).column(column) - stored(old state, batch).column(column)
+      == share_among(after, batch, column) - share_among(before, batch, column)
+  }
+
+  batches = batches_in(before + after)
+  for touched in batches {
+    invariant identical(state.versions, (old state).versions)
+    invariant if has_no_empty_row(old state) { has_no_empty_row(state) }
+    invariant every batch: BatchId, column: Column {
+      stored(state, batch).column(column) - stored(old state, batch).column(column)
+        == if _rest.has(batch) {
+          0
+        } else {
+          share_among(after, batch, column) - share_among(before, batch, column)
+        }
+    }
+
+    rebalance(edit state, touched, share_of(before, touched), share_of(after, touched), now)
+  }
 }
 
 fn batches_in(versions: [Frozen<Version>]) -> Set<BatchId> {
+  claim every batch: BatchId {
+    result.has(batch) or every version in versions {
+      not version.work.takes.has(batch) and not version.work.makes.has(batch)
+    }
+  }
+
   var batches = Set<BatchId>()
   for version in versions {
     batches.extend(version.work.takes.keys())
@@ -69,6 +157,8 @@ fn batches_in(versions: [Frozen<Version>]) -> Set<BatchId> {
 }
 
 fn share_of(rivals: [Frozen<Version>], batch: BatchId) -> Balance {
+  claim every column: Column { result.column(column) == share_among(rivals, batch, column) }
+
   share(rivals.map(rival => movement(rival.work, batch)))
 }
 
@@ -84,6 +174,17 @@ fn rebalance(
   new_share: Balance,
   now: Moment,
 ) {
+  claim identical(state.versions, (old state).versions)
+  claim if has_no_empty_row(old state) { has_no_empty_row(state) }
+  claim every other: BatchId {
+    other == batch or stored(state, other) == stored(old state, other)
+  }
+
+  claim every column: Column {
+    stored(state, batch).column(column) - stored(old state, batch).column(column)
+      == new_share.column(column) - old_share.column(column)
+  }
+
   if old_share == new_share { return }
   before = state.balance(batch)
   after = before.exchange(old_share, new_share)

@@ -8,6 +8,7 @@ import server/store
 import ./access { supervisor_role }
 import ./balance { Balance }
 import ./flags { Flag }
+import ./ledger
 import ./work { BatchId, EntryId, Label, VersionId, Work }
 
 // Recording a version takes work for each batch of each rival, so this bounds a change's size.
@@ -80,10 +81,23 @@ pub fn State.version(self, key: VersionKey) -> Frozen<Version> {
 pub fn State.balance(self, batch: BatchId) -> Balance { @balances.get(batch) else Balance {} }
 
 // The terms in which the claims describe the sheet. They read the versions, and no index.
-pub spec fn State.has_replacement(self, key: VersionKey) -> Bool {
-  any other: VersionKey {
-    other.0 == key.0 and @versions.row(other) is some(version) and version.replaces.has(key.1)
+pub spec fn replaces(versions: Versions, later: VersionKey, earlier: VersionKey) -> Bool {
+  later.0 == earlier.0 and versions.row(later) is some(version) and version.replaces.has(earlier.1)
+}
+
+pub spec fn stands(versions: Versions, key: VersionKey) -> Bool {
+  versions.row(key) is not none and not any other: VersionKey { replaces(versions, other, key) }
+}
+
+// Whether the only difference is a new version under this key.
+pub spec fn gains(before: Versions, after: Versions, key: VersionKey) -> Bool {
+  before.row(key) is none and after.row(key) is not none and every other: VersionKey {
+    other == key or identical(after.row(other), before.row(other))
   }
+}
+
+pub spec fn State.has_replacement(self, key: VersionKey) -> Bool {
+  any other: VersionKey { replaces(@versions, other, key) }
 }
 
 pub spec fn State.takes(self, key: VersionKey, batch: BatchId) -> Bool {
@@ -137,6 +151,11 @@ pub fn State.flagged(self, flag: Flag) -> List<Label> {
   @flags.all().under(flag.name).keys().map(key => copy key.1)
 }
 
+// What the derived tables have to say about the versions. `rules` has every change prove it.
+pub spec fn State.is_valid(self) -> Bool { ledger.adds_up(self) }
+
+pub proof fn new_sheet_is_valid() { claim State {}.is_valid() }
+
 pub State is saved_state.Stored {
   fn rules(before: State, after: State, edit tx: Tx) {
     // A new table won't compile until it's listed here.
@@ -156,5 +175,9 @@ pub State is saved_state.Stored {
 
     kept_settling = tx.keeps_rule("only a supervisor replaces several versions at once", may_settle)
     proved require kept_settling
+
+    if not tx.skips_proof {
+      proved require if before.is_valid() { after.is_valid() }
+    }
   }
 }

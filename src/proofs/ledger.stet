@@ -1,0 +1,75 @@
+part of ledger
+
+// A new version only moves the totals by its own entry's share.
+pub proof fn total_after_arrival(
+  before: Versions,
+  after: Versions,
+  key: VersionKey,
+  batch: BatchId,
+  column: Column,
+) {
+  require gains(before, after, key)
+  claim total(after, batch, column) - total(before, batch, column)
+    == share(after, key.0, batch, column) - share(before, key.0, batch, column)
+
+  prove every entry: EntryId {
+    if entry != key.0 {
+      share(after, entry, batch, column) == share(before, entry, batch, column)
+    }
+  } by {
+    other_share_stays(before, after, key, entry, batch, column)
+  }
+
+  sums_differ_at(
+    entries(before),
+    entries(after),
+    key.0,
+    entry => share(before, entry, batch, column),
+    entry => share(after, entry, batch, column),
+  )
+  unfold total(after, batch, column)
+  unfold total(before, batch, column)
+}
+
+proof fn other_share_stays(
+  before: Versions,
+  after: Versions,
+  key: VersionKey,
+  entry: EntryId,
+  batch: BatchId,
+  column: Column,
+) {
+  require gains(before, after, key), entry != key.0
+  claim share(after, entry, batch, column) == share(before, entry, batch, column)
+
+  prove every other: VersionKey {
+    if other.0 == entry { stands(after, other) == stands(before, other) }
+  }
+}
+
+// Two lists without repeats have the same items, in any order, but for `item`.
+proof fn sums_differ_at(
+  xs: [EntryId],
+  ys: [EntryId],
+  item: EntryId,
+  f: fn(EntryId) -> Int,
+  g: fn(EntryId) -> Int,
+) {
+  require is_distinct(xs), is_distinct(ys)
+  require every x in xs { x == item or (ys.has(x) and f(x) == g(x)) }
+  require every y in ys { y == item or xs.has(y) }
+  claim ys.sum(g) - (if ys.has(item) { g(item) } else { 0 })
+    == xs.sum(f) - (if xs.has(item) { f(item) } else { 0 })
+  decreases xs.size + ys.size
+
+  if ys.find(item) is some(at) {
+    sums_differ_at(xs, ys.without(at), item, f, g)
+  } else if xs.last() is some(last) {
+    rest = xs[..xs.size - 1]
+    if ys.find(last) is some(at) {
+      sums_differ_at(rest, ys.without(at), item, f, g)
+    } else {
+      sums_differ_at(rest, ys, item, f, g)
+    }
+  }
+}
