@@ -13,7 +13,18 @@ pub table Flag.subject(self) -> Subject {
   :rival_versions or :unbalanced               => :entry
 }
 
+pub spec fn Flag.is_due(self, balance: Balance) -> Bool {
+  match self {
+    :missing_source => balance.taken.most > 0 and balance.made.least == 0
+    :overdrawn => balance.left.least < 0 and balance.made.most > 0
+    :made_twice => balance.makers > 1
+    :rival_versions | :unbalanced => false
+  }
+}
+
 pub fn batch_flags(balance: Balance) -> List<Flag> {
+  claim every flag: Flag { result.has(flag) == flag.is_due(balance) }
+
   var flags = List<Flag>()
   if balance.taken.most > 0 and balance.made.least == 0 { flags.push(:missing_source) }
 

@@ -1,8 +1,9 @@
-// What each batch's balance has to be, worked out afresh from the versions. Nothing here runs. It's
-// what the claims hold the running totals to, so it calls none of the code that keeps them.
+// What the balances and the flags have to be, worked out afresh from the versions. Nothing here
+// runs. It's what the claims hold those tables to, so it calls none of the code that keeps them.
 import ./balance { Balance, Column, Figure }
+import ./flags { Flag }
 import ./state { gains, stands, State, VersionKey, Versions }
-import ./work { BatchId, EntryId, Work }
+import ./work { BatchId, EntryId, Label, Work }
 
 part proofs/ledger
 
@@ -19,6 +20,40 @@ pub spec fn has_no_empty_row(state: State) -> Bool {
 
 pub spec fn stored(state: State, batch: BatchId) -> Balance {
   state.balances.row(batch) else Balance {}
+}
+
+pub spec fn batch_flags_match(state: State) -> Bool {
+  every flag: Flag, batch: BatchId {
+    if flag.subject() is :batch {
+      state.has_flag(flag, batch) == flag.is_due(stored(state, batch))
+    }
+  }
+}
+
+pub spec fn entry_flags_match(state: State) -> Bool {
+  every entry: EntryId {
+    state.has_flag(:rival_versions, entry) == has_rivals(state.versions, entry)
+      and state.has_flag(:unbalanced, entry) == is_unbalanced(state.versions, entry)
+  }
+}
+
+pub spec fn has_rivals(versions: Versions, entry: EntryId) -> Bool {
+  any one: VersionKey, other: VersionKey {
+    one.0 == entry
+      and other.0 == entry
+      and one != other
+      and stands(versions, one)
+      and stands(versions, other)
+  }
+}
+
+pub spec fn is_unbalanced(versions: Versions, entry: EntryId) -> Bool {
+  any key: VersionKey {
+    key.0 == entry
+      and stands(versions, key)
+      and versions.row(key) is some(version)
+      and not version.work.is_balanced()
+  }
 }
 
 pub spec fn total(versions: Versions, batch: BatchId, column: Column) -> Int {

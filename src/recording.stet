@@ -5,7 +5,7 @@ import ./access { supervisor_role }
 import ./balance { Balance, Column, movement, share }
 import ./circles
 import ./flags { batch_flags, entry_flags, Flag }
-import ./ledger { adds_up, amount, has_no_empty_row, stored }
+import ./ledger { amount, batch_flags_match, has_no_empty_row, stored }
 import ./state { max_rivals, Replaced, stands, State, Version, VersionKey, Versions }
 import ./work { BatchId, EntryId, Flaw, Label, VersionId }
 
@@ -56,6 +56,16 @@ pub fn record(edit state: State, role: Int, key: VersionKey, take version: Versi
   }
 
   reflag(edit state, key.0, flags_of(before), flags_of(after), now)
+  prove every entry: EntryId {
+    if entry != key.0 {
+      ledger.has_rivals(state.versions, entry) == ledger.has_rivals((old state).versions, entry)
+        and ledger.is_unbalanced(state.versions, entry)
+          == ledger.is_unbalanced((old state).versions, entry)
+    }
+  } by {
+    ledger.other_entries_stay((old state).versions, state.versions, key, entry)
+  }
+
   if circles.may_close_circle(state, key) { state.suspects.put(key, ()) }
 
   :recorded
@@ -65,6 +75,10 @@ fn standing_versions(state: State, entry: EntryId) -> List<Frozen<Version>> {
   claim every batch: BatchId, column: Column {
     share_among(result, batch, column) == ledger.share(state.versions, entry, batch, column)
   }
+
+  claim (result.size > 1) == ledger.has_rivals(state.versions, entry)
+  claim (any rival in result { not rival.work.is_balanced() })
+    == ledger.is_unbalanced(state.versions, entry)
 
   keys = state.standing(entry)
   rivals = keys.map(key => state.version(key))
@@ -109,6 +123,16 @@ spec fn share_among(rivals: [Frozen<Version>], batch: BatchId, column: Column) -
   column.extreme(amounts)
 }
 
+// Balances may have changed, and their batches' flags have followed.
+spec fn only_rebalances(was: State, now: State) -> Bool {
+  identical(now, State { ..was, balances: now.balances, flags: now.flags })
+    and (if has_no_empty_row(was) { has_no_empty_row(now) })
+    and (if batch_flags_match(was) { batch_flags_match(now) })
+    and every flag: Flag, entry: EntryId {
+      if flag.subject() is :entry { now.has_flag(flag, entry) == was.has_flag(flag, entry) }
+    }
+}
+
 // Brings the balances up to date, after an entry's standing versions have changed.
 fn exchange_shares(
   edit state: State,
@@ -116,8 +140,7 @@ fn exchange_shares(
   after: [Frozen<Version>],
   now: Moment,
 ) {
-  claim identical(state.versions, (old state).versions)
-  claim if has_no_empty_row(old state) { has_no_empty_row(state) }
+  claim only_rebalances(old state, state)
   claim every batch: BatchId, column: Column {
     stored(state, batch).column(column) - stored(old state, batch).column(column)
       == share_among(after, batch, column) - share_among(before, batch, column)
@@ -125,8 +148,7 @@ fn exchange_shares(
 
   batches = batches_in(before + after)
   for touched in batches {
-    invariant identical(state.versions, (old state).versions)
-    invariant if has_no_empty_row(old state) { has_no_empty_row(state) }
+    invariant only_rebalances(old state, state)
     invariant every batch: BatchId, column: Column {
       stored(state, batch).column(column) - stored(old state, batch).column(column)
         == if _rest.has(batch) {
@@ -163,6 +185,10 @@ fn share_of(rivals: [Frozen<Version>], batch: BatchId) -> Balance {
 }
 
 fn flags_of(rivals: [Frozen<Version>]) -> List<Flag> {
+  claim every flag in result { flag.subject() is :entry }
+  claim result.has(:rival_versions) == (rivals.size > 1)
+  claim result.has(:unbalanced) == any rival in rivals { not rival.work.is_balanced() }
+
   entry_flags(rivals.map(rival => rival.work.totals().discrepancy))
 }
 
@@ -174,8 +200,7 @@ fn rebalance(
   new_share: Balance,
   now: Moment,
 ) {
-  claim identical(state.versions, (old state).versions)
-  claim if has_no_empty_row(old state) { has_no_empty_row(state) }
+  claim only_rebalances(old state, state)
   claim every other: BatchId {
     other == batch or stored(state, other) == stored(old state, other)
   }
@@ -199,11 +224,33 @@ fn rebalance(
 
 // A flag that stays up keeps the time when it was raised.
 fn reflag(edit state: State, subject: Label, before: [Flag], after: [Flag], now: Moment) {
-  for flag in before {
+  claim identical(state, State { ..old state, flags: state.flags })
+  claim every flag: Flag, other: Label {
+    state.has_flag(flag, other)
+      == if other == subject and before.has(flag) != after.has(flag) {
+        after.has(flag)
+      } else {
+        (old state).has_flag(flag, other)
+      }
+  }
+
+  for at, flag in before {
+    invariant every each_flag: Flag, other: Label {
+      is_lowered = other == subject and before[..at].has(each_flag) and not after.has(each_flag)
+      state.has_flag(each_flag, other)
+        == ((old state).has_flag(each_flag, other) and not is_lowered)
+    }
+
     if not after.has(flag) { state.flags.remove((flag.name, subject)) }
   }
 
-  for flag in after {
+  spec lowered = state
+  for at, flag in after {
+    invariant every each_flag: Flag, other: Label {
+      is_raised = other == subject and after[..at].has(each_flag) and not before.has(each_flag)
+      state.has_flag(each_flag, other) == (lowered.has_flag(each_flag, other) or is_raised)
+    }
+
     if not before.has(flag) { state.flags.put((flag.name, subject), now) }
   }
 }

@@ -108,6 +108,10 @@ pub spec fn State.makes(self, key: VersionKey, batch: BatchId) -> Bool {
   @versions.row(key) is some(version) and version.work.makes.has(batch)
 }
 
+pub spec fn State.has_flag(self, flag: Flag, subject: Label) -> Bool {
+  @flags.row((flag.name, subject)) is not none
+}
+
 pub fn State.is_replaced(self, key: VersionKey) -> Bool {
   claim result == @has_replacement(key)
 
@@ -120,6 +124,8 @@ pub fn State.standing(self, entry: EntryId) -> List<VersionKey> {
     result.has(key)
       == (key.0 == entry and @versions.row(key) is not none and not @has_replacement(key))
   }
+
+  claim ledger.is_distinct(result)
 
   @versions.all().under(entry).keys().filter(key => not @is_replaced(key))
 }
@@ -143,16 +149,22 @@ pub fn State.makers(self, batch: BatchId) -> List<VersionKey> {
 }
 
 pub fn State.is_flagged(self, flag: Flag, subject: Label) -> Bool {
+  claim result == @has_flag(flag, subject)
+
   @flags.has((flag.name, subject))
 }
 
 // The batches or the entries that have this flag, in the order of their names.
 pub fn State.flagged(self, flag: Flag) -> List<Label> {
+  claim every subject: Label { result.has(subject) == @has_flag(flag, subject) }
+
   @flags.all().under(flag.name).keys().map(key => copy key.1)
 }
 
 // What the derived tables have to say about the versions. `rules` has every change prove it.
-pub spec fn State.is_valid(self) -> Bool { ledger.adds_up(self) }
+pub spec fn State.is_valid(self) -> Bool {
+  ledger.adds_up(self) and ledger.batch_flags_match(self) and ledger.entry_flags_match(self)
+}
 
 pub proof fn new_sheet_is_valid() { claim State {}.is_valid() }
 

@@ -31,6 +31,21 @@ pub proof fn total_after_arrival(
   unfold total(before, batch, column)
 }
 
+pub proof fn other_entries_stay(
+  before: Versions,
+  after: Versions,
+  key: VersionKey,
+  entry: EntryId,
+) {
+  require gains(before, after, key), entry != key.0
+  claim has_rivals(after, entry) == has_rivals(before, entry)
+  claim is_unbalanced(after, entry) == is_unbalanced(before, entry)
+
+  prove every other: VersionKey {
+    if other.0 == entry { stands(after, other) == stands(before, other) }
+  }
+}
+
 proof fn other_share_stays(
   before: Versions,
   after: Versions,
