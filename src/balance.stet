@@ -13,7 +13,7 @@ pub fn movement(work: Work, batch: BatchId) -> Movement {
 
 pub data Range is Json { least: Int = 0, most: Int = 0 }
 
-spec fn Range.covers(self, grams: Int) -> Bool { @least <= grams <= @most }
+pub spec fn Range.covers(self, grams: Int) -> Bool { @least <= grams <= @most }
 
 fn Range.of(values: [Int]) -> Range {
   least = values.min() else return Range {}

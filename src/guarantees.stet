@@ -1,0 +1,142 @@
+// What follows for the people who rely on the sheet, given that every change keeps it valid. These
+// speak of the versions that were sent, and not of how the totals and the flags are worked out.
+import ./balance { Balance, Column, Figure }
+import ./ledger { amount_of, entries, has_rivals, share, stored, total }
+import ./state { stands, State, VersionKey, Versions }
+import ./work { BatchId, EntryId, Label, VersionId }
+
+part proofs/guarantees
+
+// Whether `winner` picks a standing version of each entry.
+pub spec fn is_settlement(versions: Versions, winner: fn(EntryId) -> VersionId) -> Bool {
+  every entry in entries(versions) { stands(versions, (entry, winner(entry))) }
+}
+
+// The grams of a batch that were made, taken or left, if the winners are the true versions.
+pub spec fn weight(
+  versions: Versions,
+  winner: fn(EntryId) -> VersionId,
+  batch: BatchId,
+  figure: Figure,
+) -> Int {
+  entries(versions).sum(entry => amount_of(versions, (entry, winner(entry)), batch, :most(figure)))
+}
+
+// However the rivals are settled, a batch's true weights are in the ranges that it shows.
+pub proof fn ranges_hold_true_weight(
+  state: State,
+  winner: fn(EntryId) -> VersionId,
+  batch: BatchId,
+  figure: Figure,
+) {
+  require state.is_valid(), is_settlement(state.versions, winner)
+  claim stored(state, batch).range(figure).covers(weight(state.versions, winner, batch, figure))
+
+  versions = state.versions
+  sum_le(
+    entries(versions),
+    entry => share(versions, entry, batch, :least(figure)),
+    entry => amount_of(versions, (entry, winner(entry)), batch, :most(figure)),
+  )
+  sum_le(
+    entries(versions),
+    entry => amount_of(versions, (entry, winner(entry)), batch, :most(figure)),
+    entry => share(versions, entry, batch, :most(figure)),
+  )
+  column_is_total(state, batch, :least(figure))
+  column_is_total(state, batch, :most(figure))
+}
+
+// A batch's weights are exact unless an entry that mentions it has rivals.
+pub proof fn undisputed_weight_is_exact(state: State, batch: BatchId, figure: Figure) {
+  require state.is_valid()
+  require every key: VersionKey {
+    if mentions(state, key, batch) { not has_rivals(state.versions, key.0) }
+  }
+
+  claim stored(state, batch).range(figure).least == stored(state, batch).range(figure).most
+
+  versions = state.versions
+  sum_same(
+    entries(versions),
+    entry => share(versions, entry, batch, :least(figure)),
+    entry => share(versions, entry, batch, :most(figure)),
+  )
+  column_is_total(state, batch, :least(figure))
+  column_is_total(state, batch, :most(figure))
+}
+
+// If any way of settling the rivals takes more of a batch than was made, the supervisor is told.
+pub proof fn shortfall_is_flagged(state: State, winner: fn(EntryId) -> VersionId, batch: BatchId) {
+  require state.is_valid(), is_settlement(state.versions, winner)
+  require weight(state.versions, winner, batch, :taken)
+    > weight(state.versions, winner, batch, :made)
+  claim state.has_flag(:overdrawn, batch) or state.has_flag(:missing_source, batch)
+
+  ranges_hold_true_weight(state, winner, batch, :made)
+  ranges_hold_true_weight(state, winner, batch, :taken)
+  ranges_hold_true_weight(state, winner, batch, :left)
+  prove weight(state.versions, winner, batch, :left)
+    == weight(state.versions, winner, batch, :made) - weight(state.versions, winner, batch, :taken)
+  positive_total(state, batch, :least(:made))
+}
+
+pub spec fn mentions(state: State, key: VersionKey, batch: BatchId) -> Bool {
+  stands(state.versions, key) and (state.takes(key, batch) or state.makes(key, batch))
+}
+
+pub spec fn is_on_sheet(state: State, batch: BatchId) -> Bool {
+  any key: VersionKey { mentions(state, key, batch) }
+}
+
+pub proof fn mentioned_batch_has_balance(state: State, batch: BatchId) {
+  require state.is_valid()
+  claim (state.balances.row(batch) is not none) == is_on_sheet(state, batch)
+
+  if is_on_sheet(state, batch) {
+    positive_total(state, batch, :most(:made))
+    positive_total(state, batch, :most(:taken))
+  } else {
+    prove every column: Column { stored(state, batch).column(column) == 0 } by {
+      column_is_total(state, batch, column)
+      sum_bounds(
+        entries(state.versions),
+        entry => share(state.versions, entry, batch, column),
+        0,
+        0,
+      )
+    }
+
+    columns_decide(stored(state, batch), Balance {})
+  }
+}
+
+// Whether a standing version takes the batch, and no entry makes it whichever of its rivals wins.
+pub spec fn is_missing(state: State, batch: BatchId) -> Bool {
+  (any key: VersionKey { stands(state.versions, key) and state.takes(key, batch) })
+    and not any entry: EntryId { surely_makes(state, entry, batch) }
+}
+
+pub spec fn surely_makes(state: State, entry: EntryId, batch: BatchId) -> Bool {
+  (any key: VersionKey { key.0 == entry and stands(state.versions, key) })
+    and every key: VersionKey {
+      if key.0 == entry and stands(state.versions, key) { state.makes(key, batch) }
+    }
+}
+
+pub proof fn missing_source_is_flagged(state: State, batch: BatchId) {
+  require state.is_valid()
+  claim state.has_flag(:missing_source, batch) == is_missing(state, batch)
+
+  positive_total(state, batch, :least(:made))
+  positive_total(state, batch, :most(:taken))
+  prove every entry: EntryId {
+    surely_makes(state, entry, batch) == (share(state.versions, entry, batch, :least(:made)) > 0)
+  }
+
+  prove every key: VersionKey {
+    if stands(state.versions, key) and state.takes(key, batch) {
+      share(state.versions, key.0, batch, :most(:taken)) > 0
+    }
+  }
+}
