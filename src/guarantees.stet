@@ -2,8 +2,9 @@
 // speak of the versions that were sent, and not of how the totals and the flags are worked out.
 import ./balance { Balance, Column, Figure }
 import ./ledger { amount_of, entries, has_rivals, share, stored, total }
-import ./state { stands, State, VersionKey, Versions }
-import ./work { BatchId, EntryId, Label, VersionId }
+import ./state { replaces, stands, State, VersionKey, Versions }
+import ./work { BatchId, EntryId, Label, VersionId, Work }
+import ./flags
 
 part proofs/guarantees
 
@@ -139,4 +140,33 @@ pub proof fn missing_source_is_flagged(state: State, batch: BatchId) {
       share(state.versions, key.0, batch, :most(:taken)) > 0
     }
   }
+}
+
+// Whether two sheets have the same versions, whoever sent them and whenever they came.
+pub spec fn say_the_same(one: Versions, other: Versions) -> Bool {
+  every key: VersionKey {
+    match (one.row(key), other.row(key)) {
+      (some(a), some(b)) => a.work == b.work and a.replaces == b.replaces
+      (none, none) => true
+      else => false
+    }
+  }
+}
+
+// The balances and the flags depend on which versions have arrived, and not on their order.
+pub proof fn order_makes_no_difference(one: State, other: State, subject: Label) {
+  require one.is_valid(), other.is_valid(), say_the_same(one.versions, other.versions)
+  claim stored(one, subject) == stored(other, subject)
+  claim every flag: flags.Flag { one.has_flag(flag, subject) == other.has_flag(flag, subject) }
+
+  same_standing(one.versions, other.versions)
+  prove every column: Column {
+    stored(one, subject).column(column) == stored(other, subject).column(column)
+  } by {
+    same_total(one.versions, other.versions, subject, column)
+  }
+
+  columns_decide(stored(one, subject), stored(other, subject))
+  same_entry_flags(one.versions, other.versions, subject)
+  same_entry_flags(other.versions, one.versions, subject)
 }

@@ -39,3 +39,65 @@ proof fn columns_decide(a: Balance, b: Balance) {
     and a.range(:taken) == b.range(:taken)
     and a.range(:left) == b.range(:left)
 }
+
+proof fn same_standing(one: Versions, other: Versions) {
+  require say_the_same(one, other)
+  claim every key: VersionKey { stands(one, key) == stands(other, key) }
+
+  prove every later: VersionKey, key: VersionKey {
+    replaces(one, later, key) == replaces(other, later, key)
+  }
+}
+
+proof fn same_total(one: Versions, other: Versions, batch: BatchId, column: Column) {
+  require say_the_same(one, other)
+  claim total(one, batch, column) == total(other, batch, column)
+
+  same_standing(one, other)
+  prove every key: VersionKey {
+    amount_of(one, key, batch, column) == amount_of(other, key, batch, column)
+  }
+
+  prove every entry: EntryId {
+    share(one, entry, batch, column) == share(other, entry, batch, column)
+  }
+
+  if entries(one).first() is some(first) {
+    ledger.sums_differ_at(
+      entries(one),
+      entries(other),
+      first,
+      entry => share(one, entry, batch, column),
+      entry => share(other, entry, batch, column),
+    )
+  } else {
+    prove entries(other).first() is none
+  }
+
+  unfold total(one, batch, column)
+  unfold total(other, batch, column)
+}
+
+proof fn same_entry_flags(one: Versions, other: Versions, entry: EntryId) {
+  require say_the_same(one, other)
+  claim if has_rivals(one, entry) { has_rivals(other, entry) }
+  claim if ledger.is_unbalanced(one, entry) { ledger.is_unbalanced(other, entry) }
+
+  same_standing(one, other)
+  prove every key: VersionKey {
+    if one.row(key) is some(a) and other.row(key) is some(b) {
+      a.work.is_balanced() == b.work.is_balanced()
+    }
+  } by {
+    if one.row(key) is some(a) and other.row(key) is some(b) { same_balance(a.work, b.work) }
+  }
+}
+
+// Equal works may list their batches in different orders.
+proof fn same_balance(a: Work, b: Work) {
+  require a == b
+  claim a.is_balanced() == b.is_balanced()
+
+  permutation_of_equal_maps(a.takes, b.takes)
+  permutation_of_equal_maps(a.makes, b.makes)
+}

@@ -63,7 +63,7 @@ proof fn other_share_stays(
 }
 
 // Two lists without repeats have the same items, in any order, but for `item`.
-proof fn sums_differ_at(
+pub proof fn sums_differ_at(
   xs: [EntryId],
   ys: [EntryId],
   item: EntryId,
