@@ -17,7 +17,7 @@ fn send_rinsing(edit state: State, entry: Str, source: Str, product: Str) {
 
 // Batch b0 is rinsed into b1, and so on up to `last`.
 fn chain(last: Int) -> State {
-  var state = State {}
+  var state = State { has_all_suspects: true }
   for i in 0..last { send_rinsing(edit state, "e{i}", "b{i}", "b{i + 1}") }
   state
 }
@@ -46,7 +46,8 @@ test "a circle that was saved before there were suspects is found by searching t
   var state = chain(3)
   send_rinsing(edit state, "closer", "b2", "b1")
   circular = on_sheet(state)
-  state.suspects = store.Table()
+  state = State { ..state, suspects: store.Table(), has_all_suspects: false }
+  expect on_sheet(state) == circular
 
   note_all_suspects(edit state)
   expect circular.size == 4 and on_sheet(state) == circular and state.has_all_suspects

@@ -66,7 +66,11 @@ pub fn record(edit state: State, role: Int, key: VersionKey, take version: Versi
     ledger.other_entries_stay((old state).versions, state.versions, key, entry)
   }
 
-  if circles.may_close_circle(state, key) { state.suspects.put(key, ()) }
+  proof if circles.are_all_suspected(old state) {
+    circles.others_stay_suspected(old state, state, key)
+  }
+
+  circles.note_arrival(edit state, key)
 
   :recorded
 }

@@ -262,7 +262,7 @@ fn expect_traces(state: State, sheet: [Sent]) {
 }
 
 test "weights and flags match the model after each arrival" (seed: u64) {
-  var rng = random.new(seed), state = State {}
+  var rng = random.new(seed), state = State { has_all_suspects: true }
   sheet = random_sheet(edit rng)
   for at, sent in sheet {
     expect send(edit state, sent) is :recorded
@@ -271,14 +271,16 @@ test "weights and flags match the model after each arrival" (seed: u64) {
 }
 
 test "traces match the model" (seed: u64) {
-  var rng = random.new(seed), state = State {}
+  var rng = random.new(seed), state = State { has_all_suspects: true }
   sheet = random_sheet(edit rng)
   for sent in sheet { _ = send(edit state, sent) }
   expect_traces(state, sheet)
 }
 
 test "neither the order of arrival nor a repeat makes any difference" (seed: u64) {
-  var rng = random.new(seed), first = State {}, second = State {}
+  var rng = random.new(seed)
+  var first = State { has_all_suspects: true }
+  var second = State { has_all_suspects: true }
   sheet = random_sheet(edit rng)
   var twice = sheet + sheet
   rng.shuffle(edit twice)
@@ -315,7 +317,7 @@ fn refusal_of(edit state: State, sent: Sent) -> Text? {
 
 // Here anyone sends anything, so names clash, corrections go in circles and stations try to settle.
 test "only what the model refuses is refused, and it leaves no mark" (seed: u64) {
-  var rng = random.new(seed), state = State {}, sheet = List<Sent>()
+  var rng = random.new(seed), state = State { has_all_suspects: true }, sheet = List<Sent>()
   for _ in 0..12 {
     replaces =
       Set.of(List.filled_by(Size(rng.below(3)), _ => VersionId(version_names[rng.below(4)])))

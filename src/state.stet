@@ -7,6 +7,7 @@ import server/saved_state { Tx }
 import server/store
 import ./access { supervisor_role }
 import ./balance { Balance }
+import ./circles
 import ./flags { Flag }
 import ./ledger
 import ./work { BatchId, EntryId, Label, VersionId, Work }
@@ -66,6 +67,7 @@ pub type State {
   pub suspects: store.Table<VersionKey, ()> = store.Table(),
 
   // False for a sheet that was saved before there were suspects, until `main` has searched it.
+  // Without them, each forward trace would have to.
   pub has_all_suspects: Bool = false,
 }
 
@@ -163,7 +165,10 @@ pub fn State.flagged(self, flag: Flag) -> List<Label> {
 
 // What the derived tables have to say about the versions. `rules` has every change prove it.
 pub spec fn State.is_valid(self) -> Bool {
-  ledger.adds_up(self) and ledger.batch_flags_match(self) and ledger.entry_flags_match(self)
+  ledger.adds_up(self)
+    and ledger.batch_flags_match(self)
+    and ledger.entry_flags_match(self)
+    and (not @has_all_suspects or circles.are_all_suspected(self))
 }
 
 pub proof fn new_sheet_is_valid() { claim State {}.is_valid() }

@@ -26,6 +26,12 @@ pub spec fn leads(state: State, direction: Direction, stop: Stop, next: Stop) ->
   }
 }
 
+pub spec fn is_closed(state: State, direction: Direction, stops: Set<Stop>) -> Bool {
+  every stop: Stop, next: Stop {
+    if stops.has(stop) and leads(state, direction, stop, next) { stops.has(next) }
+  }
+}
+
 pub fn next_stops(state: State, direction: Direction, stop: Stop) -> List<Stop> {
   claim every next: Stop {
     if leads(state, direction, stop, next) { result.has(next) }
@@ -50,9 +56,7 @@ pub fn walk(
   limit: Int = system.no_limit,
 ) -> Set<Stop> {
   claim every start in starts { result.has(start) }
-  claim result.size > limit or every stop: Stop, next: Stop {
-    if result.has(stop) and leads(state, direction, stop, next) { result.has(next) }
-  }
+  claim result.size > limit or is_closed(state, direction, result)
 
   var reached = Set.of(starts), pending = copy starts
   while pending.pop() is some(current) {
