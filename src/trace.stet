@@ -1,9 +1,10 @@
 // What a trace reports: forward to the cartons, or back to the ingredients.
 import json { Json }
 import ./balance { Range }
-import ./circles
+import ./circles { goes_round }
 import ./flags { Flag }
-import ./state { State, VersionKey }
+import ./guarantees { is_missing, is_on_sheet }
+import ./state { stands, State, VersionKey }
 import ./walking { batches_among, entries_among, Stop, versions_among, walk }
 import ./work { BatchId, Description, EntryId, Grams, Step, VersionId }
 
@@ -50,19 +51,59 @@ spec fn Forward.lists(self, batch: BatchId) -> Bool {
   @cartons.has(batch) or any stock in @batches { stock.batch == batch }
 }
 
+// It lists whatever an unsettled version makes from something that it lists.
+spec fn Forward.leaves_nothing_out(self, state: State) -> Bool {
+  (every source: BatchId, product: BatchId {
+    if @lists(source) and feeds(state, source, product) { @lists(product) }
+  })
+    and every batch: BatchId {
+      @cartons.has(batch) == (@lists(batch) and is_packed(state, batch))
+    }
+}
+
+// It's complete only if the sheet has no missing source and no circle, and it says why if not.
+spec fn Forward.admits_gaps(self, state: State) -> Bool {
+  @complete == (@missing_sources.is_empty() and @circular_batches.is_empty())
+    and (every batch: BatchId { @missing_sources.has(batch) == is_missing(state, batch) })
+    and every circle: List<Stop> {
+      if goes_round(state, circle) { names_one(@circular_batches, circle) }
+    }
+}
+
+spec fn names_one(batches: [BatchId], circle: [Stop]) -> Bool {
+  any batch: BatchId { batches.has(batch) and circle.has(:batch(batch)) }
+}
+
 // It's none if no standing version mentions the batch.
 pub fn forward_from_batch(state: State, batch: BatchId) -> Forward? {
+  claim if state.is_valid() { (result is not none) == is_on_sheet(state, batch) }
+  claim if result is some(found) { found.lists(batch) and found.leaves_nothing_out(state) }
+  claim if state.is_valid() and result is some(found) { found.admits_gaps(state) }
+
+  proof if state.is_valid() { guarantees.mentioned_batch_has_balance(state, batch) }
   if state.balances.has(batch) { forward(state, [Stop.batch(batch)]) } else { none }
 }
 
 // This follows all that an entry made, such as each pallet of one delivery.
 pub fn forward_from_entry(state: State, entry: EntryId) -> Forward? {
+  claim (result is not none)
+    == any key: VersionKey { key.0 == entry and stands(state.versions, key) }
+
+  // It starts from all that any of the entry's rivals made.
+  claim every key: VersionKey, batch: BatchId {
+    if key.0 == entry and stands(state.versions, key) and state.makes(key, batch) {
+      result is some(found) and found.lists(batch)
+    }
+  }
+
+  claim if result is some(found) { found.leaves_nothing_out(state) }
+  claim if state.is_valid() and result is some(found) { found.admits_gaps(state) }
+
   starts = state.standing(entry).map(key => Stop.version(key))
   if starts.is_empty() { none } else { forward(state, starts) }
 }
 
 fn forward(state: State, starts: [Stop]) -> Forward {
-  // It lists where it starts, and whatever an unsettled version makes from something that it lists.
   claim every batch: BatchId {
     if starts.has(:batch(batch)) { result.lists(batch) }
   }
@@ -71,13 +112,8 @@ fn forward(state: State, starts: [Stop]) -> Forward {
     if starts.has(:version(key)) and state.makes(key, batch) { result.lists(batch) }
   }
 
-  claim every source: BatchId, product: BatchId {
-    if result.lists(source) and feeds(state, source, product) { result.lists(product) }
-  }
-
-  claim every batch: BatchId {
-    result.cartons.has(batch) == (result.lists(batch) and is_packed(state, batch))
-  }
+  claim result.leaves_nothing_out(state)
+  claim if state.is_valid() { result.admits_gaps(state) }
 
   reached = walk(state, :downstream, starts)
   batches = batches_among(reached)
@@ -86,8 +122,8 @@ fn forward(state: State, starts: [Stop]) -> Forward {
 
   // The entry that made a missing source could have taken from any batch, and so could an entry on
   // a circle. The walk stops short of such a gap and never sees it, so all on the sheet count.
-  missing_sources = state.flagged(Flag.missing_source)
-  circular_batches = batches_among(circles.on_sheet(state))
+  missing_sources = all_missing(state)
+  circular_batches = all_circular(state)
   gaps = missing_sources + circular_batches
   beyond_gaps = walk(state, :downstream, gaps.map(batch => Stop.batch(batch)))
 
@@ -105,6 +141,30 @@ fn forward(state: State, starts: [Stop]) -> Forward {
     cartons_in_doubt: batches_among(beyond_gaps)
       .filter(batch => not packed.has(batch) and is_carton(state, batch)),
   }
+}
+
+fn all_missing(state: State) -> List<BatchId> {
+  claim every batch: BatchId {
+    if state.is_valid() { result.has(batch) == is_missing(state, batch) }
+  }
+
+  prove every batch: BatchId {
+    if state.is_valid() {
+      state.has_flag(:missing_source, batch) == is_missing(state, batch)
+    }
+  } by {
+    guarantees.missing_source_is_flagged(state, batch)
+  }
+
+  state.flagged(Flag.missing_source)
+}
+
+fn all_circular(state: State) -> List<BatchId> {
+  claim every circle: List<Stop> {
+    if state.is_valid() and goes_round(state, circle) { names_one(result, circle) }
+  }
+
+  batches_among(circles.on_sheet(state))
 }
 
 // The weight is all that went into that entry, and not the traced batch's part of it.
@@ -142,30 +202,51 @@ spec fn lists_additions(ingredients: [Ingredient], state: State, key: VersionKey
   }
 }
 
+// It lists whatever an unsettled version takes to make something that it lists, and all that such
+// a version added, which includes what was delivered.
+spec fn Back.leaves_nothing_out(self, state: State) -> Bool {
+  (every source: BatchId, product: BatchId {
+    if @batches.has(product) and feeds(state, source, product) { @batches.has(source) }
+  })
+    and every key: VersionKey, batch: BatchId {
+      if @batches.has(batch) and state.makes(key, batch) and not state.has_replacement(key) {
+        lists_additions(@ingredients, state, key)
+      }
+    }
+}
+
+// It's complete only if none of its batches is missing or comes of a circle, and it says why if
+// not.
+spec fn Back.admits_gaps(self, state: State) -> Bool {
+  @complete == (@missing_sources.is_empty() and @circular_batches.is_empty())
+    and (every batch: BatchId {
+      @missing_sources.has(batch) == (@batches.has(batch) and is_missing(state, batch))
+    })
+    and every circle: List<Stop> {
+      if goes_round(state, circle) and names_one(@batches, circle) {
+        names_one(@circular_batches, circle)
+      }
+    }
+}
+
 // It's none if no standing version mentions the batch.
 pub fn back_from_batch(state: State, batch: BatchId) -> Back? {
+  claim if state.is_valid() { (result is not none) == is_on_sheet(state, batch) }
+  claim if result is some(found) { found.batches.has(batch) and found.leaves_nothing_out(state) }
+  claim if state.is_valid() and result is some(found) { found.admits_gaps(state) }
+
+  proof if state.is_valid() { guarantees.mentioned_batch_has_balance(state, batch) }
   if state.balances.has(batch) { back(state, batch) } else { none }
 }
 
 fn back(state: State, start: BatchId) -> Back {
-  // It lists where it starts, and whatever an unsettled version takes to make something that it
-  // lists.
-  claim result.batches.has(start)
-  claim every source: BatchId, product: BatchId {
-    if result.batches.has(product) and feeds(state, source, product) { result.batches.has(source) }
-  }
-
-  // It has all that any unsettled maker of those batches added, which includes what was delivered.
-  claim every key: VersionKey, batch: BatchId {
-    if result.batches.has(batch) and state.makes(key, batch) and not state.has_replacement(key) {
-      lists_additions(result.ingredients, state, key)
-    }
-  }
+  claim result.batches.has(start) and result.leaves_nothing_out(state)
+  claim if state.is_valid() { result.admits_gaps(state) }
 
   reached = walk(state, :upstream, [Stop.batch(start)])
   batches = batches_among(reached)
   entries = entries_among(reached)
-  missing_sources = batches.filter(batch => state.is_flagged(:missing_source, batch))
+  missing_sources = missing_among(state, batches)
   circular_batches = batches_among(circles.among(state, reached))
   Back {
     complete: missing_sources.is_empty() and circular_batches.is_empty(),
@@ -176,6 +257,24 @@ fn back(state: State, start: BatchId) -> Back {
     missing_sources,
     circular_batches,
   }
+}
+
+fn missing_among(state: State, batches: [BatchId]) -> List<BatchId> {
+  claim every batch: BatchId {
+    if state.is_valid() {
+      result.has(batch) == (batches.has(batch) and is_missing(state, batch))
+    }
+  }
+
+  prove every batch: BatchId {
+    if state.is_valid() {
+      state.has_flag(:missing_source, batch) == is_missing(state, batch)
+    }
+  } by {
+    guarantees.missing_source_is_flagged(state, batch)
+  }
+
+  batches.filter(batch => state.is_flagged(:missing_source, batch))
 }
 
 fn ingredients_among(state: State, stops: Set<Stop>) -> List<Ingredient> {
