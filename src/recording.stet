@@ -1,9 +1,9 @@
 // The one way that the sheet changes, which is by gaining a version of an entry.
 import error
-import graph
 import ./access { supervisor_role }
 import ./balance { Balance, Column, movement, share }
 import ./circles
+import ./corrections { would_replace_itself }
 import ./flags { batch_flags, entry_flags, Flag }
 import ./ledger { amount, batch_flags_match, has_no_empty_row, stored }
 import ./state { max_rivals, Replaced, stands, State, Version, VersionKey, Versions }
@@ -42,6 +42,10 @@ pub fn record(edit state: State, role: Int, key: VersionKey, take version: Versi
   now = version.received
   before = standing_versions(state, key.0)
   state.versions.insert(key, Frozen.of(version))
+  proof if corrections.are_in_order((old state).versions) {
+    corrections.order_is_kept((old state).versions, state.versions, key, (old version).replaces)
+  }
+
   after = standing_versions(state, key.0)
   if after.size > max_rivals {
     fail error.conflict("A supervisor has to settle this entry first.", code: "too_many_rivals")
@@ -257,16 +261,6 @@ fn reflag(edit state: State, subject: Label, before: [Flag], after: [Flag], now:
 
     if not before.has(flag) { state.flags.put((flag.name, subject), now) }
   }
-}
-
-// If versions replaced each other in a circle, none would stand, and the entry would vanish.
-fn would_replace_itself(state: State, key: VersionKey, replaces: Replaced) -> Bool {
-  ancestors = graph.reachable<VersionId>(replaces.keys(), id => {
-    version = state.versions.get((key.0, id)) else return []  // It hasn't arrived.
-    version.replaces.keys()
-  })
-
-  ancestors.has(key.1)
 }
 
 fn refusal(flaw: Flaw) -> error.Error {

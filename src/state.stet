@@ -8,6 +8,7 @@ import server/store
 import ./access { supervisor_role }
 import ./balance { Balance }
 import ./circles
+import ./corrections
 import ./flags { Flag }
 import ./ledger
 import ./work { BatchId, EntryId, Label, VersionId, Work }
@@ -165,7 +166,8 @@ pub fn State.flagged(self, flag: Flag) -> List<Label> {
 
 // What the derived tables have to say about the versions. `rules` has every change prove it.
 pub spec fn State.is_valid(self) -> Bool {
-  ledger.adds_up(self)
+  corrections.are_in_order(@versions)
+    and ledger.adds_up(self)
     and ledger.batch_flags_match(self)
     and ledger.entry_flags_match(self)
     and (not @has_all_suspects or circles.are_all_suspected(self))
