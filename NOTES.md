@@ -29,6 +29,8 @@
   chain of corrections is filled, the versions on either side of it are rivals.
 - A station may correct a supervisor's settlement. A late correction of any version that was
   settled is a new rival.
+- A settlement may name versions that haven't arrived. It covers them, and all that they replace,
+  whenever they do, so there a station's late version can be what lowers the flag.
 - A version that would replace itself, directly or through others, gets 409 `circular_correction`.
 - An entry may make no batch, as when a spoiled one is all declared as a loss. It may not take a
   batch that it makes. Steps may come in any order, so a batch can be rinsed twice or repacked.

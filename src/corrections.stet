@@ -71,3 +71,82 @@ pub proof fn entry_never_vanishes(state: State, key: VersionKey) {
   latest = latest_of(state.versions, history)
   prove stands(state.versions, latest)
 }
+
+// All that a station can add to the sheet is versions like this, as `State.rules` proves.
+spec fn is_no_settlement(versions: Versions, key: VersionKey) -> Bool {
+  if versions.row(key) is some(version) { version.replaces.size <= 1 }
+}
+
+// Two corrections of one version are flagged on any sheet where no supervisor has settled that
+// entry, whatever else has been sent and whichever versions have yet to arrive.
+pub proof fn rival_corrections_are_flagged(
+  state: State,
+  original: VersionKey,
+  one: VersionKey,
+  other: VersionKey,
+) {
+  require state.is_valid(), one != other
+  require replaces(state.versions, one, original), replaces(state.versions, other, original)
+  require every key: VersionKey {
+    if key.0 == original.0 { is_no_settlement(state.versions, key) }
+  }
+
+  claim state.has_flag(:rival_versions, original.0)
+
+  versions = state.versions
+  history = history_of(versions, original.0)
+  prove every key in history { replaces_one_at_most(versions, key) } by {
+    single_correction(versions, key)
+  }
+
+  two_stand(versions, original.0, history, one, other)
+}
+
+// Rivals stay flagged whatever stations send afterwards, even on an entry that was settled before.
+// That takes a history with no gap, since a version that fills one may show that they weren't
+// rivals.
+pub proof fn stations_never_settle(
+  before: State,
+  after: State,
+  one: VersionKey,
+  other: VersionKey,
+) {
+  require after.is_valid(), one.0 == other.0, one != other
+  require stands(before.versions, one), stands(before.versions, other)
+  require has_no_gap(before.versions, one.0), gains_no_settlement(before.versions, after.versions)
+  claim after.has_flag(:rival_versions, one.0)
+
+  recent = history_of(after.versions, one.0)
+    .filter(key => key == one or key == other or before.versions.row(key) is none)
+  prove every later: VersionKey {
+    if before.versions.row(later) is not none {
+      every key in recent { not replaces(after.versions, later, key) }
+    }
+  } by {
+    prove every key in recent { not replaces(before.versions, later, key) }
+  }
+
+  prove every key in recent {
+    key == one or key == other or replaces_one_at_most(after.versions, key)
+  } by {
+    if key != one and key != other { single_correction(after.versions, key) }
+  }
+
+  two_stand(after.versions, one.0, recent, one, other)
+}
+
+spec fn has_no_gap(versions: Versions, entry: EntryId) -> Bool {
+  every later: VersionKey, earlier: VersionKey {
+    if later.0 == entry and replaces(versions, later, earlier) { versions.row(earlier) is not none }
+  }
+}
+
+spec fn gains_no_settlement(before: Versions, after: Versions) -> Bool {
+  every key: VersionKey {
+    if before.row(key) is none {
+      is_no_settlement(after, key)
+    } else {
+      identical(after.row(key), before.row(key))
+    }
+  }
+}

@@ -129,6 +129,33 @@ test "rival corrections stand until a supervisor replaces them all" {
   })
 }
 
+test "rivals stay flagged when a station fills a gap that it left" {
+  with_server(() => {
+    _ = send("truck/v1", delivery)
+    for name in ["a", "b"] { _ = send("truck/{name}", replacing(`"v1"`, delivery)) }
+
+    // a2 and b2 are replaced before they arrive, so each takes a rival away and adds none.
+    for (name, replaced) in [("a3", `"a2"`), ("a2", `"a"`), ("b3", `"b2"`), ("b2", `"b"`)] {
+      expect send("truck/{name}", replacing(replaced, delivery)).status() == 201
+      expect flags() == ["rival_versions truck"]
+    }
+
+    expect standing("truck") == ["a3", "b3"]
+  })
+}
+
+test "a settlement that arrives early covers the versions that it names, once they arrive" {
+  with_server(() => {
+    for name in ["a", "b"] { _ = send("truck/{name}", replacing(`"v1"`, delivery)) }
+    _ = send_as("supervisor", "truck/s", replacing(`"a2","b2"`, delivery))
+    _ = send("truck/a2", replacing(`"a"`, delivery))
+    expect standing("truck") == ["b", "s"] and flags() == ["rival_versions truck"]
+
+    _ = send("truck/b2", replacing(`"b"`, delivery))
+    expect standing("truck") == ["s"] and flags() == []
+  })
+}
+
 test "corrections can't go in a circle" {
   with_server(() => {
     expect send("truck/a", replacing(`"a"`, delivery)).text_at("error") == "circular_correction"

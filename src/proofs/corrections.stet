@@ -53,3 +53,85 @@ pub proof fn order_is_kept(before: Versions, after: Versions, key: VersionKey, r
     }
   }
 }
+
+spec fn replaces_one_at_most(versions: Versions, key: VersionKey) -> Bool {
+  every a: VersionKey, b: VersionKey {
+    if replaces(versions, key, a) and replaces(versions, key, b) { a == b }
+  }
+}
+
+proof fn single_correction(versions: Versions, key: VersionKey) {
+  require is_no_settlement(versions, key)
+  claim replaces_one_at_most(versions, key)
+
+  if versions.row(key) is some(version) {
+    prove every name: VersionId {
+      if version.replaces.has(name) { version.replaces.keys()[0] == name }
+    }
+  }
+}
+
+// These versions branch at `one` and `other`, and none of them joins two branches.
+spec fn branches(
+  versions: Versions,
+  keys: [VersionKey],
+  one: VersionKey,
+  other: VersionKey,
+) -> Bool {
+  keys.has(one)
+    and keys.has(other)
+    and one != other
+    and (every key in keys {
+      replaces(versions, one, key) == replaces(versions, other, key)
+    })
+    and every later in keys {
+      replaces_one_at_most(versions, later)
+        or every key in keys { not replaces(versions, later, key) }
+    }
+}
+
+proof fn two_stand(
+  versions: Versions,
+  entry: EntryId,
+  keys: [VersionKey],
+  one: VersionKey,
+  other: VersionKey,
+) {
+  require are_in_order(versions), branches(versions, keys, one, other)
+  require every key in keys { key.0 == entry and versions.row(key) is not none }
+  require every later: VersionKey {
+    every key in keys {
+      if replaces(versions, later, key) { keys.has(later) }
+    }
+  }
+
+  claim has_rivals(versions, entry)
+
+  (first, second) = two_latest(versions, keys, one, other)
+  prove stands(versions, first) and stands(versions, second)
+}
+
+// Take away a latest version, and the rest have two. It can only have replaced one of those.
+spec fn two_latest(
+  versions: Versions,
+  keys: [VersionKey],
+  one: VersionKey,
+  other: VersionKey,
+) -> (VersionKey, VersionKey) {
+  require are_in_order(versions), branches(versions, keys, one, other)
+  claim result.0 != result.1 and keys.has(result.0) and keys.has(result.1)
+  claim is_latest(versions, keys, result.0) and is_latest(versions, keys, result.1)
+  decreases keys.size
+
+  latest = latest_of(versions, keys)
+  rest = keys.filter(key => key != latest)
+  prove rest.size < keys.size
+  if latest == one or latest == other {
+    prove rest.has(one) or rest.has(other)
+    return (latest, latest_of(versions, rest))
+  }
+
+  prove branches(versions, rest, one, other)
+  (first, second) = two_latest(versions, rest, one, other)
+  (latest, if replaces(versions, latest, first) { second } else { first })
+}
