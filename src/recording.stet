@@ -6,10 +6,36 @@ import ./circles
 import ./corrections { would_replace_itself }
 import ./flags { batch_flags, entry_flags, Flag }
 import ./ledger { amount, batch_flags_match, has_no_empty_row, stored }
-import ./state { max_rivals, Replaced, stands, State, Version, VersionKey, Versions }
+import ./state {
+  gains, max_rivals, Replaced, replaces, stands, State, Version, VersionKey, Versions,
+}
 import ./work { BatchId, EntryId, Flaw, Label, VersionId }
 
 pub type Outcome = recorded | already_recorded
+
+// A station can send this, or a supervisor has.
+spec fn is_sound(version: Version, role: Int) -> Bool {
+  version.work.makes_sense() and (version.replaces.size <= 1 or role >= supervisor_role)
+}
+
+// Whether the entry has room for a new version. It's only about that entry's own history.
+spec fn fits(versions: Versions, key: VersionKey, replaced: Replaced) -> Bool {
+  versions.row(key) is none
+    and corrections.keeps_order(versions, key, replaced)
+    and rivals_left(versions, key.0, replaced).size < max_rivals
+}
+
+spec fn rivals_left(versions: Versions, entry: EntryId, replaced: Replaced) -> [VersionKey] {
+  versions.contents()
+    .keys()
+    .filter(key => key.0 == entry and stands(versions, key) and not replaced.has(key.1))
+}
+
+spec fn is_repeat(versions: Versions, key: VersionKey, version: Version) -> Bool {
+  versions.row(key) is some(saved)
+    and saved.work == version.work
+    and saved.replaces == version.replaces
+}
 
 // This may fail after it has edited the state, so call it in a change, which then saves nothing.
 pub fn record(edit state: State, role: Int, key: VersionKey, take version: Version) -> Outcome {
@@ -20,6 +46,17 @@ pub fn record(edit state: State, role: Int, key: VersionKey, take version: Versi
       and saved.replaces == (old version).replaces
   }
 
+  // A sound version is accepted, even if it's unbalanced, or its sources are missing or overdrawn.
+  claim if is_sound(old version, role) and fits((old state).versions, key, (old version).replaces) {
+    succeeds and result is :recorded
+  }
+
+  // So is a repeat, and it changes nothing.
+  claim if is_sound(old version, role) and is_repeat((old state).versions, key, old version) {
+    succeeds and result is :already_recorded and identical(state, old state)
+  }
+
+  claim if succeeds { is_sound(old version, role) }
   claim if succeeds and (old state).is_valid() { state.is_valid() }
 
   if version.replaces.size > 1 and role < supervisor_role {
@@ -47,6 +84,7 @@ pub fn record(edit state: State, role: Int, key: VersionKey, take version: Versi
   }
 
   after = standing_versions(state, key.0)
+  proof one_more_rival((old state).versions, state.versions, key, (old version).replaces)
   if after.size > max_rivals {
     fail error.conflict("A supervisor has to settle this entry first.", code: "too_many_rivals")
   }
@@ -84,12 +122,14 @@ fn standing_versions(state: State, entry: EntryId) -> List<Frozen<Version>> {
     share_among(result, batch, column) == ledger.share(state.versions, entry, batch, column)
   }
 
+  claim result.size <= rivals_left(state.versions, entry, Set()).size
   claim (result.size > 1) == ledger.has_rivals(state.versions, entry)
   claim (any rival in result { not rival.work.is_balanced() })
     == ledger.is_unbalanced(state.versions, entry)
 
   keys = state.standing(entry)
   rivals = keys.map(key => state.version(key))
+  proof fewer_keys(keys, rivals_left(state.versions, entry, Set()))
   prove every batch: BatchId, column: Column {
     share_among(rivals, batch, column) == ledger.share(state.versions, entry, batch, column)
   } by {
@@ -97,6 +137,29 @@ fn standing_versions(state: State, entry: EntryId) -> List<Frozen<Version>> {
   }
 
   rivals
+}
+
+proof fn one_more_rival(before: Versions, after: Versions, key: VersionKey, replaced: Replaced) {
+  require gains(before, after, key)
+  require after.row(key) is some(version) and identical(version.replaces, replaced)
+  claim rivals_left(after, key.0, Set()).size <= rivals_left(before, key.0, replaced).size + 1
+
+  prove every other: VersionKey {
+    if other.0 == key.0 and other != key and stands(after, other) {
+      not replaces(after, key, other) and stands(before, other) and not replaced.has(other.1)
+    }
+  }
+
+  fewer_keys(rivals_left(after, key.0, Set()), rivals_left(before, key.0, replaced) + [key])
+}
+
+proof fn fewer_keys(keys: [VersionKey], others: [VersionKey]) {
+  require ledger.is_distinct(keys), every key in keys { others.has(key) }
+  claim keys.size <= others.size
+
+  if keys.last() is some(last) and others.find(last) is some(at) {
+    fewer_keys(keys[..keys.size - 1], others.without(at))
+  }
 }
 
 proof fn share_among_standing(

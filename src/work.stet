@@ -77,7 +77,18 @@ pub type Flaw =
   | takes_own_batch
   | withdrawal_has_weights
 
+pub spec fn Work.makes_sense(self) -> Bool {
+  (every batch: BatchId { not (@takes.has(batch) and @makes.has(batch)) }) and match @step {
+    :delivery => @takes.is_empty() and not @additions.is_empty()
+    :salting | :rinsing | :seasoning | :packing => not @takes.is_empty()
+    :withdrawal =>
+      @takes.is_empty() and @additions.is_empty() and @makes.is_empty() and @losses.is_empty()
+  }
+}
+
 pub fn Work.flaw(self) -> Flaw? {
+  claim (result is none) == @makes_sense()
+
   match @step {
     :delivery => {
       if not @takes.is_empty() { return :delivery_takes_batches }
