@@ -124,6 +124,7 @@ pub fn on_sheet(state: State) -> Set<Stop> {
   among(state, reached)
 }
 
+// Whether the walk has reached the circle.
 pub spec fn meets(reached: Set<Stop>, circle: [Stop]) -> Bool {
   any stop: Stop { circle.has(stop) and reached.has(stop) }
 }

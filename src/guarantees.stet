@@ -125,20 +125,12 @@ pub spec fn surely_makes(state: State, entry: EntryId, batch: BatchId) -> Bool {
     }
 }
 
-pub proof fn missing_source_is_flagged(state: State, batch: BatchId) {
+pub proof fn missing_sources_are_flagged(state: State) {
   require state.is_valid()
-  claim state.has_flag(:missing_source, batch) == is_missing(state, batch)
-
-  positive_total(state, batch, :least(:made))
-  positive_total(state, batch, :most(:taken))
-  prove every entry: EntryId {
-    surely_makes(state, entry, batch) == (share(state.versions, entry, batch, :least(:made)) > 0)
-  }
-
-  prove every key: VersionKey {
-    if stands(state.versions, key) and state.takes(key, batch) {
-      share(state.versions, key.0, batch, :most(:taken)) > 0
-    }
+  claim every batch: BatchId {
+    state.has_flag(:missing_source, batch) == is_missing(state, batch)
+  } by {
+    missing_source_is_flagged(state, batch)
   }
 }
 

@@ -11,6 +11,8 @@ import ./state {
 }
 import ./work { BatchId, EntryId, Flaw, Label, VersionId }
 
+part proofs/recording
+
 pub type Outcome = recorded | already_recorded
 
 // A station can send this, or a supervisor has.
@@ -79,10 +81,6 @@ pub fn record(edit state: State, role: Int, key: VersionKey, take version: Versi
   now = version.received
   before = standing_versions(state, key.0)
   state.versions.insert(key, Frozen.of(version))
-  proof if corrections.are_in_order((old state).versions) {
-    corrections.order_is_kept((old state).versions, state.versions, key, (old version).replaces)
-  }
-
   after = standing_versions(state, key.0)
   proof one_more_rival((old state).versions, state.versions, key, (old version).replaces)
   if after.size > max_rivals {
@@ -90,26 +88,11 @@ pub fn record(edit state: State, role: Int, key: VersionKey, take version: Versi
   }
 
   exchange_shares(edit state, before, after, now)
-  prove every batch: BatchId, column: Column {
-    ledger.total(state.versions, batch, column) - ledger.total((old state).versions, batch, column)
-      == share_among(after, batch, column) - share_among(before, batch, column)
-  } by {
-    ledger.total_after_arrival((old state).versions, state.versions, key, batch, column)
-  }
-
   reflag(edit state, key.0, flags_of(before), flags_of(after), now)
-  prove every entry: EntryId {
-    if entry != key.0 {
-      ledger.has_rivals(state.versions, entry) == ledger.has_rivals((old state).versions, entry)
-        and ledger.is_unbalanced(state.versions, entry)
-          == ledger.is_unbalanced((old state).versions, entry)
-    }
-  } by {
-    ledger.other_entries_stay((old state).versions, state.versions, key, entry)
-  }
-
-  proof if circles.are_all_suspected(old state) {
-    circles.others_stay_suspected(old state, state, key)
+  proof if (old state).is_valid() {
+    ledger.only_its_entry_changes((old state).versions, state.versions, key)
+    corrections.order_is_kept((old state).versions, state.versions, key, (old version).replaces)
+    if state.has_all_suspects { circles.others_stay_suspected(old state, state, key) }
   }
 
   circles.note_arrival(edit state, key)
@@ -130,78 +113,8 @@ fn standing_versions(state: State, entry: EntryId) -> List<Frozen<Version>> {
   keys = state.standing(entry)
   rivals = keys.map(key => state.version(key))
   proof fewer_keys(keys, rivals_left(state.versions, entry, Set()))
-  prove every batch: BatchId, column: Column {
-    share_among(rivals, batch, column) == ledger.share(state.versions, entry, batch, column)
-  } by {
-    share_among_standing(state.versions, entry, keys, rivals, batch, column)
-  }
-
+  proof shares_are_of_standing(state.versions, entry, keys, rivals)
   rivals
-}
-
-proof fn one_more_rival(before: Versions, after: Versions, key: VersionKey, replaced: Replaced) {
-  require gains(before, after, key)
-  require after.row(key) is some(version) and identical(version.replaces, replaced)
-  claim rivals_left(after, key.0, Set()).size <= rivals_left(before, key.0, replaced).size + 1
-
-  prove every other: VersionKey {
-    if other.0 == key.0 and other != key and stands(after, other) {
-      not replaces(after, key, other) and stands(before, other) and not replaced.has(other.1)
-    }
-  }
-
-  fewer_keys(rivals_left(after, key.0, Set()), rivals_left(before, key.0, replaced) + [key])
-}
-
-proof fn fewer_keys(keys: [VersionKey], others: [VersionKey]) {
-  require ledger.is_distinct(keys), every key in keys { others.has(key) }
-  claim keys.size <= others.size
-
-  if keys.last() is some(last) and others.find(last) is some(at) {
-    fewer_keys(keys[..keys.size - 1], others.without(at))
-  }
-}
-
-proof fn share_among_standing(
-  versions: Versions,
-  entry: EntryId,
-  keys: [VersionKey],
-  rivals: [Frozen<Version>],
-  batch: BatchId,
-  column: Column,
-) {
-  require every key: VersionKey { keys.has(key) == (key.0 == entry and stands(versions, key)) }
-  require keys.size == rivals.size,
-    every i, key in keys { identical(versions.row(key), some(rivals[i])) }
-  claim share_among(rivals, batch, column) == ledger.share(versions, entry, batch, column)
-
-  prove every i, rival in rivals {
-    amount(rival.work, batch, column) == ledger.amount_of(versions, keys[i], batch, column)
-  }
-}
-
-spec fn share_among(rivals: [Frozen<Version>], batch: BatchId, column: Column) -> Int {
-  opaque
-
-  claim every rival in rivals { column.bounds(result, amount(rival.work, batch, column)) }
-  claim if rivals.is_empty() {
-    result == 0
-  } else {
-    any rival in rivals { result == amount(rival.work, batch, column) }
-  }
-
-  amounts = rivals.map(rival => amount(rival.work, batch, column))
-  column.extreme(amounts)
-}
-
-// Balances may have changed, and their batches' flags have followed.
-spec fn only_rebalances(was: State, now: State) -> Bool {
-  identical(now, State { ..was, balances: now.balances, flags: now.flags })
-    and (if has_no_empty_row(was) { has_no_empty_row(now) })
-    and (if batch_flags_match(was) { batch_flags_match(now) })
-    and every flag: Flag, entry: EntryId {
-      if flag.subject() is :entry { now.has_flag(flag, entry) == was.has_flag(flag, entry) }
-    }
 }
 
 // Brings the balances up to date, after an entry's standing versions have changed.

@@ -148,14 +148,7 @@ fn all_missing(state: State) -> List<BatchId> {
     if state.is_valid() { result.has(batch) == is_missing(state, batch) }
   }
 
-  prove every batch: BatchId {
-    if state.is_valid() {
-      state.has_flag(:missing_source, batch) == is_missing(state, batch)
-    }
-  } by {
-    guarantees.missing_source_is_flagged(state, batch)
-  }
-
+  proof if state.is_valid() { guarantees.missing_sources_are_flagged(state) }
   state.flagged(Flag.missing_source)
 }
 
@@ -266,14 +259,7 @@ fn missing_among(state: State, batches: [BatchId]) -> List<BatchId> {
     }
   }
 
-  prove every batch: BatchId {
-    if state.is_valid() {
-      state.has_flag(:missing_source, batch) == is_missing(state, batch)
-    }
-  } by {
-    guarantees.missing_source_is_flagged(state, batch)
-  }
-
+  proof if state.is_valid() { guarantees.missing_sources_are_flagged(state) }
   batches.filter(batch => state.is_flagged(:missing_source, batch))
 }
 

@@ -205,7 +205,7 @@ proof fn meets_at_suspect(
   }
 }
 
-pub proof fn meets_at(reached: Set<Stop>, circle: [Stop], stop: Stop) {
+proof fn meets_at(reached: Set<Stop>, circle: [Stop], stop: Stop) {
   require circle.has(stop), reached.has(stop)
   claim meets(reached, circle)
 }

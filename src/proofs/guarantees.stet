@@ -101,3 +101,20 @@ proof fn same_balance(a: Work, b: Work) {
   permutation_of_equal_maps(a.takes, b.takes)
   permutation_of_equal_maps(a.makes, b.makes)
 }
+
+proof fn missing_source_is_flagged(state: State, batch: BatchId) {
+  require state.is_valid()
+  claim state.has_flag(:missing_source, batch) == is_missing(state, batch)
+
+  positive_total(state, batch, :least(:made))
+  positive_total(state, batch, :most(:taken))
+  prove every entry: EntryId {
+    surely_makes(state, entry, batch) == (share(state.versions, entry, batch, :least(:made)) > 0)
+  }
+
+  prove every key: VersionKey {
+    if stands(state.versions, key) and state.takes(key, batch) {
+      share(state.versions, key.0, batch, :most(:taken)) > 0
+    }
+  }
+}

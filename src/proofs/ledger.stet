@@ -1,7 +1,26 @@
 part of ledger
 
-// A new version only moves the totals by its own entry's share.
-pub proof fn total_after_arrival(
+// A new version only moves the totals by its own entry's share, and leaves other entries' flags.
+pub proof fn only_its_entry_changes(before: Versions, after: Versions, key: VersionKey) {
+  require gains(before, after, key)
+  claim every batch: BatchId, column: Column {
+    total(after, batch, column) - total(before, batch, column)
+      == share(after, key.0, batch, column) - share(before, key.0, batch, column)
+  } by {
+    total_after_arrival(before, after, key, batch, column)
+  }
+
+  claim every entry: EntryId {
+    if entry != key.0 {
+      has_rivals(after, entry) == has_rivals(before, entry)
+        and is_unbalanced(after, entry) == is_unbalanced(before, entry)
+    }
+  } by {
+    other_entries_stay(before, after, key, entry)
+  }
+}
+
+proof fn total_after_arrival(
   before: Versions,
   after: Versions,
   key: VersionKey,
@@ -31,12 +50,7 @@ pub proof fn total_after_arrival(
   unfold total(before, batch, column)
 }
 
-pub proof fn other_entries_stay(
-  before: Versions,
-  after: Versions,
-  key: VersionKey,
-  entry: EntryId,
-) {
+proof fn other_entries_stay(before: Versions, after: Versions, key: VersionKey, entry: EntryId) {
   require gains(before, after, key), entry != key.0
   claim has_rivals(after, entry) == has_rivals(before, entry)
   claim is_unbalanced(after, entry) == is_unbalanced(before, entry)
