@@ -3,7 +3,9 @@ import json
 import tasks
 import server/access_test { Customer }
 import server/request_search
-import server/scenarios { Reply, TestClient, anonymous, as_user, kill, start, wait }
+import server/scenarios {
+  Reply, TestClient, anonymous, as_user, stored_rows, kill, run_command, start, wait,
+}
 
 with scenarios
 
@@ -47,6 +49,20 @@ test "only stations and supervisors record" {
     expect send_as("stranger", "truck/v1", delivery).status() == 401
     expect send_as("inspector", "truck/v1", delivery).status() == 403
     expect send_as("supervisor", "truck/v1", delivery).status() == 201
+  })
+}
+
+test "the server doesn't start if two roles share a token" {
+  with_server(() => {
+    kill()
+    for shared_token in [
+      "STATION_TOKENS=tablet-a:token-of-the-supervisor",
+      "QUALITY_TOKENS=inspector:token-of-the-supervisor",
+      "QUALITY_TOKENS=inspector:token-of-the-tablet-a",
+    ] {
+      ended = run_command(shared_token)
+      expect ended.exit_code == 2 and ended.stderr.contains("shares a token with another role")
+    }
   })
 }
 
@@ -287,6 +303,18 @@ test "rivals are flagged, along with what any one of them would cause" {
   })
 }
 
+test "the flags come in pages, and none is left off" {
+  with_server(() => {
+    _ = send("salt/v1", step("salting", "north=1 south=1 west=1", "tub=4"))
+
+    first = get("/flags?flag=missing_source&limit=2")
+    expect [first.text_at("flags.0.batch"), first.text_at("flags.1.batch")] == ["north", "south"]
+    second = get("/flags?flag=missing_source&limit=2&from={first.text_at("next")}")
+    expect second.int_at("flags.size") == 1 and second.text_at("flags.0.batch") == "west"
+    expect second.json_at("next") == "null"
+  })
+}
+
 test "a batch that two entries make is flagged from when that began, until one is withdrawn" {
   with_server(() => {
     _ = send("truck/v1", delivery)
@@ -431,6 +459,11 @@ test "a mis-scan that makes a circle leaves the true source's trace incomplete, 
     mended = get("/batches/cab/forward")
     expect mended.json_at("complete") == "true" and names(mended, "cartons") == ["c"]
   })
+}
+
+// Traces would still be right without this, but each would search the whole sheet.
+test "the server notes the sheet's suspects before it serves" {
+  with_server(() => expect stored_rows("has_all_suspects").map(row => copy row.value) == ["true"])
 }
 
 test "a circle that two stations close at the same moment is noticed" {

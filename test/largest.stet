@@ -1,4 +1,4 @@
-// Runs the largest entries and a large recall through the built server, with a kill in between.
+// Runs the largest entries, recall and circle through the built server, with a kill in between.
 // It starts in an empty folder, with the program's path in PROGRAM and its address in URL.
 import exec
 import json
@@ -9,6 +9,7 @@ const token = "token-of-the-supervisor"
 const lines = 1_000  // the most batches that a version may take, or make
 const rivals = 10
 const packings = 100
+const circle_entries = 50
 
 fn start() -> exec.Child {
   program = settings.program("PROGRAM") else panic("PROGRAM isn't set")
@@ -82,6 +83,22 @@ fn settle_largest_rivals(api: web.Client) {
   expect_size(get(api, "/flags"), "flags", 0)
 }
 
+// Each entry takes all that the one before it made, and the last one closes the circle.
+fn close_largest_circle(api: web.Client) {
+  for i in 0..circle_entries {
+    (takes, makes) = (batches("ring-{i}", 1), batches("ring-{(i + 1) % circle_entries}", 1))
+    put(api, "ring-{i}", "v1", Version { step: "rinsing", takes, makes })
+  }
+
+  expect_size(get(api, "/entries/truck/forward"), "circular_batches", circle_entries * lines)
+  additions: List<Addition> = [Addition { ingredient: "cabbage", lot: "Farm 8", grams: lines }]
+  makes = batches("ring-1", 1)
+  put(api, "ring-0", "v2", Version { step: "delivery", replaces: ["v1"], additions, makes })
+  if not get(api, "/entries/truck/forward").at("complete").bool() {
+    panic("the circle is still there")
+  }
+}
+
 fn pack_one_delivery(api: web.Client) {
   for i in 0..packings {
     takes: Map<Text, Int> = Map.of_pairs([("cabbage", lines)])
@@ -109,6 +126,7 @@ fn main() {
   expect_size(get(api, "/batches/cabbage"), "lines", packings + 1)
   expect_size(get(api, "/batches/{recall.at("cartons").item(0).text()}/back"), "ingredients", 1)
   expect_size(get(api, "/flags"), "flags", 0)
+  close_largest_circle(api)
 
   if exec.stop(server, :term, 10s) is not :exited(0) { panic("the server didn't stop cleanly") }
 }
