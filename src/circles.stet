@@ -78,19 +78,12 @@ pub fn note_all_suspects(edit state: State) {
   claim state.has_all_suspects
 
   keys = versions_among(on_sheet(state))
-  for at, key in keys {
-    invariant identical(state, State { ..old state, suspects: state.suspects })
-    invariant every noted in keys[..at] { state.suspects.row(noted) is not none }
-
-    state.suspects.put(key, ())
-  }
+  for key in keys { state.suspects.put(key, ()) }
 
   state.has_all_suspects = true
   proof if (old state).is_valid() {
     prove every circle: List<Stop> {
       if goes_round(state, circle) { has_suspect(state, circle) }
-    } by {
-      same_circles(old state, state, circle)
     }
   }
 }

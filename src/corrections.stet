@@ -95,9 +95,6 @@ pub proof fn rival_corrections_are_flagged(
 
   versions = state.versions
   history = history_of(versions, original.0)
-  prove every key in history { replaces_one_at_most(versions, key) } by {
-    single_correction(versions, key)
-  }
 
   two_stand(versions, original.0, history, one, other)
 }
@@ -122,14 +119,10 @@ pub proof fn stations_never_settle(
     if before.versions.row(later) is not none {
       every key in recent { not replaces(after.versions, later, key) }
     }
-  } by {
-    prove every key in recent { not replaces(before.versions, later, key) }
   }
 
   prove every key in recent {
     key == one or key == other or replaces_one_at_most(after.versions, key)
-  } by {
-    if key != one and key != other { single_correction(after.versions, key) }
   }
 
   two_stand(after.versions, one.0, recent, one, other)

@@ -100,12 +100,6 @@ pub proof fn mentioned_batch_has_balance(state: State, batch: BatchId) {
   } else {
     prove every column: Column { stored(state, batch).column(column) == 0 } by {
       column_is_total(state, batch, column)
-      sum_bounds(
-        entries(state.versions),
-        entry => share(state.versions, entry, batch, column),
-        0,
-        0,
-      )
     }
 
     columns_decide(stored(state, batch), Balance {})

@@ -15,7 +15,7 @@ part proofs/recording
 
 pub type Outcome = recorded | already_recorded
 
-// A station can send this, or a supervisor has.
+// It makes sense in itself, and someone in this role may send it.
 spec fn is_sound(version: Version, role: Int) -> Bool {
   version.work.makes_sense() and (version.replaces.size <= 1 or role >= supervisor_role)
 }
@@ -132,7 +132,7 @@ fn exchange_shares(
 
   batches = batches_in(before + after)
   for touched in batches {
-    invariant only_rebalances(old state, state)
+    // Each batch that's done has moved by the change in its share, and the rest haven't moved.
     invariant every batch: BatchId, column: Column {
       stored(state, batch).column(column) - stored(old state, batch).column(column)
         == if _rest.has(batch) {

@@ -25,18 +25,6 @@ pub proof fn others_stay_suspected(before: State, after: State, key: VersionKey)
   require are_all_suspected(before), gains(before.versions, after.versions, key)
   require identical(before.suspects, after.suspects)
   claim are_others_suspected(after, key)
-
-  prove every circle: List<Stop> {
-    if goes_round(after, circle) and not circle.has(:version(key)) { has_suspect(after, circle) }
-  } by {
-    prove every stop in circle {
-      every earlier in circle {
-        if leads(after, :upstream, stop, earlier) { leads(before, :upstream, stop, earlier) }
-      }
-    }
-
-    prove goes_round(before, circle)
-  }
 }
 
 proof fn arrival_is_noted(before: State, after: State, key: VersionKey) {
@@ -51,17 +39,7 @@ proof fn arrival_is_noted(before: State, after: State, key: VersionKey) {
   prove every circle: List<Stop> {
     if goes_round(after, circle) { has_suspect(after, circle) }
   } by {
-    same_circles(before, after, circle)
     if is_off_circles(before, key) { suspect_is_elsewhere(before, key, circle) }
-  }
-}
-
-proof fn same_circles(one: State, other: State, circle: [Stop]) {
-  require identical(one.versions, other.versions)
-  claim goes_round(one, circle) == goes_round(other, circle)
-
-  prove every stop: Stop, earlier: Stop {
-    leads(one, :upstream, stop, earlier) == leads(other, :upstream, stop, earlier)
   }
 }
 
@@ -100,26 +78,6 @@ proof fn part_goes_round(state: State, reached: Set<Stop>, circle: [Stop]) {
   require is_closed(state, :upstream, reached), goes_round(state, circle)
   require meets(reached, circle)
   claim goes_round(state, circle.filter(stop => reached.has(stop)))
-
-  rest = circle.filter(stop => reached.has(stop))
-  prove every stop in rest {
-    every earlier in circle {
-      if leads(state, :upstream, stop, earlier) { rest.has(earlier) }
-    }
-  }
-}
-
-proof fn has_version(state: State, circle: [Stop]) {
-  require goes_round(state, circle)
-  claim any key: VersionKey {
-    circle.has(:version(key)) and state.versions.row(key) is not none
-  }
-
-  claim every key: VersionKey {
-    if circle.has(:version(key)) { not state.has_replacement(key) }
-  }
-
-  prove any earlier in circle { leads(state, :upstream, circle[0], earlier) }
 }
 
 // The stop with the lowest rank comes from one whose rank is no lower.
@@ -141,14 +99,11 @@ proof fn ranks_show_circle(
 
   claim reports(found, circle)
 
-  part_goes_round(state, reached, circle)
   rest = circle.filter(stop => reached.has(stop))
   lowest = lowest_ranked(rest, ranks)
-  prove any earlier in rest { leads(state, :upstream, lowest, earlier) }
   prove every earlier in rest {
     if leads(state, :upstream, lowest, earlier) { reports(found, circle) }
   } by {
-    prove found.has(lowest) and found.has(earlier) and circle.has(lowest) and circle.has(earlier)
     edge_is_report(state, found, circle, lowest, earlier)
   }
 }
@@ -158,12 +113,9 @@ proof fn edge_is_report(state: State, found: Set<Stop>, circle: [Stop], stop: St
   require found.has(stop), found.has(earlier), circle.has(stop), circle.has(earlier)
   claim reports(found, circle)
 
-  match (stop, earlier) {
-    (:version(key), :batch(batch)) | (:batch(batch), :version(key)) => {
-      prove circle.has(:version(key)) and found.has(:version(key))
-      prove circle.has(:batch(batch)) and found.has(:batch(batch))
-    }
-    else => {}
+  // One end of an edge is a version, and the other is a batch.
+  if (stop, earlier) is (:version(key), :batch(batch)) | (:batch(batch), :version(key)) {
+    prove found.has(:version(key)) and found.has(:batch(batch))
   }
 }
 
@@ -196,16 +148,5 @@ proof fn meets_at_suspect(
   }
 
   require every key in keys { state.has_replacement(key) or reached.has(:version(key)) }
-  claim meets(reached, circle)
-
-  has_version(state, circle)
-  prove any key: VersionKey { circle.has(:version(key)) and keys.has(key) }
-  if keys.first_where(key => circle.has(:version(key))) is some(key) {
-    meets_at(reached, circle, :version(key))
-  }
-}
-
-proof fn meets_at(reached: Set<Stop>, circle: [Stop], stop: Stop) {
-  require circle.has(stop), reached.has(stop)
   claim meets(reached, circle)
 }

@@ -12,14 +12,6 @@ spec fn latest_of(versions: Versions, keys: [VersionKey]) -> VersionKey {
 proof fn has_latest(versions: Versions, keys: [VersionKey]) {
   require are_in_order(versions), not keys.is_empty()
   claim any key in keys { is_latest(versions, keys, key) }
-
-  prove every group: Group {
-    if identical(group.keys, keys) {
-      any key in keys { is_latest(versions, keys, key) }
-    }
-  }
-
-  prove identical(Group { keys }.keys, keys)
 }
 
 spec fn history_of(versions: Versions, entry: EntryId) -> [VersionKey] {
@@ -46,10 +38,7 @@ pub proof fn order_is_kept(before: Versions, after: Versions, key: VersionKey, r
     if keys.has(key) {
       // Neither the new version nor any in its history replaces one of these.
       newer = keys.filter(other => other.0 != key.0 or not older.has(other.1))
-      prove newer.has(key)
       prove is_latest(after, keys, latest_of(before, newer))
-    } else {
-      prove is_latest(after, keys, latest_of(before, keys))
     }
   }
 }
@@ -57,17 +46,6 @@ pub proof fn order_is_kept(before: Versions, after: Versions, key: VersionKey, r
 spec fn replaces_one_at_most(versions: Versions, key: VersionKey) -> Bool {
   every a: VersionKey, b: VersionKey {
     if replaces(versions, key, a) and replaces(versions, key, b) { a == b }
-  }
-}
-
-proof fn single_correction(versions: Versions, key: VersionKey) {
-  require is_no_settlement(versions, key)
-  claim replaces_one_at_most(versions, key)
-
-  if versions.row(key) is some(version) {
-    prove every name: VersionId {
-      if version.replaces.has(name) { version.replaces.keys()[0] == name }
-    }
   }
 }
 

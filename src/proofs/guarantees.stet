@@ -4,8 +4,6 @@ proof fn column_is_total(state: State, batch: BatchId, column: Column) {
   require state.is_valid()
   claim stored(state, batch).column(column)
     == entries(state.versions).sum(entry => share(state.versions, entry, batch, column))
-
-  unfold total(state.versions, batch, column)
 }
 
 // No share of what's made or taken is negative, so they can't cancel out.
@@ -35,18 +33,11 @@ proof fn columns_decide(a: Balance, b: Balance) {
   }
 
   prove a.column(:makers) == b.column(:makers)
-  prove a.range(:made) == b.range(:made)
-    and a.range(:taken) == b.range(:taken)
-    and a.range(:left) == b.range(:left)
 }
 
 proof fn same_standing(one: Versions, other: Versions) {
   require say_the_same(one, other)
   claim every key: VersionKey { stands(one, key) == stands(other, key) }
-
-  prove every later: VersionKey, key: VersionKey {
-    replaces(one, later, key) == replaces(other, later, key)
-  }
 }
 
 proof fn same_total(one: Versions, other: Versions, batch: BatchId, column: Column) {
@@ -73,9 +64,6 @@ proof fn same_total(one: Versions, other: Versions, batch: BatchId, column: Colu
   } else {
     prove entries(other).first() is none
   }
-
-  unfold total(one, batch, column)
-  unfold total(other, batch, column)
 }
 
 proof fn same_entry_flags(one: Versions, other: Versions, entry: EntryId) {

@@ -35,8 +35,6 @@ proof fn total_after_arrival(
     if entry != key.0 {
       share(after, entry, batch, column) == share(before, entry, batch, column)
     }
-  } by {
-    other_share_stays(before, after, key, entry, batch, column)
   }
 
   sums_differ_at(
@@ -46,34 +44,12 @@ proof fn total_after_arrival(
     entry => share(before, entry, batch, column),
     entry => share(after, entry, batch, column),
   )
-  unfold total(after, batch, column)
-  unfold total(before, batch, column)
 }
 
 proof fn other_entries_stay(before: Versions, after: Versions, key: VersionKey, entry: EntryId) {
   require gains(before, after, key), entry != key.0
   claim has_rivals(after, entry) == has_rivals(before, entry)
   claim is_unbalanced(after, entry) == is_unbalanced(before, entry)
-
-  prove every other: VersionKey {
-    if other.0 == entry { stands(after, other) == stands(before, other) }
-  }
-}
-
-proof fn other_share_stays(
-  before: Versions,
-  after: Versions,
-  key: VersionKey,
-  entry: EntryId,
-  batch: BatchId,
-  column: Column,
-) {
-  require gains(before, after, key), entry != key.0
-  claim share(after, entry, batch, column) == share(before, entry, batch, column)
-
-  prove every other: VersionKey {
-    if other.0 == entry { stands(after, other) == stands(before, other) }
-  }
 }
 
 // Two lists without repeats have the same items, in any order, but for `item`.

@@ -34,10 +34,6 @@ proof fn shares_are_of_standing(
     every i, key in keys { identical(versions.row(key), some(rivals[i])) }
   claim every batch: BatchId, column: Column {
     share_among(rivals, batch, column) == ledger.share(versions, entry, batch, column)
-  } by {
-    prove every i, rival in rivals {
-      amount(rival.work, batch, column) == ledger.amount_of(versions, keys[i], batch, column)
-    }
   }
 }
 
