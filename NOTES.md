@@ -6,6 +6,9 @@
   incomplete, until it arrives or is corrected. A trace back is only marked by one on its way.
   Batches that come from each other in a circle count in the same way, since a true source of
   theirs has gone unnamed.
+- **Should an overdrawn batch mark traces incomplete too?** It doesn't. It may be a mis-scan for
+  another batch, as a circle is, but it may just be a wrong weight, and its source is on the sheet.
+  So a mis-scan that names a real batch and makes no circle leaves the true source's trace complete.
 - **Which versions are "unsettled"?** Those that no other version replaces. A version that has been
   corrected is left out of weights and traces, even while its corrections are rivals.
 - **Is an entry that names no source at all one with "a missing source"?** It's refused, unless it's
@@ -17,7 +20,8 @@
 1. Every gram is accounted for. What goes into an entry or a batch equals what comes out, is left
    or is shown as a discrepancy.
 2. A trace never leaves out a carton or an ingredient that any unsettled version leads to.
-3. A trace never says that it's complete while a source that could matter to it is missing.
+3. A trace never says that it's complete while a source that could matter to it is missing, or is
+   hidden by a circle of batches.
 4. What a station recorded is never lost or rewritten, even if its source is missing or overdrawn.
 5. The order in which entries arrive makes no difference, and neither does sending one twice.
 6. Overdrawn batches and rival corrections stay flagged until they're put right, and only a

@@ -72,21 +72,50 @@ additions and 100 losses, each described in up to 200 characters. An entry can h
 eleventh gets 409 until they're settled. The sheet is held in memory and journaled to disk. With a
 million cartons it took about 200 MB, and tracing all of them at once took 3 s and 400 MB more.
 
+A forward trace also searches back from each entry that closed a circle, or that filled a gap behind
+a very long history, which took about 0.1 s for a circle of 10,000 entries. A sheet from a release
+that didn't note those entries is searched once at startup, and that release can't then open it.
+
 ## What's proved, and what's tested
 
-Proved, taking the store's word for its tables:
-- A forward trace includes every carton that can be reached through standing versions, rivals
-  included. A trace back includes every batch on the way, and all that their makers added.
+The proofs take the store's word for its tables, and the graph library's for which corrections lead
+to which. They show that a new sheet is valid (`State.is_valid`), and that every change keeps it so.
+Nothing checks that as the server runs, so they assume it of a sheet that an earlier release saved.
+
+Proved of the weights and the flags, for every route:
 - A version's discrepancy is exactly what it takes and adds, less what it makes and loses.
-- One entry's share of a batch covers the weights of each rival that it's given, and its share of
-  what's left is exact if there's just one.
-- A version that `record` accepts is in the table with the weights that it was given. No route
-  changes or removes a version, or lets anyone but a supervisor replace several at once.
+- A batch's stored totals are the sums, over all entries, of the least and the most that their
+  standing versions give. However the rivals are settled, its true weights are in those ranges, and
+  they're exact if no entry that mentions it has rivals.
+- Each of the five flags is up just when the totals or the standing versions call for it. A batch
+  that any settlement would leave short is flagged as overdrawn or as missing.
+- Two sheets with the same versions have the same totals and flags, whatever order they came in.
 
-Only tested, against a model that tries every way of settling the rivals: that shares add up to each
-batch's balance, which flags are up, when a trace is marked incomplete, that a trace lists nothing
-extra, and that order and repeats make no difference.
+Proved of the traces:
+- A forward trace includes every carton that can be reached through standing versions, from its
+  batch or from any of its entry's rivals. A trace back includes every batch on the way, and all
+  that their makers added.
+- There's a trace for just those batches and entries that a standing version mentions.
+- A forward trace is never complete while the sheet has a missing source or a circle, and nor is a
+  trace back with one on its way. It lists exactly those missing sources, and is complete if it
+  lists neither them nor circular batches.
 
-Only tested, on the whole server: the routes and their JSON, sign-in, that an entry with a missing
-source is accepted, the refusal of circular corrections, races, crashes and disk faults, and the
-largest entries.
+Proved of recording:
+- `record` accepts a version that makes sense, whether or not it balances and its sources are
+  missing or overdrawn, and stores it with the weights that it was given. The sender has to be
+  allowed to send it, and it mustn't reuse a name, replace itself or leave ten other rivals
+  standing. A repeat is accepted, and changes nothing.
+- No route changes or removes a version, or lets anyone but a supervisor replace several at once.
+  Those two are also checked at each change.
+- Corrections never go in a circle, so some version of each entry stands.
+- Two corrections of one version stay flagged until a supervisor sends a settlement for that entry.
+  Any rivals stay flagged whatever stations send, if all that their entry's versions replace has
+  arrived. Neither proof covers an entry that has both a settlement and such a gap (see NOTES.md).
+
+Only tested, against a model that tries every way of settling the rivals: that a trace lists nothing
+extra, and so reports no circle where there's none; that it lists all of a circle's batches; its
+`cartons_in_doubt`, `entries`, `rival_entries` and what's `left`; and which error a refusal gets.
+
+Only tested, on the whole server: that the routes pass on what was sent and reply with what was
+worked out, including their JSON, pages and 404s; sign-in; when a flag was raised; the limit on
+rivals; races, crashes and disk faults; and that the largest entries fit in a request's limits.
