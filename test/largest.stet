@@ -10,6 +10,7 @@ const lines = 1_000  // the most batches that a version may take, or make
 const rivals = 10
 const packings = 100
 const circle_entries = 50
+const corrections = 2_000
 
 fn start() -> exec.Child {
   program = settings.program("PROGRAM") else panic("PROGRAM isn't set")
@@ -99,6 +100,21 @@ fn close_largest_circle(api: web.Client) {
   }
 }
 
+// A tablet has corrected one packing many times, and the repacking of its cartons arrives late.
+fn repack_corrected_cartons(api: web.Client) {
+  cartons = batches("tray", 1)
+  var packing = Version { step: "packing", takes: Map.of_pairs([("tub", lines)]), makes: cartons }
+  for i in 0..corrections {
+    put(api, "trays", "v{i}", packing)
+    packing.replaces = ["v{i}"]
+  }
+
+  pallet: Map<Text, Int> = Map.of_pairs([("pallet", lines)])
+  put(api, "boxes", "v1", Version { step: "packing", takes: pallet, makes: batches("box", 1) })
+  put(api, "pallet", "v1", Version { step: "packing", takes: cartons, makes: pallet })
+  expect_size(get(api, "/entries/trays/forward"), "cartons", 2 * lines + 1)
+}
+
 fn pack_one_delivery(api: web.Client) {
   for i in 0..packings {
     takes: Map<Text, Int> = Map.of_pairs([("cabbage", lines)])
@@ -127,6 +143,7 @@ fn main() {
   expect_size(get(api, "/batches/{recall.at("cartons").item(0).text()}/back"), "ingredients", 1)
   expect_size(get(api, "/flags"), "flags", 0)
   close_largest_circle(api)
+  repack_corrected_cartons(api)
 
   if exec.stop(server, :term, 10s) is not :exited(0) { panic("the server didn't stop cleanly") }
 }
