@@ -1,8 +1,9 @@
+import tasks
 import server/store
 import ./access { station_role }
 import ./recording
 import ./state { Version }
-import ./work { Work }
+import ./work { Grams, VersionId, Weights, Work }
 
 fn send_rinsing(edit state: State, entry: Str, source: Str, product: Str) {
   work = Work {
@@ -51,4 +52,52 @@ test "a circle that was saved before there were suspects is found by searching t
 
   note_all_suspects(edit state)
   expect circular.size == 4 and on_sheet(state) == circular and state.has_all_suspects
+}
+
+// The ways in which many versions can lie behind the batches "0-0", "0-1" and so on.
+type History = corrections | many_makers | one_after_another | many_takers
+
+fn row_of_batches(row: Int, width: Size) -> Weights {
+  Map.of_pairs(List.filled_by(width, i => (BatchId("{row}-{i}"), Grams(1))))
+}
+
+// Each version takes `width` batches and makes as many. It leaves out the totals, to save time.
+fn sheet_with(history: History, width: Size, versions: Int) -> State {
+  var state = State { has_all_suspects: true }
+  for i in 0..versions {
+    (takes, makes) = match history {
+      :corrections | :many_makers => (row_of_batches(1, width), row_of_batches(0, width))
+      :one_after_another => (row_of_batches(i + 1, width), row_of_batches(i, width))
+      :many_takers => (row_of_batches(1, width), Map.of_pairs([(BatchId("0-0"), Grams(1))]))
+    }
+
+    entry = if history is :corrections { "e" } else { "e{i}" }
+    replaces = Set.of<VersionId>(["v{i - 1}"])
+    work = Work { step: :rinsing, takes, makes }
+    version = Version { replaces, work, author: "ann", received: Moment.epoch() }
+    state.versions.insert((entry, "v{i}"), Frozen.of(version))
+  }
+
+  state
+}
+
+// The server refuses a change that takes too long, and would do so each time that it was sent. In a
+// test, CPU time is counted in calls and passes of loops, so this doesn't depend on the machine.
+test "an entry is recorded in a fixed time, however much lies behind its sources" {
+  width = each(1, 30, 1_000)
+  var state = sheet_with(each(History.all), width, 100_000 / width)
+  send_rinsing(edit state, "later", "rinsed", "rinsed-again")
+  work = Work {
+    step: :rinsing,
+    takes: row_of_batches(0, width),
+    makes: Map.of_pairs([("rinsed", 1)]),
+  }
+
+  version = Version { replaces: Set(), work, author: "ann", received: Moment.epoch() }
+  outcome = tasks.isolated(limits: tasks.Limits { cpu: :total(250ms) }, () => {
+    var changed = copy state
+    recording.record(edit changed, station_role, ("late", "v1"), version)
+  })
+
+  expect outcome is :recorded
 }
