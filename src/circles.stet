@@ -7,7 +7,7 @@
 // only searches from those.
 import graph
 import ./state { gains, State, VersionKey }
-import ./walking { is_closed, leads, next_stops, Stop, versions_among, walk }
+import ./walking { is_closed, leads, next_stops, Stop, versions_among, walk, walk_within }
 import ./work { BatchId }
 
 part proofs/circles
@@ -34,7 +34,8 @@ spec fn has_suspect(state: State, circle: [Stop]) -> Bool {
   }
 }
 
-// Other writers wait for `may_close_circle`, so it gives up after this many stops.
+// Other writers wait for `may_close_circle`, and a change that takes too long is refused. So it
+// gives up rather than read more than this many versions and batches.
 const search_limit = 2_000
 
 // Call this for each version, once it's on the sheet.
@@ -60,8 +61,8 @@ fn may_close_circle(state: State, key: VersionKey) -> Bool {
 
   if state.is_replaced(key) or not is_taken_from(state, key) { return false }
   sources = next_stops(state, :upstream, :version(key))
-  earlier = walk(state, :upstream, sources, search_limit)
-  earlier.size > search_limit or earlier.has(:version(key))
+  earlier = walk_within(state, :upstream, sources, search_limit) else return true
+  earlier.has(:version(key))
 }
 
 // It's false for an entry that arrives in order, which spares most of them the search.

@@ -1,6 +1,5 @@
 // Following batches through the entries that mix and divide them. A walk goes through every
 // standing version, so it covers each way in which the rivals could be settled.
-import system
 import ./state { State, VersionKey }
 import ./work { BatchId, EntryId, Weights }
 
@@ -47,18 +46,32 @@ pub fn next_stops(state: State, direction: Direction, stop: Stop) -> List<Stop> 
 
 fn batch_stops(weights: Weights) -> List<Stop> { weights.keys().map(batch => Stop.batch(batch)) }
 
-// This isn't `graph.reachable`, whose claims say nothing of a closure that reads an index. It
-// stops early if it has reached more than `limit` stops.
-pub fn walk(
-  state: State,
-  direction: Direction,
-  starts: [Stop],
-  limit: Int = system.no_limit,
-) -> Set<Stop> {
-  claim every start in starts { result.has(start) }
-  claim result.size > limit or is_closed(state, direction, result)
+// How many versions or batches `next_stops` reads, which includes versions that it leaves out.
+fn reads_at(state: State, direction: Direction, stop: Stop) -> Int {
+  match (direction, stop) {
+    (:downstream, :batch(batch)) => state.versions.count_by(it => it.takes, batch)
+    (:upstream, :batch(batch)) => state.versions.count_by(it => it.makes, batch)
+    (:downstream, :version(key)) => state.version(key).work.makes.size
+    (:upstream, :version(key)) => state.version(key).work.takes.size
+  }
+}
 
-  var reached = Set.of(starts), pending = copy starts
+pub fn walk(state: State, direction: Direction, starts: [Stop]) -> Set<Stop> {
+  claim every start in starts { result.has(start) }
+  claim is_closed(state, direction, result)
+
+  walk_within(state, direction, starts, none) else panic("a walk with no limit gave up")
+}
+
+// It's none if the walk would read more than `limit` versions and batches. This isn't
+// `graph.reachable`, whose claims say nothing of a closure that reads an index.
+pub fn walk_within(state: State, direction: Direction, starts: [Stop], limit: Int?) -> Set<Stop>? {
+  claim result is not none or limit is not none
+  claim if result is some(stops) {
+    is_closed(state, direction, stops) and every start in starts { stops.has(start) }
+  }
+
+  var reached = Set.of(starts), pending = copy starts, reads = 0
   while pending.pop() is some(current) {
     invariant every start in starts { reached.has(start) }
     invariant every stop: Stop, next: Stop {
@@ -67,7 +80,11 @@ pub fn walk(
       }
     }
 
-    if reached.size > limit { break }
+    if limit is some(most) {
+      reads += reads_at(state, direction, current)
+      if reads > most { return none }
+    }
+
     fresh = next_stops(state, direction, current).filter(next => not reached.has(next))
     reached.extend(fresh)
     pending.extend(fresh)
