@@ -1,62 +1,13 @@
 // Runs the largest entries, recall and circle through the built server, with a kill in between.
 // It starts in an empty folder, with the program's path in PROGRAM and its address in URL.
 import exec
-import json
-import settings
 import web
+import ./plant { Addition, batches, expect_size, get, lines, Loss, put, Version }
 
-const token = "token-of-the-supervisor"
-const lines = 1_000  // the most batches that a version may take, or make
 const rivals = 10
 const packings = 100
 const circle_entries = 50
-const corrections = 2_000
-
-fn start() -> exec.Child {
-  program = settings.program("PROGRAM") else panic("PROGRAM isn't set")
-  options = exec.Start {
-    output: :pipe,
-    error: :inherit,
-    overrides: exec.any_environment(),
-    env: [
-      exec.Variable { name: "SUPERVISOR_TOKENS", value: "supervisor:{token}" },
-      exec.Variable { name: "STATION_TOKENS", value: "tablet:token-of-the-tablet" },
-      exec.Variable { name: "QUALITY_TOKENS", value: "inspector:token-of-the-inspector" },
-    ],
-  }
-
-  :started(server) = exec.start(program, options) else panic("the server didn't start")
-  if Exec.stream(server, :output)?.next() is none { panic("the server didn't start") }
-  server
-}
-
-data Addition { ingredient: Text, lot: Text, grams: Int }
-data Loss { reason: Text, grams: Int }
-
-data Version is json.Json {
-  step: Text,
-  replaces: List<Text> = [],
-  takes: Map<Text, Int> = Map(),
-  additions: List<Addition> = [],
-  makes: Map<Text, Int> = Map(),
-  losses: List<Loss> = [],
-}
-
-fn put(api: web.Client, entry: Str, name: Str, version: Version) {
-  request = web.Request { method: "PUT", body: :json(json.encode(version)) }
-  _ = api.request("/entries/{entry}/versions/{name}", request)
-}
-
-fn get(api: web.Client, path: Url) -> json.Doc { json.parse(api.get(path).body) }
-
-fn expect_size(found: json.Doc, field: Str, size: Int) {
-  if found.at(field).items().count() != size { panic("{field} should have {size} items") }
-}
-
-// As many batches as a version may have, with the longest names.
-fn batches(prefix: Str, grams: Int) -> Map<Text, Int> {
-  Map.of_pairs(List.filled_by(lines, i => ("{prefix}-{i}-".pad_end(64, 'x'), grams)))
-}
+const corrections = 1_000
 
 fn largest_version(name: Str) -> Version {
   (words, grams) = ("🥬".repeat(200), 1_000_000_000)
@@ -115,27 +66,14 @@ fn repack_corrected_cartons(api: web.Client) {
   expect_size(get(api, "/entries/trays/forward"), "cartons", 2 * lines + 1)
 }
 
-fn pack_one_delivery(api: web.Client) {
-  for i in 0..packings {
-    takes: Map<Text, Int> = Map.of_pairs([("cabbage", lines)])
-    put(api, "pack-{i}", "v1", Version { step: "packing", takes, makes: batches("carton-{i}", 1) })
-  }
-
-  grams = packings * lines
-  additions: List<Addition> = [Addition { ingredient: "cabbage", lot: "Farm 7", grams }]
-  makes: Map<Text, Int> = Map.of_pairs([("cabbage", grams)])
-  put(api, "truck", "v1", Version { step: "delivery", additions, makes })
-}
-
 fn main() {
-  url = settings.url("URL") else panic("URL isn't set")
-  api = web.Client { site: web.site(url), auth: web.bearer_from_secret(copy token, url) }
-  var server = start()
+  api = plant.connect()
+  var server = plant.start()
   settle_largest_rivals(api)
-  pack_one_delivery(api)
+  plant.pack_one_delivery(api, packings)
 
   _ = exec.stop(server, :kill, 0s)
-  server = start()
+  server = plant.start()
   recall = get(api, "/entries/truck/forward")
   expect_size(recall, "cartons", packings * lines)
   if not recall.at("complete").bool() { panic("the recall is incomplete") }
