@@ -8,3 +8,6 @@ limits src/main.stet
   may edit ($DATA or data) including $MORE_DATA
   // A change that skipped the proofs could leave the sheet's totals wrong.
   nobody may use saved_state.Tx.skip_proof
+  // A route that read the sheet in any other way would fail once its reply grew large.
+  only src/reading may use saved_state.Database.read
+  only src/main, src/reading may use saved_state.Database.state
