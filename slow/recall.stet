@@ -1,11 +1,11 @@
-// Traces a sheet of four million cartons through the built server. It takes a few minutes and about
+// Traces a sheet of six million cartons through the built server. It takes over a minute and about
 // 5 GB, so the gate doesn't run it. README.md says how to.
 import exec
 import json
 import web
 import /test/plant { batches, expect_size, lines, put, Version }
 
-const packings = 4_000
+const packings = 6_000
 
 fn get_trace(api: web.Client, path: Url) -> json.Doc {
   json.parse(api.request(path, web.Request { timeout: 10m, max_body: 1 << 30 }).body)

@@ -1,14 +1,17 @@
 // The route that accounts for a batch's weight.
 import error
 import json { Json }
-import server/http { Request }
+import server/http { Request, Response }
 import server/verbs { Verbs }
 import ./access { Reader }
 import ./balance { movement, Range }
-import ./state { database, State, VersionKey }
+import ./reading
+import ./state { State, VersionKey }
 import ./work { BatchId, EntryId, Step, VersionId }
 
-pub fn add_routes(edit router: http.Router<Text>) { router.read("GET /batches/:batch", show_batch) }
+pub fn add_routes(edit router: http.Router<Text>) {
+  router.with(reading.unpaged(), group => group.read("GET /batches/:batch", show_batch))
+}
 
 // One standing version that makes or takes the batch. The discrepancy is the whole version's.
 data Line is Json {
@@ -22,8 +25,8 @@ data Line is Json {
 
 data BatchView is Json { batch: BatchId, made: Range, taken: Range, left: Range, lines: List<Line> }
 
-fn show_batch(_: Reader, request: Request, batch: BatchId) -> BatchView {
-  database.read(request, state => {
+fn show_batch(_: Reader, request: Request, batch: BatchId) -> Response {
+  reading.reply(request, state => {
     balance = error.found(state.balances.get(batch))
     keys = state.makers(batch) + state.takers(batch)
     BatchView {

@@ -5,6 +5,7 @@ import json { Json }
 import server/http { Request, Response }
 import server/verbs { Verbs }
 import ./access { Reader, Recorder }
+import ./reading
 import ./recording
 import ./state { database, Replaced, State, Version, VersionKey }
 import ./work { EntryId, Totals, VersionId, Work }
@@ -67,15 +68,15 @@ fn put_version(
   })
 }
 
-fn show_version(_: Reader, request: Request, entry: EntryId, version: VersionId) -> VersionView {
-  database.read(request, state => view_version(state, (entry, version)))
+fn show_version(_: Reader, request: Request, entry: EntryId, version: VersionId) -> Response {
+  reading.reply(request, state => view_version(state, (entry, version)))
 }
 
 // Several standing versions are rivals. `replaced` only has names, since a history can be long.
 data EntryView is Json { entry: EntryId, standing: List<VersionView>, replaced: List<VersionId> }
 
-fn show_entry(_: Reader, request: Request, entry: EntryId) -> EntryView {
-  database.read(request, state => {
+fn show_entry(_: Reader, request: Request, entry: EntryId) -> Response {
+  reading.reply(request, state => {
     keys = state.versions.all().under(entry).keys()
     if keys.is_empty() { fail error.not_found() }
     EntryView {
@@ -92,8 +93,8 @@ data Wanted is http.Query { from: Text = "", limit: PageSize = 50 }
 data SheetPage { versions: List<VersionView>, next: Text? }
 SheetPage is Json { writes_null = true }
 
-fn show_sheet(_: Reader, request: Request, wanted: Wanted) -> SheetPage {
-  database.read(request, state => {
+fn show_sheet(_: Reader, request: Request, wanted: Wanted) -> Response {
+  reading.reply(request, state => {
     page = state.versions.all().page<VersionView>(wanted.from, wanted.limit, (key, _) => {
       if state.is_replaced(key) { none } else { view_version(state, key) }
     })

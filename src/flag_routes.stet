@@ -1,11 +1,12 @@
 // The supervisor's list of flags.
 import json { Json }
-import server/http { Request }
+import server/http { Request, Response }
 import server/verbs { Verbs }
 import ./access { Reader }
 import ./balance { Range }
 import ./flags { Flag }
-import ./state { database, FlagKey, State }
+import ./reading
+import ./state { FlagKey, State }
 import ./work { BatchId, EntryId, VersionId }
 
 pub fn add_routes(edit router: http.Router<Text>) { router.read("GET /flags", list_flags) }
@@ -28,8 +29,8 @@ FlagsPage is Json { writes_null = true }
 type PageSize = Int where 1 <= it <= 200
 data Wanted is http.Query { flag: Flag? = none, from: Text = "", limit: PageSize = 50 }
 
-fn list_flags(_: Reader, request: Request, wanted: Wanted) -> FlagsPage {
-  database.read(request, state => {
+fn list_flags(_: Reader, request: Request, wanted: Wanted) -> Response {
+  reading.reply(request, state => {
     var rows = state.flags.all()
     if wanted.flag is some(flag) { rows = rows.under(flag.name) }
     page = rows.page<FlagView>(wanted.from, wanted.limit, (key, since) => view(state, key, since))

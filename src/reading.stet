@@ -1,6 +1,7 @@
 // The one way that a route reads the sheet.
 import error
 import json { Json }
+import system
 import server/http { Request, Response }
 import ./state { database, State }
 
@@ -8,4 +9,11 @@ import ./state { database, State }
 // is stopped after 250 ms, which isn't enough for a large reply.
 pub fn reply<T: Json>(request: Request, view: pure fn(State) -> T fails error.Error) -> Response {
   database.read(request, state => http.json_of(200, view(state)))
+}
+
+// The limits for a reply that grows with the sheet and is never cut short, such as a trace. The
+// process's limit on memory still holds. `cpu` is for copying the reply out of the read, which
+// takes about a second for each gigabyte.
+pub fn unpaged() -> http.Options {
+  http.Options { memory: system.no_limit, time_limit: 10m, cpu: 10s }
 }

@@ -1,15 +1,14 @@
 // The routes that trace a delivery, a batch or a carton.
 import error
-import server/http { Request }
+import server/http { Request, Response }
 import server/verbs { Verbs }
 import ./access { Reader }
-import ./state { database }
-import ./trace { Back, Forward }
+import ./reading
+import ./trace
 import ./work { BatchId, EntryId }
 
 pub fn add_routes(edit router: http.Router<Text>) {
-  // A trace is never cut short, and one of a million cartons needs more than the usual memory.
-  router.with(http.Options { memory: 2 << 30 }, group => {
+  router.with(reading.unpaged(), group => {
     group.read("GET /batches/:batch/forward", batch_forward)
     group.read("GET /entries/:entry/forward", entry_forward)
     group.read("GET /batches/:batch/back", batch_back)
@@ -17,14 +16,14 @@ pub fn add_routes(edit router: http.Router<Text>) {
 }
 
 // A name that isn't on the sheet gets 404, since an empty trace would look like good news.
-fn batch_forward(_: Reader, request: Request, batch: BatchId) -> Forward {
-  database.read(request, state => error.found(trace.forward_from_batch(state, batch)))
+fn batch_forward(_: Reader, request: Request, batch: BatchId) -> Response {
+  reading.reply(request, state => error.found(trace.forward_from_batch(state, batch)))
 }
 
-fn entry_forward(_: Reader, request: Request, entry: EntryId) -> Forward {
-  database.read(request, state => error.found(trace.forward_from_entry(state, entry)))
+fn entry_forward(_: Reader, request: Request, entry: EntryId) -> Response {
+  reading.reply(request, state => error.found(trace.forward_from_entry(state, entry)))
 }
 
-fn batch_back(_: Reader, request: Request, batch: BatchId) -> Back {
-  database.read(request, state => error.found(trace.back_from_batch(state, batch)))
+fn batch_back(_: Reader, request: Request, batch: BatchId) -> Response {
+  reading.reply(request, state => error.found(trace.back_from_batch(state, batch)))
 }
