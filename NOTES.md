@@ -6,9 +6,21 @@
   incomplete, until it arrives or is corrected. A trace back is only marked by one on its way.
   Batches that come from each other in a circle count in the same way, since a true source of
   theirs has gone unnamed.
-- **Should an overdrawn batch mark traces incomplete too?** It doesn't. It may be a mis-scan for
-  another batch, as a circle is, but it may just be a wrong weight, and its source is on the sheet.
-  So a mis-scan that names a real batch and makes no circle leaves the true source's trace complete.
+- **Should an overdrawn batch or an unbalanced entry mark traces incomplete too?** Neither does,
+  since it may just be a wrong weight. But if a packing scans B for A, or leaves A or a carton out,
+  A's trace says that it's complete without that carton, and only /flags shows a problem. The
+  alternative is for every small discrepancy to make all forward traces incomplete.
+- **May a settlement name a version that hasn't arrived?** It may, as rule 5 needs, and it covers
+  that version and all that it replaces whenever they come. So if a supervisor types `b.2` for the
+  rival `b.1`, the tablet's next correction, `b.2`, lowers the flag though nobody has seen it, and
+  its cartons are in no trace. The alternative is to refuse such a settlement until they've arrived.
+- **May a station correct another's rival?** It may. The flag stays up, but the rival that it
+  replaced drops out of weights and traces before a supervisor has seen it. The alternative is to
+  let only its author or a supervisor replace a rival.
+- **Should a circle have a flag?** It has none, so /flags can be empty while every forward trace is
+  incomplete. Traces list it under `circular_batches`.
+- **Should a withdrawn entry have a trace?** It has one, which is complete and has no cartons, even
+  if it was withdrawn as a duplicate of a delivery that was packed. The alternative is 404.
 - **Which versions are "unsettled"?** Those that no other version replaces. A version that has been
   corrected is left out of weights and traces, even while its corrections are rivals.
 - **Is an entry that names no source at all one with "a missing source"?** It's refused, unless it's
@@ -26,6 +38,7 @@
 5. The order in which entries arrive makes no difference, and neither does sending one twice.
 6. Overdrawn batches and rival corrections stay flagged until they're put right, and only a
    supervisor can settle rivals.
+7. A sound entry is never refused because of how much lies behind its sources.
 
 ## Other rules
 - Versions that say the same thing under different names are still rivals.
@@ -33,8 +46,6 @@
   chain of corrections is filled, the versions on either side of it are rivals.
 - A station may correct a supervisor's settlement. A late correction of any version that was
   settled is a new rival.
-- A settlement may name versions that haven't arrived. It covers them, and all that they replace,
-  whenever they do, so there a station's late version can be what lowers the flag.
 - A version that would replace itself, directly or through others, gets 409 `circular_correction`.
 - An entry may make no batch, as when a spoiled one is all declared as a loss. It may not take a
   batch that it makes. Steps may come in any order, so a batch can be rinsed twice or repacked.
@@ -44,7 +55,8 @@
 - A source that only some of an entry's rivals make counts as missing, since the others may win.
 - A trace may mix the rivals of one entry, so it can list more cartons than any one settlement gives.
 - Entries whose batches come from each other in a circle are kept, since either may be the wrong
-  one. The circle has no flag of its own, and traces list it under `circular_batches`.
+  one.
 - The order of arrival only decides which of two clashing versions gets 409: the second under one
-  name, the one that closes a circle of corrections, or an eleventh rival.
+  name, the one that closes a circle of corrections, or an eleventh rival. Gaps in one chain of
+  corrections count toward the eleven, so a tablet should send a refused version again later.
 - The server doesn't start if one token is listed for two roles.

@@ -69,18 +69,24 @@ batch's `least` and `most` weights may differ, and traces follow every rival.
 A name has 1 to 64 ASCII letters, digits or `-_.:`, and begins with a letter or a digit. A weight is
 1 to 1,000,000,000 whole grams. A version can take 1,000 batches and make 1,000, and have 100
 additions and 100 losses, each described in up to 200 characters. An entry can have 10 rivals, and an
-eleventh gets 409 until they're settled. The sheet is held in memory and journaled to disk. With a
-million cartons it took about 200 MB, and tracing all of them at once took 3 s and 400 MB more.
+eleventh gets 409 until they're settled.
 
-A forward trace also searches back from each entry that closed a circle, or that filled a gap behind
-a very long history, which took about 0.1 s for a circle of 10,000 entries. A sheet from a release
-that didn't note those entries is searched once at startup, and that release can't then open it.
+The sheet is held in memory and journaled to disk. With a million cartons it took about 200 MB, and
+tracing all of them at once took 3 s and up to 550 MB more. A trace is never cut short: it gets an
+error if it needs more than the server's memory or ten minutes. While a source is missing, every
+forward trace also lists all the cartons that came from it, so size the server for the whole sheet.
+
+A forward trace also searches back from each entry that closed a circle, or that came late or was
+corrected with a very long history behind it. That took 0.1 s for a circle of 10,000 entries, and 3 s
+for a brine that had been reused 150,000 times. A sheet from a release that didn't note those entries
+is searched once at startup, and that release can't then open it.
 
 ## What's proved, and what's tested
 
 The proofs take the store's word for its tables, and the graph library's for which corrections lead
 to which. They show that a new sheet is valid (`State.is_valid`), and that every change keeps it so.
 Nothing checks that as the server runs, so they assume it of a sheet that an earlier release saved.
+They also assume that a request doesn't run out of time or memory.
 
 Proved of the weights and the flags, for every route:
 - A version's discrepancy is exactly what it takes and adds, less what it makes and loses.
@@ -98,7 +104,8 @@ Proved of the traces:
 - There's a trace for just those batches and entries that a standing version mentions.
 - A forward trace is never complete while the sheet has a missing source or a circle, and nor is a
   trace back with one on its way. It lists exactly those missing sources, and is complete if it
-  lists neither them nor circular batches.
+  lists neither them nor circular batches. So a complete trace can still miss a carton whose entry
+  named the wrong batch or left one out. Check /flags too (see NOTES.md).
 
 Proved of recording:
 - `record` accepts a version that makes sense, whether or not it balances and its sources are
@@ -110,7 +117,8 @@ Proved of recording:
 - Corrections never go in a circle, so some version of each entry stands.
 - Two corrections of one version stay flagged until a supervisor sends a settlement for that entry.
   Any rivals stay flagged whatever stations send, if all that their entry's versions replace has
-  arrived. Neither proof covers an entry that has both a settlement and such a gap (see NOTES.md).
+  arrived. Neither proof covers an entry that has both a settlement and such a gap, and there a
+  station can lower the flag (see NOTES.md).
 
 Only tested, against a model that tries every way of settling the rivals: that a trace lists nothing
 extra, and so reports no circle where there's none; that it lists all of a circle's batches; its
@@ -118,4 +126,10 @@ extra, and so reports no circle where there's none; that it lists all of a circl
 
 Only tested, on the whole server: that the routes pass on what was sent and reply with what was
 worked out, including their JSON, pages and 404s; sign-in; when a flag was raised; the limit on
-rivals; races, crashes and disk faults; and that the largest entries fit in a request's limits.
+rivals; races, crashes and disk faults; and that the largest entries, late entries with long
+histories behind them, and large traces fit in a request's limits.
+
+The trace of six million cartons is too slow for `stet test --scripts`. After `stet build`, run:
+
+    PROGRAM=$PWD/tmp/main PORT=8099 URL=http://127.0.0.1:8099 DATA=$(mktemp -d) \
+      stet run slow/recall.stet
