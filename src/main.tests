@@ -461,6 +461,77 @@ test "a mis-scan that makes a circle leaves the true source's trace incomplete, 
   })
 }
 
+// The entry truck-a delivers 1,000 g as batch A, and so on.
+fn deliver(batches: Str) {
+  for batch in batches.words() {
+    expect send("truck-{batch.lower_ascii()}/v1", delivery_of(batch)).status() == 201
+  }
+}
+
+fn packing(source: Str, carton: Str) -> Text { step("packing", "{source}=1000", "{carton}=1000") }
+
+// A trace's verdict, and then each of these lists that isn't empty.
+fn outline(path: Str, lists: [Str]) -> List<Text> {
+  reply = get(path)
+  verdict = if reply.json_at("complete") == "true" { "complete" } else { "incomplete" }
+  var lines: List<Text> = [verdict]
+  for field in lists {
+    listed = names(reply, field)
+    if not listed.is_empty() { lines.push("{field} {listed.join(" ")}") }
+  }
+
+  lines
+}
+
+fn forward_outline(entry: Str) -> List<Text> {
+  outline("/entries/{entry}/forward", [
+    "cartons",
+    "cartons_in_doubt",
+    "rival_entries",
+    "missing_sources",
+    "circular_batches",
+    "overdrawn_batches",
+    "unbalanced_entries",
+  ])
+}
+
+fn back_outline(batch: Str) -> List<Text> {
+  outline("/batches/{batch}/back", ["overdrawn_batches", "unbalanced_entries"])
+}
+
+test "a wrong scan that overdraws a batch puts its cartons in doubt for whatever isn't used up" {
+  with_server(() => {
+    deliver("A B C")
+    _ = send("p1/v1", packing("B", "c1"))
+    _ = send("p2/v1", packing("B", "c2"))
+    _ = send("p3/v1", packing("C", "c3"))
+    expect get("/entries/truck-a/forward").json_at("complete") == "false"
+    expect forward_outline("truck-a")
+      == ["incomplete", "cartons_in_doubt c1 c2", "overdrawn_batches B"]
+    expect forward_outline("truck-c") == ["complete", "cartons c3"]
+    expect back_outline("c1") == ["incomplete", "overdrawn_batches B"]
+      and back_outline("c3") == ["complete"]
+
+    _ = send("p2/v2", replacing(`"v1"`, packing("A", "c2")))
+    expect forward_outline("truck-a") == ["complete", "cartons c2"]
+  })
+}
+
+test "an entry that gains weight may have left out any source, and one that loses it a carton" {
+  with_server(() => {
+    deliver("A B")
+    _ = send("p1/v1", step("packing", "B=1000", "c1=2000"))
+    expect get("/entries/truck-a/forward").json_at("complete") == "false"
+    expect forward_outline("truck-a")
+      == ["incomplete", "cartons_in_doubt c1", "unbalanced_entries p1"]
+
+    _ = send("p1/v2", replacing(`"v1"`, step("packing", "B=1000", "c1=500")))
+    expect forward_outline("truck-a") == ["complete"]
+    expect forward_outline("truck-b") == ["incomplete", "cartons c1", "unbalanced_entries p1"]
+    expect back_outline("c1") == ["incomplete", "unbalanced_entries p1"]
+  })
+}
+
 // Traces would still be right without this, but each would search the whole sheet.
 test "the server notes the sheet's suspects before it serves" {
   with_server(() => expect stored_rows("has_all_suspects").map(row => copy row.value) == ["true"])
