@@ -1,0 +1,92 @@
+// Compares traces with what really happened in a plant, where one entry was filled in wrongly.
+import random
+import ./access { station_role }
+import ./recording
+import ./state { Version }
+import ./work { Addition, Work }
+
+const deliveries = 3
+
+// Entry i makes the batches "i-0" and perhaps "i-1". Each balances, and takes only what's there.
+fn true_history(edit rng: random.Rng) -> List<Work> {
+  var history = List<Work>(), stock = Map<BatchId, Int>()
+  for i in 0..deliveries + 5 {
+    var work = Work { step: :delivery }, grams = 0
+    if i < deliveries or stock.is_empty() {
+      grams = 1 + rng.below(4)
+      work.additions.push(Addition { ingredient: "cabbage", grams })
+    } else {
+      work.step = if rng.below(2) == 0 { :packing } else { :salting }
+      var sources = stock.keys()
+      rng.shuffle(edit sources)
+      for source in sources.first_items(1 + rng.below(2)) {
+        taken = 1 + rng.below(stock[source])
+        work.takes[source] = taken
+        stock[source] -= taken
+        grams += taken
+      }
+    }
+
+    first = 1 + rng.below(grams)
+    work.makes["{i}-0"] = first
+    if first < grams { work.makes["{i}-1"] = grams - first }
+    if work.step is not :packing {
+      for batch, made in work.makes { stock[batch] = made }
+    }
+
+    stock.retain((_, left) => left > 0)
+    history.push(work)
+  }
+
+  history
+}
+
+fn true_cartons(history: [Work], delivery: Int) -> List<BatchId> {
+  var holding = Set.of(history[delivery].makes.keys()), cartons = List<BatchId>()
+  for work in history {
+    if not work.takes.any((batch, _) => holding.has(batch)) { continue }
+    holding.extend(work.makes.keys())
+    if work.step is :packing { cartons.append(work.makes.keys()) }
+  }
+
+  cartons
+}
+
+type Slip = wrong_scan | source_left_out | product_left_out
+
+fn with_slip(edit rng: random.Rng, take work: Work, slip: Slip, history: [Work]) -> Work {
+  if slip is :product_left_out {
+    _ = work.makes.swap_remove(rng.choice(work.makes.keys()) else return work)
+    return work
+  }
+
+  others = history
+    .flat_map(other => other.makes.keys())
+    .filter(batch => not work.takes.has(batch) and not work.makes.has(batch))
+  source = copy rng.choice(work.takes.keys()) else return work
+  grams = work.takes.swap_remove(source) else return work
+  if slip is :wrong_scan and rng.choice(others) is some(scanned) { work.takes[scanned] = grams }
+  work
+}
+
+test "a slip that shows in the weights never leaves a carton out of a complete trace" (seed: u64) {
+  var rng = random.new(seed), state = State { has_all_suspects: true }
+  history = true_history(edit rng)
+  (slip, slipped) = (each(Slip.all), each(deliveries..history.size))
+  for i, done in history {
+    work = if i == slipped { with_slip(edit rng, done, slip, history) } else { copy done }
+    if work.flaw() is not none { return }  // The station is told at once.
+    version = Version { replaces: Set(), work, author: "ann", received: Moment.epoch() }
+    _ = recording.record(edit state, station_role, ("e{i}", "v1"), version)
+  }
+
+  if state.flags.size() == 0 { return }  // The weights agree, so nothing could show the slip.
+  for delivery in 0..deliveries {
+    found = forward_from_entry(state, "e{delivery}") else panic("a delivery has no trace")
+    left_out = true_cartons(history, delivery).filter(carton => not found.cartons.has(carton))
+    expect left_out.is_empty() or not found.complete
+
+    // A carton that was never written down can't be named, but any other can.
+    expect slip is :product_left_out or left_out.all(carton => found.cartons_in_doubt.has(carton))
+  }
+}
