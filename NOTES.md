@@ -6,10 +6,9 @@
   incomplete, until it arrives or is corrected. A trace back is only marked by one on its way.
   Batches that come from each other in a circle count in the same way, since a true source of
   theirs has gone unnamed.
-- **Should an overdrawn batch or an unbalanced entry mark traces incomplete too?** Neither does,
-  since it may just be a wrong weight. But if a packing scans B for A, or leaves A or a carton out,
-  A's trace says that it's complete without that carton, and only /flags shows a problem. The
-  alternative is for every small discrepancy to make all forward traces incomplete.
+- **May unexplained weight have come from a carton?** Only grams left in a trace's `batches` count,
+  or no trace with a carton would be clear of discrepancies elsewhere. So if a repacking uses c1 but
+  scans c2, the trace of c1's used-up delivery is complete, with c1 but not its new carton.
 - **May a settlement name a version that hasn't arrived?** It may, as rule 5 needs, and it covers
   that version and all that it replaces whenever they come. So if a supervisor types `b.2` for the
   rival `b.1`, the tablet's next correction, `b.2`, lowers the flag though nobody has seen it, and
@@ -33,7 +32,8 @@
    or is shown as a discrepancy.
 2. A trace never leaves out a carton or an ingredient that any unsettled version leads to.
 3. A trace never says that it's complete while a source that could matter to it is missing, or is
-   hidden by a circle of batches.
+   hidden by a circle of batches. Nor does it while it has a carton in doubt, or an overdrawn batch
+   or an unbalanced entry on its way.
 4. What a station recorded is never lost or rewritten, even if its source is missing or overdrawn.
 5. The order in which entries arrive makes no difference, and neither does sending one twice.
 6. Overdrawn batches and rival corrections stay flagged until they're put right, and only a
@@ -54,6 +54,8 @@
 - If two entries make the same batch, its weight is the sum of both, and traces follow both.
 - A source that only some of an entry's rivals make counts as missing, since the others may win.
 - A trace may mix the rivals of one entry, so it can list more cartons than any one settlement gives.
+- If one of an entry's rivals gives out more than went in, the cartons of all of them are in doubt.
+  A carton that's overdrawn is in doubt itself, along with what it was repacked into.
 - Entries whose batches come from each other in a circle are kept, since either may be the wrong
   one.
 - The order of arrival only decides which of two clashing versions gets 409: the second under one

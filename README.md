@@ -60,11 +60,22 @@ batch's `least` and `most` weights may differ, and traces follow every rival.
 | `GET /sheet` | Every standing version |
 | `GET /batches/:batch` | The grams `made`, `taken` and `left`, and the entries behind them |
 | `GET /flags` | Batches that are `overdrawn`, `made_twice` or a `missing_source`, and entries that have `rival_versions` or are `unbalanced`. `?flag=overdrawn` lists one kind |
-| `GET /batches/:batch/forward`, `GET /entries/:entry/forward` | The `cartons` that it reached, and what's left of the batches on the way. While the sheet has any `missing_sources` or `circular_batches`, `complete` is false, and `cartons_in_doubt` lists the other cartons that came from those |
-| `GET /batches/:batch/back` | Its `ingredients`, with the whole weight of each delivery or addition. `complete` is false if it meets `missing_sources` or `circular_batches` |
+| `GET /batches/:batch/forward`, `GET /entries/:entry/forward` | The `cartons` that it reached, and what's left of the batches on the way |
+| `GET /batches/:batch/back` | Its `ingredients`, with the whole weight of each delivery or addition |
 | `GET /healthz` | Says that the server is up, and needs no token |
 
 /sheet and /flags come in pages: pass `limit` (up to 200), and the last page's `next` as `from`.
+
+A trace is `complete` only if all of these sorted lists are empty.
+
+| List | In a trace back | In a forward trace |
+|-|-|-|
+| `missing_sources`, `circular_batches` | Those on its way | All on the sheet, since their true source could be any batch |
+| `overdrawn_batches`, `unbalanced_entries` | Those on its way | Those on its way. If any of its `batches` may have grams left, also every overdrawn batch on the sheet, and every entry with a standing version that gives out more than went in |
+| `cartons_in_doubt` | It has none | The other cartons that came from what it lists from elsewhere on the sheet |
+
+**A wrong scan that leaves the weights agreeing can't be seen.** If a packing uses A but scans B, and
+B has enough left to cover it, A's trace is complete without that carton.
 
 A name has 1 to 64 ASCII letters, digits or `-_.:`, and begins with a letter or a digit. A weight is
 1 to 1,000,000,000 whole grams. A version can take 1,000 batches and make 1,000, and have 100

@@ -130,6 +130,22 @@ fn is_missing(ways: [List<Sent>], batch: Str) -> Bool {
   ways.any(chosen => taken(chosen, batch) > 0 and made(chosen, batch) == 0)
 }
 
+fn is_overdrawn(ways: [List<Sent>], batch: Str) -> Bool {
+  ways.any(chosen => taken(chosen, batch) > made(chosen, batch))
+    and ways.any(chosen => made(chosen, batch) > 0)
+}
+
+// What came out of a version, less what went in.
+fn gain(sent: Sent) -> Int {
+  added = sent.version.work.additions.sum(addition => Int(addition.grams))
+  lost = sent.version.work.losses.sum(loss => Int(loss.grams))
+  batch_names.sum(batch => made([sent], batch) - taken([sent], batch)) + lost - added
+}
+
+fn is_unbalanced(versions: [Sent], entry: Str) -> Bool {
+  versions.any(sent => sent.entry == entry and gain(sent) != 0)
+}
+
 // The batches that hold some of `start`, including itself.
 fn descendants(chosen: [Sent], start: Str) -> Set<Text> {
   var found = Set<Text>()
@@ -164,8 +180,7 @@ fn expect_weights_and_flags(state: State, sheet: [Sent]) {
     expect balance.left == spread(ways, chosen => made(chosen, batch) - taken(chosen, batch))
     expect state.balances.has(batch) == ways.any(way => made(way, batch) + taken(way, batch) > 0)
 
-    is_short = ways.any(chosen => taken(chosen, batch) > made(chosen, batch))
-    expect state.is_flagged(:overdrawn, batch) == (is_short and made(unsettled(sheet), batch) > 0)
+    expect state.is_flagged(:overdrawn, batch) == is_overdrawn(ways, batch)
     expect state.is_flagged(:missing_source, batch) == is_missing(ways, batch)
     expect state.is_flagged(:made_twice, batch)
       == ways.any(chosen => chosen.count(sent => sent.version.work.makes.has(batch)) > 1)
@@ -174,11 +189,7 @@ fn expect_weights_and_flags(state: State, sheet: [Sent]) {
   for entry in entry_names {
     rivals = unsettled(sheet).filter(sent => sent.entry == entry)
     expect state.is_flagged(:rival_versions, entry) == (rivals.size > 1)
-    expect state.is_flagged(:unbalanced, entry) == rivals.any(sent => {
-      added = sent.version.work.additions.sum(addition => Int(addition.grams))
-      lost = sent.version.work.losses.sum(loss => Int(loss.grams))
-      batch_names.sum(batch => made([sent], batch) - taken([sent], batch)) != added - lost
-    })
+    expect state.is_flagged(:unbalanced, entry) == is_unbalanced(rivals, entry)
   }
 }
 
@@ -214,10 +225,27 @@ fn expect_forward(forward: trace.Forward, sheet: [Sent], starts: [Text], first_e
   circular = batch_names.filter(batch => is_circular(versions, batch))
   gaps = missing + circular
   expect forward.missing_sources == missing and forward.circular_batches == circular
-  expect forward.complete == gaps.is_empty()
-  expect forward.cartons_in_doubt == batch_names.filter(batch => {
-    not forward.cartons.has(batch) and gaps.any(gap => cartons_from(versions, gap).has(batch))
+
+  has_left = forward.batches.any(stock => stock.left.most > 0)
+  overdrawn =
+    batch_names.filter(batch => is_overdrawn(ways, batch) and (has_left or reached.has(batch)))
+  gainers = entry_names.filter(entry => {
+    has_left and versions.any(sent => sent.entry == entry and gain(sent) > 0)
   })
+
+  unbalanced = entry_names.filter(entry => {
+    gainers.has(entry) or (entries.has(entry) and is_unbalanced(versions, entry))
+  })
+
+  expect forward.overdrawn_batches == overdrawn and forward.unbalanced_entries == unbalanced
+
+  gained = versions.filter(sent => gainers.has(sent.entry))
+  doubts = gaps + overdrawn + batch_names.filter(batch => made(gained, batch) > 0)
+  expect forward.cartons_in_doubt == batch_names.filter(batch => {
+    not forward.cartons.has(batch) and doubts.any(doubt => cartons_from(versions, doubt).has(batch))
+  })
+
+  expect forward.complete == (gaps + overdrawn + unbalanced).is_empty()
 }
 
 fn expect_back(back: trace.Back, sheet: [Sent], start: Str) {
@@ -229,7 +257,6 @@ fn expect_back(back: trace.Back, sheet: [Sent], start: Str) {
 
   expect back.batches == ancestors and back.circular_batches == circular
   expect back.missing_sources == missing.filter(batch => ancestors.has(batch))
-  expect back.complete == (circular.is_empty() and not missing.any(batch => ancestors.has(batch)))
   expect back.ingredients.map(added => "{added.entry} {added.version} {added.grams}").sorted()
     == makers
       .flat_map(
@@ -239,6 +266,12 @@ fn expect_back(back: trace.Back, sheet: [Sent], start: Str) {
 
   entries = entry_names.filter(entry => makers.any(sent => sent.entry == entry))
   expect back.entries == entries and back.rival_entries == rivals_among(versions, entries)
+
+  overdrawn = ancestors.filter(batch => is_overdrawn(ways, batch))
+  unbalanced = entries.filter(entry => is_unbalanced(versions, entry))
+  expect back.overdrawn_batches == overdrawn and back.unbalanced_entries == unbalanced
+  expect back.complete
+    == (back.missing_sources.is_empty() and (circular + overdrawn + unbalanced).is_empty())
 }
 
 fn expect_traces(state: State, sheet: [Sent]) {

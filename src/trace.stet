@@ -2,6 +2,7 @@
 import json { Json }
 import ./balance { Range }
 import ./circles { goes_round }
+import ./discrepancies { Discrepancies }
 import ./flags { Flag }
 import ./guarantees { is_missing, is_on_sheet }
 import ./state { stands, State, VersionKey }
@@ -42,8 +43,11 @@ pub data Forward is Json {
   rival_entries: List<EntryId>,
   missing_sources: List<BatchId>,
   circular_batches: List<BatchId>,
+  overdrawn_batches: List<BatchId>,
+  unbalanced_entries: List<EntryId>,
 
-  // These aren't known to come from the start, but do come from a missing source or a circle.
+  // These aren't known to come from the start, but do come from a missing source, a circle or
+  // unexplained weight.
   cartons_in_doubt: List<BatchId>,
 }
 
@@ -61,9 +65,13 @@ spec fn Forward.leaves_nothing_out(self, state: State) -> Bool {
     }
 }
 
-// It's complete only if the sheet has no missing source and no circle, and it says why if not.
+// It's complete only if the sheet has no missing source and no circle, and it lists no discrepancy.
 spec fn Forward.admits_gaps(self, state: State) -> Bool {
-  @complete == (@missing_sources.is_empty() and @circular_batches.is_empty())
+  @complete
+      == (@missing_sources.is_empty()
+        and @circular_batches.is_empty()
+        and @overdrawn_batches.is_empty()
+        and @unbalanced_entries.is_empty())
     and (every batch: BatchId { @missing_sources.has(batch) == is_missing(state, batch) })
     and every circle: List<Stop> {
       if goes_round(state, circle) { names_one(@circular_batches, circle) }
@@ -99,8 +107,12 @@ pub fn forward_from_entry(state: State, entry: EntryId) -> Forward? {
   claim if result is some(found) { found.leaves_nothing_out(state) }
   claim if state.is_valid() and result is some(found) { found.admits_gaps(state) }
 
-  starts = state.standing(entry).map(key => Stop.version(key))
+  starts = starts_of(state, entry)
   if starts.is_empty() { none } else { forward(state, starts) }
+}
+
+fn starts_of(state: State, entry: EntryId) -> List<Stop> {
+  state.standing(entry).map(key => Stop.version(key))
 }
 
 fn forward(state: State, starts: [Stop]) -> Forward {
@@ -118,6 +130,10 @@ fn forward(state: State, starts: [Stop]) -> Forward {
   reached = walk(state, :downstream, starts)
   batches = batches_among(reached)
   cartons = batches.filter(batch => is_carton(state, batch))
+  packed = Set.of(cartons)
+  stocks = batches
+    .filter(batch => not packed.has(batch))
+    .map(batch => Stock { batch, left: state.balance(batch).left })
   entries = entries_among(reached)
 
   // The entry that made a missing source could have taken from any batch, and so could an entry on
@@ -125,20 +141,26 @@ fn forward(state: State, starts: [Stop]) -> Forward {
   missing_sources = all_missing(state)
   circular_batches = all_circular(state)
   gaps = missing_sources + circular_batches
-  beyond_gaps = walk(state, :downstream, gaps.map(batch => Stop.batch(batch)))
 
-  packed = Set.of(cartons)
+  // Grams that seem to be left may really be some other entry's unexplained weight.
+  has_grams_left = stocks.any(stock => stock.left.most > 0)
+  unexplained = if has_grams_left { discrepancies.unexplained(state) } else { Discrepancies {} }
+  listed = discrepancies.among(state, batches, entries).union(unexplained)
+
+  doubts = (gaps + unexplained.overdrawn).map(batch => Stop.batch(batch))
+    + unexplained.unbalanced.flat_map(entry => starts_of(state, entry))
+  beyond_doubts = walk(state, :downstream, doubts)
   Forward {
-    complete: gaps.is_empty(),
+    complete: gaps.is_empty() and listed.is_empty(),
     cartons,
-    batches: batches
-      .filter(batch => not packed.has(batch))
-      .map(batch => Stock { batch, left: state.balance(batch).left }),
+    batches: stocks,
     entries,
     rival_entries: entries.filter(entry => state.is_flagged(:rival_versions, entry)),
     missing_sources,
     circular_batches,
-    cartons_in_doubt: batches_among(beyond_gaps)
+    overdrawn_batches: listed.overdrawn,
+    unbalanced_entries: listed.unbalanced,
+    cartons_in_doubt: batches_among(beyond_doubts)
       .filter(batch => not packed.has(batch) and is_carton(state, batch)),
   }
 }
@@ -180,6 +202,9 @@ pub data Back is Json {
 
   // These are recorded as coming from themselves, so a true source has gone unnamed.
   circular_batches: List<BatchId>,
+
+  overdrawn_batches: List<BatchId>,
+  unbalanced_entries: List<EntryId>,
 }
 
 spec fn lists_additions(ingredients: [Ingredient], state: State, key: VersionKey) -> Bool {
@@ -208,10 +233,14 @@ spec fn Back.leaves_nothing_out(self, state: State) -> Bool {
     }
 }
 
-// It's complete only if none of its batches is missing or comes of a circle, and it says why if
-// not.
+// It's complete only if none of its batches is missing or comes of a circle, and it lists no
+// discrepancy.
 spec fn Back.admits_gaps(self, state: State) -> Bool {
-  @complete == (@missing_sources.is_empty() and @circular_batches.is_empty())
+  @complete
+      == (@missing_sources.is_empty()
+        and @circular_batches.is_empty()
+        and @overdrawn_batches.is_empty()
+        and @unbalanced_entries.is_empty())
     and (every batch: BatchId {
       @missing_sources.has(batch) == (@batches.has(batch) and is_missing(state, batch))
     })
@@ -241,14 +270,17 @@ fn back(state: State, start: BatchId) -> Back {
   entries = entries_among(reached)
   missing_sources = missing_among(state, batches)
   circular_batches = batches_among(circles.among(state, reached))
+  listed = discrepancies.among(state, batches, entries)
   Back {
-    complete: missing_sources.is_empty() and circular_batches.is_empty(),
+    complete: missing_sources.is_empty() and circular_batches.is_empty() and listed.is_empty(),
     ingredients: ingredients_among(state, reached),
     batches,
     entries,
     rival_entries: entries.filter(entry => state.is_flagged(:rival_versions, entry)),
     missing_sources,
     circular_batches,
+    overdrawn_batches: listed.overdrawn,
+    unbalanced_entries: listed.unbalanced,
   }
 }
 
