@@ -532,6 +532,42 @@ test "an entry that gains weight may have left out any source, and one that lose
   })
 }
 
+test "a rival's cartons stay in doubt after a station replaces it, until a supervisor settles" {
+  with_server(() => {
+    deliver("A")
+    _ = send("p/a.1", packing("A", "c1"))
+    _ = send("p/b.1", packing("A", "c2"))
+    expect forward_outline("truck-a") == ["complete", "cartons c1 c2", "rival_entries p"]
+
+    _ = send("p/a.2", replacing(`"b.1"`, packing("A", "c1")))
+    for entry in ["truck-a", "p"] {
+      expect forward_outline(entry)
+        == ["incomplete", "cartons c1", "cartons_in_doubt c2", "rival_entries p"]
+    }
+
+    _ = send_as("supervisor", "p/s.1", replacing(`"a.1","a.2"`, packing("A", "c1")))
+    expect forward_outline("truck-a") == ["complete", "cartons c1"]
+  })
+}
+
+test "a source that only a replaced rival takes has that rival's cartons in doubt" {
+  with_server(() => {
+    deliver("A B")
+    _ = send("p/a.1", packing("A", "c1"))
+    var versions = [
+      ("p/b.1", packing("B", "c2")),
+      ("p/a.2", replacing(`"b.1"`, packing("A", "c1"))),
+    ]
+    if each(false, true) { versions.reverse() }
+    for (at, body) in versions { expect send(at, body).status() == 201 }
+
+    expect forward_outline("truck-b") == ["incomplete", "cartons_in_doubt c2", "rival_entries p"]
+    expect get("/entries/truck-b/forward").json_at("batches")
+      == `[{"batch":"B","left":{"least":1000,"most":1000}}]`
+    expect forward_outline("truck-a") == ["complete", "cartons c1", "rival_entries p"]
+  })
+}
+
 // Traces would still be right without this, but each would search the whole sheet.
 test "the server notes the sheet's suspects before it serves" {
   with_server(() => expect stored_rows("has_all_suspects").map(row => copy row.value) == ["true"])
