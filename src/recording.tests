@@ -97,16 +97,22 @@ fn send(edit state: State, sent: Sent) -> Outcome {
   record(edit state, sent.role, (sent.entry, sent.name), sent.version)
 }
 
-fn unsettled(sheet: [Sent]) -> List<Sent> {
+fn standing(sheet: [Sent]) -> List<Sent> {
   sheet.filter(sent => {
     not sheet.any(other => other.entry == sent.entry and other.version.replaces.has(sent.name))
   })
 }
 
-// Each way of choosing one unsettled version of each entry.
+// The standing versions, and all the others of each entry that has rivals.
+fn unsettled(sheet: [Sent]) -> List<Sent> {
+  versions = standing(sheet)
+  sheet.filter(sent => versions.has(sent) or versions.count(other => other.entry == sent.entry) > 1)
+}
+
+// Each way of choosing one standing version of each entry.
 fn settlements(sheet: [Sent]) -> List<List<Sent>> {
   var found: List<List<Sent>> = [[]]
-  for _, rivals in unsettled(sheet).group_by(sent => copy sent.entry) {
+  for _, rivals in standing(sheet).group_by(sent => copy sent.entry) {
     found = found.flat_map(chosen => rivals.map(rival => chosen + [rival]))
   }
 
@@ -187,7 +193,7 @@ fn expect_weights_and_flags(state: State, sheet: [Sent]) {
   }
 
   for entry in entry_names {
-    rivals = unsettled(sheet).filter(sent => sent.entry == entry)
+    rivals = standing(sheet).filter(sent => sent.entry == entry)
     expect state.is_flagged(:rival_versions, entry) == (rivals.size > 1)
     expect state.is_flagged(:unbalanced, entry) == is_unbalanced(rivals, entry)
   }
@@ -199,7 +205,7 @@ fn rivals_among(versions: [Sent], entries: [Text]) -> List<Text> {
 
 // `starts` are the batches that the trace begins with, and `first_entry` made them, if it's given.
 fn expect_forward(forward: trace.Forward, sheet: [Sent], starts: [Text], first_entry: Text?) {
-  (ways, versions) = (settlements(sheet), unsettled(sheet))
+  (ways, versions) = (settlements(sheet), standing(sheet))
   for start in starts {
     expect ways.all(way => cartons_from(way, start).all(carton => forward.cartons.has(carton)))
   }
@@ -249,7 +255,7 @@ fn expect_forward(forward: trace.Forward, sheet: [Sent], starts: [Text], first_e
 }
 
 fn expect_back(back: trace.Back, sheet: [Sent], start: Str) {
-  (ways, versions) = (settlements(sheet), unsettled(sheet))
+  (ways, versions) = (settlements(sheet), standing(sheet))
   missing = batch_names.filter(batch => is_missing(ways, batch))
   ancestors = batch_names.filter(batch => descendants(versions, batch).has(start))
   makers = versions.filter(sent => ancestors.any(batch => made([sent], batch) > 0))
@@ -275,7 +281,7 @@ fn expect_back(back: trace.Back, sheet: [Sent], start: Str) {
 }
 
 fn expect_traces(state: State, sheet: [Sent]) {
-  versions = unsettled(sheet)
+  versions = standing(sheet)
   for batch in batch_names {
     is_mentioned = made(versions, batch) + taken(versions, batch) > 0
     (forward, back) = (trace.forward_from_batch(state, batch), trace.back_from_batch(state, batch))
@@ -308,6 +314,30 @@ test "traces match the model" (seed: u64) {
   sheet = random_sheet(edit rng)
   for sent in sheet { _ = send(edit state, sent) }
   expect_traces(state, sheet)
+}
+
+fn expect_all_listed(forward: trace.Forward, cartons: [Text]) {
+  expect cartons.all(carton => forward.cartons.has(carton) or forward.cartons_in_doubt.has(carton))
+  expect forward.cartons_in_doubt.is_empty() or not forward.complete
+}
+
+test "a forward trace lists every carton that any unsettled version leads to" (seed: u64) {
+  var rng = random.new(seed), state = State { has_all_suspects: true }
+  sheet = random_sheet(edit rng)
+  for sent in sheet { _ = send(edit state, sent) }
+
+  versions = unsettled(sheet)
+  for batch in batch_names {
+    forward = trace.forward_from_batch(state, batch) else continue
+    expect_all_listed(forward, cartons_from(versions, batch))
+  }
+
+  for sent in versions {
+    forward = trace.forward_from_entry(state, sent.entry) else panic("an entry has no trace")
+    for batch, _ in sent.version.work.makes {
+      expect_all_listed(forward, cartons_from(versions, batch))
+    }
+  }
 }
 
 test "neither the order of arrival nor a repeat makes any difference" (seed: u64) {
