@@ -13,15 +13,10 @@
   that version and all that it replaces whenever they come. So if a supervisor types `b.2` for the
   rival `b.1`, the tablet's next correction, `b.2`, lowers the flag though nobody has seen it, and
   its cartons are in no trace. The alternative is to refuse such a settlement until they've arrived.
-- **May a station correct another's rival?** It may. The flag stays up, but the rival that it
-  replaced drops out of weights and traces before a supervisor has seen it. The alternative is to
-  let only its author or a supervisor replace a rival.
 - **Should a circle have a flag?** It has none, so /flags can be empty while every forward trace is
   incomplete. Traces list it under `circular_batches`.
 - **Should a withdrawn entry have a trace?** It has one, which is complete and has no cartons, even
   if it was withdrawn as a duplicate of a delivery that was packed. The alternative is 404.
-- **Which versions are "unsettled"?** Those that no other version replaces. A version that has been
-  corrected is left out of weights and traces, even while its corrections are rivals.
 - **Is an entry that names no source at all one with "a missing source"?** It's refused, unless it's
   a delivery. The station should name the batch that it took, whether or not anyone has recorded it.
 - **Who may do what?** The spec doesn't say how people sign in. Each tablet and person has a token,
@@ -30,7 +25,8 @@
 ## What must always hold
 1. Every gram is accounted for. What goes into an entry or a batch equals what comes out, is left
    or is shown as a discrepancy.
-2. A trace never leaves out a carton or an ingredient that any unsettled version leads to.
+2. A forward trace lists every carton that any unsettled version leads to, as certain or as in doubt.
+   A trace back never leaves out an ingredient that any standing version leads to.
 3. A trace never says that it's complete while a source that could matter to it is missing, or is
    hidden by a circle of batches. Nor does it while it has a carton in doubt, or an overdrawn batch
    or an unbalanced entry on its way.
@@ -44,12 +40,14 @@
 - Versions that say the same thing under different names are still rivals.
 - A correction that arrives before the version that it replaces counts at once. Until a gap in a
   chain of corrections is filled, the versions on either side of it are rivals.
-- A station may correct a supervisor's settlement. A late correction of any version that was
+- A station may correct another's rival, or a supervisor's settlement. A late correction of any version that was
   settled is a new rival.
 - A version that would replace itself, directly or through others, gets 409 `circular_correction`.
 - An entry may make no batch, as when a spoiled one is all declared as a loss. It may not take a
   batch that it makes. Steps may come in any order, so a batch can be rinsed twice or repacked.
-- A batch that no standing version mentions gets 404, even if a replaced one does.
+- A batch that no standing version mentions gets 404, even if an unsettled one does.
+- A batch that only a replaced, unsettled version packs counts as a carton for `cartons_in_doubt`,
+  so it can be both there and in `batches`.
 - A batch that nothing makes is flagged as a missing source, and not as overdrawn.
 - If two entries make the same batch, its weight is the sum of both, and traces follow both.
 - A source that only some of an entry's rivals make counts as missing, since the others may win.

@@ -50,7 +50,9 @@ mustn't choose the same name for different versions, so put the tablet's name in
 A correction is a whole new version that `replaces` another, and one with the step `withdrawal`
 cancels the entry. A version *stands* until it's replaced, and several that stand are *rivals*. A
 supervisor settles them by sending the right version with all of them in `replaces`. Until then, a
-batch's `least` and `most` weights may differ, and traces follow every rival.
+batch's `least` and `most` weights may differ, and traces follow every rival. All of that entry's
+versions are *unsettled* meanwhile, so a forward trace follows the replaced ones too. Those only add
+to its `cartons_in_doubt`, and to its `rival_entries`, the entries with rivals that it meets.
 
 | Route | What it does |
 |-|-|
@@ -72,7 +74,7 @@ A trace is `complete` only if all of these sorted lists are empty.
 |-|-|-|
 | `missing_sources`, `circular_batches` | Those on its way | All on the sheet, since their true source could be any batch |
 | `overdrawn_batches`, `unbalanced_entries` | Those on its way | Those on its way. If any of its `batches` may have grams left, also every overdrawn batch on the sheet, and every entry with a standing version that gives out more than went in |
-| `cartons_in_doubt` | It has none | The other cartons that came from what it lists from elsewhere on the sheet |
+| `cartons_in_doubt` | It has none | The other cartons that unsettled versions lead to, from its start or from what it lists from elsewhere on the sheet |
 
 **A wrong scan that leaves the weights agreeing can't be seen.** If a packing uses A but scans B, and
 B has enough left to cover it, A's trace is complete without that carton.

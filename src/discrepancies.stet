@@ -1,7 +1,7 @@
 // Weights that don't agree, which is how a wrong scan or a batch that was left out shows.
 import ./flags { Flag }
 import ./state { State }
-import ./work { BatchId, EntryId }
+import ./work { BatchId, EntryId, merged }
 
 pub data Discrepancies { overdrawn: List<BatchId> = [], unbalanced: List<EntryId> = [] }
 
@@ -36,7 +36,7 @@ fn gains_weight(state: State, entry: EntryId) -> Bool {
 
 pub fn Discrepancies.union(self, other: Discrepancies) -> Discrepancies {
   Discrepancies {
-    overdrawn: Set.of(@overdrawn + other.overdrawn).keys().sorted(),
-    unbalanced: Set.of(@unbalanced + other.unbalanced).keys().sorted(),
+    overdrawn: merged(@overdrawn, other.overdrawn),
+    unbalanced: merged(@unbalanced, other.unbalanced),
   }
 }

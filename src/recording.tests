@@ -203,9 +203,20 @@ fn rivals_among(versions: [Sent], entries: [Text]) -> List<Text> {
   entries.filter(entry => versions.count(sent => sent.entry == entry) > 1)
 }
 
-// `starts` are the batches that the trace begins with, and `first_entry` made them, if it's given.
-fn expect_forward(forward: trace.Forward, sheet: [Sent], starts: [Text], first_entry: Text?) {
-  (ways, versions) = (settlements(sheet), standing(sheet))
+fn made_by(versions: [Sent], entry: Text?) -> List<Text> {
+  batch_names.filter(batch => versions.any(sent => entry == sent.entry and made([sent], batch) > 0))
+}
+
+// The trace begins with these batches, or with what this entry made.
+fn expect_forward(
+  forward: trace.Forward,
+  sheet: [Sent],
+  first_batches: [Text],
+  first_entry: Text?,
+) {
+  (ways, versions, possible) = (settlements(sheet), standing(sheet), unsettled(sheet))
+  starts = first_batches + made_by(versions, first_entry)
+  sources = first_batches + made_by(possible, first_entry)
   for start in starts {
     expect ways.all(way => cartons_from(way, start).all(carton => forward.cartons.has(carton)))
   }
@@ -225,7 +236,13 @@ fn expect_forward(forward: trace.Forward, sheet: [Sent], starts: [Text], first_e
     first_entry == entry or reached.any(batch => taken(rivals, batch) > 0)
   })
 
-  expect forward.entries == entries and forward.rival_entries == rivals_among(versions, entries)
+  met = entry_names.filter(entry => {
+    own = possible.filter(sent => sent.entry == entry)
+    first_entry == entry
+      or sources.any(source => descendants(possible, source).any(batch => taken(own, batch) > 0))
+  })
+
+  expect forward.entries == entries and forward.rival_entries == rivals_among(versions, met)
 
   missing = batch_names.filter(batch => is_missing(ways, batch))
   circular = batch_names.filter(batch => is_circular(versions, batch))
@@ -245,13 +262,13 @@ fn expect_forward(forward: trace.Forward, sheet: [Sent], starts: [Text], first_e
 
   expect forward.overdrawn_batches == overdrawn and forward.unbalanced_entries == unbalanced
 
-  gained = versions.filter(sent => gainers.has(sent.entry))
-  doubts = gaps + overdrawn + batch_names.filter(batch => made(gained, batch) > 0)
+  doubts = sources + gaps + overdrawn + gainers.flat_map(entry => made_by(possible, copy entry))
   expect forward.cartons_in_doubt == batch_names.filter(batch => {
-    not forward.cartons.has(batch) and doubts.any(doubt => cartons_from(versions, doubt).has(batch))
+    not forward.cartons.has(batch) and doubts.any(doubt => cartons_from(possible, doubt).has(batch))
   })
 
-  expect forward.complete == (gaps + overdrawn + unbalanced).is_empty()
+  expect forward.complete
+    == ((gaps + overdrawn + unbalanced).is_empty() and forward.cartons_in_doubt.is_empty())
 }
 
 fn expect_back(back: trace.Back, sheet: [Sent], start: Str) {
@@ -294,9 +311,7 @@ fn expect_traces(state: State, sheet: [Sent]) {
     rivals = versions.filter(sent => sent.entry == entry)
     forward = trace.forward_from_entry(state, entry)
     expect (forward is none) == rivals.is_empty()
-    if forward is some(found) {
-      expect_forward(found, sheet, batch_names.filter(batch => made(rivals, batch) > 0), copy entry)
-    }
+    if forward is some(found) { expect_forward(found, sheet, [], copy entry) }
   }
 }
 

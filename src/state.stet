@@ -2,7 +2,8 @@
 //
 // An entry is the set of its versions. A correction is a new version that names the one it
 // replaces, and a version *stands* until another names it. That doesn't depend on which of them
-// arrived first. If several versions of an entry stand, they're rivals.
+// arrived first. If several versions of an entry stand, they're rivals. A version is *unsettled*
+// while it stands or its entry has rivals, since it may yet turn out to be the true one.
 import server/saved_state { Tx }
 import server/store
 import ./access { supervisor_role }
@@ -115,10 +116,20 @@ pub spec fn State.has_flag(self, flag: Flag, subject: Label) -> Bool {
   @flags.row((flag.name, subject)) is not none
 }
 
+pub spec fn State.may_be_true(self, key: VersionKey) -> Bool {
+  not @has_replacement(key) or @has_flag(:rival_versions, key.0)
+}
+
 pub fn State.is_replaced(self, key: VersionKey) -> Bool {
   claim result == @has_replacement(key)
 
   @versions.count_by(it => it.replaces, key) > 0
+}
+
+pub fn State.is_unsettled(self, key: VersionKey) -> Bool {
+  claim result == @may_be_true(key)
+
+  not @is_replaced(key) or @is_flagged(:rival_versions, key.0)
 }
 
 // The versions of this entry that stand, in the order of their names.
@@ -149,6 +160,30 @@ pub fn State.makers(self, batch: BatchId) -> List<VersionKey> {
   }
 
   @versions.all_with_key(it => it.makes, batch).keys().filter(key => not @is_replaced(key))
+}
+
+pub fn State.unsettled(self, entry: EntryId) -> List<VersionKey> {
+  claim every key: VersionKey {
+    result.has(key) == (key.0 == entry and @versions.row(key) is not none and @may_be_true(key))
+  }
+
+  @versions.all().under(entry).keys().filter(key => @is_unsettled(key))
+}
+
+pub fn State.unsettled_takers(self, batch: BatchId) -> List<VersionKey> {
+  claim every key: VersionKey {
+    result.has(key) == (@takes(key, batch) and @may_be_true(key))
+  }
+
+  @versions.all_with_key(it => it.takes, batch).keys().filter(key => @is_unsettled(key))
+}
+
+pub fn State.unsettled_makers(self, batch: BatchId) -> List<VersionKey> {
+  claim every key: VersionKey {
+    result.has(key) == (@makes(key, batch) and @may_be_true(key))
+  }
+
+  @versions.all_with_key(it => it.makes, batch).keys().filter(key => @is_unsettled(key))
 }
 
 pub fn State.is_flagged(self, flag: Flag, subject: Label) -> Bool {

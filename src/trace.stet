@@ -6,17 +6,17 @@ import ./discrepancies { Discrepancies }
 import ./flags { Flag }
 import ./guarantees { is_missing, is_on_sheet }
 import ./state { stands, State, VersionKey }
-import ./walking { batches_among, entries_among, Stop, versions_among, walk }
-import ./work { BatchId, Description, EntryId, Grams, Step, VersionId }
+import ./walking { batches_among, entries_among, is_closed, Stop, versions_among, walk }
+import ./work { BatchId, Description, EntryId, Grams, merged, Step, VersionId }
 
-// Whether some unsettled version takes from one batch and makes the other.
+// Whether some standing version takes from one batch and makes the other.
 spec fn feeds(state: State, source: BatchId, product: BatchId) -> Bool {
   any key: VersionKey {
     state.takes(key, source) and state.makes(key, product) and not state.has_replacement(key)
   }
 }
 
-// Whether some unsettled version packs this batch.
+// Whether some standing version packs this batch.
 spec fn is_packed(state: State, batch: BatchId) -> Bool {
   any key: VersionKey {
     state.makes(key, batch)
@@ -30,6 +30,10 @@ fn is_carton(state: State, batch: BatchId) -> Bool {
   claim result == is_packed(state, batch)
 
   state.makers(batch).any(key => state.version(key).work.step is :packing)
+}
+
+fn may_be_carton(state: State, batch: BatchId) -> Bool {
+  state.unsettled_makers(batch).any(key => state.version(key).work.step is :packing)
 }
 
 // What hasn't been packed or used up may still be in the plant.
@@ -46,8 +50,8 @@ pub data Forward is Json {
   overdrawn_batches: List<BatchId>,
   unbalanced_entries: List<EntryId>,
 
-  // These aren't known to come from the start, but do come from a missing source, a circle or
-  // unexplained weight.
+  // These aren't known to come from the start. They come from a missing source, a circle or
+  // unexplained weight, or through a replaced version of an entry that has rivals.
   cartons_in_doubt: List<BatchId>,
 }
 
@@ -55,7 +59,7 @@ spec fn Forward.lists(self, batch: BatchId) -> Bool {
   @cartons.has(batch) or any stock in @batches { stock.batch == batch }
 }
 
-// It lists whatever an unsettled version makes from something that it lists.
+// It lists whatever a standing version makes from something that it lists.
 spec fn Forward.leaves_nothing_out(self, state: State) -> Bool {
   (every source: BatchId, product: BatchId {
     if @lists(source) and feeds(state, source, product) { @lists(product) }
@@ -65,13 +69,15 @@ spec fn Forward.leaves_nothing_out(self, state: State) -> Bool {
     }
 }
 
-// It's complete only if the sheet has no missing source and no circle, and it lists no discrepancy.
+// It's complete only if the sheet has no missing source and no circle, and it lists no discrepancy
+// and no carton in doubt.
 spec fn Forward.admits_gaps(self, state: State) -> Bool {
   @complete
       == (@missing_sources.is_empty()
         and @circular_batches.is_empty()
         and @overdrawn_batches.is_empty()
-        and @unbalanced_entries.is_empty())
+        and @unbalanced_entries.is_empty()
+        and @cartons_in_doubt.is_empty())
     and (every batch: BatchId { @missing_sources.has(batch) == is_missing(state, batch) })
     and every circle: List<Stop> {
       if goes_round(state, circle) { names_one(@circular_batches, circle) }
@@ -112,7 +118,7 @@ pub fn forward_from_entry(state: State, entry: EntryId) -> Forward? {
 }
 
 fn starts_of(state: State, entry: EntryId) -> List<Stop> {
-  state.standing(entry).map(key => Stop.version(key))
+  state.unsettled(entry).map(key => Stop.version(key))
 }
 
 fn forward(state: State, starts: [Stop]) -> Forward {
@@ -121,13 +127,28 @@ fn forward(state: State, starts: [Stop]) -> Forward {
   }
 
   claim every key: VersionKey, batch: BatchId {
-    if starts.has(:version(key)) and state.makes(key, batch) { result.lists(batch) }
+    if starts.has(:version(key)) and not state.has_replacement(key) and state.makes(key, batch) {
+      result.lists(batch)
+    }
   }
 
   claim result.leaves_nothing_out(state)
   claim if state.is_valid() { result.admits_gaps(state) }
 
-  reached = walk(state, :downstream, starts)
+  // The two walks only differ if the first meets a replaced version, which most don't.
+  possible = walk(state, :downstream_unsettled, starts)
+  if not possible.any(stop => is_replaced(state, stop)) { return report(state, possible, possible) }
+  reached = walk(state, :downstream, starts.filter(stop => not is_replaced(state, stop)))
+  report(state, reached, possible)
+}
+
+// `reached` is what standing versions lead to from the start, and `possible` what unsettled ones
+// do.
+fn report(state: State, reached: Set<Stop>, possible: Set<Stop>) -> Forward {
+  claim every batch: BatchId { result.lists(batch) == reached.has(:batch(batch)) }
+  claim if is_closed(state, :downstream, reached) { result.leaves_nothing_out(state) }
+  claim if state.is_valid() { result.admits_gaps(state) }
+
   batches = batches_among(reached)
   cartons = batches.filter(batch => is_carton(state, batch))
   packed = Set.of(cartons)
@@ -149,20 +170,33 @@ fn forward(state: State, starts: [Stop]) -> Forward {
 
   doubts = (gaps + unexplained.overdrawn).map(batch => Stop.batch(batch))
     + unexplained.unbalanced.flat_map(entry => starts_of(state, entry))
-  beyond_doubts = walk(state, :downstream, doubts)
+  beyond_doubts = walk(state, :downstream_unsettled, doubts)
+  cartons_in_doubt =
+    merged(other_cartons(state, possible, packed), other_cartons(state, beyond_doubts, packed))
   Forward {
-    complete: gaps.is_empty() and listed.is_empty(),
+    complete: gaps.is_empty() and listed.is_empty() and cartons_in_doubt.is_empty(),
     cartons,
     batches: stocks,
     entries,
-    rival_entries: entries.filter(entry => state.is_flagged(:rival_versions, entry)),
+    rival_entries: entries_among(possible)
+      .filter(entry => state.is_flagged(:rival_versions, entry)),
     missing_sources,
     circular_batches,
     overdrawn_batches: listed.overdrawn,
     unbalanced_entries: listed.unbalanced,
-    cartons_in_doubt: batches_among(beyond_doubts)
-      .filter(batch => not packed.has(batch) and is_carton(state, batch)),
+    cartons_in_doubt,
   }
+}
+
+fn is_replaced(state: State, stop: Stop) -> Bool {
+  stop is :version(key) and state.is_replaced(key)
+}
+
+fn other_cartons(state: State, stops: Set<Stop>, certain: Set<BatchId>) -> List<BatchId> {
+  stops.filter_map(stop => {
+    :batch(batch) = stop else return none
+    if not certain.has(batch) and may_be_carton(state, batch) { some(copy batch) } else { none }
+  })
 }
 
 fn all_missing(state: State) -> List<BatchId> {
@@ -220,7 +254,7 @@ spec fn lists_additions(ingredients: [Ingredient], state: State, key: VersionKey
   }
 }
 
-// It lists whatever an unsettled version takes to make something that it lists, and all that such
+// It lists whatever a standing version takes to make something that it lists, and all that such
 // a version added, which includes what was delivered.
 spec fn Back.leaves_nothing_out(self, state: State) -> Bool {
   (every source: BatchId, product: BatchId {

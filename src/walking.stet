@@ -7,7 +7,8 @@ import ./work { BatchId, EntryId, Weights }
 // followed once.
 pub type Stop = batch(BatchId) | version(VersionKey)
 
-pub type Direction = downstream | upstream
+// The last also goes through the replaced versions of entries that have rivals.
+pub type Direction = downstream | upstream | downstream_unsettled
 
 spec fn flows(state: State, earlier: Stop, later: Stop) -> Bool {
   match (earlier, later) {
@@ -17,11 +18,14 @@ spec fn flows(state: State, earlier: Stop, later: Stop) -> Bool {
   }
 }
 
-// A walk goes along the flow or against it, and never steps onto a version that's been replaced.
+// The steps that a walk takes, along the flow or against it.
 pub spec fn leads(state: State, direction: Direction, stop: Stop, next: Stop) -> Bool {
-  not (next is :version(key) and state.has_replacement(key)) and match direction {
-    :downstream => flows(state, stop, next)
-    :upstream => flows(state, next, stop)
+  is_current = not (next is :version(key) and state.has_replacement(key))
+  match direction {
+    :downstream => is_current and flows(state, stop, next)
+    :upstream => is_current and flows(state, next, stop)
+    :downstream_unsettled => flows(state, stop, next)
+      and if next is :version(key) { state.may_be_true(key) }
   }
 }
 
@@ -39,7 +43,10 @@ pub fn next_stops(state: State, direction: Direction, stop: Stop) -> List<Stop> 
   match (direction, stop) {
     (:downstream, :batch(batch)) => state.takers(batch).map(key => Stop.version(key))
     (:upstream, :batch(batch)) => state.makers(batch).map(key => Stop.version(key))
-    (:downstream, :version(key)) => batch_stops(state.version(key).work.makes)
+    (:downstream_unsettled, :batch(batch)) =>
+      state.unsettled_takers(batch).map(key => Stop.version(key))
+    (:downstream | :downstream_unsettled, :version(key)) =>
+      batch_stops(state.version(key).work.makes)
     (:upstream, :version(key)) => batch_stops(state.version(key).work.takes)
   }
 }
@@ -49,9 +56,10 @@ fn batch_stops(weights: Weights) -> List<Stop> { weights.keys().map(batch => Sto
 // How many versions or batches `next_stops` reads, which includes versions that it leaves out.
 fn reads_at(state: State, direction: Direction, stop: Stop) -> Int {
   match (direction, stop) {
-    (:downstream, :batch(batch)) => state.versions.count_by(it => it.takes, batch)
+    (:downstream | :downstream_unsettled, :batch(batch)) =>
+      state.versions.count_by(it => it.takes, batch)
     (:upstream, :batch(batch)) => state.versions.count_by(it => it.makes, batch)
-    (:downstream, :version(key)) => state.version(key).work.makes.size
+    (:downstream | :downstream_unsettled, :version(key)) => state.version(key).work.makes.size
     (:upstream, :version(key)) => state.version(key).work.takes.size
   }
 }

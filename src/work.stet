@@ -18,6 +18,16 @@ pub type EntryId = Label
 pub type VersionId = Label
 pub type BatchId = Label
 
+// The names that are in either list, once each and in order.
+pub fn merged(one: [Label], other: [Label]) -> List<Label> {
+  claim every name: Label { result.has(name) == (one.has(name) or other.has(name)) }
+
+  var names = one + other
+  names.sort()
+  names.dedup()
+  names
+}
+
 pub type Grams = Int where 1 <= it <= 1_000_000_000
 
 pub type Description = Text
