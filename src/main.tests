@@ -568,6 +568,24 @@ test "a source that only a replaced rival takes has that rival's cartons in doub
   })
 }
 
+test "a settlement is refused until every version that it names has arrived" {
+  with_server(() => {
+    deliver("A")
+    _ = send("p/a.1", packing("A", "c1"))
+    _ = send("p/b.1", packing("A", "c2"))
+    mistyped = replacing(`"a.1","b.2"`, packing("A", "c1"))
+    refused = send_as("supervisor", "p/s.1", mistyped)
+    expect refused.status() == 409 and refused.text_at("error") == "unknown_version"
+    expect get("/entries/p/versions/s.1").status() == 404
+
+    _ = send("p/b.2", replacing(`"b.1"`, packing("A", "c3")))
+    expect flags() == ["rival_versions p"]
+    expect forward_outline("truck-a")
+      == ["incomplete", "cartons c1 c3", "cartons_in_doubt c2", "rival_entries p"]
+    expect send_as("supervisor", "p/s.1", mistyped).status() == 201
+  })
+}
+
 // Traces would still be right without this, but each would search the whole sheet.
 test "the server notes the sheet's suspects before it serves" {
   with_server(() => expect stored_rows("has_all_suspects").map(row => copy row.value) == ["true"])
