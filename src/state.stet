@@ -230,6 +230,15 @@ pub State is saved_state.Stored {
     kept_settling = tx.keeps_rule("only a supervisor replaces several versions at once", may_settle)
     proved require kept_settling
 
+    // Otherwise a name could later be given to a version that the supervisor never saw.
+    names_arrived = versions.all_changes(before.versions, (key, _, new) => {
+      version = new else return true
+      version.replaces.size <= 1 or version.replaces.all(name => before.versions.has((key.0, name)))
+    })
+
+    kept_names = tx.keeps_rule("a settlement only names versions that have arrived", names_arrived)
+    proved require kept_names
+
     if not tx.skips_proof {
       proved require if before.is_valid() { after.is_valid() }
     }
