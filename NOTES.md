@@ -9,10 +9,6 @@
 - **May unexplained weight have come from a carton?** Only grams left in a trace's `batches` count,
   or no trace with a carton would be clear of discrepancies elsewhere. So if a repacking uses c1 but
   scans c2, the trace of c1's used-up delivery is complete, with c1 but not its new carton.
-- **May a settlement name a version that hasn't arrived?** It may, as rule 5 needs, and it covers
-  that version and all that it replaces whenever they come. So if a supervisor types `b.2` for the
-  rival `b.1`, the tablet's next correction, `b.2`, lowers the flag though nobody has seen it, and
-  its cartons are in no trace. The alternative is to refuse such a settlement until they've arrived.
 - **Should a circle have a flag?** It has none, so /flags can be empty while every forward trace is
   incomplete. Traces list it under `circular_batches`.
 - **Should a withdrawn entry have a trace?** It has one, which is complete and has no cartons, even
@@ -35,6 +31,7 @@
 6. Overdrawn batches and rival corrections stay flagged until they're put right, and only a
    supervisor can settle rivals.
 7. A sound entry is never refused because of how much lies behind its sources.
+8. No settlement is recorded that names a version which hasn't arrived.
 
 ## Other rules
 - Versions that say the same thing under different names are still rivals.
@@ -56,7 +53,10 @@
   A carton that's overdrawn is in doubt itself, along with what it was repacked into.
 - Entries whose batches come from each other in a circle are kept, since either may be the wrong
   one.
-- The order of arrival only decides which of two clashing versions gets 409: the second under one
-  name, the one that closes a circle of corrections, or an eleventh rival. Gaps in one chain of
-  corrections count toward the eleven, so a tablet should send a refused version again later.
+- The order of arrival only decides which version gets 409: the second under one name, a settlement
+  that's early, the one that closes a circle of corrections, or an eleventh rival. If several apply,
+  the error is the first of those. Gaps in one chain of corrections count toward the eleven, so a
+  tablet should send a refused version again later.
+- A settlement that an earlier release recorded stays, and can be repeated, even if it names a
+  version that hasn't arrived. It covers that version whenever it comes.
 - The server doesn't start if one token is listed for two roles.

@@ -56,7 +56,7 @@ to its `cartons_in_doubt`, and to its `rival_entries`, the entries with rivals t
 
 | Route | What it does |
 |-|-|
-| `PUT /entries/:entry/versions/:version` | Records a version: 201, 200 for a repeat, or 409 if it already says something else. Quality staff can't call this, and only a supervisor can replace several versions |
+| `PUT /entries/:entry/versions/:version` | Records a version: 201, 200 for a repeat, or 409 if it already says something else. Quality staff can't call this, and only a supervisor can replace several versions. That gets 409 `unknown_version` until they've all arrived |
 | `GET /entries/:entry/versions/:version` | A version, its totals and its `discrepancy`, which is what went in less what came out |
 | `GET /entries/:entry` | The standing versions, and the names of the replaced ones |
 | `GET /sheet` | Every standing version |

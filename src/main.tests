@@ -160,18 +160,6 @@ test "rivals stay flagged when a station fills a gap that it left" {
   })
 }
 
-test "a settlement that arrives early covers the versions that it names, once they arrive" {
-  with_server(() => {
-    for name in ["a", "b"] { _ = send("truck/{name}", replacing(`"v1"`, delivery)) }
-    _ = send_as("supervisor", "truck/s", replacing(`"a2","b2"`, delivery))
-    _ = send("truck/a2", replacing(`"a"`, delivery))
-    expect standing("truck") == ["b", "s"] and flags() == ["rival_versions truck"]
-
-    _ = send("truck/b2", replacing(`"b"`, delivery))
-    expect standing("truck") == ["s"] and flags() == []
-  })
-}
-
 test "corrections can't go in a circle" {
   with_server(() => {
     expect send("truck/a", replacing(`"a"`, delivery)).text_at("error") == "circular_correction"
@@ -655,6 +643,7 @@ fn set_up_plant(name: Str) -> Customer {
   _ = send("pack-{name}/a", step("packing", "{name}=1100", "carton-{name}=1100"))
   _ = send("pack-{name}/b", step("packing", "{name}=900", "carton-{name}=900"))
   _ = send("pack-{name}/c", replacing(`"b"`, `{"step":"withdrawal"}`))
+  for rival in ["a", "b"] { _ = send("van-{name}/{rival}", delivery_of("brine")) }
   _ = send_as("supervisor", "van-{name}/s", replacing(`"a","b"`, delivery_of("brine")))
   for kind in ["salting", "rinsing", "seasoning"] {
     mix = step(kind, "{name}=1 brine=2", "{kind}-1=1 {kind}-2=1")

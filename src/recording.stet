@@ -23,8 +23,13 @@ spec fn is_sound(version: Version, role: Int) -> Bool {
 // Whether the entry has room for a new version. It's only about that entry's own history.
 spec fn fits(versions: Versions, key: VersionKey, replaced: Replaced) -> Bool {
   versions.row(key) is none
+    and settles_only_arrived(versions, key.0, replaced)
     and corrections.keeps_order(versions, key, replaced)
     and rivals_left(versions, key.0, replaced).size < max_rivals
+}
+
+spec fn settles_only_arrived(versions: Versions, entry: EntryId, replaced: Replaced) -> Bool {
+  replaced.size <= 1 or every name in replaced { versions.row((entry, name)) is not none }
 }
 
 spec fn rivals_left(versions: Versions, entry: EntryId, replaced: Replaced) -> [VersionKey] {
@@ -72,6 +77,11 @@ pub fn record(edit state: State, role: Int, key: VersionKey, take version: Versi
     }
 
     fail error.conflict("That version already says something else.", code: "version_taken")
+  }
+
+  if version.replaces.size > 1
+      and not version.replaces.all(name => state.versions.has((key.0, name))) {
+    fail error.conflict("A version that it replaces hasn't arrived.", code: "unknown_version")
   }
 
   if would_replace_itself(state, key, version.replaces) {

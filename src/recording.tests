@@ -87,10 +87,27 @@ fn quiet_sheet(edit rng: random.Rng) -> List<Sent> {
   sheet
 }
 
+fn is_early(arrived: [Sent], sent: Sent) -> Bool {
+  sent.version.replaces.size > 1 and sent.version.replaces.any(name => {
+    not arrived.any(other => other.entry == sent.entry and other.name == name)
+  })
+}
+
+// A random order, in which a settlement waits for the versions that it names. It's left out if
+// they're never sent.
+fn arrivals(edit rng: random.Rng, take pending: List<Sent>) -> List<Sent> {
+  rng.shuffle(edit pending)
+  var arrived = List<Sent>()
+  while pending.find_where(sent => not is_early(arrived, sent)) is some(at) {
+    arrived.push(pending.remove(at))
+  }
+
+  arrived
+}
+
 fn random_sheet(edit rng: random.Rng) -> List<Sent> {
-  var sheet = if rng.below(2) == 0 { busy_sheet(edit rng) } else { quiet_sheet(edit rng) }
-  rng.shuffle(edit sheet)
-  sheet
+  sheet = if rng.below(2) == 0 { busy_sheet(edit rng) } else { quiet_sheet(edit rng) }
+  arrivals(edit rng, sheet)
 }
 
 fn send(edit state: State, sent: Sent) -> Outcome {
@@ -360,8 +377,7 @@ test "neither the order of arrival nor a repeat makes any difference" (seed: u64
   var first = State { has_all_suspects: true }
   var second = State { has_all_suspects: true }
   sheet = random_sheet(edit rng)
-  var twice = sheet + sheet
-  rng.shuffle(edit twice)
+  twice = arrivals(edit rng, sheet + sheet)
   for sent in sheet { _ = send(edit first, sent) }
   for sent in twice { _ = send(edit second, sent) }
 
@@ -378,6 +394,7 @@ fn expected_refusal(sheet: [Sent], sent: Sent) -> Text? {
     return if saved.version == sent.version { none } else { "version_taken" }
   }
 
+  if is_early(sheet, sent) { return "unknown_version" }
   var older = copy sent.version.replaces
   for _ in version_names {
     for other in history {
@@ -410,4 +427,21 @@ test "only what the model refuses is refused, and it leaves no mark" (seed: u64)
     expect state.versions.size() == sheet.size
     expect_weights_and_flags(state, sheet)
   }
+}
+
+// These versions have no weights, so the totals don't need the row that's put in by hand.
+test "an early settlement from an older release stays, can be repeated, and covers what it names" {
+  work = Work { step: :withdrawal }
+  settlement = sent_of("e0", "s", Set.of<VersionId>(["a2", "b2"]), work)
+  var state = State { has_all_suspects: true }
+  state.versions.insert(("e0", "s"), Frozen.of(settlement.version))
+  expect send(edit state, settlement) is :already_recorded
+
+  for name in ["a", "b"] { _ = send(edit state, sent_of("e0", name, Set(), work)) }
+  _ = send(edit state, sent_of("e0", "a2", Set.of<VersionId>(["a"]), work))
+  expect state.standing("e0") == [("e0", "b"), ("e0", "s")]
+    and state.is_flagged(:rival_versions, "e0")
+
+  _ = send(edit state, sent_of("e0", "b2", Set.of<VersionId>(["b"]), work))
+  expect state.standing("e0") == [("e0", "s")] and state.flags.size() == 0
 }

@@ -20,7 +20,8 @@ pub const max_rivals = 10
 pub type VersionKey = (EntryId, VersionId)
 pub type Replaced = Set<VersionId> where it.size <= max_rivals, "can name at most 10 versions"
 
-// One account of an entry, as it was sent. The versions that it replaces may not have arrived.
+// One account of an entry, as it was sent. What it replaces may not have arrived, if that's a
+// single version or an earlier release recorded it.
 pub data Version { replaces: Replaced, work: Work, author: Text, received: Moment }
 
 pub data VersionIndexes {
