@@ -574,6 +574,30 @@ test "a settlement is refused until every version that it names has arrived" {
   })
 }
 
+test "each batch on a circle is flagged, for as long as it's on one" {
+  with_server(() => {
+    deliver("A")
+    _ = send("r1/v1", step("rinsing", "X=1000", "Y=1000"))
+    _ = send("r2/v1", step("rinsing", "Y=1000", "X=1000"))
+    for _ in 0..2 {
+      expect flags() == ["circular X", "circular Y"]
+      expect get("/flags?flag=circular").body == get("/flags").body
+      expect get("/flags?flag=overdrawn").int_at("flags.size") == 0
+
+      first = get("/flags?flag=circular&limit=1")
+      expect first.json_at("flags")
+        == `[{"flag":"circular","batch":"X","left":{"least":0,"most":0}}]`
+      second = get("/flags?flag=circular&limit=1&from={first.text_at("next")}")
+      expect second.text_at("flags.0.batch") == "Y" and second.json_at("next") == "null"
+      kill()
+      start([])
+    }
+
+    _ = send("r1/v2", replacing(`"v1"`, step("rinsing", "A=1000", "Y=1000")))
+    expect flags() == []
+  })
+}
+
 // Traces would still be right without this, but each would search the whole sheet.
 test "the server notes the sheet's suspects before it serves" {
   with_server(() => expect stored_rows("has_all_suspects").map(row => copy row.value) == ["true"])
