@@ -1,5 +1,6 @@
 // These tests run the real server on a simulated network, disk and clock.
 import json
+import random
 import tasks
 import server/access_test { Customer }
 import server/request_search
@@ -247,11 +248,19 @@ test "a batch's weight spans its rivals, and is exact again once they're settled
   })
 }
 
-fn flags() -> List<Text> {
-  shown = json.parse(get("/flags").body)
-  shown.at("flags").items().map(flag => {
-    "{flag.at("flag").text()} {flag.at("batch").opt_text() else flag.at("entry").text()}"
-  })
+// The flags on all of the pages.
+fn flags(query: Str = "") -> List<Text> {
+  var found = List<Text>(), from = ""
+  loop {
+    page = json.parse(get("/flags?from={from}&{query}").body)
+    for flag in page.at("flags").items() {
+      found.push(
+        "{flag.at("flag").text()} {flag.at("batch").opt_text() else flag.at("entry").text()}"
+      )
+    }
+
+    from = page.at("next").opt_text() else return found
+  }
 }
 
 test "a source is flagged as missing until it arrives, and then as overdrawn by one gram" {
@@ -595,6 +604,41 @@ test "each batch on a circle is flagged, for as long as it's on one" {
 
     _ = send("r1/v2", replacing(`"v1"`, step("rinsing", "A=1000", "Y=1000")))
     expect flags() == []
+  })
+}
+
+// Each flag, and the list in which a trace reports the same thing.
+const reported_in: List<(Text, Text)> = [
+  ("circular", "circular_batches"),
+  ("missing_source", "missing_sources"),
+  ("overdrawn", "overdrawn_batches"),
+  ("rival_versions", "rival_entries"),
+  ("unbalanced", "unbalanced_entries"),
+]
+
+test "the supervisor is shown whatever a trace reports, in pages of any size" (seed: u64) {
+  var rng = random.new(seed), batches = ["W", "X", "Y", "Z"]
+  with_server(() => {
+    for i in 0..5 {
+      rng.shuffle(edit batches)
+      body = step("packing", "{batches[0]}={1 + rng.below(2)}", "{batches[1]}=2")
+      _ = send("e{rng.below(4)}/v{i}", body)
+    }
+
+    var reported = Set<Text>()
+    for batch in batches {
+      traced = get("/batches/{batch}/forward")
+      if traced.status() == 404 { continue }
+      for (flag, field) in reported_in {
+        reported.extend(names(traced, field).map(name => "{flag} {name}"))
+      }
+    }
+
+    limit = 1 + rng.below(3)
+    shown = flags("limit={limit}")
+    expect shown.filter(line => not line.starts_with("made_twice")) == reported.keys().sorted()
+    (wanted, _) = reported_in[rng.below(reported_in.size)]
+    expect flags("limit={limit}&flag={wanted}") == shown.filter(line => line.starts_with(wanted))
   })
 }
 
