@@ -9,8 +9,6 @@
 - **May unexplained weight have come from a carton?** Only grams left in a trace's `batches` count,
   or no trace with a carton would be clear of discrepancies elsewhere. So if a repacking uses c1 but
   scans c2, the trace of c1's used-up delivery is complete, with c1 but not its new carton.
-- **Should a circle have a flag?** It has none, so /flags can be empty while every forward trace is
-  incomplete. Traces list it under `circular_batches`.
 - **Should a withdrawn entry have a trace?** It has one, which is complete and has no cartons, even
   if it was withdrawn as a duplicate of a delivery that was packed. The alternative is 404.
 - **Is an entry that names no source at all one with "a missing source"?** It's refused, unless it's

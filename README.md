@@ -61,7 +61,7 @@ to its `cartons_in_doubt`, and to its `rival_entries`, the entries with rivals t
 | `GET /entries/:entry` | The standing versions, and the names of the replaced ones |
 | `GET /sheet` | Every standing version |
 | `GET /batches/:batch` | The grams `made`, `taken` and `left`, and the entries behind them |
-| `GET /flags` | Batches that are `overdrawn`, `made_twice` or a `missing_source`, and entries that have `rival_versions` or are `unbalanced`. `?flag=overdrawn` lists one kind |
+| `GET /flags` | Batches that are `overdrawn`, `made_twice`, `circular` or a `missing_source`, and entries that have `rival_versions` or are `unbalanced`. `?flag=overdrawn` lists one kind. All but `circular` say `since` when |
 | `GET /batches/:batch/forward`, `GET /entries/:entry/forward` | The `cartons` that it reached, and what's left of the batches on the way |
 | `GET /batches/:batch/back` | Its `ingredients`, with the whole weight of each delivery or addition |
 | `GET /healthz` | Says that the server is up, and needs no token |
@@ -89,7 +89,7 @@ tracing all of them at once took 3 s and up to 550 MB more. A trace is never cut
 error if it needs more than the server's memory or ten minutes. While a source is missing, every
 forward trace also lists all the cartons that came from it, so size the server for the whole sheet.
 
-A forward trace also searches back from each entry that closed a circle, or that came late or was
+A forward trace, or a page of /flags that could have a `circular` one, also searches back from each entry that closed a circle, or that came late or was
 corrected with a very long history behind it. That took 0.1 s for a circle of 10,000 entries, and 3 s
 for a brine that had been reused 150,000 times. A sheet from a release that didn't note those entries
 is searched once at startup, and that release can't then open it.

@@ -10,7 +10,7 @@ import ./state { State, VersionKey }
 import ./work { BatchId, EntryId, Step, VersionId }
 
 pub fn add_routes(edit router: http.Router<Text>) {
-  router.with(reading.unpaged(), group => group.read("GET /batches/:batch", show_batch))
+  router.with(reading.unbounded(), group => group.read("GET /batches/:batch", show_batch))
 }
 
 // One standing version that makes or takes the batch. The discrepancy is the whole version's.

@@ -4,7 +4,7 @@
 //
 // Searching the whole sheet for each trace would be slow. But a circle is always closed by the last
 // of its versions to arrive, so `record` notes the versions that may have closed one, and a trace
-// only searches from those.
+// or the list of flags only searches from those.
 import graph
 import ./state { gains, State, VersionKey }
 import ./walking { is_closed, leads, next_stops, Stop, versions_among, walk, walk_within }
@@ -55,7 +55,7 @@ pub spec fn are_others_suspected(state: State, key: VersionKey) -> Bool {
   }
 }
 
-// This errs toward true, which only costs the forward traces some time.
+// This errs toward true, which only costs the search some time.
 fn may_close_circle(state: State, key: VersionKey) -> Bool {
   claim result or is_off_circles(state, key)
 

@@ -3,14 +3,15 @@
 import json { Json }
 import ./balance { Balance }
 
-pub type Flag = missing_source | overdrawn | made_twice | rival_versions | unbalanced
+// `circular` is never stored, since keeping it up to date would make recording slow.
+pub type Flag = missing_source | overdrawn | made_twice | rival_versions | unbalanced | circular
 pub Flag is Json
 
 pub type Subject = batch | entry
 
 pub table Flag.subject(self) -> Subject {
-  :missing_source or :overdrawn or :made_twice => :batch
-  :rival_versions or :unbalanced               => :entry
+  :missing_source or :overdrawn or :made_twice or :circular => :batch
+  :rival_versions or :unbalanced                            => :entry
 }
 
 pub spec fn Flag.is_due(self, balance: Balance) -> Bool {
@@ -18,7 +19,7 @@ pub spec fn Flag.is_due(self, balance: Balance) -> Bool {
     :missing_source => balance.taken.most > 0 and balance.made.least == 0
     :overdrawn => balance.left.least < 0 and balance.made.most > 0
     :made_twice => balance.makers > 1
-    :rival_versions | :unbalanced => false
+    :rival_versions | :unbalanced | :circular => false
   }
 }
 

@@ -11,9 +11,9 @@ pub fn reply<T: Json>(request: Request, view: pure fn(State) -> T fails error.Er
   database.read(request, state => http.json_of(200, view(state)))
 }
 
-// The limits for a reply that grows with the sheet and is never cut short, such as a trace. The
+// The limits for a read that grows with the sheet and is never cut short, such as a trace. The
 // process's limit on memory still holds. `cpu` is for copying the reply out of the read, which
 // takes about a second for each gigabyte.
-pub fn unpaged() -> http.Options {
+pub fn unbounded() -> http.Options {
   http.Options { memory: system.no_limit, time_limit: 10m, cpu: 10s }
 }

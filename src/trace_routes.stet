@@ -8,7 +8,7 @@ import ./trace
 import ./work { BatchId, EntryId }
 
 pub fn add_routes(edit router: http.Router<Text>) {
-  router.with(reading.unpaged(), group => {
+  router.with(reading.unbounded(), group => {
     group.read("GET /batches/:batch/forward", batch_forward)
     group.read("GET /entries/:entry/forward", entry_forward)
     group.read("GET /batches/:batch/back", batch_back)

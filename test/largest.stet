@@ -43,6 +43,7 @@ fn close_largest_circle(api: web.Client) {
   }
 
   expect_size(get(api, "/entries/truck/forward"), "circular_batches", circle_entries * lines)
+  expect_size(get(api, "/flags?flag=circular&limit=200"), "flags", 200)
   additions: List<Addition> = [Addition { ingredient: "cabbage", lot: "Farm 8", grams: lines }]
   makes = batches("ring-1", 1)
   put(api, "ring-0", "v2", Version { step: "delivery", replaces: ["v1"], additions, makes })
