@@ -607,6 +607,21 @@ test "each batch on a circle is flagged, for as long as it's on one" {
   })
 }
 
+test "a withdrawn delivery has no forward trace, and its duplicate still does" {
+  with_server(() => {
+    deliver("A")
+    _ = send("truck-a2/v1", delivery_of("A"))
+    _ = send("p1/v1", packing("A", "c1"))
+    _ = send("truck-a2/v2", replacing(`"v1"`, `{"step":"withdrawal"}`))
+
+    refused = get("/entries/truck-a2/forward")
+    expect refused.status() == 404 and refused.text_at("error") == "withdrawn"
+    expect get("/entries/truck-a2").text_at("standing.0.work.step") == "withdrawal"
+    expect forward_outline("truck-a") == ["complete", "cartons c1"]
+    expect get("/entries/truck-a3/forward").text_at("error") == "not_found"
+  })
+}
+
 // Each flag, and the list in which a trace reports the same thing.
 const reported_in: List<(Text, Text)> = [
   ("circular", "circular_batches"),
