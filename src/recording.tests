@@ -372,6 +372,22 @@ test "a forward trace lists every carton that any unsettled version leads to" (s
   }
 }
 
+test "withdrawing an entry never turns a trace that had cartons into an all-clear" (seed: u64) {
+  var rng = random.new(seed), state = State { has_all_suspects: true }
+  sheet = random_sheet(edit rng)
+  for sent in sheet { _ = send(edit state, sent) }
+
+  entry = entry_names[each(0..entry_names.size)]
+  before = trace.forward_from_entry(state, entry) else return
+  replaces = Set.of(state.standing(entry).map(key => copy key.1))
+  for i in 0..each(1, 2) {
+    _ = send(edit state, sent_of(entry, "w{i}", replaces, Work { step: :withdrawal }))
+  }
+
+  after = trace.forward_from_entry(state, entry) else return
+  expect before.cartons.is_empty() or not after.complete
+}
+
 test "neither the order of arrival nor a repeat makes any difference" (seed: u64) {
   var rng = random.new(seed)
   var first = State { has_all_suspects: true }
