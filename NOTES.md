@@ -9,8 +9,6 @@
 - **May unexplained weight have come from a carton?** Only grams left in a trace's `batches` count,
   or no trace with a carton would be clear of discrepancies elsewhere. So if a repacking uses c1 but
   scans c2, the trace of c1's used-up delivery is complete, with c1 but not its new carton.
-- **Should a withdrawn entry have a trace?** It has one, which is complete and has no cartons, even
-  if it was withdrawn as a duplicate of a delivery that was packed. The alternative is 404.
 - **Is an entry that names no source at all one with "a missing source"?** It's refused, unless it's
   a delivery. The station should name the batch that it took, whether or not anyone has recorded it.
 - **Who may do what?** The spec doesn't say how people sign in. Each tablet and person has a token,
@@ -43,6 +41,8 @@
 - A batch that no standing version mentions gets 404, even if an unsettled one does.
 - A batch that only a replaced, unsettled version packs counts as a carton for `cartons_in_doubt`,
   so it can be both there and in `batches`.
+- An entry whose rivals are all withdrawals isn't yet withdrawn. It has a trace, in which the cartons
+  of its earlier versions are in doubt.
 - A batch that nothing makes is flagged as a missing source, and not as overdrawn.
 - If two entries make the same batch, its weight is the sum of both, and traces follow both.
 - A source that only some of an entry's rivals make counts as missing, since the others may win.

@@ -62,7 +62,7 @@ to its `cartons_in_doubt`, and to its `rival_entries`, the entries with rivals t
 | `GET /sheet` | Every standing version |
 | `GET /batches/:batch` | The grams `made`, `taken` and `left`, and the entries behind them |
 | `GET /flags` | Batches that are `overdrawn`, `made_twice`, `circular` or a `missing_source`, and entries that have `rival_versions` or are `unbalanced`. `?flag=overdrawn` lists one kind. All but `circular` say `since` when |
-| `GET /batches/:batch/forward`, `GET /entries/:entry/forward` | The `cartons` that it reached, and what's left of the batches on the way |
+| `GET /batches/:batch/forward`, `GET /entries/:entry/forward` | The `cartons` that it reached, and what's left of the batches on the way. An entry whose only standing version is a withdrawal gets 404 `withdrawn` |
 | `GET /batches/:batch/back` | Its `ingredients`, with the whole weight of each delivery or addition |
 | `GET /healthz` | Says that the server is up, and needs no token |
 

@@ -314,6 +314,11 @@ fn expect_back(back: trace.Back, sheet: [Sent], start: Str) {
     == (back.missing_sources.is_empty() and (circular + overdrawn + unbalanced).is_empty())
 }
 
+fn is_withdrawn(sheet: [Sent], entry: Str) -> Bool {
+  standing(sheet).filter(sent => sent.entry == entry).map(sent => sent.version.work.step)
+    == [:withdrawal]
+}
+
 fn expect_traces(state: State, sheet: [Sent]) {
   versions = standing(sheet)
   for batch in batch_names {
@@ -326,6 +331,11 @@ fn expect_traces(state: State, sheet: [Sent]) {
 
   for entry in entry_names {
     rivals = versions.filter(sent => sent.entry == entry)
+    if is_withdrawn(sheet, entry) {
+      expect trace.forward_from_entry(state, entry) fails error.Error { status: 404, .. }
+      continue
+    }
+
     forward = trace.forward_from_entry(state, entry)
     expect (forward is none) == rivals.is_empty()
     if forward is some(found) { expect_forward(found, sheet, [], copy entry) }
@@ -364,7 +374,7 @@ test "a forward trace lists every carton that any unsettled version leads to" (s
     expect_all_listed(forward, cartons_from(versions, batch))
   }
 
-  for sent in versions {
+  for sent in versions.filter(sent => not is_withdrawn(sheet, sent.entry)) {
     forward = trace.forward_from_entry(state, sent.entry) else panic("an entry has no trace")
     for batch, _ in sent.version.work.makes {
       expect_all_listed(forward, cartons_from(versions, batch))
@@ -378,14 +388,15 @@ test "withdrawing an entry never turns a trace that had cartons into an all-clea
   for sent in sheet { _ = send(edit state, sent) }
 
   entry = entry_names[each(0..entry_names.size)]
+  if is_withdrawn(sheet, entry) { return }
   before = trace.forward_from_entry(state, entry) else return
   replaces = Set.of(state.standing(entry).map(key => copy key.1))
   for i in 0..each(1, 2) {
     _ = send(edit state, sent_of(entry, "w{i}", replaces, Work { step: :withdrawal }))
   }
 
-  after = trace.forward_from_entry(state, entry) else return
-  expect before.cartons.is_empty() or not after.complete
+  after = trace.forward_from_entry(state, entry) catch error.Error { status: 404, .. } { return }
+  expect before.cartons.is_empty() or after?.complete == false
 }
 
 test "neither the order of arrival nor a repeat makes any difference" (seed: u64) {

@@ -1,10 +1,12 @@
 // What a trace reports: forward to the cartons, or back to the ingredients.
+import error
 import json { Json }
 import ./balance { Range }
 import ./circles { goes_round }
 import ./discrepancies { Discrepancies }
 import ./flags { Flag }
 import ./guarantees { is_missing, is_on_sheet }
+import ./ledger { has_rivals }
 import ./state { stands, State, VersionKey }
 import ./walking { batches_among, entries_among, is_closed, Stop, versions_among, walk }
 import ./work { BatchId, Description, EntryId, Grams, merged, Step, VersionId }
@@ -98,23 +100,39 @@ pub fn forward_from_batch(state: State, batch: BatchId) -> Forward? {
   if state.balances.has(batch) { forward(state, [Stop.batch(batch)]) } else { none }
 }
 
+spec fn is_withdrawn(state: State, entry: EntryId) -> Bool {
+  not has_rivals(state.versions, entry) and any key: VersionKey {
+    key.0 == entry
+      and stands(state.versions, key)
+      and state.versions.row(key) is some(version)
+      and version.work.step is :withdrawal
+  }
+}
+
 // This follows all that an entry made, such as each pallet of one delivery.
 pub fn forward_from_entry(state: State, entry: EntryId) -> Forward? {
-  claim (result is not none)
-    == any key: VersionKey { key.0 == entry and stands(state.versions, key) }
+  claim fails == is_withdrawn(state, entry)
+  claim if succeeds {
+    (result is not none) == any key: VersionKey { key.0 == entry and stands(state.versions, key) }
+  }
 
   // It starts from all that any of the entry's rivals made.
   claim every key: VersionKey, batch: BatchId {
-    if key.0 == entry and stands(state.versions, key) and state.makes(key, batch) {
+    if succeeds and key.0 == entry and stands(state.versions, key) and state.makes(key, batch) {
       result is some(found) and found.lists(batch)
     }
   }
 
-  claim if result is some(found) { found.leaves_nothing_out(state) }
-  claim if state.is_valid() and result is some(found) { found.admits_gaps(state) }
+  claim if succeeds and result is some(found) { found.leaves_nothing_out(state) }
+  claim if succeeds and state.is_valid() and result is some(found) { found.admits_gaps(state) }
 
-  starts = starts_of(state, entry)
-  if starts.is_empty() { none } else { forward(state, starts) }
+  standing = state.standing(entry)
+  if standing.is_empty() { return none }
+  if standing is [only] and state.version(only).work.step is :withdrawal {
+    fail error.new(404, "That entry was withdrawn.", code: "withdrawn")
+  }
+
+  forward(state, starts_of(state, entry))
 }
 
 fn starts_of(state: State, entry: EntryId) -> List<Stop> {
