@@ -1,6 +1,6 @@
 // Weights that don't agree, which is how a wrong scan or a batch that was left out shows.
 import ./flags { Flag }
-import ./state { State }
+import ./state { stands, State, VersionKey }
 import ./work { BatchId, EntryId, merged }
 
 pub data Discrepancies { overdrawn: List<BatchId> = [], unbalanced: List<EntryId> = [] }
@@ -22,8 +22,26 @@ pub fn among(state: State, batches: [BatchId], entries: [EntryId]) -> Discrepanc
   }
 }
 
+// Whether one of its standing versions gives out more than went in.
+pub spec fn has_gain(state: State, entry: EntryId) -> Bool {
+  any key: VersionKey {
+    key.0 == entry
+      and stands(state.versions, key)
+      and state.versions.row(key) is some(version)
+      and version.work.gains_weight()
+  }
+}
+
 // The places, anywhere on the sheet, where weight has come from a source that nobody named.
 pub fn unexplained(state: State) -> Discrepancies {
+  claim every batch: BatchId {
+    result.overdrawn.has(batch) == state.has_flag(:overdrawn, batch)
+  }
+
+  claim every entry: EntryId {
+    if state.is_valid() { result.unbalanced.has(entry) == has_gain(state, entry) }
+  }
+
   Discrepancies {
     overdrawn: state.flagged(Flag.overdrawn),
     unbalanced: state.flagged(Flag.unbalanced).filter(entry => gains_weight(state, entry)),
@@ -31,6 +49,8 @@ pub fn unexplained(state: State) -> Discrepancies {
 }
 
 fn gains_weight(state: State, entry: EntryId) -> Bool {
+  claim result == has_gain(state, entry)
+
   state.standing(entry).any(key => state.version(key).work.totals().discrepancy < 0)
 }
 

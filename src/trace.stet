@@ -3,10 +3,10 @@ import error
 import json { Json }
 import ./balance { Range }
 import ./circles { goes_round }
-import ./discrepancies { Discrepancies }
+import ./discrepancies { Discrepancies, has_gain }
 import ./flags { Flag }
 import ./guarantees { is_missing, is_on_sheet }
-import ./ledger { has_rivals }
+import ./ledger { has_rivals, stored }
 import ./state { stands, State, VersionKey }
 import ./walking { batches_among, entries_among, is_closed, Stop, versions_among, walk }
 import ./work { BatchId, Description, EntryId, Grams, merged, Step, VersionId }
@@ -86,6 +86,28 @@ spec fn Forward.admits_gaps(self, state: State) -> Bool {
     }
 }
 
+spec fn Forward.may_have_grams_left(self, state: State) -> Bool {
+  any stock in @batches { stored(state, stock.batch).left.most > 0 }
+}
+
+// It lists the discrepancies on its way, and if it may have grams left, all unexplained weight.
+spec fn Forward.admits_discrepancies(self, state: State) -> Bool {
+  (every key: VersionKey, batch: BatchId {
+    if @lists(batch) and state.takes(key, batch) and not state.has_replacement(key) {
+      @entries.has(key.0)
+    }
+  })
+    and (every batch: BatchId {
+      @overdrawn_batches.has(batch)
+        == (state.has_flag(:overdrawn, batch) and (@lists(batch) or @may_have_grams_left(state)))
+    })
+    and every entry: EntryId {
+      @unbalanced_entries.has(entry)
+        == ((@entries.has(entry) and state.has_flag(:unbalanced, entry))
+          or (@may_have_grams_left(state) and has_gain(state, entry)))
+    }
+}
+
 spec fn names_one(batches: [BatchId], circle: [Stop]) -> Bool {
   any batch: BatchId { batches.has(batch) and circle.has(:batch(batch)) }
 }
@@ -94,7 +116,9 @@ spec fn names_one(batches: [BatchId], circle: [Stop]) -> Bool {
 pub fn forward_from_batch(state: State, batch: BatchId) -> Forward? {
   claim if state.is_valid() { (result is not none) == is_on_sheet(state, batch) }
   claim if result is some(found) { found.lists(batch) and found.leaves_nothing_out(state) }
-  claim if state.is_valid() and result is some(found) { found.admits_gaps(state) }
+  claim if state.is_valid() and result is some(found) {
+    found.admits_gaps(state) and found.admits_discrepancies(state)
+  }
 
   proof if state.is_valid() { guarantees.mentioned_batch_has_balance(state, batch) }
   if state.balances.has(batch) { forward(state, [Stop.batch(batch)]) } else { none }
@@ -123,11 +147,23 @@ pub fn forward_from_entry(state: State, entry: EntryId) -> Forward? {
     }
   }
 
-  claim if succeeds and result is some(found) { found.leaves_nothing_out(state) }
-  claim if succeeds and state.is_valid() and result is some(found) { found.admits_gaps(state) }
+  claim if succeeds and result is some(found) {
+    found.entries.has(entry) and found.leaves_nothing_out(state)
+  }
+
+  claim if succeeds and state.is_valid() and result is some(found) {
+    found.admits_gaps(state) and found.admits_discrepancies(state)
+  }
 
   standing = state.standing(entry)
   if standing.is_empty() { return none }
+  prove if standing.size > 1 {
+    standing[0] != standing[1]
+      and stands(state.versions, standing[0])
+      and stands(state.versions, standing[1])
+  }
+
+  prove (standing.size > 1) == has_rivals(state.versions, entry)
   if standing is [only] and state.version(only).work.step is :withdrawal {
     fail error.new(404, "That entry was withdrawn.", code: "withdrawn")
   }
@@ -150,8 +186,14 @@ fn forward(state: State, starts: [Stop]) -> Forward {
     }
   }
 
+  claim every key: VersionKey {
+    if starts.has(:version(key)) and not state.has_replacement(key) { result.entries.has(key.0) }
+  }
+
   claim result.leaves_nothing_out(state)
-  claim if state.is_valid() { result.admits_gaps(state) }
+  claim if state.is_valid() {
+    result.admits_gaps(state) and result.admits_discrepancies(state)
+  }
 
   // The two walks only differ if the first meets a replaced version, which most don't.
   possible = walk(state, :downstream_unsettled, starts)
@@ -163,9 +205,16 @@ fn forward(state: State, starts: [Stop]) -> Forward {
 // `reached` is what standing versions lead to from the start, and `possible` what unsettled ones
 // do.
 fn report(state: State, reached: Set<Stop>, possible: Set<Stop>) -> Forward {
+  proved require is_closed(state, :downstream, reached)
   claim every batch: BatchId { result.lists(batch) == reached.has(:batch(batch)) }
-  claim if is_closed(state, :downstream, reached) { result.leaves_nothing_out(state) }
-  claim if state.is_valid() { result.admits_gaps(state) }
+  claim every key: VersionKey {
+    if reached.has(:version(key)) { result.entries.has(key.0) }
+  }
+
+  claim result.leaves_nothing_out(state)
+  claim if state.is_valid() {
+    result.admits_gaps(state) and result.admits_discrepancies(state)
+  }
 
   batches = batches_among(reached)
   cartons = batches.filter(batch => is_carton(state, batch))
@@ -303,10 +352,26 @@ spec fn Back.admits_gaps(self, state: State) -> Bool {
     }
 }
 
+// It lists just the discrepancies on its way.
+spec fn Back.admits_discrepancies(self, state: State) -> Bool {
+  (every key: VersionKey, batch: BatchId {
+    if @batches.has(batch) and state.makes(key, batch) and not state.has_replacement(key) {
+      @entries.has(key.0)
+    }
+  })
+    and (every batch: BatchId {
+      @overdrawn_batches.has(batch) == (@batches.has(batch) and state.has_flag(:overdrawn, batch))
+    })
+    and every entry: EntryId {
+      @unbalanced_entries.has(entry) == (@entries.has(entry) and state.has_flag(:unbalanced, entry))
+    }
+}
+
 // It's none if no standing version mentions the batch.
 pub fn back_from_batch(state: State, batch: BatchId) -> Back? {
   claim if state.is_valid() { (result is not none) == is_on_sheet(state, batch) }
   claim if result is some(found) { found.batches.has(batch) and found.leaves_nothing_out(state) }
+  claim if result is some(found) { found.admits_discrepancies(state) }
   claim if state.is_valid() and result is some(found) { found.admits_gaps(state) }
 
   proof if state.is_valid() { guarantees.mentioned_batch_has_balance(state, batch) }
@@ -315,6 +380,7 @@ pub fn back_from_batch(state: State, batch: BatchId) -> Back? {
 
 fn back(state: State, start: BatchId) -> Back {
   claim result.batches.has(start) and result.leaves_nothing_out(state)
+  claim result.admits_discrepancies(state)
   claim if state.is_valid() { result.admits_gaps(state) }
 
   reached = walk(state, :upstream, [Stop.batch(start)])

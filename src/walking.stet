@@ -118,6 +118,10 @@ pub fn versions_among(stops: Set<Stop>) -> List<VersionKey> {
 }
 
 pub fn entries_among(stops: Set<Stop>) -> List<EntryId> {
+  claim every key: VersionKey {
+    if stops.has(:version(key)) { result.has(key.0) }
+  }
+
   var entries = versions_among(stops).map(key => copy key.0)
   entries.dedup()
   entries

@@ -62,12 +62,18 @@ pub spec fn Work.is_balanced(self) -> Bool {
     == @makes.entry_list().sum(line => line.value) + @losses.sum(loss => loss.grams)
 }
 
+pub spec fn Work.gains_weight(self) -> Bool {
+  @takes.entry_list().sum(line => line.value) + @additions.sum(addition => addition.grams)
+    < @makes.entry_list().sum(line => line.value) + @losses.sum(loss => loss.grams)
+}
+
 pub fn Work.totals(self) -> Totals {
   claim result.taken == @takes.values().sum() and result.made == @makes.values().sum()
   claim result.added == @additions.sum(addition => addition.grams)
   claim result.lost == @losses.sum(loss => loss.grams)
   claim result.taken + result.added == result.made + result.lost + result.discrepancy
   claim (result.discrepancy == 0) == @is_balanced()
+  claim (result.discrepancy < 0) == @gains_weight()
 
   taken = weigh(@takes)
   added = @additions.sum(addition => Int(addition.grams))
