@@ -34,7 +34,19 @@ fn is_carton(state: State, batch: BatchId) -> Bool {
   state.makers(batch).any(key => state.version(key).work.step is :packing)
 }
 
+// Whether some unsettled version packs this batch.
+spec fn may_be_packed(state: State, batch: BatchId) -> Bool {
+  any key: VersionKey {
+    state.makes(key, batch)
+      and state.versions.row(key) is some(version)
+      and version.work.step is :packing
+      and state.may_be_true(key)
+  }
+}
+
 fn may_be_carton(state: State, batch: BatchId) -> Bool {
+  claim result == may_be_packed(state, batch)
+
   state.unsettled_makers(batch).any(key => state.version(key).work.step is :packing)
 }
 
@@ -68,6 +80,41 @@ spec fn Forward.leaves_nothing_out(self, state: State) -> Bool {
   })
     and every batch: BatchId {
       @cartons.has(batch) == (@lists(batch) and is_packed(state, batch))
+    }
+}
+
+// It lists every carton that unsettled versions lead to from this stop, as certain or as in doubt.
+spec fn Forward.follows(self, state: State, start: Stop) -> Bool {
+  any stops: Set<Stop> { stops.has(start) and @has_cartons_of(state, stops) }
+}
+
+spec fn Forward.has_cartons_of(self, state: State, stops: Set<Stop>) -> Bool {
+  is_closed(state, :downstream_unsettled, stops) and every batch: BatchId {
+    if stops.has(:batch(batch)) and may_be_packed(state, batch) {
+      @cartons.has(batch) or @cartons_in_doubt.has(batch)
+    }
+  }
+}
+
+spec fn Forward.follows_entry(self, state: State, entry: EntryId) -> Bool {
+  every key: VersionKey {
+    if key.0 == entry and state.versions.row(key) is not none and state.may_be_true(key) {
+      @follows(state, :version(key))
+    }
+  }
+}
+
+// It follows each gap, and if it may have grams left, all unexplained weight.
+spec fn Forward.follows_doubts(self, state: State) -> Bool {
+  (every batch: BatchId {
+    if @missing_sources.has(batch)
+        or @circular_batches.has(batch)
+        or (@may_have_grams_left(state) and state.has_flag(:overdrawn, batch)) {
+      @follows(state, :batch(batch))
+    }
+  })
+    and every entry: EntryId {
+      if @may_have_grams_left(state) and has_gain(state, entry) { @follows_entry(state, entry) }
     }
 }
 
@@ -108,6 +155,10 @@ spec fn Forward.admits_discrepancies(self, state: State) -> Bool {
     }
 }
 
+spec fn Forward.admits_doubts(self, state: State) -> Bool {
+  @admits_gaps(state) and @admits_discrepancies(state) and @follows_doubts(state)
+}
+
 spec fn names_one(batches: [BatchId], circle: [Stop]) -> Bool {
   any batch: BatchId { batches.has(batch) and circle.has(:batch(batch)) }
 }
@@ -116,9 +167,8 @@ spec fn names_one(batches: [BatchId], circle: [Stop]) -> Bool {
 pub fn forward_from_batch(state: State, batch: BatchId) -> Forward? {
   claim if state.is_valid() { (result is not none) == is_on_sheet(state, batch) }
   claim if result is some(found) { found.lists(batch) and found.leaves_nothing_out(state) }
-  claim if state.is_valid() and result is some(found) {
-    found.admits_gaps(state) and found.admits_discrepancies(state)
-  }
+  claim if result is some(found) { found.follows(state, :batch(batch)) }
+  claim if state.is_valid() and result is some(found) { found.admits_doubts(state) }
 
   proof if state.is_valid() { guarantees.mentioned_batch_has_balance(state, batch) }
   if state.balances.has(batch) { forward(state, [Stop.batch(batch)]) } else { none }
@@ -151,9 +201,8 @@ pub fn forward_from_entry(state: State, entry: EntryId) -> Forward? {
     found.entries.has(entry) and found.leaves_nothing_out(state)
   }
 
-  claim if succeeds and state.is_valid() and result is some(found) {
-    found.admits_gaps(state) and found.admits_discrepancies(state)
-  }
+  claim if succeeds and result is some(found) { found.follows_entry(state, entry) }
+  claim if succeeds and state.is_valid() and result is some(found) { found.admits_doubts(state) }
 
   standing = state.standing(entry)
   if standing.is_empty() { return none }
@@ -168,14 +217,23 @@ pub fn forward_from_entry(state: State, entry: EntryId) -> Forward? {
     fail error.new(404, "That entry was withdrawn.", code: "withdrawn")
   }
 
-  forward(state, starts_of(state, entry))
+  forward(state, stops_of(state, [], [entry]))
 }
 
-fn starts_of(state: State, entry: EntryId) -> List<Stop> {
-  state.unsettled(entry).map(key => Stop.version(key))
+// Where a walk starts from these batches and entries.
+fn stops_of(state: State, batches: [BatchId], entries: [EntryId]) -> List<Stop> {
+  claim every batch: BatchId { result.has(:batch(batch)) == batches.has(batch) }
+  claim every key: VersionKey {
+    result.has(:version(key))
+      == (entries.has(key.0) and state.versions.row(key) is not none and state.may_be_true(key))
+  }
+
+  versions = entries.flat_map(entry => state.unsettled(entry))
+  batches.map(batch => Stop.batch(batch)) + versions.map(key => Stop.version(key))
 }
 
 fn forward(state: State, starts: [Stop]) -> Forward {
+  claim every start in starts { result.follows(state, start) }
   claim every batch: BatchId {
     if starts.has(:batch(batch)) { result.lists(batch) }
   }
@@ -191,9 +249,7 @@ fn forward(state: State, starts: [Stop]) -> Forward {
   }
 
   claim result.leaves_nothing_out(state)
-  claim if state.is_valid() {
-    result.admits_gaps(state) and result.admits_discrepancies(state)
-  }
+  claim if state.is_valid() { result.admits_doubts(state) }
 
   // The two walks only differ if the first meets a replaced version, which most don't.
   possible = walk(state, :downstream_unsettled, starts)
@@ -206,15 +262,15 @@ fn forward(state: State, starts: [Stop]) -> Forward {
 // do.
 fn report(state: State, reached: Set<Stop>, possible: Set<Stop>) -> Forward {
   proved require is_closed(state, :downstream, reached)
+  proved require is_closed(state, :downstream_unsettled, possible)
+  claim result.has_cartons_of(state, possible)
   claim every batch: BatchId { result.lists(batch) == reached.has(:batch(batch)) }
   claim every key: VersionKey {
     if reached.has(:version(key)) { result.entries.has(key.0) }
   }
 
   claim result.leaves_nothing_out(state)
-  claim if state.is_valid() {
-    result.admits_gaps(state) and result.admits_discrepancies(state)
-  }
+  claim if state.is_valid() { result.admits_doubts(state) }
 
   batches = batches_among(reached)
   cartons = batches.filter(batch => is_carton(state, batch))
@@ -235,12 +291,11 @@ fn report(state: State, reached: Set<Stop>, possible: Set<Stop>) -> Forward {
   unexplained = if has_grams_left { discrepancies.unexplained(state) } else { Discrepancies {} }
   listed = discrepancies.among(state, batches, entries).union(unexplained)
 
-  doubts = (gaps + unexplained.overdrawn).map(batch => Stop.batch(batch))
-    + unexplained.unbalanced.flat_map(entry => starts_of(state, entry))
+  doubts = stops_of(state, gaps + unexplained.overdrawn, unexplained.unbalanced)
   beyond_doubts = walk(state, :downstream_unsettled, doubts)
   cartons_in_doubt =
     merged(other_cartons(state, possible, packed), other_cartons(state, beyond_doubts, packed))
-  Forward {
+  found = Forward {
     complete: gaps.is_empty() and listed.is_empty() and cartons_in_doubt.is_empty(),
     cartons,
     batches: stocks,
@@ -253,6 +308,12 @@ fn report(state: State, reached: Set<Stop>, possible: Set<Stop>) -> Forward {
     unbalanced_entries: listed.unbalanced,
     cartons_in_doubt,
   }
+
+  prove found.has_cartons_of(state, beyond_doubts)
+  prove every doubt in doubts { found.follows(state, doubt) }
+  prove found.may_have_grams_left(state) == has_grams_left
+  prove if state.is_valid() { found.follows_doubts(state) }
+  found
 }
 
 fn is_replaced(state: State, stop: Stop) -> Bool {
@@ -260,6 +321,12 @@ fn is_replaced(state: State, stop: Stop) -> Bool {
 }
 
 fn other_cartons(state: State, stops: Set<Stop>, certain: Set<BatchId>) -> List<BatchId> {
+  claim every batch: BatchId {
+    if stops.has(:batch(batch)) and may_be_packed(state, batch) {
+      certain.has(batch) or result.has(batch)
+    }
+  }
+
   stops.filter_map(stop => {
     :batch(batch) = stop else return none
     if not certain.has(batch) and may_be_carton(state, batch) { some(copy batch) } else { none }
