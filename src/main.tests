@@ -700,6 +700,19 @@ test "a correction that races with a settlement is never settled unseen" {
   })
 }
 
+test "a settlement that races with a version that it names is recorded after it, or not at all" {
+  with_server(() => {
+    _ = send("truck/a", delivery)
+    statuses = simulate(only: [], () => tasks.map_index(2, i => match i {
+      0 => send_as("supervisor", "truck/s", replacing(`"a","b"`, delivery)).status()
+      else => send("truck/b", delivery).status()
+    }))
+
+    expect (statuses == [201, 201] and standing("truck") == ["s"])
+      or (statuses == [409, 201] and standing("truck") == ["a", "b"])
+  })
+}
+
 fn send_salting(i: Int) -> Reply {
   send("salt-{i}/v1", step("salting", "cabbage=400", "tub-{i}=400"))
 }

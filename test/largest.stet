@@ -67,6 +67,26 @@ fn repack_corrected_cartons(api: web.Client) {
   expect_size(get(api, "/entries/trays/forward"), "cartons", 2 * lines + 1)
 }
 
+// A rival unsettles all of those corrections, and it leaves only them to lead to the cartons.
+fn dispute_corrected_cartons(api: web.Client) {
+  withdrawal = Version { step: "withdrawal", replaces: ["v{corrections - 1}"] }
+  for name in ["a", "b"] { put(api, "trays", name, withdrawal) }
+  expect_size(get(api, "/entries/trays/forward"), "cartons_in_doubt", 2 * lines + 1)
+}
+
+// One gram too many is taken from the cabbage, so all of its cartons may have come from the spare.
+fn overdraw_the_delivery(api: web.Client) {
+  additions: List<Addition> = [Addition { ingredient: "cabbage", lot: "Farm 9", grams: 1 }]
+  put(api, "spare", "v1", Version {
+    step: "delivery",
+    additions,
+    makes: Map.of_pairs([("spare", 1)]),
+  })
+
+  put(api, "extra", "v1", Version { step: "packing", takes: Map.of_pairs([("cabbage", 1)]) })
+  expect_size(get(api, "/entries/spare/forward"), "cartons_in_doubt", packings * lines)
+}
+
 fn main() {
   api = plant.connect()
   var server = plant.start()
@@ -82,7 +102,9 @@ fn main() {
   expect_size(get(api, "/batches/{recall.at("cartons").item(0).text()}/back"), "ingredients", 1)
   expect_size(get(api, "/flags"), "flags", 0)
   close_largest_circle(api)
+  overdraw_the_delivery(api)
   repack_corrected_cartons(api)
+  dispute_corrected_cartons(api)
 
   if exec.stop(server, :term, 10s) is not :exited(0) { panic("the server didn't stop cleanly") }
 }
