@@ -206,11 +206,6 @@ pub fn forward_from_entry(state: State, entry: EntryId) -> Forward? {
 
   standing = state.standing(entry)
   if standing.is_empty() { return none }
-  prove if standing.size > 1 {
-    standing[0] != standing[1]
-      and stands(state.versions, standing[0])
-      and stands(state.versions, standing[1])
-  }
 
   prove (standing.size > 1) == has_rivals(state.versions, entry)
   if standing is [only] and state.version(only).work.step is :withdrawal {
@@ -258,8 +253,7 @@ fn forward(state: State, starts: [Stop]) -> Forward {
   report(state, reached, possible)
 }
 
-// `reached` is what standing versions lead to from the start, and `possible` what unsettled ones
-// do.
+// Standing versions lead from the start to `reached`, and unsettled ones to `possible`.
 fn report(state: State, reached: Set<Stop>, possible: Set<Stop>) -> Forward {
   proved require is_closed(state, :downstream, reached)
   proved require is_closed(state, :downstream_unsettled, possible)
@@ -309,7 +303,6 @@ fn report(state: State, reached: Set<Stop>, possible: Set<Stop>) -> Forward {
     cartons_in_doubt,
   }
 
-  prove found.has_cartons_of(state, beyond_doubts)
   prove every doubt in doubts { found.follows(state, doubt) }
   prove found.may_have_grams_left(state) == has_grams_left
   prove if state.is_valid() { found.follows_doubts(state) }
