@@ -1,29 +1,21 @@
 # Notes
 
 ## Open questions about the spec
-- **Which traces does a missing source mark incomplete?** The entry that hasn't arrived could have
-  taken from any batch. So one missing source anywhere on the sheet marks every forward trace
-  incomplete, until it arrives or is corrected. A trace back is only marked by one on its way.
-  Batches that come from each other in a circle count in the same way, since a true source of
-  theirs has gone unnamed.
 - **May unexplained weight have come from a carton?** Only grams left in a trace's `batches` count,
-  or no trace with a carton would be clear of discrepancies elsewhere. So if a repacking uses c1 but
-  scans c2, the trace of c1's used-up delivery is complete, with c1 but not its new carton.
-- **Is an entry that names no source at all one with "a missing source"?** It's refused, unless it's
-  a delivery. The station should name the batch that it took, whether or not anyone has recorded it.
-- **Who may do what?** The spec doesn't say how people sign in. Each tablet and person has a token,
-  and any station may correct any entry.
+  or unexplained weight anywhere would mark nearly every trace. So if a repacking uses c1 but scans
+  and overdraws c2, the trace of c1's used-up delivery is complete, with c1 but not its new carton.
 
 ## What must always hold
 1. Every gram is accounted for. What goes into an entry or a batch equals what comes out, is left
    or is shown as a discrepancy.
-2. A forward trace lists every carton that any unsettled version leads to, as certain or as in doubt.
-   A trace back never leaves out an ingredient that any standing version leads to.
+2. A forward trace lists every carton that any unsettled version leads to, as certain or as in
+   doubt. A trace back never leaves out an ingredient that any standing version leads to.
 3. A trace never says that it's complete while a source that could matter to it is missing, or is
    hidden by a circle of batches. Nor does it while it has a carton in doubt, or an overdrawn batch
    or an unbalanced entry on its way.
 4. What a station recorded is never lost or rewritten, even if its source is missing or overdrawn.
-5. The order in which entries arrive makes no difference, and neither does sending one twice.
+5. The order in which entries arrive makes no difference, apart from the 409s below, and neither
+   does sending one twice.
 6. Overdrawn batches and rival corrections stay flagged until they're put right, and only a
    supervisor can settle rivals.
 7. A sound entry is never refused because of how much lies behind its sources.
@@ -33,18 +25,22 @@
 - Versions that say the same thing under different names are still rivals.
 - A correction that arrives before the version that it replaces counts at once. Until a gap in a
   chain of corrections is filled, the versions on either side of it are rivals.
-- A station may correct another's rival, or a supervisor's settlement. A late correction of any version that was
-  settled is a new rival.
+- Each tablet and person has a token, and any station may correct any version, even another's rival
+  or a supervisor's settlement. A late correction of any version that was settled is a new rival.
 - A version that would replace itself, directly or through others, gets 409 `circular_correction`.
+- An entry that names no source is refused, unless it's a delivery or a withdrawal. The station
+  should name the batch that it took, whether or not anyone has recorded it.
 - An entry may make no batch, as when a spoiled one is all declared as a loss. It may not take a
   batch that it makes. Steps may come in any order, so a batch can be rinsed twice or repacked.
 - A batch that no standing version mentions gets 404, even if an unsettled one does.
 - A batch that only a replaced, unsettled version packs counts as a carton for `cartons_in_doubt`,
   so it can be both there and in `batches`.
-- An entry whose rivals are all withdrawals isn't yet withdrawn. It has a trace, in which the cartons
-  of its earlier versions are in doubt.
+- An entry whose rivals are all withdrawals isn't yet withdrawn. It has a trace, in which the
+  cartons of its earlier versions are in doubt.
 - A batch that nothing makes is flagged as a missing source, and not as overdrawn.
 - If two entries make the same batch, its weight is the sum of both, and traces follow both.
+- One missing source or circle anywhere on the sheet marks every forward trace incomplete, until
+  it's put right. A trace back is only marked by one on its way.
 - A source that only some of an entry's rivals make counts as missing, since the others may win.
 - A trace may mix the rivals of one entry, so it can list more cartons than any one settlement gives.
 - If one of an entry's rivals gives out more than went in, the cartons of all of them are in doubt.

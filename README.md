@@ -77,7 +77,8 @@ A trace is `complete` only if all of these sorted lists are empty.
 | `cartons_in_doubt` | It has none | The other cartons that unsettled versions lead to, from its start or from what it lists from elsewhere on the sheet |
 
 **A wrong scan that leaves the weights agreeing can't be seen.** If a packing uses A but scans B, and
-B has enough left to cover it, A's trace is complete without that carton.
+B has enough left to cover it, A's trace is complete without that carton. Only `batches` count as
+having grams left, so a wrong scan in repacking a carton can be missed too (see NOTES.md).
 
 A name has 1 to 64 ASCII letters, digits or `-_.:`, and begins with a letter or a digit. A weight is
 1 to 1,000,000,000 whole grams. A version can take 1,000 batches and make 1,000, and have 100
@@ -86,13 +87,15 @@ eleventh gets 409 until they're settled.
 
 The sheet is held in memory and journaled to disk. With a million cartons it took about 200 MB, and
 tracing all of them at once took 3 s and up to 550 MB more. A trace is never cut short: it gets an
-error if it needs more than the server's memory or ten minutes. While a source is missing, every
-forward trace also lists all the cartons that came from it, so size the server for the whole sheet.
+error if it needs more than the server's memory or ten minutes. One that meets a replaced,
+unsettled version takes nearly twice as long. Even a small forward trace can have all the cartons
+of a missing or overdrawn source in doubt, so size the server for the whole sheet.
 
-A forward trace, or a page of /flags that could have a `circular` one, also searches back from each entry that closed a circle, or that came late or was
-corrected with a very long history behind it. That took 0.1 s for a circle of 10,000 entries, and 3 s
-for a brine that had been reused 150,000 times. A sheet from a release that didn't note those entries
-is searched once at startup, and that release can't then open it.
+A forward trace also searches back from each entry that closed a circle, or that came late or was
+corrected with a very long history behind it. So does each page of /flags that could have a
+`circular` one. That took 0.1 s for a circle of 10,000 entries, and 3 s for a brine that had been
+reused 150,000 times. A sheet from a release that didn't note those entries is searched once at
+startup, and that release can't then open it.
 
 ## What's proved, and what's tested
 
@@ -106,27 +109,32 @@ Proved of the weights and the flags, for every route:
 - A batch's stored totals are the sums, over all entries, of the least and the most that their
   standing versions give. However the rivals are settled, its true weights are in those ranges, and
   they're exact if no entry that mentions it has rivals.
-- Each of the five flags is up just when the totals or the standing versions call for it. A batch
+- Each flag but `circular` is up just when the totals or the standing versions call for it. A batch
   that any settlement would leave short is flagged as overdrawn or as missing.
-- Two sheets with the same versions have the same totals and flags, whatever order they came in.
+- Two sheets with the same versions have the same totals, and the same flags of those five kinds,
+  whatever order they came in.
 
 Proved of the traces:
-- A forward trace includes every carton that can be reached through standing versions, from its
+- A forward trace's `cartons` include all that can be reached through standing versions, from its
   batch or from any of its entry's rivals. A trace back includes every batch on the way, and all
   that their makers added.
-- There's a trace for just those batches and entries that a standing version mentions.
-- A forward trace is never complete while the sheet has a missing source or a circle, and nor is a
-  trace back with one on its way. It lists exactly those missing sources, and is complete if it
-  lists neither them nor circular batches. So a complete trace can still miss a carton whose entry
-  named the wrong batch or left one out. Check /flags too (see NOTES.md).
+- A forward trace lists, as certain or as in doubt, every carton that unsettled versions lead to
+  from its start, or from a missing source or circular batch that it lists. If it may have grams
+  left, that also goes for every overdrawn batch, and every entry that gives out more than went in.
+- There's a trace for just those batches and entries that a standing version mentions, except that
+  an entry is refused if its only standing version is a withdrawal.
+- A trace is complete just when the lists in the table above are empty. It lists exactly the missing
+  sources, overdrawn batches and unbalanced entries that the table says, and a batch of each circle
+  that it should. Its `entries` include all that are on its way.
 
 Proved of recording:
 - `record` accepts a version that makes sense, whether or not it balances and its sources are
   missing or overdrawn, and stores it with the weights that it was given. The sender has to be
-  allowed to send it, and it mustn't reuse a name, replace itself or leave ten other rivals
-  standing. A repeat is accepted, and changes nothing.
-- No route changes or removes a version, or lets anyone but a supervisor replace several at once.
-  Those two are also checked at each change.
+  allowed to send it, and it mustn't reuse a name, settle a version that hasn't arrived, replace
+  itself or leave ten other rivals standing. A repeat is accepted, and changes nothing.
+- No route changes or removes a version, lets anyone but a supervisor replace several at once, or
+  records a settlement that names a version which hasn't arrived. Those three are also checked at
+  each change.
 - Corrections never go in a circle, so some version of each entry stands.
 - Two corrections of one version stay flagged until a supervisor sends a settlement for that entry.
   Any rivals stay flagged whatever stations send, if all that their entry's versions replace has
@@ -135,12 +143,17 @@ Proved of recording:
 
 Only tested, against a model that tries every way of settling the rivals: that a trace lists nothing
 extra, and so reports no circle where there's none; that it lists all of a circle's batches; its
-`cartons_in_doubt`, `entries`, `rival_entries` and what's `left`; and which error a refusal gets.
+`rival_entries`, what's `left` and the order of its lists; and which error a refusal gets.
+
+Only tested, against drawn histories of what really happened: that one wrong scan, or one source or
+product left out, never leaves a carton out of a complete trace if it shows in the weights. Those
+histories have no repacking.
 
 Only tested, on the whole server: that the routes pass on what was sent and reply with what was
-worked out, including their JSON, pages and 404s; sign-in; when a flag was raised; the limit on
-rivals; races, crashes and disk faults; and that the largest entries, late entries with long
-histories behind them, and large traces fit in a request's limits.
+worked out, including their JSON, pages and 404s; that /flags has the `circular` batches that traces
+report; sign-in; when a flag was raised; the limit on rivals; races, crashes and disk faults; and
+that the largest entries, late entries with long histories behind them, and large traces fit in a
+request's limits.
 
 The trace of six million cartons is too slow for `stet test --scripts`. After `stet build`, run:
 
