@@ -1,18 +1,21 @@
 # Notes
 
 ## Open questions about the spec
-- **May unexplained weight have come from a carton?** Only grams left in a trace's `batches` count,
-  or unexplained weight anywhere would mark nearly every trace. So if a repacking uses c1 but scans
-  and overdraws c2, the trace of c1's used-up delivery is complete, with c1 but not its new carton.
+- **Should a lot that nobody wrote down still get 404 if its ingredient was added with no lot?** It
+  does, as the ticket's case 5 says. So `unknown_lot` doesn't show that the lot was never used.
+- **Should a trace list the unpacked batches that are in doubt?** Only cartons and shipments are. So
+  if only a replaced rival adds a lot, and nothing from it is packed or shipped yet, the lot's trace
+  is complete, and just its `rival_entries` shows that the lot may be in the plant.
 
 ## What must always hold
-1. Every gram is accounted for. What goes into an entry or a batch equals what comes out, is left
-   or is shown as a discrepancy.
-2. A forward trace lists every carton that any unsettled version leads to, as certain or as in
-   doubt. A trace back never leaves out an ingredient that any standing version leads to.
+1. Every gram is accounted for. What goes into an entry or a batch equals what comes out, is
+   shipped, is left or is shown as a discrepancy.
+2. A forward trace lists every carton and every shipment that any unsettled version leads to, as
+   certain or as in doubt. A trace back never leaves out an ingredient that any standing version
+   leads to.
 3. A trace never says that it's complete while a source that could matter to it is missing, or is
-   hidden by a circle of batches. Nor does it while it has a carton in doubt, or an overdrawn batch
-   or an unbalanced entry on its way.
+   hidden by a circle of batches. Nor does it while it has a carton or a shipment in doubt, or an
+   overdrawn batch or an unbalanced entry on its way.
 4. What a station recorded is never lost or rewritten, even if its source is missing or overdrawn.
 5. The order in which entries arrive makes no difference, apart from the 409s below, and neither
    does sending one twice.
@@ -20,6 +23,9 @@
    supervisor can settle rivals.
 7. A sound entry is never refused because of how much lies behind its sources.
 8. No settlement is recorded that names a version which hasn't arrived.
+9. A lot's trace leaves out no carton or shipment that comes from an unsettled version which adds
+   that lot. It's never complete while an unsettled version adds that ingredient with no lot, or an
+   entry gives out more than went in.
 
 ## Other rules
 - Versions that say the same thing under different names are still rivals.
@@ -34,7 +40,7 @@
   batch that it makes. Steps may come in any order, so a batch can be rinsed twice or repacked.
 - A batch that no standing version mentions gets 404, even if an unsettled one does.
 - A batch that only a replaced, unsettled version packs counts as a carton for `cartons_in_doubt`,
-  so it can be both there and in `batches`.
+  so it can be both there and in `batches`. It doesn't count as an overdrawn carton.
 - An entry whose rivals are all withdrawals isn't yet withdrawn. It has a trace, in which the
   cartons of its earlier versions are in doubt.
 - A batch that nothing makes is flagged as a missing source, and not as overdrawn.
@@ -53,4 +59,10 @@
   tablet should send a refused version again later.
 - A settlement that an earlier release recorded stays, and can be repeated, even if it names a
   version that hasn't arrived. It covers that version whenever it comes.
+- A shipping makes nothing, so the forward trace of its own entry is empty, with no shipments.
+- Customers are kept as typed, and sorted by their bytes, so "Zen" comes before "abc".
+- The spaces that are ignored at the ends of an ingredient or a lot include tabs and line breaks,
+  which a scanner may add, but none from outside ASCII.
+- A version that adds an ingredient both with the lot and with none is a start of that lot's trace,
+  and is also in its `unlabelled_entries`.
 - The server doesn't start if one token is listed for two roles.
