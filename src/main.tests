@@ -622,6 +622,73 @@ test "a withdrawn delivery has no forward trace, and its duplicate still does" {
   })
 }
 
+// `chili` is the inside of a JSON list of additions.
+fn seasoning(batch: Str, chili: Str) -> Text {
+  `{"additions":[` + chili + "]," + step("seasoning", "A=1000", "{batch}=1100")[1..]
+}
+
+fn chili(lot: Str) -> Text {
+  json.object().put("ingredient", "chili").put("lot", lot).put("grams", 100).finish()
+}
+
+// One delivery of cabbage. Chili of lot C-2 goes into c1 and c2, and of lot C-3 into c3 and c4.
+fn with_four_cartons(scene: fn()) {
+  with_server(() => {
+    for (at, body) in [
+      ("truck-a/v1", delivery_of("A").replace("1000", "2000").replace("배추", "cabbage")),
+      ("s1/v1", seasoning("M1", chili("C-2"))),
+      ("s2/v1", seasoning("M2", chili("C-3"))),
+      ("p1/v1", step("packing", "M1=1100", "c1=550 c2=550")),
+      ("p2/v1", step("packing", "M2=1100", "c3=550 c4=550")),
+    ] {
+      expect send(at, body).status() == 201
+    }
+
+    scene()
+  })
+}
+
+fn shipping(customer: Str, takes: Str) -> Text {
+  json.object()
+    .put("step", "shipping")
+    .put("customer", customer)
+    .put("takes", weights(takes))
+    .finish()
+}
+
+test "a shipping balances, and is kept with its customer" {
+  with_four_cartons(() => {
+    sent = send("sh1/v1", shipping("Seoul Mart", "c1=550 c3=550"))
+    expect sent.status() == 201 and sent.text_at("work.customer") == "Seoul Mart"
+    expect sent.json_at("totals")
+      == `{"taken":1100,"added":0,"made":0,"lost":0,"shipped":1100,"discrepancy":0}`
+    expect get("/entries/p1/versions/v1").int_at("totals.shipped") == 0
+    expect flags() == [] and left("c1") == (0, 0)
+
+    kill()
+    start([])
+    expect send("sh1/v1", shipping("Seoul Mart", "c1=550 c3=550")).status() == 200
+    expect send("sh1/v1", shipping("Busan Deli", "c1=550 c3=550")).status() == 409
+  })
+}
+
+test "a shipping needs a customer and only takes, and no other step has a customer" {
+  with_four_cartons(() => {
+    for body in [
+      step("shipping", "c1=550", ""),
+      shipping(" ", "c1=550"),
+      shipping("김".repeat(201), "c1=550"),
+      shipping("Seoul Mart", ""),
+      `{"losses":[{"reason":"dropped","grams":1}],` + shipping("Seoul Mart", "c1=550")[1..],
+      `{"customer":"Seoul Mart",` + step("packing", "c1=550", "c5=550")[1..],
+    ] {
+      expect send("sh1/v1", body).status() == 400
+    }
+
+    expect send("sh1/v1", shipping("김".repeat(200), "c1=550")).status() == 201
+  })
+}
+
 // Each flag, and the list in which a trace reports the same thing.
 const reported_in: List<(Text, Text)> = [
   ("circular", "circular_batches"),
@@ -746,6 +813,7 @@ fn set_up_plant(name: Str) -> Customer {
     _ = send("{kind}-{name}/v1", `{"losses":[{"reason":"spilled","grams":1}],` + mix[1..])
   }
 
+  _ = send("ship-{name}/v1", shipping("Seoul Mart", "carton-{name}=1 brine=1"))
   _ = get("/batches/{name}")
   Customer {
     people: [client("supervisor"), client("tablet-a"), client("inspector")],

@@ -256,5 +256,10 @@ fn refusal(flaw: Flaw) -> error.Error {
     :no_source => error.bad_request("Name a batch to take, even one not yet made.", code: "{flaw}")
     :takes_own_batch => error.bad_request("A batch that's made needs a new name.", code: "{flaw}")
     :withdrawal_has_weights => error.bad_request("A withdrawal has no weights.", code: "{flaw}")
+    :no_customer => error.bad_request("Name the customer.", code: "{flaw}")
+    :customer_without_shipping =>
+      error.bad_request("Only a shipping has a customer.", code: "{flaw}")
+    :shipping_only_takes =>
+      error.bad_request("A shipping makes, adds and loses nothing.", code: "{flaw}")
   }
 }

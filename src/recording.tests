@@ -9,6 +9,7 @@ import ./work { Addition, Loss, Step, Work }
 const entry_names: List<Text> = ["e0", "e1", "e2", "e3", "e4"]
 const version_names: List<Text> = ["v0", "v1", "v2", "v3"]
 const batch_names: List<Text> = ["b0", "b1", "b2", "b3", "b4", "b5", "b6"]
+const customers: List<Text> = ["Seoul Mart", "Busan Deli"]
 
 data Sent { entry: Text, name: Text, role: Int, version: Version }
 
@@ -21,6 +22,7 @@ fn random_work(edit rng: random.Rng) -> Work {
     for batch in names[..1 + rng.below(2)] { work.takes[batch] = 1 + rng.below(3) }
   }
 
+  if work.step is :shipping { return Work { ..work, customer: customers[rng.below(2)] } }
   for batch in names[2..2 + rng.below(3)] { work.makes[batch] = 1 + rng.below(3) }
   if work.step is :delivery or rng.below(3) == 0 {
     work.additions.push(Addition { ingredient: "salt", grams: 1 + rng.below(3) })
@@ -160,6 +162,7 @@ fn is_overdrawn(ways: [List<Sent>], batch: Str) -> Bool {
 
 // What came out of a version, less what went in.
 fn gain(sent: Sent) -> Int {
+  if sent.version.work.step is :shipping { return 0 }
   added = sent.version.work.additions.sum(addition => Int(addition.grams))
   lost = sent.version.work.losses.sum(loss => Int(loss.grams))
   batch_names.sum(batch => made([sent], batch) - taken([sent], batch)) + lost - added

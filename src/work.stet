@@ -34,8 +34,9 @@ pub type Description = Text
   where not it.is_blank() and it.char_count() <= 200, "must have 1 to 200 characters"
 
 // A delivery brings something into the plant, and the batches that packing makes are cartons. A
-// withdrawal is a correction which says that the entry never happened.
-pub type Step = delivery | salting | rinsing | seasoning | packing | withdrawal
+// withdrawal is a correction which says that the entry never happened. A shipping sends all that it
+// takes to a customer.
+pub type Step = delivery | salting | rinsing | seasoning | packing | withdrawal | shipping
 
 // Something that went in without being a batch on the sheet, such as water or a farm's cabbage.
 pub data Addition { ingredient: Description, grams: Grams, lot: Description? = none }
@@ -51,27 +52,42 @@ pub data Work is Json {
   additions: Additions = [],
   makes: Weights = Map(),
   losses: Losses = [],
+  customer: Description? = none,
 }
 
 // The two sides of an entry. The discrepancy is what went in and isn't accounted for, so it's
 // negative if more came out than went in.
-pub data Totals is Json { taken: Int, added: Int, made: Int, lost: Int, discrepancy: Int }
+pub data Totals is Json {
+  taken: Int,
+  added: Int,
+  made: Int,
+  lost: Int,
+  shipped: Int,
+  discrepancy: Int,
+}
+
+spec fn Work.shipped(self) -> Int {
+  if @step is :shipping { @takes.entry_list().sum(line => line.value) } else { 0 }
+}
 
 pub spec fn Work.is_balanced(self) -> Bool {
   @takes.entry_list().sum(line => line.value) + @additions.sum(addition => addition.grams)
-    == @makes.entry_list().sum(line => line.value) + @losses.sum(loss => loss.grams)
+    == @makes.entry_list().sum(line => line.value) + @losses.sum(loss => loss.grams) + @shipped()
 }
 
 pub spec fn Work.gains_weight(self) -> Bool {
   @takes.entry_list().sum(line => line.value) + @additions.sum(addition => addition.grams)
-    < @makes.entry_list().sum(line => line.value) + @losses.sum(loss => loss.grams)
+    < @makes.entry_list().sum(line => line.value) + @losses.sum(loss => loss.grams) + @shipped()
 }
 
 pub fn Work.totals(self) -> Totals {
   claim result.taken == @takes.values().sum() and result.made == @makes.values().sum()
   claim result.added == @additions.sum(addition => addition.grams)
   claim result.lost == @losses.sum(loss => loss.grams)
-  claim result.taken + result.added == result.made + result.lost + result.discrepancy
+  claim result.shipped == if @step is :shipping { result.taken } else { 0 }
+  claim result.taken + result.added
+    == result.made + result.lost + result.shipped + result.discrepancy
+  claim if @step is :shipping and @makes_sense() { result.discrepancy == 0 }
   claim (result.discrepancy == 0) == @is_balanced()
   claim (result.discrepancy < 0) == @gains_weight()
 
@@ -79,7 +95,8 @@ pub fn Work.totals(self) -> Totals {
   added = @additions.sum(addition => Int(addition.grams))
   made = weigh(@makes)
   lost = @losses.sum(loss => Int(loss.grams))
-  Totals { taken, added, made, lost, discrepancy: taken + added - made - lost }
+  shipped = if @step is :shipping { taken } else { 0 }
+  Totals { taken, added, made, lost, shipped, discrepancy: taken + added - made - lost - shipped }
 }
 
 fn weigh(weights: Weights) -> Int { weights.values().sum(grams => Int(grams)) }
@@ -92,19 +109,27 @@ pub type Flaw =
   | no_source
   | takes_own_batch
   | withdrawal_has_weights
+  | no_customer
+  | customer_without_shipping
+  | shipping_only_takes
 
 pub spec fn Work.makes_sense(self) -> Bool {
-  (every batch: BatchId { not (@takes.has(batch) and @makes.has(batch)) }) and match @step {
+  names_customer = @customer is not none
+  takes_no_product = every batch: BatchId { not (@takes.has(batch) and @makes.has(batch)) }
+  takes_no_product and names_customer == (@step is :shipping) and match @step {
     :delivery => @takes.is_empty() and not @additions.is_empty()
     :salting | :rinsing | :seasoning | :packing => not @takes.is_empty()
     :withdrawal =>
       @takes.is_empty() and @additions.is_empty() and @makes.is_empty() and @losses.is_empty()
+    :shipping =>
+      not @takes.is_empty() and @additions.is_empty() and @makes.is_empty() and @losses.is_empty()
   }
 }
 
 pub fn Work.flaw(self) -> Flaw? {
   claim (result is none) == @makes_sense()
 
+  if @customer is not none and @step is not :shipping { return :customer_without_shipping }
   match @step {
     :delivery => {
       if not @takes.is_empty() { return :delivery_takes_batches }
@@ -112,6 +137,13 @@ pub fn Work.flaw(self) -> Flaw? {
     }
     :salting | :rinsing | :seasoning | :packing => if @takes.is_empty() { return :no_source }
     :withdrawal => if self != (Work { step: :withdrawal }) { return :withdrawal_has_weights }
+    :shipping => {
+      if @customer is none { return :no_customer }
+      if @takes.is_empty() { return :no_source }
+      if not (@additions.is_empty() and @makes.is_empty() and @losses.is_empty()) {
+        return :shipping_only_takes
+      }
+    }
   }
 
   if @takes.any((batch, _) => @makes.has(batch)) { :takes_own_batch } else { none }

@@ -10,7 +10,7 @@ fn salting(made: Grams) -> Work {
 
 test "one gram too few or too many is a discrepancy" {
   expect salting(900).totals()
-    == Totals { taken: 1000, added: 100, made: 900, lost: 200, discrepancy: 0 }
+    == Totals { taken: 1000, added: 100, made: 900, lost: 200, shipped: 0, discrepancy: 0 }
   expect salting(899).totals().discrepancy == 1
   expect salting(901).totals().discrepancy == -1
 }
@@ -34,4 +34,28 @@ test "an entry can't take a batch that it makes" {
 test "a withdrawal has no weights" {
   expect Work { step: :withdrawal }.flaw() is none
   expect Work { ..salting(900), step: :withdrawal }.flaw() == :withdrawal_has_weights
+}
+
+fn shipping() -> Work {
+  Work { step: :shipping, takes: salting(1).takes, customer: "Seoul Mart" }
+}
+
+test "a shipping ships all that it takes, so it balances" {
+  expect shipping().flaw() is none
+  expect shipping().totals()
+    == Totals { taken: 1000, added: 0, made: 0, lost: 0, shipped: 1000, discrepancy: 0 }
+}
+
+test "a shipping has a customer and a source, and nothing else" {
+  expect Work { ..shipping(), customer: none }.flaw() == :no_customer
+  expect Work { ..shipping(), takes: Map() }.flaw() == :no_source
+  expect Work { ..shipping(), makes: salting(1).makes }.flaw() == :shipping_only_takes
+  expect Work { ..shipping(), additions: salting(1).additions }.flaw() == :shipping_only_takes
+  expect Work { ..shipping(), losses: salting(1).losses }.flaw() == :shipping_only_takes
+}
+
+test "no other step has a customer" {
+  for step in Step.all.filter(step => step is not :shipping) {
+    expect Work { ..shipping(), step }.flaw() == :customer_without_shipping
+  }
 }
