@@ -15,10 +15,14 @@ pub data Range is Json { least: Int = 0, most: Int = 0 }
 
 pub spec fn Range.covers(self, grams: Int) -> Bool { @least <= grams <= @most }
 
-fn Range.of(values: [Int]) -> Range {
+pub fn Range.of(values: [Int]) -> Range {
   least = values.min() else return Range {}
   most = values.max() else return Range {}
   Range { least, most }
+}
+
+pub fn Range.total(ranges: [Range]) -> Range {
+  Range { least: ranges.sum(range => range.least), most: ranges.sum(range => range.most) }
 }
 
 // `left` isn't worked out from the other two, since one version may make a batch that its rival

@@ -480,8 +480,10 @@ fn outline(path: Str, lists: [Str]) -> List<Text> {
   lines
 }
 
-fn forward_outline(entry: Str) -> List<Text> {
-  outline("/entries/{entry}/forward", [
+fn forward_outline(entry: Str) -> List<Text> { outline_of("/entries/{entry}/forward") }
+
+fn outline_of(path: Str) -> List<Text> {
+  outline(path, [
     "cartons",
     "cartons_in_doubt",
     "rival_entries",
@@ -686,6 +688,89 @@ test "a shipping needs a customer and only takes, and no other step has a custom
     }
 
     expect send("sh1/v1", shipping("김".repeat(200), "c1=550")).status() == 201
+  })
+}
+
+// Each shipment in one of a trace's lists, as in "sh1/v1 c1 c3".
+fn shipped(path: Str, list: Str = "shipments") -> List<Text> {
+  json.parse(get(path).body).at(list).items().map(shipment => {
+    batches = shipment.at("takes").decode<Map<Text, Int>>().keys().join(" ")
+    "{shipment.at("entry").text()}/{shipment.at("version").text()} {batches}"
+  })
+}
+
+fn shipped_in_doubt(path: Str) -> List<Text> { shipped(path, "shipments_in_doubt") }
+
+fn grams(path: Str, figure: Str) -> (Int, Int) {
+  reply = get(path)
+  (reply.int_at("grams_{figure}.least"), reply.int_at("grams_{figure}.most"))
+}
+
+// The trace of the chili that went into c1 and c2.
+const recall = "/entries/s1/forward"
+
+test "a trace says who was sent its cartons, and leaves out the rest of their shipment" {
+  with_four_cartons(() => {
+    _ = send("sh1/v1", shipping("Seoul Mart", "c1=550 c3=550"))
+    expect outline_of(recall) == ["complete", "cartons c1 c2"]
+    expect get(recall).json_at("shipments")
+      == `[{"customer":"Seoul Mart","entry":"sh1","version":"v1","takes":{"c1":550}}]`
+    expect shipped_in_doubt(recall) == [] and grams(recall, "shipped") == (550, 550)
+    expect shipped("/batches/c3/forward") == ["sh1/v1 c3"]
+    expect outline_of("/entries/sh1/forward") == ["complete"]
+      and shipped("/entries/sh1/forward") == []
+  })
+}
+
+test "a shipment of a carton that nothing makes yet is in doubt, until its maker arrives" {
+  with_four_cartons(() => {
+    _ = send("sh1/v1", shipping("Busan Deli", "c5=550"))
+    expect outline_of(recall) == ["incomplete", "cartons c1 c2", "missing_sources c5"]
+    expect shipped(recall) == [] and shipped_in_doubt(recall) == ["sh1/v1 c5"]
+
+    _ = send("r1/v1", step("packing", "c1=550", "c5=550"))
+    expect outline_of(recall) == ["complete", "cartons c1 c2 c5"]
+    expect shipped(recall) == ["sh1/v1 c5"] and shipped_in_doubt(recall) == []
+  })
+}
+
+test "a trace has the shipments of every rival, and a replaced one's are in doubt until settled" {
+  with_four_cartons(() => {
+    to_seoul = shipping("Seoul Mart", "c1=550")
+    _ = send("sh1/a.1", to_seoul)
+    _ = send("sh1/b.1", shipping("Busan Deli", "c1=550 c2=550"))
+    expect outline_of(recall) == ["complete", "cartons c1 c2", "rival_entries sh1"]
+    expect shipped(recall) == ["sh1/b.1 c1 c2", "sh1/a.1 c1"]
+    expect grams(recall, "shipped") == (550, 1100)
+
+    _ = send("sh1/a.2", replacing(`"b.1"`, to_seoul))
+    expect outline_of(recall) == ["incomplete", "cartons c1 c2", "rival_entries sh1"]
+    expect shipped(recall) == ["sh1/a.1 c1", "sh1/a.2 c1"]
+    expect grams(recall, "shipped") == (550, 550) and shipped_in_doubt(recall) == ["sh1/b.1 c1 c2"]
+
+    _ = send_as("supervisor", "sh1/s.1", replacing(`"a.1","a.2"`, to_seoul))
+    expect outline_of(recall) == ["complete", "cartons c1 c2"]
+    expect shipped(recall) == ["sh1/s.1 c1"] and shipped_in_doubt(recall) == []
+  })
+}
+
+test "a shipment can be partly certain and partly in doubt" {
+  with_four_cartons(() => {
+    _ = send("sh1/v1", shipping("Seoul Mart", "c1=550 c3=550 c5=550"))
+    expect shipped(recall) == ["sh1/v1 c1"] and shipped_in_doubt(recall) == ["sh1/v1 c5"]
+  })
+}
+
+test "a batch can be shipped without being packed, and a shipping can be withdrawn" {
+  with_four_cartons(() => {
+    _ = send("truck-b/v1", delivery_of("B").replace("Farm 7", "Farm 8").replace("배추", "cabbage"))
+    _ = send("sh1/v1", shipping("Jeonju Kitchen", "B=400"))
+    truck = "/entries/truck-b/forward"
+    expect outline_of(truck) == ["complete"] and shipped(truck) == ["sh1/v1 B"]
+    expect grams(truck, "shipped") == (400, 400)
+
+    _ = send("sh1/v2", replacing(`"v1"`, `{"step":"withdrawal"}`))
+    expect shipped(truck) == [] and grams(truck, "shipped") == (0, 0)
   })
 }
 

@@ -3,6 +3,7 @@
 import random
 import ./access { station_role }
 import ./balance { Range }
+import ./shipments { Shipment }
 import ./trace
 import ./work { Addition, Loss, Step, Work }
 
@@ -73,6 +74,10 @@ fn quiet_sheet(edit rng: random.Rng) -> List<Sent> {
     }
 
     work.step = if rng.below(2) == 0 { :packing } else { :salting }
+    if at >= 3 and rng.below(2) == 0 {
+      work = Work { step: :shipping, customer: customers[rng.below(2)] }
+    }
+
     work.takes[batch_names[rng.below(at)]] = 2
     if rng.below(2) == 0 {
       sheet.push(sent_of(entry, "v0", Set(), work))
@@ -227,6 +232,37 @@ fn made_by(versions: [Sent], entry: Text?) -> List<Text> {
   batch_names.filter(batch => versions.any(sent => entry == sent.entry and made([sent], batch) > 0))
 }
 
+// What the shipping versions take of the wanted batches.
+fn shipments_of(versions: [Sent], is_wanted: fn(Sent, Str) -> Bool) -> List<Shipment> {
+  var found = List<Shipment>()
+  for sent in versions {
+    customer = sent.version.work.customer else continue
+    var shipment = Shipment { customer, entry: sent.entry, version: sent.name, takes: Map() }
+    for batch, grams in sent.version.work.takes {
+      if is_wanted(sent, batch) { shipment.takes[batch] = grams }
+    }
+
+    if shipment.takes.size > 0 { found.push(shipment) }
+  }
+
+  found.sorted_by(shipment => "{shipment.customer} {shipment.entry} {shipment.version}")
+}
+
+// Standing versions lead to `reached`, and unsettled ones may lead on from `doubts`.
+fn expect_shipments(forward: trace.Forward, sheet: [Sent], reached: [Text], doubts: [Text]) {
+  (versions, possible) = (standing(sheet), unsettled(sheet))
+  expect forward.shipments == shipments_of(versions, (_, batch) => reached.has(batch))
+  expect forward.shipments_in_doubt == shipments_of(possible, (sent, batch) => {
+    not (versions.has(sent) and reached.has(batch))
+      and doubts.any(doubt => descendants(possible, doubt).has(batch))
+  })
+
+  expect forward.grams_shipped == spread(settlements(sheet), way => {
+    shippings = way.filter(sent => sent.version.work.step is :shipping)
+    reached.sum(batch => taken(shippings, batch))
+  })
+}
+
 // The trace begins with these batches, or with what this entry made.
 fn expect_forward(
   forward: trace.Forward,
@@ -287,8 +323,10 @@ fn expect_forward(
     not forward.cartons.has(batch) and doubts.any(doubt => cartons_from(possible, doubt).has(batch))
   })
 
+  expect_shipments(forward, sheet, reached, doubts)
   expect forward.complete
-    == ((gaps + overdrawn + unbalanced).is_empty() and forward.cartons_in_doubt.is_empty())
+    == ((gaps + overdrawn + unbalanced + forward.cartons_in_doubt).is_empty()
+      and forward.shipments_in_doubt.is_empty())
 }
 
 fn expect_back(back: trace.Back, sheet: [Sent], start: Str) {
@@ -361,12 +399,21 @@ test "traces match the model" (seed: u64) {
   expect_traces(state, sheet)
 }
 
-fn expect_all_listed(forward: trace.Forward, cartons: [Text]) {
+fn expect_all_listed(forward: trace.Forward, versions: [Sent], start: Str) {
+  cartons = cartons_from(versions, start)
   expect cartons.all(carton => forward.cartons.has(carton) or forward.cartons_in_doubt.has(carton))
   expect forward.cartons_in_doubt.is_empty() or not forward.complete
+
+  listed = forward.shipments + forward.shipments_in_doubt
+  for shipped in shipments_of(versions, (_, batch) => descendants(versions, start).has(batch)) {
+    own = listed.filter(other => other.entry == shipped.entry and other.version == shipped.version)
+    expect shipped.takes.all((batch, grams) => own.count(it => it.takes.get(batch) == grams) == 1)
+  }
+
+  expect forward.shipments_in_doubt.is_empty() or not forward.complete
 }
 
-test "a forward trace lists every carton that any unsettled version leads to" (seed: u64) {
+test "a forward trace lists every carton and shipment that unsettled versions lead to" (seed: u64) {
   var rng = random.new(seed), state = State { has_all_suspects: true }
   sheet = random_sheet(edit rng)
   for sent in sheet { _ = send(edit state, sent) }
@@ -374,14 +421,12 @@ test "a forward trace lists every carton that any unsettled version leads to" (s
   versions = unsettled(sheet)
   for batch in batch_names {
     forward = trace.forward_from_batch(state, batch) else continue
-    expect_all_listed(forward, cartons_from(versions, batch))
+    expect_all_listed(forward, versions, batch)
   }
 
   for sent in versions.filter(sent => not is_withdrawn(sheet, sent.entry)) {
     forward = trace.forward_from_entry(state, sent.entry) else panic("an entry has no trace")
-    for batch, _ in sent.version.work.makes {
-      expect_all_listed(forward, cartons_from(versions, batch))
-    }
+    for batch, _ in sent.version.work.makes { expect_all_listed(forward, versions, batch) }
   }
 }
 

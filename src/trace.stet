@@ -1,4 +1,4 @@
-// What a trace reports: forward to the cartons, or back to the ingredients.
+// What a trace reports: forward to the cartons and their customers, or back to the ingredients.
 import error
 import json { Json }
 import ./balance { Range }
@@ -7,6 +7,7 @@ import ./discrepancies { Discrepancies, has_gain }
 import ./flags { Flag }
 import ./guarantees { is_missing, is_on_sheet }
 import ./ledger { has_rivals, stored }
+import ./shipments { Shipment }
 import ./state { stands, State, VersionKey }
 import ./walking { batches_among, entries_among, is_closed, Stop, versions_among, walk }
 import ./work { BatchId, Description, EntryId, Grams, merged, Step, VersionId }
@@ -57,6 +58,8 @@ pub data Forward is Json {
   complete: Bool,
   cartons: List<BatchId>,
   batches: List<Stock>,
+  shipments: List<Shipment>,
+  grams_shipped: Range,
   entries: List<EntryId>,
   rival_entries: List<EntryId>,
   missing_sources: List<BatchId>,
@@ -67,6 +70,7 @@ pub data Forward is Json {
   // These aren't known to come from the start. They come from a missing source, a circle or
   // unexplained weight, or through a replaced version of an entry that has rivals.
   cartons_in_doubt: List<BatchId>,
+  shipments_in_doubt: List<Shipment>,
 }
 
 spec fn Forward.lists(self, batch: BatchId) -> Bool {
@@ -119,14 +123,15 @@ spec fn Forward.follows_doubts(self, state: State) -> Bool {
 }
 
 // It's complete only if the sheet has no missing source and no circle, and it lists no discrepancy
-// and no carton in doubt.
+// and nothing in doubt.
 spec fn Forward.admits_gaps(self, state: State) -> Bool {
   @complete
       == (@missing_sources.is_empty()
         and @circular_batches.is_empty()
         and @overdrawn_batches.is_empty()
         and @unbalanced_entries.is_empty()
-        and @cartons_in_doubt.is_empty())
+        and @cartons_in_doubt.is_empty()
+        and @shipments_in_doubt.is_empty())
     and (every batch: BatchId { @missing_sources.has(batch) == is_missing(state, batch) })
     and every circle: List<Stop> {
       if goes_round(state, circle) { names_one(@circular_batches, circle) }
@@ -289,10 +294,15 @@ fn report(state: State, reached: Set<Stop>, possible: Set<Stop>) -> Forward {
   beyond_doubts = walk(state, :downstream_unsettled, doubts)
   cartons_in_doubt =
     merged(other_cartons(state, possible, packed), other_cartons(state, beyond_doubts, packed))
+  shipped = shipments.certain(state, reached)
+  shipments_in_doubt = shipments.in_doubt(state, reached, possible, beyond_doubts)
+  has_doubts = not (cartons_in_doubt.is_empty() and shipments_in_doubt.is_empty())
   found = Forward {
-    complete: gaps.is_empty() and listed.is_empty() and cartons_in_doubt.is_empty(),
+    complete: gaps.is_empty() and listed.is_empty() and not has_doubts,
     cartons,
     batches: stocks,
+    grams_shipped: shipments.grams(state, shipped),
+    shipments: shipped,
     entries,
     rival_entries: entries_among(possible)
       .filter(entry => state.is_flagged(:rival_versions, entry)),
@@ -301,6 +311,7 @@ fn report(state: State, reached: Set<Stop>, possible: Set<Stop>) -> Forward {
     overdrawn_batches: listed.overdrawn,
     unbalanced_entries: listed.unbalanced,
     cartons_in_doubt,
+    shipments_in_doubt,
   }
 
   prove every doubt in doubts { found.follows(state, doubt) }

@@ -99,7 +99,7 @@ pub fn Work.totals(self) -> Totals {
   Totals { taken, added, made, lost, shipped, discrepancy: taken + added - made - lost - shipped }
 }
 
-fn weigh(weights: Weights) -> Int { weights.values().sum(grams => Int(grams)) }
+pub fn weigh(weights: Weights) -> Int { weights.values().sum(grams => Int(grams)) }
 
 // The ways in which an entry can make no sense, whatever else is on the sheet. Weights that don't
 // add up aren't among them, since those are kept and shown.
