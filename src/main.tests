@@ -716,6 +716,8 @@ test "a trace says who was sent its cartons, and leaves out the rest of their sh
     expect get(recall).json_at("shipments")
       == `[{"customer":"Seoul Mart","entry":"sh1","version":"v1","takes":{"c1":550}}]`
     expect shipped_in_doubt(recall) == [] and grams(recall, "shipped") == (550, 550)
+    expect names(get(recall), "cartons_in_plant") == ["c2"]
+      and grams(recall, "in_plant") == (550, 550)
     expect shipped("/batches/c3/forward") == ["sh1/v1 c3"]
     expect outline_of("/entries/sh1/forward") == ["complete"]
       and shipped("/entries/sh1/forward") == []
@@ -731,6 +733,7 @@ test "a shipment of a carton that nothing makes yet is in doubt, until its maker
     _ = send("r1/v1", step("packing", "c1=550", "c5=550"))
     expect outline_of(recall) == ["complete", "cartons c1 c2 c5"]
     expect shipped(recall) == ["sh1/v1 c5"] and shipped_in_doubt(recall) == []
+    expect names(get(recall), "cartons_in_plant") == ["c2"]
   })
 }
 
@@ -742,6 +745,8 @@ test "a trace has the shipments of every rival, and a replaced one's are in doub
     expect outline_of(recall) == ["complete", "cartons c1 c2", "rival_entries sh1"]
     expect shipped(recall) == ["sh1/b.1 c1 c2", "sh1/a.1 c1"]
     expect grams(recall, "shipped") == (550, 1100)
+    expect names(get(recall), "cartons_in_plant") == ["c2"]
+      and grams(recall, "in_plant") == (0, 550)
 
     _ = send("sh1/a.2", replacing(`"b.1"`, to_seoul))
     expect outline_of(recall) == ["incomplete", "cartons c1 c2", "rival_entries sh1"]
@@ -751,6 +756,30 @@ test "a trace has the shipments of every rival, and a replaced one's are in doub
     _ = send_as("supervisor", "sh1/s.1", replacing(`"a.1","a.2"`, to_seoul))
     expect outline_of(recall) == ["complete", "cartons c1 c2"]
     expect shipped(recall) == ["sh1/s.1 c1"] and shipped_in_doubt(recall) == []
+  })
+}
+
+test "a carton that's shipped twice is in doubt for each trace that has a carton in the plant" {
+  with_four_cartons(() => {
+    _ = send("sh1/v1", shipping("Seoul Mart", "c3=550"))
+    _ = send("sh2/v1", shipping("Busan Deli", "c3=550"))
+    expect flags() == ["overdrawn c3"]
+    expect outline_of(recall)
+      == ["incomplete", "cartons c1 c2", "cartons_in_doubt c3", "overdrawn_batches c3"]
+    expect shipped(recall) == [] and shipped_in_doubt(recall) == ["sh2/v1 c3", "sh1/v1 c3"]
+
+    other = "/entries/s2/forward"
+    expect grams(other, "shipped") == (1100, 1100) and grams(other, "in_plant") == (550, 550)
+
+    _ = send("sh2/v2", replacing(`"v1"`, shipping("Busan Deli", "c1=550")))
+    expect outline_of(recall) == ["complete", "cartons c1 c2"] and shipped(recall) == ["sh2/v2 c1"]
+  })
+}
+
+test "a trace whose cartons have all been shipped doesn't doubt one that's overdrawn" {
+  with_four_cartons(() => {
+    _ = send("sh1/v1", shipping("Seoul Mart", "c1=550 c2=550 c3=551"))
+    expect outline_of(recall) == ["complete", "cartons c1 c2"]
   })
 }
 
@@ -767,10 +796,11 @@ test "a batch can be shipped without being packed, and a shipping can be withdra
     _ = send("sh1/v1", shipping("Jeonju Kitchen", "B=400"))
     truck = "/entries/truck-b/forward"
     expect outline_of(truck) == ["complete"] and shipped(truck) == ["sh1/v1 B"]
-    expect grams(truck, "shipped") == (400, 400)
+    expect grams(truck, "shipped") == (400, 400) and grams(truck, "in_plant") == (600, 600)
 
     _ = send("sh1/v2", replacing(`"v1"`, `{"step":"withdrawal"}`))
     expect shipped(truck) == [] and grams(truck, "shipped") == (0, 0)
+    expect grams(truck, "in_plant") == (1000, 1000)
   })
 }
 

@@ -306,8 +306,18 @@ fn expect_forward(
   expect forward.missing_sources == missing and forward.circular_batches == circular
 
   has_left = forward.batches.any(stock => stock.left.most > 0)
-  overdrawn =
-    batch_names.filter(batch => is_overdrawn(ways, batch) and (has_left or reached.has(batch)))
+  in_plant = forward.cartons.filter(batch => ways.any(way => made(way, batch) > taken(way, batch)))
+  lefts = reached.map(batch => spread(ways, way => max(made(way, batch) - taken(way, batch), 0)))
+  expect forward.cartons_in_plant == in_plant
+  expect forward.grams_in_plant
+    == Range { least: lefts.sum(left => left.least), most: lefts.sum(left => left.most) }
+
+  packings = versions.filter(sent => sent.version.work.step is :packing)
+  overdrawn = batch_names.filter(batch => {
+    may_be_misscanned = in_plant.size > 0 and made(packings, batch) > 0
+    is_overdrawn(ways, batch) and (has_left or may_be_misscanned or reached.has(batch))
+  })
+
   gainers = entry_names.filter(entry => {
     has_left and versions.any(sent => sent.entry == entry and gain(sent) > 0)
   })

@@ -51,15 +51,29 @@ fn may_be_carton(state: State, batch: BatchId) -> Bool {
   state.unsettled_makers(batch).any(key => state.version(key).work.step is :packing)
 }
 
-// What hasn't been packed or used up may still be in the plant.
+// What hasn't been used up or shipped may still be in the plant.
 pub data Stock { batch: BatchId, left: Range }
+
+fn Stock.of(state: State, batch: BatchId) -> Stock {
+  Stock { batch, left: state.balance(batch).left }
+}
+
+// A batch that's overdrawn has nothing in the plant, and takes nothing from the others.
+fn grams_in(stocks: [Stock]) -> Range {
+  Range {
+    least: stocks.sum(stock => max(stock.left.least, 0)),
+    most: stocks.sum(stock => max(stock.left.most, 0)),
+  }
+}
 
 pub data Forward is Json {
   complete: Bool,
   cartons: List<BatchId>,
   batches: List<Stock>,
   shipments: List<Shipment>,
+  cartons_in_plant: List<BatchId>,
   grams_shipped: Range,
+  grams_in_plant: Range,
   entries: List<EntryId>,
   rival_entries: List<EntryId>,
   missing_sources: List<BatchId>,
@@ -108,12 +122,12 @@ spec fn Forward.follows_entry(self, state: State, entry: EntryId) -> Bool {
   }
 }
 
-// It follows each gap, and if it may have grams left, all unexplained weight.
+// It follows each gap, and the unexplained weight that may have come from it.
 spec fn Forward.follows_doubts(self, state: State) -> Bool {
   (every batch: BatchId {
     if @missing_sources.has(batch)
         or @circular_batches.has(batch)
-        or (@may_have_grams_left(state) and state.has_flag(:overdrawn, batch)) {
+        or (@may_be_mistaken_for(state, batch) and state.has_flag(:overdrawn, batch)) {
       @follows(state, :batch(batch))
     }
   })
@@ -142,7 +156,12 @@ spec fn Forward.may_have_grams_left(self, state: State) -> Bool {
   any stock in @batches { stored(state, stock.batch).left.most > 0 }
 }
 
-// It lists the discrepancies on its way, and if it may have grams left, all unexplained weight.
+// Whether someone who scanned this batch may really have taken from the trace.
+spec fn Forward.may_be_mistaken_for(self, state: State, batch: BatchId) -> Bool {
+  @may_have_grams_left(state) or (not @cartons_in_plant.is_empty() and is_packed(state, batch))
+}
+
+// It lists the discrepancies on its way, and the unexplained weight that may have come from it.
 spec fn Forward.admits_discrepancies(self, state: State) -> Bool {
   (every key: VersionKey, batch: BatchId {
     if @lists(batch) and state.takes(key, batch) and not state.has_replacement(key) {
@@ -151,7 +170,8 @@ spec fn Forward.admits_discrepancies(self, state: State) -> Bool {
   })
     and (every batch: BatchId {
       @overdrawn_batches.has(batch)
-        == (state.has_flag(:overdrawn, batch) and (@lists(batch) or @may_have_grams_left(state)))
+        == (state.has_flag(:overdrawn, batch)
+          and (@lists(batch) or @may_be_mistaken_for(state, batch)))
     })
     and every entry: EntryId {
       @unbalanced_entries.has(entry)
@@ -274,9 +294,8 @@ fn report(state: State, reached: Set<Stop>, possible: Set<Stop>) -> Forward {
   batches = batches_among(reached)
   cartons = batches.filter(batch => is_carton(state, batch))
   packed = Set.of(cartons)
-  stocks = batches
-    .filter(batch => not packed.has(batch))
-    .map(batch => Stock { batch, left: state.balance(batch).left })
+  stocks = batches.filter(batch => not packed.has(batch)).map(batch => Stock.of(state, batch))
+  unshipped = cartons.map(batch => Stock.of(state, batch)).filter(stock => stock.left.most > 0)
   entries = entries_among(reached)
 
   // The entry that made a missing source could have taken from any batch, and so could an entry on
@@ -285,9 +304,8 @@ fn report(state: State, reached: Set<Stop>, possible: Set<Stop>) -> Forward {
   circular_batches = all_circular(state)
   gaps = missing_sources + circular_batches
 
-  // Grams that seem to be left may really be some other entry's unexplained weight.
   has_grams_left = stocks.any(stock => stock.left.most > 0)
-  unexplained = if has_grams_left { discrepancies.unexplained(state) } else { Discrepancies {} }
+  unexplained = unexplained_weight(state, has_grams_left, not unshipped.is_empty())
   listed = discrepancies.among(state, batches, entries).union(unexplained)
 
   doubts = stops_of(state, gaps + unexplained.overdrawn, unexplained.unbalanced)
@@ -300,8 +318,10 @@ fn report(state: State, reached: Set<Stop>, possible: Set<Stop>) -> Forward {
   found = Forward {
     complete: gaps.is_empty() and listed.is_empty() and not has_doubts,
     cartons,
-    batches: stocks,
+    cartons_in_plant: unshipped.map(stock => copy stock.batch),
     grams_shipped: shipments.grams(state, shipped),
+    grams_in_plant: Range.total([grams_in(stocks), grams_in(unshipped)]),
+    batches: stocks,
     shipments: shipped,
     entries,
     rival_entries: entries_among(possible)
@@ -318,6 +338,16 @@ fn report(state: State, reached: Set<Stop>, possible: Set<Stop>) -> Forward {
   prove found.may_have_grams_left(state) == has_grams_left
   prove if state.is_valid() { found.follows_doubts(state) }
   found
+}
+
+// Grams that seem to be left may really be some other entry's unexplained weight. A carton that
+// seems to be in the plant may have left it under another carton's name.
+fn unexplained_weight(state: State, has_grams_left: Bool, has_cartons_left: Bool) -> Discrepancies {
+  if has_grams_left { return discrepancies.unexplained(state) }
+  if not has_cartons_left { return Discrepancies {} }
+  Discrepancies {
+    overdrawn: state.flagged(Flag.overdrawn).filter(batch => is_carton(state, batch)),
+  }
 }
 
 fn is_replaced(state: State, stop: Stop) -> Bool {

@@ -3,7 +3,7 @@ import random
 import ./access { station_role }
 import ./recording
 import ./state { Version }
-import ./work { Addition, Work }
+import ./work { Addition, Weights, Work }
 
 const deliveries = 3
 
@@ -67,6 +67,43 @@ fn with_slip(edit rng: random.Rng, take work: Work, slip: Slip, history: [Work])
   grams = work.takes.swap_remove(source) else return work
   if slip is :wrong_scan and rng.choice(others) is some(scanned) { work.takes[scanned] = grams }
   work
+}
+
+// Most cartons go to a customer, each whole and in a shipping of its own.
+fn with_shippings(edit rng: random.Rng, take history: List<Work>) -> List<Work> {
+  cartons = history.filter(work => work.step is :packing).flat_map(work => work.makes.entry_list())
+  for carton in cartons {
+    takes: Weights = Map.of_pairs([(copy carton.key, carton.value)])
+    if rng.below(3) > 0 {
+      history.push(Work { step: :shipping, takes, customer: "Seoul Mart" })
+    }
+  }
+
+  history
+}
+
+test "a loader's wrong scan that overdraws a carton never hides a shipment" (seed: u64) {
+  var rng = random.new(seed), state = State { has_all_suspects: true }
+  history = with_shippings(edit rng, true_history(edit rng))
+  loadings = List.filled_by(history.size, i => Int(i)).filter(i => history[i].step is :shipping)
+  if loadings.size < 2 { return }
+
+  // The loader scans a carton that another loading takes whole.
+  (slipped, other) = (each(loadings), each(loadings))
+  for i in 0..history.size {
+    work = copy history[if i == slipped { other } else { i }]
+    version = Version { replaces: Set(), work, author: "ann", received: Moment.epoch() }
+    _ = recording.record(edit state, station_role, ("e{i}", "v1"), version)
+  }
+
+  for delivery in 0..deliveries {
+    found = forward_from_entry(state, "e{delivery}") else panic("a delivery has no trace")
+    cartons = true_cartons(history, delivery)
+    listed = (found.shipments + found.shipments_in_doubt).map(shipment => copy shipment.entry)
+    for i in loadings.filter(i => history[i].takes.any((batch, _) => cartons.has(batch))) {
+      expect listed.has("e{i}")
+    }
+  }
 }
 
 test "a slip that shows in the weights never leaves a carton out of a complete trace" (seed: u64) {
