@@ -706,8 +706,8 @@ fn grams(path: Str, figure: Str) -> (Int, Int) {
   (reply.int_at("grams_{figure}.least"), reply.int_at("grams_{figure}.most"))
 }
 
-// The trace of the chili that went into c1 and c2.
-const recall = "/entries/s1/forward"
+const recall = "/lots/forward?ingredient=chili&lot=C-2"
+const other_recall = "/lots/forward?ingredient=chili&lot=C-3"
 
 test "a trace says who was sent its cartons, and leaves out the rest of their shipment" {
   with_four_cartons(() => {
@@ -768,8 +768,8 @@ test "a carton that's shipped twice is in doubt for each trace that has a carton
       == ["incomplete", "cartons c1 c2", "cartons_in_doubt c3", "overdrawn_batches c3"]
     expect shipped(recall) == [] and shipped_in_doubt(recall) == ["sh2/v1 c3", "sh1/v1 c3"]
 
-    other = "/entries/s2/forward"
-    expect grams(other, "shipped") == (1100, 1100) and grams(other, "in_plant") == (550, 550)
+    expect grams(other_recall, "shipped") == (1100, 1100)
+    expect grams(other_recall, "in_plant") == (550, 550)
 
     _ = send("sh2/v2", replacing(`"v1"`, shipping("Busan Deli", "c1=550")))
     expect outline_of(recall) == ["complete", "cartons c1 c2"] and shipped(recall) == ["sh2/v2 c1"]
@@ -801,6 +801,60 @@ test "a batch can be shipped without being packed, and a shipping can be withdra
     _ = send("sh1/v2", replacing(`"v1"`, `{"step":"withdrawal"}`))
     expect shipped(truck) == [] and grams(truck, "shipped") == (0, 0)
     expect grams(truck, "in_plant") == (1000, 1000)
+  })
+}
+
+test "a lot is found however it's typed, whichever step added it, and after a restart" {
+  with_four_cartons(() => {
+    _ = send("sh1/v1", shipping("Seoul Mart", "c1=550 c3=550"))
+    traced = get(recall).body
+    for _ in 0..2 {
+      expect get("/lots/forward?ingredient=CHILI&lot=%20c-2").body == traced
+      expect get("/lots/forward?ingredient=+chili+&lot=c-2%09{"+".repeat(300)}").body == traced
+      kill()
+      start([])
+    }
+
+    farm = "/lots/forward?ingredient=cabbage&lot=Farm%207"
+    expect outline_of(farm) == ["complete", "cartons c1 c2 c3 c4"]
+    expect shipped(farm) == ["sh1/v1 c1 c3"]
+    expect grams(farm, "shipped") == (1100, 1100) and grams(farm, "in_plant") == (1100, 1100)
+  })
+}
+
+test "a lot's trace needs a token, an ingredient and a lot that was added" {
+  with_four_cartons(() => {
+    expect anonymous().get(recall).status() == 401
+    for query in [
+      "ingredient=chili", "lot=C-2", "ingredient=chili&lot=", "ingredient=%20&lot=C-2",
+    ] {
+      expect get("/lots/forward?{query}").status() == 400
+    }
+
+    for (ingredient, lot) in [
+      ("chili", "C-9"),
+      ("cabbage", "C-2"),
+      ("chili", "C-"),
+      ("chili", "C-%202"),
+      ("chili", "C-2%00"),
+    ] {
+      refused = get("/lots/forward?ingredient={ingredient}&lot={lot}")
+      expect refused.status() == 404 and refused.text_at("error") == "unknown_lot"
+    }
+  })
+}
+
+test "a rival that adds the lot is a start, and once it's replaced it only leads to doubt" {
+  with_four_cartons(() => {
+    _ = send("s2/b.1", seasoning("M2", chili("C-2")))
+    expect outline_of(recall) == ["complete", "cartons c1 c2 c3 c4", "rival_entries s2"]
+
+    _ = send("s2/b.2", replacing(`"b.1"`, seasoning("M2", chili("C-3"))))
+    expect outline_of(recall)
+      == ["incomplete", "cartons c1 c2", "cartons_in_doubt c3 c4", "rival_entries s2"]
+
+    _ = send_as("supervisor", "s2/s.1", replacing(`"v1","b.2"`, seasoning("M2", chili("C-3"))))
+    expect outline_of(recall) == ["complete", "cartons c1 c2"]
   })
 }
 
@@ -930,6 +984,7 @@ fn set_up_plant(name: Str) -> Customer {
 
   _ = send("ship-{name}/v1", shipping("Seoul Mart", "carton-{name}=1 brine=1"))
   _ = get("/batches/{name}")
+  _ = get("/lots/forward?ingredient={"배추".percent_encode()}&lot=Farm%207")
   Customer {
     people: [client("supervisor"), client("tablet-a"), client("inspector")],
     refused: [(client("inspector"), "POST PUT PATCH DELETE /*")],

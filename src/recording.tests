@@ -5,14 +5,37 @@ import ./access { station_role }
 import ./balance { Range }
 import ./shipments { Shipment }
 import ./trace
-import ./work { Addition, Loss, Step, Work }
+import ./work { Addition, Grams, Loss, Step, Work }
 
 const entry_names: List<Text> = ["e0", "e1", "e2", "e3", "e4"]
 const version_names: List<Text> = ["v0", "v1", "v2", "v3"]
 const batch_names: List<Text> = ["b0", "b1", "b2", "b3", "b4", "b5", "b6"]
+
+const spellings: List<(Text, Text)> = [
+  ("salt", "salt"),
+  (" SALT", "salt"),
+  ("Chili ", "chili"),
+  ("k-1", "k-1"),
+  (" K-1 ", "k-1"),
+  ("K-2", "k-2"),
+]
+
+const lots: List<(Text, Text)> = [
+  ("salt", "k-1"),
+  ("salt", "k-2"),
+  ("chili", "k-1"),
+  ("chili", "k-2"),
+]
+
 const customers: List<Text> = ["Seoul Mart", "Busan Deli"]
 
 data Sent { entry: Text, name: Text, role: Int, version: Version }
+
+// The first three spellings are of ingredients, and the rest are of lots.
+fn random_addition(edit rng: random.Rng, grams: Grams) -> Addition {
+  (ingredient, lot) = (spellings[rng.below(3)].0, spellings[3 + rng.below(3)].0)
+  Addition { ingredient, grams, lot: if rng.below(5) == 0 { none } else { some(copy lot) } }
+}
 
 // There are few names and small weights, so that rivals, ties, gaps and circles are all common.
 fn random_work(edit rng: random.Rng) -> Work {
@@ -26,7 +49,10 @@ fn random_work(edit rng: random.Rng) -> Work {
   if work.step is :shipping { return Work { ..work, customer: customers[rng.below(2)] } }
   for batch in names[2..2 + rng.below(3)] { work.makes[batch] = 1 + rng.below(3) }
   if work.step is :delivery or rng.below(3) == 0 {
-    work.additions.push(Addition { ingredient: "salt", grams: 1 + rng.below(3) })
+    for _ in 0..1 + rng.below(2) {
+      grams = 1 + rng.below(3)
+      work.additions.push(random_addition(edit rng, grams))
+    }
   }
 
   for _ in 0..rng.below(3) {
@@ -68,7 +94,7 @@ fn quiet_sheet(edit rng: random.Rng) -> List<Sent> {
   for at, entry in entry_names {
     var work = Work { step: :delivery, makes: Map.of_pairs([(copy batch_names[at], 2)]) }
     if at == 0 or rng.below(5) == 0 {
-      work.additions.push(Addition { ingredient: "cabbage", grams: 2 })
+      work.additions.push(random_addition(edit rng, 2))
       sheet.push(sent_of(entry, "v0", Set(), work))
       continue
     }
@@ -228,8 +254,29 @@ fn rivals_among(versions: [Sent], entries: [Text]) -> List<Text> {
   entries.filter(entry => versions.count(sent => sent.entry == entry) > 1)
 }
 
-fn made_by(versions: [Sent], entry: Text?) -> List<Text> {
-  batch_names.filter(batch => versions.any(sent => entry == sent.entry and made([sent], batch) > 0))
+fn made_by(versions: [Sent]) -> List<Text> {
+  batch_names.filter(batch => made(versions, batch) > 0)
+}
+
+fn means(typed: Str, word: Str) -> Bool {
+  spellings.any(pair => pair.0 == typed and pair.1 == word)
+}
+
+// What a forward trace is of.
+type Start = batch(Text) | entry(Text) | lot(Text, Text)
+
+fn Start.versions_among(self, versions: [Sent]) -> List<Sent> {
+  versions.filter(sent => match self {
+    :batch(_) => false
+    :entry(entry) => sent.entry == entry
+    :lot(ingredient, lot) => sent.version.work.additions.any(added => {
+      means(added.ingredient, ingredient) and added.lot is some(typed) and means(typed, lot)
+    })
+  })
+}
+
+fn Start.batches_among(self, versions: [Sent]) -> List<Text> {
+  if self is :batch(batch) { [copy batch] } else { made_by(@versions_among(versions)) }
 }
 
 // What the shipping versions take of the wanted batches.
@@ -263,16 +310,9 @@ fn expect_shipments(forward: trace.Forward, sheet: [Sent], reached: [Text], doub
   })
 }
 
-// The trace begins with these batches, or with what this entry made.
-fn expect_forward(
-  forward: trace.Forward,
-  sheet: [Sent],
-  first_batches: [Text],
-  first_entry: Text?,
-) {
+fn expect_forward(forward: trace.Forward, sheet: [Sent], first: Start) {
   (ways, versions, possible) = (settlements(sheet), standing(sheet), unsettled(sheet))
-  starts = first_batches + made_by(versions, first_entry)
-  sources = first_batches + made_by(possible, first_entry)
+  (starts, sources) = (first.batches_among(versions), first.batches_among(possible))
   for start in starts {
     expect ways.all(way => cartons_from(way, start).all(carton => forward.cartons.has(carton)))
   }
@@ -289,12 +329,12 @@ fn expect_forward(
 
   entries = entry_names.filter(entry => {
     rivals = versions.filter(sent => sent.entry == entry)
-    first_entry == entry or reached.any(batch => taken(rivals, batch) > 0)
+    first.versions_among(rivals).size > 0 or reached.any(batch => taken(rivals, batch) > 0)
   })
 
   met = entry_names.filter(entry => {
     own = possible.filter(sent => sent.entry == entry)
-    first_entry == entry
+    first.versions_among(own).size > 0
       or sources.any(source => descendants(possible, source).any(batch => taken(own, batch) > 0))
   })
 
@@ -328,7 +368,7 @@ fn expect_forward(
 
   expect forward.overdrawn_batches == overdrawn and forward.unbalanced_entries == unbalanced
 
-  doubts = sources + gaps + overdrawn + gainers.flat_map(entry => made_by(possible, copy entry))
+  doubts = sources + gaps + overdrawn + made_by(possible.filter(sent => gainers.has(sent.entry)))
   expect forward.cartons_in_doubt == batch_names.filter(batch => {
     not forward.cartons.has(batch) and doubts.any(doubt => cartons_from(possible, doubt).has(batch))
   })
@@ -376,7 +416,7 @@ fn expect_traces(state: State, sheet: [Sent]) {
     is_mentioned = made(versions, batch) + taken(versions, batch) > 0
     (forward, back) = (trace.forward_from_batch(state, batch), trace.back_from_batch(state, batch))
     expect (forward is not none) == is_mentioned and (back is not none) == is_mentioned
-    if forward is some(found) { expect_forward(found, sheet, [copy batch], none) }
+    if forward is some(found) { expect_forward(found, sheet, :batch(batch)) }
     if back is some(found) { expect_back(found, sheet, batch) }
   }
 
@@ -389,7 +429,14 @@ fn expect_traces(state: State, sheet: [Sent]) {
 
     forward = trace.forward_from_entry(state, entry)
     expect (forward is none) == rivals.is_empty()
-    if forward is some(found) { expect_forward(found, sheet, [], copy entry) }
+    if forward is some(found) { expect_forward(found, sheet, :entry(entry)) }
+  }
+
+  for (ingredient, lot) in lots {
+    forward = trace.forward_from_lot(state, (ingredient, lot))
+    start = Start.lot(ingredient, lot)
+    expect (forward is none) == start.versions_among(unsettled(sheet)).is_empty()
+    if forward is some(found) { expect_forward(found, sheet, start) }
   }
 }
 
@@ -437,6 +484,13 @@ test "a forward trace lists every carton and shipment that unsettled versions le
   for sent in versions.filter(sent => not is_withdrawn(sheet, sent.entry)) {
     forward = trace.forward_from_entry(state, sent.entry) else panic("an entry has no trace")
     for batch, _ in sent.version.work.makes { expect_all_listed(forward, versions, batch) }
+  }
+
+  for (ingredient, lot) in lots {
+    for batch in Start.lot(ingredient, lot).batches_among(versions) {
+      forward = trace.forward_from_lot(state, (ingredient, lot)) else panic("a lot has no trace")
+      expect_all_listed(forward, versions, batch)
+    }
   }
 }
 

@@ -12,7 +12,7 @@ import ./circles
 import ./corrections
 import ./flags { Flag }
 import ./ledger
-import ./work { BatchId, EntryId, Label, VersionId, Work }
+import ./work { BatchId, EntryId, folded, Label, Lot, VersionId, Work }
 
 // Recording a version takes work for each batch of each rival, so this bounds a change's size.
 pub const max_rivals = 10
@@ -28,6 +28,7 @@ pub data VersionIndexes {
   replaces: store.Index<VersionKey>,
   takes: store.Index<BatchId>,
   makes: store.Index<BatchId>,
+  lots: store.Index<Lot>,
 }
 
 pub VersionIndexes is store.Indexes<VersionKey, Frozen<Version>> {
@@ -45,9 +46,17 @@ pub VersionIndexes is store.Indexes<VersionKey, Frozen<Version>> {
         == ((old self).replaces.has(other) or (other.0 == key.0 and version.replaces.has(other.1)))
     }
 
+    claim every lot: Lot {
+      @lots.has(lot)
+        == ((old self).lots.has(lot) or any added in version.work.additions { added.is_of(lot) })
+    }
+
     for replaced in version.replaces { @replaces.add((key.0, replaced)) }
     for batch, _ in version.work.takes { @takes.add(batch) }
     for batch, _ in version.work.makes { @makes.add(batch) }
+    for added in version.work.additions {
+      if added.lot is some(lot) { @lots.add((folded(added.ingredient), folded(lot))) }
+    }
   }
 }
 
@@ -111,6 +120,10 @@ pub spec fn State.takes(self, key: VersionKey, batch: BatchId) -> Bool {
 
 pub spec fn State.makes(self, key: VersionKey, batch: BatchId) -> Bool {
   @versions.row(key) is some(version) and version.work.makes.has(batch)
+}
+
+pub spec fn State.adds(self, key: VersionKey, lot: Lot) -> Bool {
+  @versions.row(key) is some(version) and any added in version.work.additions { added.is_of(lot) }
 }
 
 pub spec fn State.has_flag(self, flag: Flag, subject: Label) -> Bool {
@@ -185,6 +198,12 @@ pub fn State.unsettled_makers(self, batch: BatchId) -> List<VersionKey> {
   }
 
   @versions.all_with_key(it => it.makes, batch).keys().filter(key => @is_unsettled(key))
+}
+
+pub fn State.unsettled_adders(self, lot: Lot) -> List<VersionKey> {
+  claim every key: VersionKey { result.has(key) == (@adds(key, lot) and @may_be_true(key)) }
+
+  @versions.all_with_key(it => it.lots, lot).keys().filter(key => @is_unsettled(key))
 }
 
 pub fn State.is_flagged(self, flag: Flag, subject: Label) -> Bool {

@@ -10,7 +10,7 @@ import ./ledger { has_rivals, stored }
 import ./shipments { Shipment }
 import ./state { stands, State, VersionKey }
 import ./walking { batches_among, entries_among, is_closed, Stop, versions_among, walk }
-import ./work { BatchId, Description, EntryId, Grams, merged, Step, VersionId }
+import ./work { BatchId, Description, EntryId, Grams, Lot, merged, Step, VersionId }
 
 // Whether some standing version takes from one batch and makes the other.
 spec fn feeds(state: State, source: BatchId, product: BatchId) -> Bool {
@@ -238,6 +238,13 @@ pub fn forward_from_entry(state: State, entry: EntryId) -> Forward? {
   }
 
   forward(state, stops_of(state, [], [entry]))
+}
+
+// This starts from versions and not from entries, so it leaves out a rival that doesn't add the
+// lot. It's none if no unsettled version adds it.
+pub fn forward_from_lot(state: State, lot: Lot) -> Forward? {
+  starts = state.unsettled_adders(lot)
+  if starts.is_empty() { none } else { forward(state, starts.map(key => Stop.version(key))) }
 }
 
 // Where a walk starts from these batches and entries.

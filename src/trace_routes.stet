@@ -1,16 +1,17 @@
-// The routes that trace a delivery, a batch or a carton.
+// The routes that trace a supplier's lot, a delivery, a batch or a carton.
 import error
 import server/http { Request, Response }
 import server/verbs { Verbs }
 import ./access { Reader }
 import ./reading
 import ./trace
-import ./work { BatchId, EntryId }
+import ./work { BatchId, EntryId, folded }
 
 pub fn add_routes(edit router: http.Router<Text>) {
   router.with(reading.unbounded(), group => {
     group.read("GET /batches/:batch/forward", batch_forward)
     group.read("GET /entries/:entry/forward", entry_forward)
+    group.read("GET /lots/forward", lot_forward)
     group.read("GET /batches/:batch/back", batch_back)
   })
 }
@@ -22,6 +23,17 @@ fn batch_forward(_: Reader, request: Request, batch: BatchId) -> Response {
 
 fn entry_forward(_: Reader, request: Request, entry: EntryId) -> Response {
   reading.reply(request, state => error.found(trace.forward_from_entry(state, entry)))
+}
+
+type Typed = Text where not it.is_blank(), "can't be blank"
+data Recalled is http.Query { ingredient: Typed, lot: Typed }
+
+fn lot_forward(_: Reader, request: Request, recalled: Recalled) -> Response {
+  lot = (folded(recalled.ingredient), folded(recalled.lot))
+  reading.reply(request, state => {
+    trace.forward_from_lot(state, lot)
+      else fail error.new(404, "No entry adds that lot.", code: "unknown_lot")
+  })
 }
 
 fn batch_back(_: Reader, request: Request, batch: BatchId) -> Response {

@@ -42,6 +42,16 @@ pub type Step = delivery | salting | rinsing | seasoning | packing | withdrawal 
 pub data Addition { ingredient: Description, grams: Grams, lot: Description? = none }
 pub data Loss { reason: Description, grams: Grams }
 
+// People type ingredients and lots, so they're compared in this form.
+pub fn folded(typed: Str) -> Text { typed.trim().lower_ascii() }
+
+// An ingredient and one of its lots, both folded.
+pub type Lot = (Text, Text)
+
+pub spec fn Addition.is_of(self, lot: Lot) -> Bool {
+  folded(@ingredient) == lot.0 and @lot is some(typed) and folded(typed) == lot.1
+}
+
 pub type Weights = Map<BatchId, Grams> where it.size <= 1_000, "can have at most 1,000 batches"
 pub type Additions = List<Addition> where it.size <= 100, "can have at most 100 lines"
 pub type Losses = List<Loss> where it.size <= 100, "can have at most 100 lines"
