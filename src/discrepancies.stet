@@ -32,20 +32,13 @@ pub spec fn has_gain(state: State, entry: EntryId) -> Bool {
   }
 }
 
-// The places, anywhere on the sheet, where weight has come from a source that nobody named.
-pub fn unexplained(state: State) -> Discrepancies {
-  claim every batch: BatchId {
-    result.overdrawn.has(batch) == state.has_flag(:overdrawn, batch)
-  }
-
+// The entries, anywhere on the sheet, in which weight has come from something that nobody named.
+pub fn gaining_entries(state: State) -> List<EntryId> {
   claim every entry: EntryId {
-    if state.is_valid() { result.unbalanced.has(entry) == has_gain(state, entry) }
+    if state.is_valid() { result.has(entry) == has_gain(state, entry) }
   }
 
-  Discrepancies {
-    overdrawn: state.flagged(Flag.overdrawn),
-    unbalanced: state.flagged(Flag.unbalanced).filter(entry => gains_weight(state, entry)),
-  }
+  state.flagged(Flag.unbalanced).filter(entry => gains_weight(state, entry))
 }
 
 fn gains_weight(state: State, entry: EntryId) -> Bool {

@@ -844,6 +844,28 @@ test "a lot's trace needs a token, an ingredient and a lot that was added" {
   })
 }
 
+test "chili with no lot, or that was left out, may have been the lot" {
+  with_four_cartons(() => {
+    _ = send("s2/v2", replacing(`"v1"`, seasoning("M2", `{"ingredient":"chili","grams":100}`)))
+    expect outline_of(recall) == ["incomplete", "cartons c1 c2", "cartons_in_doubt c3 c4"]
+    expect names(get(recall), "unlabelled_entries") == ["s2"]
+    expect get(other_recall).text_at("error") == "unknown_lot"
+    expect outline_of("/lots/forward?ingredient=cabbage&lot=Farm%207")[0] == "complete"
+    expect not get("/entries/s1/forward").contains("unlabelled_entries")
+
+    _ = send("s2/v3", replacing(`"v2"`, seasoning("M2", "")))
+    expect outline_of(recall)
+      == ["incomplete", "cartons c1 c2", "cartons_in_doubt c3 c4", "unbalanced_entries s2"]
+    expect names(get(recall), "unlabelled_entries") == []
+    expect forward_outline("s1") == ["complete", "cartons c1 c2"]
+
+    _ = send("s2/v4", replacing(`"v3"`, seasoning("M2", chili("c-2 ").replace("chili", "Chili"))))
+    expect outline_of(recall) == ["complete", "cartons c1 c2 c3 c4"]
+    expect get("/entries/s2/versions/v4").json_at("work.additions")
+      == `[{"ingredient":"Chili","grams":100,"lot":"c-2 "}]`
+  })
+}
+
 test "a rival that adds the lot is a start, and once it's replaced it only leads to doubt" {
   with_four_cartons(() => {
     _ = send("s2/b.1", seasoning("M2", chili("C-2")))

@@ -359,7 +359,8 @@ fn expect_forward(forward: trace.Forward, sheet: [Sent], first: Start) {
   })
 
   gainers = entry_names.filter(entry => {
-    has_left and versions.any(sent => sent.entry == entry and gain(sent) > 0)
+    (has_left or first is :lot(_, _))
+      and versions.any(sent => sent.entry == entry and gain(sent) > 0)
   })
 
   unbalanced = entry_names.filter(entry => {
@@ -368,14 +369,26 @@ fn expect_forward(forward: trace.Forward, sheet: [Sent], first: Start) {
 
   expect forward.overdrawn_batches == overdrawn and forward.unbalanced_entries == unbalanced
 
-  doubts = sources + gaps + overdrawn + made_by(possible.filter(sent => gainers.has(sent.entry)))
+  unlabelled = possible.filter(sent => {
+    first is :lot(ingredient, _)
+      and sent.version.work.additions.any(
+        added => means(added.ingredient, ingredient) and added.lot is none
+      )
+  })
+
+  unlabelled_entries = entry_names.filter(entry => unlabelled.any(sent => sent.entry == entry))
+  expect (forward.unlabelled_entries is not none) == (first is :lot(_, _))
+  if forward.unlabelled_entries is some(listed) { expect listed == unlabelled_entries }
+
+  doubted = possible.filter(sent => gainers.has(sent.entry)) + unlabelled
+  doubts = sources + gaps + overdrawn + made_by(doubted)
   expect forward.cartons_in_doubt == batch_names.filter(batch => {
     not forward.cartons.has(batch) and doubts.any(doubt => cartons_from(possible, doubt).has(batch))
   })
 
   expect_shipments(forward, sheet, reached, doubts)
   expect forward.complete
-    == ((gaps + overdrawn + unbalanced + forward.cartons_in_doubt).is_empty()
+    == ((gaps + overdrawn + unbalanced + unlabelled_entries + forward.cartons_in_doubt).is_empty()
       and forward.shipments_in_doubt.is_empty())
 }
 

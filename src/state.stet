@@ -29,6 +29,7 @@ pub data VersionIndexes {
   takes: store.Index<BatchId>,
   makes: store.Index<BatchId>,
   lots: store.Index<Lot>,
+  unlabelled: store.Index<Text>,  // the folded ingredients that are added with no lot
 }
 
 pub VersionIndexes is store.Indexes<VersionKey, Frozen<Version>> {
@@ -51,11 +52,20 @@ pub VersionIndexes is store.Indexes<VersionKey, Frozen<Version>> {
         == ((old self).lots.has(lot) or any added in version.work.additions { added.is_of(lot) })
     }
 
+    claim every ingredient: Text {
+      @unlabelled.has(ingredient)
+        == ((old self).unlabelled.has(ingredient)
+          or any added in version.work.additions { added.is_unlabelled(ingredient) })
+    }
+
     for replaced in version.replaces { @replaces.add((key.0, replaced)) }
     for batch, _ in version.work.takes { @takes.add(batch) }
     for batch, _ in version.work.makes { @makes.add(batch) }
     for added in version.work.additions {
-      if added.lot is some(lot) { @lots.add((folded(added.ingredient), folded(lot))) }
+      match added.lot {
+        some(lot) => @lots.add((folded(added.ingredient), folded(lot)))
+        none => @unlabelled.add(folded(added.ingredient))
+      }
     }
   }
 }
@@ -124,6 +134,11 @@ pub spec fn State.makes(self, key: VersionKey, batch: BatchId) -> Bool {
 
 pub spec fn State.adds(self, key: VersionKey, lot: Lot) -> Bool {
   @versions.row(key) is some(version) and any added in version.work.additions { added.is_of(lot) }
+}
+
+pub spec fn State.adds_unlabelled(self, key: VersionKey, ingredient: Text) -> Bool {
+  @versions.row(key) is some(version)
+    and any added in version.work.additions { added.is_unlabelled(ingredient) }
 }
 
 pub spec fn State.has_flag(self, flag: Flag, subject: Label) -> Bool {
@@ -204,6 +219,14 @@ pub fn State.unsettled_adders(self, lot: Lot) -> List<VersionKey> {
   claim every key: VersionKey { result.has(key) == (@adds(key, lot) and @may_be_true(key)) }
 
   @versions.all_with_key(it => it.lots, lot).keys().filter(key => @is_unsettled(key))
+}
+
+pub fn State.unlabelled_adders(self, ingredient: Text) -> List<VersionKey> {
+  claim every key: VersionKey {
+    result.has(key) == (@adds_unlabelled(key, ingredient) and @may_be_true(key))
+  }
+
+  @versions.all_with_key(it => it.unlabelled, ingredient).keys().filter(key => @is_unsettled(key))
 }
 
 pub fn State.is_flagged(self, flag: Flag, subject: Label) -> Bool {

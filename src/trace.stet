@@ -81,8 +81,12 @@ pub data Forward is Json {
   overdrawn_batches: List<BatchId>,
   unbalanced_entries: List<EntryId>,
 
-  // These aren't known to come from the start. They come from a missing source, a circle or
-  // unexplained weight, or through a replaced version of an entry that has rivals.
+  // These add the ingredient with no lot. It's none unless the trace is of a lot.
+  unlabelled_entries: List<EntryId>?,
+
+  // These aren't known to come from the start. They come from a missing source, a circle,
+  // unexplained weight or an addition with no lot, or through a replaced version of an entry that
+  // has rivals.
   cartons_in_doubt: List<BatchId>,
   shipments_in_doubt: List<Shipment>,
 }
@@ -132,7 +136,7 @@ spec fn Forward.follows_doubts(self, state: State) -> Bool {
     }
   })
     and every entry: EntryId {
-      if @may_have_grams_left(state) and has_gain(state, entry) { @follows_entry(state, entry) }
+      if @may_be_left_out(state) and has_gain(state, entry) { @follows_entry(state, entry) }
     }
 }
 
@@ -144,6 +148,7 @@ spec fn Forward.admits_gaps(self, state: State) -> Bool {
         and @circular_batches.is_empty()
         and @overdrawn_batches.is_empty()
         and @unbalanced_entries.is_empty()
+        and (if @unlabelled_entries is some(entries) { entries.is_empty() })
         and @cartons_in_doubt.is_empty()
         and @shipments_in_doubt.is_empty())
     and (every batch: BatchId { @missing_sources.has(batch) == is_missing(state, batch) })
@@ -161,6 +166,11 @@ spec fn Forward.may_be_mistaken_for(self, state: State, batch: BatchId) -> Bool 
   @may_have_grams_left(state) or (not @cartons_in_plant.is_empty() and is_packed(state, batch))
 }
 
+// Whether an entry may have used what's traced, and not said so.
+spec fn Forward.may_be_left_out(self, state: State) -> Bool {
+  @may_have_grams_left(state) or @unlabelled_entries is not none
+}
+
 // It lists the discrepancies on its way, and the unexplained weight that may have come from it.
 spec fn Forward.admits_discrepancies(self, state: State) -> Bool {
   (every key: VersionKey, batch: BatchId {
@@ -176,7 +186,7 @@ spec fn Forward.admits_discrepancies(self, state: State) -> Bool {
     and every entry: EntryId {
       @unbalanced_entries.has(entry)
         == ((@entries.has(entry) and state.has_flag(:unbalanced, entry))
-          or (@may_have_grams_left(state) and has_gain(state, entry)))
+          or (@may_be_left_out(state) and has_gain(state, entry)))
     }
 }
 
@@ -244,7 +254,8 @@ pub fn forward_from_entry(state: State, entry: EntryId) -> Forward? {
 // lot. It's none if no unsettled version adds it.
 pub fn forward_from_lot(state: State, lot: Lot) -> Forward? {
   starts = state.unsettled_adders(lot)
-  if starts.is_empty() { none } else { forward(state, starts.map(key => Stop.version(key))) }
+  if starts.is_empty() { return none }
+  forward(state, starts.map(key => Stop.version(key)), state.unlabelled_adders(lot.0))
 }
 
 // Where a walk starts from these batches and entries.
@@ -259,7 +270,8 @@ fn stops_of(state: State, batches: [BatchId], entries: [EntryId]) -> List<Stop> 
   batches.map(batch => Stop.batch(batch)) + versions.map(key => Stop.version(key))
 }
 
-fn forward(state: State, starts: [Stop]) -> Forward {
+// Only a lot's trace has `unlabelled`, the versions that add its ingredient with no lot.
+fn forward(state: State, starts: [Stop], unlabelled: List<VersionKey>? = none) -> Forward {
   claim every start in starts { result.follows(state, start) }
   claim every batch: BatchId {
     if starts.has(:batch(batch)) { result.lists(batch) }
@@ -280,13 +292,21 @@ fn forward(state: State, starts: [Stop]) -> Forward {
 
   // The two walks only differ if the first meets a replaced version, which most don't.
   possible = walk(state, :downstream_unsettled, starts)
-  if not possible.any(stop => is_replaced(state, stop)) { return report(state, possible, possible) }
+  if not possible.any(stop => is_replaced(state, stop)) {
+    return report(state, possible, possible, unlabelled)
+  }
+
   reached = walk(state, :downstream, starts.filter(stop => not is_replaced(state, stop)))
-  report(state, reached, possible)
+  report(state, reached, possible, unlabelled)
 }
 
 // Standing versions lead from the start to `reached`, and unsettled ones to `possible`.
-fn report(state: State, reached: Set<Stop>, possible: Set<Stop>) -> Forward {
+fn report(
+  state: State,
+  reached: Set<Stop>,
+  possible: Set<Stop>,
+  unlabelled: List<VersionKey>?,
+) -> Forward {
   proved require is_closed(state, :downstream, reached)
   proved require is_closed(state, :downstream_unsettled, possible)
   claim result.has_cartons_of(state, possible)
@@ -311,11 +331,18 @@ fn report(state: State, reached: Set<Stop>, possible: Set<Stop>) -> Forward {
   circular_batches = all_circular(state)
   gaps = missing_sources + circular_batches
 
+  // An entry that gains weight may have left out the grams that seem to be left, or any lot.
   has_grams_left = stocks.any(stock => stock.left.most > 0)
-  unexplained = unexplained_weight(state, has_grams_left, not unshipped.is_empty())
+  may_be_left_out = has_grams_left or unlabelled is not none
+  unexplained = Discrepancies {
+    overdrawn: misscanned(state, has_grams_left, not unshipped.is_empty()),
+    unbalanced: if may_be_left_out { discrepancies.gaining_entries(state) } else { [] },
+  }
+
   listed = discrepancies.among(state, batches, entries).union(unexplained)
 
-  doubts = stops_of(state, gaps + unexplained.overdrawn, unexplained.unbalanced)
+  without_lot = (unlabelled else []).map(key => Stop.version(key))
+  doubts = stops_of(state, gaps + unexplained.overdrawn, unexplained.unbalanced) + without_lot
   beyond_doubts = walk(state, :downstream_unsettled, doubts)
   cartons_in_doubt =
     merged(other_cartons(state, possible, packed), other_cartons(state, beyond_doubts, packed))
@@ -323,7 +350,7 @@ fn report(state: State, reached: Set<Stop>, possible: Set<Stop>) -> Forward {
   shipments_in_doubt = shipments.in_doubt(state, reached, possible, beyond_doubts)
   has_doubts = not (cartons_in_doubt.is_empty() and shipments_in_doubt.is_empty())
   found = Forward {
-    complete: gaps.is_empty() and listed.is_empty() and not has_doubts,
+    complete: gaps.is_empty() and listed.is_empty() and without_lot.is_empty() and not has_doubts,
     cartons,
     cartons_in_plant: unshipped.map(stock => copy stock.batch),
     grams_shipped: shipments.grams(state, shipped),
@@ -337,6 +364,7 @@ fn report(state: State, reached: Set<Stop>, possible: Set<Stop>) -> Forward {
     circular_batches,
     overdrawn_batches: listed.overdrawn,
     unbalanced_entries: listed.unbalanced,
+    unlabelled_entries: unlabelled.map(_ => entries_among(Set.of(without_lot))),
     cartons_in_doubt,
     shipments_in_doubt,
   }
@@ -347,14 +375,11 @@ fn report(state: State, reached: Set<Stop>, possible: Set<Stop>) -> Forward {
   found
 }
 
-// Grams that seem to be left may really be some other entry's unexplained weight. A carton that
-// seems to be in the plant may have left it under another carton's name.
-fn unexplained_weight(state: State, has_grams_left: Bool, has_cartons_left: Bool) -> Discrepancies {
-  if has_grams_left { return discrepancies.unexplained(state) }
-  if not has_cartons_left { return Discrepancies {} }
-  Discrepancies {
-    overdrawn: state.flagged(Flag.overdrawn).filter(batch => is_carton(state, batch)),
-  }
+// Grams that seem to be left may really have been taken under another batch's name, and a carton
+// that seems to be in the plant may have left it under another carton's.
+fn misscanned(state: State, has_grams_left: Bool, has_cartons_left: Bool) -> List<BatchId> {
+  if not (has_grams_left or has_cartons_left) { return [] }
+  state.flagged(Flag.overdrawn).filter(batch => has_grams_left or is_carton(state, batch))
 }
 
 fn is_replaced(state: State, stop: Stop) -> Bool {

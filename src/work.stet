@@ -52,6 +52,10 @@ pub spec fn Addition.is_of(self, lot: Lot) -> Bool {
   folded(@ingredient) == lot.0 and @lot is some(typed) and folded(typed) == lot.1
 }
 
+pub spec fn Addition.is_unlabelled(self, ingredient: Text) -> Bool {
+  folded(@ingredient) == ingredient and @lot is none
+}
+
 pub type Weights = Map<BatchId, Grams> where it.size <= 1_000, "can have at most 1,000 batches"
 pub type Additions = List<Addition> where it.size <= 100, "can have at most 100 lines"
 pub type Losses = List<Loss> where it.size <= 100, "can have at most 100 lines"
