@@ -1,5 +1,5 @@
 // Weights that don't agree, which is how a wrong scan or a batch that was left out shows.
-import ./flags { Flag }
+import ./omissions
 import ./state { stands, State, VersionKey }
 import ./work { BatchId, EntryId, merged }
 
@@ -38,7 +38,7 @@ pub fn gaining_entries(state: State) -> List<EntryId> {
     if state.is_valid() { result.has(entry) == has_gain(state, entry) }
   }
 
-  state.flagged(Flag.unbalanced).filter(entry => gains_weight(state, entry))
+  omissions.may_gain(state).filter(entry => gains_weight(state, entry))
 }
 
 fn gains_weight(state: State, entry: EntryId) -> Bool {

@@ -12,6 +12,7 @@ import ./batch_routes
 import ./circles
 import ./entry_routes
 import ./flag_routes
+import ./omissions
 import ./state { database }
 import ./trace_routes
 
@@ -31,6 +32,13 @@ fn upgrade_sheet() {
   })
 }
 
+// This only makes traces quicker, so a sheet that has no room for it still opens.
+fn find_omissions() {
+  database.change(rules.no_caller(), (state, _) => omissions.fill(edit state)) catch e {
+    Log.line("traces of lots will be slower until the next start: {e}")
+  }
+}
+
 fn main() {
   system.private_file_modes()  // so that this machine's other users can't read what it saves
   host = settings.host("HOST") else "127.0.0.1"
@@ -42,6 +50,7 @@ fn main() {
   http_config.validate(host)
   with saved_state.Store = database.open() {
     upgrade_sheet()
+    find_omissions()
     cores.each(config.core_count(port), _ => {
       http.serve(
         host,

@@ -5,7 +5,8 @@ import tasks
 import server/access_test { Customer }
 import server/request_search
 import server/scenarios {
-  Reply, TestClient, anonymous, as_user, stored_rows, kill, run_command, start, wait,
+  Reply, TestClient, anonymous, as_user, set_disk_fault, stored_rows, kill, run_command, start,
+  wait,
 }
 
 with scenarios
@@ -918,6 +919,20 @@ test "the supervisor is shown whatever a trace reports, in pages of any size" (s
 // Traces would still be right without this, but each would search the whole sheet.
 test "the server notes the sheet's suspects before it serves" {
   with_server(() => expect stored_rows("has_all_suspects").map(row => copy row.value) == ["true"])
+}
+
+test "the server starts on a full disk, and still finds what a lot's trace has to doubt" {
+  with_four_cartons(() => {
+    _ = send("s2/v2", replacing(`"v1"`, seasoning("M2", `{"ingredient":"chili","grams":99}`)))
+    before = get(recall)
+    expect names(before, "unlabelled_entries") == ["s2"]
+    expect names(before, "unbalanced_entries") == ["s2"]
+
+    kill()
+    set_disk_fault(:full)
+    start([])
+    expect get(recall).body == before.body
+  })
 }
 
 test "a circle that two stations close at the same moment is noticed" {

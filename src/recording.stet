@@ -6,6 +6,7 @@ import ./circles
 import ./corrections { would_replace_itself }
 import ./flags { batch_flags, entry_flags, Flag }
 import ./ledger { amount, batch_flags_match, has_no_empty_row, stored }
+import ./omissions
 import ./state {
   gains, max_rivals, Replaced, replaces, stands, State, Version, VersionKey, Versions,
 }
@@ -99,6 +100,7 @@ pub fn record(edit state: State, role: Int, key: VersionKey, take version: Versi
 
   exchange_shares(edit state, before, after, now)
   reflag(edit state, key.0, flags_of(before), flags_of(after), now)
+  omissions.note_arrival(edit state, key)
   proof if (old state).is_valid() {
     ledger.only_its_entry_changes((old state).versions, state.versions, key)
     corrections.order_is_kept((old state).versions, state.versions, key, (old version).replaces)

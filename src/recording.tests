@@ -465,7 +465,18 @@ test "weights and flags match the model after each arrival" (seed: u64) {
 test "traces match the model" (seed: u64) {
   var rng = random.new(seed), state = State { has_all_suspects: true }
   sheet = random_sheet(edit rng)
-  for sent in sheet { _ = send(edit state, sent) }
+
+  // The server restarts at some point. Without the omissions, traces should only be slower.
+  restart = rng.below(sheet.size + 3)
+  for at, sent in sheet {
+    if at == restart {
+      state.omissions = omissions.Omissions()
+      omissions.fill(edit state)
+    }
+
+    _ = send(edit state, sent)
+  }
+
   expect_traces(state, sheet)
 }
 

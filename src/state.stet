@@ -12,6 +12,7 @@ import ./circles
 import ./corrections
 import ./flags { Flag }
 import ./ledger
+import ./omissions { Omissions }
 import ./work { BatchId, EntryId, folded, Label, Lot, VersionId, Work }
 
 // Recording a version takes work for each batch of each rival, so this bounds a change's size.
@@ -91,6 +92,8 @@ pub type State {
   // False for a sheet that was saved before there were suspects, until `main` has searched it.
   // Without them, each forward trace would have to.
   pub has_all_suspects: Bool = false,
+
+  pub omissions: Omissions = Omissions(),
 }
 
 pub State is store.Tables
@@ -221,14 +224,6 @@ pub fn State.unsettled_adders(self, lot: Lot) -> List<VersionKey> {
   @versions.all_with_key(it => it.lots, lot).keys().filter(key => @is_unsettled(key))
 }
 
-pub fn State.unlabelled_adders(self, ingredient: Text) -> List<VersionKey> {
-  claim every key: VersionKey {
-    result.has(key) == (@adds_unlabelled(key, ingredient) and @may_be_true(key))
-  }
-
-  @versions.all_with_key(it => it.unlabelled, ingredient).keys().filter(key => @is_unsettled(key))
-}
-
 pub fn State.is_flagged(self, flag: Flag, subject: Label) -> Bool {
   claim result == @has_flag(flag, subject)
 
@@ -256,7 +251,8 @@ pub proof fn new_sheet_is_valid() { claim State {}.is_valid() }
 pub State is saved_state.Stored {
   fn rules(before: State, after: State, edit tx: Tx) {
     // A new table won't compile until it's listed here.
-    State { versions, balances: _, flags: _, suspects: _, has_all_suspects: _ } = after
+    State { versions, balances: _, flags: _, suspects: _, has_all_suspects: _, omissions: _ } =
+      after
 
     history_is_fixed = versions.all_old_rows(before.versions, _ => false)
     kept_history = tx.keeps_rule("a version is never changed or removed", history_is_fixed)

@@ -7,6 +7,7 @@ import ./discrepancies { Discrepancies, has_gain }
 import ./flags { Flag }
 import ./guarantees { is_missing, is_on_sheet }
 import ./ledger { has_rivals, stored }
+import ./omissions
 import ./shipments { Shipment }
 import ./state { stands, State, VersionKey }
 import ./walking { batches_among, entries_among, is_closed, Stop, versions_among, walk }
@@ -255,7 +256,7 @@ pub fn forward_from_entry(state: State, entry: EntryId) -> Forward? {
 pub fn forward_from_lot(state: State, lot: Lot) -> Forward? {
   starts = state.unsettled_adders(lot)
   if starts.is_empty() { return none }
-  forward(state, starts.map(key => Stop.version(key)), state.unlabelled_adders(lot.0))
+  forward(state, starts.map(key => Stop.version(key)), omissions.unlabelled(state, lot.0))
 }
 
 // Where a walk starts from these batches and entries.

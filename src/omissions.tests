@@ -1,0 +1,34 @@
+// A row that's left behind changes no answer, so the model can't see it. It only slows traces.
+import ./access { station_role }
+import ./recording
+import ./work { Addition, VersionId, Work }
+
+// It adds chili with no lot, and gives out a gram too many.
+fn careless() -> Work {
+  Work {
+    step: :delivery,
+    additions: [Addition { ingredient: "Chili", grams: 1 }],
+    makes: Map.of_pairs([("sack", 2)]),
+  }
+}
+
+fn send(edit state: State, key: VersionKey, replaces: [VersionId], take work: Work) {
+  version = Version { replaces: Set.of(replaces), work, author: "ann", received: Moment.epoch() }
+  _ = recording.record(edit state, station_role, key, version)
+}
+
+test "a version that's put right leaves no row, whichever arrives first and after a restart" {
+  var state = State {}
+  is_late = each(false, true)
+  send(edit state, ("open", "v1"), [], careless())
+  if not is_late { send(edit state, ("mended", "v1"), [], careless()) }
+  send(edit state, ("mended", "v2"), ["v1"], Work { step: :withdrawal })
+  if is_late { send(edit state, ("mended", "v1"), [], careless()) }
+  if each(false, true) {
+    state.omissions = Omissions()
+    fill(edit state)
+  }
+
+  expect state.omissions.gains.all().keys() == [("open", "v1")]
+  expect state.omissions.unlabelled.all().keys() == [("open", "v1")]
+}
