@@ -5,14 +5,21 @@
 // were put right long ago, so reading it would take longer as the sheet grows. These tables hold
 // just the ones that stand. They aren't saved, and `main` fills them at each start.
 import server/store
+import ./discrepancies { has_gain }
 import ./flags { Flag }
-import ./state { State, Version, VersionKey }
+import ./state { stands, State, Version, VersionKey }
 import ./work { EntryId, folded, merged }
 
 pub data ByIngredient { ingredient: store.Index<Text> }
 
 pub ByIngredient is store.Indexes<VersionKey, Frozen<Version>> {
   fn add_keys(edit self, _key: VersionKey, version: Frozen<Version>) {
+    claim every name: Text {
+      @ingredient.has(name)
+        == ((old self).ingredient.has(name)
+          or any added in version.work.additions { added.is_unlabelled(name) })
+    }
+
     for added in version.work.additions {
       if added.lot is none { @ingredient.add(folded(added.ingredient)) }
     }
@@ -31,15 +38,45 @@ pub Omissions is store.Tables
 
 pub fn Omissions.new() -> Omissions { Omissions {} }
 
-pub fn Omissions.is_filled(self) -> Bool { @filled.has(0) }
+pub spec fn Omissions.are_filled(self) -> Bool { @filled.row(0) is not none }
+
+// If this version stands, it's in each table that it should be.
+pub spec fn is_noted(state: State, key: VersionKey) -> Bool {
+  if stands(state.versions, key) and state.versions.row(key) is some(version) {
+    (if version.work.gains_weight() { state.omissions.gains.row(key) is not none })
+      and if (any added in version.work.additions { added.lot is none }) {
+        identical(state.omissions.unlabelled.row(key), some(version))
+      }
+  }
+}
+
+pub spec fn are_all_noted(state: State) -> Bool {
+  opaque
+  every key: VersionKey { is_noted(state, key) }
+}
 
 pub fn fill(edit state: State) {
-  for key in state.versions.all().keys() { note_if_standing(edit state, key) }
+  claim if (old state).is_valid() { state.is_valid() }
+
+  keys = state.versions.all().keys()
+  for at, key in keys {
+    invariant identical(state, State { ..old state, omissions: state.omissions })
+    invariant every done in keys[..at] { is_noted(state, done) }
+
+    note_if_standing(edit state, key)
+  }
+
   state.omissions.filled.put(0, ())
 }
 
 // Call this for each version, once it's on the sheet.
 pub fn note_arrival(edit state: State, key: VersionKey) {
+  claim identical(state, State { ..old state, omissions: state.omissions })
+  claim state.omissions.are_filled() == (old state).omissions.are_filled()
+  claim every other: VersionKey {
+    if other == key or is_noted(old state, other) { is_noted(state, other) }
+  }
+
   for name in state.version(key).replaces {
     state.omissions.gains.remove((key.0, name))
     state.omissions.unlabelled.remove((key.0, name))
@@ -49,6 +86,12 @@ pub fn note_arrival(edit state: State, key: VersionKey) {
 }
 
 fn note_if_standing(edit state: State, key: VersionKey) {
+  claim identical(state, State { ..old state, omissions: state.omissions })
+  claim state.omissions.are_filled() == (old state).omissions.are_filled()
+  claim every other: VersionKey {
+    if other == key or is_noted(old state, other) { is_noted(state, other) }
+  }
+
   if state.is_replaced(key) { return }
   version = state.version(key)
   if version.work.totals().discrepancy < 0 { state.omissions.gains.put(key, ()) }
@@ -59,7 +102,11 @@ fn note_if_standing(edit state: State, key: VersionKey) {
 
 // These include every entry that has a standing version which gives out more than went in.
 pub fn may_gain(state: State) -> List<EntryId> {
-  if not state.omissions.is_filled() { return state.flagged(Flag.unbalanced) }
+  claim every entry: EntryId {
+    if state.is_valid() and has_gain(state, entry) { result.has(entry) }
+  }
+
+  if not state.omissions.filled.has(0) { return state.flagged(Flag.unbalanced) }
   var entries = state.omissions.gains.all().keys().map(key => copy key.0)
   entries.dedup()
   entries
@@ -77,15 +124,52 @@ pub fn unlabelled(state: State, ingredient: Text) -> List<VersionKey> {
   rivals = Flag.rival_versions
   is_short =
     state.versions.count_by(it => it.unlabelled, ingredient) <= state.flags.count_under(rivals.name)
-  keys = if is_short or not state.omissions.is_filled() {
-    state.versions.all_with_key(it => it.unlabelled, ingredient).keys()
-  } else {
-    standing = state.omissions.unlabelled.all_with_key(it => it.ingredient, ingredient).keys()
-    entries = merged(standing.map(key => copy key.0), state.flagged(rivals))
-    entries.flat_map(entry => {
-      state.versions.all_with_key(it => it.unlabelled, ingredient).under(entry).keys()
-    })
+  if is_short or not state.omissions.filled.has(0) {
+    keys = state.versions.all_with_key(it => it.unlabelled, ingredient).keys()
+    return keys.filter(key => state.is_unsettled(key))
   }
 
-  keys.filter(key => state.is_unsettled(key))
+  entries = merged(standing_unlabelled(state, ingredient), state.flagged(rivals))
+  prove every key: VersionKey {
+    if state.is_valid() and state.adds_unlabelled(key, ingredient) and state.may_be_true(key) {
+      entries.has(key.0)
+    }
+  } by {
+    prove if state.is_valid() { is_noted(state, key) }
+  }
+
+  unlabelled_among(state, entries, ingredient)
+}
+
+fn standing_unlabelled(state: State, ingredient: Text) -> List<EntryId> {
+  claim every key: VersionKey {
+    if is_noted(state, key)
+        and stands(state.versions, key)
+        and state.adds_unlabelled(key, ingredient) {
+      result.has(key.0)
+    }
+  }
+
+  state.omissions.unlabelled
+    .all_with_key(it => it.ingredient, ingredient)
+    .keys()
+    .map(key => copy key.0)
+}
+
+fn unlabelled_among(state: State, entries: [EntryId], ingredient: Text) -> List<VersionKey> {
+  claim every key: VersionKey {
+    result.has(key)
+      == (entries.has(key.0) and state.adds_unlabelled(key, ingredient) and state.may_be_true(key))
+  }
+
+  entries
+    .flat_map(entry => state.unsettled(entry))
+    .filter(key => has_unlabelled(state, key, ingredient))
+}
+
+fn has_unlabelled(state: State, key: VersionKey, ingredient: Text) -> Bool {
+  claim result == state.adds_unlabelled(key, ingredient)
+
+  state.version(key).work.additions
+    .any(added => added.lot is none and folded(added.ingredient) == ingredient)
 }

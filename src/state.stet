@@ -244,6 +244,7 @@ pub spec fn State.is_valid(self) -> Bool {
     and ledger.batch_flags_match(self)
     and ledger.entry_flags_match(self)
     and (not @has_all_suspects or circles.are_all_suspected(self))
+    and (not @omissions.are_filled() or omissions.are_all_noted(self))
 }
 
 pub proof fn new_sheet_is_valid() { claim State {}.is_valid() }

@@ -8,7 +8,7 @@ import ./flags { Flag }
 import ./guarantees { is_missing, is_on_sheet }
 import ./ledger { has_rivals, stored }
 import ./omissions
-import ./shipments { Shipment }
+import ./shipments { Shipment, ships }
 import ./state { stands, State, VersionKey }
 import ./walking { batches_among, entries_among, is_closed, Stop, versions_among, walk }
 import ./work { BatchId, Description, EntryId, Grams, Lot, merged, Step, VersionId }
@@ -55,16 +55,12 @@ fn may_be_carton(state: State, batch: BatchId) -> Bool {
 // What hasn't been used up or shipped may still be in the plant.
 pub data Stock { batch: BatchId, left: Range }
 
-fn Stock.of(state: State, batch: BatchId) -> Stock {
-  Stock { batch, left: state.balance(batch).left }
-}
-
 // A batch that's overdrawn has nothing in the plant, and takes nothing from the others.
-fn grams_in(stocks: [Stock]) -> Range {
-  Range {
-    least: stocks.sum(stock => max(stock.left.least, 0)),
-    most: stocks.sum(stock => max(stock.left.most, 0)),
-  }
+fn grams_left(state: State, batches: [BatchId]) -> Range {
+  Range.total(batches.map(batch => {
+    left = state.balance(batch).left
+    Range { least: max(left.least, 0), most: max(left.most, 0) }
+  }))
 }
 
 pub data Forward is Json {
@@ -76,47 +72,63 @@ pub data Forward is Json {
   grams_shipped: Range,
   grams_in_plant: Range,
   entries: List<EntryId>,
-  rival_entries: List<EntryId>,
-  missing_sources: List<BatchId>,
-  circular_batches: List<BatchId>,
+  rival_entries: List<EntryId> = [],
+  missing_sources: List<BatchId> = [],
+  circular_batches: List<BatchId> = [],
   overdrawn_batches: List<BatchId>,
   unbalanced_entries: List<EntryId>,
 
   // These add the ingredient with no lot. It's none unless the trace is of a lot.
-  unlabelled_entries: List<EntryId>?,
+  unlabelled_entries: List<EntryId>? = none,
 
   // These aren't known to come from the start. They come from a missing source, a circle,
   // unexplained weight or an addition with no lot, or through a replaced version of an entry that
   // has rivals.
-  cartons_in_doubt: List<BatchId>,
-  shipments_in_doubt: List<Shipment>,
+  cartons_in_doubt: List<BatchId> = [],
+  shipments_in_doubt: List<Shipment> = [],
 }
 
 spec fn Forward.lists(self, batch: BatchId) -> Bool {
   @cartons.has(batch) or any stock in @batches { stock.batch == batch }
 }
 
-// It lists whatever a standing version makes from something that it lists.
+// It lists whatever a standing version makes from something that it lists, or ships of it.
 spec fn Forward.leaves_nothing_out(self, state: State) -> Bool {
   (every source: BatchId, product: BatchId {
     if @lists(source) and feeds(state, source, product) { @lists(product) }
   })
-    and every batch: BatchId {
+    and (every batch: BatchId {
       @cartons.has(batch) == (@lists(batch) and is_packed(state, batch))
+        and @cartons_in_plant.has(batch)
+          == (@cartons.has(batch) and stored(state, batch).left.most > 0)
+    })
+    and every key: VersionKey, batch: BatchId {
+      if @lists(batch) and ships(state, key, batch) and not state.has_replacement(key) {
+        shipments.lists(@shipments, state, key, batch)
+      }
     }
 }
 
-// It lists every carton that unsettled versions lead to from this stop, as certain or as in doubt.
+// It lists every carton and shipment that unsettled versions lead to from this stop, as certain or
+// as in doubt.
 spec fn Forward.follows(self, state: State, start: Stop) -> Bool {
-  any stops: Set<Stop> { stops.has(start) and @has_cartons_of(state, stops) }
+  any stops: Set<Stop> { stops.has(start) and @covers(state, stops) }
 }
 
-spec fn Forward.has_cartons_of(self, state: State, stops: Set<Stop>) -> Bool {
-  is_closed(state, :downstream_unsettled, stops) and every batch: BatchId {
-    if stops.has(:batch(batch)) and may_be_packed(state, batch) {
-      @cartons.has(batch) or @cartons_in_doubt.has(batch)
+spec fn Forward.covers(self, state: State, stops: Set<Stop>) -> Bool {
+  opaque
+  is_closed(state, :downstream_unsettled, stops)
+    and (every batch: BatchId {
+      if stops.has(:batch(batch)) and may_be_packed(state, batch) {
+        @cartons.has(batch) or @cartons_in_doubt.has(batch)
+      }
+    })
+    and every key: VersionKey, batch: BatchId {
+      if stops.has(:batch(batch)) and ships(state, key, batch) and state.may_be_true(key) {
+        shipments.lists(@shipments, state, key, batch)
+          or shipments.lists(@shipments_in_doubt, state, key, batch)
+      }
     }
-  }
 }
 
 spec fn Forward.follows_entry(self, state: State, entry: EntryId) -> Bool {
@@ -149,7 +161,7 @@ spec fn Forward.admits_gaps(self, state: State) -> Bool {
         and @circular_batches.is_empty()
         and @overdrawn_batches.is_empty()
         and @unbalanced_entries.is_empty()
-        and (if @unlabelled_entries is some(entries) { entries.is_empty() })
+        and (@unlabelled_entries else []).is_empty()
         and @cartons_in_doubt.is_empty()
         and @shipments_in_doubt.is_empty())
     and (every batch: BatchId { @missing_sources.has(batch) == is_missing(state, batch) })
@@ -195,6 +207,11 @@ spec fn Forward.admits_doubts(self, state: State) -> Bool {
   @admits_gaps(state) and @admits_discrepancies(state) and @follows_doubts(state)
 }
 
+// It follows a version that adds a lot's ingredient with no lot, and lists its entry.
+spec fn Forward.admits_unlabelled(self, state: State, key: VersionKey) -> Bool {
+  @follows(state, :version(key)) and @unlabelled_entries is some(entries) and entries.has(key.0)
+}
+
 spec fn names_one(batches: [BatchId], circle: [Stop]) -> Bool {
   any batch: BatchId { batches.has(batch) and circle.has(:batch(batch)) }
 }
@@ -204,6 +221,7 @@ pub fn forward_from_batch(state: State, batch: BatchId) -> Forward? {
   claim if state.is_valid() { (result is not none) == is_on_sheet(state, batch) }
   claim if result is some(found) { found.lists(batch) and found.leaves_nothing_out(state) }
   claim if result is some(found) { found.follows(state, :batch(batch)) }
+  claim if result is some(found) { found.unlabelled_entries is none }
   claim if state.is_valid() and result is some(found) { found.admits_doubts(state) }
 
   proof if state.is_valid() { guarantees.mentioned_batch_has_balance(state, batch) }
@@ -238,6 +256,7 @@ pub fn forward_from_entry(state: State, entry: EntryId) -> Forward? {
   }
 
   claim if succeeds and result is some(found) { found.follows_entry(state, entry) }
+  claim if succeeds and result is some(found) { found.unlabelled_entries is none }
   claim if succeeds and state.is_valid() and result is some(found) { found.admits_doubts(state) }
 
   standing = state.standing(entry)
@@ -254,6 +273,35 @@ pub fn forward_from_entry(state: State, entry: EntryId) -> Forward? {
 // This starts from versions and not from entries, so it leaves out a rival that doesn't add the
 // lot. It's none if no unsettled version adds it.
 pub fn forward_from_lot(state: State, lot: Lot) -> Forward? {
+  claim (result is not none)
+    == any key: VersionKey { state.adds(key, lot) and state.may_be_true(key) }
+  claim every key: VersionKey {
+    if state.adds(key, lot) and state.may_be_true(key) {
+      result is some(found) and found.follows(state, :version(key))
+    }
+  }
+
+  // What a standing version made with the lot is certain, and not just in doubt.
+  claim every key: VersionKey, batch: BatchId {
+    if state.adds(key, lot) and stands(state.versions, key) and state.makes(key, batch) {
+      result is some(found) and found.lists(batch)
+    }
+  }
+
+  claim if result is some(found) {
+    found.unlabelled_entries is not none and found.leaves_nothing_out(state)
+  }
+
+  claim if state.is_valid() and result is some(found) { found.admits_doubts(state) }
+  claim every key: VersionKey {
+    if state.is_valid()
+        and state.adds_unlabelled(key, lot.0)
+        and state.may_be_true(key)
+        and result is some(found) {
+      found.admits_unlabelled(state, key) and not found.complete
+    }
+  }
+
   starts = state.unsettled_adders(lot)
   if starts.is_empty() { return none }
   forward(state, starts.map(key => Stop.version(key)), omissions.unlabelled(state, lot.0))
@@ -291,6 +339,11 @@ fn forward(state: State, starts: [Stop], unlabelled: List<VersionKey>? = none) -
   claim result.leaves_nothing_out(state)
   claim if state.is_valid() { result.admits_doubts(state) }
 
+  claim (result.unlabelled_entries is none) == (unlabelled is none)
+  claim if unlabelled is some(keys) {
+    every key in keys { result.admits_unlabelled(state, key) }
+  }
+
   // The two walks only differ if the first meets a replaced version, which most don't.
   possible = walk(state, :downstream_unsettled, starts)
   if not possible.any(stop => is_replaced(state, stop)) {
@@ -310,7 +363,7 @@ fn report(
 ) -> Forward {
   proved require is_closed(state, :downstream, reached)
   proved require is_closed(state, :downstream_unsettled, possible)
-  claim result.has_cartons_of(state, possible)
+  claim result.covers(state, possible)
   claim every batch: BatchId { result.lists(batch) == reached.has(:batch(batch)) }
   claim every key: VersionKey {
     if reached.has(:version(key)) { result.entries.has(key.0) }
@@ -319,12 +372,12 @@ fn report(
   claim result.leaves_nothing_out(state)
   claim if state.is_valid() { result.admits_doubts(state) }
 
-  batches = batches_among(reached)
-  cartons = batches.filter(batch => is_carton(state, batch))
-  packed = Set.of(cartons)
-  stocks = batches.filter(batch => not packed.has(batch)).map(batch => Stock.of(state, batch))
-  unshipped = cartons.map(batch => Stock.of(state, batch)).filter(stock => stock.left.most > 0)
-  entries = entries_among(reached)
+  claim (result.unlabelled_entries is none) == (unlabelled is none)
+  claim if unlabelled is some(keys) {
+    every key in keys { result.admits_unlabelled(state, key) }
+  }
+
+  certain = certain_part(state, reached)
 
   // The entry that made a missing source could have taken from any batch, and so could an entry on
   // a circle. The walk stops short of such a gap and never sees it, so all on the sheet count.
@@ -332,55 +385,143 @@ fn report(
   circular_batches = all_circular(state)
   gaps = missing_sources + circular_batches
 
-  // An entry that gains weight may have left out the grams that seem to be left, or any lot.
-  has_grams_left = stocks.any(stock => stock.left.most > 0)
-  may_be_left_out = has_grams_left or unlabelled is not none
-  unexplained = Discrepancies {
-    overdrawn: misscanned(state, has_grams_left, not unshipped.is_empty()),
-    unbalanced: if may_be_left_out { discrepancies.gaining_entries(state) } else { [] },
-  }
-
-  listed = discrepancies.among(state, batches, entries).union(unexplained)
+  spec has_grams_left = certain.may_have_grams_left(state)
+  unexplained = certain.unexplained_weight(state, unlabelled is not none)
+  listed = Discrepancies {
+    overdrawn: certain.overdrawn_batches,
+    unbalanced: certain.unbalanced_entries,
+  }.union(unexplained)
 
   without_lot = (unlabelled else []).map(key => Stop.version(key))
+  unlabelled_entries = entries_among(Set.of(without_lot))
   doubts = stops_of(state, gaps + unexplained.overdrawn, unexplained.unbalanced) + without_lot
+  prove if unlabelled is some(keys) {
+    every key in keys { unlabelled_entries.has(key.0) and doubts.has(:version(key)) }
+  }
+
   beyond_doubts = walk(state, :downstream_unsettled, doubts)
+  packed = Set.of(certain.cartons)
   cartons_in_doubt =
     merged(other_cartons(state, possible, packed), other_cartons(state, beyond_doubts, packed))
-  shipped = shipments.certain(state, reached)
   shipments_in_doubt = shipments.in_doubt(state, reached, possible, beyond_doubts)
   has_doubts = not (cartons_in_doubt.is_empty() and shipments_in_doubt.is_empty())
   found = Forward {
-    complete: gaps.is_empty() and listed.is_empty() and without_lot.is_empty() and not has_doubts,
-    cartons,
-    cartons_in_plant: unshipped.map(stock => copy stock.batch),
-    grams_shipped: shipments.grams(state, shipped),
-    grams_in_plant: Range.total([grams_in(stocks), grams_in(unshipped)]),
-    batches: stocks,
-    shipments: shipped,
-    entries,
+    ..certain,
+    complete: gaps.is_empty()
+      and listed.is_empty()
+      and unlabelled_entries.is_empty()
+      and not has_doubts,
     rival_entries: entries_among(possible)
       .filter(entry => state.is_flagged(:rival_versions, entry)),
     missing_sources,
     circular_batches,
     overdrawn_batches: listed.overdrawn,
     unbalanced_entries: listed.unbalanced,
-    unlabelled_entries: unlabelled.map(_ => entries_among(Set.of(without_lot))),
+    unlabelled_entries: if unlabelled is none { none } else { some(unlabelled_entries) },
     cartons_in_doubt,
     shipments_in_doubt,
   }
 
+  prove found.covers(state, beyond_doubts)
   prove every doubt in doubts { found.follows(state, doubt) }
   prove found.may_have_grams_left(state) == has_grams_left
+  prove if state.is_valid() { found.admits_gaps(state) }
+  prove if state.is_valid() { found.admits_discrepancies(state) }
+  prove every batch: BatchId {
+    if found.missing_sources.has(batch)
+        or found.circular_batches.has(batch)
+        or (found.may_be_mistaken_for(state, batch) and state.has_flag(:overdrawn, batch)) {
+      doubts.has(:batch(batch))
+    }
+  }
+
+  prove every entry: EntryId {
+    if state.is_valid() and found.may_be_left_out(state) and has_gain(state, entry) {
+      found.follows_entry(state, entry)
+    }
+  }
+
   prove if state.is_valid() { found.follows_doubts(state) }
   found
 }
 
-// Grams that seem to be left may really have been taken under another batch's name, and a carton
-// that seems to be in the plant may have left it under another carton's.
-fn misscanned(state: State, has_grams_left: Bool, has_cartons_left: Bool) -> List<BatchId> {
-  if not (has_grams_left or has_cartons_left) { return [] }
-  state.flagged(Flag.overdrawn).filter(batch => has_grams_left or is_carton(state, batch))
+// What standing versions lead to, and the discrepancies on the way. `report` adds the doubts.
+fn certain_part(state: State, reached: Set<Stop>) -> Forward {
+  proved require is_closed(state, :downstream, reached)
+  claim every batch: BatchId { result.lists(batch) == reached.has(:batch(batch)) }
+  claim every key: VersionKey {
+    if reached.has(:version(key)) { result.entries.has(key.0) }
+  }
+
+  claim every key: VersionKey, batch: BatchId {
+    if ships(state, key, batch) and reached.has(:version(key)) and reached.has(:batch(batch)) {
+      shipments.lists(result.shipments, state, key, batch)
+    }
+  }
+
+  claim result.leaves_nothing_out(state)
+  claim every stock in result.batches { stock.left == stored(state, stock.batch).left }
+  claim every batch: BatchId {
+    result.overdrawn_batches.has(batch)
+      == (reached.has(:batch(batch)) and state.has_flag(:overdrawn, batch))
+  }
+
+  claim every entry: EntryId {
+    result.unbalanced_entries.has(entry)
+      == (result.entries.has(entry) and state.has_flag(:unbalanced, entry))
+  }
+
+  batches = batches_among(reached)
+  cartons = batches.filter(batch => is_carton(state, batch))
+  packed = Set.of(cartons)
+  stocks = batches
+    .filter(batch => not packed.has(batch))
+    .map(batch => Stock { batch, left: state.balance(batch).left })
+  cartons_in_plant = cartons.filter(batch => state.balance(batch).left.most > 0)
+  shipped = shipments.certain(state, reached)
+  entries = entries_among(reached)
+  on_way = discrepancies.among(state, batches, entries)
+  Forward {
+    complete: false,
+    cartons,
+    cartons_in_plant,
+    grams_shipped: shipments.grams(state, shipped),
+    grams_in_plant: grams_left(state, batches),
+    batches: stocks,
+    shipments: shipped,
+    entries,
+    overdrawn_batches: on_way.overdrawn,
+    unbalanced_entries: on_way.unbalanced,
+  }
+}
+
+// Grams that seem to be left may really be some other entry's unexplained weight, and a carton that
+// seems to be in the plant may have left it under another carton's name. An entry that gains weight
+// may also have left out a lot, which has no batch to show it.
+fn Forward.unexplained_weight(self, state: State, is_of_lot: Bool) -> Discrepancies {
+  proved require every stock in @batches { stock.left == stored(state, stock.batch).left }
+  claim every batch: BatchId {
+    result.overdrawn.has(batch)
+      == (state.has_flag(:overdrawn, batch) and @may_be_mistaken_for(state, batch))
+  }
+
+  claim every entry: EntryId {
+    if state.is_valid() {
+      result.unbalanced.has(entry)
+        == ((@may_have_grams_left(state) or is_of_lot) and has_gain(state, entry))
+    }
+  }
+
+  has_grams_left = @batches.any(stock => stock.left.most > 0)
+  var found = Discrepancies {}
+  if has_grams_left {
+    found.overdrawn = state.flagged(Flag.overdrawn)
+  } else if not @cartons_in_plant.is_empty() {
+    found.overdrawn = state.flagged(Flag.overdrawn).filter(batch => is_carton(state, batch))
+  }
+
+  if has_grams_left or is_of_lot { found.unbalanced = discrepancies.gaining_entries(state) }
+  found
 }
 
 fn is_replaced(state: State, stop: Stop) -> Bool {
