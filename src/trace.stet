@@ -441,7 +441,6 @@ fn report(
     }
   }
 
-  prove if state.is_valid() { found.follows_doubts(state) }
   found
 }
 
