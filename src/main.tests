@@ -961,6 +961,18 @@ test "when two stations overdraw a batch between them, both entries are kept and
   })
 }
 
+test "when two loaders scan one carton at the same moment, both shipments are in doubt" {
+  with_four_cartons(() => {
+    tablets = ["tablet-a", "tablet-b"]
+    statuses = simulate(only: [], () => tasks.map_index(2, i => {
+      send_as(tablets[i], "sh{i}/v1", shipping("Seoul Mart", "c3=550")).status()
+    }))
+
+    expect statuses == [201, 201] and flags() == ["overdrawn c3"]
+    expect shipped_in_doubt(recall) == ["sh0/v1 c3", "sh1/v1 c3"]
+  })
+}
+
 test "a correction that races with a settlement is never settled unseen" {
   with_server(() => {
     for name in ["a", "b"] { _ = send("truck/{name}", delivery) }

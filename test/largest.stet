@@ -28,6 +28,8 @@ fn settle_largest_rivals(api: web.Client) {
   expect_size(get(api, "/entries/huge/forward"), "cartons", rivals * lines)
   expect_size(get(api, "/flags?limit=200"), "flags", 200)
   _ = get(api, "/sheet?limit=200")
+  words = "🥬".repeat(200)
+  expect_size(get(api, "/lots/forward?ingredient={words}&lot={words}"), "cartons", rivals * lines)
 
   put(api, "huge", "settled", Version { ..largest_version("settled"), replaces: names })
   expect_size(get(api, "/entries/huge/forward"), "missing_sources", lines)
@@ -74,6 +76,21 @@ fn dispute_corrected_cartons(api: web.Client) {
   expect_size(get(api, "/entries/trays/forward"), "cartons_in_doubt", 2 * lines + 1)
 }
 
+// Each shipping takes as many cartons as a version may, and the last packing's stay in the plant.
+fn ship_the_delivery(api: web.Client) {
+  for i in 0..packings - 1 {
+    takes = batches("carton-{i}", 1)
+    put(api, "ship-{i}", "v1", Version { step: "shipping", takes, customer: "🥬".repeat(200) })
+  }
+
+  recall = get(api, "/lots/forward?ingredient=cabbage&lot=farm%207")
+  expect_size(recall, "shipments", packings - 1)
+  expect_size(recall, "cartons_in_plant", lines)
+  if recall.at("grams_shipped").at("least").int() != (packings - 1) * lines {
+    panic("some grams weren't shipped")
+  }
+}
+
 // One gram too many is taken from the cabbage, so all of its cartons may have come from the spare.
 fn overdraw_the_delivery(api: web.Client) {
   additions: List<Addition> = [Addition { ingredient: "cabbage", lot: "Farm 9", grams: 1 }]
@@ -84,7 +101,9 @@ fn overdraw_the_delivery(api: web.Client) {
   })
 
   put(api, "extra", "v1", Version { step: "packing", takes: Map.of_pairs([("cabbage", 1)]) })
-  expect_size(get(api, "/entries/spare/forward"), "cartons_in_doubt", packings * lines)
+  spare = get(api, "/entries/spare/forward")
+  expect_size(spare, "cartons_in_doubt", packings * lines)
+  expect_size(spare, "shipments_in_doubt", packings - 1)
 }
 
 fn main() {
@@ -101,6 +120,7 @@ fn main() {
   expect_size(get(api, "/batches/cabbage"), "lines", packings + 1)
   expect_size(get(api, "/batches/{recall.at("cartons").item(0).text()}/back"), "ingredients", 1)
   expect_size(get(api, "/flags"), "flags", 0)
+  ship_the_delivery(api)
   close_largest_circle(api)
   overdraw_the_delivery(api)
   repack_corrected_cartons(api)

@@ -40,6 +40,7 @@ pub data Version is json.Json {
   additions: List<Addition> = [],
   makes: Map<Text, Int> = Map(),
   losses: List<Loss> = [],
+  customer: Text? = none,
 }
 
 pub fn put(api: web.Client, entry: Str, name: Str, version: Version) {
@@ -47,7 +48,10 @@ pub fn put(api: web.Client, entry: Str, name: Str, version: Version) {
   _ = api.request("/entries/{entry}/versions/{name}", request)
 }
 
-pub fn get(api: web.Client, path: Url) -> json.Doc { json.parse(api.get(path).body) }
+// A large trace is more than a client takes by default.
+pub fn get(api: web.Client, path: Url) -> json.Doc {
+  json.parse(api.request(path, web.Request { max_body: 64 << 20 }).body)
+}
 
 pub fn expect_size(found: json.Doc, field: Str, size: Int) {
   if found.at(field).items().count() != size { panic("{field} should have {size} items") }
