@@ -59,7 +59,7 @@
   tablet should send a refused version again later.
 - A settlement that an earlier release recorded stays, and can be repeated, even if it names a
   version that hasn't arrived. It covers that version whenever it comes.
-- A shipping makes nothing, so the forward trace of its own entry is empty, with no shipments.
+- A shipping makes nothing, so the forward trace of its own entry has no `cartons` or `shipments`.
 - Customers are kept as typed, and sorted by their bytes, so "Zen" comes before "abc".
 - The spaces that are ignored at the ends of an ingredient or a lot include tabs and line breaks,
   which a scanner may add, but none from outside ASCII.

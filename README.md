@@ -1,8 +1,8 @@
 # Kimchi Batch Sheet
 
 An HTTP service where a kimchi plant's stations fill in one production sheet, in any order. It
-balances each entry and batch to the gram, flags problems for a supervisor, and traces a delivery
-forward to its cartons or a carton back to its ingredients.
+balances each entry and batch to the gram, flags problems for a supervisor, and traces a delivery or
+a supplier's lot forward to its cartons and their customers, or a carton back to its ingredients.
 
 ## Running it
 
@@ -37,12 +37,20 @@ That flags cabbage-7 as overdrawn by 500 g. A correction clears the flag.
       "takes": {"cabbage-7": 20000}, "makes": {"carton-1": 10000, "carton-2": 10000}}'
     call $at/batches/cabbage-7
 
+If the farm recalls its lot, the trace says who got one carton, and that the other is in the plant.
+
+    call -X PUT $at/entries/ship-1/versions/dock.1 --json '{"step": "shipping",
+      "customer": "Seoul Mart", "takes": {"carton-1": 10000}}'
+    call "$at/lots/forward?ingredient=cabbage&lot=Farm%207"
+
 ## Entries
 
-An entry `takes` grams from batches and `makes` new ones, with declared `additions` and `losses`. Its
-`step` is `delivery`, `salting`, `rinsing`, `seasoning` or `packing`. A delivery takes nothing, and
-lists what came as additions. What packing makes are cartons. To trace an ingredient such as salt
-forward, record its delivery and take from that batch.
+An entry `takes` grams from batches and `makes` new ones, with declared `additions` and `losses`.
+Its `step` is `delivery`, `salting`, `rinsing`, `seasoning`, `packing` or `shipping`. A delivery
+takes nothing, and lists what came as additions. What packing makes are cartons. A shipping has a
+`customer`, which no other step has, and only takes, from cartons or any other batch. Its totals
+show all of that as `shipped`. To trace an ingredient such as salt forward, give each addition of it
+a `lot`, or record its delivery and take from that batch.
 
 Tablets choose all names, so they can work offline, and may safely send a version again. Two tablets
 mustn't choose the same name for different versions, so put the tablet's name in it.
@@ -52,7 +60,7 @@ cancels the entry. A version *stands* until it's replaced, and several that stan
 supervisor settles them by sending the right version with all of them in `replaces`. Until then, a
 batch's `least` and `most` weights may differ, and traces follow every rival. All of that entry's
 versions are *unsettled* meanwhile, so a forward trace follows the replaced ones too. Those only add
-to its `cartons_in_doubt`, and to its `rival_entries`, the entries with rivals that it meets.
+to what it has in doubt, and to its `rival_entries`, the entries with rivals that it meets.
 
 | Route | What it does |
 |-|-|
@@ -63,27 +71,41 @@ to its `cartons_in_doubt`, and to its `rival_entries`, the entries with rivals t
 | `GET /batches/:batch` | The grams `made`, `taken` and `left`, and the entries behind them |
 | `GET /flags` | Batches that are `overdrawn`, `made_twice`, `circular` or a `missing_source`, and entries that have `rival_versions` or are `unbalanced`. `?flag=overdrawn` lists one kind. All but `circular` say `since` when |
 | `GET /batches/:batch/forward`, `GET /entries/:entry/forward` | The `cartons` that it reached, and what's left of the batches on the way. An entry whose only standing version is a withdrawal gets 404 `withdrawn` |
+| `GET /lots/forward?ingredient=chili&lot=C-2` | A forward trace from each unsettled version that adds that lot, or 404 `unknown_lot`. Both are needed, and ASCII letter case and spaces at either end are ignored |
 | `GET /batches/:batch/back` | Its `ingredients`, with the whole weight of each delivery or addition |
 | `GET /healthz` | Says that the server is up, and needs no token |
 
 /sheet and /flags come in pages: pass `limit` (up to 200), and the last page's `next` as `from`.
+
+Every forward trace also says where things went.
+
+| Field | What it has |
+|-|-|
+| `shipments` | Each standing shipping version that takes from its `cartons` or `batches`, sorted by `customer`, `entry` and `version`. `takes` has just those batches |
+| `cartons_in_plant` | Those of its `cartons` that may have grams left |
+| `grams_shipped` | The `least` and the `most` in `shipments`, however the rivals are settled |
+| `grams_in_plant` | The `least` and the `most` that's left of its `cartons` and `batches`. One that's overdrawn counts as 0 |
 
 A trace is `complete` only if all of these sorted lists are empty.
 
 | List | In a trace back | In a forward trace |
 |-|-|-|
 | `missing_sources`, `circular_batches` | Those on its way | All on the sheet, since their true source could be any batch |
-| `overdrawn_batches`, `unbalanced_entries` | Those on its way | Those on its way. If any of its `batches` may have grams left, also every overdrawn batch on the sheet, and every entry with a standing version that gives out more than went in |
+| `overdrawn_batches`, `unbalanced_entries` | Those on its way | Those on its way. If any of its `batches` may have grams left, also every overdrawn batch on the sheet, and every entry with a standing version that gives out more than went in. If it has `cartons_in_plant`, every overdrawn carton is listed in any case, and a lot's trace always lists those entries |
+| `unlabelled_entries` | It has none | Only in a lot's trace: the entries with an unsettled version that adds its ingredient with no lot |
 | `cartons_in_doubt` | It has none | The other cartons that unsettled versions lead to, from its start or from what it lists from elsewhere on the sheet |
+| `shipments_in_doubt` | It has none | Whatever else unsettled versions ship of the batches that they lead to in that way. A version can be both here and in `shipments` |
 
-**A wrong scan that leaves the weights agreeing can't be seen.** If a packing uses A but scans B, and
-B has enough left to cover it, A's trace is complete without that carton. Only `batches` count as
-having grams left, so a wrong scan in repacking a carton can be missed too (see NOTES.md).
+**A wrong scan that leaves the weights agreeing can't be seen.** If a packing uses A but scans B,
+and B has enough left to cover it, A's trace is complete without that carton. A carton in the
+plant only makes a trace doubt overdrawn cartons, so it misses a loader who takes that carton but
+scans a batch that isn't one. Unless it's of a lot, it also misses a repacking that leaves that
+carton out. An addition whose lot or ingredient is misspelled counts as another lot.
 
 A name has 1 to 64 ASCII letters, digits or `-_.:`, and begins with a letter or a digit. A weight is
 1 to 1,000,000,000 whole grams. A version can take 1,000 batches and make 1,000, and have 100
-additions and 100 losses, each described in up to 200 characters. An entry can have 10 rivals, and an
-eleventh gets 409 until they're settled.
+additions and 100 losses, each described in up to 200 characters, as a customer is. An entry can
+have 10 rivals, and an eleventh gets 409 until they're settled.
 
 The sheet is held in memory and journaled to disk. With a million cartons it took about 200 MB, and
 tracing all of them at once took 3 s and up to 550 MB more. A trace is never cut short: it gets an
@@ -95,7 +117,16 @@ A forward trace also searches back from each entry that closed a circle, or that
 corrected with a very long history behind it. So does each page of /flags that could have a
 `circular` one. That took 0.1 s for a circle of 10,000 entries, and 3 s for a brine that had been
 reused 150,000 times. A sheet from a release that didn't note those entries is searched once at
-startup, and that release can't then open it.
+startup, and that release can't then open it. Nor can a release from before shipping open a sheet
+that has one.
+
+A lot's trace costs about what a delivery's of the same reach does. Both took 0.2 ms on sheets of
+100,000 versions, and a million shipped cartons took 3 s and 1.1 GB in all. It only does more on a
+sheet that has both many entries with rivals and many versions that ever added its ingredient with
+no lot, when it reads whichever are fewer. To keep it quick, each start notes the standing versions
+that add something with no lot, or give out more than went in. Two million such additions took 6 s,
+130 MB, and 550 MB more meanwhile. If memory is too short, the server logs that and starts without
+them, and traces give the same answers more slowly.
 
 ## What's proved, and what's tested
 
@@ -105,7 +136,8 @@ Nothing checks that as the server runs, so they assume it of a sheet that an ear
 They also assume that a request doesn't run out of time or memory.
 
 Proved of the weights and the flags, for every route:
-- A version's discrepancy is exactly what it takes and adds, less what it makes and loses.
+- A version's discrepancy is exactly what it takes and adds, less what it makes, loses and ships. A
+  shipping that's accepted ships all that it takes, and has none.
 - A batch's stored totals are the sums, over all entries, of the least and the most that their
   standing versions give. However the rivals are settled, its true weights are in those ranges, and
   they're exact if no entry that mentions it has rivals.
@@ -116,16 +148,23 @@ Proved of the weights and the flags, for every route:
 
 Proved of the traces:
 - A forward trace's `cartons` include all that can be reached through standing versions, from its
-  batch or from any of its entry's rivals. A trace back includes every batch on the way, and all
-  that their makers added.
-- A forward trace lists, as certain or as in doubt, every carton that unsettled versions lead to
-  from its start, or from a missing source or circular batch that it lists. If it may have grams
-  left, that also goes for every overdrawn batch, and every entry that gives out more than went in.
+  batch, from any of its entry's rivals, or from any standing version that adds its lot. Its
+  `shipments` include all that standing versions ship of its cartons and batches, with the customer
+  and the grams. Its `cartons_in_plant` are just those cartons that may have grams left.
+- A trace back includes every batch on the way, and all that their makers added.
+- A forward trace lists, as certain or as in doubt, every carton and shipment that unsettled
+  versions lead to from its start, or from a missing source or circular batch that it lists. That
+  also goes for each overdrawn batch and each entry that gives out more than went in, where the last
+  table above has it list them from elsewhere on the sheet.
+- A lot's trace starts from every unsettled version that adds the lot. It also follows each one that
+  adds the ingredient with no lot, lists its entry, and is then incomplete. Which spellings count as
+  the same is only tested.
 - There's a trace for just those batches and entries that a standing version mentions, except that
-  an entry is refused if its only standing version is a withdrawal.
-- A trace is complete just when the lists in the table above are empty. It lists exactly the missing
-  sources, overdrawn batches and unbalanced entries that the table says, and a batch of each circle
-  that it should. Its `entries` include all that are on its way.
+  an entry is refused if its only standing version is a withdrawal. There's one for just those lots
+  that an unsettled version adds.
+- A trace is complete just when the lists in the last table above are empty. It lists exactly the
+  missing sources, overdrawn batches and unbalanced entries which that table says, and a batch of
+  each circle that it should. Its `entries` include all that are on its way.
 
 Proved of recording:
 - `record` accepts a version that makes sense, whether or not it balances and its sources are
@@ -143,17 +182,19 @@ Proved of recording:
 
 Only tested, against a model that tries every way of settling the rivals: that a trace lists nothing
 extra, and so reports no circle where there's none; that it lists all of a circle's batches; its
-`rival_entries`, what's `left` and the order of its lists; and which error a refusal gets.
+`rival_entries`, what's `left`, `grams_shipped`, `grams_in_plant` and the order of its lists; and
+which error a refusal gets.
 
 Only tested, against drawn histories of what really happened: that one wrong scan, or one source or
 product left out, never leaves a carton out of a complete trace if it shows in the weights. Those
-histories have no repacking.
+histories have no repacking. Also, that a shipment is still listed if its loader scanned a carton
+that another shipping takes whole.
 
 Only tested, on the whole server: that the routes pass on what was sent and reply with what was
 worked out, including their JSON, pages and 404s; that /flags has the `circular` batches that traces
 report; sign-in; when a flag was raised; the limit on rivals; races, crashes and disk faults; and
 that the largest entries, late entries with long histories behind them, and large traces fit in a
-request's limits.
+request's limits. The times above were measured by hand.
 
 The trace of six million cartons is too slow for `stet test --scripts`. After `stet build`, run:
 
