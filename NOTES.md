@@ -1,11 +1,10 @@
 # Notes
 
 ## Open questions about the spec
-- **Should a lot that nobody wrote down still get 404 if its ingredient was added with no lot?** It
-  does, as the ticket's case 5 says. So `unknown_lot` doesn't show that the lot was never used.
-- **Should a trace list the unpacked batches that are in doubt?** Only cartons and shipments are. So
-  if only a replaced rival adds a lot, and nothing from it is packed or shipped yet, the lot's trace
-  is complete, and just its `rival_entries` shows that the lot may be in the plant.
+- **Should a lot's trace doubt a gain that's within the tolerance?** It doesn't, since the ticket
+  says that drift alone makes no trace incomplete, and rule 9 was changed to match. But an addition
+  that was left out looks like drift if it's small enough. With `TOLERANCE=20`, a seasoning that
+  doesn't mention its 15 g of a recalled spice is in no list, and that lot's trace can be complete.
 
 ## What must always hold
 1. Every gram is accounted for. What goes into an entry or a batch equals what comes out, is
@@ -15,7 +14,8 @@
    leads to.
 3. A trace never says that it's complete while a source that could matter to it is missing, or is
    hidden by a circle of batches. Nor does it while it has a carton or a shipment in doubt, or an
-   overdrawn batch or an unbalanced entry on its way.
+   overdrawn batch or an unbalanced entry on its way. An entry is unbalanced if one of its standing
+   versions is beyond the tolerance, in either direction.
 4. What a station recorded is never lost or rewritten, even if its source is missing or overdrawn.
 5. The order in which entries arrive makes no difference, apart from the 409s below, and neither
    does sending one twice.
@@ -25,7 +25,9 @@
 8. No settlement is recorded that names a version which hasn't arrived.
 9. A lot's trace leaves out no carton or shipment that comes from an unsettled version which adds
    that lot. It's never complete while an unsettled version adds that ingredient with no lot, or an
-   entry gives out more than went in.
+   entry gives out more than went in by more than the tolerance.
+10. A discrepancy beyond the tolerance is always flagged.
+11. Changing the tolerance changes nothing that was recorded, and at 0 every gram counts.
 
 ## Other rules
 - Versions that say the same thing under different names are still rivals.
@@ -49,8 +51,10 @@
   it's put right. A trace back is only marked by one on its way.
 - A source that only some of an entry's rivals make counts as missing, since the others may win.
 - A trace may mix the rivals of one entry, so it can list more cartons than any one settlement gives.
-- If one of an entry's rivals gives out more than went in, the cartons of all of them are in doubt.
+- If one of an entry's rivals gains more than the tolerance, the cartons of all of them are in doubt.
   A carton that's overdrawn is in doubt itself, along with what it was repacked into.
+- An entry that's only unbalanced by a loss isn't doubted, even if a rival gains within the tolerance.
+- An entry's flag shows the exact discrepancy of each standing version, even one that only drifts.
 - Entries whose batches come from each other in a circle are kept, since either may be the wrong
   one.
 - The order of arrival only decides which version gets 409: the second under one name, a settlement
