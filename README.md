@@ -102,6 +102,13 @@ plant only makes a trace doubt overdrawn cartons, so it misses a loader who take
 scans a batch that isn't one. Unless it's of a lot, it also misses a repacking that leaves that
 carton out. An addition whose lot or ingredient is misspelled counts as another lot.
 
+**`unknown_lot` doesn't show that a lot was never used.** It only says that no unsettled version
+adds it. The lot may have been misspelled, left out, or added with no lot.
+
+**Settle a trace's `rival_entries` before you release unpacked stock.** A trace lists the cartons
+and the shipments that are in doubt, but not the unpacked batches. So if only a replaced rival adds
+a lot, and nothing from it is packed or shipped yet, that lot's trace can still be complete.
+
 A name has 1 to 64 ASCII letters, digits or `-_.:`, and begins with a letter or a digit. A weight is
 1 to 1,000,000,000 whole grams. A version can take 1,000 batches and make 1,000, and have 100
 additions and 100 losses, each described in up to 200 characters, as a customer is. An entry can
