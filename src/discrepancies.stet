@@ -1,11 +1,32 @@
 // Weights that don't agree, which is how a wrong scan or a batch that was left out shows.
+//
+// The sheet stores an `unbalanced` flag for any discrepancy at all, and the tolerance is applied as
+// it's read. So a new tolerance changes nothing that's saved, not even when a flag was raised.
 import ./omissions
 import ./state { stands, State, VersionKey }
-import ./work { BatchId, EntryId, merged }
+import ./work { BatchId, EntryId, merged, Tolerance }
 
 pub data Discrepancies { overdrawn: List<BatchId> = [], unbalanced: List<EntryId> = [] }
 
 pub fn Discrepancies.is_empty(self) -> Bool { @overdrawn.is_empty() and @unbalanced.is_empty() }
+
+// Whether one of its standing versions is out by more than the tolerance.
+pub spec fn is_beyond(state: State, entry: EntryId, tolerance: Tolerance) -> Bool {
+  any key: VersionKey {
+    key.0 == entry
+      and stands(state.versions, key)
+      and state.versions.row(key) is some(version)
+      and version.work.is_beyond(tolerance)
+  }
+}
+
+pub fn is_unbalanced(state: State, entry: EntryId, tolerance: Tolerance) -> Bool {
+  claim if state.is_valid() { result == is_beyond(state, entry, tolerance) }
+
+  state.is_flagged(:unbalanced, entry)
+    and state.standing(entry)
+      .any(key => state.version(key).work.totals().discrepancy.abs() > tolerance)
+}
 
 pub fn among(state: State, batches: [BatchId], entries: [EntryId]) -> Discrepancies {
   claim every batch: BatchId {

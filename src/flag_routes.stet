@@ -1,16 +1,18 @@
 // The supervisor's list of flags.
 import json { Json }
+import settings
 import server/http { Request, Response }
 import server/store
 import server/verbs { Verbs }
 import ./access { Reader }
 import ./balance { Range }
 import ./circles
+import ./discrepancies
 import ./flags { Flag }
 import ./reading
 import ./state { FlagKey, State }
 import ./walking { batches_among }
-import ./work { BatchId, EntryId, VersionId }
+import ./work { BatchId, EntryId, Tolerance, VersionId }
 
 pub fn add_routes(edit router: http.Router<Text>) {
   router.with(reading.unbounded(), group => group.read("GET /flags", list_flags))
@@ -36,13 +38,21 @@ type PageSize = Int where 1 <= it <= 200
 data Wanted is http.Query { flag: Flag? = none, from: Text = "", limit: PageSize = 50 }
 
 fn list_flags(_: Reader, request: Request, wanted: Wanted) -> Response {
+  tolerance: Tolerance = settings.Given<Tolerance>.get()
   reading.reply(request, state => {
     listed = if may_show_circles(state, wanted) { with_circles(state) } else { copy state.flags }
     var rows = listed.all()
     if wanted.flag is some(flag) { rows = rows.under(flag.name) }
-    page = rows.page<FlagView>(wanted.from, wanted.limit, (key, at) => view(state, key, at))
+    page = rows.page<FlagView>(wanted.from, wanted.limit, (key, at) => {
+      if is_drift(state, key, tolerance) { none } else { view(state, key, at) }
+    })
+
     FlagsPage { flags: page.items, next: page.next }
   })
+}
+
+fn is_drift(state: State, key: FlagKey, tolerance: Tolerance) -> Bool {
+  key.0 == Flag.unbalanced.name and not discrepancies.is_unbalanced(state, key.1, tolerance)
 }
 
 // The search for circles can be slow. Their flags sort first, so a page that has passed a stored

@@ -15,6 +15,7 @@ import ./flag_routes
 import ./omissions
 import ./state { database }
 import ./trace_routes
+import ./work { max_tolerance, Tolerance }
 
 fn add_routes(edit router: http.Router<Text>) {
   entry_routes.add_routes(edit router)
@@ -44,11 +45,12 @@ fn main() {
   host = settings.host("HOST") else "127.0.0.1"
   port = settings.port("PORT") else 8080
   roster = access.read_roster()
+  tolerance: Tolerance = settings.int("TOLERANCE", min: 0, max: max_tolerance) else 0
   http_config = http.Config { max_body: 1 << 20, logged_params: ["entry", "version"] }
 
   // Check the settings first, since opening the data may upgrade it, and that can't be undone.
   http_config.validate(host)
-  with saved_state.Store = database.open() {
+  with saved_state.Store = database.open(), settings.Given = settings.give(tolerance) {
     upgrade_sheet()
     find_omissions()
     cores.each(config.core_count(port), _ => {

@@ -881,6 +881,105 @@ test "a rival that adds the lot is a start, and once it's replaced it only leads
   })
 }
 
+fn pack_with(c2: Int) -> Text { step("packing", "M=1100", "c1=550 c2={c2}") }
+
+// Two deliveries, of which the first is all seasoned with chili of lot C-2 to make M.
+fn send_seasoned() {
+  for (at, body) in [
+    ("truck-a/v1", delivery_of("A")),
+    ("truck-b/v1", delivery_of("B").replace("Farm 7", "Farm 8")),
+    ("s1/v1", seasoning("M", chili("C-2"))),
+  ] {
+    expect send(at, body.replace("배추", "cabbage")).status() == 201
+  }
+}
+
+fn with_tolerance_of_20(scene: fn()) {
+  with_server(() => {
+    start(["TOLERANCE=20"])
+    send_seasoned()
+    scene()
+  })
+}
+
+test "drift isn't flagged, but totals and lines still show it" {
+  with_tolerance_of_20(() => {
+    expect send("p1/v1", pack_with(c2: 530)).int_at("totals.discrepancy") == 20
+    expect get("/batches/M").json_at("lines.1")
+      == `{"entry":"p1","version":"v1","step":"packing","made":0,"taken":1100,"discrepancy":20}`
+    expect flags() == []
+  })
+}
+
+test "an entry that loses a gram more than the tolerance is unbalanced, until it's corrected" {
+  with_tolerance_of_20(() => {
+    _ = send("p1/v1", pack_with(c2: 529))
+    expect flags() == ["unbalanced p1"]
+
+    _ = send("p1/v2", replacing(`"v1"`, pack_with(c2: 545)))
+    expect flags() == []
+  })
+}
+
+test "an entry may gain as much as the tolerance, and no more" {
+  with_tolerance_of_20(() => {
+    expect send("p1/v1", pack_with(c2: 570)).int_at("totals.discrepancy") == -20
+    expect flags() == []
+
+    _ = send("p1/v2", replacing(`"v1"`, pack_with(c2: 571)))
+    expect flags() == ["unbalanced p1"]
+  })
+}
+
+test "each rival has the whole tolerance, and a flag dates from the first drift" {
+  with_tolerance_of_20(() => {
+    drifted = send("p1/a.1", pack_with(c2: 545)).text_at("received")
+    _ = send("p1/b.1", pack_with(c2: 535))
+    expect flags() == ["rival_versions p1"]
+
+    wait(1h)
+    _ = send("p1/c.1", pack_with(c2: 500))
+    expect flags() == ["rival_versions p1", "unbalanced p1"]
+    expect get("/flags").text_at("flags.1.since") == drifted
+    expect get("/flags").int_at("flags.1.standing.0.discrepancy") == 5
+  })
+}
+
+test "a batch that's overdrawn by a gram is overdrawn, whatever the tolerance" {
+  with_tolerance_of_20(() => {
+    _ = send("p1/v1", step("packing", "M=1101", "c1=550 c2=550"))
+    expect flags() == ["overdrawn M"]
+  })
+}
+
+test "the tolerance can be raised and lowered, and nothing that's saved changes" {
+  with_server(() => {
+    send_seasoned()
+    _ = send("p1/v1", pack_with(c2: 530))
+    expect flags() == ["unbalanced p1"]
+    (flagged, sheet) = (get("/flags").body, get("/sheet").body)
+
+    for tolerance in [20, 19, 10_000, 0] {
+      wait(1h)
+      start(["TOLERANCE={tolerance}"])
+      expect if tolerance >= 20 { flags() == [] } else { get("/flags").body == flagged }
+      expect get("/sheet").body == sheet
+    }
+  })
+}
+
+test "the server doesn't start with a tolerance that isn't 0 to 10,000 whole grams" {
+  with_server(() => {
+    kill()
+    for value in ["-1", "2.5", "10001", "20g"] {
+      ended = run_command("TOLERANCE={value}")
+      expect ended.exit_code == 2
+        and ended.stderr.contains("TOLERANCE")
+        and ended.stderr.contains("0 to 10000")
+    }
+  })
+}
+
 // Each flag, and the list in which a trace reports the same thing.
 const reported_in: List<(Text, Text)> = [
   ("circular", "circular_batches"),

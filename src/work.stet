@@ -80,19 +80,29 @@ pub data Totals is Json {
   discrepancy: Int,
 }
 
+// How far a version's discrepancy may be from 0, in grams, and still be put down to the scales.
+pub const max_tolerance = 10_000
+pub type Tolerance = Int where 0 <= it <= max_tolerance
+
 spec fn Work.shipped(self) -> Int {
   if @step is :shipping { @takes.entry_list().sum(line => line.value) } else { 0 }
 }
 
-pub spec fn Work.is_balanced(self) -> Bool {
+spec fn Work.went_in(self) -> Int {
   @takes.entry_list().sum(line => line.value) + @additions.sum(addition => addition.grams)
-    == @makes.entry_list().sum(line => line.value) + @losses.sum(loss => loss.grams) + @shipped()
 }
 
-pub spec fn Work.gains_weight(self) -> Bool {
-  @takes.entry_list().sum(line => line.value) + @additions.sum(addition => addition.grams)
-    < @makes.entry_list().sum(line => line.value) + @losses.sum(loss => loss.grams) + @shipped()
+spec fn Work.came_out(self) -> Int {
+  @makes.entry_list().sum(line => line.value) + @losses.sum(loss => loss.grams) + @shipped()
 }
+
+pub spec fn Work.is_balanced(self) -> Bool { @went_in() == @came_out() }
+
+pub spec fn Work.is_beyond(self, tolerance: Tolerance) -> Bool {
+  @went_in() > @came_out() + tolerance or @came_out() > @went_in() + tolerance
+}
+
+pub spec fn Work.gains_weight(self) -> Bool { @came_out() > @went_in() }
 
 pub fn Work.totals(self) -> Totals {
   claim result.taken == @takes.values().sum() and result.made == @makes.values().sum()
@@ -102,6 +112,7 @@ pub fn Work.totals(self) -> Totals {
   claim result.taken + result.added
     == result.made + result.lost + result.shipped + result.discrepancy
   claim if @step is :shipping and @makes_sense() { result.discrepancy == 0 }
+  claim result.discrepancy == @went_in() - @came_out()
   claim (result.discrepancy == 0) == @is_balanced()
   claim (result.discrepancy < 0) == @gains_weight()
 
