@@ -28,44 +28,51 @@ pub fn is_unbalanced(state: State, entry: EntryId, tolerance: Tolerance) -> Bool
       .any(key => state.version(key).work.totals().discrepancy.abs() > tolerance)
 }
 
-pub fn among(state: State, batches: [BatchId], entries: [EntryId]) -> Discrepancies {
+pub fn among(
+  state: State,
+  batches: [BatchId],
+  entries: [EntryId],
+  tolerance: Tolerance,
+) -> Discrepancies {
   claim every batch: BatchId {
     result.overdrawn.has(batch) == (batches.has(batch) and state.has_flag(:overdrawn, batch))
   }
 
   claim every entry: EntryId {
-    result.unbalanced.has(entry) == (entries.has(entry) and state.has_flag(:unbalanced, entry))
+    if state.is_valid() {
+      result.unbalanced.has(entry) == (entries.has(entry) and is_beyond(state, entry, tolerance))
+    }
   }
 
   Discrepancies {
     overdrawn: batches.filter(batch => state.is_flagged(:overdrawn, batch)),
-    unbalanced: entries.filter(entry => state.is_flagged(:unbalanced, entry)),
+    unbalanced: entries.filter(entry => is_unbalanced(state, entry, tolerance)),
   }
 }
 
-// Whether one of its standing versions gives out more than went in.
-pub spec fn has_gain(state: State, entry: EntryId) -> Bool {
+// Whether one of its standing versions gives out more than went in, by more than the tolerance.
+pub spec fn has_gain(state: State, entry: EntryId, tolerance: Tolerance) -> Bool {
   any key: VersionKey {
     key.0 == entry
       and stands(state.versions, key)
       and state.versions.row(key) is some(version)
-      and version.work.gains_weight()
+      and version.work.gains_over(tolerance)
   }
 }
 
 // The entries, anywhere on the sheet, in which weight has come from something that nobody named.
-pub fn gaining_entries(state: State) -> List<EntryId> {
+pub fn gaining_entries(state: State, tolerance: Tolerance) -> List<EntryId> {
   claim every entry: EntryId {
-    if state.is_valid() { result.has(entry) == has_gain(state, entry) }
+    if state.is_valid() { result.has(entry) == has_gain(state, entry, tolerance) }
   }
 
-  omissions.may_gain(state).filter(entry => gains_weight(state, entry))
+  omissions.may_gain(state).filter(entry => gains_weight(state, entry, tolerance))
 }
 
-fn gains_weight(state: State, entry: EntryId) -> Bool {
-  claim result == has_gain(state, entry)
+fn gains_weight(state: State, entry: EntryId, tolerance: Tolerance) -> Bool {
+  claim result == has_gain(state, entry, tolerance)
 
-  state.standing(entry).any(key => state.version(key).work.totals().discrepancy < 0)
+  state.standing(entry).any(key => state.version(key).work.totals().discrepancy < -tolerance)
 }
 
 pub fn Discrepancies.union(self, other: Discrepancies) -> Discrepancies {

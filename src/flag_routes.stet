@@ -1,6 +1,5 @@
 // The supervisor's list of flags.
 import json { Json }
-import settings
 import server/http { Request, Response }
 import server/store
 import server/verbs { Verbs }
@@ -38,7 +37,7 @@ type PageSize = Int where 1 <= it <= 200
 data Wanted is http.Query { flag: Flag? = none, from: Text = "", limit: PageSize = 50 }
 
 fn list_flags(_: Reader, request: Request, wanted: Wanted) -> Response {
-  tolerance: Tolerance = settings.Given<Tolerance>.get()
+  tolerance = reading.tolerance()
   reading.reply(request, state => {
     listed = if may_show_circles(state, wanted) { with_circles(state) } else { copy state.flags }
     var rows = listed.all()

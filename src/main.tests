@@ -902,12 +902,21 @@ fn with_tolerance_of_20(scene: fn()) {
   })
 }
 
-test "drift isn't flagged, but totals and lines still show it" {
+// The forward traces of truck-a and of the chili, and c2's trace back.
+fn three_traces() -> List<Text> {
+  ["/entries/truck-a/forward", recall, "/batches/c2/back"].map(path => {
+    outline(path, ["unbalanced_entries"]).join(", ")
+  })
+}
+
+const all_complete: List<Text> = ["complete", "complete", "complete"]
+
+test "drift isn't flagged and leaves traces complete, but totals and lines still show it" {
   with_tolerance_of_20(() => {
     expect send("p1/v1", pack_with(c2: 530)).int_at("totals.discrepancy") == 20
     expect get("/batches/M").json_at("lines.1")
       == `{"entry":"p1","version":"v1","step":"packing","made":0,"taken":1100,"discrepancy":20}`
-    expect flags() == []
+    expect flags() == [] and three_traces() == all_complete
   })
 }
 
@@ -915,19 +924,23 @@ test "an entry that loses a gram more than the tolerance is unbalanced, until it
   with_tolerance_of_20(() => {
     _ = send("p1/v1", pack_with(c2: 529))
     expect flags() == ["unbalanced p1"]
+    expect three_traces().all(trace => trace == "incomplete, unbalanced_entries p1")
 
     _ = send("p1/v2", replacing(`"v1"`, pack_with(c2: 545)))
-    expect flags() == []
+    expect flags() == [] and three_traces() == all_complete
   })
 }
 
 test "an entry may gain as much as the tolerance, and no more" {
   with_tolerance_of_20(() => {
     expect send("p1/v1", pack_with(c2: 570)).int_at("totals.discrepancy") == -20
-    expect flags() == []
+    expect flags() == [] and three_traces() == all_complete
+    expect forward_outline("truck-b") == ["complete"]
 
     _ = send("p1/v2", replacing(`"v1"`, pack_with(c2: 571)))
     expect flags() == ["unbalanced p1"]
+    expect forward_outline("truck-b")
+      == ["incomplete", "cartons_in_doubt c1 c2", "unbalanced_entries p1"]
   })
 }
 
@@ -945,10 +958,20 @@ test "each rival has the whole tolerance, and a flag dates from the first drift"
   })
 }
 
+test "an entry that's only unbalanced by a loss isn't doubted for a rival's drift" {
+  with_tolerance_of_20(() => {
+    _ = send("p1/a.1", pack_with(c2: 500))
+    _ = send("p1/b.1", pack_with(c2: 570))
+    expect flags() == ["rival_versions p1", "unbalanced p1"]
+    expect outline_of("/batches/B/forward") == ["complete"]
+  })
+}
+
 test "a batch that's overdrawn by a gram is overdrawn, whatever the tolerance" {
   with_tolerance_of_20(() => {
     _ = send("p1/v1", step("packing", "M=1101", "c1=550 c2=550"))
     expect flags() == ["overdrawn M"]
+      and back_outline("c2") == ["incomplete", "overdrawn_batches M"]
   })
 }
 
@@ -963,6 +986,7 @@ test "the tolerance can be raised and lowered, and nothing that's saved changes"
       wait(1h)
       start(["TOLERANCE={tolerance}"])
       expect if tolerance >= 20 { flags() == [] } else { get("/flags").body == flagged }
+      expect (three_traces() == all_complete) == (tolerance >= 20)
       expect get("/sheet").body == sheet
     }
   })

@@ -43,7 +43,7 @@ pub spec fn Omissions.are_filled(self) -> Bool { @filled.row(0) is not none }
 // If this version stands, it's in each table that it should be.
 pub spec fn is_noted(state: State, key: VersionKey) -> Bool {
   if stands(state.versions, key) and state.versions.row(key) is some(version) {
-    (if version.work.gains_weight() { state.omissions.gains.row(key) is not none })
+    (if version.work.gains_over(0) { state.omissions.gains.row(key) is not none })
       and if (any added in version.work.additions { added.lot is none }) {
         identical(state.omissions.unlabelled.row(key), some(version))
       }
@@ -103,7 +103,7 @@ fn note_if_standing(edit state: State, key: VersionKey) {
 // These include every entry that has a standing version which gives out more than went in.
 pub fn may_gain(state: State) -> List<EntryId> {
   claim every entry: EntryId {
-    if state.is_valid() and has_gain(state, entry) { result.has(entry) }
+    if state.is_valid() and has_gain(state, entry, 0) { result.has(entry) }
   }
 
   if not state.omissions.filled.has(0) { return state.flagged(Flag.unbalanced) }

@@ -3,9 +3,10 @@
 import random
 import ./access { station_role }
 import ./balance { Range }
+import ./discrepancies
 import ./shipments { Shipment }
 import ./trace
-import ./work { Addition, Grams, Loss, Step, Work }
+import ./work { Addition, Grams, Loss, Step, Tolerance, Work }
 
 const entry_names: List<Text> = ["e0", "e1", "e2", "e3", "e4"]
 const version_names: List<Text> = ["v0", "v1", "v2", "v3"]
@@ -28,6 +29,7 @@ const lots: List<(Text, Text)> = [
 ]
 
 const customers: List<Text> = ["Seoul Mart", "Busan Deli"]
+const tolerances: List<Tolerance> = [0, 1, 2, 10_000]
 
 data Sent { entry: Text, name: Text, role: Int, version: Version }
 
@@ -199,8 +201,8 @@ fn gain(sent: Sent) -> Int {
   batch_names.sum(batch => made([sent], batch) - taken([sent], batch)) + lost - added
 }
 
-fn is_unbalanced(versions: [Sent], entry: Str) -> Bool {
-  versions.any(sent => sent.entry == entry and gain(sent) != 0)
+fn is_unbalanced(versions: [Sent], entry: Str, tolerance: Int) -> Bool {
+  versions.any(sent => sent.entry == entry and not (-tolerance <= gain(sent) <= tolerance))
 }
 
 // The batches that hold some of `start`, including itself.
@@ -246,7 +248,11 @@ fn expect_weights_and_flags(state: State, sheet: [Sent]) {
   for entry in entry_names {
     rivals = standing(sheet).filter(sent => sent.entry == entry)
     expect state.is_flagged(:rival_versions, entry) == (rivals.size > 1)
-    expect state.is_flagged(:unbalanced, entry) == is_unbalanced(rivals, entry)
+    expect state.is_flagged(:unbalanced, entry) == is_unbalanced(rivals, entry, 0)
+    for tolerance in tolerances {
+      expect discrepancies.is_unbalanced(state, entry, tolerance)
+        == is_unbalanced(rivals, entry, tolerance)
+    }
   }
 }
 
@@ -310,7 +316,7 @@ fn expect_shipments(forward: trace.Forward, sheet: [Sent], reached: [Text], doub
   })
 }
 
-fn expect_forward(forward: trace.Forward, sheet: [Sent], first: Start) {
+fn expect_forward(forward: trace.Forward, sheet: [Sent], first: Start, tolerance: Int) {
   (ways, versions, possible) = (settlements(sheet), standing(sheet), unsettled(sheet))
   (starts, sources) = (first.batches_among(versions), first.batches_among(possible))
   for start in starts {
@@ -360,11 +366,11 @@ fn expect_forward(forward: trace.Forward, sheet: [Sent], first: Start) {
 
   gainers = entry_names.filter(entry => {
     (has_left or first is :lot(_, _))
-      and versions.any(sent => sent.entry == entry and gain(sent) > 0)
+      and versions.any(sent => sent.entry == entry and gain(sent) > tolerance)
   })
 
   unbalanced = entry_names.filter(entry => {
-    gainers.has(entry) or (entries.has(entry) and is_unbalanced(versions, entry))
+    gainers.has(entry) or (entries.has(entry) and is_unbalanced(versions, entry, tolerance))
   })
 
   expect forward.overdrawn_batches == overdrawn and forward.unbalanced_entries == unbalanced
@@ -392,7 +398,7 @@ fn expect_forward(forward: trace.Forward, sheet: [Sent], first: Start) {
       and forward.shipments_in_doubt.is_empty())
 }
 
-fn expect_back(back: trace.Back, sheet: [Sent], start: Str) {
+fn expect_back(back: trace.Back, sheet: [Sent], start: Str, tolerance: Int) {
   (ways, versions) = (settlements(sheet), standing(sheet))
   missing = batch_names.filter(batch => is_missing(ways, batch))
   ancestors = batch_names.filter(batch => descendants(versions, batch).has(start))
@@ -412,7 +418,7 @@ fn expect_back(back: trace.Back, sheet: [Sent], start: Str) {
   expect back.entries == entries and back.rival_entries == rivals_among(versions, entries)
 
   overdrawn = ancestors.filter(batch => is_overdrawn(ways, batch))
-  unbalanced = entries.filter(entry => is_unbalanced(versions, entry))
+  unbalanced = entries.filter(entry => is_unbalanced(versions, entry, tolerance))
   expect back.overdrawn_batches == overdrawn and back.unbalanced_entries == unbalanced
   expect back.complete
     == (back.missing_sources.is_empty() and (circular + overdrawn + unbalanced).is_empty())
@@ -423,33 +429,34 @@ fn is_withdrawn(sheet: [Sent], entry: Str) -> Bool {
     == [:withdrawal]
 }
 
-fn expect_traces(state: State, sheet: [Sent]) {
+fn expect_traces(state: State, sheet: [Sent], tolerance: Tolerance) {
   versions = standing(sheet)
   for batch in batch_names {
     is_mentioned = made(versions, batch) + taken(versions, batch) > 0
-    (forward, back) = (trace.forward_from_batch(state, batch), trace.back_from_batch(state, batch))
+    forward = trace.forward_from_batch(state, batch, tolerance)
+    back = trace.back_from_batch(state, batch, tolerance)
     expect (forward is not none) == is_mentioned and (back is not none) == is_mentioned
-    if forward is some(found) { expect_forward(found, sheet, :batch(batch)) }
-    if back is some(found) { expect_back(found, sheet, batch) }
+    if forward is some(found) { expect_forward(found, sheet, :batch(batch), tolerance) }
+    if back is some(found) { expect_back(found, sheet, batch, tolerance) }
   }
 
   for entry in entry_names {
     rivals = versions.filter(sent => sent.entry == entry)
     if is_withdrawn(sheet, entry) {
-      expect trace.forward_from_entry(state, entry) fails error.Error { status: 404, .. }
+      expect trace.forward_from_entry(state, entry, tolerance) fails error.Error { status: 404, .. }
       continue
     }
 
-    forward = trace.forward_from_entry(state, entry)
+    forward = trace.forward_from_entry(state, entry, tolerance)
     expect (forward is none) == rivals.is_empty()
-    if forward is some(found) { expect_forward(found, sheet, :entry(entry)) }
+    if forward is some(found) { expect_forward(found, sheet, :entry(entry), tolerance) }
   }
 
   for (ingredient, lot) in lots {
-    forward = trace.forward_from_lot(state, (ingredient, lot))
+    forward = trace.forward_from_lot(state, (ingredient, lot), tolerance)
     start = Start.lot(ingredient, lot)
     expect (forward is none) == start.versions_among(unsettled(sheet)).is_empty()
-    if forward is some(found) { expect_forward(found, sheet, start) }
+    if forward is some(found) { expect_forward(found, sheet, start, tolerance) }
   }
 }
 
@@ -477,7 +484,7 @@ test "traces match the model" (seed: u64) {
     _ = send(edit state, sent)
   }
 
-  expect_traces(state, sheet)
+  expect_traces(state, sheet, each(tolerances))
 }
 
 fn expect_all_listed(forward: trace.Forward, versions: [Sent], start: Str) {
@@ -499,20 +506,22 @@ test "a forward trace lists every carton and shipment that unsettled versions le
   sheet = random_sheet(edit rng)
   for sent in sheet { _ = send(edit state, sent) }
 
-  versions = unsettled(sheet)
+  (versions, tolerance) = (unsettled(sheet), each(tolerances))
   for batch in batch_names {
-    forward = trace.forward_from_batch(state, batch) else continue
+    forward = trace.forward_from_batch(state, batch, tolerance) else continue
     expect_all_listed(forward, versions, batch)
   }
 
   for sent in versions.filter(sent => not is_withdrawn(sheet, sent.entry)) {
-    forward = trace.forward_from_entry(state, sent.entry) else panic("an entry has no trace")
+    forward =
+      trace.forward_from_entry(state, sent.entry, tolerance) else panic("an entry has no trace")
     for batch, _ in sent.version.work.makes { expect_all_listed(forward, versions, batch) }
   }
 
   for (ingredient, lot) in lots {
     for batch in Start.lot(ingredient, lot).batches_among(versions) {
-      forward = trace.forward_from_lot(state, (ingredient, lot)) else panic("a lot has no trace")
+      forward =
+        trace.forward_from_lot(state, (ingredient, lot), tolerance) else panic("a lot has no trace")
       expect_all_listed(forward, versions, batch)
     }
   }
@@ -525,13 +534,17 @@ test "withdrawing an entry never turns a trace that had cartons into an all-clea
 
   entry = entry_names[each(0..entry_names.size)]
   if is_withdrawn(sheet, entry) { return }
-  before = trace.forward_from_entry(state, entry) else return
+  tolerance = each(tolerances)
+  before = trace.forward_from_entry(state, entry, tolerance) else return
   replaces = Set.of(state.standing(entry).map(key => copy key.1))
   for i in 0..each(1, 2) {
     _ = send(edit state, sent_of(entry, "w{i}", replaces, Work { step: :withdrawal }))
   }
 
-  after = trace.forward_from_entry(state, entry) catch error.Error { status: 404, .. } { return }
+  after = trace.forward_from_entry(state, entry, tolerance) catch error.Error { status: 404, .. } {
+    return
+  }
+
   expect before.cartons.is_empty() or after?.complete == false
 }
 

@@ -3,7 +3,7 @@ import error
 import json { Json }
 import ./balance { Range }
 import ./circles { goes_round }
-import ./discrepancies { Discrepancies, has_gain }
+import ./discrepancies { Discrepancies, has_gain, is_beyond }
 import ./flags { Flag }
 import ./guarantees { is_missing, is_on_sheet }
 import ./ledger { has_rivals, stored }
@@ -11,7 +11,7 @@ import ./omissions
 import ./shipments { Shipment, ships }
 import ./state { stands, State, VersionKey }
 import ./walking { batches_among, entries_among, is_closed, Stop, versions_among, walk }
-import ./work { BatchId, Description, EntryId, Grams, Lot, merged, Step, VersionId }
+import ./work { BatchId, Description, EntryId, Grams, Lot, merged, Step, Tolerance, VersionId }
 
 // Whether some standing version takes from one batch and makes the other.
 spec fn feeds(state: State, source: BatchId, product: BatchId) -> Bool {
@@ -140,7 +140,7 @@ spec fn Forward.follows_entry(self, state: State, entry: EntryId) -> Bool {
 }
 
 // It follows each gap, and the unexplained weight that may have come from it.
-spec fn Forward.follows_doubts(self, state: State) -> Bool {
+spec fn Forward.follows_doubts(self, state: State, tolerance: Tolerance) -> Bool {
   (every batch: BatchId {
     if @missing_sources.has(batch)
         or @circular_batches.has(batch)
@@ -149,7 +149,9 @@ spec fn Forward.follows_doubts(self, state: State) -> Bool {
     }
   })
     and every entry: EntryId {
-      if @may_be_left_out(state) and has_gain(state, entry) { @follows_entry(state, entry) }
+      if @may_be_left_out(state) and has_gain(state, entry, tolerance) {
+        @follows_entry(state, entry)
+      }
     }
 }
 
@@ -185,7 +187,7 @@ spec fn Forward.may_be_left_out(self, state: State) -> Bool {
 }
 
 // It lists the discrepancies on its way, and the unexplained weight that may have come from it.
-spec fn Forward.admits_discrepancies(self, state: State) -> Bool {
+spec fn Forward.admits_discrepancies(self, state: State, tolerance: Tolerance) -> Bool {
   (every key: VersionKey, batch: BatchId {
     if @lists(batch) and state.takes(key, batch) and not state.has_replacement(key) {
       @entries.has(key.0)
@@ -198,13 +200,15 @@ spec fn Forward.admits_discrepancies(self, state: State) -> Bool {
     })
     and every entry: EntryId {
       @unbalanced_entries.has(entry)
-        == ((@entries.has(entry) and state.has_flag(:unbalanced, entry))
-          or (@may_be_left_out(state) and has_gain(state, entry)))
+        == ((@entries.has(entry) and is_beyond(state, entry, tolerance))
+          or (@may_be_left_out(state) and has_gain(state, entry, tolerance)))
     }
 }
 
-spec fn Forward.admits_doubts(self, state: State) -> Bool {
-  @admits_gaps(state) and @admits_discrepancies(state) and @follows_doubts(state)
+spec fn Forward.admits_doubts(self, state: State, tolerance: Tolerance) -> Bool {
+  @admits_gaps(state)
+    and @admits_discrepancies(state, tolerance)
+    and @follows_doubts(state, tolerance)
 }
 
 // It follows a version that adds a lot's ingredient with no lot, and lists its entry.
@@ -217,15 +221,15 @@ spec fn names_one(batches: [BatchId], circle: [Stop]) -> Bool {
 }
 
 // It's none if no standing version mentions the batch.
-pub fn forward_from_batch(state: State, batch: BatchId) -> Forward? {
+pub fn forward_from_batch(state: State, batch: BatchId, tolerance: Tolerance) -> Forward? {
   claim if state.is_valid() { (result is not none) == is_on_sheet(state, batch) }
   claim if result is some(found) { found.lists(batch) and found.leaves_nothing_out(state) }
   claim if result is some(found) { found.follows(state, :batch(batch)) }
   claim if result is some(found) { found.unlabelled_entries is none }
-  claim if state.is_valid() and result is some(found) { found.admits_doubts(state) }
+  claim if state.is_valid() and result is some(found) { found.admits_doubts(state, tolerance) }
 
   proof if state.is_valid() { guarantees.mentioned_batch_has_balance(state, batch) }
-  if state.balances.has(batch) { forward(state, [Stop.batch(batch)]) } else { none }
+  if state.balances.has(batch) { forward(state, [Stop.batch(batch)], tolerance) } else { none }
 }
 
 spec fn is_withdrawn(state: State, entry: EntryId) -> Bool {
@@ -238,7 +242,7 @@ spec fn is_withdrawn(state: State, entry: EntryId) -> Bool {
 }
 
 // This follows all that an entry made, such as each pallet of one delivery.
-pub fn forward_from_entry(state: State, entry: EntryId) -> Forward? {
+pub fn forward_from_entry(state: State, entry: EntryId, tolerance: Tolerance) -> Forward? {
   claim fails == is_withdrawn(state, entry)
   claim if succeeds {
     (result is not none) == any key: VersionKey { key.0 == entry and stands(state.versions, key) }
@@ -257,7 +261,9 @@ pub fn forward_from_entry(state: State, entry: EntryId) -> Forward? {
 
   claim if succeeds and result is some(found) { found.follows_entry(state, entry) }
   claim if succeeds and result is some(found) { found.unlabelled_entries is none }
-  claim if succeeds and state.is_valid() and result is some(found) { found.admits_doubts(state) }
+  claim if succeeds and state.is_valid() and result is some(found) {
+    found.admits_doubts(state, tolerance)
+  }
 
   standing = state.standing(entry)
   if standing.is_empty() { return none }
@@ -267,12 +273,12 @@ pub fn forward_from_entry(state: State, entry: EntryId) -> Forward? {
     fail error.new(404, "That entry was withdrawn.", code: "withdrawn")
   }
 
-  forward(state, stops_of(state, [], [entry]))
+  forward(state, stops_of(state, [], [entry]), tolerance)
 }
 
 // This starts from versions and not from entries, so it leaves out a rival that doesn't add the
 // lot. It's none if no unsettled version adds it.
-pub fn forward_from_lot(state: State, lot: Lot) -> Forward? {
+pub fn forward_from_lot(state: State, lot: Lot, tolerance: Tolerance) -> Forward? {
   claim (result is not none)
     == any key: VersionKey { state.adds(key, lot) and state.may_be_true(key) }
   claim every key: VersionKey {
@@ -292,7 +298,7 @@ pub fn forward_from_lot(state: State, lot: Lot) -> Forward? {
     found.unlabelled_entries is not none and found.leaves_nothing_out(state)
   }
 
-  claim if state.is_valid() and result is some(found) { found.admits_doubts(state) }
+  claim if state.is_valid() and result is some(found) { found.admits_doubts(state, tolerance) }
   claim every key: VersionKey {
     if state.is_valid()
         and state.adds_unlabelled(key, lot.0)
@@ -304,7 +310,8 @@ pub fn forward_from_lot(state: State, lot: Lot) -> Forward? {
 
   starts = state.unsettled_adders(lot)
   if starts.is_empty() { return none }
-  forward(state, starts.map(key => Stop.version(key)), omissions.unlabelled(state, lot.0))
+  unlabelled = omissions.unlabelled(state, lot.0)
+  forward(state, starts.map(key => Stop.version(key)), tolerance, unlabelled)
 }
 
 // Where a walk starts from these batches and entries.
@@ -320,7 +327,12 @@ fn stops_of(state: State, batches: [BatchId], entries: [EntryId]) -> List<Stop> 
 }
 
 // Only a lot's trace has `unlabelled`, the versions that add its ingredient with no lot.
-fn forward(state: State, starts: [Stop], unlabelled: List<VersionKey>? = none) -> Forward {
+fn forward(
+  state: State,
+  starts: [Stop],
+  tolerance: Tolerance,
+  unlabelled: List<VersionKey>? = none,
+) -> Forward {
   claim every start in starts { result.follows(state, start) }
   claim every batch: BatchId {
     if starts.has(:batch(batch)) { result.lists(batch) }
@@ -337,7 +349,7 @@ fn forward(state: State, starts: [Stop], unlabelled: List<VersionKey>? = none) -
   }
 
   claim result.leaves_nothing_out(state)
-  claim if state.is_valid() { result.admits_doubts(state) }
+  claim if state.is_valid() { result.admits_doubts(state, tolerance) }
 
   claim (result.unlabelled_entries is none) == (unlabelled is none)
   claim if unlabelled is some(keys) {
@@ -347,11 +359,11 @@ fn forward(state: State, starts: [Stop], unlabelled: List<VersionKey>? = none) -
   // The two walks only differ if the first meets a replaced version, which most don't.
   possible = walk(state, :downstream_unsettled, starts)
   if not possible.any(stop => is_replaced(state, stop)) {
-    return report(state, possible, possible, unlabelled)
+    return report(state, possible, possible, tolerance, unlabelled)
   }
 
   reached = walk(state, :downstream, starts.filter(stop => not is_replaced(state, stop)))
-  report(state, reached, possible, unlabelled)
+  report(state, reached, possible, tolerance, unlabelled)
 }
 
 // Standing versions lead from the start to `reached`, and unsettled ones to `possible`.
@@ -359,6 +371,7 @@ fn report(
   state: State,
   reached: Set<Stop>,
   possible: Set<Stop>,
+  tolerance: Tolerance,
   unlabelled: List<VersionKey>?,
 ) -> Forward {
   proved require is_closed(state, :downstream, reached)
@@ -370,14 +383,14 @@ fn report(
   }
 
   claim result.leaves_nothing_out(state)
-  claim if state.is_valid() { result.admits_doubts(state) }
+  claim if state.is_valid() { result.admits_doubts(state, tolerance) }
 
   claim (result.unlabelled_entries is none) == (unlabelled is none)
   claim if unlabelled is some(keys) {
     every key in keys { result.admits_unlabelled(state, key) }
   }
 
-  certain = certain_part(state, reached)
+  certain = certain_part(state, reached, tolerance)
 
   // The entry that made a missing source could have taken from any batch, and so could an entry on
   // a circle. The walk stops short of such a gap and never sees it, so all on the sheet count.
@@ -386,7 +399,7 @@ fn report(
   gaps = missing_sources + circular_batches
 
   spec has_grams_left = certain.may_have_grams_left(state)
-  unexplained = certain.unexplained_weight(state, unlabelled is not none)
+  unexplained = certain.unexplained_weight(state, tolerance, unlabelled is not none)
   listed = Discrepancies {
     overdrawn: certain.overdrawn_batches,
     unbalanced: certain.unbalanced_entries,
@@ -426,7 +439,7 @@ fn report(
   prove every doubt in doubts { found.follows(state, doubt) }
   prove found.may_have_grams_left(state) == has_grams_left
   prove if state.is_valid() { found.admits_gaps(state) }
-  prove if state.is_valid() { found.admits_discrepancies(state) }
+  prove if state.is_valid() { found.admits_discrepancies(state, tolerance) }
   prove every batch: BatchId {
     if found.missing_sources.has(batch)
         or found.circular_batches.has(batch)
@@ -436,7 +449,7 @@ fn report(
   }
 
   prove every entry: EntryId {
-    if state.is_valid() and found.may_be_left_out(state) and has_gain(state, entry) {
+    if state.is_valid() and found.may_be_left_out(state) and has_gain(state, entry, tolerance) {
       found.follows_entry(state, entry)
     }
   }
@@ -445,7 +458,7 @@ fn report(
 }
 
 // What standing versions lead to, and the discrepancies on the way. `report` adds the doubts.
-fn certain_part(state: State, reached: Set<Stop>) -> Forward {
+fn certain_part(state: State, reached: Set<Stop>, tolerance: Tolerance) -> Forward {
   proved require is_closed(state, :downstream, reached)
   claim every batch: BatchId { result.lists(batch) == reached.has(:batch(batch)) }
   claim every key: VersionKey {
@@ -466,8 +479,10 @@ fn certain_part(state: State, reached: Set<Stop>) -> Forward {
   }
 
   claim every entry: EntryId {
-    result.unbalanced_entries.has(entry)
-      == (result.entries.has(entry) and state.has_flag(:unbalanced, entry))
+    if state.is_valid() {
+      result.unbalanced_entries.has(entry)
+        == (result.entries.has(entry) and is_beyond(state, entry, tolerance))
+    }
   }
 
   batches = batches_among(reached)
@@ -479,7 +494,7 @@ fn certain_part(state: State, reached: Set<Stop>) -> Forward {
   cartons_in_plant = cartons.filter(batch => state.balance(batch).left.most > 0)
   shipped = shipments.certain(state, reached)
   entries = entries_among(reached)
-  on_way = discrepancies.among(state, batches, entries)
+  on_way = discrepancies.among(state, batches, entries, tolerance)
   Forward {
     complete: false,
     cartons,
@@ -497,7 +512,12 @@ fn certain_part(state: State, reached: Set<Stop>) -> Forward {
 // Grams that seem to be left may really be some other entry's unexplained weight, and a carton that
 // seems to be in the plant may have left it under another carton's name. An entry that gains weight
 // may also have left out a lot, which has no batch to show it.
-fn Forward.unexplained_weight(self, state: State, is_of_lot: Bool) -> Discrepancies {
+fn Forward.unexplained_weight(
+  self,
+  state: State,
+  tolerance: Tolerance,
+  is_of_lot: Bool,
+) -> Discrepancies {
   proved require every stock in @batches { stock.left == stored(state, stock.batch).left }
   claim every batch: BatchId {
     result.overdrawn.has(batch)
@@ -507,7 +527,7 @@ fn Forward.unexplained_weight(self, state: State, is_of_lot: Bool) -> Discrepanc
   claim every entry: EntryId {
     if state.is_valid() {
       result.unbalanced.has(entry)
-        == ((@may_have_grams_left(state) or is_of_lot) and has_gain(state, entry))
+        == ((@may_have_grams_left(state) or is_of_lot) and has_gain(state, entry, tolerance))
     }
   }
 
@@ -519,7 +539,10 @@ fn Forward.unexplained_weight(self, state: State, is_of_lot: Bool) -> Discrepanc
     found.overdrawn = state.flagged(Flag.overdrawn).filter(batch => is_carton(state, batch))
   }
 
-  if has_grams_left or is_of_lot { found.unbalanced = discrepancies.gaining_entries(state) }
+  if has_grams_left or is_of_lot {
+    found.unbalanced = discrepancies.gaining_entries(state, tolerance)
+  }
+
   found
 }
 
@@ -627,7 +650,7 @@ spec fn Back.admits_gaps(self, state: State) -> Bool {
 }
 
 // It lists just the discrepancies on its way.
-spec fn Back.admits_discrepancies(self, state: State) -> Bool {
+spec fn Back.admits_discrepancies(self, state: State, tolerance: Tolerance) -> Bool {
   (every key: VersionKey, batch: BatchId {
     if @batches.has(batch) and state.makes(key, batch) and not state.has_replacement(key) {
       @entries.has(key.0)
@@ -637,24 +660,27 @@ spec fn Back.admits_discrepancies(self, state: State) -> Bool {
       @overdrawn_batches.has(batch) == (@batches.has(batch) and state.has_flag(:overdrawn, batch))
     })
     and every entry: EntryId {
-      @unbalanced_entries.has(entry) == (@entries.has(entry) and state.has_flag(:unbalanced, entry))
+      if state.is_valid() {
+        @unbalanced_entries.has(entry)
+          == (@entries.has(entry) and is_beyond(state, entry, tolerance))
+      }
     }
 }
 
 // It's none if no standing version mentions the batch.
-pub fn back_from_batch(state: State, batch: BatchId) -> Back? {
+pub fn back_from_batch(state: State, batch: BatchId, tolerance: Tolerance) -> Back? {
   claim if state.is_valid() { (result is not none) == is_on_sheet(state, batch) }
   claim if result is some(found) { found.batches.has(batch) and found.leaves_nothing_out(state) }
-  claim if result is some(found) { found.admits_discrepancies(state) }
+  claim if result is some(found) { found.admits_discrepancies(state, tolerance) }
   claim if state.is_valid() and result is some(found) { found.admits_gaps(state) }
 
   proof if state.is_valid() { guarantees.mentioned_batch_has_balance(state, batch) }
-  if state.balances.has(batch) { back(state, batch) } else { none }
+  if state.balances.has(batch) { back(state, batch, tolerance) } else { none }
 }
 
-fn back(state: State, start: BatchId) -> Back {
+fn back(state: State, start: BatchId, tolerance: Tolerance) -> Back {
   claim result.batches.has(start) and result.leaves_nothing_out(state)
-  claim result.admits_discrepancies(state)
+  claim result.admits_discrepancies(state, tolerance)
   claim if state.is_valid() { result.admits_gaps(state) }
 
   reached = walk(state, :upstream, [Stop.batch(start)])
@@ -662,7 +688,7 @@ fn back(state: State, start: BatchId) -> Back {
   entries = entries_among(reached)
   missing_sources = missing_among(state, batches)
   circular_batches = batches_among(circles.among(state, reached))
-  listed = discrepancies.among(state, batches, entries)
+  listed = discrepancies.among(state, batches, entries, tolerance)
   Back {
     complete: missing_sources.is_empty() and circular_batches.is_empty() and listed.is_empty(),
     ingredients: ingredients_among(state, reached),

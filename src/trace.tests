@@ -97,7 +97,7 @@ test "a loader's wrong scan that overdraws a carton never hides a shipment" (see
   }
 
   for delivery in 0..deliveries {
-    found = forward_from_entry(state, "e{delivery}") else panic("a delivery has no trace")
+    found = forward_from_entry(state, "e{delivery}", 0) else panic("a delivery has no trace")
     cartons = true_cartons(history, delivery)
     listed = (found.shipments + found.shipments_in_doubt).map(shipment => copy shipment.entry)
     for i in loadings.filter(i => history[i].takes.any((batch, _) => cartons.has(batch))) {
@@ -117,9 +117,14 @@ test "a slip that shows in the weights never leaves a carton out of a complete t
     _ = recording.record(edit state, station_role, ("e{i}", "v1"), version)
   }
 
-  if state.flags.size() == 0 { return }  // The weights agree, so nothing could show the slip.
+  // If the weights agree to within the tolerance, nothing could show the slip.
+  tolerance: Tolerance = each(0, 1, 2)
+  discrepancy = state.version(("e{slipped}", "v1")).work.totals().discrepancy
+  has_batch_flag = state.flags.size() > state.flagged(:unbalanced).size
+  if discrepancy.abs() <= tolerance and not has_batch_flag { return }
   for delivery in 0..deliveries {
-    found = forward_from_entry(state, "e{delivery}") else panic("a delivery has no trace")
+    found =
+      forward_from_entry(state, "e{delivery}", tolerance) else panic("a delivery has no trace")
     left_out = true_cartons(history, delivery).filter(carton => not found.cartons.has(carton))
     expect left_out.is_empty() or not found.complete
 

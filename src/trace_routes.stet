@@ -18,11 +18,13 @@ pub fn add_routes(edit router: http.Router<Text>) {
 
 // A name that isn't on the sheet gets 404, since an empty trace would look like good news.
 fn batch_forward(_: Reader, request: Request, batch: BatchId) -> Response {
-  reading.reply(request, state => error.found(trace.forward_from_batch(state, batch)))
+  tolerance = reading.tolerance()
+  reading.reply(request, state => error.found(trace.forward_from_batch(state, batch, tolerance)))
 }
 
 fn entry_forward(_: Reader, request: Request, entry: EntryId) -> Response {
-  reading.reply(request, state => error.found(trace.forward_from_entry(state, entry)))
+  tolerance = reading.tolerance()
+  reading.reply(request, state => error.found(trace.forward_from_entry(state, entry, tolerance)))
 }
 
 type Typed = Text where not it.is_blank(), "can't be blank"
@@ -30,12 +32,14 @@ data Recalled is http.Query { ingredient: Typed, lot: Typed }
 
 fn lot_forward(_: Reader, request: Request, recalled: Recalled) -> Response {
   lot = (folded(recalled.ingredient), folded(recalled.lot))
+  tolerance = reading.tolerance()
   reading.reply(request, state => {
-    trace.forward_from_lot(state, lot)
+    trace.forward_from_lot(state, lot, tolerance)
       else fail error.new(404, "No entry adds that lot.", code: "unknown_lot")
   })
 }
 
 fn batch_back(_: Reader, request: Request, batch: BatchId) -> Response {
-  reading.reply(request, state => error.found(trace.back_from_batch(state, batch)))
+  tolerance = reading.tolerance()
+  reading.reply(request, state => error.found(trace.back_from_batch(state, batch, tolerance)))
 }

@@ -102,7 +102,9 @@ pub spec fn Work.is_beyond(self, tolerance: Tolerance) -> Bool {
   @went_in() > @came_out() + tolerance or @came_out() > @went_in() + tolerance
 }
 
-pub spec fn Work.gains_weight(self) -> Bool { @came_out() > @went_in() }
+pub spec fn Work.gains_over(self, tolerance: Tolerance) -> Bool {
+  @came_out() > @went_in() + tolerance
+}
 
 pub fn Work.totals(self) -> Totals {
   claim result.taken == @takes.values().sum() and result.made == @makes.values().sum()
@@ -114,7 +116,7 @@ pub fn Work.totals(self) -> Totals {
   claim if @step is :shipping and @makes_sense() { result.discrepancy == 0 }
   claim result.discrepancy == @went_in() - @came_out()
   claim (result.discrepancy == 0) == @is_balanced()
-  claim (result.discrepancy < 0) == @gains_weight()
+  claim (result.discrepancy < 0) == @gains_over(0)
 
   taken = weigh(@takes)
   added = @additions.sum(addition => Int(addition.grams))
