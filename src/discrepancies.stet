@@ -23,8 +23,9 @@ pub spec fn is_beyond(state: State, entry: EntryId, tolerance: Tolerance) -> Boo
 pub fn is_unbalanced(state: State, entry: EntryId, tolerance: Tolerance) -> Bool {
   claim if state.is_valid() { result == is_beyond(state, entry, tolerance) }
 
-  state.is_flagged(:unbalanced, entry)
-    and state.standing(entry)
+  if not state.is_flagged(:unbalanced, entry) { return false }
+  tolerance == 0
+    or state.standing(entry)
       .any(key => state.version(key).work.totals().discrepancy.abs() > tolerance)
 }
 
@@ -66,7 +67,7 @@ pub fn gaining_entries(state: State, tolerance: Tolerance) -> List<EntryId> {
     if state.is_valid() { result.has(entry) == has_gain(state, entry, tolerance) }
   }
 
-  omissions.may_gain(state).filter(entry => gains_weight(state, entry, tolerance))
+  omissions.may_gain(state, tolerance).filter(entry => gains_weight(state, entry, tolerance))
 }
 
 fn gains_weight(state: State, entry: EntryId, tolerance: Tolerance) -> Bool {

@@ -34,9 +34,9 @@ fn upgrade_sheet() {
 }
 
 // This only makes traces quicker, so a sheet that has no room for it still opens.
-fn find_omissions() {
-  database.change(rules.no_caller(), (state, _) => omissions.fill(edit state)) catch e {
-    Log.line("traces of lots will be slower until the next start: {e}")
+fn find_omissions(tolerance: Tolerance) {
+  database.change(rules.no_caller(), (state, _) => omissions.fill(edit state, tolerance)) catch e {
+    Log.line("forward traces will be slower until the next start: {e}")
   }
 }
 
@@ -52,7 +52,7 @@ fn main() {
   http_config.validate(host)
   with saved_state.Store = database.open(), settings.Given = settings.give(tolerance) {
     upgrade_sheet()
-    find_omissions()
+    find_omissions(tolerance)
     cores.each(config.core_count(port), _ => {
       http.serve(
         host,

@@ -3,12 +3,13 @@
 //
 // Each lot's trace doubts all of those on the sheet. An index of the versions keeps the ones that
 // were put right long ago, so reading it would take longer as the sheet grows. These tables hold
-// just the ones that stand. They aren't saved, and `main` fills them at each start.
+// just the ones that stand, and leave out mere drift. They aren't saved, and `main` fills them at
+// each start, for its tolerance.
 import server/store
 import ./discrepancies { has_gain }
 import ./flags { Flag }
 import ./state { stands, State, Version, VersionKey }
-import ./work { EntryId, folded, merged }
+import ./work { EntryId, folded, merged, Tolerance }
 
 pub data ByIngredient { ingredient: store.Index<Text> }
 
@@ -30,8 +31,9 @@ pub type Omissions {
   gains: store.Table<VersionKey, (), store.Unsaved> = store.Table(),
   unlabelled: store.Table<VersionKey, Frozen<Version>, store.Unsaved, ByIngredient> = store.Table(),
 
-  // This has a row once the others are filled. A Bool would be saved, and so outlast them.
-  filled: store.Table<Int, (), store.Unsaved> = store.Table(),
+  // Once the others are filled, this has a row with the tolerance that they go by. A plain field
+  // would be saved, and so outlast them.
+  filled: store.Table<Int, Tolerance, store.Unsaved> = store.Table(),
 }
 
 pub Omissions is store.Tables
@@ -43,7 +45,8 @@ pub spec fn Omissions.are_filled(self) -> Bool { @filled.row(0) is not none }
 // If this version stands, it's in each table that it should be.
 pub spec fn is_noted(state: State, key: VersionKey) -> Bool {
   if stands(state.versions, key) and state.versions.row(key) is some(version) {
-    (if version.work.gains_over(0) { state.omissions.gains.row(key) is not none })
+    tolerance = state.omissions.filled.row(0) else 0
+    (if version.work.gains_over(tolerance) { state.omissions.gains.row(key) is not none })
       and if (any added in version.work.additions { added.lot is none }) {
         identical(state.omissions.unlabelled.row(key), some(version))
       }
@@ -55,9 +58,10 @@ pub spec fn are_all_noted(state: State) -> Bool {
   every key: VersionKey { is_noted(state, key) }
 }
 
-pub fn fill(edit state: State) {
+pub fn fill(edit state: State, tolerance: Tolerance) {
   claim if (old state).is_valid() { state.is_valid() }
 
+  state.omissions.filled.put(0, tolerance)
   keys = state.versions.all().keys()
   for at, key in keys {
     invariant identical(state, State { ..old state, omissions: state.omissions })
@@ -65,14 +69,12 @@ pub fn fill(edit state: State) {
 
     note_if_standing(edit state, key)
   }
-
-  state.omissions.filled.put(0, ())
 }
 
 // Call this for each version, once it's on the sheet.
 pub fn note_arrival(edit state: State, key: VersionKey) {
   claim identical(state, State { ..old state, omissions: state.omissions })
-  claim state.omissions.are_filled() == (old state).omissions.are_filled()
+  claim identical(state.omissions.filled, (old state).omissions.filled)
   claim every other: VersionKey {
     if other == key or is_noted(old state, other) { is_noted(state, other) }
   }
@@ -87,26 +89,27 @@ pub fn note_arrival(edit state: State, key: VersionKey) {
 
 fn note_if_standing(edit state: State, key: VersionKey) {
   claim identical(state, State { ..old state, omissions: state.omissions })
-  claim state.omissions.are_filled() == (old state).omissions.are_filled()
+  claim identical(state.omissions.filled, (old state).omissions.filled)
   claim every other: VersionKey {
     if other == key or is_noted(old state, other) { is_noted(state, other) }
   }
 
   if state.is_replaced(key) { return }
   version = state.version(key)
-  if version.work.totals().discrepancy < 0 { state.omissions.gains.put(key, ()) }
+  tolerance = state.omissions.filled.get(0) else 0
+  if version.work.totals().discrepancy < -tolerance { state.omissions.gains.put(key, ()) }
   if version.work.additions.any(added => added.lot is none) {
     state.omissions.unlabelled.put(key, version)
   }
 }
 
-// These include every entry that has a standing version which gives out more than went in.
-pub fn may_gain(state: State) -> List<EntryId> {
+// These include every entry that has a standing version which gains more than the tolerance.
+pub fn may_gain(state: State, tolerance: Tolerance) -> List<EntryId> {
   claim every entry: EntryId {
-    if state.is_valid() and has_gain(state, entry, 0) { result.has(entry) }
+    if state.is_valid() and has_gain(state, entry, tolerance) { result.has(entry) }
   }
 
-  if not state.omissions.filled.has(0) { return state.flagged(Flag.unbalanced) }
+  if state.omissions.filled.get(0) != tolerance { return state.flagged(Flag.unbalanced) }
   var entries = state.omissions.gains.all().keys().map(key => copy key.0)
   entries.dedup()
   entries

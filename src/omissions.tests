@@ -26,9 +26,19 @@ test "a version that's put right leaves no row, whichever arrives first and afte
   if is_late { send(edit state, ("mended", "v1"), [], careless()) }
   if each(false, true) {
     state.omissions = Omissions()
-    fill(edit state)
+    fill(edit state, 0)
   }
 
   expect state.omissions.gains.all().keys() == [("open", "v1")]
   expect state.omissions.unlabelled.all().keys() == [("open", "v1")]
+}
+
+test "drift leaves no row, whether it was saved before the start or comes after it" {
+  var state = State {}
+  send(edit state, ("before", "v1"), [], careless())
+  state.omissions = Omissions()
+  fill(edit state, 1)
+  send(edit state, ("after", "v1"), [], careless())
+  send(edit state, ("beyond", "v1"), [], Work { ..careless(), makes: Map.of_pairs([("sack", 3)]) })
+  expect state.omissions.gains.all().keys() == [("beyond", "v1")]
 }

@@ -473,12 +473,13 @@ test "traces match the model" (seed: u64) {
   var rng = random.new(seed), state = State { has_all_suspects: true }
   sheet = random_sheet(edit rng)
 
-  // The server restarts at some point. Without the omissions, traces should only be slower.
-  restart = rng.below(sheet.size + 3)
+  // The server restarts at some point. Without the omissions, or with those of another tolerance,
+  // traces should only be slower.
+  (restart, filled_for) = (rng.below(sheet.size + 3), tolerances[rng.below(tolerances.size)])
   for at, sent in sheet {
     if at == restart {
       state.omissions = omissions.Omissions()
-      omissions.fill(edit state)
+      omissions.fill(edit state, filled_for)
     }
 
     _ = send(edit state, sent)
