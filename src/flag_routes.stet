@@ -6,8 +6,8 @@ import server/verbs { Verbs }
 import ./access { Reader }
 import ./balance { Range }
 import ./circles
-import ./discrepancies
 import ./flags { Flag }
+import ./omissions
 import ./reading
 import ./state { FlagKey, State }
 import ./walking { batches_among }
@@ -38,20 +38,37 @@ data Wanted is http.Query { flag: Flag? = none, from: Text = "", limit: PageSize
 
 fn list_flags(_: Reader, request: Request, wanted: Wanted) -> Response {
   tolerance = reading.tolerance()
-  reading.reply(request, state => {
-    listed = if may_show_circles(state, wanted) { with_circles(state) } else { copy state.flags }
-    var rows = listed.all()
-    if wanted.flag is some(flag) { rows = rows.under(flag.name) }
-    page = rows.page<FlagView>(wanted.from, wanted.limit, (key, at) => {
-      if is_drift(state, key, tolerance) { none } else { view(state, key, at) }
-    })
-
-    FlagsPage { flags: page.items, next: page.next }
-  })
+  reading.reply(request, state => page_of(state, wanted, tolerance))
 }
 
-fn is_drift(state: State, key: FlagKey, tolerance: Tolerance) -> Bool {
-  key.0 == Flag.unbalanced.name and not discrepancies.is_unbalanced(state, key.1, tolerance)
+// There can be any amount of drift between two flags that are shown, so this doesn't walk the
+// table. It only has the table read the cursor and write the next one.
+fn page_of(state: State, wanted: Wanted, tolerance: Tolerance) -> FlagsPage {
+  listed = if may_show_circles(state, wanted) { with_circles(state) } else { copy state.flags }
+  [first] = of_kind(listed, wanted.flag).page<FlagKey>(wanted.from, 1, (key, _) => copy key).items
+    else return FlagsPage { flags: [], next: none }
+
+  // The `unbalanced` flags sort last. One flag past the page shows that there's another page.
+  (unbalanced, room) = (Flag.unbalanced.name, wanted.limit + 1)
+  var keys = of_kind(listed, wanted.flag).from(first).before(unbalanced).limit(room).keys()
+  if wanted.flag is none or wanted.flag is some(:unbalanced) {
+    from = if first.0 == unbalanced { first.1[..] } else { "" }
+    for entry in omissions.unbalanced_from(state, from, room - keys.size, tolerance) {
+      keys.push((unbalanced, entry))
+    }
+  }
+
+  flags = keys.first_items(wanted.limit).map(key => {
+    view(state, key, listed.get(key) else panic("a flag that was found has no row"))
+  })
+
+  if keys.size < room { return FlagsPage { flags, next: none } }
+  from_last = of_kind(listed, wanted.flag).from(keys[wanted.limit - 1])
+  FlagsPage { flags, next: from_last.page<Moment>("", 1, (_, at) => at).next }
+}
+
+fn of_kind(listed: store.Table<FlagKey, Moment>, flag: Flag?) -> store.Iter<FlagKey, Moment> {
+  if flag is some(kind) { listed.all().under(kind.name) } else { listed.all() }
 }
 
 // The search for circles can be slow. Their flags sort first, so a page that has passed a stored

@@ -33,10 +33,10 @@ fn upgrade_sheet() {
   })
 }
 
-// This only makes traces quicker, so a sheet that has no room for it still opens.
+// This only makes reads quicker, so a sheet that has no room for it still opens.
 fn find_omissions(tolerance: Tolerance) {
   database.change(rules.no_caller(), (state, _) => omissions.fill(edit state, tolerance)) catch e {
-    Log.line("forward traces will be slower until the next start: {e}")
+    Log.line("forward traces and /flags will be slower until the next start: {e}")
   }
 }
 

@@ -975,6 +975,23 @@ test "a batch that's overdrawn by a gram is overdrawn, whatever the tolerance" {
   })
 }
 
+test "a page of flags is filled past any drift, and the last one has no next" {
+  with_tolerance_of_20(() => {
+    for i, grams in [999, 979, 1020, 980, 1021, 1001, 900, 1005] {
+      _ = send("van-{i}/v1", delivery.replace(`"cabbage":1000`, `"cabbage":` + "{grams}"))
+    }
+
+    unbalanced: List<Text> = ["unbalanced van-1", "unbalanced van-4", "unbalanced van-6"]
+    for limit in 1..=5 {
+      expect flags("limit={limit}") == ["made_twice cabbage"] + unbalanced
+      expect flags("limit={limit}&flag=unbalanced") == unbalanced
+      first = get("/flags?limit={limit}")
+      expect first.int_at("flags.size") == min(limit, 4)
+      expect (first.json_at("next") == "null") == (limit >= 4)
+    }
+  })
+}
+
 test "the tolerance can be raised and lowered, and nothing that's saved changes" {
   with_server(() => {
     send_seasoned()
@@ -1016,9 +1033,10 @@ const reported_in: List<(Text, Text)> = [
 test "the supervisor is shown whatever a trace reports, in pages of any size" (seed: u64) {
   var rng = random.new(seed), batches = ["W", "X", "Y", "Z"]
   with_server(() => {
+    start(["TOLERANCE={rng.below(3)}"])
     for i in 0..5 {
       rng.shuffle(edit batches)
-      body = step("packing", "{batches[0]}={1 + rng.below(2)}", "{batches[1]}=2")
+      body = step("packing", "{batches[0]}={1 + rng.below(4)}", "{batches[1]}=2")
       _ = send("e{rng.below(4)}/v{i}", body)
     }
 

@@ -1,12 +1,12 @@
 // Versions that may have used a lot without saying so, because they add its ingredient with no lot
-// or give out more than went in.
+// or give out more than went in, and versions whose weights are out by more than drift.
 //
-// Each lot's trace doubts all of those on the sheet. An index of the versions keeps the ones that
-// were put right long ago, so reading it would take longer as the sheet grows. These tables hold
-// just the ones that stand, and leave out mere drift. They aren't saved, and `main` fills them at
-// each start, for its tolerance.
+// Each lot's trace doubts all of the first kind, and /flags lists the second. An index of the
+// versions keeps the ones that were put right long ago, and the stored flags keep mere drift, so
+// reading either would take longer as the sheet grows. These tables have neither. They aren't
+// saved, and `main` fills them at each start, for its tolerance.
 import server/store
-import ./discrepancies { has_gain }
+import ./discrepancies { has_gain, is_unbalanced }
 import ./flags { Flag }
 import ./state { stands, State, Version, VersionKey }
 import ./work { EntryId, folded, merged, Tolerance }
@@ -29,6 +29,7 @@ pub ByIngredient is store.Indexes<VersionKey, Frozen<Version>> {
 
 pub type Omissions {
   gains: store.Table<VersionKey, (), store.Unsaved> = store.Table(),
+  unbalanced: store.Table<VersionKey, (), store.Unsaved> = store.Table(),
   unlabelled: store.Table<VersionKey, Frozen<Version>, store.Unsaved, ByIngredient> = store.Table(),
 
   // Once the others are filled, this has a row with the tolerance that they go by. A plain field
@@ -47,6 +48,7 @@ pub spec fn is_noted(state: State, key: VersionKey) -> Bool {
   if stands(state.versions, key) and state.versions.row(key) is some(version) {
     tolerance = state.omissions.filled.row(0) else 0
     (if version.work.gains_over(tolerance) { state.omissions.gains.row(key) is not none })
+      and (if version.work.is_beyond(tolerance) { state.omissions.unbalanced.row(key) is not none })
       and if (any added in version.work.additions { added.lot is none }) {
         identical(state.omissions.unlabelled.row(key), some(version))
       }
@@ -81,6 +83,7 @@ pub fn note_arrival(edit state: State, key: VersionKey) {
 
   for name in state.version(key).replaces {
     state.omissions.gains.remove((key.0, name))
+    state.omissions.unbalanced.remove((key.0, name))
     state.omissions.unlabelled.remove((key.0, name))
   }
 
@@ -97,7 +100,9 @@ fn note_if_standing(edit state: State, key: VersionKey) {
   if state.is_replaced(key) { return }
   version = state.version(key)
   tolerance = state.omissions.filled.get(0) else 0
-  if version.work.totals().discrepancy < -tolerance { state.omissions.gains.put(key, ()) }
+  discrepancy = version.work.totals().discrepancy
+  if discrepancy < -tolerance { state.omissions.gains.put(key, ()) }
+  if discrepancy.abs() > tolerance { state.omissions.unbalanced.put(key, ()) }
   if version.work.additions.any(added => added.lot is none) {
     state.omissions.unlabelled.put(key, version)
   }
@@ -112,6 +117,32 @@ pub fn may_gain(state: State, tolerance: Tolerance) -> List<EntryId> {
   if state.omissions.filled.get(0) != tolerance { return state.flagged(Flag.unbalanced) }
   var entries = state.omissions.gains.all().keys().map(key => copy key.0)
   entries.dedup()
+  entries
+}
+
+// Up to `limit` of the entries that are beyond the tolerance, in order from the name `first`.
+pub fn unbalanced_from(
+  state: State,
+  first: Str,
+  limit: Int,
+  tolerance: Tolerance,
+) -> List<EntryId> {
+  var entries = List<EntryId>()
+  if state.omissions.filled.get(0) == tolerance {
+    for row in state.omissions.unbalanced.all().from(first) {
+      if entries.size >= limit { break }
+      (entry, _) = row.key()
+      if entries.last() != entry and is_unbalanced(state, entry, tolerance) { entries.push(entry) }
+    }
+  } else {
+    flag = Flag.unbalanced.name
+    for row in state.flags.all().under(flag).from((flag, first)) {
+      if entries.size >= limit { break }
+      (_, entry) = row.key()
+      if is_unbalanced(state, entry, tolerance) { entries.push(entry) }
+    }
+  }
+
   entries
 }
 

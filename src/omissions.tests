@@ -30,6 +30,7 @@ test "a version that's put right leaves no row, whichever arrives first and afte
   }
 
   expect state.omissions.gains.all().keys() == [("open", "v1")]
+  expect state.omissions.unbalanced.all().keys() == [("open", "v1")]
   expect state.omissions.unlabelled.all().keys() == [("open", "v1")]
 }
 
@@ -41,4 +42,5 @@ test "drift leaves no row, whether it was saved before the start or comes after 
   send(edit state, ("after", "v1"), [], careless())
   send(edit state, ("beyond", "v1"), [], Work { ..careless(), makes: Map.of_pairs([("sack", 3)]) })
   expect state.omissions.gains.all().keys() == [("beyond", "v1")]
+  expect state.omissions.unbalanced.all().keys() == [("beyond", "v1")]
 }

@@ -469,12 +469,12 @@ test "weights and flags match the model after each arrival" (seed: u64) {
   }
 }
 
-test "traces match the model" (seed: u64) {
+test "traces and the list of unbalanced entries match the model" (seed: u64) {
   var rng = random.new(seed), state = State { has_all_suspects: true }
   sheet = random_sheet(edit rng)
 
   // The server restarts at some point. Without the omissions, or with those of another tolerance,
-  // traces should only be slower.
+  // reads should only be slower.
   (restart, filled_for) = (rng.below(sheet.size + 3), tolerances[rng.below(tolerances.size)])
   for at, sent in sheet {
     if at == restart {
@@ -485,7 +485,13 @@ test "traces match the model" (seed: u64) {
     _ = send(edit state, sent)
   }
 
-  expect_traces(state, sheet, each(tolerances))
+  tolerance = each(tolerances)
+  expect_traces(state, sheet, tolerance)
+
+  (first, limit) = (entry_names[rng.below(entry_names.size)], rng.below(entry_names.size + 1))
+  unbalanced =
+    entry_names.filter(entry => entry >= first and is_unbalanced(standing(sheet), entry, tolerance))
+  expect omissions.unbalanced_from(state, first, limit, tolerance) == unbalanced.first_items(limit)
 }
 
 fn expect_all_listed(forward: trace.Forward, versions: [Sent], start: Str) {
