@@ -1,9 +1,10 @@
 // What follows for the people who rely on the sheet, given that every change keeps it valid. These
 // speak of the versions that were sent, and not of how the totals and the flags are worked out.
 import ./balance { Balance, Column, Figure }
+import ./discrepancies { has_gain, is_beyond }
 import ./ledger { amount_of, entries, has_rivals, share, stored, total }
 import ./state { replaces, stands, State, VersionKey, Versions }
-import ./work { BatchId, EntryId, Label, VersionId, Work }
+import ./work { BatchId, EntryId, Label, Tolerance, VersionId, Work }
 import ./flags
 
 part proofs/guarantees
@@ -80,6 +81,26 @@ pub proof fn shortfall_is_flagged(state: State, winner: fn(EntryId) -> VersionId
   prove weight(state.versions, winner, batch, :left)
     == weight(state.versions, winner, batch, :made) - weight(state.versions, winner, batch, :taken)
   positive_total(state, batch, :least(:made))
+}
+
+// However the rivals are settled, an entry that isn't beyond the tolerance hides no more than that.
+pub proof fn only_drift_is_hidden(state: State, key: VersionKey, tolerance: Tolerance) {
+  require stands(state.versions, key), not is_beyond(state, key.0, tolerance)
+  claim state.versions.row(key) is some(version)
+    and -tolerance <= version.work.totals().discrepancy <= tolerance
+  claim not has_gain(state, key.0, tolerance)
+}
+
+// With no tolerance, an entry is beyond it just when its flag is stored. Raising it adds none.
+pub proof fn tolerance_only_hides_flags(
+  state: State,
+  entry: EntryId,
+  low: Tolerance,
+  high: Tolerance,
+) {
+  require state.is_valid(), low <= high
+  claim is_beyond(state, entry, 0) == state.has_flag(:unbalanced, entry)
+  claim if is_beyond(state, entry, high) { is_beyond(state, entry, low) }
 }
 
 pub spec fn mentions(state: State, key: VersionKey, batch: BatchId) -> Bool {

@@ -6,7 +6,7 @@
 // reading either would take longer as the sheet grows. These tables have neither. They aren't
 // saved, and `main` fills them at each start, for its tolerance.
 import server/store
-import ./discrepancies { has_gain, is_unbalanced }
+import ./discrepancies { has_gain, is_beyond, is_unbalanced }
 import ./flags { Flag }
 import ./state { stands, State, Version, VersionKey }
 import ./work { EntryId, folded, merged, Tolerance }
@@ -61,6 +61,8 @@ pub spec fn are_all_noted(state: State) -> Bool {
 }
 
 pub fn fill(edit state: State, tolerance: Tolerance) {
+  // This is the only change that's given the tolerance, and it leaves all that's saved alone.
+  claim identical(state, State { ..old state, omissions: state.omissions })
   claim if (old state).is_valid() { state.is_valid() }
 
   state.omissions.filled.put(0, tolerance)
@@ -127,9 +129,29 @@ pub fn unbalanced_from(
   limit: Int,
   tolerance: Tolerance,
 ) -> List<EntryId> {
+  claim if state.is_valid() {
+    every entry in result { is_beyond(state, entry, tolerance) }
+  }
+
+  // Only the limit makes it leave one out.
+  claim every entry: EntryId {
+    if state.is_valid() and is_beyond(state, entry, tolerance) and entry >= first {
+      result.has(entry) or result.size >= limit
+    }
+  }
+
   var entries = List<EntryId>()
   if state.omissions.filled.get(0) == tolerance {
     for row in state.omissions.unbalanced.all().from(first) {
+      invariant every key: VersionKey {
+        if state.is_valid()
+            and state.omissions.unbalanced.row(key) is not none
+            and key.0 >= first
+            and is_beyond(state, key.0, tolerance) {
+          entries.has(key.0) or _rest.rows_left().has(key)
+        }
+      }
+
       if entries.size >= limit { break }
       (entry, _) = row.key()
       if entries.last() != entry and is_unbalanced(state, entry, tolerance) { entries.push(entry) }
@@ -137,6 +159,12 @@ pub fn unbalanced_from(
   } else {
     flag = Flag.unbalanced.name
     for row in state.flags.all().under(flag).from((flag, first)) {
+      invariant every other: EntryId {
+        if state.is_valid() and other >= first and is_beyond(state, other, tolerance) {
+          entries.has(other) or _rest.rows_left().has((flag, other))
+        }
+      }
+
       if entries.size >= limit { break }
       (_, entry) = row.key()
       if is_unbalanced(state, entry, tolerance) { entries.push(entry) }
