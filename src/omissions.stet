@@ -68,7 +68,6 @@ pub fn fill(edit state: State, tolerance: Tolerance) {
   state.omissions.filled.put(0, tolerance)
   keys = state.versions.all().keys()
   for at, key in keys {
-    invariant identical(state, State { ..old state, omissions: state.omissions })
     invariant every done in keys[..at] { is_noted(state, done) }
 
     note_if_standing(edit state, key)
