@@ -1114,6 +1114,17 @@ test "when two loaders scan one carton at the same moment, both shipments are in
   })
 }
 
+test "when two stations weigh one packing at the same moment, drift doesn't hide a mistake" {
+  with_tolerance_of_20(() => {
+    (tablets, c2) = (["tablet-a", "tablet-b"], [570, 571])
+    statuses = simulate(only: [], () => tasks.map_index(2, i => {
+      send_as(tablets[i], "p1/v{i}", pack_with(c2[i])).status()
+    }))
+
+    expect statuses == [201, 201] and flags() == ["rival_versions p1", "unbalanced p1"]
+  })
+}
+
 test "a correction that races with a settlement is never settled unseen" {
   with_server(() => {
     for name in ["a", "b"] { _ = send("truck/{name}", delivery) }

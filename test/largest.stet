@@ -106,6 +106,24 @@ fn overdraw_the_delivery(api: web.Client) {
   expect_size(spare, "shipments_in_doubt", packings - 1)
 }
 
+// The server has the largest tolerance, and only the last of these rivals gains more than that.
+fn drift_largest_rivals(api: web.Client) {
+  expect_size(get(api, "/flags?flag=unbalanced"), "flags", 0)
+  for i in 0..rivals {
+    is_beyond = i == rivals - 1
+    var version = largest_version("drift-{i}")
+    version.additions[0].grams -= if is_beyond { 10_001 } else { 10_000 }
+    put(api, "drift", "v{i}", version)
+    expect_size(
+      get(api, "/flags?flag=unbalanced&limit=200"),
+      "flags",
+      if is_beyond { 1 } else { 0 },
+    )
+  }
+
+  expect_size(get(api, "/lots/forward?ingredient=cabbage&lot=farm%207"), "unbalanced_entries", 1)
+}
+
 fn main() {
   api = plant.connect()
   var server = plant.start()
@@ -125,6 +143,10 @@ fn main() {
   overdraw_the_delivery(api)
   repack_corrected_cartons(api)
   dispute_corrected_cartons(api)
+
+  _ = exec.stop(server, :kill, 0s)
+  server = plant.start(tolerance: 10_000)
+  drift_largest_rivals(api)
 
   if exec.stop(server, :term, 10s) is not :exited(0) { panic("the server didn't stop cleanly") }
 }

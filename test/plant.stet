@@ -7,7 +7,7 @@ import web
 const token = "token-of-the-supervisor"
 pub const lines = 1_000  // the most batches that a version may take, or make
 
-pub fn start() -> exec.Child {
+pub fn start(tolerance: Int = 0) -> exec.Child {
   program = settings.program("PROGRAM") else panic("PROGRAM isn't set")
   options = exec.Start {
     output: :pipe,
@@ -17,6 +17,7 @@ pub fn start() -> exec.Child {
       exec.Variable { name: "SUPERVISOR_TOKENS", value: "supervisor:{token}" },
       exec.Variable { name: "STATION_TOKENS", value: "tablet:token-of-the-tablet" },
       exec.Variable { name: "QUALITY_TOKENS", value: "inspector:token-of-the-inspector" },
+      exec.Variable { name: "TOLERANCE", value: "{tolerance}" },
     ],
   }
 
