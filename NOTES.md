@@ -69,4 +69,5 @@
   which a scanner may add, but none from outside ASCII.
 - A version that adds an ingredient both with the lot and with none is a start of that lot's trace,
   and is also in its `unlabelled_entries`.
+- An empty `TOLERANCE` counts as unset, and a whole number may be written as 20.0 or 1e3.
 - The server doesn't start if one token is listed for two roles.

@@ -8,7 +8,8 @@ a supplier's lot forward to its cartons and their customers, or a carton back to
 
 Build it with `stet build`, which writes tmp/main, or for shipping with `stet release`. Each of the
 three settings below is a list of `name:token` pairs, with commas between them. Use long, random
-tokens. `HOST`, `PORT` and `DATA` default to 127.0.0.1, 8080 and data/.
+tokens. `HOST`, `PORT` and `DATA` default to 127.0.0.1, 8080 and data/. `TOLERANCE` allows for
+[drift in the scales](#drift-in-the-scales).
 
     STATION_TOKENS=packing-1:example-station-token \
     SUPERVISOR_TOKENS=mina:example-supervisor-token \
@@ -91,7 +92,7 @@ A trace is `complete` only if all of these sorted lists are empty.
 | List | In a trace back | In a forward trace |
 |-|-|-|
 | `missing_sources`, `circular_batches` | Those on its way | All on the sheet, since their true source could be any batch |
-| `overdrawn_batches`, `unbalanced_entries` | Those on its way | Those on its way. If any of its `batches` may have grams left, also every overdrawn batch on the sheet, and every entry with a standing version that gives out more than went in. If it has `cartons_in_plant`, every overdrawn carton is listed in any case, and a lot's trace always lists those entries |
+| `overdrawn_batches`, `unbalanced_entries` | Those on its way | Those on its way. If any of its `batches` may have grams left, also every overdrawn batch on the sheet, and every entry with a standing version that gains more than the tolerance. If it has `cartons_in_plant`, every overdrawn carton is listed in any case, and a lot's trace always lists those entries |
 | `unlabelled_entries` | It has none | Only in a lot's trace: the entries with an unsettled version that adds its ingredient with no lot |
 | `cartons_in_doubt` | It has none | The other cartons that unsettled versions lead to, from its start or from what it lists from elsewhere on the sheet |
 | `shipments_in_doubt` | It has none | Whatever else unsettled versions ship of the batches that they lead to in that way. A version can be both here and in `shipments` |
@@ -108,6 +109,24 @@ adds it. The lot may have been misspelled, left out, or added with no lot.
 **Settle a trace's `rival_entries` before you release unpacked stock.** A trace lists the cartons
 and the shipments that are in doubt, but not the unpacked batches. So if only a replaced rival adds
 a lot, and nothing from it is packed or shipped yet, that lot's trace can still be complete.
+
+## Drift in the scales
+
+No two scales agree to the gram, so set `TOLERANCE` to the whole grams that a version may be out by,
+from 0 to 10,000. It's 0 if unset, and with any other value the server says why and doesn't start.
+
+An entry is `unbalanced`, in /flags and in traces, only if one of its standing versions gains or
+loses more than that. It's for each version on its own, and not for batches: one that's overdrawn by
+a gram is still overdrawn. Totals and a batch's lines give the exact discrepancy.
+
+The setting applies to the whole sheet, and can be raised or lowered at any restart. A flag's
+`since` is what it would be with no tolerance, so it may date from an earlier version's drift.
+
+**A mistake within the tolerance looks like drift.** If a seasoning leaves out 15 g of a spice and
+the tolerance is 20, that lot's trace can be complete without its cartons. So keep the tolerance
+well below the smallest addition, source or carton that you may need to trace.
+
+## Limits and speed
 
 A name has 1 to 64 ASCII letters, digits or `-_.:`, and begins with a letter or a digit. A weight is
 1 to 1,000,000,000 whole grams. A version can take 1,000 batches and make 1,000, and have 100
@@ -131,9 +150,13 @@ A lot's trace costs about what a delivery's of the same reach does. Both took 0.
 100,000 versions, and a million shipped cartons took 3 s and 1.1 GB in all. It only does more on a
 sheet that has both many entries with rivals and many versions that ever added its ingredient with
 no lot, when it reads whichever are fewer. To keep it quick, each start notes the standing versions
-that add something with no lot, or give out more than went in. Two million such additions took 6 s,
-130 MB, and 550 MB more meanwhile. If memory is too short, the server logs that and starts without
-them, and traces give the same answers more slowly.
+that add something with no lot, or are beyond the tolerance. Two million such additions took 6 s,
+130 MB, and 550 MB more meanwhile, and half a million unbalanced versions took about 70 MB. If
+memory is too short, the server logs that and starts without them, and traces and /flags give the
+same answers more slowly.
+
+Drift elsewhere on the sheet slows neither. With half a million entries that drift, a page of /flags
+and a small trace each took under 1 ms.
 
 ## What's proved, and what's tested
 
@@ -148,8 +171,13 @@ Proved of the weights and the flags, for every route:
 - A batch's stored totals are the sums, over all entries, of the least and the most that their
   standing versions give. However the rivals are settled, its true weights are in those ranges, and
   they're exact if no entry that mentions it has rivals.
-- Each flag but `circular` is up just when the totals or the standing versions call for it. A batch
-  that any settlement would leave short is flagged as overdrawn or as missing.
+- Each flag but `circular` is stored just when the totals or the standing versions call for it, with
+  no tolerance. A batch that any settlement would leave short is flagged as overdrawn or as missing.
+- An entry counts as unbalanced just when one of its standing versions is beyond the tolerance, in
+  either direction. At 0, those are just the entries whose flag is stored. The search that fills a
+  page of /flags finds no others, and finds all from where it starts unless it runs out of room.
+  That a full page skips none is only tested.
+- What each start notes for its tolerance changes nothing that's saved.
 - Two sheets with the same versions have the same totals, and the same flags of those five kinds,
   whatever order they came in.
 
@@ -161,8 +189,8 @@ Proved of the traces:
 - A trace back includes every batch on the way, and all that their makers added.
 - A forward trace lists, as certain or as in doubt, every carton and shipment that unsettled
   versions lead to from its start, or from a missing source or circular batch that it lists. That
-  also goes for each overdrawn batch and each entry that gives out more than went in, where the last
-  table above has it list them from elsewhere on the sheet.
+  also goes for each overdrawn batch and each entry that gains more than the tolerance, where the
+  last table above has it list them from elsewhere on the sheet.
 - A lot's trace starts from every unsettled version that adds the lot. It also follows each one that
   adds the ingredient with no lot, lists its entry, and is then incomplete. Which spellings count as
   the same is only tested.
@@ -193,15 +221,16 @@ extra, and so reports no circle where there's none; that it lists all of a circl
 which error a refusal gets.
 
 Only tested, against drawn histories of what really happened: that one wrong scan, or one source or
-product left out, never leaves a carton out of a complete trace if it shows in the weights. Those
-histories have no repacking. Also, that a shipment is still listed if its loader scanned a carton
-that another shipping takes whole.
+product left out, never leaves a carton out of a complete trace if it shows in a batch's weights or
+is beyond the tolerance. Those histories have no repacking, and no other drift. Also, that a
+shipment is still listed if its loader scanned a carton that another shipping takes whole.
 
 Only tested, on the whole server: that the routes pass on what was sent and reply with what was
 worked out, including their JSON, pages and 404s; that /flags has the `circular` batches that traces
-report; sign-in; when a flag was raised; the limit on rivals; races, crashes and disk faults; and
-that the largest entries, late entries with long histories behind them, and large traces fit in a
-request's limits. The times above were measured by hand.
+report; sign-in; that `TOLERANCE` is checked, and reaches the routes; when a flag was raised; the
+limit on rivals; races, crashes and disk faults; and that the largest entries, late entries with long
+histories behind them, and large traces fit in a request's limits. The times above were measured by
+hand.
 
 The trace of six million cartons is too slow for `stet test --scripts`. After `stet build`, run:
 

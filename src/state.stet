@@ -83,7 +83,7 @@ pub type State {
   // the versions, but then every use of a long-lived batch of salt would read all the earlier ones.
   pub balances: store.Table<BatchId, Balance> = store.Table(),
 
-  // The flags that are up, and when each was raised.
+  // The flags that would be up with no tolerance, and when each was raised.
   pub flags: store.Table<FlagKey, Moment> = store.Table(),
 
   // The versions that may have closed a circle of batches when they arrived (see circles.stet).
