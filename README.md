@@ -160,77 +160,84 @@ and a small trace each took under 1 ms.
 
 ## What's proved, and what's tested
 
-The proofs take the store's word for its tables, and the graph library's for which corrections lead
-to which. They show that a new sheet is valid (`State.is_valid`), and that every change keeps it so.
-Nothing checks that as the server runs, so they assume it of a sheet that an earlier release saved.
-They also assume that a request doesn't run out of time or memory.
+The proofs show that a new sheet's totals and flags agree with its versions, and that every change
+keeps them so (`State.is_valid`). They assume that of a sheet which an earlier release saved, and
+nothing checks it as the server runs. They also assume that the store and the graph library work as
+they say, and that a request doesn't run out of time or memory.
 
-Proved of the weights and the flags, for every route:
+Proved of the weights and the flags:
 - A version's discrepancy is exactly what it takes and adds, less what it makes, loses and ships. A
-  shipping that's accepted ships all that it takes, and has none.
-- A batch's stored totals are the sums, over all entries, of the least and the most that their
-  standing versions give. However the rivals are settled, its true weights are in those ranges, and
-  they're exact if no entry that mentions it has rivals.
-- Each flag but `circular` is stored just when the totals or the standing versions call for it, with
-  no tolerance. A batch that any settlement would leave short is flagged as overdrawn or as missing.
+  shipping that's accepted ships all that it takes, and has no discrepancy.
+- A batch's totals are the sums, over all entries, of the least and the most that their standing
+  versions give. Whichever rivals win, its weights are in those ranges. They're exact if no entry
+  that mentions it has rivals.
+- Each flag but `circular` is stored just when the standing versions call for it, at a tolerance of
+  0. If any choice of rivals would leave a batch short, it's flagged as overdrawn or as missing.
 - An entry counts as unbalanced just when one of its standing versions is beyond the tolerance, in
-  either direction. At 0, those are just the entries whose flag is stored. The search that fills a
-  page of /flags finds no others, and finds all from where it starts unless it runs out of room.
-  That a full page skips none is only tested.
-- What each start notes for its tolerance changes nothing that's saved.
-- Two sheets with the same versions have the same totals, and the same flags of those five kinds,
-  whatever order they came in.
+  either direction. That the pages of /flags show every such entry is only tested.
+- Starting with another tolerance changes nothing that's saved.
+- Two sheets with the same versions have the same totals and the same stored flags, whatever order
+  they came in. Only a flag's `since` may differ.
 
 Proved of the traces:
-- A forward trace's `cartons` include all that can be reached through standing versions, from its
-  batch, from any of its entry's rivals, or from any standing version that adds its lot. Its
-  `shipments` include all that standing versions ship of its cartons and batches, with the customer
-  and the grams. Its `cartons_in_plant` are just those cartons that may have grams left.
-- A trace back includes every batch on the way, and all that their makers added.
+- A forward trace's `cartons` include all that standing versions lead to from its batch, its entry
+  or its lot. Its `shipments` include all that standing versions ship of its cartons and batches,
+  with the customer and the grams. Its `cartons_in_plant` are just those cartons that may have grams
+  left.
+- A trace back includes every batch that standing versions lead back to, and all that they added on
+  the way.
 - A forward trace lists, as certain or as in doubt, every carton and shipment that unsettled
-  versions lead to from its start, or from a missing source or circular batch that it lists. That
-  also goes for each overdrawn batch and each entry that gains more than the tolerance, where the
-  last table above has it list them from elsewhere on the sheet.
+  versions lead to from its start. It does the same from each missing source and circular batch that
+  it lists, and from the overdrawn batches and gaining entries that the last table above has it list
+  from elsewhere on the sheet.
 - A lot's trace starts from every unsettled version that adds the lot. It also follows each one that
   adds the ingredient with no lot, lists its entry, and is then incomplete. Which spellings count as
   the same is only tested.
-- There's a trace for just those batches and entries that a standing version mentions, except that
-  an entry is refused if its only standing version is a withdrawal. There's one for just those lots
-  that an unsettled version adds.
-- A trace is complete just when the lists in the last table above are empty. It lists exactly the
-  missing sources, overdrawn batches and unbalanced entries which that table says, and a batch of
-  each circle that it should. Its `entries` include all that are on its way.
+- There's a trace for just those batches and entries that a standing version mentions, unless the
+  entry's only standing version is a withdrawal. There's one for just those lots that an unsettled
+  version adds.
+- A trace is complete just when the lists in that table are empty. It lists exactly the
+  missing sources, overdrawn batches and unbalanced entries which the table says, and at least one
+  batch of each circle that it should.
+- A trace's `entries` include all that are on its way. That a lot's trace counts the entries which
+  add the lot among them, and so lists any that's unbalanced, is only tested.
+
+**In these proofs, only standing versions make a missing source, a circle, an overdrawn batch or an
+unbalanced entry.** So if a station replaces a rival that had one, a trace can become complete, and
+drop that rival's cartons from its doubts, before a supervisor has settled anything. The trace's
+`rival_entries` may not name that entry, so check /flags for `rival_versions` before you end a
+recall. REVIEWS.md has examples.
 
 Proved of recording:
-- `record` accepts a version that makes sense, whether or not it balances and its sources are
-  missing or overdrawn, and stores it with the weights that it was given. The sender has to be
-  allowed to send it, and it mustn't reuse a name, settle a version that hasn't arrived, replace
-  itself or leave ten other rivals standing. A repeat is accepted, and changes nothing.
+- A well-formed version is accepted and stored as it was sent, whether or not it balances and its
+  sources are missing or overdrawn. The sender has to be allowed to send it, and it mustn't reuse a
+  name, settle a version that hasn't arrived, replace itself or be an eleventh rival. A repeat is
+  accepted, and changes nothing.
 - No route changes or removes a version, lets anyone but a supervisor replace several at once, or
   records a settlement that names a version which hasn't arrived. Those three are also checked at
   each change.
 - Corrections never go in a circle, so some version of each entry stands.
-- Two corrections of one version stay flagged until a supervisor sends a settlement for that entry.
-  Any rivals stay flagged whatever stations send, if all that their entry's versions replace has
-  arrived. Neither proof covers an entry that has both a settlement and such a gap, and there a
-  station can lower the flag (see NOTES.md).
+- Only a supervisor can settle rivals. That's proved in two cases: for two corrections of one
+  version, on an entry that has never been settled, and for any rivals, once every version that the
+  entry's corrections replace has arrived. Otherwise a station may be able to lower the flag, by
+  sending a version that's still awaited and having it replace a rival.
 
 Only tested, against a model that tries every way of settling the rivals: that a trace lists nothing
 extra, and so reports no circle where there's none; that it lists all of a circle's batches; its
 `rival_entries`, what's `left`, `grams_shipped`, `grams_in_plant` and the order of its lists; and
 which error a refusal gets.
 
-Only tested, against drawn histories of what really happened: that one wrong scan, or one source or
+Only tested, against random histories of what really happened: that one wrong scan, or one source or
 product left out, never leaves a carton out of a complete trace if it shows in a batch's weights or
 is beyond the tolerance. Those histories have no repacking, and no other drift. Also, that a
 shipment is still listed if its loader scanned a carton that another shipping takes whole.
 
 Only tested, on the whole server: that the routes pass on what was sent and reply with what was
 worked out, including their JSON, pages and 404s; that /flags has the `circular` batches that traces
-report; sign-in; that `TOLERANCE` is checked, and reaches the routes; when a flag was raised; the
-limit on rivals; races, crashes and disk faults; and that the largest entries, late entries with long
-histories behind them, and large traces fit in a request's limits. The times above were measured by
-hand.
+report; sign-in, and that quality staff can't record; that `TOLERANCE` is checked, and reaches the
+routes; when a flag was raised; that an eleventh rival is refused; races, crashes and disk faults;
+and that the largest entries, late entries with long histories behind them, and large traces fit in
+a request's limits. The times above were measured by hand.
 
 The trace of six million cartons is too slow for `stet test --scripts`. After `stet build`, run:
 
