@@ -67,3 +67,61 @@ and truck-a's trace is incomplete, with the other packing's carton in doubt.
   second server on the same data. Nothing that was acknowledged was lost.
 - A journal cut in half. After a clean stop, the server refuses it. After a kill, the store takes it
   for a torn write, logs that, and starts with 94 of 200 entries, so keep backups.
+
+## 2027-01-07, a second review, of 3d0aa03
+
+One more bug, and three more gaps. The code hasn't changed, so those above are still open. All were
+seen on the built server, and A and B are as above.
+
+### Bug: a carton that's scanned as another is left out of a complete trace
+**Input.** p1 packs A into c1. p2 packs B into c2, but its worker scans c1's label.
+
+    p1  {"step": "packing", "takes": {"A": 1000}, "makes": {"c1": 1000}}
+    p2  {"step": "packing", "takes": {"B": 1000}, "makes": {"c1": 1000}}
+
+**Right answer.** `GET /entries/truck-b/forward` is incomplete. It can't name c2, but it can show
+that c1 was made twice, so one of those packings may have made another carton. README.md says that
+one wrong scan "never leaves a carton out of a complete trace if it shows in a batch's weights".
+This one shows: c1 has 2,000 g made, and is flagged `made_twice`. The test behind that sentence only
+mis-scans what an entry takes. Against this, README.md's table of what makes a trace incomplete
+doesn't have such batches, and NOTES.md says that traces follow both makers. Neither warns that a
+carton can be missed, and no ticket rules on it.
+
+**What it did.** The trace is `complete`, with just c1, and doesn't mention the flag. So is the
+trace of truck-b's lot. Quality staff would pull c1, which holds A, and release c2, which holds the
+recalled cabbage. The trace stays complete when c1 is shipped. It turns incomplete when c2 is, as a
+missing source, and by then c2 has left the plant.
+
+### Gaps for the owner to decide
+Each follows README.md's rules, and gives a complete trace that lacks a carton or an ingredient.
+
+1. **A delivery that's entered twice hides a wrong scan.** Two entries both record truck-b's B. p1
+   packs B into c1, and p2 uses A but scans B, making c2. truck-a's trace is complete and empty, and
+   /flags has only B `made_twice`. Once the duplicate is withdrawn, B is overdrawn and c2 is in
+   doubt. Should a trace doubt a batch that's made twice, as it does one that's overdrawn?
+2. **A lot's trace misses a late top-up.** One seasoning adds chili lot C-2, and all of it is packed
+   into c0. Another makes 600 g of M with lot C-3. A third adds C-2 and makes 1,100 g more of M, but
+   its tablet is offline. A packing takes 1,700 g of M into c1, so M is flagged `overdrawn`. Yet
+   C-2's trace is complete with just c0, and gains c1 when the third seasoning arrives. Should a
+   lot's trace always doubt overdrawn batches, as it does entries that gain?
+3. **A station can drop a rival's ingredients from a trace back.** p's a.1 packs A into c1, and its
+   rival b.1 packs B into c1 and c2, 500 g each. A station's a.2 repeats a.1 and replaces b.1. c1's
+   trace back is complete with only truck-a, though it has p in `rival_entries`, and c2's gets 404.
+   truck-b's forward trace has both in doubt. An earlier ticket asks for this. Is it still wanted?
+
+### What else was tried, with no bug found
+- About 400 random sheets, each written through some of four earlier releases and then this one,
+  with kills, rollbacks and changes of tolerance. All 16,800 answers matched a new server's for the
+  same versions, and every repeat got 200. The first release's sheet of a million cartons opened in
+  2 s, with its lots traceable. A start with too little memory did it no harm.
+- Idempotency keys, conditional and range headers, other methods, and cut, compressed or wrongly
+  encoded bodies. Names such as `forward` and `007`, lots with `+`, `&` or `%`, and odd token lists.
+  A repeat that lists its additions in another order gets 409.
+- Pages of /sheet with the largest entries, or past 31,000 replaced versions. A page can be shorter
+  than `limit`, so go by `next`.
+- A tank that 200,000 entries fill, and two that fill each other 3,000 times: each trace took under
+  1 s. Twenty abandoned traces of a million cartons, and a correction and a stop during another.
+- Data reached through a link, a journal deleted or replaced while in use, and 120 flipped bits. The
+  link worked, and the rest got 503 or a refusal to start. But if the whole data folder is moved
+  and a copy put in its place, the server goes on writing to the moved one. So stop it before you
+  restore a backup.
