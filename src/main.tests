@@ -885,13 +885,9 @@ fn pack_with(c2: Int) -> Text { step("packing", "M=1100", "c1=550 c2={c2}") }
 
 // Two deliveries, of which the first is all seasoned with chili of lot C-2 to make M.
 fn send_seasoned() {
-  for (at, body) in [
-    ("truck-a/v1", delivery_of("A")),
-    ("truck-b/v1", delivery_of("B").replace("Farm 7", "Farm 8")),
-    ("s1/v1", seasoning("M", chili("C-2"))),
-  ] {
-    expect send(at, body.replace("배추", "cabbage")).status() == 201
-  }
+  deliver_cabbage("A", "Farm 7")
+  deliver_cabbage("B", "Farm 8")
+  expect send("s1/v1", seasoning("M", chili("C-2"))).status() == 201
 }
 
 fn with_tolerance_of_20(scene: fn()) {
@@ -1018,6 +1014,38 @@ test "the server doesn't start with a tolerance that isn't 0 to 10,000 whole gra
         and ended.stderr.contains("TOLERANCE")
         and ended.stderr.contains("0 to 10000")
     }
+  })
+}
+
+fn deliver_cabbage(batch: Str, lot: Str) {
+  body = delivery_of(batch).replace("배추", "cabbage").replace("Farm 7", lot)
+  expect send("truck-{batch.lower_ascii()}/v1", body).status() == 201
+}
+
+fn with_two_trucks(scene: fn()) {
+  with_server(() => {
+    deliver_cabbage("A", "Farm 7")
+    deliver_cabbage("B", "Farm 8")
+    scene()
+  })
+}
+
+test "a carton that's scanned as another leaves the traces through it incomplete" {
+  with_two_trucks(() => {
+    deliver_cabbage("C", "Farm 9")
+    _ = send("p3/v1", step("packing", "C=500", "c3=500"))
+    _ = send("p1/v1", packing("A", "c1"))
+    _ = send("p2/v1", packing("B", "c1"))
+    for path in ["/entries/truck-b/forward", "/lots/forward?ingredient=cabbage&lot=Farm%208"] {
+      expect outline_of(path) == ["incomplete", "cartons c1", "batches_made_twice c1"]
+    }
+
+    expect back_outline("c1") == ["incomplete", "batches_made_twice c1"]
+    expect forward_outline("truck-c") == ["complete", "cartons c3"]
+
+    _ = send("p2/v2", replacing(`"v1"`, packing("B", "c2")))
+    expect forward_outline("truck-b") == ["complete", "cartons c2"]
+    expect back_outline("c1") == ["complete"]
   })
 }
 
