@@ -149,6 +149,17 @@ pub proof fn missing_sources_are_flagged(state: State) {
   }
 }
 
+// Whether standing versions of two entries make the batch.
+pub spec fn is_made_twice(state: State, batch: BatchId) -> Bool {
+  any one: VersionKey, other: VersionKey {
+    one.0 != other.0
+      and stands(state.versions, one)
+      and stands(state.versions, other)
+      and state.makes(one, batch)
+      and state.makes(other, batch)
+  }
+}
+
 // Whether two sheets have the same versions, whoever sent them and whenever they came.
 pub spec fn say_the_same(one: Versions, other: Versions) -> Bool {
   every key: VersionKey {

@@ -5,7 +5,7 @@ import ./balance { Range }
 import ./circles { goes_round }
 import ./discrepancies { Discrepancies, has_gain, is_beyond }
 import ./flags { Flag }
-import ./guarantees { is_missing, is_on_sheet }
+import ./guarantees { is_made_twice, is_missing, is_on_sheet }
 import ./ledger { has_rivals, stored }
 import ./omissions
 import ./shipments { Shipment, ships }
@@ -209,6 +209,13 @@ spec fn Forward.admits_doubts(self, state: State, tolerance: Tolerance) -> Bool 
   @admits_gaps(state)
     and @admits_discrepancies(state, tolerance)
     and @follows_doubts(state, tolerance)
+}
+
+// Quality staff release whatever a complete trace doesn't list. That would be wrong if one of its
+// batches had two makers, since either may have made something else and scanned this one's label.
+pub proof fn complete_trace_hides_nothing(state: State, found: Forward, tolerance: Tolerance) {
+  require state.is_valid(), found.admits_doubts(state, tolerance), found.complete
+  claim every batch: BatchId { not (found.lists(batch) and is_made_twice(state, batch)) }
 }
 
 // It follows a version that adds a lot's ingredient with no lot, and lists its entry.
@@ -673,6 +680,11 @@ pub fn back_from_batch(state: State, batch: BatchId, tolerance: Tolerance) -> Ba
   claim if result is some(found) { found.batches.has(batch) and found.leaves_nothing_out(state) }
   claim if result is some(found) { found.admits_discrepancies(state, tolerance) }
   claim if state.is_valid() and result is some(found) { found.admits_gaps(state) }
+  claim every other: BatchId {
+    if state.is_valid() and result is some(found) and found.complete and found.batches.has(other) {
+      not is_made_twice(state, other)
+    }
+  }
 
   proof if state.is_valid() { guarantees.mentioned_batch_has_balance(state, batch) }
   if state.balances.has(batch) { back(state, batch, tolerance) } else { none }

@@ -52,20 +52,19 @@ fn true_cartons(history: [Work], delivery: Int) -> List<BatchId> {
   cartons
 }
 
-type Slip = wrong_scan | source_left_out | product_left_out
+type Slip = source_misscanned | product_misscanned | source_left_out | product_left_out
 
 fn with_slip(edit rng: random.Rng, take work: Work, slip: Slip, history: [Work]) -> Work {
-  if slip is :product_left_out {
-    _ = work.makes.swap_remove(rng.choice(work.makes.keys()) else return work)
-    return work
-  }
-
   others = history
     .flat_map(other => other.makes.keys())
     .filter(batch => not work.takes.has(batch) and not work.makes.has(batch))
-  source = copy rng.choice(work.takes.keys()) else return work
-  grams = work.takes.swap_remove(source) else return work
-  if slip is :wrong_scan and rng.choice(others) is some(scanned) { work.takes[scanned] = grams }
+  edit weights = if slip is :source_misscanned | :source_left_out { work.takes } else { work.makes }
+  batch = copy rng.choice(weights.keys()) else return work
+  grams = weights.swap_remove(batch) else return work
+  if slip is :source_misscanned | :product_misscanned and rng.choice(others) is some(scanned) {
+    weights[scanned] = grams
+  }
+
   work
 }
 
@@ -129,6 +128,8 @@ test "a slip that shows in the weights never leaves a carton out of a complete t
     expect left_out.is_empty() or not found.complete
 
     // A carton that was never written down can't be named, but any other can.
-    expect slip is :product_left_out or left_out.all(carton => found.cartons_in_doubt.has(carton))
+    expect left_out.all(
+      carton => found.cartons_in_doubt.has(carton) or not state.balances.has(carton)
+    )
   }
 }
