@@ -13,9 +13,9 @@
    certain or as in doubt. A trace back never leaves out an ingredient that any standing version
    leads to.
 3. A trace never says that it's complete while a source that could matter to it is missing, or is
-   hidden by a circle of batches. Nor does it while it has a carton or a shipment in doubt, or an
-   overdrawn batch or an unbalanced entry on its way. An entry is unbalanced if one of its standing
-   versions is beyond the tolerance, in either direction.
+   hidden by a circle of batches. Nor does it while it has a carton or a shipment in doubt, or on its
+   way an unbalanced entry, or a batch that's overdrawn or made twice. An entry is unbalanced if one
+   of its standing versions is beyond the tolerance, in either direction.
 4. What a station recorded is never lost or rewritten, even if its source is missing or overdrawn.
 5. The order in which entries arrive makes no difference, apart from the 409s below, and neither
    does sending one twice.

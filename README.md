@@ -56,6 +56,9 @@ a `lot`, or record its delivery and take from that batch.
 Tablets choose all names, so they can work offline, and may safely send a version again. Two tablets
 mustn't choose the same name for different versions, so put the tablet's name in it.
 
+**Give each filling of a tank its own name,** such as `tank-3.0412`, and each top-up too. A batch that
+two entries make looks like a wrong scan, so every trace through it is incomplete.
+
 A correction is a whole new version that `replaces` another, and one with the step `withdrawal`
 cancels the entry. A version *stands* until it's replaced, and several that stand are *rivals*. A
 supervisor settles them by sending the right version with all of them in `replaces`. Until then, a
@@ -93,6 +96,7 @@ A trace is `complete` only if all of these sorted lists are empty.
 |-|-|-|
 | `missing_sources`, `circular_batches` | Those on its way | All on the sheet, since their true source could be any batch |
 | `overdrawn_batches`, `unbalanced_entries` | Those on its way | Those on its way. If any of its `batches` may have grams left, also every overdrawn batch on the sheet, and every entry with a standing version that gains more than the tolerance. If it has `cartons_in_plant`, every overdrawn carton is listed in any case, and a lot's trace always lists those entries |
+| `batches_made_twice` | Those on its way | Those of its `cartons` and `batches`. One of their makers may have scanned the wrong label, and made something that no trace can name |
 | `unlabelled_entries` | It has none | Only in a lot's trace: the entries with an unsettled version that adds its ingredient with no lot |
 | `cartons_in_doubt` | It has none | The other cartons that unsettled versions lead to, from its start or from what it lists from elsewhere on the sheet |
 | `shipments_in_doubt` | It has none | Whatever else unsettled versions ship of the batches that they lead to in that way. A version can be both here and in `shipments` |
@@ -197,8 +201,9 @@ Proved of the traces:
   entry's only standing version is a withdrawal. There's one for just those lots that an unsettled
   version adds.
 - A trace is complete just when the lists in that table are empty. It lists exactly the
-  missing sources, overdrawn batches and unbalanced entries which the table says, and at least one
-  batch of each circle that it should.
+  missing sources, overdrawn batches, batches made twice and unbalanced entries which the table says,
+  and at least one batch of each circle that it should.
+- No trace is complete while standing versions of two entries make one of its batches or cartons.
 - A trace's `entries` include all that are on its way. That a lot's trace counts the entries which
   add the lot among them, and so lists any that's unbalanced, is only tested.
 
@@ -227,8 +232,8 @@ extra, and so reports no circle where there's none; that it lists all of a circl
 `rival_entries`, what's `left`, `grams_shipped`, `grams_in_plant` and the order of its lists; and
 which error a refusal gets.
 
-Only tested, against random histories of what really happened: that one wrong scan, or one source or
-product left out, never leaves a carton out of a complete trace if it shows in a batch's weights or
+Only tested, against random histories of what really happened: that one source or product that's
+mis-scanned or left out never leaves a carton out of a complete trace if it shows in a batch's weights or
 is beyond the tolerance. Those histories have no repacking, and no other drift. Also, that a
 shipment is still listed if its loader scanned a carton that another shipping takes whole.
 

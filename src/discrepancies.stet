@@ -6,9 +6,15 @@ import ./omissions
 import ./state { stands, State, VersionKey }
 import ./work { BatchId, EntryId, merged, Tolerance }
 
-pub data Discrepancies { overdrawn: List<BatchId> = [], unbalanced: List<EntryId> = [] }
+pub data Discrepancies {
+  overdrawn: List<BatchId> = [],
+  made_twice: List<BatchId> = [],
+  unbalanced: List<EntryId> = [],
+}
 
-pub fn Discrepancies.is_empty(self) -> Bool { @overdrawn.is_empty() and @unbalanced.is_empty() }
+pub fn Discrepancies.is_empty(self) -> Bool {
+  @overdrawn.is_empty() and @made_twice.is_empty() and @unbalanced.is_empty()
+}
 
 // Whether one of its standing versions is out by more than the tolerance.
 pub spec fn is_beyond(state: State, entry: EntryId, tolerance: Tolerance) -> Bool {
@@ -39,6 +45,10 @@ pub fn among(
     result.overdrawn.has(batch) == (batches.has(batch) and state.has_flag(:overdrawn, batch))
   }
 
+  claim every batch: BatchId {
+    result.made_twice.has(batch) == (batches.has(batch) and state.has_flag(:made_twice, batch))
+  }
+
   claim every entry: EntryId {
     if state.is_valid() {
       result.unbalanced.has(entry) == (entries.has(entry) and is_beyond(state, entry, tolerance))
@@ -47,6 +57,7 @@ pub fn among(
 
   Discrepancies {
     overdrawn: batches.filter(batch => state.is_flagged(:overdrawn, batch)),
+    made_twice: batches.filter(batch => state.is_flagged(:made_twice, batch)),
     unbalanced: entries.filter(entry => is_unbalanced(state, entry, tolerance)),
   }
 }
@@ -79,6 +90,7 @@ fn gains_weight(state: State, entry: EntryId, tolerance: Tolerance) -> Bool {
 pub fn Discrepancies.union(self, other: Discrepancies) -> Discrepancies {
   Discrepancies {
     overdrawn: merged(@overdrawn, other.overdrawn),
+    made_twice: merged(@made_twice, other.made_twice),
     unbalanced: merged(@unbalanced, other.unbalanced),
   }
 }

@@ -160,6 +160,15 @@ pub spec fn is_made_twice(state: State, batch: BatchId) -> Bool {
   }
 }
 
+pub proof fn batches_made_twice_are_flagged(state: State) {
+  require state.is_valid()
+  claim every batch: BatchId {
+    if is_made_twice(state, batch) { state.has_flag(:made_twice, batch) }
+  } by {
+    made_twice_is_flagged(state, batch)
+  }
+}
+
 // Whether two sheets have the same versions, whoever sent them and whenever they came.
 pub spec fn say_the_same(one: Versions, other: Versions) -> Bool {
   every key: VersionKey {

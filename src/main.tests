@@ -491,12 +491,15 @@ fn outline_of(path: Str) -> List<Text> {
     "missing_sources",
     "circular_batches",
     "overdrawn_batches",
+    "batches_made_twice",
     "unbalanced_entries",
   ])
 }
 
 fn back_outline(batch: Str) -> List<Text> {
-  outline("/batches/{batch}/back", ["overdrawn_batches", "unbalanced_entries"])
+  outline("/batches/{batch}/back", [
+    "overdrawn_batches", "batches_made_twice", "unbalanced_entries",
+  ])
 }
 
 test "a wrong scan that overdraws a batch puts its cartons in doubt for whatever isn't used up" {
@@ -1052,6 +1055,7 @@ test "a carton that's scanned as another leaves the traces through it incomplete
 // Each flag, and the list in which a trace reports the same thing.
 const reported_in: List<(Text, Text)> = [
   ("circular", "circular_batches"),
+  ("made_twice", "batches_made_twice"),
   ("missing_source", "missing_sources"),
   ("overdrawn", "overdrawn_batches"),
   ("rival_versions", "rival_entries"),
@@ -1079,7 +1083,7 @@ test "the supervisor is shown whatever a trace reports, in pages of any size" (s
 
     limit = 1 + rng.below(3)
     shown = flags("limit={limit}")
-    expect shown.filter(line => not line.starts_with("made_twice")) == reported.keys().sorted()
+    expect shown == reported.keys().sorted()
     (wanted, _) = reported_in[rng.below(reported_in.size)]
     expect flags("limit={limit}&flag={wanted}") == shown.filter(line => line.starts_with(wanted))
   })

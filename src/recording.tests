@@ -193,6 +193,10 @@ fn is_overdrawn(ways: [List<Sent>], batch: Str) -> Bool {
     and ways.any(chosen => made(chosen, batch) > 0)
 }
 
+fn is_made_twice(ways: [List<Sent>], batch: Str) -> Bool {
+  ways.any(chosen => chosen.count(sent => sent.version.work.makes.has(batch)) > 1)
+}
+
 // What came out of a version, less what went in.
 fn gain(sent: Sent) -> Int {
   if sent.version.work.step is :shipping { return 0 }
@@ -241,8 +245,7 @@ fn expect_weights_and_flags(state: State, sheet: [Sent]) {
 
     expect state.is_flagged(:overdrawn, batch) == is_overdrawn(ways, batch)
     expect state.is_flagged(:missing_source, batch) == is_missing(ways, batch)
-    expect state.is_flagged(:made_twice, batch)
-      == ways.any(chosen => chosen.count(sent => sent.version.work.makes.has(batch)) > 1)
+    expect state.is_flagged(:made_twice, batch) == is_made_twice(ways, batch)
   }
 
   for entry in entry_names {
@@ -373,7 +376,9 @@ fn expect_forward(forward: trace.Forward, sheet: [Sent], first: Start, tolerance
     gainers.has(entry) or (entries.has(entry) and is_unbalanced(versions, entry, tolerance))
   })
 
+  made_twice = reached.filter(batch => is_made_twice(ways, batch))
   expect forward.overdrawn_batches == overdrawn and forward.unbalanced_entries == unbalanced
+  expect forward.batches_made_twice == made_twice
 
   unlabelled = possible.filter(sent => {
     first is :lot(ingredient, _)
@@ -393,9 +398,9 @@ fn expect_forward(forward: trace.Forward, sheet: [Sent], first: Start, tolerance
   })
 
   expect_shipments(forward, sheet, reached, doubts)
+  faults = gaps + overdrawn + made_twice + unbalanced + unlabelled_entries
   expect forward.complete
-    == ((gaps + overdrawn + unbalanced + unlabelled_entries + forward.cartons_in_doubt).is_empty()
-      and forward.shipments_in_doubt.is_empty())
+    == ((faults + forward.cartons_in_doubt).is_empty() and forward.shipments_in_doubt.is_empty())
 }
 
 fn expect_back(back: trace.Back, sheet: [Sent], start: Str, tolerance: Int) {
@@ -419,9 +424,12 @@ fn expect_back(back: trace.Back, sheet: [Sent], start: Str, tolerance: Int) {
 
   overdrawn = ancestors.filter(batch => is_overdrawn(ways, batch))
   unbalanced = entries.filter(entry => is_unbalanced(versions, entry, tolerance))
+  made_twice = ancestors.filter(batch => is_made_twice(ways, batch))
   expect back.overdrawn_batches == overdrawn and back.unbalanced_entries == unbalanced
+  expect back.batches_made_twice == made_twice
   expect back.complete
-    == (back.missing_sources.is_empty() and (circular + overdrawn + unbalanced).is_empty())
+    == (back.missing_sources.is_empty()
+      and (circular + overdrawn + made_twice + unbalanced).is_empty())
 }
 
 fn is_withdrawn(sheet: [Sent], entry: Str) -> Bool {

@@ -76,6 +76,7 @@ pub data Forward is Json {
   missing_sources: List<BatchId> = [],
   circular_batches: List<BatchId> = [],
   overdrawn_batches: List<BatchId>,
+  batches_made_twice: List<BatchId>,
   unbalanced_entries: List<EntryId>,
 
   // These add the ingredient with no lot. It's none unless the trace is of a lot.
@@ -162,6 +163,7 @@ spec fn Forward.admits_gaps(self, state: State) -> Bool {
       == (@missing_sources.is_empty()
         and @circular_batches.is_empty()
         and @overdrawn_batches.is_empty()
+        and @batches_made_twice.is_empty()
         and @unbalanced_entries.is_empty()
         and (@unlabelled_entries else []).is_empty()
         and @cartons_in_doubt.is_empty()
@@ -198,6 +200,9 @@ spec fn Forward.admits_discrepancies(self, state: State, tolerance: Tolerance) -
         == (state.has_flag(:overdrawn, batch)
           and (@lists(batch) or @may_be_mistaken_for(state, batch)))
     })
+    and (every batch: BatchId {
+      @batches_made_twice.has(batch) == (@lists(batch) and state.has_flag(:made_twice, batch))
+    })
     and every entry: EntryId {
       @unbalanced_entries.has(entry)
         == ((@entries.has(entry) and is_beyond(state, entry, tolerance))
@@ -216,6 +221,8 @@ spec fn Forward.admits_doubts(self, state: State, tolerance: Tolerance) -> Bool 
 pub proof fn complete_trace_hides_nothing(state: State, found: Forward, tolerance: Tolerance) {
   require state.is_valid(), found.admits_doubts(state, tolerance), found.complete
   claim every batch: BatchId { not (found.lists(batch) and is_made_twice(state, batch)) }
+
+  guarantees.batches_made_twice_are_flagged(state)
 }
 
 // It follows a version that adds a lot's ingredient with no lot, and lists its entry.
@@ -409,6 +416,7 @@ fn report(
   unexplained = certain.unexplained_weight(state, tolerance, unlabelled is not none)
   listed = Discrepancies {
     overdrawn: certain.overdrawn_batches,
+    made_twice: certain.batches_made_twice,
     unbalanced: certain.unbalanced_entries,
   }.union(unexplained)
 
@@ -436,6 +444,7 @@ fn report(
     missing_sources,
     circular_batches,
     overdrawn_batches: listed.overdrawn,
+    batches_made_twice: listed.made_twice,
     unbalanced_entries: listed.unbalanced,
     unlabelled_entries: if unlabelled is none { none } else { some(unlabelled_entries) },
     cartons_in_doubt,
@@ -485,6 +494,11 @@ fn certain_part(state: State, reached: Set<Stop>, tolerance: Tolerance) -> Forwa
       == (reached.has(:batch(batch)) and state.has_flag(:overdrawn, batch))
   }
 
+  claim every batch: BatchId {
+    result.batches_made_twice.has(batch)
+      == (reached.has(:batch(batch)) and state.has_flag(:made_twice, batch))
+  }
+
   claim every entry: EntryId {
     if state.is_valid() {
       result.unbalanced_entries.has(entry)
@@ -512,6 +526,7 @@ fn certain_part(state: State, reached: Set<Stop>, tolerance: Tolerance) -> Forwa
     shipments: shipped,
     entries,
     overdrawn_batches: on_way.overdrawn,
+    batches_made_twice: on_way.made_twice,
     unbalanced_entries: on_way.unbalanced,
   }
 }
@@ -526,6 +541,7 @@ fn Forward.unexplained_weight(
   is_of_lot: Bool,
 ) -> Discrepancies {
   proved require every stock in @batches { stock.left == stored(state, stock.batch).left }
+  claim result.made_twice.is_empty()
   claim every batch: BatchId {
     result.overdrawn.has(batch)
       == (state.has_flag(:overdrawn, batch) and @may_be_mistaken_for(state, batch))
@@ -609,6 +625,7 @@ pub data Back is Json {
   circular_batches: List<BatchId>,
 
   overdrawn_batches: List<BatchId>,
+  batches_made_twice: List<BatchId>,
   unbalanced_entries: List<EntryId>,
 }
 
@@ -645,6 +662,7 @@ spec fn Back.admits_gaps(self, state: State) -> Bool {
       == (@missing_sources.is_empty()
         and @circular_batches.is_empty()
         and @overdrawn_batches.is_empty()
+        and @batches_made_twice.is_empty()
         and @unbalanced_entries.is_empty())
     and (every batch: BatchId {
       @missing_sources.has(batch) == (@batches.has(batch) and is_missing(state, batch))
@@ -665,6 +683,9 @@ spec fn Back.admits_discrepancies(self, state: State, tolerance: Tolerance) -> B
   })
     and (every batch: BatchId {
       @overdrawn_batches.has(batch) == (@batches.has(batch) and state.has_flag(:overdrawn, batch))
+    })
+    and (every batch: BatchId {
+      @batches_made_twice.has(batch) == (@batches.has(batch) and state.has_flag(:made_twice, batch))
     })
     and every entry: EntryId {
       if state.is_valid() {
@@ -687,6 +708,7 @@ pub fn back_from_batch(state: State, batch: BatchId, tolerance: Tolerance) -> Ba
   }
 
   proof if state.is_valid() { guarantees.mentioned_batch_has_balance(state, batch) }
+  proof if state.is_valid() { guarantees.batches_made_twice_are_flagged(state) }
   if state.balances.has(batch) { back(state, batch, tolerance) } else { none }
 }
 
@@ -710,6 +732,7 @@ fn back(state: State, start: BatchId, tolerance: Tolerance) -> Back {
     missing_sources,
     circular_batches,
     overdrawn_batches: listed.overdrawn,
+    batches_made_twice: listed.made_twice,
     unbalanced_entries: listed.unbalanced,
   }
 }

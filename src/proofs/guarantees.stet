@@ -106,3 +106,31 @@ proof fn missing_source_is_flagged(state: State, batch: BatchId) {
     }
   }
 }
+
+proof fn made_twice_is_flagged(state: State, batch: BatchId) {
+  require state.is_valid()
+  claim if is_made_twice(state, batch) { state.has_flag(:made_twice, batch) }
+
+  column_is_total(state, batch, :makers)
+  prove every key: VersionKey {
+    if stands(state.versions, key) and state.makes(key, batch) {
+      share(state.versions, key.0, batch, :makers) > 0
+    }
+  }
+
+  two_positive(entries(state.versions), entry => share(state.versions, entry, batch, :makers))
+}
+
+proof fn two_positive(names: [EntryId], f: fn(EntryId) -> Int) {
+  require every name in names { f(name) >= 0 }
+  claim every one in names {
+    every other in names {
+      if one != other and f(one) > 0 and f(other) > 0 { names.sum(f) > 1 }
+    }
+  }
+
+  if names.size > 0 {
+    positive_sum(names[..names.size - 1], f)
+    two_positive(names[..names.size - 1], f)
+  }
+}
