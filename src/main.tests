@@ -1052,6 +1052,42 @@ test "a carton that's scanned as another leaves the traces through it incomplete
   })
 }
 
+// The rival b.1 packs c2 from X, which nothing makes, and a station replaces it.
+fn with_hidden_source(scene: fn()) {
+  with_two_trucks(() => {
+    _ = send("p/a.1", packing("A", "c1"))
+    var versions = [
+      ("p/b.1", packing("X", "c2")),
+      ("p/a.2", replacing(`"b.1"`, packing("A", "c1"))),
+    ]
+    if each(false, true) { versions.reverse() }
+    for (at, body) in versions { expect send(at, body).status() == 201 }
+    if each(false, true) { start([]) }
+    scene()
+  })
+}
+
+test "a rival's source stays missing after a station replaces it, until a supervisor settles" {
+  with_hidden_source(() => {
+    expect forward_outline("truck-b") == ["incomplete", "cartons_in_doubt c2", "missing_sources X"]
+    expect flags() == ["rival_versions p"] and back_outline("c1") == ["complete"]
+
+    _ = send_as("supervisor", "p/s.1", replacing(`"a.1","a.2"`, packing("A", "c1")))
+    expect forward_outline("truck-b") == ["complete"]
+  })
+}
+
+test "a replaced rival's source is only missing while nothing makes it" {
+  with_hidden_source(() => {
+    _ = send("r/v1", step("rinsing", "B=1000", "X=1000"))
+    expect forward_outline("truck-b") == ["incomplete", "cartons_in_doubt c2", "rival_entries p"]
+    expect forward_outline("truck-a") == ["complete", "cartons c1", "rival_entries p"]
+
+    _ = send("r/v2", replacing(`"v1"`, `{"step":"withdrawal"}`))
+    expect forward_outline("truck-b") == ["incomplete", "cartons_in_doubt c2", "missing_sources X"]
+  })
+}
+
 // Each flag, and the list in which a trace reports the same thing.
 const reported_in: List<(Text, Text)> = [
   ("circular", "circular_batches"),
