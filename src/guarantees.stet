@@ -133,6 +133,12 @@ pub spec fn is_missing(state: State, batch: BatchId) -> Bool {
     and not any entry: EntryId { surely_makes(state, entry, batch) }
 }
 
+// The same, but the version that takes it need only be unsettled.
+pub spec fn may_be_missing(state: State, batch: BatchId) -> Bool {
+  (any key: VersionKey { state.takes(key, batch) and state.may_be_true(key) })
+    and not any entry: EntryId { surely_makes(state, entry, batch) }
+}
+
 pub spec fn surely_makes(state: State, entry: EntryId, batch: BatchId) -> Bool {
   (any key: VersionKey { key.0 == entry and stands(state.versions, key) })
     and every key: VersionKey {

@@ -542,6 +542,26 @@ test "a forward trace lists every carton and shipment that unsettled versions le
   }
 }
 
+test "a station that withdraws a rival never takes a missing source off a trace" (seed: u64) {
+  var rng = random.new(seed), state = State { has_all_suspects: true }
+  sheet = random_sheet(edit rng)
+  for sent in sheet { _ = send(edit state, sent) }
+
+  missing = batch_names.filter(batch => is_missing(settlements(sheet), batch))
+  for rival in standing(sheet).filter(sent => state.is_flagged(:rival_versions, sent.entry)) {
+    replaces = Set.of<VersionId>([rival.name])
+    _ = send(edit state, sent_of(rival.entry, "w{rival.name}", replaces, Work {
+      step: :withdrawal,
+    }))
+
+    after = trace.forward_from_entry(state, rival.entry, 0) else panic("an entry has no trace")
+    for batch in missing {
+      expect after.missing_sources.has(batch) and not after.complete
+      expect_all_listed(after, unsettled(sheet), batch)
+    }
+  }
+}
+
 test "withdrawing an entry never turns a trace that had cartons into an all-clear" (seed: u64) {
   var rng = random.new(seed), state = State { has_all_suspects: true }
   sheet = random_sheet(edit rng)

@@ -5,7 +5,7 @@ import ./balance { Range }
 import ./circles { goes_round }
 import ./discrepancies { Discrepancies, has_gain, is_beyond }
 import ./flags { Flag }
-import ./guarantees { is_made_twice, is_missing, is_on_sheet }
+import ./guarantees { is_made_twice, is_missing, is_on_sheet, may_be_missing }
 import ./ledger { has_rivals, stored }
 import ./omissions
 import ./shipments { Shipment, ships }
@@ -218,9 +218,11 @@ spec fn Forward.admits_doubts(self, state: State, tolerance: Tolerance) -> Bool 
 
 // Quality staff release whatever a complete trace doesn't list. That would be wrong if one of its
 // batches had two makers, since either may have made something else and scanned this one's label.
+// It would also be wrong while a version that may be true takes from a batch of unknown origin.
 pub proof fn complete_trace_hides_nothing(state: State, found: Forward, tolerance: Tolerance) {
   require state.is_valid(), found.admits_doubts(state, tolerance), found.complete
   claim every batch: BatchId { not (found.lists(batch) and is_made_twice(state, batch)) }
+  claim every batch: BatchId { not may_be_missing(state, batch) }
 
   guarantees.batches_made_twice_are_flagged(state)
 }
