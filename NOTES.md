@@ -15,12 +15,14 @@
 3. A trace never says that it's complete while a source that could matter to it is missing, or is
    hidden by a circle of batches. Nor does it while it has a carton or a shipment in doubt, or on its
    way an unbalanced entry, or a batch that's overdrawn or made twice. An entry is unbalanced if one
-   of its standing versions is beyond the tolerance, in either direction.
+   of its standing versions is beyond the tolerance, in either direction. No forward trace is
+   complete while any unsettled version, replaced or not, has a missing source.
 4. What a station recorded is never lost or rewritten, even if its source is missing or overdrawn.
 5. The order in which entries arrive makes no difference, apart from the 409s below, and neither
    does sending one twice.
 6. Overdrawn batches and rival corrections stay flagged until they're put right, and only a
-   supervisor can settle rivals.
+   supervisor can settle rivals. A station that fills a gap in a chain of corrections isn't settling
+   them, even if their flag drops.
 7. A sound entry is never refused because of how much lies behind its sources.
 8. No settlement is recorded that names a version which hasn't arrived.
 9. A lot's trace leaves out no carton or shipment that comes from an unsettled version which adds
@@ -40,7 +42,8 @@
   should name the batch that it took, whether or not anyone has recorded it.
 - An entry may make no batch, as when a spoiled one is all declared as a loss. It may not take a
   batch that it makes. Steps may come in any order, so a batch can be rinsed twice or repacked.
-- A batch that no standing version mentions gets 404, even if an unsettled one does.
+- A batch that no standing version mentions gets 404, even if an unsettled one does. So a forward
+  trace can list a missing source that has no page and no flag.
 - A batch that only a replaced, unsettled version packs counts as a carton for `cartons_in_doubt`,
   so it can be both there and in `batches`. It doesn't count as an overdrawn carton.
 - An entry whose rivals are all withdrawals isn't yet withdrawn. It has a trace, in which the

@@ -94,7 +94,7 @@ A trace is `complete` only if all of these sorted lists are empty.
 
 | List | In a trace back | In a forward trace |
 |-|-|-|
-| `missing_sources`, `circular_batches` | Those on its way | All on the sheet, since their true source could be any batch |
+| `missing_sources`, `circular_batches` | Those on its way | All on the sheet, since their true source could be any batch. Here a source is missing if any unsettled version takes it, replaced or not, and the `least` that's `made` of it is 0. /flags and traces back only go by the standing versions |
 | `overdrawn_batches`, `unbalanced_entries` | Those on its way | Those on its way. If any of its `batches` may have grams left, also every overdrawn batch on the sheet, and every entry with a standing version that gains more than the tolerance. If it has `cartons_in_plant`, every overdrawn carton is listed in any case, and a lot's trace always lists those entries |
 | `batches_made_twice` | Those on its way | Those of its `cartons` and `batches`. One of their makers may have scanned the wrong label, and made something that no trace can name |
 | `unlabelled_entries` | It has none | Only in a lot's trace: the entries with an unsettled version that adds its ingredient with no lot |
@@ -204,14 +204,15 @@ Proved of the traces:
   missing sources, overdrawn batches, batches made twice and unbalanced entries which the table says,
   and at least one batch of each circle that it should.
 - No trace is complete while standing versions of two entries make one of its batches or cartons.
+  No forward trace is while an unsettled version takes a batch that may have no standing maker.
 - A trace's `entries` include all that are on its way. That a lot's trace counts the entries which
   add the lot among them, and so lists any that's unbalanced, is only tested.
 
-**In these proofs, only standing versions make a missing source, a circle, an overdrawn batch or an
+**In these proofs, only standing versions make a circle, an overdrawn batch, a batch made twice or an
 unbalanced entry.** So if a station replaces a rival that had one, a trace can become complete, and
 drop that rival's cartons from its doubts, before a supervisor has settled anything. The trace's
 `rival_entries` may not name that entry, so check /flags for `rival_versions` before you end a
-recall. REVIEWS.md has examples.
+recall.
 
 Proved of recording:
 - A well-formed version is accepted and stored as it was sent, whether or not it balances and its

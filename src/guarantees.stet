@@ -155,6 +155,16 @@ pub proof fn missing_sources_are_flagged(state: State) {
   }
 }
 
+pub proof fn least_made_is_sure(state: State) {
+  require state.is_valid()
+  claim every batch: BatchId {
+    (stored(state, batch).made.least != 0)
+      == any entry: EntryId { surely_makes(state, entry, batch) }
+  } by {
+    least_made_has_maker(state, batch)
+  }
+}
+
 // Whether standing versions of two entries make the batch.
 pub spec fn is_made_twice(state: State, batch: BatchId) -> Bool {
   any one: VersionKey, other: VersionKey {

@@ -349,7 +349,9 @@ fn expect_forward(forward: trace.Forward, sheet: [Sent], first: Start, tolerance
 
   expect forward.entries == entries and forward.rival_entries == rivals_among(versions, met)
 
-  missing = batch_names.filter(batch => is_missing(ways, batch))
+  missing = batch_names.filter(
+    batch => taken(possible, batch) > 0 and ways.any(way => made(way, batch) == 0)
+  )
   circular = batch_names.filter(batch => is_circular(versions, batch))
   gaps = missing + circular
   expect forward.missing_sources == missing and forward.circular_batches == circular

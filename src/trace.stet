@@ -7,6 +7,7 @@ import ./discrepancies { Discrepancies, has_gain, is_beyond }
 import ./flags { Flag }
 import ./guarantees { is_made_twice, is_missing, is_on_sheet, may_be_missing }
 import ./ledger { has_rivals, stored }
+import ./missing
 import ./omissions
 import ./shipments { Shipment, ships }
 import ./state { stands, State, VersionKey }
@@ -168,7 +169,7 @@ spec fn Forward.admits_gaps(self, state: State) -> Bool {
         and (@unlabelled_entries else []).is_empty()
         and @cartons_in_doubt.is_empty()
         and @shipments_in_doubt.is_empty())
-    and (every batch: BatchId { @missing_sources.has(batch) == is_missing(state, batch) })
+    and (every batch: BatchId { @missing_sources.has(batch) == may_be_missing(state, batch) })
     and every circle: List<Stop> {
       if goes_round(state, circle) { names_one(@circular_batches, circle) }
     }
@@ -410,7 +411,7 @@ fn report(
 
   // The entry that made a missing source could have taken from any batch, and so could an entry on
   // a circle. The walk stops short of such a gap and never sees it, so all on the sheet count.
-  missing_sources = all_missing(state)
+  missing_sources = missing.sources(state)
   circular_batches = all_circular(state)
   gaps = missing_sources + circular_batches
 
@@ -586,15 +587,6 @@ fn other_cartons(state: State, stops: Set<Stop>, certain: Set<BatchId>) -> List<
     :batch(batch) = stop else return none
     if not certain.has(batch) and may_be_carton(state, batch) { some(copy batch) } else { none }
   })
-}
-
-fn all_missing(state: State) -> List<BatchId> {
-  claim every batch: BatchId {
-    if state.is_valid() { result.has(batch) == is_missing(state, batch) }
-  }
-
-  proof if state.is_valid() { guarantees.missing_sources_are_flagged(state) }
-  state.flagged(Flag.missing_source)
 }
 
 fn all_circular(state: State) -> List<BatchId> {

@@ -90,16 +90,23 @@ proof fn same_balance(a: Work, b: Work) {
   permutation_of_equal_maps(a.makes, b.makes)
 }
 
+proof fn least_made_has_maker(state: State, batch: BatchId) {
+  require state.is_valid()
+  claim (stored(state, batch).made.least != 0)
+    == any entry: EntryId { surely_makes(state, entry, batch) }
+
+  positive_total(state, batch, :least(:made))
+  prove every entry: EntryId {
+    surely_makes(state, entry, batch) == (share(state.versions, entry, batch, :least(:made)) > 0)
+  }
+}
+
 proof fn missing_source_is_flagged(state: State, batch: BatchId) {
   require state.is_valid()
   claim state.has_flag(:missing_source, batch) == is_missing(state, batch)
 
-  positive_total(state, batch, :least(:made))
+  least_made_has_maker(state, batch)
   positive_total(state, batch, :most(:taken))
-  prove every entry: EntryId {
-    surely_makes(state, entry, batch) == (share(state.versions, entry, batch, :least(:made)) > 0)
-  }
-
   prove every key: VersionKey {
     if stands(state.versions, key) and state.takes(key, batch) {
       share(state.versions, key.0, batch, :most(:taken)) > 0
