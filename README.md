@@ -159,7 +159,12 @@ that add something with no lot, or are beyond the tolerance. Two million such ad
 memory is too short, the server logs that and starts without them, and traces and /flags give the
 same answers more slowly.
 
-Drift elsewhere on the sheet slows neither. With half a million entries that drift, a page of /flags
+To find the missing sources of replaced rivals, a forward trace reads either the entries with rivals
+or the batches that were ever taken and may have no maker, whichever is less. With 20,000 entries
+that have rivals, or 20,000 mistyped sources that were put right, a small trace took 0.1 ms. With
+both it took 26 ms, so don't let rivals pile up.
+
+Drift elsewhere on the sheet slows neither traces nor /flags. With half a million entries that drift, a page of /flags
 and a small trace each took under 1 ms.
 
 ## What's proved, and what's tested

@@ -4,12 +4,13 @@
 // Each lot's trace doubts all of the first kind, and /flags lists the second. An index of the
 // versions keeps the ones that were put right long ago, and the stored flags keep mere drift, so
 // reading either would take longer as the sheet grows. These tables have neither. They aren't
-// saved, and `main` fills them at each start, for its tolerance.
+// saved, and `main` fills them at each start, for its tolerance. It does the same for `unmade`.
 import server/store
 import ./discrepancies { has_gain, is_beyond, is_unbalanced }
 import ./flags { Flag }
-import ./state { stands, State, Version, VersionKey }
-import ./work { EntryId, folded, merged, Tolerance }
+import ./ledger { stored }
+import ./state { gains, stands, State, Version, VersionKey }
+import ./work { BatchId, EntryId, folded, merged, Tolerance }
 
 pub data ByIngredient { ingredient: store.Index<Text> }
 
@@ -32,9 +33,12 @@ pub type Omissions {
   unbalanced: store.Table<VersionKey, (), store.Unsaved> = store.Table(),
   unlabelled: store.Table<VersionKey, Frozen<Version>, store.Unsaved, ByIngredient> = store.Table(),
 
+  // The batches that any version takes, however old, and that may have no maker (see missing.stet).
+  pub readonly unmade: store.Table<BatchId, (), store.Unsaved> = store.Table(),
+
   // Once the others are filled, this has a row with the tolerance that they go by. A plain field
   // would be saved, and so outlast them.
-  filled: store.Table<Int, Tolerance, store.Unsaved> = store.Table(),
+  pub readonly filled: store.Table<Int, Tolerance, store.Unsaved> = store.Table(),
 }
 
 pub Omissions is store.Tables
@@ -55,9 +59,17 @@ pub spec fn is_noted(state: State, key: VersionKey) -> Bool {
   }
 }
 
+// It's in `unmade` if it should be.
+pub spec fn is_source_noted(state: State, batch: BatchId) -> Bool {
+  if stored(state, batch).made.least == 0 and any key: VersionKey { state.takes(key, batch) } {
+    state.omissions.unmade.row(batch) is not none
+  }
+}
+
 pub spec fn are_all_noted(state: State) -> Bool {
   opaque
-  every key: VersionKey { is_noted(state, key) }
+  (every key: VersionKey { is_noted(state, key) })
+    and every batch: BatchId { is_source_noted(state, batch) }
 }
 
 pub fn fill(edit state: State, tolerance: Tolerance) {
@@ -69,15 +81,49 @@ pub fn fill(edit state: State, tolerance: Tolerance) {
   keys = state.versions.all().keys()
   for at, key in keys {
     invariant every done in keys[..at] { is_noted(state, done) }
+    invariant every done in keys[..at] {
+      every batch: BatchId {
+        if state.takes(done, batch) { is_source_noted(state, batch) }
+      }
+    }
 
     note_if_standing(edit state, key)
+    note_sources(edit state, state.version(key).work.takes.keys())
   }
 }
 
-// Call this for each version, once it's on the sheet.
-pub fn note_arrival(edit state: State, key: VersionKey) {
+// All that may have yet to be noted is this version, its sources and these other batches.
+spec fn are_others_noted(state: State, key: VersionKey, remade: [BatchId]) -> Bool {
+  opaque
+  (every other: VersionKey { other == key or is_noted(state, other) }) and every batch: BatchId {
+    state.takes(key, batch) or remade.has(batch) or is_source_noted(state, batch)
+  }
+}
+
+pub proof fn others_stay_noted(was: State, now: State, key: VersionKey, remade: [BatchId]) {
+  require gains(was.versions, now.versions, key), identical(was.omissions, now.omissions)
+  require every batch: BatchId {
+    remade.has(batch) or stored(now, batch).made.least == stored(was, batch).made.least
+  }
+
+  claim if are_all_noted(was) { are_others_noted(now, key, remade) }
+}
+
+// Call this for each version, once it's on the sheet and has changed what's made of `remade`.
+pub fn note_arrival(edit state: State, key: VersionKey, remade: [BatchId]) {
   claim identical(state, State { ..old state, omissions: state.omissions })
   claim identical(state.omissions.filled, (old state).omissions.filled)
+  claim if (old state).saved_tables_agree() { state.saved_tables_agree() }
+  claim if are_others_noted(old state, key, remade) { are_all_noted(state) }
+
+  note_sources(edit state, remade + state.version(key).work.takes.keys())
+  note_version(edit state, key)
+}
+
+fn note_version(edit state: State, key: VersionKey) {
+  claim identical(state, State { ..old state, omissions: state.omissions })
+  claim identical(state.omissions.filled, (old state).omissions.filled)
+  claim identical(state.omissions.unmade, (old state).omissions.unmade)
   claim every other: VersionKey {
     if other == key or is_noted(old state, other) { is_noted(state, other) }
   }
@@ -94,6 +140,7 @@ pub fn note_arrival(edit state: State, key: VersionKey) {
 fn note_if_standing(edit state: State, key: VersionKey) {
   claim identical(state, State { ..old state, omissions: state.omissions })
   claim identical(state.omissions.filled, (old state).omissions.filled)
+  claim identical(state.omissions.unmade, (old state).omissions.unmade)
   claim every other: VersionKey {
     if other == key or is_noted(old state, other) { is_noted(state, other) }
   }
@@ -106,6 +153,33 @@ fn note_if_standing(edit state: State, key: VersionKey) {
   if discrepancy.abs() > tolerance { state.omissions.unbalanced.put(key, ()) }
   if version.work.additions.any(added => added.lot is none) {
     state.omissions.unlabelled.put(key, version)
+  }
+}
+
+fn note_sources(edit state: State, batches: [BatchId]) {
+  claim identical(state, State { ..old state, omissions: state.omissions })
+  claim identical(state.omissions, Omissions {
+    ..(old state).omissions,
+    unmade: state.omissions.unmade,
+  })
+
+  claim every batch: BatchId {
+    if batches.has(batch) or is_source_noted(old state, batch) { is_source_noted(state, batch) }
+  }
+
+  for at, source in batches {
+    invariant every batch: BatchId {
+      if batches[..at].has(batch) or is_source_noted(old state, batch) {
+        is_source_noted(state, batch)
+      }
+    }
+
+    if state.balance(source).made.least == 0
+        and state.versions.count_by(it => it.takes, source) > 0 {
+      state.omissions.unmade.put(source, ())
+    } else {
+      state.omissions.unmade.remove(source)
+    }
   }
 }
 

@@ -1,7 +1,7 @@
 // A row that's left behind changes no answer, so the model can't see it. It only slows traces.
 import ./access { station_role }
 import ./recording
-import ./work { Addition, VersionId, Work }
+import ./work { Addition, Grams, VersionId, Work }
 
 // It adds chili with no lot, and gives out a gram too many.
 fn careless() -> Work {
@@ -43,4 +43,20 @@ test "drift leaves no row, whether it was saved before the start or comes after 
   send(edit state, ("beyond", "v1"), [], Work { ..careless(), makes: Map.of_pairs([("sack", 3)]) })
   expect state.omissions.gains.all().keys() == [("beyond", "v1")]
   expect state.omissions.unbalanced.all().keys() == [("beyond", "v1")]
+}
+
+test "a source is only noted while it has no maker, whichever arrives first and after a restart" {
+  var state = State {}
+  takes = Map.of_pairs<BatchId, Grams>([("sack", 1), ("typo", 1)])
+  var works = [("truck", careless()), ("salt", Work { step: :salting, takes })]
+  if each(false, true) { works.reverse() }
+  for (entry, work) in works { send(edit state, (entry, "v1"), [], work) }
+  if each(false, true) {
+    state.omissions = Omissions()
+    fill(edit state, 0)
+  }
+
+  expect state.omissions.unmade.all().keys() == ["typo"]
+  send(edit state, ("truck", "v2"), ["v1"], Work { step: :withdrawal })
+  expect state.omissions.unmade.all().keys() == ["sack", "typo"]
 }

@@ -98,9 +98,8 @@ pub fn record(edit state: State, role: Int, key: VersionKey, take version: Versi
     fail error.conflict("A supervisor has to settle this entry first.", code: "too_many_rivals")
   }
 
-  exchange_shares(edit state, before, after, now)
+  remade = exchange_shares(edit state, before, after, now)
   reflag(edit state, key.0, flags_of(before), flags_of(after), now)
-  omissions.note_arrival(edit state, key)
   proof if (old state).is_valid() {
     ledger.only_its_entry_changes((old state).versions, state.versions, key)
     corrections.order_is_kept((old state).versions, state.versions, key, (old version).replaces)
@@ -108,6 +107,9 @@ pub fn record(edit state: State, role: Int, key: VersionKey, take version: Versi
   }
 
   circles.note_arrival(edit state, key)
+  prove if (old state).is_valid() { state.saved_tables_agree() }
+  proof omissions.others_stay_noted(old state, state, key, remade)
+  omissions.note_arrival(edit state, key, remade)
 
   :recorded
 }
@@ -129,20 +131,26 @@ fn standing_versions(state: State, entry: EntryId) -> List<Frozen<Version>> {
   rivals
 }
 
-// Brings the balances up to date, after an entry's standing versions have changed.
+// Brings the balances up to date, after an entry's standing versions have changed. It returns the
+// batches whose least made weight is now different.
 fn exchange_shares(
   edit state: State,
   before: [Frozen<Version>],
   after: [Frozen<Version>],
   now: Moment,
-) {
+) -> List<BatchId> {
   claim only_rebalances(old state, state)
+  claim every batch: BatchId {
+    result.has(batch) or stored(state, batch).made.least == stored(old state, batch).made.least
+  }
+
   claim every batch: BatchId, column: Column {
     stored(state, batch).column(column) - stored(old state, batch).column(column)
       == share_among(after, batch, column) - share_among(before, batch, column)
   }
 
   batches = batches_in(before + after)
+  var remade = List<BatchId>()
   for touched in batches {
     // Each batch that's done has moved by the change in its share, and the rest haven't moved.
     invariant every batch: BatchId, column: Column {
@@ -154,8 +162,18 @@ fn exchange_shares(
         }
     }
 
-    rebalance(edit state, touched, share_of(before, touched), share_of(after, touched), now)
+    invariant every batch: BatchId {
+      remade.has(batch)
+        or stored(state, batch).column(:least(:made))
+          == stored(old state, batch).column(:least(:made))
+    }
+
+    (old_share, new_share) = (share_of(before, touched), share_of(after, touched))
+    rebalance(edit state, touched, old_share, new_share, now)
+    if old_share.made.least != new_share.made.least { remade.push(touched) }
   }
+
+  remade
 }
 
 fn batches_in(versions: [Frozen<Version>]) -> Set<BatchId> {

@@ -239,12 +239,15 @@ pub fn State.flagged(self, flag: Flag) -> List<Label> {
 
 // What the derived tables have to say about the versions. `rules` has every change prove it.
 pub spec fn State.is_valid(self) -> Bool {
+  @saved_tables_agree() and (not @omissions.are_filled() or omissions.are_all_noted(self))
+}
+
+pub spec fn State.saved_tables_agree(self) -> Bool {
   corrections.are_in_order(@versions)
     and ledger.adds_up(self)
     and ledger.batch_flags_match(self)
     and ledger.entry_flags_match(self)
     and (not @has_all_suspects or circles.are_all_suspected(self))
-    and (not @omissions.are_filled() or omissions.are_all_noted(self))
 }
 
 pub proof fn new_sheet_is_valid() { claim State {}.is_valid() }
