@@ -630,7 +630,7 @@ test "a withdrawn delivery has no forward trace, and its duplicate still does" {
 
 // `chili` is the inside of a JSON list of additions.
 fn seasoning(batch: Str, chili: Str) -> Text {
-  `{"additions":[` + chili + "]," + step("seasoning", "A=1000", "{batch}=1100")[1..]
+  adding(chili, step("seasoning", "A=1000", "{batch}=1100"))
 }
 
 fn chili(lot: Str) -> Text {
@@ -1085,6 +1085,24 @@ test "a replaced rival's source is only missing while nothing makes it" {
 
     _ = send("r/v2", replacing(`"v1"`, `{"step":"withdrawal"}`))
     expect forward_outline("truck-b") == ["incomplete", "cartons_in_doubt c2", "missing_sources X"]
+  })
+}
+
+// `additions` is the inside of a JSON list.
+fn adding(additions: Str, body: Str) -> Text { `{"additions":[` + additions + "]," + body[1..] }
+
+test "a lot's trace doubts an overdrawn batch, which a late entry may have topped up with the lot" {
+  with_two_trucks(() => {
+    _ = send("s1/v1", adding(chili("C-2"), step("seasoning", "A=500", "N=600")))
+    _ = send("p0/v1", step("packing", "N=600", "c0=600"))
+    _ = send("s2/v1", adding(chili("C-3"), step("seasoning", "A=500", "M=600")))
+    _ = send("p1/v1", step("packing", "M=1700", "c1=1700"))
+    expect outline_of(recall)
+      == ["incomplete", "cartons c0", "cartons_in_doubt c1", "overdrawn_batches M"]
+    expect forward_outline("s1") == ["complete", "cartons c0"]
+
+    _ = send("s3/v1", adding(chili("C-2"), step("seasoning", "B=1000", "M=1100")))
+    expect outline_of(recall) == ["incomplete", "cartons c0 c1", "batches_made_twice M"]
   })
 }
 
