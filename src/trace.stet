@@ -325,6 +325,13 @@ pub fn forward_from_lot(state: State, lot: Lot, tolerance: Tolerance) -> Forward
     }
   }
 
+  // Weight that's taken and was never made could be the lot's, wherever on the sheet it is.
+  claim every batch: BatchId {
+    if state.is_valid() and state.has_flag(:overdrawn, batch) and result is some(found) {
+      found.follows(state, :batch(batch)) and not found.complete
+    }
+  }
+
   starts = state.unsettled_adders(lot)
   if starts.is_empty() { return none }
   unlabelled = omissions.unlabelled(state, lot.0)
