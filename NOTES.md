@@ -26,8 +26,8 @@
 7. A sound entry is never refused because of how much lies behind its sources.
 8. No settlement is recorded that names a version which hasn't arrived.
 9. A lot's trace leaves out no carton or shipment that comes from an unsettled version which adds
-   that lot. It's never complete while an unsettled version adds that ingredient with no lot, or an
-   entry gives out more than went in by more than the tolerance.
+   that lot. It's never complete while an unsettled version adds that ingredient with no lot, a
+   batch is overdrawn, or an entry gives out more than went in by more than the tolerance.
 10. A discrepancy beyond the tolerance is always flagged.
 11. Changing the tolerance changes nothing that was recorded, and at 0 every gram counts.
 

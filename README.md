@@ -95,7 +95,7 @@ A trace is `complete` only if all of these sorted lists are empty.
 | List | In a trace back | In a forward trace |
 |-|-|-|
 | `missing_sources`, `circular_batches` | Those on its way | All on the sheet, since their true source could be any batch. Here a source is missing if any unsettled version takes it, replaced or not, and the `least` that's `made` of it is 0. /flags and traces back only go by the standing versions |
-| `overdrawn_batches`, `unbalanced_entries` | Those on its way | Those on its way. If any of its `batches` may have grams left, also every overdrawn batch on the sheet, and every entry with a standing version that gains more than the tolerance. If it has `cartons_in_plant`, every overdrawn carton is listed in any case, and a lot's trace always lists those entries |
+| `overdrawn_batches`, `unbalanced_entries` | Those on its way | Those on its way. If it's of a lot, or any of its `batches` may have grams left, also every overdrawn batch on the sheet, and every entry with a standing version that gains more than the tolerance. If it has `cartons_in_plant`, every overdrawn carton is listed in any case |
 | `batches_made_twice` | Those on its way | Those of its `cartons` and `batches`. One of their makers may have scanned the wrong label, and made something that no trace can name |
 | `unlabelled_entries` | It has none | Only in a lot's trace: the entries with an unsettled version that adds its ingredient with no lot |
 | `cartons_in_doubt` | It has none | The other cartons that unsettled versions lead to, from its start or from what it lists from elsewhere on the sheet |
@@ -202,6 +202,7 @@ Proved of the traces:
 - A lot's trace starts from every unsettled version that adds the lot. It also follows each one that
   adds the ingredient with no lot, lists its entry, and is then incomplete. Which spellings count as
   the same is only tested.
+- A lot's trace is never complete while any batch is overdrawn.
 - There's a trace for just those batches and entries that a standing version mentions, unless the
   entry's only standing version is a withdrawal. There's one for just those lots that an unsettled
   version adds.

@@ -780,10 +780,12 @@ test "a carton that's shipped twice is in doubt for each trace that has a carton
   })
 }
 
-test "a trace whose cartons have all been shipped doesn't doubt one that's overdrawn" {
+test "once its cartons have all been shipped, only a lot's trace doubts one that's overdrawn" {
   with_four_cartons(() => {
     _ = send("sh1/v1", shipping("Seoul Mart", "c1=550 c2=550 c3=551"))
-    expect outline_of(recall) == ["complete", "cartons c1 c2"]
+    expect forward_outline("s1") == ["complete", "cartons c1 c2"]
+    expect outline_of(recall)
+      == ["incomplete", "cartons c1 c2", "cartons_in_doubt c3", "overdrawn_batches c3"]
   })
 }
 

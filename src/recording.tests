@@ -366,7 +366,8 @@ fn expect_forward(forward: trace.Forward, sheet: [Sent], first: Start, tolerance
   packings = versions.filter(sent => sent.version.work.step is :packing)
   overdrawn = batch_names.filter(batch => {
     may_be_misscanned = in_plant.size > 0 and made(packings, batch) > 0
-    is_overdrawn(ways, batch) and (has_left or may_be_misscanned or reached.has(batch))
+    is_overdrawn(ways, batch)
+      and (has_left or first is :lot(_, _) or may_be_misscanned or reached.has(batch))
   })
 
   gainers = entry_names.filter(entry => {

@@ -179,9 +179,9 @@ spec fn Forward.may_have_grams_left(self, state: State) -> Bool {
   any stock in @batches { stored(state, stock.batch).left.most > 0 }
 }
 
-// Whether someone who scanned this batch may really have taken from the trace.
+// Whether someone who overdrew this batch may really have taken what's traced.
 spec fn Forward.may_be_mistaken_for(self, state: State, batch: BatchId) -> Bool {
-  @may_have_grams_left(state) or (not @cartons_in_plant.is_empty() and is_packed(state, batch))
+  @may_be_left_out(state) or (not @cartons_in_plant.is_empty() and is_packed(state, batch))
 }
 
 // Whether an entry may have used what's traced, and not said so.
@@ -498,6 +498,7 @@ fn certain_part(state: State, reached: Set<Stop>, tolerance: Tolerance) -> Forwa
   }
 
   claim result.leaves_nothing_out(state)
+  claim result.unlabelled_entries is none
   claim every stock in result.batches { stock.left == stored(state, stock.batch).left }
   claim every batch: BatchId {
     result.overdrawn_batches.has(batch)
@@ -542,8 +543,8 @@ fn certain_part(state: State, reached: Set<Stop>, tolerance: Tolerance) -> Forwa
 }
 
 // Grams that seem to be left may really be some other entry's unexplained weight, and a carton that
-// seems to be in the plant may have left it under another carton's name. An entry that gains weight
-// may also have left out a lot, which has no batch to show it.
+// seems to be in the plant may have left it under another carton's name. A lot has no batch to show
+// what's left of it, so it may be in any entry that gains and any batch that's overdrawn.
 fn Forward.unexplained_weight(
   self,
   state: State,
@@ -551,10 +552,11 @@ fn Forward.unexplained_weight(
   is_of_lot: Bool,
 ) -> Discrepancies {
   proved require every stock in @batches { stock.left == stored(state, stock.batch).left }
+  proved require @unlabelled_entries is none
   claim result.made_twice.is_empty()
   claim every batch: BatchId {
     result.overdrawn.has(batch)
-      == (state.has_flag(:overdrawn, batch) and @may_be_mistaken_for(state, batch))
+      == (state.has_flag(:overdrawn, batch) and (is_of_lot or @may_be_mistaken_for(state, batch)))
   }
 
   claim every entry: EntryId {
@@ -564,16 +566,12 @@ fn Forward.unexplained_weight(
     }
   }
 
-  has_grams_left = @batches.any(stock => stock.left.most > 0)
   var found = Discrepancies {}
-  if has_grams_left {
+  if is_of_lot or @batches.any(stock => stock.left.most > 0) {
     found.overdrawn = state.flagged(Flag.overdrawn)
+    found.unbalanced = discrepancies.gaining_entries(state, tolerance)
   } else if not @cartons_in_plant.is_empty() {
     found.overdrawn = state.flagged(Flag.overdrawn).filter(batch => is_carton(state, batch))
-  }
-
-  if has_grams_left or is_of_lot {
-    found.unbalanced = discrepancies.gaining_entries(state, tolerance)
   }
 
   found
