@@ -633,9 +633,7 @@ fn seasoning(batch: Str, chili: Str) -> Text {
   adding(chili, step("seasoning", "A=1000", "{batch}=1100"))
 }
 
-fn chili(lot: Str) -> Text {
-  json.object().put("ingredient", "chili").put("lot", lot).put("grams", 100).finish()
-}
+fn chili(lot: Str) -> Text { addition("chili", lot, 100) }
 
 // One delivery of cabbage. Chili of lot C-2 goes into c1 and c2, and of lot C-3 into c3 and c4.
 fn with_four_cartons(scene: fn()) {
@@ -1106,6 +1104,38 @@ test "a lot's trace doubts an overdrawn batch, which a late entry may have toppe
     _ = send("s3/v1", adding(chili("C-2"), step("seasoning", "B=1000", "M=1100")))
     expect outline_of(recall) == ["incomplete", "cartons c0 c1", "batches_made_twice M"]
   })
+}
+
+fn addition(ingredient: Str, lot: Str, grams: Int) -> Text {
+  json.object().put("ingredient", ingredient).put("lot", lot).put("grams", grams).finish()
+}
+
+const ginger_recall = "/lots/forward?ingredient=ginger&lot=G-1"
+
+// p1 adds this much ginger, and p2 gains 15 g, which is within the tolerance.
+fn with_ginger(grams: Int, scene: fn()) {
+  with_two_trucks(() => {
+    start(["TOLERANCE=20"])
+    spices = addition("ginger", "G-1", grams) + "," + chili("C-2")
+    _ = send("p1/v1", adding(spices, step("packing", "A=1000", "c1={1100 + grams}")))
+    _ = send("p2/v1", step("packing", "B=1000", "c2=1015"))
+    scene()
+  })
+}
+
+test "a lot with an addition of at most twice the tolerance doubts any gain, but no loss" {
+  with_ginger(each(15, 40), () => {
+    expect flags() == [] and outline_of(recall) == ["complete", "cartons c1"]
+    expect outline_of(ginger_recall)
+      == ["incomplete", "cartons c1", "cartons_in_doubt c2", "unbalanced_entries p2"]
+
+    _ = send("p2/v2", replacing(`"v1"`, step("packing", "B=1000", "c2=985")))
+    expect outline_of(ginger_recall) == ["complete", "cartons c1"]
+  })
+}
+
+test "a lot whose additions are all larger than that goes by the tolerance" {
+  with_ginger(41, () => expect outline_of(ginger_recall) == ["complete", "cartons c1"])
 }
 
 // Each flag, and the list in which a trace reports the same thing.
