@@ -293,6 +293,18 @@ pub fn forward_from_entry(state: State, entry: EntryId, tolerance: Tolerance) ->
   forward(state, stops_of(state, [], [entry]), tolerance)
 }
 
+// Whether an unsettled version adds so little of the lot that, if another entry left out as much,
+// drift could bring its gain within the tolerance.
+spec fn drift_could_hide(state: State, lot: Lot, tolerance: Tolerance) -> Bool {
+  any key: VersionKey {
+    state.may_be_true(key)
+      and state.versions.row(key) is some(version)
+      and any added in version.work.additions {
+        added.is_of(lot) and added.grams - tolerance <= tolerance
+      }
+  }
+}
+
 // This starts from versions and not from entries, so it leaves out a rival that doesn't add the
 // lot. It's none if no unsettled version adds it.
 pub fn forward_from_lot(state: State, lot: Lot, tolerance: Tolerance) -> Forward? {
@@ -329,6 +341,13 @@ pub fn forward_from_lot(state: State, lot: Lot, tolerance: Tolerance) -> Forward
   claim every batch: BatchId {
     if state.is_valid() and state.has_flag(:overdrawn, batch) and result is some(found) {
       found.follows(state, :batch(batch)) and not found.complete
+    }
+  }
+
+  // So could any gain at all, if the lot is used in doses that small.
+  claim every entry: EntryId {
+    if state.is_valid() and drift_could_hide(state, lot, tolerance) and has_gain(state, entry, 0) {
+      result is some(found) and found.follows_entry(state, entry) and not found.complete
     }
   }
 

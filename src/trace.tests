@@ -3,7 +3,7 @@ import random
 import ./access { station_role }
 import ./recording
 import ./state { Version }
-import ./work { Addition, Weights, Work }
+import ./work { Addition, Loss, Weights, Work }
 
 const deliveries = 3
 
@@ -41,8 +41,8 @@ fn true_history(edit rng: random.Rng) -> List<Work> {
   history
 }
 
-fn true_cartons(history: [Work], delivery: Int) -> List<BatchId> {
-  var holding = Set.of(history[delivery].makes.keys()), cartons = List<BatchId>()
+fn true_cartons(history: [Work], start: Int) -> List<BatchId> {
+  var holding = Set.of(history[start].makes.keys()), cartons = List<BatchId>()
   for work in history {
     if not work.takes.any((batch, _) => holding.has(batch)) { continue }
     holding.extend(work.makes.keys())
@@ -132,4 +132,36 @@ test "a slip that shows in the weights never leaves a carton out of a complete t
       carton => found.cartons_in_doubt.has(carton) or not state.balances.has(carton)
     )
   }
+}
+
+// Two entries add the same dose of ginger, and one of them doesn't say so. Its scales may drift
+// either way, but not so far as to cancel the whole dose.
+test "a dose that's left out never drops a carton from its lot's trace" (seed: u64) {
+  var rng = random.new(seed), state = State { has_all_suspects: true }
+  history = true_history(edit rng)
+  (careful, careless) = (rng.below(history.size), deliveries + rng.below(history.size - deliveries))
+  if careful == careless { return }
+  tolerance: Tolerance = each(0, 1, 2)
+  dose = each(1..=6)
+  drift = each(max(-tolerance, 1 - dose)..=tolerance)
+  for i, done in history {
+    var work = copy done
+    if i == careful {
+      work.additions.push(Addition { ingredient: "ginger", lot: "g-1", grams: dose })
+      work.losses.push(Loss { reason: "spilled", grams: dose })
+    }
+
+    if i == careless {
+      work.losses.push(Loss { reason: "spilled", grams: dose + drift })
+    }
+
+    version = Version { replaces: Set(), work, author: "ann", received: Moment.epoch() }
+    _ = recording.record(edit state, station_role, ("e{i}", "v1"), version)
+  }
+
+  found = forward_from_lot(state, ("ginger", "g-1"), tolerance) else panic("the lot has no trace")
+  var cartons = true_cartons(history, careless)
+  if history[careless].step is :packing { cartons.append(history[careless].makes.keys()) }
+  expect cartons.all(carton => found.cartons.has(carton) or found.cartons_in_doubt.has(carton))
+  expect not found.complete
 }
