@@ -1,10 +1,7 @@
 # Notes
 
 ## Open questions about the spec
-- **Should a lot's trace doubt a gain that's within the tolerance?** It doesn't, since the ticket
-  says that drift alone makes no trace incomplete, and rule 9 was changed to match. But an addition
-  that was left out looks like drift if it's small enough. With `TOLERANCE=20`, a seasoning that
-  doesn't mention its 15 g of a recalled spice is in no list, and that lot's trace can be complete.
+None.
 
 ## What must always hold
 1. Every gram is accounted for. What goes into an entry or a batch equals what comes out, is
@@ -27,7 +24,9 @@
 8. No settlement is recorded that names a version which hasn't arrived.
 9. A lot's trace leaves out no carton or shipment that comes from an unsettled version which adds
    that lot. It's never complete while an unsettled version adds that ingredient with no lot, a
-   batch is overdrawn, or an entry gives out more than went in by more than the tolerance.
+   batch is overdrawn, or an entry gives out more than went in by more than the tolerance. If an
+   unsettled version has an addition of that lot of at most twice the tolerance, it's never complete
+   while a standing version gains at all.
 10. A discrepancy beyond the tolerance is always flagged.
 11. Changing the tolerance changes nothing that was recorded, and at 0 every gram counts.
 
@@ -56,7 +55,9 @@
 - A trace may mix the rivals of one entry, so it can list more cartons than any one settlement gives.
 - If one of an entry's rivals gains more than the tolerance, the cartons of all of them are in doubt.
   A carton that's overdrawn is in doubt itself, along with what it was repacked into.
-- An entry that's only unbalanced by a loss isn't doubted, even if a rival gains within the tolerance.
+- An entry that's only unbalanced by a loss isn't doubted, even if a rival gains within the tolerance,
+  except by the trace of a lot that drift could hide. For that, each addition is weighed on its own,
+  even if its version lists the lot twice.
 - An entry's flag shows the exact discrepancy of each standing version, even one that only drifts.
 - Entries whose batches come from each other in a circle are kept, since either may be the wrong
   one.

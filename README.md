@@ -95,7 +95,7 @@ A trace is `complete` only if all of these sorted lists are empty.
 | List | In a trace back | In a forward trace |
 |-|-|-|
 | `missing_sources`, `circular_batches` | Those on its way | All on the sheet, since their true source could be any batch. Here a source is missing if any unsettled version takes it, replaced or not, and the `least` that's `made` of it is 0. /flags and traces back only go by the standing versions |
-| `overdrawn_batches`, `unbalanced_entries` | Those on its way | Those on its way. If it's of a lot, or any of its `batches` may have grams left, also every overdrawn batch on the sheet, and every entry with a standing version that gains more than the tolerance. If it has `cartons_in_plant`, every overdrawn carton is listed in any case |
+| `overdrawn_batches`, `unbalanced_entries` | Those on its way | Those on its way. If it's of a lot, or any of its `batches` may have grams left, also every overdrawn batch on the sheet, and every entry with a standing version that gains more than the tolerance. If it has `cartons_in_plant`, every overdrawn carton is listed in any case. For [a lot that drift could hide](#drift-in-the-scales), any gain counts |
 | `batches_made_twice` | Those on its way | Those of its `cartons` and `batches`. One of their makers may have scanned the wrong label, and made something that no trace can name |
 | `unlabelled_entries` | It has none | Only in a lot's trace: the entries with an unsettled version that adds its ingredient with no lot |
 | `cartons_in_doubt` | It has none | The other cartons that unsettled versions lead to, from its start or from what it lists from elsewhere on the sheet |
@@ -119,16 +119,21 @@ a lot, and nothing from it is packed or shipped yet, that lot's trace can still 
 No two scales agree to the gram, so set `TOLERANCE` to the whole grams that a version may be out by,
 from 0 to 10,000. It's 0 if unset, and with any other value the server says why and doesn't start.
 
-An entry is `unbalanced`, in /flags and in traces, only if one of its standing versions gains or
-loses more than that. It's for each version on its own, and not for batches: one that's overdrawn by
-a gram is still overdrawn. Totals and a batch's lines give the exact discrepancy.
+An entry is `unbalanced` only if one of its standing versions gains or loses more than that. It's for
+each version on its own, and not for batches: one that's overdrawn by a gram is still overdrawn.
+Totals and a batch's lines give the exact discrepancy.
 
 The setting applies to the whole sheet, and can be raised or lowered at any restart. A flag's
 `since` is what it would be with no tolerance, so it may date from an earlier version's drift.
 
-**A mistake within the tolerance looks like drift.** If a seasoning leaves out 15 g of a spice and
-the tolerance is 20, that lot's trace can be complete without its cartons. So keep the tolerance
-well below the smallest addition, source or carton that you may need to trace.
+Drift could hide a small addition that was left out. So if an unsettled version has an addition of a
+lot that weighs at most twice the tolerance, that lot's trace doubts every entry with a standing
+version that gains at all, and lists it in `unbalanced_entries`, even if /flags doesn't.
+
+**Otherwise a mistake within the tolerance looks like drift.** An addition that's left out can still
+go unseen if drift cancels it, so that its entry doesn't gain, or if no addition of that lot is
+recorded as so small. So keep the tolerance well below the smallest addition, source or carton that
+you may need to trace.
 
 ## Limits and speed
 
@@ -165,7 +170,8 @@ that have rivals, or 20,000 mistyped sources that were put right, a small trace 
 both it took 26 ms, so don't let rivals pile up.
 
 Drift elsewhere on the sheet slows neither traces nor /flags. With half a million entries that drift, a page of /flags
-and a small trace each took under 1 ms.
+and a small trace each took under 1 ms. But the trace of a lot that drift could hide reads every
+entry that drifts, and follows each one that gains.
 
 ## What's proved, and what's tested
 
@@ -202,7 +208,8 @@ Proved of the traces:
 - A lot's trace starts from every unsettled version that adds the lot. It also follows each one that
   adds the ingredient with no lot, lists its entry, and is then incomplete. Which spellings count as
   the same is only tested.
-- A lot's trace is never complete while any batch is overdrawn.
+- A lot's trace is never complete while any batch is overdrawn. Nor is it while a standing version
+  gains at all, if an unsettled one has an addition of that lot of at most twice the tolerance.
 - There's a trace for just those batches and entries that a standing version mentions, unless the
   entry's only standing version is a withdrawal. There's one for just those lots that an unsettled
   version adds.
@@ -242,7 +249,9 @@ which error a refusal gets.
 Only tested, against random histories of what really happened: that one source or product that's
 mis-scanned or left out never leaves a carton out of a complete trace if it shows in a batch's weights or
 is beyond the tolerance. Those histories have no repacking, and no other drift. Also, that a
-shipment is still listed if its loader scanned a carton that another shipping takes whole.
+shipment is still listed if its loader scanned a carton that another shipping takes whole, and that
+a lot's trace has the cartons of an entry which leaves out the dose that another records, unless
+drift cancels it.
 
 Only tested, on the whole server: that the routes pass on what was sent and reply with what was
 worked out, including their JSON, pages and 404s; that /flags has the `circular` batches that traces

@@ -271,6 +271,10 @@ fn means(typed: Str, word: Str) -> Bool {
   spellings.any(pair => pair.0 == typed and pair.1 == word)
 }
 
+fn is_lot(added: Addition, ingredient: Str, lot: Str) -> Bool {
+  means(added.ingredient, ingredient) and added.lot is some(typed) and means(typed, lot)
+}
+
 // What a forward trace is of.
 type Start = batch(Text) | entry(Text) | lot(Text, Text)
 
@@ -278,9 +282,8 @@ fn Start.versions_among(self, versions: [Sent]) -> List<Sent> {
   versions.filter(sent => match self {
     :batch(_) => false
     :entry(entry) => sent.entry == entry
-    :lot(ingredient, lot) => sent.version.work.additions.any(added => {
-      means(added.ingredient, ingredient) and added.lot is some(typed) and means(typed, lot)
-    })
+    :lot(ingredient, lot) =>
+      sent.version.work.additions.any(added => is_lot(added, ingredient, lot))
   })
 }
 
@@ -370,9 +373,17 @@ fn expect_forward(forward: trace.Forward, sheet: [Sent], first: Start, tolerance
       and (has_left or first is :lot(_, _) or may_be_misscanned or reached.has(batch))
   })
 
+  is_small = first is :lot(ingredient, lot) and possible.any(sent => {
+    sent.version.work.additions.any(
+      added => is_lot(added, ingredient, lot) and added.grams <= 2 * tolerance
+    )
+  })
+
   gainers = entry_names.filter(entry => {
     (has_left or first is :lot(_, _))
-      and versions.any(sent => sent.entry == entry and gain(sent) > tolerance)
+      and versions.any(
+        sent => sent.entry == entry and gain(sent) > if is_small { 0 } else { tolerance }
+      )
   })
 
   unbalanced = entry_names.filter(entry => {

@@ -12,7 +12,9 @@ import ./omissions
 import ./shipments { Shipment, ships }
 import ./state { stands, State, VersionKey }
 import ./walking { batches_among, entries_among, is_closed, Stop, versions_among, walk }
-import ./work { BatchId, Description, EntryId, Grams, Lot, merged, Step, Tolerance, VersionId }
+import ./work {
+  BatchId, Description, EntryId, Grams, folded, Lot, merged, Step, Tolerance, VersionId,
+}
 
 // Whether some standing version takes from one batch and makes the other.
 spec fn feeds(state: State, source: BatchId, product: BatchId) -> Bool {
@@ -142,7 +144,7 @@ spec fn Forward.follows_entry(self, state: State, entry: EntryId) -> Bool {
 }
 
 // It follows each gap, and the unexplained weight that may have come from it.
-spec fn Forward.follows_doubts(self, state: State, tolerance: Tolerance) -> Bool {
+spec fn Forward.follows_doubts(self, state: State, max_gain: Tolerance) -> Bool {
   (every batch: BatchId {
     if @missing_sources.has(batch)
         or @circular_batches.has(batch)
@@ -151,7 +153,7 @@ spec fn Forward.follows_doubts(self, state: State, tolerance: Tolerance) -> Bool
     }
   })
     and every entry: EntryId {
-      if @may_be_left_out(state) and has_gain(state, entry, tolerance) {
+      if @may_be_left_out(state) and has_gain(state, entry, max_gain) {
         @follows_entry(state, entry)
       }
     }
@@ -190,7 +192,13 @@ spec fn Forward.may_be_left_out(self, state: State) -> Bool {
 }
 
 // It lists the discrepancies on its way, and the unexplained weight that may have come from it.
-spec fn Forward.admits_discrepancies(self, state: State, tolerance: Tolerance) -> Bool {
+// An entry's gain only counts as that if it's over `max_gain`.
+spec fn Forward.admits_discrepancies(
+  self,
+  state: State,
+  tolerance: Tolerance,
+  max_gain: Tolerance,
+) -> Bool {
   (every key: VersionKey, batch: BatchId {
     if @lists(batch) and state.takes(key, batch) and not state.has_replacement(key) {
       @entries.has(key.0)
@@ -207,21 +215,31 @@ spec fn Forward.admits_discrepancies(self, state: State, tolerance: Tolerance) -
     and every entry: EntryId {
       @unbalanced_entries.has(entry)
         == ((@entries.has(entry) and is_beyond(state, entry, tolerance))
-          or (@may_be_left_out(state) and has_gain(state, entry, tolerance)))
+          or (@may_be_left_out(state) and has_gain(state, entry, max_gain)))
     }
 }
 
-spec fn Forward.admits_doubts(self, state: State, tolerance: Tolerance) -> Bool {
+spec fn Forward.admits_doubts(
+  self,
+  state: State,
+  tolerance: Tolerance,
+  max_gain: Tolerance,
+) -> Bool {
   @admits_gaps(state)
-    and @admits_discrepancies(state, tolerance)
-    and @follows_doubts(state, tolerance)
+    and @admits_discrepancies(state, tolerance, max_gain)
+    and @follows_doubts(state, max_gain)
 }
 
 // Quality staff release whatever a complete trace doesn't list. That would be wrong if one of its
 // batches had two makers, since either may have made something else and scanned this one's label.
 // It would also be wrong while a version that may be true takes from a batch of unknown origin.
-pub proof fn complete_trace_hides_nothing(state: State, found: Forward, tolerance: Tolerance) {
-  require state.is_valid(), found.admits_doubts(state, tolerance), found.complete
+pub proof fn complete_trace_hides_nothing(
+  state: State,
+  found: Forward,
+  tolerance: Tolerance,
+  max_gain: Tolerance,
+) {
+  require state.is_valid(), found.admits_doubts(state, tolerance, max_gain), found.complete
   claim every batch: BatchId { not (found.lists(batch) and is_made_twice(state, batch)) }
   claim every batch: BatchId { not may_be_missing(state, batch) }
 
@@ -243,10 +261,16 @@ pub fn forward_from_batch(state: State, batch: BatchId, tolerance: Tolerance) ->
   claim if result is some(found) { found.lists(batch) and found.leaves_nothing_out(state) }
   claim if result is some(found) { found.follows(state, :batch(batch)) }
   claim if result is some(found) { found.unlabelled_entries is none }
-  claim if state.is_valid() and result is some(found) { found.admits_doubts(state, tolerance) }
+  claim if state.is_valid() and result is some(found) {
+    found.admits_doubts(state, tolerance, max_gain: tolerance)
+  }
 
   proof if state.is_valid() { guarantees.mentioned_batch_has_balance(state, batch) }
-  if state.balances.has(batch) { forward(state, [Stop.batch(batch)], tolerance) } else { none }
+  if state.balances.has(batch) {
+    forward(state, [Stop.batch(batch)], tolerance, max_gain: tolerance)
+  } else {
+    none
+  }
 }
 
 spec fn is_withdrawn(state: State, entry: EntryId) -> Bool {
@@ -279,7 +303,7 @@ pub fn forward_from_entry(state: State, entry: EntryId, tolerance: Tolerance) ->
   claim if succeeds and result is some(found) { found.follows_entry(state, entry) }
   claim if succeeds and result is some(found) { found.unlabelled_entries is none }
   claim if succeeds and state.is_valid() and result is some(found) {
-    found.admits_doubts(state, tolerance)
+    found.admits_doubts(state, tolerance, max_gain: tolerance)
   }
 
   standing = state.standing(entry)
@@ -290,7 +314,7 @@ pub fn forward_from_entry(state: State, entry: EntryId, tolerance: Tolerance) ->
     fail error.new(404, "That entry was withdrawn.", code: "withdrawn")
   }
 
-  forward(state, stops_of(state, [], [entry]), tolerance)
+  forward(state, stops_of(state, [], [entry]), tolerance, max_gain: tolerance)
 }
 
 // Whether an unsettled version adds so little of the lot that, if another entry left out as much,
@@ -327,7 +351,14 @@ pub fn forward_from_lot(state: State, lot: Lot, tolerance: Tolerance) -> Forward
     found.unlabelled_entries is not none and found.leaves_nothing_out(state)
   }
 
-  claim if state.is_valid() and result is some(found) { found.admits_doubts(state, tolerance) }
+  claim if state.is_valid() and result is some(found) {
+    found.admits_doubts(
+      state,
+      tolerance,
+      if drift_could_hide(state, lot, tolerance) { 0 } else { tolerance },
+    )
+  }
+
   claim every key: VersionKey {
     if state.is_valid()
         and state.adds_unlabelled(key, lot.0)
@@ -354,7 +385,22 @@ pub fn forward_from_lot(state: State, lot: Lot, tolerance: Tolerance) -> Forward
   starts = state.unsettled_adders(lot)
   if starts.is_empty() { return none }
   unlabelled = omissions.unlabelled(state, lot.0)
-  forward(state, starts.map(key => Stop.version(key)), tolerance, unlabelled)
+  has_small_dose = starts.any(key => adds_at_most(state, key, lot, 2 * tolerance))
+  max_gain: Tolerance = if has_small_dose { 0 } else { tolerance }
+  forward(state, starts.map(key => Stop.version(key)), tolerance, max_gain, unlabelled)
+}
+
+// Whether this version has an addition of the lot that weighs no more than this.
+fn adds_at_most(state: State, key: VersionKey, lot: Lot, grams: Int) -> Bool {
+  claim result
+    == (state.versions.row(key) is some(version)
+      and any added in version.work.additions { added.is_of(lot) and added.grams <= grams })
+
+  state.version(key).work.additions.any(added => {
+    added.grams <= grams
+      and added.lot is some(typed)
+      and (folded(added.ingredient), folded(typed)) == lot
+  })
 }
 
 // Where a walk starts from these batches and entries.
@@ -369,11 +415,13 @@ fn stops_of(state: State, batches: [BatchId], entries: [EntryId]) -> List<Stop> 
   batches.map(batch => Stop.batch(batch)) + versions.map(key => Stop.version(key))
 }
 
-// Only a lot's trace has `unlabelled`, the versions that add its ingredient with no lot.
+// Only a lot's trace has `unlabelled`, the versions that add its ingredient with no lot, or may
+// have a `max_gain` that's below the tolerance.
 fn forward(
   state: State,
   starts: [Stop],
   tolerance: Tolerance,
+  max_gain: Tolerance,
   unlabelled: List<VersionKey>? = none,
 ) -> Forward {
   claim every start in starts { result.follows(state, start) }
@@ -392,7 +440,7 @@ fn forward(
   }
 
   claim result.leaves_nothing_out(state)
-  claim if state.is_valid() { result.admits_doubts(state, tolerance) }
+  claim if state.is_valid() { result.admits_doubts(state, tolerance, max_gain) }
 
   claim (result.unlabelled_entries is none) == (unlabelled is none)
   claim if unlabelled is some(keys) {
@@ -402,11 +450,11 @@ fn forward(
   // The two walks only differ if the first meets a replaced version, which most don't.
   possible = walk(state, :downstream_unsettled, starts)
   if not possible.any(stop => is_replaced(state, stop)) {
-    return report(state, possible, possible, tolerance, unlabelled)
+    return report(state, possible, possible, tolerance, max_gain, unlabelled)
   }
 
   reached = walk(state, :downstream, starts.filter(stop => not is_replaced(state, stop)))
-  report(state, reached, possible, tolerance, unlabelled)
+  report(state, reached, possible, tolerance, max_gain, unlabelled)
 }
 
 // Standing versions lead from the start to `reached`, and unsettled ones to `possible`.
@@ -415,6 +463,7 @@ fn report(
   reached: Set<Stop>,
   possible: Set<Stop>,
   tolerance: Tolerance,
+  max_gain: Tolerance,
   unlabelled: List<VersionKey>?,
 ) -> Forward {
   proved require is_closed(state, :downstream, reached)
@@ -426,7 +475,7 @@ fn report(
   }
 
   claim result.leaves_nothing_out(state)
-  claim if state.is_valid() { result.admits_doubts(state, tolerance) }
+  claim if state.is_valid() { result.admits_doubts(state, tolerance, max_gain) }
 
   claim (result.unlabelled_entries is none) == (unlabelled is none)
   claim if unlabelled is some(keys) {
@@ -442,7 +491,7 @@ fn report(
   gaps = missing_sources + circular_batches
 
   spec has_grams_left = certain.may_have_grams_left(state)
-  unexplained = certain.unexplained_weight(state, tolerance, unlabelled is not none)
+  unexplained = certain.unexplained_weight(state, max_gain, unlabelled is not none)
   listed = Discrepancies {
     overdrawn: certain.overdrawn_batches,
     made_twice: certain.batches_made_twice,
@@ -484,7 +533,7 @@ fn report(
   prove every doubt in doubts { found.follows(state, doubt) }
   prove found.may_have_grams_left(state) == has_grams_left
   prove if state.is_valid() { found.admits_gaps(state) }
-  prove if state.is_valid() { found.admits_discrepancies(state, tolerance) }
+  prove if state.is_valid() { found.admits_discrepancies(state, tolerance, max_gain) }
   prove every batch: BatchId {
     if found.missing_sources.has(batch)
         or found.circular_batches.has(batch)
@@ -494,7 +543,7 @@ fn report(
   }
 
   prove every entry: EntryId {
-    if state.is_valid() and found.may_be_left_out(state) and has_gain(state, entry, tolerance) {
+    if state.is_valid() and found.may_be_left_out(state) and has_gain(state, entry, max_gain) {
       found.follows_entry(state, entry)
     }
   }
@@ -567,7 +616,7 @@ fn certain_part(state: State, reached: Set<Stop>, tolerance: Tolerance) -> Forwa
 fn Forward.unexplained_weight(
   self,
   state: State,
-  tolerance: Tolerance,
+  max_gain: Tolerance,
   is_of_lot: Bool,
 ) -> Discrepancies {
   proved require every stock in @batches { stock.left == stored(state, stock.batch).left }
@@ -581,14 +630,14 @@ fn Forward.unexplained_weight(
   claim every entry: EntryId {
     if state.is_valid() {
       result.unbalanced.has(entry)
-        == ((@may_have_grams_left(state) or is_of_lot) and has_gain(state, entry, tolerance))
+        == ((@may_have_grams_left(state) or is_of_lot) and has_gain(state, entry, max_gain))
     }
   }
 
   var found = Discrepancies {}
   if is_of_lot or @batches.any(stock => stock.left.most > 0) {
     found.overdrawn = state.flagged(Flag.overdrawn)
-    found.unbalanced = discrepancies.gaining_entries(state, tolerance)
+    found.unbalanced = discrepancies.gaining_entries(state, max_gain)
   } else if not @cartons_in_plant.is_empty() {
     found.overdrawn = state.flagged(Flag.overdrawn).filter(batch => is_carton(state, batch))
   }
