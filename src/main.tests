@@ -1138,6 +1138,46 @@ test "a lot whose additions are all larger than that goes by the tolerance" {
   with_ginger(41, () => expect outline_of(ginger_recall) == ["complete", "cartons c1"])
 }
 
+// The first five are one ingredient and lot, as different tablets send them.
+const typed_lots: List<(Text, Text)> = [
+  ("고추", "C-2"),
+  ("고추", "C-2\u{a0}"),
+  ("고추", "\u{3000}c-2"),
+  ("\u{1100}\u{1169}\u{110e}\u{116e}", "C-2"),
+  ("고추", "\u{ff23}\u{ff0d}\u{ff12}"),
+  ("고추", "C 2"),
+]
+
+fn recall_of(ingredient: Str, lot: Str) -> Text {
+  "/lots/forward?ingredient={ingredient.percent_encode()}&lot={lot.percent_encode()}"
+}
+
+fn pack_spiced(i: Int, ingredient: Str, lot: Str) -> Reply {
+  send("p{i}/v1", adding(addition(ingredient, lot, 10), step("packing", "A=100", "c{i}=110")))
+}
+
+test "lots that look the same are traced together, and each is kept as it was typed" {
+  with_two_trucks(() => {
+    for i, typed in typed_lots { expect pack_spiced(i + 1, typed.0, typed.1).status() == 201 }
+    if each(false, true) { start([]) }
+
+    traced = get(recall_of("고추", "C-2")).body
+    expect outline_of(recall_of("고추", "C-2")) == ["complete", "cartons c1 c2 c3 c4 c5"]
+    expect outline_of(recall_of("고추", "C 2")) == ["complete", "cartons c6"]
+    for (ingredient, lot) in typed_lots[..5] {
+      expect get(recall_of(ingredient, lot)).body == traced
+    }
+
+    for i, typed in typed_lots {
+      shown = get("/entries/p{i + 1}/versions/v1")
+      expect (shown.text_at("work.additions.0.ingredient"), shown.text_at("work.additions.0.lot"))
+        == typed
+      expect pack_spiced(i + 1, typed.0, typed.1).status() == 200
+      expect pack_spiced(i + 1, "고추", "C-2").status() == if i == 0 { 200 } else { 409 }
+    }
+  })
+}
+
 // Each flag, and the list in which a trace reports the same thing.
 const reported_in: List<(Text, Text)> = [
   ("circular", "circular_batches"),
