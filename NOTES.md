@@ -29,6 +29,7 @@ None.
    while a standing version gains at all.
 10. A discrepancy beyond the tolerance is always flagged.
 11. Changing the tolerance changes nothing that was recorded, and at 0 every gram counts.
+12. Spellings of an ingredient and a lot that compare as the same get the same trace.
 
 ## Other rules
 - Versions that say the same thing under different names are still rivals.
@@ -69,8 +70,8 @@ None.
   version that hasn't arrived. It covers that version whenever it comes.
 - A shipping makes nothing, so the forward trace of its own entry has no `cartons` or `shipments`.
 - Customers are kept as typed, and sorted by their bytes, so "Zen" comes before "abc".
-- The spaces that are ignored at the ends of an ingredient or a lot include tabs and line breaks,
-  which a scanner may add, but none from outside ASCII.
+- The white space that's ignored at the ends of an ingredient or a lot includes tabs and line breaks,
+  which a scanner may add, but not zero-width characters.
 - A version that adds an ingredient both with the lot and with none is a start of that lot's trace,
   and is also in its `unlabelled_entries`.
 - An empty `TOLERANCE` counts as unset, and a whole number may be written as 20.0 or 1e3.

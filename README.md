@@ -75,11 +75,17 @@ to what it has in doubt, and to its `rival_entries`, the entries with rivals tha
 | `GET /batches/:batch` | The grams `made`, `taken` and `left`, and the entries behind them |
 | `GET /flags` | Batches that are `overdrawn`, `made_twice`, `circular` or a `missing_source`, and entries that have `rival_versions` or are `unbalanced`. `?flag=overdrawn` lists one kind. All but `circular` say `since` when |
 | `GET /batches/:batch/forward`, `GET /entries/:entry/forward` | The `cartons` that it reached, and what's left of the batches on the way. An entry whose only standing version is a withdrawal gets 404 `withdrawn` |
-| `GET /lots/forward?ingredient=chili&lot=C-2` | A forward trace from each unsettled version that adds that lot, or 404 `unknown_lot`. Both are needed, and ASCII letter case and spaces at either end are ignored |
+| `GET /lots/forward?ingredient=chili&lot=C-2` | A forward trace from each unsettled version that adds that lot, or 404 `unknown_lot`. Both are needed |
 | `GET /batches/:batch/back` | Its `ingredients`, with the whole weight of each delivery or addition |
 | `GET /healthz` | Says that the server is up, and needs no token |
 
 /sheet and /flags come in pages: pass `limit` (up to 200), and the last page's `next` as `from`.
+
+Ingredients and lots are compared in Unicode's NFKC form, and then ignoring ASCII letter case and any
+white space at either end. So decomposed Hangul, and full-width or no-break characters, make no
+difference. **Any other difference makes another lot,** such as "C 2" for "C-2", "É" for "é", or even
+the word "unknown". If nobody knows the lot, leave `lot` out, and each trace of that ingredient will
+doubt it. A version is kept as it was typed, and a repeat has to match it exactly.
 
 Every forward trace also says where things went.
 

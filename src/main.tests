@@ -1178,6 +1178,18 @@ test "lots that look the same are traced together, and each is kept as it was ty
   })
 }
 
+test "the lots that NFKC makes longest are recorded, and told apart by their last character" {
+  with_two_trucks(() => {
+    (longest, other) = ("\u{fdfa}".repeat(200), "\u{fdfa}".repeat(199) + "x")
+    expect pack_spiced(1, longest, longest).status() == 201
+    expect pack_spiced(2, longest, other).status() == 201
+    if each(false, true) { start([]) }
+    expect outline_of(recall_of(longest, longest)) == ["complete", "cartons c1"]
+    expect get(recall_of(other, longest)).text_at("error") == "unknown_lot"
+    expect get(recall_of("고추", longest.repeat(10))).text_at("error") == "unknown_lot"
+  })
+}
+
 // Each flag, and the list in which a trace reports the same thing.
 const reported_in: List<(Text, Text)> = [
   ("circular", "circular_batches"),

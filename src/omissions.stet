@@ -297,9 +297,13 @@ fn unlabelled_among(state: State, entries: [EntryId], ingredient: Text) -> List<
       == (entries.has(key.0) and state.adds_unlabelled(key, ingredient) and state.may_be_true(key))
   }
 
-  entries
-    .flat_map(entry => state.unsettled(entry))
-    .filter(key => has_unlabelled(state, key, ingredient))
+  keys = entries.flat_map(entry => state.unsettled(entry))
+  prove every key: VersionKey {
+    keys.has(key)
+      == (entries.has(key.0) and state.versions.row(key) is not none and state.may_be_true(key))
+  }
+
+  keys.filter(key => has_unlabelled(state, key, ingredient))
 }
 
 fn has_unlabelled(state: State, key: VersionKey, ingredient: Text) -> Bool {

@@ -16,9 +16,11 @@ const spellings: List<(Text, Text)> = [
   ("salt", "salt"),
   (" SALT", "salt"),
   ("Chili ", "chili"),
+  ("\u{ff43}hili\u{a0}", "chili"),
   ("k-1", "k-1"),
   (" K-1 ", "k-1"),
   ("K-2", "k-2"),
+  ("\u{2028}\u{ff2b}\u{ff0d}\u{ff12}", "k-2"),
 ]
 
 const lots: List<(Text, Text)> = [
@@ -33,9 +35,9 @@ const tolerances: List<Tolerance> = [0, 1, 2, 10_000]
 
 data Sent { entry: Text, name: Text, role: Int, version: Version }
 
-// The first three spellings are of ingredients, and the rest are of lots.
+// The first four spellings are of ingredients, and the rest are of lots.
 fn random_addition(edit rng: random.Rng, grams: Grams) -> Addition {
-  (ingredient, lot) = (spellings[rng.below(3)].0, spellings[3 + rng.below(3)].0)
+  (ingredient, lot) = (spellings[rng.below(4)].0, spellings[4 + rng.below(4)].0)
   Addition { ingredient, grams, lot: if rng.below(5) == 0 { none } else { some(copy lot) } }
 }
 

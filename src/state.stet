@@ -29,8 +29,13 @@ pub data VersionIndexes {
   replaces: store.Index<VersionKey>,
   takes: store.Index<BatchId>,
   makes: store.Index<BatchId>,
-  lots: store.Index<Lot>,
+  lots: store.Index<Lot>,         // by their `start_of`
   unlabelled: store.Index<Text>,  // the folded ingredients that are added with no lot
+}
+
+// An index's key can't have more than 8,192 bytes, and NFKC can turn 200 characters into 6,600.
+fn start_of(lot: Lot) -> Lot {
+  (copy lot.0.first_bytes(1_000), copy lot.1.first_bytes(1_000))
 }
 
 pub VersionIndexes is store.Indexes<VersionKey, Frozen<Version>> {
@@ -49,8 +54,7 @@ pub VersionIndexes is store.Indexes<VersionKey, Frozen<Version>> {
     }
 
     claim every lot: Lot {
-      @lots.has(lot)
-        == ((old self).lots.has(lot) or any added in version.work.additions { added.is_of(lot) })
+      if any added in version.work.additions { added.is_of(lot) } { @lots.has(start_of(lot)) }
     }
 
     claim every ingredient: Text {
@@ -64,7 +68,7 @@ pub VersionIndexes is store.Indexes<VersionKey, Frozen<Version>> {
     for batch, _ in version.work.makes { @makes.add(batch) }
     for added in version.work.additions {
       match added.lot {
-        some(lot) => @lots.add((folded(added.ingredient), folded(lot)))
+        some(lot) => @lots.add(start_of((folded(added.ingredient), folded(lot))))
         none => @unlabelled.add(folded(added.ingredient))
       }
     }
@@ -221,7 +225,18 @@ pub fn State.unsettled_makers(self, batch: BatchId) -> List<VersionKey> {
 pub fn State.unsettled_adders(self, lot: Lot) -> List<VersionKey> {
   claim every key: VersionKey { result.has(key) == (@adds(key, lot) and @may_be_true(key)) }
 
-  @versions.all_with_key(it => it.lots, lot).keys().filter(key => @is_unsettled(key))
+  keys = @versions.all_with_key(it => it.lots, start_of(lot)).keys()
+  prove every key: VersionKey {
+    if @adds(key, lot) { keys.has(key) }
+  }
+
+  keys.filter(key => @is_unsettled(key) and @has_lot(key, lot))
+}
+
+fn State.has_lot(self, key: VersionKey, lot: Lot) -> Bool {
+  claim result == @adds(key, lot)
+
+  @version(key).work.additions.any(added => added.has_lot(lot))
 }
 
 pub fn State.is_flagged(self, flag: Flag, subject: Label) -> Bool {

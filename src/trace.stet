@@ -12,9 +12,7 @@ import ./omissions
 import ./shipments { Shipment, ships }
 import ./state { stands, State, VersionKey }
 import ./walking { batches_among, entries_among, is_closed, Stop, versions_among, walk }
-import ./work {
-  BatchId, Description, EntryId, Grams, folded, Lot, merged, Step, Tolerance, VersionId,
-}
+import ./work { BatchId, Description, EntryId, Grams, Lot, merged, Step, Tolerance, VersionId }
 
 // Whether some standing version takes from one batch and makes the other.
 spec fn feeds(state: State, source: BatchId, product: BatchId) -> Bool {
@@ -396,11 +394,7 @@ fn adds_at_most(state: State, key: VersionKey, lot: Lot, grams: Int) -> Bool {
     == (state.versions.row(key) is some(version)
       and any added in version.work.additions { added.is_of(lot) and added.grams <= grams })
 
-  state.version(key).work.additions.any(added => {
-    added.grams <= grams
-      and added.lot is some(typed)
-      and (folded(added.ingredient), folded(typed)) == lot
-  })
+  state.version(key).work.additions.any(added => added.grams <= grams and added.has_lot(lot))
 }
 
 // Where a walk starts from these batches and entries.

@@ -1,5 +1,6 @@
 // What one version of an entry says was done, and what it all weighed.
 import json { Json }
+import unicode
 
 // Stations choose the names of entries, versions and batches, so that they can work offline. Names
 // are compared exactly and go in URLs, so they're kept to what a barcode would hold.
@@ -42,14 +43,21 @@ pub type Step = delivery | salting | rinsing | seasoning | packing | withdrawal 
 pub data Addition { ingredient: Description, grams: Grams, lot: Description? = none }
 pub data Loss { reason: Description, grams: Grams }
 
-// People type ingredients and lots, so they're compared in this form.
-pub fn folded(typed: Str) -> Text { typed.trim().lower_ascii() }
+// People type ingredients and lots, and tablets encode them in different ways, so they're compared
+// in this form.
+pub fn folded(typed: Str) -> Text { unicode.trim(unicode.nfkc(typed)).lower_ascii() }
 
 // An ingredient and one of its lots, both folded.
 pub type Lot = (Text, Text)
 
 pub spec fn Addition.is_of(self, lot: Lot) -> Bool {
   folded(@ingredient) == lot.0 and @lot is some(typed) and folded(typed) == lot.1
+}
+
+pub fn Addition.has_lot(self, lot: Lot) -> Bool {
+  claim result == @is_of(lot)
+
+  @lot is some(typed) and folded(typed) == lot.1 and folded(@ingredient) == lot.0
 }
 
 pub spec fn Addition.is_unlabelled(self, ingredient: Text) -> Bool {

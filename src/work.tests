@@ -59,3 +59,28 @@ test "no other step has a customer" {
     expect Work { ..shipping(), step }.flaw() == :customer_without_shipping
   }
 }
+
+test "any white space at either end of a lot is ignored" {
+  space =
+    each("\t", "\n", "\u{b}", "\u{85}", "\u{a0}", "\u{1680}", "\u{2028}", "\u{202f}", "\u{3000}")
+  expect folded("{space} C-2{space}") == "c-2"
+}
+
+test "a lot has the same form however it's encoded" (typed: Text) {
+  for encoded in [
+    unicode.nfc(typed),
+    unicode.nfd(typed),
+    unicode.nfkc(typed),
+    unicode.nfkd(typed),
+  ] {
+    expect folded(encoded) == folded(typed)
+  }
+}
+
+test "any other difference makes another lot" {
+  for other in ["C2", "C -2", "C\u{2013}2", "C-2\u{200b}", "\u{421}-2", "unknown"] {
+    expect folded(other) != folded("C-2")
+  }
+
+  expect folded("\u{c9}") != folded("\u{e9}") and folded("E\u{301}") != folded("e\u{301}")
+}
