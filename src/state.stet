@@ -29,13 +29,16 @@ pub data VersionIndexes {
   replaces: store.Index<VersionKey>,
   takes: store.Index<BatchId>,
   makes: store.Index<BatchId>,
-  lots: store.Index<Lot>,         // by their `start_of`
+  lots: store.Index<Lot>,         // by their `lot_key`
   unlabelled: store.Index<Text>,  // the folded ingredients that are added with no lot
 }
 
-// An index's key can't have more than 8,192 bytes, and NFKC can turn 200 characters into 6,600.
-fn start_of(lot: Lot) -> Lot {
-  (copy lot.0.first_bytes(1_000), copy lot.1.first_bytes(1_000))
+// An index's key can't have more than 8,192 bytes, and NFKC can turn 200 characters into 6,600. No
+// real lot is anywhere near so long, so those that are share one key.
+const overlong: Lot = ("", "")
+
+fn lot_key(take lot: Lot) -> Lot {
+  if lot.0.size <= 2_000 and lot.1.size <= 2_000 { lot } else { overlong }
 }
 
 pub VersionIndexes is store.Indexes<VersionKey, Frozen<Version>> {
@@ -54,7 +57,13 @@ pub VersionIndexes is store.Indexes<VersionKey, Frozen<Version>> {
     }
 
     claim every lot: Lot {
-      if any added in version.work.additions { added.is_of(lot) } { @lots.has(start_of(lot)) }
+      if any added in version.work.additions { added.is_of(lot) } { @lots.has(lot_key(lot)) }
+    }
+
+    claim every lot: Lot {
+      if lot != overlong and @lots.has(lot) {
+        (old self).lots.has(lot) or any added in version.work.additions { added.is_of(lot) }
+      }
     }
 
     claim every ingredient: Text {
@@ -68,7 +77,7 @@ pub VersionIndexes is store.Indexes<VersionKey, Frozen<Version>> {
     for batch, _ in version.work.makes { @makes.add(batch) }
     for added in version.work.additions {
       match added.lot {
-        some(lot) => @lots.add(start_of((folded(added.ingredient), folded(lot))))
+        some(lot) => @lots.add(lot_key((folded(added.ingredient), folded(lot))))
         none => @unlabelled.add(folded(added.ingredient))
       }
     }
@@ -225,12 +234,13 @@ pub fn State.unsettled_makers(self, batch: BatchId) -> List<VersionKey> {
 pub fn State.unsettled_adders(self, lot: Lot) -> List<VersionKey> {
   claim every key: VersionKey { result.has(key) == (@adds(key, lot) and @may_be_true(key)) }
 
-  keys = @versions.all_with_key(it => it.lots, start_of(lot)).keys()
+  keys = @versions.all_with_key(it => it.lots, lot_key(lot)).keys()
   prove every key: VersionKey {
     if @adds(key, lot) { keys.has(key) }
   }
 
-  keys.filter(key => @is_unsettled(key) and @has_lot(key, lot))
+  is_shared = lot_key(lot) == overlong
+  keys.filter(key => @is_unsettled(key) and (not is_shared or @has_lot(key, lot)))
 }
 
 fn State.has_lot(self, key: VersionKey, lot: Lot) -> Bool {
