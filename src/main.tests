@@ -1295,6 +1295,34 @@ test "when two stations weigh one packing at the same moment, drift doesn't hide
   })
 }
 
+test "when two packers scan one label at the same moment, neither trace is complete" {
+  with_two_trucks(() => {
+    (tablets, sources) = (["tablet-a", "tablet-b"], ["A", "B"])
+    statuses = simulate(only: [], () => tasks.map_index(2, i => {
+      send_as(tablets[i], "p{i}/v1", packing(sources[i], "c1")).status()
+    }))
+
+    expect statuses == [201, 201]
+    for truck in ["truck-a", "truck-b"] {
+      expect forward_outline(truck) == ["incomplete", "cartons c1", "batches_made_twice c1"]
+    }
+  })
+}
+
+test "a source is missing if its maker is withdrawn just as its taker is replaced" {
+  with_two_trucks(() => {
+    _ = send("r/v1", step("rinsing", "B=1000", "X=1000"))
+    _ = send("p/a.1", packing("A", "c1"))
+    _ = send("p/b.1", packing("X", "c2"))
+    _ = simulate(only: [], () => tasks.map_index(2, i => match i {
+      0 => send("p/a.2", replacing(`"b.1"`, packing("A", "c1")))
+      else => send_as("tablet-b", "r/v2", replacing(`"v1"`, `{"step":"withdrawal"}`))
+    }))
+
+    expect forward_outline("truck-b") == ["incomplete", "cartons_in_doubt c2", "missing_sources X"]
+  })
+}
+
 test "a correction that races with a settlement is never settled unseen" {
   with_server(() => {
     for name in ["a", "b"] { _ = send("truck/{name}", delivery) }

@@ -124,6 +124,39 @@ fn drift_largest_rivals(api: web.Client) {
   expect_size(get(api, "/lots/forward?ingredient=cabbage&lot=farm%207"), "unbalanced_entries", 1)
 }
 
+// Replacing those rivals one by one settles nothing, so their sources stay missing. So do the
+// trays, and the tub that only their replaced packings take.
+fn hide_largest_sources(api: web.Client) {
+  for i in 0..rivals {
+    put(api, "drift", "w{i}", Version { step: "withdrawal", replaces: ["v{i}"] })
+  }
+
+  expect_size(get(api, "/entries/spare/forward"), "missing_sources", (rivals + 1) * lines + 1)
+}
+
+// Two packings make the same cartons and gain a gram, which only a lot in small doses doubts. Its
+// name is the longest that NFKC can make.
+fn make_largest_twice(api: web.Client) {
+  words = "\u{fdfa}".repeat(200)
+  for entry in ["twice-1", "twice-2"] {
+    put(api, entry, "v1", Version {
+      step: "packing",
+      takes: Map.of_pairs([("spare", lines - 101)]),
+      additions: List.filled(100, Addition { ingredient: words, lot: words, grams: 1 }),
+      makes: batches("twice", 1),
+    })
+  }
+
+  recall = get(api, "/lots/forward?ingredient={words}&lot={words}")
+  expect_size(recall, "batches_made_twice", lines)
+  expect_size(recall, "unbalanced_entries", 2)
+  expect_size(
+    get(api, "/batches/{recall.at("cartons").item(0).text()}/back"),
+    "batches_made_twice",
+    1,
+  )
+}
+
 fn main() {
   api = plant.connect()
   var server = plant.start()
@@ -147,6 +180,8 @@ fn main() {
   _ = exec.stop(server, :kill, 0s)
   server = plant.start(tolerance: 10_000)
   drift_largest_rivals(api)
+  hide_largest_sources(api)
+  make_largest_twice(api)
 
   if exec.stop(server, :term, 10s) is not :exited(0) { panic("the server didn't stop cleanly") }
 }
