@@ -10,9 +10,9 @@ None.
    certain or as in doubt. A trace back never leaves out an ingredient that any standing version
    leads to.
 3. A trace never says that it's complete while a source that could matter to it is missing, or is
-   hidden by a circle of batches. Nor does it while it has a carton or a shipment in doubt, or on its
-   way an unbalanced entry, or a batch that's overdrawn or made twice. An entry is unbalanced if one
-   of its standing versions is beyond the tolerance, in either direction. No forward trace is
+   hidden by a circle of batches. Nor does it while it has a carton or a shipment in doubt, or on
+   its way an unbalanced entry, or a batch that's overdrawn or made twice. An entry is unbalanced if
+   one of its standing versions is beyond the tolerance, in either direction. No forward trace is
    complete while any unsettled version, replaced or not, has a missing source.
 4. What a station recorded is never lost or rewritten, even if its source is missing or overdrawn.
 5. The order in which entries arrive makes no difference, apart from the 409s below, and neither
@@ -56,9 +56,9 @@ None.
 - A trace may mix the rivals of one entry, so it can list more cartons than any one settlement gives.
 - If one of an entry's rivals gains more than the tolerance, the cartons of all of them are in doubt.
   A carton that's overdrawn is in doubt itself, along with what it was repacked into.
-- An entry that's only unbalanced by a loss isn't doubted, even if a rival gains within the tolerance,
-  except by the trace of a lot that drift could hide. For that, each addition is weighed on its own,
-  even if its version lists the lot twice.
+- An entry that's only unbalanced by a loss isn't doubted, even if a rival gains within the
+  tolerance, except by the trace of a lot that drift could hide. For that, each addition is weighed
+  on its own, even if its version lists the lot twice.
 - An entry's flag shows the exact discrepancy of each standing version, even one that only drifts.
 - Entries whose batches come from each other in a circle are kept, since either may be the wrong
   one.
@@ -70,8 +70,8 @@ None.
   version that hasn't arrived. It covers that version whenever it comes.
 - A shipping makes nothing, so the forward trace of its own entry has no `cartons` or `shipments`.
 - Customers are kept as typed, and sorted by their bytes, so "Zen" comes before "abc".
-- The white space that's ignored at the ends of an ingredient or a lot includes tabs and line breaks,
-  which a scanner may add, but not zero-width characters.
+- The white space that's ignored at the ends of an ingredient or a lot includes tabs and line
+  breaks, which a scanner may add, but not zero-width characters.
 - A version that adds an ingredient both with the lot and with none is a start of that lot's trace,
   and is also in its `unlabelled_entries`.
 - An empty `TOLERANCE` counts as unset, and a whole number may be written as 20.0 or 1e3.

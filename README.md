@@ -56,8 +56,8 @@ a `lot`, or record its delivery and take from that batch.
 Tablets choose all names, so they can work offline, and may safely send a version again. Two tablets
 mustn't choose the same name for different versions, so put the tablet's name in it.
 
-**Give each filling of a tank its own name,** such as `tank-3.0412`, and each top-up too. A batch that
-two entries make looks like a wrong scan, so every trace through it is incomplete.
+**Give each filling of a tank its own name,** such as `tank-3.0412`, and each top-up too. A batch
+that two entries make looks like a wrong scan, so every trace through it is incomplete.
 
 A correction is a whole new version that `replaces` another, and one with the step `withdrawal`
 cancels the entry. A version *stands* until it's replaced, and several that stand are *rivals*. A
@@ -81,11 +81,11 @@ to what it has in doubt, and to its `rival_entries`, the entries with rivals tha
 
 /sheet and /flags come in pages: pass `limit` (up to 200), and the last page's `next` as `from`.
 
-Ingredients and lots are compared in Unicode's NFKC form, and then ignoring ASCII letter case and any
-white space at either end. So decomposed Hangul, and full-width or no-break characters, make no
-difference. **Any other difference makes another lot,** such as "C 2" for "C-2", "É" for "é", or even
-the word "unknown". If nobody knows the lot, leave `lot` out, and each trace of that ingredient will
-doubt it. A version is kept as it was typed, and a repeat has to match it exactly.
+Ingredients and lots are compared in Unicode's NFKC form, and then ignoring ASCII letter case and
+any white space at either end. So decomposed Hangul, and full-width or no-break characters, make no
+difference. **Any other difference makes another lot,** such as "C 2" for "C-2", "É" for "é", or
+even the word "unknown". If nobody knows the lot, leave `lot` out, and each trace of that ingredient
+will doubt it. A version is kept as it was typed, and a repeat has to match it exactly.
 
 Every forward trace also says where things went.
 
@@ -107,14 +107,36 @@ A trace is `complete` only if all of these sorted lists are empty.
 | `cartons_in_doubt` | It has none | The other cartons that unsettled versions lead to, from its start or from what it lists from elsewhere on the sheet |
 | `shipments_in_doubt` | It has none | Whatever else unsettled versions ship of the batches that they lead to in that way. A version can be both here and in `shipments` |
 
+## What a complete trace can still miss
+
 **A wrong scan that leaves the weights agreeing can't be seen.** If a packing uses A but scans B,
-and B has enough left to cover it, A's trace is complete without that carton. A carton in the
-plant only makes a trace doubt overdrawn cartons, so it misses a loader who takes that carton but
-scans a batch that isn't one. Unless it's of a lot, it also misses a repacking that leaves that
-carton out. An addition whose lot or ingredient is misspelled counts as another lot.
+and B has enough left to cover it, A's trace is complete without that carton. That's so even if B
+only has enough because its delivery was entered twice, since a batch that's made twice only marks
+the traces that go through it. So clear each `made_twice` in /flags before you end a recall.
+
+**A carton in the plant only makes a trace doubt overdrawn cartons.** So unless the trace is of a
+lot, or one of its `batches` has grams left, it misses a loader who takes that carton but scans a
+batch that isn't one, and a repacking that leaves that carton out. /flags shows both, if they
+overdraw a batch or gain more than the tolerance.
+
+**Only standing versions make a circle, an overdrawn batch, a batch made twice or an unbalanced
+entry.** So if a station replaces a rival that had one, a trace can become complete, and drop that
+rival's cartons from its doubts, before a supervisor has settled anything. The trace's
+`rival_entries` may not name that entry, so check /flags for `rival_versions` too.
+
+**A trace back only follows standing versions.** If a station replaces a rival, that rival's
+ingredients drop out of it, and it can be complete, with the entry in its `rival_entries` if that's
+still on its way. A carton that only that rival packs gets 404. Forward traces still doubt it.
+
+**Filling a gap in a chain of corrections can lower a rival flag.** If a correction replaces a
+version that hasn't arrived, a station can send that version later and have it replace a rival. That
+isn't settling rivals, so it needs no supervisor, and once the flag drops no trace follows that
+rival.
 
 **`unknown_lot` doesn't show that a lot was never used.** It only says that no unsettled version
-adds it. The lot may have been misspelled, left out, or added with no lot.
+adds it. The lot may have been misspelled, left out, or added with no lot. And if it's only
+misspelled in some additions, those count as another lot, and its trace can be complete without
+them.
 
 **Settle a trace's `rival_entries` before you release unpacked stock.** A trace lists the cartons
 and the shipments that are in doubt, but not the unpacked batches. So if only a replaced rival adds
@@ -125,9 +147,10 @@ a lot, and nothing from it is packed or shipped yet, that lot's trace can still 
 No two scales agree to the gram, so set `TOLERANCE` to the whole grams that a version may be out by,
 from 0 to 10,000. It's 0 if unset, and with any other value the server says why and doesn't start.
 
-An entry is `unbalanced` only if one of its standing versions gains or loses more than that. It's for
-each version on its own, and not for batches: one that's overdrawn by a gram is still overdrawn.
-Totals and a batch's lines give the exact discrepancy.
+An entry is `unbalanced` only if one of its standing versions gains or loses more than that. It's
+for each version on its own, and not for batches: one that's overdrawn by a gram is still overdrawn.
+So drift between entries, as when a packing weighs 1,005 g of a 1,000 g delivery, still makes traces
+incomplete. Totals and a batch's lines give the exact discrepancy.
 
 The setting applies to the whole sheet, and can be raised or lowered at any restart. A flag's
 `since` is what it would be with no tolerance, so it may date from an earlier version's drift.
@@ -175,16 +198,16 @@ or the batches that were ever taken and may have no maker, whichever is less. Wi
 that have rivals, or 20,000 mistyped sources that were put right, a small trace took 0.1 ms. With
 both it took 26 ms, so don't let rivals pile up.
 
-Drift elsewhere on the sheet slows neither traces nor /flags. With half a million entries that drift, a page of /flags
-and a small trace each took under 1 ms. But the trace of a lot that drift could hide reads every
-entry that drifts, and follows each one that gains.
+Drift elsewhere on the sheet slows neither traces nor /flags. With half a million entries that
+drift, a page of /flags and a small trace each took under 1 ms. But the trace of a lot that drift
+could hide reads every entry that drifts, and follows each one that gains.
 
 ## What's proved, and what's tested
 
 The proofs show that a new sheet's totals and flags agree with its versions, and that every change
 keeps them so (`State.is_valid`). They assume that of a sheet which an earlier release saved, and
-nothing checks it as the server runs. They also assume that the store and the graph library work as
-they say, and that a request doesn't run out of time or memory.
+nothing checks it as the server runs. They also assume that the store and the graph and Unicode
+libraries work as they say, and that a request doesn't run out of time or memory.
 
 Proved of the weights and the flags:
 - A version's discrepancy is exactly what it takes and adds, less what it makes, loses and ships. A
@@ -219,19 +242,15 @@ Proved of the traces:
 - There's a trace for just those batches and entries that a standing version mentions, unless the
   entry's only standing version is a withdrawal. There's one for just those lots that an unsettled
   version adds.
-- A trace is complete just when the lists in that table are empty. It lists exactly the
-  missing sources, overdrawn batches, batches made twice and unbalanced entries which the table says,
-  and at least one batch of each circle that it should.
+- A trace is complete just when the lists in that table are empty. It lists exactly the missing
+  sources, overdrawn batches, batches made twice and unbalanced entries which the table says, and at
+  least one batch of each circle that it should.
 - No trace is complete while standing versions of two entries make one of its batches or cartons.
   No forward trace is while an unsettled version takes a batch that may have no standing maker.
 - A trace's `entries` include all that are on its way. That a lot's trace counts the entries which
   add the lot among them, and so lists any that's unbalanced, is only tested.
 
-**In these proofs, only standing versions make a circle, an overdrawn batch, a batch made twice or an
-unbalanced entry.** So if a station replaces a rival that had one, a trace can become complete, and
-drop that rival's cartons from its doubts, before a supervisor has settled anything. The trace's
-`rival_entries` may not name that entry, so check /flags for `rival_versions` before you end a
-recall.
+These proofs don't rule out [the limits above](#what-a-complete-trace-can-still-miss).
 
 Proved of recording:
 - A well-formed version is accepted and stored as it was sent, whether or not it balances and its
@@ -253,18 +272,18 @@ extra, and so reports no circle where there's none; that it lists all of a circl
 which error a refusal gets.
 
 Only tested, against random histories of what really happened: that one source or product that's
-mis-scanned or left out never leaves a carton out of a complete trace if it shows in a batch's weights or
-is beyond the tolerance. Those histories have no repacking, and no other drift. Also, that a
-shipment is still listed if its loader scanned a carton that another shipping takes whole, and that
-a lot's trace has the cartons of an entry which leaves out the dose that another records, unless
-drift cancels it.
+mis-scanned or left out never leaves a carton out of a complete trace if it shows in a batch's
+weights or is beyond the tolerance. Those histories have no repacking, and no other drift. Also,
+that a shipment is still listed if its loader scanned a carton that another shipping takes whole,
+and that a lot's trace has the cartons of an entry which leaves out the dose that another records,
+unless drift cancels it.
 
 Only tested, on the whole server: that the routes pass on what was sent and reply with what was
 worked out, including their JSON, pages and 404s; that /flags has the `circular` batches that traces
 report; sign-in, and that quality staff can't record; that `TOLERANCE` is checked, and reaches the
 routes; when a flag was raised; that an eleventh rival is refused; races, crashes and disk faults;
 and that the largest entries, late entries with long histories behind them, and large traces fit in
-a request's limits. The times above were measured by hand.
+the limits of a request and of the store. The times above were measured by hand.
 
 The trace of six million cartons is too slow for `stet test --scripts`. After `stet build`, run:
 
