@@ -202,7 +202,6 @@ pub proof fn order_makes_no_difference(one: State, other: State, subject: Label)
   claim stored(one, subject) == stored(other, subject)
   claim every flag: flags.Flag { one.has_flag(flag, subject) == other.has_flag(flag, subject) }
 
-  same_standing(one.versions, other.versions)
   prove every column: Column {
     stored(one, subject).column(column) == stored(other, subject).column(column)
   } by {

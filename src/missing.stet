@@ -18,6 +18,8 @@ pub fn sources(state: State) -> List<BatchId> {
 
   proof if state.is_valid() {
     guarantees.missing_sources_are_flagged(state)
+
+    // The code reads a balance where the claim speaks of the entries that make the batch.
     guarantees.least_made_is_sure(state)
   }
 

@@ -96,9 +96,6 @@ proof fn least_made_has_maker(state: State, batch: BatchId) {
     == any entry: EntryId { surely_makes(state, entry, batch) }
 
   positive_total(state, batch, :least(:made))
-  prove every entry: EntryId {
-    surely_makes(state, entry, batch) == (share(state.versions, entry, batch, :least(:made)) > 0)
-  }
 }
 
 proof fn missing_source_is_flagged(state: State, batch: BatchId) {
@@ -136,8 +133,5 @@ proof fn two_positive(names: [EntryId], f: fn(EntryId) -> Int) {
     }
   }
 
-  if names.size > 0 {
-    positive_sum(names[..names.size - 1], f)
-    two_positive(names[..names.size - 1], f)
-  }
+  if names.size > 0 { two_positive(names[..names.size - 1], f) }
 }
