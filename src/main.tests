@@ -1398,3 +1398,107 @@ test "strangers see nothing, and quality staff change nothing" {
 test "no sequence of requests breaks a rule or causes a panic" (seed: request_search.Seed) {
   request_search.run(with_server, seed, set_up_plant)
 }
+
+test "a station that fills a gap can lower a rival flag, and no trace then follows that rival" {
+  with_two_trucks(() => {
+    _ = send("p/a.2", replacing(`"a.1"`, packing("A", "c1")))
+    _ = send("p/b.1", packing("A", "c1"))
+    _ = send_as("supervisor", "p/s.1", replacing(`"a.2","b.1"`, packing("A", "c1")))
+    _ = send("p/b.2", replacing(`"b.1"`, packing("A", "c2")))
+    expect flags() == ["rival_versions p"]
+    expect forward_outline("truck-a") == ["complete", "cartons c1 c2", "rival_entries p"]
+
+    expect send("p/a.1", replacing(`"b.2"`, packing("A", "c1"))).status() == 201
+    expect flags() == [] and forward_outline("truck-a") == ["complete", "cartons c1"]
+  })
+}
+
+test "a trace back drops a rival that a station replaces, and a forward trace still doubts it" {
+  with_two_trucks(() => {
+    _ = send("p/a.1", packing("A", "c1"))
+    _ = send("p/b.1", step("packing", "B=1000", "c1=500 c2=500"))
+    _ = send("p/a.2", replacing(`"b.1"`, packing("A", "c1")))
+
+    back = get("/batches/c1/back")
+    expect back.json_at("complete") == "true" and names(back, "rival_entries") == ["p"]
+    expect back.int_at("ingredients.size") == 1
+    expect back.text_at("ingredients.0.ingredient") == "cabbage"
+    expect back.text_at("ingredients.0.lot") == "Farm 7"
+    expect get("/batches/c2/back").status() == 404
+    expect forward_outline("truck-b") == ["incomplete", "cartons_in_doubt c1 c2", "rival_entries p"]
+  })
+}
+
+test "a delivery that's entered twice hides a wrong scan, until one of them is withdrawn" {
+  with_two_trucks(() => {
+    _ = send("truck-b2/v1", get("/entries/truck-b/versions/v1").json_at("work"))
+    _ = send("p1/v1", packing("B", "c1"))
+    _ = send("p2/v1", packing("B", "c2"))
+    expect flags() == ["made_twice B"] and forward_outline("truck-a") == ["complete"]
+
+    _ = send("truck-b2/v2", replacing(`"v1"`, `{"step":"withdrawal"}`))
+    expect forward_outline("truck-a")
+      == ["incomplete", "cartons_in_doubt c1 c2", "overdrawn_batches B"]
+  })
+}
+
+test "shipments are sorted by the bytes of their customers" {
+  with_two_trucks(() => {
+    for i, customer in ["abc", "전주", "Zen"] {
+      _ = send("sh{i + 1}/v1", shipping(customer, "A=100"))
+    }
+
+    truck = "/entries/truck-a/forward"
+    expect shipped(truck) == ["sh3/v1 A", "sh1/v1 A", "sh2/v1 A"]
+    expect [0, 1, 2].map(i => get(truck).text_at("shipments.{i}.customer"))
+      == ["Zen", "abc", "전주"]
+    expect grams(truck, "shipped") == (300, 300) and grams(truck, "in_plant") == (700, 700)
+  })
+}
+
+test "a repeat may list its batches in another order, but not its additions" {
+  with_two_trucks(() => {
+    (pepper, garlic) = (`{"ingredient":"chili","grams":60}`, `{"ingredient":"garlic","grams":40}`)
+    mix = step("seasoning", "A=500 B=500", "M=1100")
+    expect send("s1/v1", adding("{pepper},{garlic}", mix)).status() == 201
+
+    swapped = step("seasoning", "B=500 A=500", "M=1100")
+    expect send("s1/v1", adding("{pepper},{garlic}", swapped)).status() == 200
+    refused = send("s1/v1", adding("{garlic},{pepper}", mix))
+    expect refused.status() == 409 and refused.text_at("error") == "version_taken"
+  })
+}
+
+test "an empty tolerance is 0, and a whole number may be written as a decimal" {
+  with_two_trucks(() => {
+    _ = send("p1/v1", step("packing", "A=1000", "c1=980"))
+    _ = send("p2/v1", step("packing", "B=1000", "c2=979"))
+    start(["TOLERANCE="])
+    expect flags() == ["unbalanced p1", "unbalanced p2"]
+    start(["TOLERANCE=20.0"])
+    expect flags() == ["unbalanced p2"]
+    start(["TOLERANCE=1e3"])
+    expect flags() == []
+  })
+}
+
+test "a page has 50 items, unless it's given a limit from 1 to 200" {
+  with_two_trucks(() => {
+    sources = List.filled_by(60, i => "unmade-{i}=1").join(" ")
+    _ = send("p/v1", step("packing", sources, "c1=60"))
+    for i in 0..57 { _ = send("w{i}/v1", `{"step":"withdrawal"}`) }
+
+    for (path, size) in [("/sheet", "versions.size"), ("/flags", "flags.size")] {
+      first = get(path)
+      second = get("{path}?from={first.text_at("next")}")
+      expect first.int_at(size) == 50 and second.int_at(size) == 10
+      expect second.json_at("next") == "null"
+      expect get("{path}?limit=200").int_at(size) == 60
+      for limit in [0, 201] { expect get("{path}?limit={limit}").status() == 400 }
+    }
+  })
+}
+
+test "the health check needs no token" {
+  with_server(() => expect anonymous().get("/healthz").status() == 200)
+}
