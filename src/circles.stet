@@ -95,6 +95,11 @@ pub spec fn reports(found: Set<Stop>, circle: [Stop]) -> Bool {
     and any batch: BatchId { circle.has(:batch(batch)) and found.has(:batch(batch)) }
 }
 
+// Whether these batches include one of the circle's.
+pub spec fn names_one(batches: [BatchId], circle: [Stop]) -> Bool {
+  any batch: BatchId { batches.has(batch) and circle.has(:batch(batch)) }
+}
+
 // The stops that are on a circle, anywhere on the sheet.
 pub fn on_sheet(state: State) -> Set<Stop> {
   claim every circle: List<Stop> {

@@ -2,10 +2,11 @@
 // keeps no totals or indexes, and calls none of the code that it checks.
 import random
 import ./access { station_role }
+import ./back_trace
 import ./balance { Range }
 import ./discrepancies
+import ./forward_trace
 import ./shipments { Shipment }
-import ./trace
 import ./work { Addition, Grams, Loss, Step, Tolerance, Work }
 
 const entry_names: List<Text> = ["e0", "e1", "e2", "e3", "e4"]
@@ -310,7 +311,12 @@ fn shipments_of(versions: [Sent], is_wanted: fn(Sent, Str) -> Bool) -> List<Ship
 }
 
 // Standing versions lead to `reached`, and unsettled ones may lead on from `doubts`.
-fn expect_shipments(forward: trace.Forward, sheet: [Sent], reached: [Text], doubts: [Text]) {
+fn expect_shipments(
+  forward: forward_trace.Forward,
+  sheet: [Sent],
+  reached: [Text],
+  doubts: [Text],
+) {
   (versions, possible) = (standing(sheet), unsettled(sheet))
   expect forward.shipments == shipments_of(versions, (_, batch) => reached.has(batch))
   expect forward.shipments_in_doubt == shipments_of(possible, (sent, batch) => {
@@ -324,7 +330,7 @@ fn expect_shipments(forward: trace.Forward, sheet: [Sent], reached: [Text], doub
   })
 }
 
-fn expect_forward(forward: trace.Forward, sheet: [Sent], first: Start, tolerance: Int) {
+fn expect_forward(forward: forward_trace.Forward, sheet: [Sent], first: Start, tolerance: Int) {
   (ways, versions, possible) = (settlements(sheet), standing(sheet), unsettled(sheet))
   (starts, sources) = (first.batches_among(versions), first.batches_among(possible))
   for start in starts {
@@ -419,7 +425,7 @@ fn expect_forward(forward: trace.Forward, sheet: [Sent], first: Start, tolerance
     == ((faults + forward.cartons_in_doubt).is_empty() and forward.shipments_in_doubt.is_empty())
 }
 
-fn expect_back(back: trace.Back, sheet: [Sent], start: Str, tolerance: Int) {
+fn expect_back(back: back_trace.Back, sheet: [Sent], start: Str, tolerance: Int) {
   (ways, versions) = (settlements(sheet), standing(sheet))
   missing = batch_names.filter(batch => is_missing(ways, batch))
   ancestors = batch_names.filter(batch => descendants(versions, batch).has(start))
@@ -457,8 +463,8 @@ fn expect_traces(state: State, sheet: [Sent], tolerance: Tolerance) {
   versions = standing(sheet)
   for batch in batch_names {
     is_mentioned = made(versions, batch) + taken(versions, batch) > 0
-    forward = trace.forward_from_batch(state, batch, tolerance)
-    back = trace.back_from_batch(state, batch, tolerance)
+    forward = forward_trace.from_batch(state, batch, tolerance)
+    back = back_trace.from_batch(state, batch, tolerance)
     expect (forward is not none) == is_mentioned and (back is not none) == is_mentioned
     if forward is some(found) { expect_forward(found, sheet, :batch(batch), tolerance) }
     if back is some(found) { expect_back(found, sheet, batch, tolerance) }
@@ -467,17 +473,17 @@ fn expect_traces(state: State, sheet: [Sent], tolerance: Tolerance) {
   for entry in entry_names {
     rivals = versions.filter(sent => sent.entry == entry)
     if is_withdrawn(sheet, entry) {
-      expect trace.forward_from_entry(state, entry, tolerance) fails error.Error { status: 404, .. }
+      expect forward_trace.from_entry(state, entry, tolerance) fails error.Error { status: 404, .. }
       continue
     }
 
-    forward = trace.forward_from_entry(state, entry, tolerance)
+    forward = forward_trace.from_entry(state, entry, tolerance)
     expect (forward is none) == rivals.is_empty()
     if forward is some(found) { expect_forward(found, sheet, :entry(entry), tolerance) }
   }
 
   for (ingredient, lot) in lots {
-    forward = trace.forward_from_lot(state, (ingredient, lot), tolerance)
+    forward = forward_trace.from_lot(state, (ingredient, lot), tolerance)
     start = Start.lot(ingredient, lot)
     expect (forward is none) == start.versions_among(unsettled(sheet)).is_empty()
     if forward is some(found) { expect_forward(found, sheet, start, tolerance) }
@@ -518,7 +524,7 @@ test "traces and the list of unbalanced entries match the model" (seed: u64) {
   expect omissions.unbalanced_from(state, first, limit, tolerance) == unbalanced.first_items(limit)
 }
 
-fn expect_all_listed(forward: trace.Forward, versions: [Sent], start: Str) {
+fn expect_all_listed(forward: forward_trace.Forward, versions: [Sent], start: Str) {
   cartons = cartons_from(versions, start)
   expect cartons.all(carton => forward.cartons.has(carton) or forward.cartons_in_doubt.has(carton))
   expect forward.cartons_in_doubt.is_empty() or not forward.complete
@@ -539,20 +545,20 @@ test "a forward trace lists every carton and shipment that unsettled versions le
 
   (versions, tolerance) = (unsettled(sheet), each(tolerances))
   for batch in batch_names {
-    forward = trace.forward_from_batch(state, batch, tolerance) else continue
+    forward = forward_trace.from_batch(state, batch, tolerance) else continue
     expect_all_listed(forward, versions, batch)
   }
 
   for sent in versions.filter(sent => not is_withdrawn(sheet, sent.entry)) {
     forward =
-      trace.forward_from_entry(state, sent.entry, tolerance) else panic("an entry has no trace")
+      forward_trace.from_entry(state, sent.entry, tolerance) else panic("an entry has no trace")
     for batch, _ in sent.version.work.makes { expect_all_listed(forward, versions, batch) }
   }
 
   for (ingredient, lot) in lots {
     for batch in Start.lot(ingredient, lot).batches_among(versions) {
       forward =
-        trace.forward_from_lot(state, (ingredient, lot), tolerance) else panic("a lot has no trace")
+        forward_trace.from_lot(state, (ingredient, lot), tolerance) else panic("a lot has no trace")
       expect_all_listed(forward, versions, batch)
     }
   }
@@ -570,7 +576,7 @@ test "a station that withdraws a rival never takes a missing source off a trace"
       step: :withdrawal,
     }))
 
-    after = trace.forward_from_entry(state, rival.entry, 0) else panic("an entry has no trace")
+    after = forward_trace.from_entry(state, rival.entry, 0) else panic("an entry has no trace")
     for batch in missing {
       expect after.missing_sources.has(batch) and not after.complete
       expect_all_listed(after, unsettled(sheet), batch)
@@ -586,13 +592,13 @@ test "withdrawing an entry never turns a trace that had cartons into an all-clea
   entry = entry_names[each(0..entry_names.size)]
   if is_withdrawn(sheet, entry) { return }
   tolerance = each(tolerances)
-  before = trace.forward_from_entry(state, entry, tolerance) else return
+  before = forward_trace.from_entry(state, entry, tolerance) else return
   replaces = Set.of(state.standing(entry).map(key => copy key.1))
   for i in 0..each(1, 2) {
     _ = send(edit state, sent_of(entry, "w{i}", replaces, Work { step: :withdrawal }))
   }
 
-  after = trace.forward_from_entry(state, entry, tolerance) catch error.Error { status: 404, .. } {
+  after = forward_trace.from_entry(state, entry, tolerance) catch error.Error { status: 404, .. } {
     return
   }
 

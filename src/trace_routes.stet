@@ -3,8 +3,9 @@ import error
 import server/http { Request, Response }
 import server/verbs { Verbs }
 import ./access { Reader }
+import ./back_trace
+import ./forward_trace
 import ./reading
-import ./trace
 import ./work { BatchId, EntryId, folded }
 
 pub fn add_routes(edit router: http.Router<Text>) {
@@ -19,12 +20,12 @@ pub fn add_routes(edit router: http.Router<Text>) {
 // A name that isn't on the sheet gets 404, since an empty trace would look like good news.
 fn batch_forward(_: Reader, request: Request, batch: BatchId) -> Response {
   tolerance = reading.tolerance()
-  reading.reply(request, state => error.found(trace.forward_from_batch(state, batch, tolerance)))
+  reading.reply(request, state => error.found(forward_trace.from_batch(state, batch, tolerance)))
 }
 
 fn entry_forward(_: Reader, request: Request, entry: EntryId) -> Response {
   tolerance = reading.tolerance()
-  reading.reply(request, state => error.found(trace.forward_from_entry(state, entry, tolerance)))
+  reading.reply(request, state => error.found(forward_trace.from_entry(state, entry, tolerance)))
 }
 
 type Typed = Text where not it.is_blank(), "can't be blank"
@@ -34,12 +35,12 @@ fn lot_forward(_: Reader, request: Request, recalled: Recalled) -> Response {
   lot = (folded(recalled.ingredient), folded(recalled.lot))
   tolerance = reading.tolerance()
   reading.reply(request, state => {
-    trace.forward_from_lot(state, lot, tolerance)
+    forward_trace.from_lot(state, lot, tolerance)
       else fail error.new(404, "No entry adds that lot.", code: "unknown_lot")
   })
 }
 
 fn batch_back(_: Reader, request: Request, batch: BatchId) -> Response {
   tolerance = reading.tolerance()
-  reading.reply(request, state => error.found(trace.back_from_batch(state, batch, tolerance)))
+  reading.reply(request, state => error.found(back_trace.from_batch(state, batch, tolerance)))
 }

@@ -18,6 +18,13 @@ spec fn flows(state: State, earlier: Stop, later: Stop) -> Bool {
   }
 }
 
+// Whether some standing version takes from one batch and makes the other.
+pub spec fn feeds(state: State, source: BatchId, product: BatchId) -> Bool {
+  any key: VersionKey {
+    state.takes(key, source) and state.makes(key, product) and not state.has_replacement(key)
+  }
+}
+
 // The steps that a walk takes, along the flow or against it.
 pub spec fn leads(state: State, direction: Direction, stop: Stop, next: Stop) -> Bool {
   is_current = not (next is :version(key) and state.has_replacement(key))

@@ -96,7 +96,7 @@ test "a loader's wrong scan that overdraws a carton never hides a shipment" (see
   }
 
   for delivery in 0..deliveries {
-    found = forward_from_entry(state, "e{delivery}", 0) else panic("a delivery has no trace")
+    found = from_entry(state, "e{delivery}", 0) else panic("a delivery has no trace")
     cartons = true_cartons(history, delivery)
     listed = (found.shipments + found.shipments_in_doubt).map(shipment => copy shipment.entry)
     for i in loadings.filter(i => history[i].takes.any((batch, _) => cartons.has(batch))) {
@@ -122,8 +122,7 @@ test "a slip that shows in the weights never leaves a carton out of a complete t
   has_batch_flag = state.flags.size() > state.flagged(:unbalanced).size
   if discrepancy.abs() <= tolerance and not has_batch_flag { return }
   for delivery in 0..deliveries {
-    found =
-      forward_from_entry(state, "e{delivery}", tolerance) else panic("a delivery has no trace")
+    found = from_entry(state, "e{delivery}", tolerance) else panic("a delivery has no trace")
     left_out = true_cartons(history, delivery).filter(carton => not found.cartons.has(carton))
     expect left_out.is_empty() or not found.complete
 
@@ -159,7 +158,7 @@ test "a dose that's left out never drops a carton from its lot's trace" (seed: u
     _ = recording.record(edit state, station_role, ("e{i}", "v1"), version)
   }
 
-  found = forward_from_lot(state, ("ginger", "g-1"), tolerance) else panic("the lot has no trace")
+  found = from_lot(state, ("ginger", "g-1"), tolerance) else panic("the lot has no trace")
   var cartons = true_cartons(history, careless)
   if history[careless].step is :packing { cartons.append(history[careless].makes.keys()) }
   expect cartons.all(carton => found.cartons.has(carton) or found.cartons_in_doubt.has(carton))

@@ -1,57 +1,19 @@
-// What a trace reports: forward to the cartons and their customers, or back to the ingredients.
+// A forward trace, from a batch, an entry or a lot to its cartons and their customers.
 import error
 import json { Json }
 import ./balance { Range }
-import ./circles { goes_round }
+import ./cartons { is_carton, is_packed, may_be_carton, may_be_packed }
+import ./circles { goes_round, names_one }
 import ./discrepancies { Discrepancies, has_gain, is_beyond }
 import ./flags { Flag }
-import ./guarantees { is_made_twice, is_missing, is_on_sheet, may_be_missing }
+import ./guarantees { is_made_twice, is_on_sheet, may_be_missing }
 import ./ledger { has_rivals, stored }
 import ./missing
 import ./omissions
 import ./shipments { Shipment, ships }
 import ./state { stands, State, VersionKey }
-import ./walking { batches_among, entries_among, is_closed, Stop, versions_among, walk }
-import ./work { BatchId, Description, EntryId, Grams, Lot, merged, Step, Tolerance, VersionId }
-
-// Whether some standing version takes from one batch and makes the other.
-spec fn feeds(state: State, source: BatchId, product: BatchId) -> Bool {
-  any key: VersionKey {
-    state.takes(key, source) and state.makes(key, product) and not state.has_replacement(key)
-  }
-}
-
-// Whether some standing version packs this batch.
-spec fn is_packed(state: State, batch: BatchId) -> Bool {
-  any key: VersionKey {
-    state.makes(key, batch)
-      and state.versions.row(key) is some(version)
-      and version.work.step is :packing
-      and not state.has_replacement(key)
-  }
-}
-
-fn is_carton(state: State, batch: BatchId) -> Bool {
-  claim result == is_packed(state, batch)
-
-  state.makers(batch).any(key => state.version(key).work.step is :packing)
-}
-
-// Whether some unsettled version packs this batch.
-spec fn may_be_packed(state: State, batch: BatchId) -> Bool {
-  any key: VersionKey {
-    state.makes(key, batch)
-      and state.versions.row(key) is some(version)
-      and version.work.step is :packing
-      and state.may_be_true(key)
-  }
-}
-
-fn may_be_carton(state: State, batch: BatchId) -> Bool {
-  claim result == may_be_packed(state, batch)
-
-  state.unsettled_makers(batch).any(key => state.version(key).work.step is :packing)
-}
+import ./walking { batches_among, entries_among, feeds, is_closed, Stop, walk }
+import ./work { BatchId, EntryId, Lot, merged, Tolerance }
 
 // What hasn't been used up or shipped may still be in the plant.
 pub data Stock { batch: BatchId, left: Range }
@@ -249,12 +211,8 @@ spec fn Forward.admits_unlabelled(self, state: State, key: VersionKey) -> Bool {
   @follows(state, :version(key)) and @unlabelled_entries is some(entries) and entries.has(key.0)
 }
 
-spec fn names_one(batches: [BatchId], circle: [Stop]) -> Bool {
-  any batch: BatchId { batches.has(batch) and circle.has(:batch(batch)) }
-}
-
 // It's none if no standing version mentions the batch.
-pub fn forward_from_batch(state: State, batch: BatchId, tolerance: Tolerance) -> Forward? {
+pub fn from_batch(state: State, batch: BatchId, tolerance: Tolerance) -> Forward? {
   claim if state.is_valid() { (result is not none) == is_on_sheet(state, batch) }
   claim if result is some(found) { found.lists(batch) and found.leaves_nothing_out(state) }
   claim if result is some(found) { found.follows(state, :batch(batch)) }
@@ -281,7 +239,7 @@ spec fn is_withdrawn(state: State, entry: EntryId) -> Bool {
 }
 
 // This follows all that an entry made, such as each pallet of one delivery.
-pub fn forward_from_entry(state: State, entry: EntryId, tolerance: Tolerance) -> Forward? {
+pub fn from_entry(state: State, entry: EntryId, tolerance: Tolerance) -> Forward? {
   claim fails == is_withdrawn(state, entry)
   claim if succeeds {
     (result is not none) == any key: VersionKey { key.0 == entry and stands(state.versions, key) }
@@ -329,7 +287,7 @@ spec fn drift_could_hide(state: State, lot: Lot, tolerance: Tolerance) -> Bool {
 
 // This starts from versions and not from entries, so it leaves out a rival that doesn't add the
 // lot. It's none if no unsettled version adds it.
-pub fn forward_from_lot(state: State, lot: Lot, tolerance: Tolerance) -> Forward? {
+pub fn from_lot(state: State, lot: Lot, tolerance: Tolerance) -> Forward? {
   claim (result is not none)
     == any key: VersionKey { state.adds(key, lot) and state.may_be_true(key) }
   claim every key: VersionKey {
@@ -662,171 +620,4 @@ fn all_circular(state: State) -> List<BatchId> {
   }
 
   batches_among(circles.on_sheet(state))
-}
-
-// The weight is all that went into that entry, and not the traced batch's part of it.
-pub data Ingredient {
-  ingredient: Description,
-  lot: Description?,
-  grams: Grams,
-  entry: EntryId,
-  version: VersionId,
-  step: Step,
-}
-
-pub data Back is Json {
-  complete: Bool,
-  ingredients: List<Ingredient>,
-  batches: List<BatchId>,
-  entries: List<EntryId>,
-  rival_entries: List<EntryId>,
-  missing_sources: List<BatchId>,
-
-  // These are recorded as coming from themselves, so a true source has gone unnamed.
-  circular_batches: List<BatchId>,
-
-  overdrawn_batches: List<BatchId>,
-  batches_made_twice: List<BatchId>,
-  unbalanced_entries: List<EntryId>,
-}
-
-spec fn lists_additions(ingredients: [Ingredient], state: State, key: VersionKey) -> Bool {
-  if state.versions.row(key) is some(version) {
-    every added in version.work.additions {
-      any listed in ingredients {
-        (listed.entry, listed.version) == key
-          and listed.ingredient == added.ingredient
-          and listed.lot == added.lot
-          and listed.grams == added.grams
-      }
-    }
-  }
-}
-
-// It lists whatever a standing version takes to make something that it lists, and all that such
-// a version added, which includes what was delivered.
-spec fn Back.leaves_nothing_out(self, state: State) -> Bool {
-  (every source: BatchId, product: BatchId {
-    if @batches.has(product) and feeds(state, source, product) { @batches.has(source) }
-  })
-    and every key: VersionKey, batch: BatchId {
-      if @batches.has(batch) and state.makes(key, batch) and not state.has_replacement(key) {
-        lists_additions(@ingredients, state, key)
-      }
-    }
-}
-
-// It's complete only if none of its batches is missing or comes of a circle, and it lists no
-// discrepancy.
-spec fn Back.admits_gaps(self, state: State) -> Bool {
-  @complete
-      == (@missing_sources.is_empty()
-        and @circular_batches.is_empty()
-        and @overdrawn_batches.is_empty()
-        and @batches_made_twice.is_empty()
-        and @unbalanced_entries.is_empty())
-    and (every batch: BatchId {
-      @missing_sources.has(batch) == (@batches.has(batch) and is_missing(state, batch))
-    })
-    and every circle: List<Stop> {
-      if goes_round(state, circle) and names_one(@batches, circle) {
-        names_one(@circular_batches, circle)
-      }
-    }
-}
-
-// It lists just the discrepancies on its way.
-spec fn Back.admits_discrepancies(self, state: State, tolerance: Tolerance) -> Bool {
-  (every key: VersionKey, batch: BatchId {
-    if @batches.has(batch) and state.makes(key, batch) and not state.has_replacement(key) {
-      @entries.has(key.0)
-    }
-  })
-    and (every batch: BatchId {
-      @overdrawn_batches.has(batch) == (@batches.has(batch) and state.has_flag(:overdrawn, batch))
-    })
-    and (every batch: BatchId {
-      @batches_made_twice.has(batch) == (@batches.has(batch) and state.has_flag(:made_twice, batch))
-    })
-    and every entry: EntryId {
-      if state.is_valid() {
-        @unbalanced_entries.has(entry)
-          == (@entries.has(entry) and is_beyond(state, entry, tolerance))
-      }
-    }
-}
-
-// It's none if no standing version mentions the batch.
-pub fn back_from_batch(state: State, batch: BatchId, tolerance: Tolerance) -> Back? {
-  claim if state.is_valid() { (result is not none) == is_on_sheet(state, batch) }
-  claim if result is some(found) { found.batches.has(batch) and found.leaves_nothing_out(state) }
-  claim if result is some(found) { found.admits_discrepancies(state, tolerance) }
-  claim if state.is_valid() and result is some(found) { found.admits_gaps(state) }
-  claim every other: BatchId {
-    if state.is_valid() and result is some(found) and found.complete and found.batches.has(other) {
-      not is_made_twice(state, other)
-    }
-  }
-
-  proof if state.is_valid() { guarantees.mentioned_batch_has_balance(state, batch) }
-  proof if state.is_valid() { guarantees.batches_made_twice_are_flagged(state) }
-  if state.balances.has(batch) { back(state, batch, tolerance) } else { none }
-}
-
-fn back(state: State, start: BatchId, tolerance: Tolerance) -> Back {
-  claim result.batches.has(start) and result.leaves_nothing_out(state)
-  claim result.admits_discrepancies(state, tolerance)
-  claim if state.is_valid() { result.admits_gaps(state) }
-
-  reached = walk(state, :upstream, [Stop.batch(start)])
-  batches = batches_among(reached)
-  entries = entries_among(reached)
-  missing_sources = missing_among(state, batches)
-  circular_batches = batches_among(circles.among(state, reached))
-  listed = discrepancies.among(state, batches, entries, tolerance)
-  Back {
-    complete: missing_sources.is_empty() and circular_batches.is_empty() and listed.is_empty(),
-    ingredients: ingredients_among(state, reached),
-    batches,
-    entries,
-    rival_entries: entries.filter(entry => state.is_flagged(:rival_versions, entry)),
-    missing_sources,
-    circular_batches,
-    overdrawn_batches: listed.overdrawn,
-    batches_made_twice: listed.made_twice,
-    unbalanced_entries: listed.unbalanced,
-  }
-}
-
-fn missing_among(state: State, batches: [BatchId]) -> List<BatchId> {
-  claim every batch: BatchId {
-    if state.is_valid() {
-      result.has(batch) == (batches.has(batch) and is_missing(state, batch))
-    }
-  }
-
-  proof if state.is_valid() { guarantees.missing_sources_are_flagged(state) }
-  batches.filter(batch => state.is_flagged(:missing_source, batch))
-}
-
-fn ingredients_among(state: State, stops: Set<Stop>) -> List<Ingredient> {
-  claim every key: VersionKey {
-    if stops.has(:version(key)) { lists_additions(result, state, key) }
-  }
-
-  versions_among(stops).flat_map(key => ingredients_of(state, key))
-}
-
-fn ingredients_of(state: State, key: VersionKey) -> List<Ingredient> {
-  claim lists_additions(result, state, key)
-
-  version = state.version(key)
-  version.work.additions.map(added => Ingredient {
-    ingredient: added.ingredient,
-    lot: added.lot,
-    grams: added.grams,
-    entry: key.0,
-    version: key.1,
-    step: version.work.step,
-  })
 }
