@@ -1,8 +1,9 @@
 // A trace back, from a carton or any other batch to its ingredients. It follows the standing
-// versions.
+// versions, and doubts.stet says what makes it incomplete.
 import json { Json }
 import ./circles { goes_round, names_one }
 import ./discrepancies { is_beyond }
+import ./doubts
 import ./guarantees { is_made_twice, is_missing, is_on_sheet }
 import ./state { State, VersionKey }
 import ./walking { batches_among, entries_among, feeds, Stop, versions_among, walk }
@@ -61,32 +62,19 @@ fn back(state: State, start: BatchId, tolerance: Tolerance) -> Back {
   reached = walk(state, :upstream, [Stop.batch(start)])
   batches = batches_among(reached)
   entries = entries_among(reached)
-  missing_sources = missing_among(state, batches)
-  circular_batches = batches_among(circles.among(state, reached))
-  listed = discrepancies.among(state, batches, entries, tolerance)
+  doubted = doubts.of_back(state, reached, batches, entries, tolerance)
   Back {
-    complete: missing_sources.is_empty() and circular_batches.is_empty() and listed.is_empty(),
+    complete: doubted.is_empty(),
     ingredients: ingredients_among(state, reached),
     batches,
     entries,
     rival_entries: entries.filter(entry => state.is_flagged(:rival_versions, entry)),
-    missing_sources,
-    circular_batches,
-    overdrawn_batches: listed.overdrawn,
-    batches_made_twice: listed.made_twice,
-    unbalanced_entries: listed.unbalanced,
+    missing_sources: doubted.missing_sources,
+    circular_batches: doubted.circular_batches,
+    overdrawn_batches: doubted.discrepancies.overdrawn,
+    batches_made_twice: doubted.discrepancies.made_twice,
+    unbalanced_entries: doubted.discrepancies.unbalanced,
   }
-}
-
-fn missing_among(state: State, batches: [BatchId]) -> List<BatchId> {
-  claim every batch: BatchId {
-    if state.is_valid() {
-      result.has(batch) == (batches.has(batch) and is_missing(state, batch))
-    }
-  }
-
-  proof if state.is_valid() { guarantees.missing_sources_are_flagged(state) }
-  batches.filter(batch => state.is_flagged(:missing_source, batch))
 }
 
 fn ingredients_among(state: State, stops: Set<Stop>) -> List<Ingredient> {

@@ -4,12 +4,12 @@
 // it's read. So a new tolerance changes nothing that's saved, not even when a flag was raised.
 import ./omissions
 import ./state { stands, State, VersionKey }
-import ./work { BatchId, EntryId, merged, Tolerance }
+import ./work { BatchId, EntryId, Tolerance }
 
 pub data Discrepancies {
-  overdrawn: List<BatchId> = [],
-  made_twice: List<BatchId> = [],
-  unbalanced: List<EntryId> = [],
+  overdrawn: List<BatchId>,
+  made_twice: List<BatchId>,
+  unbalanced: List<EntryId>,
 }
 
 pub fn Discrepancies.is_empty(self) -> Bool {
@@ -85,12 +85,4 @@ fn gains_weight(state: State, entry: EntryId, tolerance: Tolerance) -> Bool {
   claim result == has_gain(state, entry, tolerance)
 
   state.standing(entry).any(key => state.version(key).work.totals().discrepancy < -tolerance)
-}
-
-pub fn Discrepancies.union(self, other: Discrepancies) -> Discrepancies {
-  Discrepancies {
-    overdrawn: merged(@overdrawn, other.overdrawn),
-    made_twice: merged(@made_twice, other.made_twice),
-    unbalanced: merged(@unbalanced, other.unbalanced),
-  }
 }

@@ -71,6 +71,18 @@ fn reads_at(state: State, direction: Direction, stop: Stop) -> Int {
   }
 }
 
+// Where a walk starts from these batches and entries.
+pub fn stops_of(state: State, batches: [BatchId], entries: [EntryId]) -> List<Stop> {
+  claim every batch: BatchId { result.has(:batch(batch)) == batches.has(batch) }
+  claim every key: VersionKey {
+    result.has(:version(key))
+      == (entries.has(key.0) and state.versions.row(key) is not none and state.may_be_true(key))
+  }
+
+  versions = entries.flat_map(entry => state.unsettled(entry))
+  batches.map(batch => Stop.batch(batch)) + versions.map(key => Stop.version(key))
+}
+
 pub fn walk(state: State, direction: Direction, starts: [Stop]) -> Set<Stop> {
   claim every start in starts { result.has(start) }
   claim is_closed(state, direction, result)

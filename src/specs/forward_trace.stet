@@ -52,17 +52,17 @@ spec fn Forward.follows_entry(self, state: State, entry: EntryId) -> Bool {
   }
 }
 
-// It follows each gap, and the unexplained weight that may have come from it.
-spec fn Forward.follows_doubts(self, state: State, max_gain: Tolerance) -> Bool {
+// It follows each gap, and the unexplained weight that may have come from its origin.
+spec fn Forward.follows_doubts(self, state: State, origin: Origin, tolerance: Tolerance) -> Bool {
   (every batch: BatchId {
     if @missing_sources.has(batch)
         or @circular_batches.has(batch)
-        or (@may_be_mistaken_for(state, batch) and state.has_flag(:overdrawn, batch)) {
+        or may_be_mistaken_for(state, origin, @batches, @cartons_in_plant, batch) {
       @follows(state, :batch(batch))
     }
   })
     and every entry: EntryId {
-      if @may_be_left_out(state) and has_gain(state, entry, max_gain) {
+      if may_have_left_out(state, origin, @batches, entry, tolerance) {
         @follows_entry(state, entry)
       }
     }
@@ -86,27 +86,13 @@ spec fn Forward.admits_gaps(self, state: State) -> Bool {
     }
 }
 
-spec fn Forward.may_have_grams_left(self, state: State) -> Bool {
-  any stock in @batches { stored(state, stock.batch).left.most > 0 }
-}
-
-// Whether someone who overdrew this batch may really have taken what's traced.
-spec fn Forward.may_be_mistaken_for(self, state: State, batch: BatchId) -> Bool {
-  @may_be_left_out(state) or (not @cartons_in_plant.is_empty() and is_packed(state, batch))
-}
-
-// Whether an entry may have used what's traced, and not said so.
-spec fn Forward.may_be_left_out(self, state: State) -> Bool {
-  @may_have_grams_left(state) or @unlabelled_entries is not none
-}
-
-// It lists the discrepancies on its way, and the unexplained weight that may have come from it.
-// An entry's gain only counts as that if it's over `max_gain`.
+// It lists the discrepancies on its way, and the unexplained weight that may have come from its
+// origin.
 spec fn Forward.admits_discrepancies(
   self,
   state: State,
+  origin: Origin,
   tolerance: Tolerance,
-  max_gain: Tolerance,
 ) -> Bool {
   (every key: VersionKey, batch: BatchId {
     if @lists(batch) and state.takes(key, batch) and not state.has_replacement(key) {
@@ -115,8 +101,8 @@ spec fn Forward.admits_discrepancies(
   })
     and (every batch: BatchId {
       @overdrawn_batches.has(batch)
-        == (state.has_flag(:overdrawn, batch)
-          and (@lists(batch) or @may_be_mistaken_for(state, batch)))
+        == ((@lists(batch) and state.has_flag(:overdrawn, batch))
+          or may_be_mistaken_for(state, origin, @batches, @cartons_in_plant, batch))
     })
     and (every batch: BatchId {
       @batches_made_twice.has(batch) == (@lists(batch) and state.has_flag(:made_twice, batch))
@@ -124,19 +110,22 @@ spec fn Forward.admits_discrepancies(
     and every entry: EntryId {
       @unbalanced_entries.has(entry)
         == ((@entries.has(entry) and is_beyond(state, entry, tolerance))
-          or (@may_be_left_out(state) and has_gain(state, entry, max_gain)))
+          or may_have_left_out(state, origin, @batches, entry, tolerance))
     }
 }
 
-spec fn Forward.admits_doubts(
-  self,
-  state: State,
-  tolerance: Tolerance,
-  max_gain: Tolerance,
-) -> Bool {
+// It follows a version that adds a lot's ingredient with no lot, and lists its entry.
+spec fn Forward.admits_unlabelled(self, state: State, key: VersionKey) -> Bool {
+  @follows(state, :version(key)) and @unlabelled_entries is some(entries) and entries.has(key.0)
+}
+
+spec fn Forward.admits_doubts(self, state: State, origin: Origin, tolerance: Tolerance) -> Bool {
   @admits_gaps(state)
-    and @admits_discrepancies(state, tolerance, max_gain)
-    and @follows_doubts(state, max_gain)
+    and @admits_discrepancies(state, origin, tolerance)
+    and @follows_doubts(state, origin, tolerance)
+    and every key: VersionKey {
+      if may_have_added(state, origin, key) { @admits_unlabelled(state, key) }
+    }
 }
 
 // Quality staff release whatever a complete trace doesn't list. That would be wrong if one of its
@@ -145,19 +134,14 @@ spec fn Forward.admits_doubts(
 pub proof fn complete_trace_hides_nothing(
   state: State,
   found: Forward,
+  origin: Origin,
   tolerance: Tolerance,
-  max_gain: Tolerance,
 ) {
-  require state.is_valid(), found.admits_doubts(state, tolerance, max_gain), found.complete
+  require state.is_valid(), found.admits_doubts(state, origin, tolerance), found.complete
   claim every batch: BatchId { not (found.lists(batch) and is_made_twice(state, batch)) }
   claim every batch: BatchId { not may_be_missing(state, batch) }
 
   guarantees.batches_made_twice_are_flagged(state)
-}
-
-// It follows a version that adds a lot's ingredient with no lot, and lists its entry.
-spec fn Forward.admits_unlabelled(self, state: State, key: VersionKey) -> Bool {
-  @follows(state, :version(key)) and @unlabelled_entries is some(entries) and entries.has(key.0)
 }
 
 spec fn is_withdrawn(state: State, entry: EntryId) -> Bool {
@@ -166,17 +150,5 @@ spec fn is_withdrawn(state: State, entry: EntryId) -> Bool {
       and stands(state.versions, key)
       and state.versions.row(key) is some(version)
       and version.work.step is :withdrawal
-  }
-}
-
-// Whether an unsettled version adds so little of the lot that, if another entry left out as much,
-// drift could bring its gain within the tolerance.
-spec fn drift_could_hide(state: State, lot: Lot, tolerance: Tolerance) -> Bool {
-  any key: VersionKey {
-    state.may_be_true(key)
-      and state.versions.row(key) is some(version)
-      and any added in version.work.additions {
-        added.is_of(lot) and added.grams - tolerance <= tolerance
-      }
   }
 }
