@@ -2,7 +2,7 @@
 //
 // The sheet stores an `unbalanced` flag for any discrepancy at all, and the tolerance is applied as
 // it's read. So a new tolerance changes nothing that's saved, not even when a flag was raised.
-import ./omissions
+import ./shortlists
 import ./state { stands, State, VersionKey }
 import ./work { BatchId, EntryId, Tolerance }
 
@@ -78,7 +78,7 @@ pub fn gaining_entries(state: State, tolerance: Tolerance) -> List<EntryId> {
     if state.is_valid() { result.has(entry) == has_gain(state, entry, tolerance) }
   }
 
-  omissions.may_gain(state, tolerance).filter(entry => gains_weight(state, entry, tolerance))
+  shortlists.may_gain(state, tolerance).filter(entry => gains_weight(state, entry, tolerance))
 }
 
 fn gains_weight(state: State, entry: EntryId, tolerance: Tolerance) -> Bool {

@@ -12,7 +12,7 @@ import ./batch_routes
 import ./circles
 import ./entry_routes
 import ./flag_routes
-import ./omissions
+import ./shortlists
 import ./state { database }
 import ./trace_routes
 import ./work { max_tolerance, Tolerance }
@@ -34,8 +34,8 @@ fn upgrade_sheet() {
 }
 
 // This only makes reads quicker, so a sheet that has no room for it still opens.
-fn find_omissions(tolerance: Tolerance) {
-  database.change(rules.no_caller(), (state, _) => omissions.fill(edit state, tolerance)) catch e {
+fn fill_shortlists(tolerance: Tolerance) {
+  database.change(rules.no_caller(), (state, _) => shortlists.fill(edit state, tolerance)) catch e {
     Log.line("forward traces and /flags will be slower until the next start: {e}")
   }
 }
@@ -52,7 +52,7 @@ fn main() {
   http_config.validate(host)
   with saved_state.Store = database.open(), settings.Given = settings.give(tolerance) {
     upgrade_sheet()
-    find_omissions(tolerance)
+    fill_shortlists(tolerance)
     cores.each(config.core_count(port), _ => {
       http.serve(
         host,

@@ -7,7 +7,7 @@
 import ./flags { Flag }
 import ./guarantees { may_be_missing }
 import ./ledger { stored }
-import ./omissions
+import ./shortlists
 import ./state { State, VersionKey }
 import ./work { BatchId, merged }
 
@@ -23,13 +23,13 @@ pub fn sources(state: State) -> List<BatchId> {
     guarantees.least_made_is_sure(state)
   }
 
-  if state.omissions.filled.has(0) and has_fewer_unmade(state) { return among_unmade(state) }
+  if state.shortlists.filled.has(0) and has_fewer_unmade(state) { return among_unmade(state) }
   merged(state.flagged(Flag.missing_source), of_rivals(state))
 }
 
 // The first test spares it from going through a long `unmade` to count the takers.
 fn has_fewer_unmade(state: State) -> Bool {
-  unmade = state.omissions.unmade
+  unmade = state.shortlists.unmade
   rivals_take_more(state, unmade.size())
     and rivals_take_more(
       state,
@@ -52,14 +52,14 @@ fn rivals_take_more(state: State, limit: Int) -> Bool {
 
 fn among_unmade(state: State) -> List<BatchId> {
   claim every batch: BatchId {
-    if omissions.is_source_noted(state, batch) {
+    if shortlists.is_source_noted(state, batch) {
       result.has(batch)
         == (stored(state, batch).made.least == 0
           and any key: VersionKey { state.takes(key, batch) and state.may_be_true(key) })
     }
   }
 
-  state.omissions.unmade.all()
+  state.shortlists.unmade.all()
     .keys()
     .filter(batch => state.balance(batch).made.least == 0 and may_be_taken(state, batch))
 }

@@ -12,7 +12,7 @@ fn pack(edit state: State, key: VersionKey, replaces: [VersionId], source: Batch
 
 test "a trace goes by the rivals or by the unmade batches, whichever is less to read" {
   var state = State { has_all_suspects: true }
-  omissions.fill(edit state, 0)
+  shortlists.fill(edit state, 0)
   pack(edit state, ("p", "a.1"), [], "A")
   pack(edit state, ("p", "b.1"), [], "X")
   pack(edit state, ("p", "a.2"), ["b.1"], "A")

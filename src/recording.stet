@@ -6,7 +6,7 @@ import ./circles
 import ./corrections { would_replace_itself }
 import ./flags { batch_flags, entry_flags, Flag }
 import ./ledger { amount, batch_flags_match, has_no_empty_row, stored }
-import ./omissions
+import ./shortlists
 import ./state {
   gains, max_rivals, Replaced, replaces, stands, State, Version, VersionKey, Versions,
 }
@@ -108,8 +108,8 @@ pub fn record(edit state: State, role: Int, key: VersionKey, take version: Versi
 
   circles.note_arrival(edit state, key)
   prove if (old state).is_valid() { state.saved_tables_agree() }
-  proof omissions.others_stay_noted(old state, state, key, remade)
-  omissions.note_arrival(edit state, key, remade)
+  proof shortlists.others_stay_noted(old state, state, key, remade)
+  shortlists.note_arrival(edit state, key, remade)
 
   :recorded
 }

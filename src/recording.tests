@@ -503,13 +503,13 @@ test "traces and the list of unbalanced entries match the model" (seed: u64) {
   var rng = random.new(seed), state = State { has_all_suspects: true }
   sheet = random_sheet(edit rng)
 
-  // The server restarts at some point. Without the omissions, or with those of another tolerance,
+  // The server restarts at some point. Without the shortlists, or with those of another tolerance,
   // reads should only be slower.
   (restart, filled_for) = (rng.below(sheet.size + 3), tolerances[rng.below(tolerances.size)])
   for at, sent in sheet {
     if at == restart {
-      state.omissions = omissions.Omissions()
-      omissions.fill(edit state, filled_for)
+      state.shortlists = shortlists.Shortlists()
+      shortlists.fill(edit state, filled_for)
     }
 
     _ = send(edit state, sent)
@@ -521,7 +521,7 @@ test "traces and the list of unbalanced entries match the model" (seed: u64) {
   (first, limit) = (entry_names[rng.below(entry_names.size)], rng.below(entry_names.size + 1))
   unbalanced =
     entry_names.filter(entry => entry >= first and is_unbalanced(standing(sheet), entry, tolerance))
-  expect omissions.unbalanced_from(state, first, limit, tolerance) == unbalanced.first_items(limit)
+  expect shortlists.unbalanced_from(state, first, limit, tolerance) == unbalanced.first_items(limit)
 }
 
 fn expect_all_listed(forward: forward_trace.Forward, versions: [Sent], start: Str) {

@@ -12,7 +12,7 @@ import ./circles
 import ./corrections
 import ./flags { Flag }
 import ./ledger
-import ./omissions { Omissions }
+import ./shortlists { Shortlists }
 import ./work { BatchId, EntryId, folded, Label, Lot, VersionId, Work }
 
 // Recording a version takes work for each batch of each rival, so this bounds a change's size.
@@ -106,10 +106,12 @@ pub type State {
   // Without them, each forward trace would have to.
   pub has_all_suspects: Bool = false,
 
-  pub omissions: Omissions = Omissions(),
+  // These aren't saved, and only make reads quick.
+  pub shortlists: Shortlists = Shortlists(),
 }
 
-pub State is store.Tables
+// Saved sheets know `shortlists` by its first name.
+pub State is store.Tables { shortlists as "omissions" }
 
 pub const database = saved_state.Database<State>.new()
 
@@ -264,7 +266,7 @@ pub fn State.flagged(self, flag: Flag) -> List<Label> {
 
 // What the derived tables have to say about the versions. `rules` has every change prove it.
 pub spec fn State.is_valid(self) -> Bool {
-  @saved_tables_agree() and (not @omissions.are_filled() or omissions.are_all_noted(self))
+  @saved_tables_agree() and (not @shortlists.are_filled() or shortlists.are_all_noted(self))
 }
 
 pub spec fn State.saved_tables_agree(self) -> Bool {
@@ -280,7 +282,7 @@ pub proof fn new_sheet_is_valid() { claim State {}.is_valid() }
 pub State is saved_state.Stored {
   fn rules(before: State, after: State, edit tx: Tx) {
     // A new table won't compile until it's listed here.
-    State { versions, balances: _, flags: _, suspects: _, has_all_suspects: _, omissions: _ } =
+    State { versions, balances: _, flags: _, suspects: _, has_all_suspects: _, shortlists: _ } =
       after
 
     history_is_fixed = versions.all_old_rows(before.versions, _ => false)

@@ -28,7 +28,7 @@ pub ByIngredient is store.Indexes<VersionKey, Frozen<Version>> {
   }
 }
 
-pub type Omissions {
+pub type Shortlists {
   gains: store.Table<VersionKey, (), store.Unsaved> = store.Table(),
   unbalanced: store.Table<VersionKey, (), store.Unsaved> = store.Table(),
   unlabelled: store.Table<VersionKey, Frozen<Version>, store.Unsaved, ByIngredient> = store.Table(),
@@ -41,20 +41,22 @@ pub type Omissions {
   pub readonly filled: store.Table<Int, Tolerance, store.Unsaved> = store.Table(),
 }
 
-pub Omissions is store.Tables
+pub Shortlists is store.Tables
 
-pub fn Omissions.new() -> Omissions { Omissions {} }
+pub fn Shortlists.new() -> Shortlists { Shortlists {} }
 
-pub spec fn Omissions.are_filled(self) -> Bool { @filled.row(0) is not none }
+pub spec fn Shortlists.are_filled(self) -> Bool { @filled.row(0) is not none }
 
 // If this version stands, it's in each table that it should be.
 pub spec fn is_noted(state: State, key: VersionKey) -> Bool {
   if stands(state.versions, key) and state.versions.row(key) is some(version) {
-    tolerance = state.omissions.filled.row(0) else 0
-    (if version.work.gains_over(tolerance) { state.omissions.gains.row(key) is not none })
-      and (if version.work.is_beyond(tolerance) { state.omissions.unbalanced.row(key) is not none })
+    tolerance = state.shortlists.filled.row(0) else 0
+    (if version.work.gains_over(tolerance) { state.shortlists.gains.row(key) is not none })
+      and (if version.work.is_beyond(tolerance) {
+        state.shortlists.unbalanced.row(key) is not none
+      })
       and if (any added in version.work.additions { added.lot is none }) {
-        identical(state.omissions.unlabelled.row(key), some(version))
+        identical(state.shortlists.unlabelled.row(key), some(version))
       }
   }
 }
@@ -62,7 +64,7 @@ pub spec fn is_noted(state: State, key: VersionKey) -> Bool {
 // It's in `unmade` if it should be.
 pub spec fn is_source_noted(state: State, batch: BatchId) -> Bool {
   if stored(state, batch).made.least == 0 and any key: VersionKey { state.takes(key, batch) } {
-    state.omissions.unmade.row(batch) is not none
+    state.shortlists.unmade.row(batch) is not none
   }
 }
 
@@ -74,10 +76,10 @@ pub spec fn are_all_noted(state: State) -> Bool {
 
 pub fn fill(edit state: State, tolerance: Tolerance) {
   // This is the only change that's given the tolerance, and it leaves all that's saved alone.
-  claim identical(state, State { ..old state, omissions: state.omissions })
+  claim identical(state, State { ..old state, shortlists: state.shortlists })
   claim if (old state).is_valid() { state.is_valid() }
 
-  state.omissions.filled.put(0, tolerance)
+  state.shortlists.filled.put(0, tolerance)
   keys = state.versions.all().keys()
   for at, key in keys {
     invariant every done in keys[..at] { is_noted(state, done) }
@@ -101,7 +103,7 @@ spec fn are_others_noted(state: State, key: VersionKey, remade: [BatchId]) -> Bo
 }
 
 pub proof fn others_stay_noted(was: State, now: State, key: VersionKey, remade: [BatchId]) {
-  require gains(was.versions, now.versions, key), identical(was.omissions, now.omissions)
+  require gains(was.versions, now.versions, key), identical(was.shortlists, now.shortlists)
   require every batch: BatchId {
     remade.has(batch) or stored(now, batch).made.least == stored(was, batch).made.least
   }
@@ -111,8 +113,8 @@ pub proof fn others_stay_noted(was: State, now: State, key: VersionKey, remade: 
 
 // Call this for each version, once it's on the sheet and has changed what's made of `remade`.
 pub fn note_arrival(edit state: State, key: VersionKey, remade: [BatchId]) {
-  claim identical(state, State { ..old state, omissions: state.omissions })
-  claim identical(state.omissions.filled, (old state).omissions.filled)
+  claim identical(state, State { ..old state, shortlists: state.shortlists })
+  claim identical(state.shortlists.filled, (old state).shortlists.filled)
   claim if (old state).saved_tables_agree() { state.saved_tables_agree() }
   claim if are_others_noted(old state, key, remade) { are_all_noted(state) }
 
@@ -121,46 +123,46 @@ pub fn note_arrival(edit state: State, key: VersionKey, remade: [BatchId]) {
 }
 
 fn note_version(edit state: State, key: VersionKey) {
-  claim identical(state, State { ..old state, omissions: state.omissions })
-  claim identical(state.omissions.filled, (old state).omissions.filled)
-  claim identical(state.omissions.unmade, (old state).omissions.unmade)
+  claim identical(state, State { ..old state, shortlists: state.shortlists })
+  claim identical(state.shortlists.filled, (old state).shortlists.filled)
+  claim identical(state.shortlists.unmade, (old state).shortlists.unmade)
   claim every other: VersionKey {
     if other == key or is_noted(old state, other) { is_noted(state, other) }
   }
 
   for name in state.version(key).replaces {
-    state.omissions.gains.remove((key.0, name))
-    state.omissions.unbalanced.remove((key.0, name))
-    state.omissions.unlabelled.remove((key.0, name))
+    state.shortlists.gains.remove((key.0, name))
+    state.shortlists.unbalanced.remove((key.0, name))
+    state.shortlists.unlabelled.remove((key.0, name))
   }
 
   note_if_standing(edit state, key)
 }
 
 fn note_if_standing(edit state: State, key: VersionKey) {
-  claim identical(state, State { ..old state, omissions: state.omissions })
-  claim identical(state.omissions.filled, (old state).omissions.filled)
-  claim identical(state.omissions.unmade, (old state).omissions.unmade)
+  claim identical(state, State { ..old state, shortlists: state.shortlists })
+  claim identical(state.shortlists.filled, (old state).shortlists.filled)
+  claim identical(state.shortlists.unmade, (old state).shortlists.unmade)
   claim every other: VersionKey {
     if other == key or is_noted(old state, other) { is_noted(state, other) }
   }
 
   if state.is_replaced(key) { return }
   version = state.version(key)
-  tolerance = state.omissions.filled.get(0) else 0
+  tolerance = state.shortlists.filled.get(0) else 0
   discrepancy = version.work.totals().discrepancy
-  if discrepancy < -tolerance { state.omissions.gains.put(key, ()) }
-  if discrepancy.abs() > tolerance { state.omissions.unbalanced.put(key, ()) }
+  if discrepancy < -tolerance { state.shortlists.gains.put(key, ()) }
+  if discrepancy.abs() > tolerance { state.shortlists.unbalanced.put(key, ()) }
   if version.work.additions.any(added => added.lot is none) {
-    state.omissions.unlabelled.put(key, version)
+    state.shortlists.unlabelled.put(key, version)
   }
 }
 
 fn note_sources(edit state: State, batches: [BatchId]) {
-  claim identical(state, State { ..old state, omissions: state.omissions })
-  claim identical(state.omissions, Omissions {
-    ..(old state).omissions,
-    unmade: state.omissions.unmade,
+  claim identical(state, State { ..old state, shortlists: state.shortlists })
+  claim identical(state.shortlists, Shortlists {
+    ..(old state).shortlists,
+    unmade: state.shortlists.unmade,
   })
 
   claim every batch: BatchId {
@@ -176,9 +178,9 @@ fn note_sources(edit state: State, batches: [BatchId]) {
 
     if state.balance(source).made.least == 0
         and state.versions.count_by(it => it.takes, source) > 0 {
-      state.omissions.unmade.put(source, ())
+      state.shortlists.unmade.put(source, ())
     } else {
-      state.omissions.unmade.remove(source)
+      state.shortlists.unmade.remove(source)
     }
   }
 }
@@ -189,8 +191,8 @@ pub fn may_gain(state: State, tolerance: Tolerance) -> List<EntryId> {
     if state.is_valid() and has_gain(state, entry, tolerance) { result.has(entry) }
   }
 
-  if state.omissions.filled.get(0) != tolerance { return state.flagged(Flag.unbalanced) }
-  var entries = state.omissions.gains.all().keys().map(key => copy key.0)
+  if state.shortlists.filled.get(0) != tolerance { return state.flagged(Flag.unbalanced) }
+  var entries = state.shortlists.gains.all().keys().map(key => copy key.0)
   entries.dedup()
   entries
 }
@@ -214,11 +216,11 @@ pub fn unbalanced_from(
   }
 
   var entries = List<EntryId>()
-  if state.omissions.filled.get(0) == tolerance {
-    for row in state.omissions.unbalanced.all().from(first) {
+  if state.shortlists.filled.get(0) == tolerance {
+    for row in state.shortlists.unbalanced.all().from(first) {
       invariant every key: VersionKey {
         if state.is_valid()
-            and state.omissions.unbalanced.row(key) is not none
+            and state.shortlists.unbalanced.row(key) is not none
             and key.0 >= first
             and is_beyond(state, key.0, tolerance) {
           entries.has(key.0) or _rest.rows_left().has(key)
@@ -259,7 +261,7 @@ pub fn unlabelled(state: State, ingredient: Text) -> List<VersionKey> {
   rivals = Flag.rival_versions
   is_short =
     state.versions.count_by(it => it.unlabelled, ingredient) <= state.flags.count_under(rivals.name)
-  if is_short or not state.omissions.filled.has(0) {
+  if is_short or not state.shortlists.filled.has(0) {
     keys = state.versions.all_with_key(it => it.unlabelled, ingredient).keys()
     return keys.filter(key => state.is_unsettled(key))
   }
@@ -285,7 +287,7 @@ fn standing_unlabelled(state: State, ingredient: Text) -> List<EntryId> {
     }
   }
 
-  state.omissions.unlabelled
+  state.shortlists.unlabelled
     .all_with_key(it => it.ingredient, ingredient)
     .keys()
     .map(key => copy key.0)

@@ -25,24 +25,24 @@ test "a version that's put right leaves no row, whichever arrives first and afte
   send(edit state, ("mended", "v2"), ["v1"], Work { step: :withdrawal })
   if is_late { send(edit state, ("mended", "v1"), [], careless()) }
   if each(false, true) {
-    state.omissions = Omissions()
+    state.shortlists = Shortlists()
     fill(edit state, 0)
   }
 
-  expect state.omissions.gains.all().keys() == [("open", "v1")]
-  expect state.omissions.unbalanced.all().keys() == [("open", "v1")]
-  expect state.omissions.unlabelled.all().keys() == [("open", "v1")]
+  expect state.shortlists.gains.all().keys() == [("open", "v1")]
+  expect state.shortlists.unbalanced.all().keys() == [("open", "v1")]
+  expect state.shortlists.unlabelled.all().keys() == [("open", "v1")]
 }
 
 test "drift leaves no row, whether it was saved before the start or comes after it" {
   var state = State {}
   send(edit state, ("before", "v1"), [], careless())
-  state.omissions = Omissions()
+  state.shortlists = Shortlists()
   fill(edit state, 1)
   send(edit state, ("after", "v1"), [], careless())
   send(edit state, ("beyond", "v1"), [], Work { ..careless(), makes: Map.of_pairs([("sack", 3)]) })
-  expect state.omissions.gains.all().keys() == [("beyond", "v1")]
-  expect state.omissions.unbalanced.all().keys() == [("beyond", "v1")]
+  expect state.shortlists.gains.all().keys() == [("beyond", "v1")]
+  expect state.shortlists.unbalanced.all().keys() == [("beyond", "v1")]
 }
 
 test "a source is only noted while it has no maker, whichever arrives first and after a restart" {
@@ -52,11 +52,11 @@ test "a source is only noted while it has no maker, whichever arrives first and 
   if each(false, true) { works.reverse() }
   for (entry, work) in works { send(edit state, (entry, "v1"), [], work) }
   if each(false, true) {
-    state.omissions = Omissions()
+    state.shortlists = Shortlists()
     fill(edit state, 0)
   }
 
-  expect state.omissions.unmade.all().keys() == ["typo"]
+  expect state.shortlists.unmade.all().keys() == ["typo"]
   send(edit state, ("truck", "v2"), ["v1"], Work { step: :withdrawal })
-  expect state.omissions.unmade.all().keys() == ["sack", "typo"]
+  expect state.shortlists.unmade.all().keys() == ["sack", "typo"]
 }
