@@ -2,7 +2,7 @@
 //
 // The sheet stores an `unbalanced` flag for any discrepancy at all, and the tolerance is applied as
 // it's read. So a new tolerance changes nothing that's saved, not even when a flag was raised.
-import ./shortlists
+import ./flags { Flag }
 import ./state { stands, State, VersionKey }
 import ./work { BatchId, EntryId, Tolerance }
 
@@ -33,6 +33,58 @@ pub fn is_unbalanced(state: State, entry: EntryId, tolerance: Tolerance) -> Bool
   tolerance == 0
     or state.standing(entry)
       .any(key => state.version(key).work.totals().discrepancy.abs() > tolerance)
+}
+
+// Up to `limit` of the entries that are beyond the tolerance, in order from the name `first`.
+pub fn unbalanced_from(
+  state: State,
+  first: Str,
+  limit: Int,
+  tolerance: Tolerance,
+) -> List<EntryId> {
+  claim if state.is_valid() {
+    every entry in result { is_beyond(state, entry, tolerance) }
+  }
+
+  // Only the limit makes it leave one out.
+  claim every entry: EntryId {
+    if state.is_valid() and is_beyond(state, entry, tolerance) and entry >= first {
+      result.has(entry) or result.size >= limit
+    }
+  }
+
+  var entries = List<EntryId>()
+  if state.shortlists.tolerance() == tolerance {
+    for row in state.shortlists.unbalanced.all().from(first) {
+      invariant every key: VersionKey {
+        if state.is_valid()
+            and state.shortlists.unbalanced.row(key) is not none
+            and key.0 >= first
+            and is_beyond(state, key.0, tolerance) {
+          entries.has(key.0) or _rest.rows_left().has(key)
+        }
+      }
+
+      if entries.size >= limit { break }
+      (entry, _) = row.key()
+      if entries.last() != entry and is_unbalanced(state, entry, tolerance) { entries.push(entry) }
+    }
+  } else {
+    flag = Flag.unbalanced.name
+    for row in state.flags.all().under(flag).from((flag, first)) {
+      invariant every other: EntryId {
+        if state.is_valid() and other >= first and is_beyond(state, other, tolerance) {
+          entries.has(other) or _rest.rows_left().has((flag, other))
+        }
+      }
+
+      if entries.size >= limit { break }
+      (_, entry) = row.key()
+      if is_unbalanced(state, entry, tolerance) { entries.push(entry) }
+    }
+  }
+
+  entries
 }
 
 pub fn among(
@@ -78,7 +130,19 @@ pub fn gaining_entries(state: State, tolerance: Tolerance) -> List<EntryId> {
     if state.is_valid() { result.has(entry) == has_gain(state, entry, tolerance) }
   }
 
-  shortlists.may_gain(state, tolerance).filter(entry => gains_weight(state, entry, tolerance))
+  may_gain(state, tolerance).filter(entry => gains_weight(state, entry, tolerance))
+}
+
+// These include every entry that has a standing version which gains more than the tolerance.
+fn may_gain(state: State, tolerance: Tolerance) -> List<EntryId> {
+  claim every entry: EntryId {
+    if state.is_valid() and has_gain(state, entry, tolerance) { result.has(entry) }
+  }
+
+  if state.shortlists.tolerance() != tolerance { return state.flagged(Flag.unbalanced) }
+  var entries = state.shortlists.gains.all().keys().map(key => copy key.0)
+  entries.dedup()
+  entries
 }
 
 fn gains_weight(state: State, entry: EntryId, tolerance: Tolerance) -> Bool {

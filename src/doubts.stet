@@ -10,8 +10,8 @@ import ./discrepancies { Discrepancies, gaining_entries, has_gain, is_beyond }
 import ./flags { Flag }
 import ./guarantees { is_missing, may_be_missing }
 import ./ledger { stored }
+import ./lots
 import ./missing
-import ./shortlists
 import ./state { State, VersionKey }
 import ./walking { batches_among, entries_among, is_closed, Stop, stops_of }
 import ./work { BatchId, EntryId, Lot, merged, Tolerance }
@@ -192,7 +192,7 @@ fn unexplained(
     return Unexplained {
       overdrawn: state.flagged(Flag.overdrawn),
       gaining: gaining_entries(state, tolerance_for_lot(state, lot, starts, tolerance)),
-      unlabelled: shortlists.unlabelled(state, lot.0),
+      unlabelled: lots.adders_without_lot(state, lot.0),
     }
   }
 

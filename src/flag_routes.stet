@@ -6,9 +6,9 @@ import server/verbs { Verbs }
 import ./access { Reader }
 import ./balance { Range }
 import ./circles
+import ./discrepancies
 import ./flags { Flag }
 import ./reading
-import ./shortlists
 import ./state { FlagKey, State }
 import ./walking { batches_among }
 import ./work { BatchId, EntryId, Tolerance, VersionId }
@@ -53,7 +53,7 @@ fn page_of(state: State, wanted: Wanted, tolerance: Tolerance) -> FlagsPage {
   var keys = of_kind(listed, wanted.flag).from(first).before(unbalanced).limit(room).keys()
   if wanted.flag is none or wanted.flag is some(:unbalanced) {
     from = if first.0 == unbalanced { first.1[..] } else { "" }
-    for entry in shortlists.unbalanced_from(state, from, room - keys.size, tolerance) {
+    for entry in discrepancies.unbalanced_from(state, from, room - keys.size, tolerance) {
       keys.push((unbalanced, entry))
     }
   }

@@ -23,7 +23,7 @@ pub fn sources(state: State) -> List<BatchId> {
     guarantees.least_made_is_sure(state)
   }
 
-  if state.shortlists.filled.has(0) and has_fewer_unmade(state) { return among_unmade(state) }
+  if state.shortlists.are_filled() and has_fewer_unmade(state) { return among_unmade(state) }
   merged(state.flagged(Flag.missing_source), of_rivals(state))
 }
 

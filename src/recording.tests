@@ -521,7 +521,8 @@ test "traces and the list of unbalanced entries match the model" (seed: u64) {
   (first, limit) = (entry_names[rng.below(entry_names.size)], rng.below(entry_names.size + 1))
   unbalanced =
     entry_names.filter(entry => entry >= first and is_unbalanced(standing(sheet), entry, tolerance))
-  expect shortlists.unbalanced_from(state, first, limit, tolerance) == unbalanced.first_items(limit)
+  expect discrepancies.unbalanced_from(state, first, limit, tolerance)
+    == unbalanced.first_items(limit)
 }
 
 fn expect_all_listed(forward: forward_trace.Forward, versions: [Sent], start: Str) {

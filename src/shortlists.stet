@@ -1,16 +1,14 @@
-// Versions that may have used a lot without saying so, because they add its ingredient with no lot
-// or give out more than went in, and versions whose weights are out by more than drift.
+// Unsaved tables of the few versions and batches that traces and /flags have to find anywhere on
+// the sheet. This module only keeps them, and each says which module answers from it.
 //
-// Each lot's trace doubts all of the first kind, and /flags lists the second. An index of the
-// versions keeps the ones that were put right long ago, and the stored flags keep mere drift, so
-// reading either would take longer as the sheet grows. These tables have neither. They aren't
-// saved, and `main` fills them at each start, for its tolerance. It does the same for `unmade`.
+// The saved indexes still have the versions that were put right long ago, and the stored flags have
+// mere drift, so reading either takes longer as the sheet grows. The shortlists have neither.
+// `main` fills them at each start, for its tolerance, and `record` keeps them up to date. If
+// there's no room to fill them, each reader gets the same answer from what's saved.
 import server/store
-import ./discrepancies { has_gain, is_beyond, is_unbalanced }
-import ./flags { Flag }
 import ./ledger { stored }
 import ./state { gains, stands, State, Version, VersionKey }
-import ./work { BatchId, EntryId, folded, merged, Tolerance }
+import ./work { BatchId, folded, Tolerance }
 
 pub data ByIngredient { ingredient: store.Index<Text> }
 
@@ -28,35 +26,53 @@ pub ByIngredient is store.Indexes<VersionKey, Frozen<Version>> {
   }
 }
 
+pub type VersionsByIngredient =
+  store.Table<VersionKey, Frozen<Version>, store.Unsaved, ByIngredient>
+
 pub type Shortlists {
-  gains: store.Table<VersionKey, (), store.Unsaved> = store.Table(),
-  unbalanced: store.Table<VersionKey, (), store.Unsaved> = store.Table(),
-  unlabelled: store.Table<VersionKey, Frozen<Version>, store.Unsaved, ByIngredient> = store.Table(),
+  // The standing versions that gain more than the tolerance, and those that are beyond it in either
+  // direction (see discrepancies.stet).
+  pub readonly gains: store.Table<VersionKey, (), store.Unsaved> = store.Table(),
+  pub readonly unbalanced: store.Table<VersionKey, (), store.Unsaved> = store.Table(),
+
+  // The standing versions that add something with no lot (see lots.stet).
+  pub readonly standing_without_lot: VersionsByIngredient = store.Table(),
 
   // The batches that any version takes, however old, and that may have no maker (see missing.stet).
   pub readonly unmade: store.Table<BatchId, (), store.Unsaved> = store.Table(),
 
-  // Once the others are filled, this has a row with the tolerance that they go by. A plain field
+  // Once the others are filled, this has one row, with the tolerance that they go by. A plain field
   // would be saved, and so outlast them.
-  pub readonly filled: store.Table<Int, Tolerance, store.Unsaved> = store.Table(),
+  filled: store.Table<Int, Tolerance, store.Unsaved> = store.Table(),
 }
 
 pub Shortlists is store.Tables
 
 pub fn Shortlists.new() -> Shortlists { Shortlists {} }
 
-pub spec fn Shortlists.are_filled(self) -> Bool { @filled.row(0) is not none }
+const only_row = 0
+
+// The tolerance that they go by, or none if they haven't been filled.
+pub fn Shortlists.tolerance(self) -> Tolerance? {
+  claim result == @filled_for()
+
+  @filled.get(only_row)
+}
+
+pub fn Shortlists.are_filled(self) -> Bool { @tolerance() is not none }
+
+pub spec fn Shortlists.filled_for(self) -> Tolerance? { @filled.row(only_row) }
 
 // If this version stands, it's in each table that it should be.
 pub spec fn is_noted(state: State, key: VersionKey) -> Bool {
   if stands(state.versions, key) and state.versions.row(key) is some(version) {
-    tolerance = state.shortlists.filled.row(0) else 0
+    tolerance = state.shortlists.filled_for() else 0
     (if version.work.gains_over(tolerance) { state.shortlists.gains.row(key) is not none })
       and (if version.work.is_beyond(tolerance) {
         state.shortlists.unbalanced.row(key) is not none
       })
       and if (any added in version.work.additions { added.lot is none }) {
-        identical(state.shortlists.unlabelled.row(key), some(version))
+        identical(state.shortlists.standing_without_lot.row(key), some(version))
       }
   }
 }
@@ -79,7 +95,7 @@ pub fn fill(edit state: State, tolerance: Tolerance) {
   claim identical(state, State { ..old state, shortlists: state.shortlists })
   claim if (old state).is_valid() { state.is_valid() }
 
-  state.shortlists.filled.put(0, tolerance)
+  state.shortlists.filled.put(only_row, tolerance)
   keys = state.versions.all().keys()
   for at, key in keys {
     invariant every done in keys[..at] { is_noted(state, done) }
@@ -133,7 +149,7 @@ fn note_version(edit state: State, key: VersionKey) {
   for name in state.version(key).replaces {
     state.shortlists.gains.remove((key.0, name))
     state.shortlists.unbalanced.remove((key.0, name))
-    state.shortlists.unlabelled.remove((key.0, name))
+    state.shortlists.standing_without_lot.remove((key.0, name))
   }
 
   note_if_standing(edit state, key)
@@ -149,12 +165,12 @@ fn note_if_standing(edit state: State, key: VersionKey) {
 
   if state.is_replaced(key) { return }
   version = state.version(key)
-  tolerance = state.shortlists.filled.get(0) else 0
+  tolerance = state.shortlists.tolerance() else 0
   discrepancy = version.work.totals().discrepancy
   if discrepancy < -tolerance { state.shortlists.gains.put(key, ()) }
   if discrepancy.abs() > tolerance { state.shortlists.unbalanced.put(key, ()) }
   if version.work.additions.any(added => added.lot is none) {
-    state.shortlists.unlabelled.put(key, version)
+    state.shortlists.standing_without_lot.put(key, version)
   }
 }
 
@@ -183,134 +199,4 @@ fn note_sources(edit state: State, batches: [BatchId]) {
       state.shortlists.unmade.remove(source)
     }
   }
-}
-
-// These include every entry that has a standing version which gains more than the tolerance.
-pub fn may_gain(state: State, tolerance: Tolerance) -> List<EntryId> {
-  claim every entry: EntryId {
-    if state.is_valid() and has_gain(state, entry, tolerance) { result.has(entry) }
-  }
-
-  if state.shortlists.filled.get(0) != tolerance { return state.flagged(Flag.unbalanced) }
-  var entries = state.shortlists.gains.all().keys().map(key => copy key.0)
-  entries.dedup()
-  entries
-}
-
-// Up to `limit` of the entries that are beyond the tolerance, in order from the name `first`.
-pub fn unbalanced_from(
-  state: State,
-  first: Str,
-  limit: Int,
-  tolerance: Tolerance,
-) -> List<EntryId> {
-  claim if state.is_valid() {
-    every entry in result { is_beyond(state, entry, tolerance) }
-  }
-
-  // Only the limit makes it leave one out.
-  claim every entry: EntryId {
-    if state.is_valid() and is_beyond(state, entry, tolerance) and entry >= first {
-      result.has(entry) or result.size >= limit
-    }
-  }
-
-  var entries = List<EntryId>()
-  if state.shortlists.filled.get(0) == tolerance {
-    for row in state.shortlists.unbalanced.all().from(first) {
-      invariant every key: VersionKey {
-        if state.is_valid()
-            and state.shortlists.unbalanced.row(key) is not none
-            and key.0 >= first
-            and is_beyond(state, key.0, tolerance) {
-          entries.has(key.0) or _rest.rows_left().has(key)
-        }
-      }
-
-      if entries.size >= limit { break }
-      (entry, _) = row.key()
-      if entries.last() != entry and is_unbalanced(state, entry, tolerance) { entries.push(entry) }
-    }
-  } else {
-    flag = Flag.unbalanced.name
-    for row in state.flags.all().under(flag).from((flag, first)) {
-      invariant every other: EntryId {
-        if state.is_valid() and other >= first and is_beyond(state, other, tolerance) {
-          entries.has(other) or _rest.rows_left().has((flag, other))
-        }
-      }
-
-      if entries.size >= limit { break }
-      (_, entry) = row.key()
-      if is_unbalanced(state, entry, tolerance) { entries.push(entry) }
-    }
-  }
-
-  entries
-}
-
-// The unsettled versions that add this ingredient with no lot. Each of them stands or has rivals,
-// so only those entries need be looked at, unless the whole index is shorter.
-pub fn unlabelled(state: State, ingredient: Text) -> List<VersionKey> {
-  claim every key: VersionKey {
-    if state.is_valid() {
-      result.has(key) == (state.adds_unlabelled(key, ingredient) and state.may_be_true(key))
-    }
-  }
-
-  rivals = Flag.rival_versions
-  is_short =
-    state.versions.count_by(it => it.unlabelled, ingredient) <= state.flags.count_under(rivals.name)
-  if is_short or not state.shortlists.filled.has(0) {
-    keys = state.versions.all_with_key(it => it.unlabelled, ingredient).keys()
-    return keys.filter(key => state.is_unsettled(key))
-  }
-
-  entries = merged(standing_unlabelled(state, ingredient), state.flagged(rivals))
-  prove every key: VersionKey {
-    if state.is_valid() and state.adds_unlabelled(key, ingredient) and state.may_be_true(key) {
-      entries.has(key.0)
-    }
-  } by {
-    prove if state.is_valid() { is_noted(state, key) }
-  }
-
-  unlabelled_among(state, entries, ingredient)
-}
-
-fn standing_unlabelled(state: State, ingredient: Text) -> List<EntryId> {
-  claim every key: VersionKey {
-    if is_noted(state, key)
-        and stands(state.versions, key)
-        and state.adds_unlabelled(key, ingredient) {
-      result.has(key.0)
-    }
-  }
-
-  state.shortlists.unlabelled
-    .all_with_key(it => it.ingredient, ingredient)
-    .keys()
-    .map(key => copy key.0)
-}
-
-fn unlabelled_among(state: State, entries: [EntryId], ingredient: Text) -> List<VersionKey> {
-  claim every key: VersionKey {
-    result.has(key)
-      == (entries.has(key.0) and state.adds_unlabelled(key, ingredient) and state.may_be_true(key))
-  }
-
-  keys = entries.flat_map(entry => state.unsettled(entry))
-  prove every key: VersionKey {
-    keys.has(key)
-      == (entries.has(key.0) and state.versions.row(key) is not none and state.may_be_true(key))
-  }
-
-  keys.filter(key => has_unlabelled(state, key, ingredient))
-}
-
-fn has_unlabelled(state: State, key: VersionKey, ingredient: Text) -> Bool {
-  claim result == state.adds_unlabelled(key, ingredient)
-
-  state.version(key).work.additions
-    .any(added => added.lot is none and folded(added.ingredient) == ingredient)
 }

@@ -31,7 +31,7 @@ test "a version that's put right leaves no row, whichever arrives first and afte
 
   expect state.shortlists.gains.all().keys() == [("open", "v1")]
   expect state.shortlists.unbalanced.all().keys() == [("open", "v1")]
-  expect state.shortlists.unlabelled.all().keys() == [("open", "v1")]
+  expect state.shortlists.standing_without_lot.all().keys() == [("open", "v1")]
 }
 
 test "drift leaves no row, whether it was saved before the start or comes after it" {

@@ -266,7 +266,7 @@ pub fn State.flagged(self, flag: Flag) -> List<Label> {
 
 // What the derived tables have to say about the versions. `rules` has every change prove it.
 pub spec fn State.is_valid(self) -> Bool {
-  @saved_tables_agree() and (not @shortlists.are_filled() or shortlists.are_all_noted(self))
+  @saved_tables_agree() and (@shortlists.filled_for() is none or shortlists.are_all_noted(self))
 }
 
 pub spec fn State.saved_tables_agree(self) -> Bool {
