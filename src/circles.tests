@@ -1,9 +1,9 @@
 import tasks
 import server/store
 import ./access { station_role }
+import ./fixtures { record_work, version_of }
 import ./recording
-import ./state { Version }
-import ./work { Grams, VersionId, Weights, Work }
+import ./work { Grams, Weights, Work }
 
 fn send_rinsing(edit state: State, entry: Str, source: Str, product: Str) {
   work = Work {
@@ -12,8 +12,7 @@ fn send_rinsing(edit state: State, entry: Str, source: Str, product: Str) {
     makes: Map.of_pairs([(copy product, 1)]),
   }
 
-  version = Version { replaces: Set(), work, author: "ann", received: Moment.epoch() }
-  _ = recording.record(edit state, station_role, (entry, "v1"), version)
+  record_work(edit state, (entry, "v1"), work)
 }
 
 // Batch b0 is rinsed into b1, and so on up to `last`.
@@ -72,9 +71,7 @@ fn sheet_with(history: History, width: Size, versions: Int) -> State {
     }
 
     entry = if history is :corrections { "e" } else { "e{i}" }
-    replaces = Set.of<VersionId>(["v{i - 1}"])
-    work = Work { step: :rinsing, takes, makes }
-    version = Version { replaces, work, author: "ann", received: Moment.epoch() }
+    version = version_of(Work { step: :rinsing, takes, makes }, replaces: ["v{i - 1}"])
     state.versions.insert((entry, "v{i}"), Frozen.of(version))
   }
 
@@ -93,7 +90,7 @@ test "an entry is recorded in a fixed time, however much lies behind its sources
     makes: Map.of_pairs([("rinsed", 1)]),
   }
 
-  version = Version { replaces: Set(), work, author: "ann", received: Moment.epoch() }
+  version = version_of(work)
   outcome = tasks.isolated(limits: tasks.Limits { cpu: :total(250ms) }, () => {
     var changed = copy state
     recording.record(edit changed, station_role, ("late", "v1"), version)

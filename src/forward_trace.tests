@@ -1,8 +1,6 @@
 // Compares traces with what really happened in a plant, where one entry was filled in wrongly.
 import random
-import ./access { station_role }
-import ./recording
-import ./state { Version }
+import ./fixtures { record_work }
 import ./work { Addition, Loss, Weights, Work }
 
 const deliveries = 3
@@ -91,8 +89,7 @@ test "a loader's wrong scan that overdraws a carton never hides a shipment" (see
   (slipped, other) = (each(loadings), each(loadings))
   for i in 0..history.size {
     work = copy history[if i == slipped { other } else { i }]
-    version = Version { replaces: Set(), work, author: "ann", received: Moment.epoch() }
-    _ = recording.record(edit state, station_role, ("e{i}", "v1"), version)
+    record_work(edit state, ("e{i}", "v1"), work)
   }
 
   for delivery in 0..deliveries {
@@ -112,8 +109,7 @@ test "a slip that shows in the weights never leaves a carton out of a complete t
   for i, done in history {
     work = if i == slipped { with_slip(edit rng, done, slip, history) } else { copy done }
     if work.flaw() is not none { return }  // The station is told at once.
-    version = Version { replaces: Set(), work, author: "ann", received: Moment.epoch() }
-    _ = recording.record(edit state, station_role, ("e{i}", "v1"), version)
+    record_work(edit state, ("e{i}", "v1"), work)
   }
 
   // If the weights agree to within the tolerance, nothing could show the slip.
@@ -154,8 +150,7 @@ test "a dose that's left out never drops a carton from its lot's trace" (seed: u
       work.losses.push(Loss { reason: "spilled", grams: dose + drift })
     }
 
-    version = Version { replaces: Set(), work, author: "ann", received: Moment.epoch() }
-    _ = recording.record(edit state, station_role, ("e{i}", "v1"), version)
+    record_work(edit state, ("e{i}", "v1"), work)
   }
 
   found = from_lot(state, ("ginger", "g-1"), tolerance) else panic("the lot has no trace")

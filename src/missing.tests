@@ -1,13 +1,10 @@
 // Either way gives the same answer, so the model can't see which is taken.
-import ./access { station_role }
-import ./recording
-import ./state { Version }
+import ./fixtures { record_work }
 import ./work { VersionId, Work }
 
 fn pack(edit state: State, key: VersionKey, replaces: [VersionId], source: BatchId) {
   work = Work { step: :packing, takes: Map.of_pairs([(copy source, 1)]) }
-  version = Version { replaces: Set.of(replaces), work, author: "ann", received: Moment.epoch() }
-  _ = recording.record(edit state, station_role, key, version)
+  record_work(edit state, key, work, replaces)
 }
 
 test "a trace goes by the rivals or by the unmade batches, whichever is less to read" {

@@ -5,6 +5,7 @@ import ./access { station_role }
 import ./back_trace
 import ./balance { Range }
 import ./discrepancies
+import ./fixtures { version_of }
 import ./forward_trace
 import ./shipments { Shipment }
 import ./work { Addition, Grams, Loss, Step, Tolerance, Work }
@@ -68,10 +69,9 @@ fn random_work(edit rng: random.Rng) -> Work {
 }
 
 // A station sends all that it may.
-fn sent_of(entry: Str, name: Str, take replaces: Set<VersionId>, take work: Work) -> Sent {
+fn sent_of(entry: Str, name: Str, replaces: Set<VersionId>, take work: Work) -> Sent {
   role = if replaces.size > 1 { supervisor_role } else { station_role }
-  version = Version { replaces, work, author: "ann", received: Moment.epoch() }
-  Sent { entry, name, role, version }
+  Sent { entry, name, role, version: version_of(work, replaces.keys()) }
 }
 
 // A version only replaces those with earlier names, which may never be sent.

@@ -1,7 +1,6 @@
 // A row that's left behind changes no answer, so the model can't see it. It only slows traces.
-import ./access { station_role }
-import ./recording
-import ./work { Addition, Grams, VersionId, Work }
+import ./fixtures { record_work }
+import ./work { Addition, Grams, Work }
 
 // It adds chili with no lot, and gives out a gram too many.
 fn careless() -> Work {
@@ -12,18 +11,13 @@ fn careless() -> Work {
   }
 }
 
-fn send(edit state: State, key: VersionKey, replaces: [VersionId], take work: Work) {
-  version = Version { replaces: Set.of(replaces), work, author: "ann", received: Moment.epoch() }
-  _ = recording.record(edit state, station_role, key, version)
-}
-
 test "a version that's put right leaves no row, whichever arrives first and after a restart" {
   var state = State {}
   is_late = each(false, true)
-  send(edit state, ("open", "v1"), [], careless())
-  if not is_late { send(edit state, ("mended", "v1"), [], careless()) }
-  send(edit state, ("mended", "v2"), ["v1"], Work { step: :withdrawal })
-  if is_late { send(edit state, ("mended", "v1"), [], careless()) }
+  record_work(edit state, ("open", "v1"), careless())
+  if not is_late { record_work(edit state, ("mended", "v1"), careless()) }
+  record_work(edit state, ("mended", "v2"), Work { step: :withdrawal }, replaces: ["v1"])
+  if is_late { record_work(edit state, ("mended", "v1"), careless()) }
   if each(false, true) {
     state.shortlists = Shortlists()
     fill(edit state, 0)
@@ -36,11 +30,15 @@ test "a version that's put right leaves no row, whichever arrives first and afte
 
 test "drift leaves no row, whether it was saved before the start or comes after it" {
   var state = State {}
-  send(edit state, ("before", "v1"), [], careless())
+  record_work(edit state, ("before", "v1"), careless())
   state.shortlists = Shortlists()
   fill(edit state, 1)
-  send(edit state, ("after", "v1"), [], careless())
-  send(edit state, ("beyond", "v1"), [], Work { ..careless(), makes: Map.of_pairs([("sack", 3)]) })
+  record_work(edit state, ("after", "v1"), careless())
+  record_work(edit state, ("beyond", "v1"), Work {
+    ..careless(),
+    makes: Map.of_pairs([("sack", 3)]),
+  })
+
   expect state.shortlists.gains.all().keys() == [("beyond", "v1")]
   expect state.shortlists.unbalanced.all().keys() == [("beyond", "v1")]
 }
@@ -50,13 +48,13 @@ test "a source is only noted while it has no maker, whichever arrives first and 
   takes = Map.of_pairs<BatchId, Grams>([("sack", 1), ("typo", 1)])
   var works = [("truck", careless()), ("salt", Work { step: :salting, takes })]
   if each(false, true) { works.reverse() }
-  for (entry, work) in works { send(edit state, (entry, "v1"), [], work) }
+  for (entry, work) in works { record_work(edit state, (entry, "v1"), work) }
   if each(false, true) {
     state.shortlists = Shortlists()
     fill(edit state, 0)
   }
 
   expect state.shortlists.unmade.all().keys() == ["typo"]
-  send(edit state, ("truck", "v2"), ["v1"], Work { step: :withdrawal })
+  record_work(edit state, ("truck", "v2"), Work { step: :withdrawal }, replaces: ["v1"])
   expect state.shortlists.unmade.all().keys() == ["sack", "typo"]
 }

@@ -1,9 +1,9 @@
 // These tests break each rule in `State.rules` on purpose, since the routes never do.
 import ./access { station_role }
+import ./fixtures { version_of }
 
 fn version(replaces: [VersionId]) -> Frozen<Version> {
-  work = Work { step: :withdrawal }
-  Frozen.of(Version { replaces: Set.of(replaces), work, author: "ann", received: Moment.epoch() })
+  Frozen.of(version_of(Work { step: :withdrawal }, replaces))
 }
 
 // Returns whether the rules allow this edit of a sheet that has two rivals.
