@@ -1,17 +1,24 @@
 // These tests run the real server on a simulated network, disk and clock.
-import json
 import random
 import tasks
 import server/access_test { Customer }
 import server/request_search
 import server/scenarios {
-  Reply, TestClient, anonymous, as_user, set_disk_fault, stored_rows, kill, run_command, start,
-  wait,
+  Reply, anonymous, set_disk_fault, stored_rows, kill, run_command, start, wait,
 }
+import ./scenes/bodies {
+  adding, addition, chili, delivery, packing, replacing, seasoning, shipping, step, with_field,
+  withdrawal,
+}
+import ./scenes/calls {
+  back_summary, client, flags, forward_summary, get, grams, left, names, recall_of, send, send_as,
+  shipped, shipped_in_doubt, standing, summary, trace_of,
+}
+import ./scenes/sheets { deliver, other_recall, recall, with_four_cartons, with_two_trucks }
 
 with scenarios
 
-fn with_server(scene: fn()) {
+pub fn with_server(scene: fn()) {
   settings: List<Text> = [
     "STATION_TOKENS=tablet-a:token-of-the-tablet-a,tablet-b:token-of-the-tablet-b",
     "SUPERVISOR_TOKENS=supervisor:token-of-the-supervisor",
@@ -21,36 +28,22 @@ fn with_server(scene: fn()) {
   scenarios.run(main, settings: settings, scene)
 }
 
-fn client(name: Str) -> TestClient {
-  as_user(name).with_header("authorization", "Bearer token-of-the-{name}")
-}
-
-// `at` is an entry and a version, as in "salt/v1".
-fn send_as(name: Str, at: Str, body: Str) -> Reply {
-  client(name).put("/entries/{at.replace("/", "/versions/")}", body)
-}
-
-fn send(at: Str, body: Str) -> Reply { send_as("tablet-a", at, body) }
-
-const delivery = `{"step":"delivery","makes":{"cabbage":1000},`
-  + `"additions":[{"ingredient":"배추","grams":1000,"lot":"Farm 7"}]}`
-
 test "a version survives a crash, can be sent again, and can't be overwritten" {
   with_server(() => {
-    expect send("truck/v1", delivery).status() == 201
+    expect send("truck/v1", delivery()).status() == 201
     kill()
     start([])
-    expect send_as("tablet-b", "truck/v1", delivery).status() == 200
-    expect send("truck/v1", delivery.replace("1000", "999")).text_at("error") == "version_taken"
+    expect send_as("tablet-b", "truck/v1", delivery()).status() == 200
+    expect send("truck/v1", delivery(grams: 999)).text_at("error") == "version_taken"
   })
 }
 
 test "only stations and supervisors record" {
   with_server(() => {
-    expect anonymous().put("/entries/truck/versions/v1", delivery).status() == 401
-    expect send_as("stranger", "truck/v1", delivery).status() == 401
-    expect send_as("inspector", "truck/v1", delivery).status() == 403
-    expect send_as("supervisor", "truck/v1", delivery).status() == 201
+    expect anonymous().put("/entries/truck/versions/v1", delivery()).status() == 401
+    expect send_as("stranger", "truck/v1", delivery()).status() == 401
+    expect send_as("inspector", "truck/v1", delivery()).status() == 403
+    expect send_as("supervisor", "truck/v1", delivery()).status() == 201
   })
 }
 
@@ -68,6 +61,11 @@ test "the server doesn't start if two roles share a token" {
   })
 }
 
+// A delivery whose batches are written by hand, so that they can be malformed.
+fn delivery_with(field: Str, batches: Str) -> Text {
+  with_field(field, batches, adding([addition("cabbage", "Farm 7", 1000)], `{"step":"delivery"}`))
+}
+
 test "a weight is a whole number of grams, under a name that's given once" {
   with_server(() => {
     for makes in [
@@ -80,16 +78,16 @@ test "a weight is a whole number of grams, under a name that's given once" {
       `"":1`,
       `"a":1,"a":2`,
     ] {
-      expect send("truck/v1", delivery.replace(`"cabbage":1000`, makes)).status() == 400
+      expect send("truck/v1", delivery_with("makes", "\{{makes}}")).status() == 400
     }
+
+    expect send("truck/v1", delivery_with("makes", `{"a":1}`)).status() == 201
   })
 }
 
-fn get(path: Str) -> Reply { client("inspector").get(path) }
-
 test "an entry that doesn't balance is kept, and shows its discrepancy" {
   with_server(() => {
-    reply = send("truck/v1", delivery.replace(`"cabbage":1000`, `"cabbage":997`))
+    reply = send("truck/v1", delivery(ingredient: "배추", made: 997))
     expect reply.status() == 201 and reply.int_at("totals.discrepancy") == 3
 
     shown = get("/entries/truck/versions/v1")
@@ -108,18 +106,10 @@ test "an entry that makes no sense is refused" {
   })
 }
 
-// `names` is the inside of a JSON list.
-fn replacing(names: Str, body: Str) -> Text { `{"replaces":[` + names + "]," + body[1..] }
-
-fn standing(entry: Str) -> List<Text> {
-  shown = get("/entries/{entry}")
-  List.filled_by(Size(shown.int_at("standing.size")), i => shown.text_at("standing.{i}.version"))
-}
-
 test "a correction replaces its original, whichever arrives first" {
   with_server(() => {
-    expect send("truck/v2", replacing(`"v1"`, delivery)).status() == 201
-    expect send("truck/v1", delivery).json_at("stands") == "false"
+    expect send("truck/v2", replacing(["v1"], delivery())).status() == 201
+    expect send("truck/v1", delivery()).json_at("stands") == "false"
     expect standing("truck") == ["v2"]
     expect get("/entries/truck").json_at("replaced") == `["v1"]`
     expect get("/entries/van").status() == 404
@@ -128,33 +118,33 @@ test "a correction replaces its original, whichever arrives first" {
 
 test "rival corrections stand until a supervisor replaces them all" {
   with_server(() => {
-    _ = send("truck/v1", delivery)
-    _ = send("truck/a2", replacing(`"v1"`, delivery))
-    _ = send_as("tablet-b", "truck/b2", replacing(`"v1"`, `{"step":"withdrawal"}`))
+    _ = send("truck/v1", delivery())
+    _ = send("truck/a2", replacing(["v1"], delivery()))
+    _ = send_as("tablet-b", "truck/b2", replacing(["v1"], withdrawal))
     expect standing("truck") == ["a2", "b2"]
 
     // A station can't get rid of a rival, either along with its own version or alone.
-    expect send("truck/a3", replacing(`"a2","b2"`, delivery)).status() == 403
-    expect send("truck/a3", replacing(`"b2"`, delivery)).status() == 201
+    expect send("truck/a3", replacing(["a2", "b2"], delivery())).status() == 403
+    expect send("truck/a3", replacing(["b2"], delivery())).status() == 201
     expect standing("truck") == ["a2", "a3"]
 
-    expect send_as("supervisor", "truck/s", replacing(`"a2","a3"`, delivery)).status() == 201
+    expect send_as("supervisor", "truck/s", replacing(["a2", "a3"], delivery())).status() == 201
     expect standing("truck") == ["s"]
 
     // The supervisor hadn't seen this one, so it isn't settled.
-    _ = send_as("tablet-b", "truck/b3", replacing(`"b2"`, delivery))
+    _ = send_as("tablet-b", "truck/b3", replacing(["b2"], delivery()))
     expect standing("truck") == ["b3", "s"]
   })
 }
 
 test "rivals stay flagged when a station fills a gap that it left" {
   with_server(() => {
-    _ = send("truck/v1", delivery)
-    for name in ["a", "b"] { _ = send("truck/{name}", replacing(`"v1"`, delivery)) }
+    _ = send("truck/v1", delivery())
+    for name in ["a", "b"] { _ = send("truck/{name}", replacing(["v1"], delivery())) }
 
     // a2 and b2 are replaced before they arrive, so each takes a rival away and adds none.
-    for (name, replaced) in [("a3", `"a2"`), ("a2", `"a"`), ("b3", `"b2"`), ("b2", `"b"`)] {
-      expect send("truck/{name}", replacing(replaced, delivery)).status() == 201
+    for (name, replaced) in [("a3", "a2"), ("a2", "a"), ("b3", "b2"), ("b2", "b")] {
+      expect send("truck/{name}", replacing([replaced], delivery())).status() == 201
       expect flags() == ["rival_versions truck"]
     }
 
@@ -164,37 +154,37 @@ test "rivals stay flagged when a station fills a gap that it left" {
 
 test "corrections can't go in a circle" {
   with_server(() => {
-    expect send("truck/a", replacing(`"a"`, delivery)).text_at("error") == "circular_correction"
-    _ = send("truck/a", replacing(`"b"`, delivery))
-    _ = send("truck/b", replacing(`"c"`, delivery))
-    expect send("truck/c", replacing(`"a"`, delivery)).text_at("error") == "circular_correction"
+    expect send("truck/a", replacing(["a"], delivery())).text_at("error") == "circular_correction"
+    _ = send("truck/a", replacing(["b"], delivery()))
+    _ = send("truck/b", replacing(["c"], delivery()))
+    expect send("truck/c", replacing(["a"], delivery())).text_at("error") == "circular_correction"
     expect standing("truck") == ["a"]
   })
 }
 
 test "an eleventh rival has to wait for the supervisor" {
   with_server(() => {
-    for i in 0..10 { expect send("truck/v{i}", delivery).status() == 201 }
-    expect send("truck/late", delivery).text_at("error") == "too_many_rivals"
+    for i in 0..10 { expect send("truck/v{i}", delivery()).status() == 201 }
+    expect send("truck/late", delivery()).text_at("error") == "too_many_rivals"
     expect get("/entries/truck/versions/late").status() == 404
 
-    all_ten = standing("truck").map(name => `"` + name + `"`).join(",")
-    expect send_as("supervisor", "truck/s", replacing(all_ten, delivery)).status() == 201
-    expect send("truck/late", delivery).status() == 201
+    all_ten = standing("truck")
+    expect send_as("supervisor", "truck/s", replacing(all_ten, delivery())).status() == 201
+    expect send("truck/late", delivery()).status() == 201
   })
 }
 
 test "a misspelled field is refused, so that its weights aren't dropped" {
   with_server(() => {
-    expect send("truck/v1", delivery.replace(`"makes"`, `"make"`)).status() == 400
+    expect send("truck/v1", delivery_with("make", `{"cabbage":1000}`)).status() == 400
   })
 }
 
 test "the sheet lists the standing versions, in pages" {
   with_server(() => {
-    _ = send("truck/v1", delivery)
-    _ = send("truck/v2", replacing(`"v1"`, delivery))
-    _ = send("van/v1", delivery)
+    _ = send("truck/v1", delivery())
+    _ = send("truck/v2", replacing(["v1"], delivery()))
+    _ = send("van/v1", delivery())
 
     first = get("/sheet?limit=1")
     expect first.int_at("versions.size") == 1 and first.text_at("versions.0.version") == "v2"
@@ -203,32 +193,12 @@ test "the sheet lists the standing versions, in pages" {
   })
 }
 
-// The body of an entry. `takes` and `makes` are lists such as "tub-1=500 tub-2=20".
-fn step(name: Str, takes: Str, makes: Str) -> Text {
-  json.object().put("step", name).put("takes", weights(takes)).put("makes", weights(makes)).finish()
-}
-
-fn weights(text: Str) -> Map<Text, Int> {
-  var grams = Map<Text, Int>()
-  for word in text.words() {
-    (batch, amount) = word.cut('=')
-    grams[batch] = amount?.to_int() else panic("a weight in a test is mistyped")
-  }
-
-  grams
-}
-
-fn left(batch: Str) -> (Int, Int) {
-  shown = get("/batches/{batch}")
-  (shown.int_at("left.least"), shown.int_at("left.most"))
-}
-
 test "a batch that's taken before it's made is joined up when its maker arrives" {
   with_server(() => {
     expect send("salt/v1", step("salting", "cabbage=600", "tub=590")).status() == 201
     expect left("cabbage") == (-600, -600)
 
-    _ = send("truck/v1", delivery)
+    _ = send("truck/v1", delivery())
     expect left("cabbage") == (400, 400)
     expect get("/batches/cabbage").json_at("lines.1")
       == `{"entry":"salt","version":"v1","step":"salting","made":0,"taken":600,"discrepancy":10}`
@@ -237,31 +207,16 @@ test "a batch that's taken before it's made is joined up when its maker arrives"
 
 test "a batch's weight spans its rivals, and is exact again once they're settled" {
   with_server(() => {
-    _ = send("truck/v1", delivery)
+    _ = send("truck/v1", delivery())
     _ = send("salt/a", step("salting", "cabbage=600", "tub=600"))
     _ = send("salt/b", step("salting", "cabbage=700", "vat=700"))
     expect left("cabbage") == (300, 400) and left("tub") == (0, 600)
 
-    settled = replacing(`"a","b"`, step("salting", "cabbage=650", "vat=650"))
+    settled = replacing(["a", "b"], step("salting", "cabbage=650", "vat=650"))
     _ = send_as("supervisor", "salt/s", settled)
     expect left("cabbage") == (350, 350) and left("vat") == (650, 650)
     expect get("/batches/tub").status() == 404
   })
-}
-
-// The flags on all of the pages.
-fn flags(query: Str = "") -> List<Text> {
-  var found = List<Text>(), from = ""
-  loop {
-    page = json.parse(get("/flags?from={from}&{query}").body)
-    for flag in page.at("flags").items() {
-      found.push(
-        "{flag.at("flag").text()} {flag.at("batch").opt_text() else flag.at("entry").text()}"
-      )
-    }
-
-    from = page.at("next").opt_text() else return found
-  }
 }
 
 test "a source is flagged as missing until it arrives, and then as overdrawn by one gram" {
@@ -269,18 +224,18 @@ test "a source is flagged as missing until it arrives, and then as overdrawn by 
     _ = send("salt/v1", step("salting", "cabbage=1001", "tub=1001"))
     expect flags() == ["missing_source cabbage"]
 
-    _ = send("truck/v1", delivery)
+    _ = send("truck/v1", delivery())
     expect flags() == ["overdrawn cabbage"]
     expect get("/flags").int_at("flags.0.left.least") == -1
 
-    _ = send("salt/v2", replacing(`"v1"`, step("salting", "cabbage=1000", "tub=1000")))
+    _ = send("salt/v2", replacing(["v1"], step("salting", "cabbage=1000", "tub=1000")))
     expect flags() == []
   })
 }
 
 test "rivals are flagged, along with what any one of them would cause" {
   with_server(() => {
-    _ = send("truck/v1", delivery)
+    _ = send("truck/v1", delivery())
     _ = send("salt/a", step("salting", "cabbage=1000", "tub=1000"))
     _ = send("salt/b", step("salting", "cabbage=1200", "vat=1100"))
     _ = send("pack/v1", step("packing", "tub=1000", "carton=1000"))
@@ -295,7 +250,7 @@ test "rivals are flagged, along with what any one of them would cause" {
     expect get("/flags?flag=unbalanced").json_at("flags.0.standing")
       == `[{"version":"a","discrepancy":0},{"version":"b","discrepancy":100}]`
 
-    settled = replacing(`"a","b"`, step("salting", "cabbage=1000", "tub=1000"))
+    settled = replacing(["a", "b"], step("salting", "cabbage=1000", "tub=1000"))
     _ = send_as("supervisor", "salt/s", settled)
     expect flags() == []
   })
@@ -315,23 +270,17 @@ test "the flags come in pages, and none is left off" {
 
 test "a batch that two entries make is flagged from when that began, until one is withdrawn" {
   with_server(() => {
-    _ = send("truck/v1", delivery)
-    raised = send("van/v1", delivery).text_at("received")
+    _ = send("truck/v1", delivery())
+    raised = send("van/v1", delivery()).text_at("received")
     wait(1h)
-    _ = send("cart/v1", delivery)
+    _ = send("cart/v1", delivery())
     expect flags() == ["made_twice cabbage"] and get("/flags").text_at("flags.0.since") == raised
 
-    for entry in ["van", "cart"] {
-      _ = send("{entry}/v2", replacing(`"v1"`, `{"step":"withdrawal"}`))
-    }
+    for entry in ["van", "cart"] { _ = send("{entry}/v2", replacing(["v1"], withdrawal)) }
 
     expect flags() == [] and left("cabbage") == (1000, 1000)
   })
 }
-
-fn names(reply: Reply, field: Str) -> List<Text> { json.decode<List<Text>>(reply.json_at(field)) }
-
-fn delivery_of(batch: Str) -> Text { delivery.replace("cabbage", batch) }
 
 // Two deliveries. Half of the north one is packed alone, and the rest is mixed with the south one.
 // The rinsing of that mix is left for the test to send.
@@ -341,21 +290,21 @@ fn send_all_but_rinsing() {
     ("season/v1", step("seasoning", "rinsed=1500", "seasoned=1500")),
     ("pack-north/v1", step("packing", "north=400", "carton-3=400")),
     ("salt/v1", step("salting", "north=500 south=1000", "salted=1500")),
-    ("truck-north/v1", delivery_of("north")),
-    ("truck-south/v1", delivery_of("south")),
+    ("truck-north/v1", delivery("north")),
+    ("truck-south/v1", delivery("south")),
   ] {
     expect send(at, body).status() == 201
   }
 }
 
-fn send_rinsing() -> Reply {
-  send("rinse/v1", step("rinsing", "salted=1500", "rinsed=1500"))
+fn send_rinsing() {
+  _ = send("rinse/v1", step("rinsing", "salted=1500", "rinsed=1500"))
 }
 
 test "a delivery is traced through mixed and divided batches to its cartons" {
   with_server(() => {
     send_all_but_rinsing()
-    _ = send_rinsing()
+    send_rinsing()
 
     north = get("/entries/truck-north/forward")
     expect north.json_at("complete") == "true"
@@ -381,17 +330,17 @@ test "a forward trace that stops short of a gap is incomplete, and names the car
 test "a trace has the cartons of every rival, until they're settled" {
   with_server(() => {
     send_all_but_rinsing()
-    _ = send_rinsing()
+    send_rinsing()
     from_north = step("packing", "north=400", "carton-3=400")
-    _ = send("pack-north/a", replacing(`"v1"`, from_north))
-    _ = send("pack-north/b", replacing(`"v1"`, step("packing", "south=400", "carton-4=400")))
+    _ = send("pack-north/a", replacing(["v1"], from_north))
+    _ = send("pack-north/b", replacing(["v1"], step("packing", "south=400", "carton-4=400")))
 
     south = get("/batches/south/forward")
     expect names(south, "cartons") == ["carton-1", "carton-2", "carton-4"]
     expect names(south, "rival_entries") == ["pack-north"]
     expect names(get("/batches/north/forward"), "cartons") == ["carton-1", "carton-2", "carton-3"]
 
-    _ = send_as("supervisor", "pack-north/s", replacing(`"a","b"`, from_north))
+    _ = send_as("supervisor", "pack-north/s", replacing(["a", "b"], from_north))
     expect names(get("/batches/south/forward"), "cartons") == ["carton-1", "carton-2"]
   })
 }
@@ -439,7 +388,7 @@ test "batches that come from each other are kept, and make a trace back incomple
 
 test "a mis-scan that makes a circle leaves the true source's trace incomplete, until corrected" {
   with_server(() => {
-    _ = send("truck/v1", delivery_of("cab"))
+    _ = send("truck/v1", delivery("cab"))
     _ = send("salt/v1", step("salting", "rinsed=1000", "tub=1000"))
     _ = send("rinse/v1", step("rinsing", "tub=1000", "rinsed=1000"))
     _ = send("pack/v1", step("packing", "rinsed=1000", "c=1000"))
@@ -453,85 +402,42 @@ test "a mis-scan that makes a circle leaves the true source's trace incomplete, 
       expect names(doubted, "cartons_in_doubt") == ["c"]
     }
 
-    _ = send("salt/v2", replacing(`"v1"`, step("salting", "cab=1000", "tub=1000")))
+    _ = send("salt/v2", replacing(["v1"], step("salting", "cab=1000", "tub=1000")))
     mended = get("/batches/cab/forward")
     expect mended.json_at("complete") == "true" and names(mended, "cartons") == ["c"]
   })
 }
 
-// The entry truck-a delivers 1,000 g as batch A, and so on.
-fn deliver(batches: Str) {
-  for batch in batches.words() {
-    expect send("truck-{batch.lower_ascii()}/v1", delivery_of(batch)).status() == 201
-  }
-}
-
-fn packing(source: Str, carton: Str) -> Text { step("packing", "{source}=1000", "{carton}=1000") }
-
-// A trace's verdict, and then each of these lists that isn't empty.
-fn outline(path: Str, lists: [Str]) -> List<Text> {
-  reply = get(path)
-  verdict = if reply.json_at("complete") == "true" { "complete" } else { "incomplete" }
-  var lines: List<Text> = [verdict]
-  for field in lists {
-    listed = names(reply, field)
-    if not listed.is_empty() { lines.push("{field} {listed.join(" ")}") }
-  }
-
-  lines
-}
-
-fn forward_outline(entry: Str) -> List<Text> { outline_of("/entries/{entry}/forward") }
-
-fn outline_of(path: Str) -> List<Text> {
-  outline(path, [
-    "cartons",
-    "cartons_in_doubt",
-    "rival_entries",
-    "missing_sources",
-    "circular_batches",
-    "overdrawn_batches",
-    "batches_made_twice",
-    "unbalanced_entries",
-  ])
-}
-
-fn back_outline(batch: Str) -> List<Text> {
-  outline("/batches/{batch}/back", [
-    "overdrawn_batches", "batches_made_twice", "unbalanced_entries",
-  ])
-}
-
 test "a wrong scan that overdraws a batch puts its cartons in doubt for whatever isn't used up" {
-  with_server(() => {
-    deliver("A B C")
+  with_two_trucks(() => {
+    deliver("C", "Farm 9")
     _ = send("p1/v1", packing("B", "c1"))
     _ = send("p2/v1", packing("B", "c2"))
     _ = send("p3/v1", packing("C", "c3"))
     expect get("/entries/truck-a/forward").json_at("complete") == "false"
-    expect forward_outline("truck-a")
+    expect forward_summary(trace_of("truck-a"))
       == ["incomplete", "cartons_in_doubt c1 c2", "overdrawn_batches B"]
-    expect forward_outline("truck-c") == ["complete", "cartons c3"]
-    expect back_outline("c1") == ["incomplete", "overdrawn_batches B"]
-      and back_outline("c3") == ["complete"]
+    expect forward_summary(trace_of("truck-c")) == ["complete", "cartons c3"]
+    expect back_summary("c1") == ["incomplete", "overdrawn_batches B"]
+      and back_summary("c3") == ["complete"]
 
-    _ = send("p2/v2", replacing(`"v1"`, packing("A", "c2")))
-    expect forward_outline("truck-a") == ["complete", "cartons c2"]
+    _ = send("p2/v2", replacing(["v1"], packing("A", "c2")))
+    expect forward_summary(trace_of("truck-a")) == ["complete", "cartons c2"]
   })
 }
 
 test "an entry that gains weight may have left out any source, and one that loses it a carton" {
-  with_server(() => {
-    deliver("A B")
+  with_two_trucks(() => {
     _ = send("p1/v1", step("packing", "B=1000", "c1=2000"))
     expect get("/entries/truck-a/forward").json_at("complete") == "false"
-    expect forward_outline("truck-a")
+    expect forward_summary(trace_of("truck-a"))
       == ["incomplete", "cartons_in_doubt c1", "unbalanced_entries p1"]
 
-    _ = send("p1/v2", replacing(`"v1"`, step("packing", "B=1000", "c1=500")))
-    expect forward_outline("truck-a") == ["complete"]
-    expect forward_outline("truck-b") == ["incomplete", "cartons c1", "unbalanced_entries p1"]
-    expect back_outline("c1") == ["incomplete", "unbalanced_entries p1"]
+    _ = send("p1/v2", replacing(["v1"], step("packing", "B=1000", "c1=500")))
+    expect forward_summary(trace_of("truck-a")) == ["complete"]
+    expect forward_summary(trace_of("truck-b"))
+      == ["incomplete", "cartons c1", "unbalanced_entries p1"]
+    expect back_summary("c1") == ["incomplete", "unbalanced_entries p1"]
   })
 }
 
@@ -540,34 +446,34 @@ test "a rival's cartons stay in doubt after a station replaces it, until a super
     deliver("A")
     _ = send("p/a.1", packing("A", "c1"))
     _ = send("p/b.1", packing("A", "c2"))
-    expect forward_outline("truck-a") == ["complete", "cartons c1 c2", "rival_entries p"]
+    expect forward_summary(trace_of("truck-a")) == ["complete", "cartons c1 c2", "rival_entries p"]
 
-    _ = send("p/a.2", replacing(`"b.1"`, packing("A", "c1")))
+    _ = send("p/a.2", replacing(["b.1"], packing("A", "c1")))
     for entry in ["truck-a", "p"] {
-      expect forward_outline(entry)
+      expect forward_summary(trace_of(entry))
         == ["incomplete", "cartons c1", "cartons_in_doubt c2", "rival_entries p"]
     }
 
-    _ = send_as("supervisor", "p/s.1", replacing(`"a.1","a.2"`, packing("A", "c1")))
-    expect forward_outline("truck-a") == ["complete", "cartons c1"]
+    _ = send_as("supervisor", "p/s.1", replacing(["a.1", "a.2"], packing("A", "c1")))
+    expect forward_summary(trace_of("truck-a")) == ["complete", "cartons c1"]
   })
 }
 
 test "a source that only a replaced rival takes has that rival's cartons in doubt" {
-  with_server(() => {
-    deliver("A B")
+  with_two_trucks(() => {
     _ = send("p/a.1", packing("A", "c1"))
     var versions = [
       ("p/b.1", packing("B", "c2")),
-      ("p/a.2", replacing(`"b.1"`, packing("A", "c1"))),
+      ("p/a.2", replacing(["b.1"], packing("A", "c1"))),
     ]
     if each(false, true) { versions.reverse() }
     for (at, body) in versions { expect send(at, body).status() == 201 }
 
-    expect forward_outline("truck-b") == ["incomplete", "cartons_in_doubt c2", "rival_entries p"]
+    expect forward_summary(trace_of("truck-b"))
+      == ["incomplete", "cartons_in_doubt c2", "rival_entries p"]
     expect get("/entries/truck-b/forward").json_at("batches")
       == `[{"batch":"B","left":{"least":1000,"most":1000}}]`
-    expect forward_outline("truck-a") == ["complete", "cartons c1", "rival_entries p"]
+    expect forward_summary(trace_of("truck-a")) == ["complete", "cartons c1", "rival_entries p"]
   })
 }
 
@@ -576,14 +482,14 @@ test "a settlement is refused until every version that it names has arrived" {
     deliver("A")
     _ = send("p/a.1", packing("A", "c1"))
     _ = send("p/b.1", packing("A", "c2"))
-    mistyped = replacing(`"a.1","b.2"`, packing("A", "c1"))
+    mistyped = replacing(["a.1", "b.2"], packing("A", "c1"))
     refused = send_as("supervisor", "p/s.1", mistyped)
     expect refused.status() == 409 and refused.text_at("error") == "unknown_version"
     expect get("/entries/p/versions/s.1").status() == 404
 
-    _ = send("p/b.2", replacing(`"b.1"`, packing("A", "c3")))
+    _ = send("p/b.2", replacing(["b.1"], packing("A", "c3")))
     expect flags() == ["rival_versions p"]
-    expect forward_outline("truck-a")
+    expect forward_summary(trace_of("truck-a"))
       == ["incomplete", "cartons c1 c3", "cartons_in_doubt c2", "rival_entries p"]
     expect send_as("supervisor", "p/s.1", mistyped).status() == 201
   })
@@ -608,7 +514,7 @@ test "each batch on a circle is flagged, for as long as it's on one" {
       start([])
     }
 
-    _ = send("r1/v2", replacing(`"v1"`, step("rinsing", "A=1000", "Y=1000")))
+    _ = send("r1/v2", replacing(["v1"], step("rinsing", "A=1000", "Y=1000")))
     expect flags() == []
   })
 }
@@ -616,48 +522,16 @@ test "each batch on a circle is flagged, for as long as it's on one" {
 test "a withdrawn delivery has no forward trace, and its duplicate still does" {
   with_server(() => {
     deliver("A")
-    _ = send("truck-a2/v1", delivery_of("A"))
+    _ = send("truck-a2/v1", delivery("A"))
     _ = send("p1/v1", packing("A", "c1"))
-    _ = send("truck-a2/v2", replacing(`"v1"`, `{"step":"withdrawal"}`))
+    _ = send("truck-a2/v2", replacing(["v1"], withdrawal))
 
     refused = get("/entries/truck-a2/forward")
     expect refused.status() == 404 and refused.text_at("error") == "withdrawn"
     expect get("/entries/truck-a2").text_at("standing.0.work.step") == "withdrawal"
-    expect forward_outline("truck-a") == ["complete", "cartons c1"]
+    expect forward_summary(trace_of("truck-a")) == ["complete", "cartons c1"]
     expect get("/entries/truck-a3/forward").text_at("error") == "not_found"
   })
-}
-
-// `chili` is the inside of a JSON list of additions.
-fn seasoning(batch: Str, chili: Str) -> Text {
-  adding(chili, step("seasoning", "A=1000", "{batch}=1100"))
-}
-
-fn chili(lot: Str) -> Text { addition("chili", lot, 100) }
-
-// One delivery of cabbage. Chili of lot C-2 goes into c1 and c2, and of lot C-3 into c3 and c4.
-fn with_four_cartons(scene: fn()) {
-  with_server(() => {
-    for (at, body) in [
-      ("truck-a/v1", delivery_of("A").replace("1000", "2000").replace("배추", "cabbage")),
-      ("s1/v1", seasoning("M1", chili("C-2"))),
-      ("s2/v1", seasoning("M2", chili("C-3"))),
-      ("p1/v1", step("packing", "M1=1100", "c1=550 c2=550")),
-      ("p2/v1", step("packing", "M2=1100", "c3=550 c4=550")),
-    ] {
-      expect send(at, body).status() == 201
-    }
-
-    scene()
-  })
-}
-
-fn shipping(customer: Str, takes: Str) -> Text {
-  json.object()
-    .put("step", "shipping")
-    .put("customer", customer)
-    .put("takes", weights(takes))
-    .finish()
 }
 
 test "a shipping balances, and is kept with its customer" {
@@ -683,8 +557,8 @@ test "a shipping needs a customer and only takes, and no other step has a custom
       shipping(" ", "c1=550"),
       shipping("김".repeat(201), "c1=550"),
       shipping("Seoul Mart", ""),
-      `{"losses":[{"reason":"dropped","grams":1}],` + shipping("Seoul Mart", "c1=550")[1..],
-      `{"customer":"Seoul Mart",` + step("packing", "c1=550", "c5=550")[1..],
+      with_field("losses", `[{"reason":"dropped","grams":1}]`, shipping("Seoul Mart", "c1=550")),
+      with_field("customer", `"Seoul Mart"`, step("packing", "c1=550", "c5=550")),
     ] {
       expect send("sh1/v1", body).status() == 400
     }
@@ -693,35 +567,17 @@ test "a shipping needs a customer and only takes, and no other step has a custom
   })
 }
 
-// Each shipment in one of a trace's lists, as in "sh1/v1 c1 c3".
-fn shipped(path: Str, list: Str = "shipments") -> List<Text> {
-  json.parse(get(path).body).at(list).items().map(shipment => {
-    batches = shipment.at("takes").decode<Map<Text, Int>>().keys().join(" ")
-    "{shipment.at("entry").text()}/{shipment.at("version").text()} {batches}"
-  })
-}
-
-fn shipped_in_doubt(path: Str) -> List<Text> { shipped(path, "shipments_in_doubt") }
-
-fn grams(path: Str, figure: Str) -> (Int, Int) {
-  reply = get(path)
-  (reply.int_at("grams_{figure}.least"), reply.int_at("grams_{figure}.most"))
-}
-
-const recall = "/lots/forward?ingredient=chili&lot=C-2"
-const other_recall = "/lots/forward?ingredient=chili&lot=C-3"
-
 test "a trace says who was sent its cartons, and leaves out the rest of their shipment" {
   with_four_cartons(() => {
     _ = send("sh1/v1", shipping("Seoul Mart", "c1=550 c3=550"))
-    expect outline_of(recall) == ["complete", "cartons c1 c2"]
+    expect forward_summary(recall) == ["complete", "cartons c1 c2"]
     expect get(recall).json_at("shipments")
       == `[{"customer":"Seoul Mart","entry":"sh1","version":"v1","takes":{"c1":550}}]`
     expect shipped_in_doubt(recall) == [] and grams(recall, "shipped") == (550, 550)
     expect names(get(recall), "cartons_in_plant") == ["c2"]
       and grams(recall, "in_plant") == (550, 550)
     expect shipped("/batches/c3/forward") == ["sh1/v1 c3"]
-    expect outline_of("/entries/sh1/forward") == ["complete"]
+    expect forward_summary("/entries/sh1/forward") == ["complete"]
       and shipped("/entries/sh1/forward") == []
   })
 }
@@ -729,11 +585,11 @@ test "a trace says who was sent its cartons, and leaves out the rest of their sh
 test "a shipment of a carton that nothing makes yet is in doubt, until its maker arrives" {
   with_four_cartons(() => {
     _ = send("sh1/v1", shipping("Busan Deli", "c5=550"))
-    expect outline_of(recall) == ["incomplete", "cartons c1 c2", "missing_sources c5"]
+    expect forward_summary(recall) == ["incomplete", "cartons c1 c2", "missing_sources c5"]
     expect shipped(recall) == [] and shipped_in_doubt(recall) == ["sh1/v1 c5"]
 
     _ = send("r1/v1", step("packing", "c1=550", "c5=550"))
-    expect outline_of(recall) == ["complete", "cartons c1 c2 c5"]
+    expect forward_summary(recall) == ["complete", "cartons c1 c2 c5"]
     expect shipped(recall) == ["sh1/v1 c5"] and shipped_in_doubt(recall) == []
     expect names(get(recall), "cartons_in_plant") == ["c2"]
   })
@@ -744,19 +600,19 @@ test "a trace has the shipments of every rival, and a replaced one's are in doub
     to_seoul = shipping("Seoul Mart", "c1=550")
     _ = send("sh1/a.1", to_seoul)
     _ = send("sh1/b.1", shipping("Busan Deli", "c1=550 c2=550"))
-    expect outline_of(recall) == ["complete", "cartons c1 c2", "rival_entries sh1"]
+    expect forward_summary(recall) == ["complete", "cartons c1 c2", "rival_entries sh1"]
     expect shipped(recall) == ["sh1/b.1 c1 c2", "sh1/a.1 c1"]
     expect grams(recall, "shipped") == (550, 1100)
     expect names(get(recall), "cartons_in_plant") == ["c2"]
       and grams(recall, "in_plant") == (0, 550)
 
-    _ = send("sh1/a.2", replacing(`"b.1"`, to_seoul))
-    expect outline_of(recall) == ["incomplete", "cartons c1 c2", "rival_entries sh1"]
+    _ = send("sh1/a.2", replacing(["b.1"], to_seoul))
+    expect forward_summary(recall) == ["incomplete", "cartons c1 c2", "rival_entries sh1"]
     expect shipped(recall) == ["sh1/a.1 c1", "sh1/a.2 c1"]
     expect grams(recall, "shipped") == (550, 550) and shipped_in_doubt(recall) == ["sh1/b.1 c1 c2"]
 
-    _ = send_as("supervisor", "sh1/s.1", replacing(`"a.1","a.2"`, to_seoul))
-    expect outline_of(recall) == ["complete", "cartons c1 c2"]
+    _ = send_as("supervisor", "sh1/s.1", replacing(["a.1", "a.2"], to_seoul))
+    expect forward_summary(recall) == ["complete", "cartons c1 c2"]
     expect shipped(recall) == ["sh1/s.1 c1"] and shipped_in_doubt(recall) == []
   })
 }
@@ -766,23 +622,24 @@ test "a carton that's shipped twice is in doubt for each trace that has a carton
     _ = send("sh1/v1", shipping("Seoul Mart", "c3=550"))
     _ = send("sh2/v1", shipping("Busan Deli", "c3=550"))
     expect flags() == ["overdrawn c3"]
-    expect outline_of(recall)
+    expect forward_summary(recall)
       == ["incomplete", "cartons c1 c2", "cartons_in_doubt c3", "overdrawn_batches c3"]
     expect shipped(recall) == [] and shipped_in_doubt(recall) == ["sh2/v1 c3", "sh1/v1 c3"]
 
     expect grams(other_recall, "shipped") == (1100, 1100)
     expect grams(other_recall, "in_plant") == (550, 550)
 
-    _ = send("sh2/v2", replacing(`"v1"`, shipping("Busan Deli", "c1=550")))
-    expect outline_of(recall) == ["complete", "cartons c1 c2"] and shipped(recall) == ["sh2/v2 c1"]
+    _ = send("sh2/v2", replacing(["v1"], shipping("Busan Deli", "c1=550")))
+    expect forward_summary(recall) == ["complete", "cartons c1 c2"]
+      and shipped(recall) == ["sh2/v2 c1"]
   })
 }
 
 test "once its cartons have all been shipped, only a lot's trace doubts one that's overdrawn" {
   with_four_cartons(() => {
     _ = send("sh1/v1", shipping("Seoul Mart", "c1=550 c2=550 c3=551"))
-    expect forward_outline("s1") == ["complete", "cartons c1 c2"]
-    expect outline_of(recall)
+    expect forward_summary(trace_of("s1")) == ["complete", "cartons c1 c2"]
+    expect forward_summary(recall)
       == ["incomplete", "cartons c1 c2", "cartons_in_doubt c3", "overdrawn_batches c3"]
   })
 }
@@ -796,13 +653,13 @@ test "a shipment can be partly certain and partly in doubt" {
 
 test "a batch can be shipped without being packed, and a shipping can be withdrawn" {
   with_four_cartons(() => {
-    _ = send("truck-b/v1", delivery_of("B").replace("Farm 7", "Farm 8").replace("배추", "cabbage"))
+    deliver("B", "Farm 8")
     _ = send("sh1/v1", shipping("Jeonju Kitchen", "B=400"))
     truck = "/entries/truck-b/forward"
-    expect outline_of(truck) == ["complete"] and shipped(truck) == ["sh1/v1 B"]
+    expect forward_summary(truck) == ["complete"] and shipped(truck) == ["sh1/v1 B"]
     expect grams(truck, "shipped") == (400, 400) and grams(truck, "in_plant") == (600, 600)
 
-    _ = send("sh1/v2", replacing(`"v1"`, `{"step":"withdrawal"}`))
+    _ = send("sh1/v2", replacing(["v1"], withdrawal))
     expect shipped(truck) == [] and grams(truck, "shipped") == (0, 0)
     expect grams(truck, "in_plant") == (1000, 1000)
   })
@@ -820,7 +677,7 @@ test "a lot is found however it's typed, whichever step added it, and after a re
     }
 
     farm = "/lots/forward?ingredient=cabbage&lot=Farm%207"
-    expect outline_of(farm) == ["complete", "cartons c1 c2 c3 c4"]
+    expect forward_summary(farm) == ["complete", "cartons c1 c2 c3 c4"]
     expect shipped(farm) == ["sh1/v1 c1 c3"]
     expect grams(farm, "shipped") == (1100, 1100) and grams(farm, "in_plant") == (1100, 1100)
   })
@@ -850,21 +707,21 @@ test "a lot's trace needs a token, an ingredient and a lot that was added" {
 
 test "chili with no lot, or that was left out, may have been the lot" {
   with_four_cartons(() => {
-    _ = send("s2/v2", replacing(`"v1"`, seasoning("M2", `{"ingredient":"chili","grams":100}`)))
-    expect outline_of(recall) == ["incomplete", "cartons c1 c2", "cartons_in_doubt c3 c4"]
+    _ = send("s2/v2", replacing(["v1"], seasoning("M2", [chili(none)])))
+    expect forward_summary(recall) == ["incomplete", "cartons c1 c2", "cartons_in_doubt c3 c4"]
     expect names(get(recall), "unlabelled_entries") == ["s2"]
     expect get(other_recall).text_at("error") == "unknown_lot"
-    expect outline_of("/lots/forward?ingredient=cabbage&lot=Farm%207")[0] == "complete"
+    expect forward_summary("/lots/forward?ingredient=cabbage&lot=Farm%207")[0] == "complete"
     expect not get("/entries/s1/forward").contains("unlabelled_entries")
 
-    _ = send("s2/v3", replacing(`"v2"`, seasoning("M2", "")))
-    expect outline_of(recall)
+    _ = send("s2/v3", replacing(["v2"], seasoning("M2", [])))
+    expect forward_summary(recall)
       == ["incomplete", "cartons c1 c2", "cartons_in_doubt c3 c4", "unbalanced_entries s2"]
     expect names(get(recall), "unlabelled_entries") == []
-    expect forward_outline("s1") == ["complete", "cartons c1 c2"]
+    expect forward_summary(trace_of("s1")) == ["complete", "cartons c1 c2"]
 
-    _ = send("s2/v4", replacing(`"v3"`, seasoning("M2", chili("c-2 ").replace("chili", "Chili"))))
-    expect outline_of(recall) == ["complete", "cartons c1 c2 c3 c4"]
+    _ = send("s2/v4", replacing(["v3"], seasoning("M2", [addition("Chili", "c-2 ", 100)])))
+    expect forward_summary(recall) == ["complete", "cartons c1 c2 c3 c4"]
     expect get("/entries/s2/versions/v4").json_at("work.additions")
       == `[{"ingredient":"Chili","grams":100,"lot":"c-2 "}]`
   })
@@ -872,31 +729,30 @@ test "chili with no lot, or that was left out, may have been the lot" {
 
 test "a rival that adds the lot is a start, and once it's replaced it only leads to doubt" {
   with_four_cartons(() => {
-    _ = send("s2/b.1", seasoning("M2", chili("C-2")))
-    expect outline_of(recall) == ["complete", "cartons c1 c2 c3 c4", "rival_entries s2"]
+    _ = send("s2/b.1", seasoning("M2", [chili("C-2")]))
+    expect forward_summary(recall) == ["complete", "cartons c1 c2 c3 c4", "rival_entries s2"]
 
-    _ = send("s2/b.2", replacing(`"b.1"`, seasoning("M2", chili("C-3"))))
-    expect outline_of(recall)
+    _ = send("s2/b.2", replacing(["b.1"], seasoning("M2", [chili("C-3")])))
+    expect forward_summary(recall)
       == ["incomplete", "cartons c1 c2", "cartons_in_doubt c3 c4", "rival_entries s2"]
 
-    _ = send_as("supervisor", "s2/s.1", replacing(`"v1","b.2"`, seasoning("M2", chili("C-3"))))
-    expect outline_of(recall) == ["complete", "cartons c1 c2"]
+    _ = send_as("supervisor", "s2/s.1", replacing(["v1", "b.2"], seasoning("M2", [chili("C-3")])))
+    expect forward_summary(recall) == ["complete", "cartons c1 c2"]
   })
 }
 
+// It packs the 1,100 g of M into 550 g of c1, and this much of c2.
 fn pack_with(c2: Int) -> Text { step("packing", "M=1100", "c1=550 c2={c2}") }
 
-// Two deliveries, of which the first is all seasoned with chili of lot C-2 to make M.
-fn send_seasoned() {
-  deliver_cabbage("A", "Farm 7")
-  deliver_cabbage("B", "Farm 8")
-  expect send("s1/v1", seasoning("M", chili("C-2"))).status() == 201
+// All of A is seasoned with chili of lot C-2, to make M.
+fn season_a() {
+  expect send("s1/v1", seasoning("M", [chili("C-2")])).status() == 201
 }
 
 fn with_tolerance_of_20(scene: fn()) {
-  with_server(() => {
+  with_two_trucks(() => {
     start(["TOLERANCE=20"])
-    send_seasoned()
+    season_a()
     scene()
   })
 }
@@ -904,7 +760,7 @@ fn with_tolerance_of_20(scene: fn()) {
 // The forward traces of truck-a and of the chili, and c2's trace back.
 fn three_traces() -> List<Text> {
   ["/entries/truck-a/forward", recall, "/batches/c2/back"].map(path => {
-    outline(path, ["unbalanced_entries"]).join(", ")
+    summary(path, ["unbalanced_entries"]).join(", ")
   })
 }
 
@@ -925,7 +781,7 @@ test "an entry that loses a gram more than the tolerance is unbalanced, until it
     expect flags() == ["unbalanced p1"]
     expect three_traces().all(trace => trace == "incomplete, unbalanced_entries p1")
 
-    _ = send("p1/v2", replacing(`"v1"`, pack_with(c2: 545)))
+    _ = send("p1/v2", replacing(["v1"], pack_with(c2: 545)))
     expect flags() == [] and three_traces() == all_complete
   })
 }
@@ -934,11 +790,11 @@ test "an entry may gain as much as the tolerance, and no more" {
   with_tolerance_of_20(() => {
     expect send("p1/v1", pack_with(c2: 570)).int_at("totals.discrepancy") == -20
     expect flags() == [] and three_traces() == all_complete
-    expect forward_outline("truck-b") == ["complete"]
+    expect forward_summary(trace_of("truck-b")) == ["complete"]
 
-    _ = send("p1/v2", replacing(`"v1"`, pack_with(c2: 571)))
+    _ = send("p1/v2", replacing(["v1"], pack_with(c2: 571)))
     expect flags() == ["unbalanced p1"]
-    expect forward_outline("truck-b")
+    expect forward_summary(trace_of("truck-b"))
       == ["incomplete", "cartons_in_doubt c1 c2", "unbalanced_entries p1"]
   })
 }
@@ -962,7 +818,7 @@ test "an entry that's only unbalanced by a loss isn't doubted for a rival's drif
     _ = send("p1/a.1", pack_with(c2: 500))
     _ = send("p1/b.1", pack_with(c2: 570))
     expect flags() == ["rival_versions p1", "unbalanced p1"]
-    expect outline_of("/batches/B/forward") == ["complete"]
+    expect forward_summary("/batches/B/forward") == ["complete"]
   })
 }
 
@@ -970,14 +826,14 @@ test "a batch that's overdrawn by a gram is overdrawn, whatever the tolerance" {
   with_tolerance_of_20(() => {
     _ = send("p1/v1", step("packing", "M=1101", "c1=550 c2=550"))
     expect flags() == ["overdrawn M"]
-      and back_outline("c2") == ["incomplete", "overdrawn_batches M"]
+      and back_summary("c2") == ["incomplete", "overdrawn_batches M"]
   })
 }
 
 test "a page of flags is filled past any drift, and the last one has no next" {
   with_tolerance_of_20(() => {
-    for i, grams in [999, 979, 1020, 980, 1021, 1001, 900, 1005] {
-      _ = send("van-{i}/v1", delivery.replace(`"cabbage":1000`, `"cabbage":` + "{grams}"))
+    for i, made in [999, 979, 1020, 980, 1021, 1001, 900, 1005] {
+      _ = send("van-{i}/v1", delivery(made: made))
     }
 
     unbalanced: List<Text> = ["unbalanced van-1", "unbalanced van-4", "unbalanced van-6"]
@@ -992,8 +848,8 @@ test "a page of flags is filled past any drift, and the last one has no next" {
 }
 
 test "the tolerance can be raised and lowered, and nothing that's saved changes" {
-  with_server(() => {
-    send_seasoned()
+  with_two_trucks(() => {
+    season_a()
     _ = send("p1/v1", pack_with(c2: 530))
     expect flags() == ["unbalanced p1"]
     (flagged, sheet) = (get("/flags").body, get("/sheet").body)
@@ -1020,35 +876,22 @@ test "the server doesn't start with a tolerance that isn't 0 to 10,000 whole gra
   })
 }
 
-fn deliver_cabbage(batch: Str, lot: Str) {
-  body = delivery_of(batch).replace("배추", "cabbage").replace("Farm 7", lot)
-  expect send("truck-{batch.lower_ascii()}/v1", body).status() == 201
-}
-
-fn with_two_trucks(scene: fn()) {
-  with_server(() => {
-    deliver_cabbage("A", "Farm 7")
-    deliver_cabbage("B", "Farm 8")
-    scene()
-  })
-}
-
 test "a carton that's scanned as another leaves the traces through it incomplete" {
   with_two_trucks(() => {
-    deliver_cabbage("C", "Farm 9")
+    deliver("C", "Farm 9")
     _ = send("p3/v1", step("packing", "C=500", "c3=500"))
     _ = send("p1/v1", packing("A", "c1"))
     _ = send("p2/v1", packing("B", "c1"))
     for path in ["/entries/truck-b/forward", "/lots/forward?ingredient=cabbage&lot=Farm%208"] {
-      expect outline_of(path) == ["incomplete", "cartons c1", "batches_made_twice c1"]
+      expect forward_summary(path) == ["incomplete", "cartons c1", "batches_made_twice c1"]
     }
 
-    expect back_outline("c1") == ["incomplete", "batches_made_twice c1"]
-    expect forward_outline("truck-c") == ["complete", "cartons c3"]
+    expect back_summary("c1") == ["incomplete", "batches_made_twice c1"]
+    expect forward_summary(trace_of("truck-c")) == ["complete", "cartons c3"]
 
-    _ = send("p2/v2", replacing(`"v1"`, packing("B", "c2")))
-    expect forward_outline("truck-b") == ["complete", "cartons c2"]
-    expect back_outline("c1") == ["complete"]
+    _ = send("p2/v2", replacing(["v1"], packing("B", "c2")))
+    expect forward_summary(trace_of("truck-b")) == ["complete", "cartons c2"]
+    expect back_summary("c1") == ["complete"]
   })
 }
 
@@ -1058,7 +901,7 @@ fn with_hidden_source(scene: fn()) {
     _ = send("p/a.1", packing("A", "c1"))
     var versions = [
       ("p/b.1", packing("X", "c2")),
-      ("p/a.2", replacing(`"b.1"`, packing("A", "c1"))),
+      ("p/a.2", replacing(["b.1"], packing("A", "c1"))),
     ]
     if each(false, true) { versions.reverse() }
     for (at, body) in versions { expect send(at, body).status() == 201 }
@@ -1069,45 +912,41 @@ fn with_hidden_source(scene: fn()) {
 
 test "a rival's source stays missing after a station replaces it, until a supervisor settles" {
   with_hidden_source(() => {
-    expect forward_outline("truck-b") == ["incomplete", "cartons_in_doubt c2", "missing_sources X"]
-    expect flags() == ["rival_versions p"] and back_outline("c1") == ["complete"]
+    expect forward_summary(trace_of("truck-b"))
+      == ["incomplete", "cartons_in_doubt c2", "missing_sources X"]
+    expect flags() == ["rival_versions p"] and back_summary("c1") == ["complete"]
 
-    _ = send_as("supervisor", "p/s.1", replacing(`"a.1","a.2"`, packing("A", "c1")))
-    expect forward_outline("truck-b") == ["complete"]
+    _ = send_as("supervisor", "p/s.1", replacing(["a.1", "a.2"], packing("A", "c1")))
+    expect forward_summary(trace_of("truck-b")) == ["complete"]
   })
 }
 
 test "a replaced rival's source is only missing while nothing makes it" {
   with_hidden_source(() => {
     _ = send("r/v1", step("rinsing", "B=1000", "X=1000"))
-    expect forward_outline("truck-b") == ["incomplete", "cartons_in_doubt c2", "rival_entries p"]
-    expect forward_outline("truck-a") == ["complete", "cartons c1", "rival_entries p"]
+    expect forward_summary(trace_of("truck-b"))
+      == ["incomplete", "cartons_in_doubt c2", "rival_entries p"]
+    expect forward_summary(trace_of("truck-a")) == ["complete", "cartons c1", "rival_entries p"]
 
-    _ = send("r/v2", replacing(`"v1"`, `{"step":"withdrawal"}`))
-    expect forward_outline("truck-b") == ["incomplete", "cartons_in_doubt c2", "missing_sources X"]
+    _ = send("r/v2", replacing(["v1"], withdrawal))
+    expect forward_summary(trace_of("truck-b"))
+      == ["incomplete", "cartons_in_doubt c2", "missing_sources X"]
   })
 }
-
-// `additions` is the inside of a JSON list.
-fn adding(additions: Str, body: Str) -> Text { `{"additions":[` + additions + "]," + body[1..] }
 
 test "a lot's trace doubts an overdrawn batch, which a late entry may have topped up with the lot" {
   with_two_trucks(() => {
-    _ = send("s1/v1", adding(chili("C-2"), step("seasoning", "A=500", "N=600")))
+    _ = send("s1/v1", adding([chili("C-2")], step("seasoning", "A=500", "N=600")))
     _ = send("p0/v1", step("packing", "N=600", "c0=600"))
-    _ = send("s2/v1", adding(chili("C-3"), step("seasoning", "A=500", "M=600")))
+    _ = send("s2/v1", adding([chili("C-3")], step("seasoning", "A=500", "M=600")))
     _ = send("p1/v1", step("packing", "M=1700", "c1=1700"))
-    expect outline_of(recall)
+    expect forward_summary(recall)
       == ["incomplete", "cartons c0", "cartons_in_doubt c1", "overdrawn_batches M"]
-    expect forward_outline("s1") == ["complete", "cartons c0"]
+    expect forward_summary(trace_of("s1")) == ["complete", "cartons c0"]
 
-    _ = send("s3/v1", adding(chili("C-2"), step("seasoning", "B=1000", "M=1100")))
-    expect outline_of(recall) == ["incomplete", "cartons c0 c1", "batches_made_twice M"]
+    _ = send("s3/v1", adding([chili("C-2")], step("seasoning", "B=1000", "M=1100")))
+    expect forward_summary(recall) == ["incomplete", "cartons c0 c1", "batches_made_twice M"]
   })
-}
-
-fn addition(ingredient: Str, lot: Str, grams: Int) -> Text {
-  json.object().put("ingredient", ingredient).put("lot", lot).put("grams", grams).finish()
 }
 
 const ginger_recall = "/lots/forward?ingredient=ginger&lot=G-1"
@@ -1116,7 +955,7 @@ const ginger_recall = "/lots/forward?ingredient=ginger&lot=G-1"
 fn with_ginger(grams: Int, scene: fn()) {
   with_two_trucks(() => {
     start(["TOLERANCE=20"])
-    spices = addition("ginger", "G-1", grams) + "," + chili("C-2")
+    spices = [addition("ginger", "G-1", grams), chili("C-2")]
     _ = send("p1/v1", adding(spices, step("packing", "A=1000", "c1={1100 + grams}")))
     _ = send("p2/v1", step("packing", "B=1000", "c2=1015"))
     scene()
@@ -1125,17 +964,17 @@ fn with_ginger(grams: Int, scene: fn()) {
 
 test "a lot with an addition of at most twice the tolerance doubts any gain, but no loss" {
   with_ginger(each(15, 40), () => {
-    expect flags() == [] and outline_of(recall) == ["complete", "cartons c1"]
-    expect outline_of(ginger_recall)
+    expect flags() == [] and forward_summary(recall) == ["complete", "cartons c1"]
+    expect forward_summary(ginger_recall)
       == ["incomplete", "cartons c1", "cartons_in_doubt c2", "unbalanced_entries p2"]
 
-    _ = send("p2/v2", replacing(`"v1"`, step("packing", "B=1000", "c2=985")))
-    expect outline_of(ginger_recall) == ["complete", "cartons c1"]
+    _ = send("p2/v2", replacing(["v1"], step("packing", "B=1000", "c2=985")))
+    expect forward_summary(ginger_recall) == ["complete", "cartons c1"]
   })
 }
 
 test "a lot whose additions are all larger than that goes by the tolerance" {
-  with_ginger(41, () => expect outline_of(ginger_recall) == ["complete", "cartons c1"])
+  with_ginger(41, () => expect forward_summary(ginger_recall) == ["complete", "cartons c1"])
 }
 
 // The first five are one ingredient and lot, as different tablets send them.
@@ -1148,12 +987,8 @@ const typed_lots: List<(Text, Text)> = [
   ("고추", "C 2"),
 ]
 
-fn recall_of(ingredient: Str, lot: Str) -> Text {
-  "/lots/forward?ingredient={ingredient.percent_encode()}&lot={lot.percent_encode()}"
-}
-
 fn pack_spiced(i: Int, ingredient: Str, lot: Str) -> Reply {
-  send("p{i}/v1", adding(addition(ingredient, lot, 10), step("packing", "A=100", "c{i}=110")))
+  send("p{i}/v1", adding([addition(ingredient, lot, 10)], step("packing", "A=100", "c{i}=110")))
 }
 
 test "lots that look the same are traced together, and each is kept as it was typed" {
@@ -1162,8 +997,8 @@ test "lots that look the same are traced together, and each is kept as it was ty
     if each(false, true) { start([]) }
 
     traced = get(recall_of("고추", "C-2")).body
-    expect outline_of(recall_of("고추", "C-2")) == ["complete", "cartons c1 c2 c3 c4 c5"]
-    expect outline_of(recall_of("고추", "C 2")) == ["complete", "cartons c6"]
+    expect forward_summary(recall_of("고추", "C-2")) == ["complete", "cartons c1 c2 c3 c4 c5"]
+    expect forward_summary(recall_of("고추", "C 2")) == ["complete", "cartons c6"]
     for (ingredient, lot) in typed_lots[..5] {
       expect get(recall_of(ingredient, lot)).body == traced
     }
@@ -1184,7 +1019,7 @@ test "the lots that NFKC makes longest are recorded, and told apart by their las
     expect pack_spiced(1, longest, longest).status() == 201
     expect pack_spiced(2, longest, other).status() == 201
     if each(false, true) { start([]) }
-    expect outline_of(recall_of(longest, longest)) == ["complete", "cartons c1"]
+    expect forward_summary(recall_of(longest, longest)) == ["complete", "cartons c1"]
     expect get(recall_of(other, longest)).text_at("error") == "unknown_lot"
     expect get(recall_of("고추", longest.repeat(10))).text_at("error") == "unknown_lot"
   })
@@ -1234,7 +1069,7 @@ test "the server notes the sheet's suspects before it serves" {
 
 test "the server starts on a full disk, and still finds what a lot's trace has to doubt" {
   with_four_cartons(() => {
-    _ = send("s2/v2", replacing(`"v1"`, seasoning("M2", `{"ingredient":"chili","grams":99}`)))
+    _ = send("s2/v2", replacing(["v1"], seasoning("M2", [addition("chili", none, 99)])))
     before = get(recall)
     expect names(before, "unlabelled_entries") == ["s2"]
     expect names(before, "unbalanced_entries") == ["s2"]
@@ -1248,7 +1083,7 @@ test "the server starts on a full disk, and still finds what a lot's trace has t
 
 test "a circle that two stations close at the same moment is noticed" {
   with_server(() => {
-    _ = send("truck/v1", delivery)
+    _ = send("truck/v1", delivery())
     _ = simulate(only: [], () => tasks.map_index(2, i => match i {
       0 => send("salt/v1", step("salting", "rinsed=5", "tub=5"))
       else => send_as("tablet-b", "rinse/v1", step("rinsing", "tub=5", "rinsed=5"))
@@ -1261,7 +1096,7 @@ test "a circle that two stations close at the same moment is noticed" {
 // With `only: []` there are no faults, and just the order of the server's tasks changes.
 test "when two stations overdraw a batch between them, both entries are kept and it's flagged" {
   with_server(() => {
-    _ = send("truck/v1", delivery)
+    _ = send("truck/v1", delivery())
     tablets = ["tablet-a", "tablet-b"]
     statuses = simulate(only: [], () => tasks.map_index(2, i => {
       send_as(tablets[i], "salt-{i}/v1", step("salting", "cabbage=600", "tub-{i}=600")).status()
@@ -1304,7 +1139,8 @@ test "when two packers scan one label at the same moment, neither trace is compl
 
     expect statuses == [201, 201]
     for truck in ["truck-a", "truck-b"] {
-      expect forward_outline(truck) == ["incomplete", "cartons c1", "batches_made_twice c1"]
+      expect forward_summary(trace_of(truck))
+        == ["incomplete", "cartons c1", "batches_made_twice c1"]
     }
   })
 }
@@ -1315,20 +1151,21 @@ test "a source is missing if its maker is withdrawn just as its taker is replace
     _ = send("p/a.1", packing("A", "c1"))
     _ = send("p/b.1", packing("X", "c2"))
     _ = simulate(only: [], () => tasks.map_index(2, i => match i {
-      0 => send("p/a.2", replacing(`"b.1"`, packing("A", "c1")))
-      else => send_as("tablet-b", "r/v2", replacing(`"v1"`, `{"step":"withdrawal"}`))
+      0 => send("p/a.2", replacing(["b.1"], packing("A", "c1")))
+      else => send_as("tablet-b", "r/v2", replacing(["v1"], withdrawal))
     }))
 
-    expect forward_outline("truck-b") == ["incomplete", "cartons_in_doubt c2", "missing_sources X"]
+    expect forward_summary(trace_of("truck-b"))
+      == ["incomplete", "cartons_in_doubt c2", "missing_sources X"]
   })
 }
 
 test "a correction that races with a settlement is never settled unseen" {
   with_server(() => {
-    for name in ["a", "b"] { _ = send("truck/{name}", delivery) }
+    for name in ["a", "b"] { _ = send("truck/{name}", delivery()) }
     _ = simulate(only: [], () => tasks.map_index(2, i => match i {
-      0 => send_as("supervisor", "truck/s", replacing(`"a","b"`, delivery))
-      else => send("truck/c", replacing(`"b"`, delivery))
+      0 => send_as("supervisor", "truck/s", replacing(["a", "b"], delivery()))
+      else => send("truck/c", replacing(["b"], delivery()))
     }))
 
     expect standing("truck") == ["c", "s"] and flags() == ["rival_versions truck"]
@@ -1337,10 +1174,10 @@ test "a correction that races with a settlement is never settled unseen" {
 
 test "a settlement that races with a version that it names is recorded after it, or not at all" {
   with_server(() => {
-    _ = send("truck/a", delivery)
+    _ = send("truck/a", delivery())
     statuses = simulate(only: [], () => tasks.map_index(2, i => match i {
-      0 => send_as("supervisor", "truck/s", replacing(`"a","b"`, delivery)).status()
-      else => send("truck/b", delivery).status()
+      0 => send_as("supervisor", "truck/s", replacing(["a", "b"], delivery())).status()
+      else => send("truck/b", delivery()).status()
     }))
 
     expect (statuses == [201, 201] and standing("truck") == ["s"])
@@ -1355,7 +1192,7 @@ fn send_salting(i: Int) -> Reply {
 // This runs many times, each with a different fault: a crash, a power loss, a full disk and so on.
 test "whatever fails, an acknowledged entry is kept and a retry doesn't count twice" {
   with_server(() => {
-    _ = send("truck/v1", delivery)
+    _ = send("truck/v1", delivery())
     replies = simulate(() => tasks.map_index(3, i => send_salting(i)))
 
     for i, reply in replies {
@@ -1370,20 +1207,20 @@ test "whatever fails, an acknowledged entry is kept and a retry doesn't count tw
 
 // The whole plant shares one sheet, so the two tests below are about roles and strangers.
 fn set_up_plant(name: Str) -> Customer {
-  _ = send("truck-{name}/v1", delivery_of(name))
+  _ = send("truck-{name}/v1", delivery(name, ingredient: "배추"))
   _ = send("pack-{name}/a", step("packing", "{name}=1100", "carton-{name}=1100"))
   _ = send("pack-{name}/b", step("packing", "{name}=900", "carton-{name}=900"))
-  _ = send("pack-{name}/c", replacing(`"b"`, `{"step":"withdrawal"}`))
-  for rival in ["a", "b"] { _ = send("van-{name}/{rival}", delivery_of("brine")) }
-  _ = send_as("supervisor", "van-{name}/s", replacing(`"a","b"`, delivery_of("brine")))
+  _ = send("pack-{name}/c", replacing(["b"], withdrawal))
+  for rival in ["a", "b"] { _ = send("van-{name}/{rival}", delivery("brine")) }
+  _ = send_as("supervisor", "van-{name}/s", replacing(["a", "b"], delivery("brine")))
   for kind in ["salting", "rinsing", "seasoning"] {
     mix = step(kind, "{name}=1 brine=2", "{kind}-1=1 {kind}-2=1")
-    _ = send("{kind}-{name}/v1", `{"losses":[{"reason":"spilled","grams":1}],` + mix[1..])
+    _ = send("{kind}-{name}/v1", with_field("losses", `[{"reason":"spilled","grams":1}]`, mix))
   }
 
   _ = send("ship-{name}/v1", shipping("Seoul Mart", "carton-{name}=1 brine=1"))
   _ = get("/batches/{name}")
-  _ = get("/lots/forward?ingredient={"배추".percent_encode()}&lot=Farm%207")
+  _ = get(recall_of("배추", "Farm 7"))
   Customer {
     people: [client("supervisor"), client("tablet-a"), client("inspector")],
     refused: [(client("inspector"), "POST PUT PATCH DELETE /*")],
@@ -1401,15 +1238,15 @@ test "no sequence of requests breaks a rule or causes a panic" (seed: request_se
 
 test "a station that fills a gap can lower a rival flag, and no trace then follows that rival" {
   with_two_trucks(() => {
-    _ = send("p/a.2", replacing(`"a.1"`, packing("A", "c1")))
+    _ = send("p/a.2", replacing(["a.1"], packing("A", "c1")))
     _ = send("p/b.1", packing("A", "c1"))
-    _ = send_as("supervisor", "p/s.1", replacing(`"a.2","b.1"`, packing("A", "c1")))
-    _ = send("p/b.2", replacing(`"b.1"`, packing("A", "c2")))
+    _ = send_as("supervisor", "p/s.1", replacing(["a.2", "b.1"], packing("A", "c1")))
+    _ = send("p/b.2", replacing(["b.1"], packing("A", "c2")))
     expect flags() == ["rival_versions p"]
-    expect forward_outline("truck-a") == ["complete", "cartons c1 c2", "rival_entries p"]
+    expect forward_summary(trace_of("truck-a")) == ["complete", "cartons c1 c2", "rival_entries p"]
 
-    expect send("p/a.1", replacing(`"b.2"`, packing("A", "c1"))).status() == 201
-    expect flags() == [] and forward_outline("truck-a") == ["complete", "cartons c1"]
+    expect send("p/a.1", replacing(["b.2"], packing("A", "c1"))).status() == 201
+    expect flags() == [] and forward_summary(trace_of("truck-a")) == ["complete", "cartons c1"]
   })
 }
 
@@ -1417,7 +1254,7 @@ test "a trace back drops a rival that a station replaces, and a forward trace st
   with_two_trucks(() => {
     _ = send("p/a.1", packing("A", "c1"))
     _ = send("p/b.1", step("packing", "B=1000", "c1=500 c2=500"))
-    _ = send("p/a.2", replacing(`"b.1"`, packing("A", "c1")))
+    _ = send("p/a.2", replacing(["b.1"], packing("A", "c1")))
 
     back = get("/batches/c1/back")
     expect back.json_at("complete") == "true" and names(back, "rival_entries") == ["p"]
@@ -1425,19 +1262,20 @@ test "a trace back drops a rival that a station replaces, and a forward trace st
     expect back.text_at("ingredients.0.ingredient") == "cabbage"
     expect back.text_at("ingredients.0.lot") == "Farm 7"
     expect get("/batches/c2/back").status() == 404
-    expect forward_outline("truck-b") == ["incomplete", "cartons_in_doubt c1 c2", "rival_entries p"]
+    expect forward_summary(trace_of("truck-b"))
+      == ["incomplete", "cartons_in_doubt c1 c2", "rival_entries p"]
   })
 }
 
 test "a delivery that's entered twice hides a wrong scan, until one of them is withdrawn" {
   with_two_trucks(() => {
-    _ = send("truck-b2/v1", get("/entries/truck-b/versions/v1").json_at("work"))
+    _ = send("truck-b2/v1", delivery("B", "Farm 8"))
     _ = send("p1/v1", packing("B", "c1"))
     _ = send("p2/v1", packing("B", "c2"))
-    expect flags() == ["made_twice B"] and forward_outline("truck-a") == ["complete"]
+    expect flags() == ["made_twice B"] and forward_summary(trace_of("truck-a")) == ["complete"]
 
-    _ = send("truck-b2/v2", replacing(`"v1"`, `{"step":"withdrawal"}`))
-    expect forward_outline("truck-a")
+    _ = send("truck-b2/v2", replacing(["v1"], withdrawal))
+    expect forward_summary(trace_of("truck-a"))
       == ["incomplete", "cartons_in_doubt c1 c2", "overdrawn_batches B"]
   })
 }
@@ -1458,13 +1296,13 @@ test "shipments are sorted by the bytes of their customers" {
 
 test "a repeat may list its batches in another order, but not its additions" {
   with_two_trucks(() => {
-    (pepper, garlic) = (`{"ingredient":"chili","grams":60}`, `{"ingredient":"garlic","grams":40}`)
+    (pepper, garlic) = (addition("chili", none, 60), addition("garlic", none, 40))
     mix = step("seasoning", "A=500 B=500", "M=1100")
-    expect send("s1/v1", adding("{pepper},{garlic}", mix)).status() == 201
+    expect send("s1/v1", adding([pepper, garlic], mix)).status() == 201
 
     swapped = step("seasoning", "B=500 A=500", "M=1100")
-    expect send("s1/v1", adding("{pepper},{garlic}", swapped)).status() == 200
-    refused = send("s1/v1", adding("{garlic},{pepper}", mix))
+    expect send("s1/v1", adding([pepper, garlic], swapped)).status() == 200
+    refused = send("s1/v1", adding([garlic, pepper], mix))
     expect refused.status() == 409 and refused.text_at("error") == "version_taken"
   })
 }
@@ -1486,7 +1324,7 @@ test "a page has 50 items, unless it's given a limit from 1 to 200" {
   with_two_trucks(() => {
     sources = List.filled_by(60, i => "unmade-{i}=1").join(" ")
     _ = send("p/v1", step("packing", sources, "c1=60"))
-    for i in 0..57 { _ = send("w{i}/v1", `{"step":"withdrawal"}`) }
+    for i in 0..57 { _ = send("w{i}/v1", withdrawal) }
 
     for (path, size) in [("/sheet", "versions.size"), ("/flags", "flags.size")] {
       first = get(path)
