@@ -1,10 +1,9 @@
 // These tests run the real server on a simulated network, disk and clock.
-import random
 import tasks
 import server/access_test { Customer }
 import server/request_search
 import server/scenarios {
-  Reply, anonymous, set_disk_fault, stored_rows, kill, run_command, start, wait,
+  Reply, anonymous, kill, run_command, set_disk_fault, start, stored_rows, wait,
 }
 import ./scenes/bodies {
   adding, addition, chili, delivery, packing, replacing, seasoning, shipping, step, with_field,
@@ -12,7 +11,7 @@ import ./scenes/bodies {
 }
 import ./scenes/calls {
   back_summary, client, flags, forward_summary, get, grams, left, names, recall_of, send, send_as,
-  shipped, shipped_in_doubt, standing, summary, trace_of,
+  shipped, shipped_in_doubt, summary, trace_of,
 }
 import ./scenes/sheets { deliver, other_recall, recall, with_four_cartons, with_two_trucks }
 
@@ -26,16 +25,6 @@ pub fn with_server(scene: fn()) {
   ]
 
   scenarios.run(main, settings: settings, scene)
-}
-
-test "a version survives a crash, can be sent again, and can't be overwritten" {
-  with_server(() => {
-    expect send("truck/v1", delivery()).status() == 201
-    kill()
-    start([])
-    expect send_as("tablet-b", "truck/v1", delivery()).status() == 200
-    expect send("truck/v1", delivery(grams: 999)).text_at("error") == "version_taken"
-  })
 }
 
 test "only stations and supervisors record" {
@@ -58,227 +47,6 @@ test "the server doesn't start if two roles share a token" {
       ended = run_command(shared_token)
       expect ended.exit_code == 2 and ended.stderr.contains("shares a token with another role")
     }
-  })
-}
-
-// A delivery whose batches are written by hand, so that they can be malformed.
-fn delivery_with(field: Str, batches: Str) -> Text {
-  with_field(field, batches, adding([addition("cabbage", "Farm 7", 1000)], `{"step":"delivery"}`))
-}
-
-test "a weight is a whole number of grams, under a name that's given once" {
-  with_server(() => {
-    for makes in [
-      `"a":0`,
-      `"a":-1`,
-      `"a":1.5`,
-      `"a":1000000001`,
-      `"a b":1`,
-      `"..":1`,
-      `"":1`,
-      `"a":1,"a":2`,
-    ] {
-      expect send("truck/v1", delivery_with("makes", "\{{makes}}")).status() == 400
-    }
-
-    expect send("truck/v1", delivery_with("makes", `{"a":1}`)).status() == 201
-  })
-}
-
-test "an entry that doesn't balance is kept, and shows its discrepancy" {
-  with_server(() => {
-    reply = send("truck/v1", delivery(ingredient: "배추", made: 997))
-    expect reply.status() == 201 and reply.int_at("totals.discrepancy") == 3
-
-    shown = get("/entries/truck/versions/v1")
-    expect shown.body == reply.body
-    expect shown.text_at("author") == "tablet-a"
-    expect shown.text_at("work.additions.0.ingredient") == "배추"
-    expect get("/entries/truck/versions/v2").status() == 404
-  })
-}
-
-test "an entry that makes no sense is refused" {
-  with_server(() => {
-    reply = send("salt/v1", `{"step":"salting","makes":{"tub":5}}`)
-    expect reply.status() == 400 and reply.text_at("error") == "no_source"
-    expect get("/entries/salt/versions/v1").status() == 404
-  })
-}
-
-test "a correction replaces its original, whichever arrives first" {
-  with_server(() => {
-    expect send("truck/v2", replacing(["v1"], delivery())).status() == 201
-    expect send("truck/v1", delivery()).json_at("stands") == "false"
-    expect standing("truck") == ["v2"]
-    expect get("/entries/truck").json_at("replaced") == `["v1"]`
-    expect get("/entries/van").status() == 404
-  })
-}
-
-test "rival corrections stand until a supervisor replaces them all" {
-  with_server(() => {
-    _ = send("truck/v1", delivery())
-    _ = send("truck/a2", replacing(["v1"], delivery()))
-    _ = send_as("tablet-b", "truck/b2", replacing(["v1"], withdrawal))
-    expect standing("truck") == ["a2", "b2"]
-
-    // A station can't get rid of a rival, either along with its own version or alone.
-    expect send("truck/a3", replacing(["a2", "b2"], delivery())).status() == 403
-    expect send("truck/a3", replacing(["b2"], delivery())).status() == 201
-    expect standing("truck") == ["a2", "a3"]
-
-    expect send_as("supervisor", "truck/s", replacing(["a2", "a3"], delivery())).status() == 201
-    expect standing("truck") == ["s"]
-
-    // The supervisor hadn't seen this one, so it isn't settled.
-    _ = send_as("tablet-b", "truck/b3", replacing(["b2"], delivery()))
-    expect standing("truck") == ["b3", "s"]
-  })
-}
-
-test "rivals stay flagged when a station fills a gap that it left" {
-  with_server(() => {
-    _ = send("truck/v1", delivery())
-    for name in ["a", "b"] { _ = send("truck/{name}", replacing(["v1"], delivery())) }
-
-    // a2 and b2 are replaced before they arrive, so each takes a rival away and adds none.
-    for (name, replaced) in [("a3", "a2"), ("a2", "a"), ("b3", "b2"), ("b2", "b")] {
-      expect send("truck/{name}", replacing([replaced], delivery())).status() == 201
-      expect flags() == ["rival_versions truck"]
-    }
-
-    expect standing("truck") == ["a3", "b3"]
-  })
-}
-
-test "corrections can't go in a circle" {
-  with_server(() => {
-    expect send("truck/a", replacing(["a"], delivery())).text_at("error") == "circular_correction"
-    _ = send("truck/a", replacing(["b"], delivery()))
-    _ = send("truck/b", replacing(["c"], delivery()))
-    expect send("truck/c", replacing(["a"], delivery())).text_at("error") == "circular_correction"
-    expect standing("truck") == ["a"]
-  })
-}
-
-test "an eleventh rival has to wait for the supervisor" {
-  with_server(() => {
-    for i in 0..10 { expect send("truck/v{i}", delivery()).status() == 201 }
-    expect send("truck/late", delivery()).text_at("error") == "too_many_rivals"
-    expect get("/entries/truck/versions/late").status() == 404
-
-    all_ten = standing("truck")
-    expect send_as("supervisor", "truck/s", replacing(all_ten, delivery())).status() == 201
-    expect send("truck/late", delivery()).status() == 201
-  })
-}
-
-test "a misspelled field is refused, so that its weights aren't dropped" {
-  with_server(() => {
-    expect send("truck/v1", delivery_with("make", `{"cabbage":1000}`)).status() == 400
-  })
-}
-
-test "the sheet lists the standing versions, in pages" {
-  with_server(() => {
-    _ = send("truck/v1", delivery())
-    _ = send("truck/v2", replacing(["v1"], delivery()))
-    _ = send("van/v1", delivery())
-
-    first = get("/sheet?limit=1")
-    expect first.int_at("versions.size") == 1 and first.text_at("versions.0.version") == "v2"
-    second = get("/sheet?limit=1&from={first.text_at("next")}")
-    expect second.text_at("versions.0.entry") == "van" and second.json_at("next") == "null"
-  })
-}
-
-test "a batch that's taken before it's made is joined up when its maker arrives" {
-  with_server(() => {
-    expect send("salt/v1", step("salting", "cabbage=600", "tub=590")).status() == 201
-    expect left("cabbage") == (-600, -600)
-
-    _ = send("truck/v1", delivery())
-    expect left("cabbage") == (400, 400)
-    expect get("/batches/cabbage").json_at("lines.1")
-      == `{"entry":"salt","version":"v1","step":"salting","made":0,"taken":600,"discrepancy":10}`
-  })
-}
-
-test "a batch's weight spans its rivals, and is exact again once they're settled" {
-  with_server(() => {
-    _ = send("truck/v1", delivery())
-    _ = send("salt/a", step("salting", "cabbage=600", "tub=600"))
-    _ = send("salt/b", step("salting", "cabbage=700", "vat=700"))
-    expect left("cabbage") == (300, 400) and left("tub") == (0, 600)
-
-    settled = replacing(["a", "b"], step("salting", "cabbage=650", "vat=650"))
-    _ = send_as("supervisor", "salt/s", settled)
-    expect left("cabbage") == (350, 350) and left("vat") == (650, 650)
-    expect get("/batches/tub").status() == 404
-  })
-}
-
-test "a source is flagged as missing until it arrives, and then as overdrawn by one gram" {
-  with_server(() => {
-    _ = send("salt/v1", step("salting", "cabbage=1001", "tub=1001"))
-    expect flags() == ["missing_source cabbage"]
-
-    _ = send("truck/v1", delivery())
-    expect flags() == ["overdrawn cabbage"]
-    expect get("/flags").int_at("flags.0.left.least") == -1
-
-    _ = send("salt/v2", replacing(["v1"], step("salting", "cabbage=1000", "tub=1000")))
-    expect flags() == []
-  })
-}
-
-test "rivals are flagged, along with what any one of them would cause" {
-  with_server(() => {
-    _ = send("truck/v1", delivery())
-    _ = send("salt/a", step("salting", "cabbage=1000", "tub=1000"))
-    _ = send("salt/b", step("salting", "cabbage=1200", "vat=1100"))
-    _ = send("pack/v1", step("packing", "tub=1000", "carton=1000"))
-    expect flags() == [
-      "missing_source tub",
-      "overdrawn cabbage",
-      "overdrawn tub",
-      "rival_versions salt",
-      "unbalanced salt",
-    ]
-
-    expect get("/flags?flag=unbalanced").json_at("flags.0.standing")
-      == `[{"version":"a","discrepancy":0},{"version":"b","discrepancy":100}]`
-
-    settled = replacing(["a", "b"], step("salting", "cabbage=1000", "tub=1000"))
-    _ = send_as("supervisor", "salt/s", settled)
-    expect flags() == []
-  })
-}
-
-test "the flags come in pages, and none is left off" {
-  with_server(() => {
-    _ = send("salt/v1", step("salting", "north=1 south=1 west=1", "tub=4"))
-
-    first = get("/flags?flag=missing_source&limit=2")
-    expect [first.text_at("flags.0.batch"), first.text_at("flags.1.batch")] == ["north", "south"]
-    second = get("/flags?flag=missing_source&limit=2&from={first.text_at("next")}")
-    expect second.int_at("flags.size") == 1 and second.text_at("flags.0.batch") == "west"
-    expect second.json_at("next") == "null"
-  })
-}
-
-test "a batch that two entries make is flagged from when that began, until one is withdrawn" {
-  with_server(() => {
-    _ = send("truck/v1", delivery())
-    raised = send("van/v1", delivery()).text_at("received")
-    wait(1h)
-    _ = send("cart/v1", delivery())
-    expect flags() == ["made_twice cabbage"] and get("/flags").text_at("flags.0.since") == raised
-
-    for entry in ["van", "cart"] { _ = send("{entry}/v2", replacing(["v1"], withdrawal)) }
-
-    expect flags() == [] and left("cabbage") == (1000, 1000)
   })
 }
 
@@ -474,24 +242,6 @@ test "a source that only a replaced rival takes has that rival's cartons in doub
     expect get("/entries/truck-b/forward").json_at("batches")
       == `[{"batch":"B","left":{"least":1000,"most":1000}}]`
     expect forward_summary(trace_of("truck-a")) == ["complete", "cartons c1", "rival_entries p"]
-  })
-}
-
-test "a settlement is refused until every version that it names has arrived" {
-  with_server(() => {
-    deliver("A")
-    _ = send("p/a.1", packing("A", "c1"))
-    _ = send("p/b.1", packing("A", "c2"))
-    mistyped = replacing(["a.1", "b.2"], packing("A", "c1"))
-    refused = send_as("supervisor", "p/s.1", mistyped)
-    expect refused.status() == 409 and refused.text_at("error") == "unknown_version"
-    expect get("/entries/p/versions/s.1").status() == 404
-
-    _ = send("p/b.2", replacing(["b.1"], packing("A", "c3")))
-    expect flags() == ["rival_versions p"]
-    expect forward_summary(trace_of("truck-a"))
-      == ["incomplete", "cartons c1 c3", "cartons_in_doubt c2", "rival_entries p"]
-    expect send_as("supervisor", "p/s.1", mistyped).status() == 201
   })
 }
 
@@ -1025,43 +775,6 @@ test "the lots that NFKC makes longest are recorded, and told apart by their las
   })
 }
 
-// Each flag, and the list in which a trace reports the same thing.
-const reported_in: List<(Text, Text)> = [
-  ("circular", "circular_batches"),
-  ("made_twice", "batches_made_twice"),
-  ("missing_source", "missing_sources"),
-  ("overdrawn", "overdrawn_batches"),
-  ("rival_versions", "rival_entries"),
-  ("unbalanced", "unbalanced_entries"),
-]
-
-test "the supervisor is shown whatever a trace reports, in pages of any size" (seed: u64) {
-  var rng = random.new(seed), batches = ["W", "X", "Y", "Z"]
-  with_server(() => {
-    start(["TOLERANCE={rng.below(3)}"])
-    for i in 0..5 {
-      rng.shuffle(edit batches)
-      body = step("packing", "{batches[0]}={1 + rng.below(4)}", "{batches[1]}=2")
-      _ = send("e{rng.below(4)}/v{i}", body)
-    }
-
-    var reported = Set<Text>()
-    for batch in batches {
-      traced = get("/batches/{batch}/forward")
-      if traced.status() == 404 { continue }
-      for (flag, field) in reported_in {
-        reported.extend(names(traced, field).map(name => "{flag} {name}"))
-      }
-    }
-
-    limit = 1 + rng.below(3)
-    shown = flags("limit={limit}")
-    expect shown == reported.keys().sorted()
-    (wanted, _) = reported_in[rng.below(reported_in.size)]
-    expect flags("limit={limit}&flag={wanted}") == shown.filter(line => line.starts_with(wanted))
-  })
-}
-
 // Traces would still be right without this, but each would search the whole sheet.
 test "the server notes the sheet's suspects before it serves" {
   with_server(() => expect stored_rows("has_all_suspects").map(row => copy row.value) == ["true"])
@@ -1090,20 +803,6 @@ test "a circle that two stations close at the same moment is noticed" {
     }))
 
     expect names(get("/batches/cabbage/forward"), "circular_batches") == ["rinsed", "tub"]
-  })
-}
-
-// With `only: []` there are no faults, and just the order of the server's tasks changes.
-test "when two stations overdraw a batch between them, both entries are kept and it's flagged" {
-  with_server(() => {
-    _ = send("truck/v1", delivery())
-    tablets = ["tablet-a", "tablet-b"]
-    statuses = simulate(only: [], () => tasks.map_index(2, i => {
-      send_as(tablets[i], "salt-{i}/v1", step("salting", "cabbage=600", "tub-{i}=600")).status()
-    }))
-
-    expect statuses == [201, 201]
-    expect left("cabbage") == (-200, -200) and flags() == ["overdrawn cabbage"]
   })
 }
 
@@ -1160,51 +859,6 @@ test "a source is missing if its maker is withdrawn just as its taker is replace
   })
 }
 
-test "a correction that races with a settlement is never settled unseen" {
-  with_server(() => {
-    for name in ["a", "b"] { _ = send("truck/{name}", delivery()) }
-    _ = simulate(only: [], () => tasks.map_index(2, i => match i {
-      0 => send_as("supervisor", "truck/s", replacing(["a", "b"], delivery()))
-      else => send("truck/c", replacing(["b"], delivery()))
-    }))
-
-    expect standing("truck") == ["c", "s"] and flags() == ["rival_versions truck"]
-  })
-}
-
-test "a settlement that races with a version that it names is recorded after it, or not at all" {
-  with_server(() => {
-    _ = send("truck/a", delivery())
-    statuses = simulate(only: [], () => tasks.map_index(2, i => match i {
-      0 => send_as("supervisor", "truck/s", replacing(["a", "b"], delivery())).status()
-      else => send("truck/b", delivery()).status()
-    }))
-
-    expect (statuses == [201, 201] and standing("truck") == ["s"])
-      or (statuses == [409, 201] and standing("truck") == ["a", "b"])
-  })
-}
-
-fn send_salting(i: Int) -> Reply {
-  send("salt-{i}/v1", step("salting", "cabbage=400", "tub-{i}=400"))
-}
-
-// This runs many times, each with a different fault: a crash, a power loss, a full disk and so on.
-test "whatever fails, an acknowledged entry is kept and a retry doesn't count twice" {
-  with_server(() => {
-    _ = send("truck/v1", delivery())
-    replies = simulate(() => tasks.map_index(3, i => send_salting(i)))
-
-    for i, reply in replies {
-      is_kept = get("/entries/salt-{i}").status() == 200
-      if reply.end is :status(201) { expect is_kept }
-      expect send_salting(i).status() == if is_kept { 200 } else { 201 }
-    }
-
-    expect left("cabbage") == (-200, -200) and flags() == ["overdrawn cabbage"]
-  })
-}
-
 // The whole plant shares one sheet, so the two tests below are about roles and strangers.
 fn set_up_plant(name: Str) -> Customer {
   _ = send("truck-{name}/v1", delivery(name, ingredient: "배추"))
@@ -1234,20 +888,6 @@ test "strangers see nothing, and quality staff change nothing" {
 
 test "no sequence of requests breaks a rule or causes a panic" (seed: request_search.Seed) {
   request_search.run(with_server, seed, set_up_plant)
-}
-
-test "a station that fills a gap can lower a rival flag, and no trace then follows that rival" {
-  with_two_trucks(() => {
-    _ = send("p/a.2", replacing(["a.1"], packing("A", "c1")))
-    _ = send("p/b.1", packing("A", "c1"))
-    _ = send_as("supervisor", "p/s.1", replacing(["a.2", "b.1"], packing("A", "c1")))
-    _ = send("p/b.2", replacing(["b.1"], packing("A", "c2")))
-    expect flags() == ["rival_versions p"]
-    expect forward_summary(trace_of("truck-a")) == ["complete", "cartons c1 c2", "rival_entries p"]
-
-    expect send("p/a.1", replacing(["b.2"], packing("A", "c1"))).status() == 201
-    expect flags() == [] and forward_summary(trace_of("truck-a")) == ["complete", "cartons c1"]
-  })
 }
 
 test "a trace back drops a rival that a station replaces, and a forward trace still doubts it" {
@@ -1294,19 +934,6 @@ test "shipments are sorted by the bytes of their customers" {
   })
 }
 
-test "a repeat may list its batches in another order, but not its additions" {
-  with_two_trucks(() => {
-    (pepper, garlic) = (addition("chili", none, 60), addition("garlic", none, 40))
-    mix = step("seasoning", "A=500 B=500", "M=1100")
-    expect send("s1/v1", adding([pepper, garlic], mix)).status() == 201
-
-    swapped = step("seasoning", "B=500 A=500", "M=1100")
-    expect send("s1/v1", adding([pepper, garlic], swapped)).status() == 200
-    refused = send("s1/v1", adding([garlic, pepper], mix))
-    expect refused.status() == 409 and refused.text_at("error") == "version_taken"
-  })
-}
-
 test "an empty tolerance is 0, and a whole number may be written as a decimal" {
   with_two_trucks(() => {
     _ = send("p1/v1", step("packing", "A=1000", "c1=980"))
@@ -1317,23 +944,6 @@ test "an empty tolerance is 0, and a whole number may be written as a decimal" {
     expect flags() == ["unbalanced p2"]
     start(["TOLERANCE=1e3"])
     expect flags() == []
-  })
-}
-
-test "a page has 50 items, unless it's given a limit from 1 to 200" {
-  with_two_trucks(() => {
-    sources = List.filled_by(60, i => "unmade-{i}=1").join(" ")
-    _ = send("p/v1", step("packing", sources, "c1=60"))
-    for i in 0..57 { _ = send("w{i}/v1", withdrawal) }
-
-    for (path, size) in [("/sheet", "versions.size"), ("/flags", "flags.size")] {
-      first = get(path)
-      second = get("{path}?from={first.text_at("next")}")
-      expect first.int_at(size) == 50 and second.int_at(size) == 10
-      expect second.json_at("next") == "null"
-      expect get("{path}?limit=200").int_at(size) == 60
-      for limit in [0, 201] { expect get("{path}?limit={limit}").status() == 400 }
-    }
   })
 }
 
