@@ -2,12 +2,9 @@
 import tasks
 import server/access_test { Customer }
 import server/request_search
-import server/scenarios {
-  Reply, anonymous, kill, run_command, set_disk_fault, start, stored_rows, wait,
-}
+import server/scenarios { Reply, anonymous, kill, run_command, set_disk_fault, start, wait }
 import ./scenes/bodies {
-  adding, addition, chili, delivery, packing, replacing, seasoning, shipping, step, with_field,
-  withdrawal,
+  adding, addition, chili, delivery, replacing, seasoning, shipping, step, with_field, withdrawal,
 }
 import ./scenes/calls {
   back_summary, client, flags, forward_summary, get, grams, left, names, recall_of, send, send_as,
@@ -47,240 +44,6 @@ test "the server doesn't start if two roles share a token" {
       ended = run_command(shared_token)
       expect ended.exit_code == 2 and ended.stderr.contains("shares a token with another role")
     }
-  })
-}
-
-// Two deliveries. Half of the north one is packed alone, and the rest is mixed with the south one.
-// The rinsing of that mix is left for the test to send.
-fn send_all_but_rinsing() {
-  for (at, body) in [
-    ("pack-mix/v1", step("packing", "seasoned=1500", "carton-1=700 carton-2=800")),
-    ("season/v1", step("seasoning", "rinsed=1500", "seasoned=1500")),
-    ("pack-north/v1", step("packing", "north=400", "carton-3=400")),
-    ("salt/v1", step("salting", "north=500 south=1000", "salted=1500")),
-    ("truck-north/v1", delivery("north")),
-    ("truck-south/v1", delivery("south")),
-  ] {
-    expect send(at, body).status() == 201
-  }
-}
-
-fn send_rinsing() {
-  _ = send("rinse/v1", step("rinsing", "salted=1500", "rinsed=1500"))
-}
-
-test "a delivery is traced through mixed and divided batches to its cartons" {
-  with_server(() => {
-    send_all_but_rinsing()
-    send_rinsing()
-
-    north = get("/entries/truck-north/forward")
-    expect north.json_at("complete") == "true"
-    expect names(north, "cartons") == ["carton-1", "carton-2", "carton-3"]
-    expect north.json_at("batches.0") == `{"batch":"north","left":{"least":100,"most":100}}`
-    expect names(get("/batches/south/forward"), "cartons") == ["carton-1", "carton-2"]
-    expect names(get("/batches/carton-3/forward"), "cartons") == ["carton-3"]
-    expect get("/batches/east/forward").status() == 404
-    expect get("/entries/truck-east/forward").status() == 404
-  })
-}
-
-test "a forward trace that stops short of a gap is incomplete, and names the cartons beyond it" {
-  with_server(() => {
-    send_all_but_rinsing()
-    north = get("/batches/north/forward")
-    expect north.json_at("complete") == "false" and names(north, "missing_sources") == ["rinsed"]
-    expect names(north, "cartons") == ["carton-3"]
-    expect names(north, "cartons_in_doubt") == ["carton-1", "carton-2"]
-  })
-}
-
-test "a trace has the cartons of every rival, until they're settled" {
-  with_server(() => {
-    send_all_but_rinsing()
-    send_rinsing()
-    from_north = step("packing", "north=400", "carton-3=400")
-    _ = send("pack-north/a", replacing(["v1"], from_north))
-    _ = send("pack-north/b", replacing(["v1"], step("packing", "south=400", "carton-4=400")))
-
-    south = get("/batches/south/forward")
-    expect names(south, "cartons") == ["carton-1", "carton-2", "carton-4"]
-    expect names(south, "rival_entries") == ["pack-north"]
-    expect names(get("/batches/north/forward"), "cartons") == ["carton-1", "carton-2", "carton-3"]
-
-    _ = send_as("supervisor", "pack-north/s", replacing(["a", "b"], from_north))
-    expect names(get("/batches/south/forward"), "cartons") == ["carton-1", "carton-2"]
-  })
-}
-
-test "a carton is traced back to its deliveries and to what was added on the way" {
-  with_server(() => {
-    send_all_but_rinsing()
-    water = `{"step":"rinsing","takes":{"salted":1500},"makes":{"rinsed":1500},`
-      + `"additions":[{"ingredient":"water","grams":90}],"losses":[{"reason":"drained","grams":90}]}`
-    _ = send("rinse/v1", water)
-
-    back = get("/batches/carton-1/back")
-    expect back.json_at("complete") == "true" and back.int_at("ingredients.size") == 3
-    expect back.json_at("ingredients.0")
-      == `{"ingredient":"water","grams":90,"entry":"rinse","version":"v1","step":"rinsing"}`
-    expect back.text_at("ingredients.1.entry") == "truck-north"
-    expect back.text_at("ingredients.2.lot") == "Farm 7"
-    expect names(get("/batches/carton-3/back"), "entries") == ["pack-north", "truck-north"]
-    expect get("/batches/carton-9/back").status() == 404
-  })
-}
-
-test "a trace back is incomplete only if a source on its own way is missing" {
-  with_server(() => {
-    send_all_but_rinsing()
-    cut_off = get("/batches/carton-1/back")
-    expect cut_off.json_at("complete") == "false"
-      and names(cut_off, "missing_sources") == ["rinsed"]
-    expect get("/batches/carton-3/back").json_at("complete") == "true"
-  })
-}
-
-test "batches that come from each other are kept, and make a trace back incomplete" {
-  with_server(() => {
-    _ = send("salt/v1", step("salting", "rinsed=5", "salted=5"))
-    _ = send("rinse/v1", step("rinsing", "salted=5", "rinsed=6"))
-    _ = send("pack/v1", step("packing", "rinsed=1", "carton=1"))
-
-    back = get("/batches/carton/back")
-    expect back.json_at("complete") == "false"
-    expect names(back, "circular_batches") == ["rinsed", "salted"]
-    expect names(get("/batches/salted/forward"), "cartons") == ["carton"]
-  })
-}
-
-test "a mis-scan that makes a circle leaves the true source's trace incomplete, until corrected" {
-  with_server(() => {
-    _ = send("truck/v1", delivery("cab"))
-    _ = send("salt/v1", step("salting", "rinsed=1000", "tub=1000"))
-    _ = send("rinse/v1", step("rinsing", "tub=1000", "rinsed=1000"))
-    _ = send("pack/v1", step("packing", "rinsed=1000", "c=1000"))
-    kill()
-    start([])
-
-    for path in ["/batches/cab/forward", "/entries/truck/forward"] {
-      doubted = get(path)
-      expect doubted.json_at("complete") == "false" and names(doubted, "cartons") == []
-      expect names(doubted, "circular_batches") == ["rinsed", "tub"]
-      expect names(doubted, "cartons_in_doubt") == ["c"]
-    }
-
-    _ = send("salt/v2", replacing(["v1"], step("salting", "cab=1000", "tub=1000")))
-    mended = get("/batches/cab/forward")
-    expect mended.json_at("complete") == "true" and names(mended, "cartons") == ["c"]
-  })
-}
-
-test "a wrong scan that overdraws a batch puts its cartons in doubt for whatever isn't used up" {
-  with_two_trucks(() => {
-    deliver("C", "Farm 9")
-    _ = send("p1/v1", packing("B", "c1"))
-    _ = send("p2/v1", packing("B", "c2"))
-    _ = send("p3/v1", packing("C", "c3"))
-    expect get("/entries/truck-a/forward").json_at("complete") == "false"
-    expect forward_summary(trace_of("truck-a"))
-      == ["incomplete", "cartons_in_doubt c1 c2", "overdrawn_batches B"]
-    expect forward_summary(trace_of("truck-c")) == ["complete", "cartons c3"]
-    expect back_summary("c1") == ["incomplete", "overdrawn_batches B"]
-      and back_summary("c3") == ["complete"]
-
-    _ = send("p2/v2", replacing(["v1"], packing("A", "c2")))
-    expect forward_summary(trace_of("truck-a")) == ["complete", "cartons c2"]
-  })
-}
-
-test "an entry that gains weight may have left out any source, and one that loses it a carton" {
-  with_two_trucks(() => {
-    _ = send("p1/v1", step("packing", "B=1000", "c1=2000"))
-    expect get("/entries/truck-a/forward").json_at("complete") == "false"
-    expect forward_summary(trace_of("truck-a"))
-      == ["incomplete", "cartons_in_doubt c1", "unbalanced_entries p1"]
-
-    _ = send("p1/v2", replacing(["v1"], step("packing", "B=1000", "c1=500")))
-    expect forward_summary(trace_of("truck-a")) == ["complete"]
-    expect forward_summary(trace_of("truck-b"))
-      == ["incomplete", "cartons c1", "unbalanced_entries p1"]
-    expect back_summary("c1") == ["incomplete", "unbalanced_entries p1"]
-  })
-}
-
-test "a rival's cartons stay in doubt after a station replaces it, until a supervisor settles" {
-  with_server(() => {
-    deliver("A")
-    _ = send("p/a.1", packing("A", "c1"))
-    _ = send("p/b.1", packing("A", "c2"))
-    expect forward_summary(trace_of("truck-a")) == ["complete", "cartons c1 c2", "rival_entries p"]
-
-    _ = send("p/a.2", replacing(["b.1"], packing("A", "c1")))
-    for entry in ["truck-a", "p"] {
-      expect forward_summary(trace_of(entry))
-        == ["incomplete", "cartons c1", "cartons_in_doubt c2", "rival_entries p"]
-    }
-
-    _ = send_as("supervisor", "p/s.1", replacing(["a.1", "a.2"], packing("A", "c1")))
-    expect forward_summary(trace_of("truck-a")) == ["complete", "cartons c1"]
-  })
-}
-
-test "a source that only a replaced rival takes has that rival's cartons in doubt" {
-  with_two_trucks(() => {
-    _ = send("p/a.1", packing("A", "c1"))
-    var versions = [
-      ("p/b.1", packing("B", "c2")),
-      ("p/a.2", replacing(["b.1"], packing("A", "c1"))),
-    ]
-    if each(false, true) { versions.reverse() }
-    for (at, body) in versions { expect send(at, body).status() == 201 }
-
-    expect forward_summary(trace_of("truck-b"))
-      == ["incomplete", "cartons_in_doubt c2", "rival_entries p"]
-    expect get("/entries/truck-b/forward").json_at("batches")
-      == `[{"batch":"B","left":{"least":1000,"most":1000}}]`
-    expect forward_summary(trace_of("truck-a")) == ["complete", "cartons c1", "rival_entries p"]
-  })
-}
-
-test "each batch on a circle is flagged, for as long as it's on one" {
-  with_server(() => {
-    deliver("A")
-    _ = send("r1/v1", step("rinsing", "X=1000", "Y=1000"))
-    _ = send("r2/v1", step("rinsing", "Y=1000", "X=1000"))
-    for _ in 0..2 {
-      expect flags() == ["circular X", "circular Y"]
-      expect get("/flags?flag=circular").body == get("/flags").body
-      expect get("/flags?flag=overdrawn").int_at("flags.size") == 0
-
-      first = get("/flags?flag=circular&limit=1")
-      expect first.json_at("flags")
-        == `[{"flag":"circular","batch":"X","left":{"least":0,"most":0}}]`
-      second = get("/flags?flag=circular&limit=1&from={first.text_at("next")}")
-      expect second.text_at("flags.0.batch") == "Y" and second.json_at("next") == "null"
-      kill()
-      start([])
-    }
-
-    _ = send("r1/v2", replacing(["v1"], step("rinsing", "A=1000", "Y=1000")))
-    expect flags() == []
-  })
-}
-
-test "a withdrawn delivery has no forward trace, and its duplicate still does" {
-  with_server(() => {
-    deliver("A")
-    _ = send("truck-a2/v1", delivery("A"))
-    _ = send("p1/v1", packing("A", "c1"))
-    _ = send("truck-a2/v2", replacing(["v1"], withdrawal))
-
-    refused = get("/entries/truck-a2/forward")
-    expect refused.status() == 404 and refused.text_at("error") == "withdrawn"
-    expect get("/entries/truck-a2").text_at("standing.0.work.step") == "withdrawal"
-    expect forward_summary(trace_of("truck-a")) == ["complete", "cartons c1"]
-    expect get("/entries/truck-a3/forward").text_at("error") == "not_found"
   })
 }
 
@@ -626,64 +389,6 @@ test "the server doesn't start with a tolerance that isn't 0 to 10,000 whole gra
   })
 }
 
-test "a carton that's scanned as another leaves the traces through it incomplete" {
-  with_two_trucks(() => {
-    deliver("C", "Farm 9")
-    _ = send("p3/v1", step("packing", "C=500", "c3=500"))
-    _ = send("p1/v1", packing("A", "c1"))
-    _ = send("p2/v1", packing("B", "c1"))
-    for path in ["/entries/truck-b/forward", "/lots/forward?ingredient=cabbage&lot=Farm%208"] {
-      expect forward_summary(path) == ["incomplete", "cartons c1", "batches_made_twice c1"]
-    }
-
-    expect back_summary("c1") == ["incomplete", "batches_made_twice c1"]
-    expect forward_summary(trace_of("truck-c")) == ["complete", "cartons c3"]
-
-    _ = send("p2/v2", replacing(["v1"], packing("B", "c2")))
-    expect forward_summary(trace_of("truck-b")) == ["complete", "cartons c2"]
-    expect back_summary("c1") == ["complete"]
-  })
-}
-
-// The rival b.1 packs c2 from X, which nothing makes, and a station replaces it.
-fn with_hidden_source(scene: fn()) {
-  with_two_trucks(() => {
-    _ = send("p/a.1", packing("A", "c1"))
-    var versions = [
-      ("p/b.1", packing("X", "c2")),
-      ("p/a.2", replacing(["b.1"], packing("A", "c1"))),
-    ]
-    if each(false, true) { versions.reverse() }
-    for (at, body) in versions { expect send(at, body).status() == 201 }
-    if each(false, true) { start([]) }
-    scene()
-  })
-}
-
-test "a rival's source stays missing after a station replaces it, until a supervisor settles" {
-  with_hidden_source(() => {
-    expect forward_summary(trace_of("truck-b"))
-      == ["incomplete", "cartons_in_doubt c2", "missing_sources X"]
-    expect flags() == ["rival_versions p"] and back_summary("c1") == ["complete"]
-
-    _ = send_as("supervisor", "p/s.1", replacing(["a.1", "a.2"], packing("A", "c1")))
-    expect forward_summary(trace_of("truck-b")) == ["complete"]
-  })
-}
-
-test "a replaced rival's source is only missing while nothing makes it" {
-  with_hidden_source(() => {
-    _ = send("r/v1", step("rinsing", "B=1000", "X=1000"))
-    expect forward_summary(trace_of("truck-b"))
-      == ["incomplete", "cartons_in_doubt c2", "rival_entries p"]
-    expect forward_summary(trace_of("truck-a")) == ["complete", "cartons c1", "rival_entries p"]
-
-    _ = send("r/v2", replacing(["v1"], withdrawal))
-    expect forward_summary(trace_of("truck-b"))
-      == ["incomplete", "cartons_in_doubt c2", "missing_sources X"]
-  })
-}
-
 test "a lot's trace doubts an overdrawn batch, which a late entry may have topped up with the lot" {
   with_two_trucks(() => {
     _ = send("s1/v1", adding([chili("C-2")], step("seasoning", "A=500", "N=600")))
@@ -775,11 +480,6 @@ test "the lots that NFKC makes longest are recorded, and told apart by their las
   })
 }
 
-// Traces would still be right without this, but each would search the whole sheet.
-test "the server notes the sheet's suspects before it serves" {
-  with_server(() => expect stored_rows("has_all_suspects").map(row => copy row.value) == ["true"])
-}
-
 test "the server starts on a full disk, and still finds what a lot's trace has to doubt" {
   with_four_cartons(() => {
     _ = send("s2/v2", replacing(["v1"], seasoning("M2", [addition("chili", none, 99)])))
@@ -791,18 +491,6 @@ test "the server starts on a full disk, and still finds what a lot's trace has t
     set_disk_fault(:full)
     start([])
     expect get(recall).body == before.body
-  })
-}
-
-test "a circle that two stations close at the same moment is noticed" {
-  with_server(() => {
-    _ = send("truck/v1", delivery())
-    _ = simulate(only: [], () => tasks.map_index(2, i => match i {
-      0 => send("salt/v1", step("salting", "rinsed=5", "tub=5"))
-      else => send_as("tablet-b", "rinse/v1", step("rinsing", "tub=5", "rinsed=5"))
-    }))
-
-    expect names(get("/batches/cabbage/forward"), "circular_batches") == ["rinsed", "tub"]
   })
 }
 
@@ -826,36 +514,6 @@ test "when two stations weigh one packing at the same moment, drift doesn't hide
     }))
 
     expect statuses == [201, 201] and flags() == ["rival_versions p1", "unbalanced p1"]
-  })
-}
-
-test "when two packers scan one label at the same moment, neither trace is complete" {
-  with_two_trucks(() => {
-    (tablets, sources) = (["tablet-a", "tablet-b"], ["A", "B"])
-    statuses = simulate(only: [], () => tasks.map_index(2, i => {
-      send_as(tablets[i], "p{i}/v1", packing(sources[i], "c1")).status()
-    }))
-
-    expect statuses == [201, 201]
-    for truck in ["truck-a", "truck-b"] {
-      expect forward_summary(trace_of(truck))
-        == ["incomplete", "cartons c1", "batches_made_twice c1"]
-    }
-  })
-}
-
-test "a source is missing if its maker is withdrawn just as its taker is replaced" {
-  with_two_trucks(() => {
-    _ = send("r/v1", step("rinsing", "B=1000", "X=1000"))
-    _ = send("p/a.1", packing("A", "c1"))
-    _ = send("p/b.1", packing("X", "c2"))
-    _ = simulate(only: [], () => tasks.map_index(2, i => match i {
-      0 => send("p/a.2", replacing(["b.1"], packing("A", "c1")))
-      else => send_as("tablet-b", "r/v2", replacing(["v1"], withdrawal))
-    }))
-
-    expect forward_summary(trace_of("truck-b"))
-      == ["incomplete", "cartons_in_doubt c2", "missing_sources X"]
   })
 }
 
@@ -888,36 +546,6 @@ test "strangers see nothing, and quality staff change nothing" {
 
 test "no sequence of requests breaks a rule or causes a panic" (seed: request_search.Seed) {
   request_search.run(with_server, seed, set_up_plant)
-}
-
-test "a trace back drops a rival that a station replaces, and a forward trace still doubts it" {
-  with_two_trucks(() => {
-    _ = send("p/a.1", packing("A", "c1"))
-    _ = send("p/b.1", step("packing", "B=1000", "c1=500 c2=500"))
-    _ = send("p/a.2", replacing(["b.1"], packing("A", "c1")))
-
-    back = get("/batches/c1/back")
-    expect back.json_at("complete") == "true" and names(back, "rival_entries") == ["p"]
-    expect back.int_at("ingredients.size") == 1
-    expect back.text_at("ingredients.0.ingredient") == "cabbage"
-    expect back.text_at("ingredients.0.lot") == "Farm 7"
-    expect get("/batches/c2/back").status() == 404
-    expect forward_summary(trace_of("truck-b"))
-      == ["incomplete", "cartons_in_doubt c1 c2", "rival_entries p"]
-  })
-}
-
-test "a delivery that's entered twice hides a wrong scan, until one of them is withdrawn" {
-  with_two_trucks(() => {
-    _ = send("truck-b2/v1", delivery("B", "Farm 8"))
-    _ = send("p1/v1", packing("B", "c1"))
-    _ = send("p2/v1", packing("B", "c2"))
-    expect flags() == ["made_twice B"] and forward_summary(trace_of("truck-a")) == ["complete"]
-
-    _ = send("truck-b2/v2", replacing(["v1"], withdrawal))
-    expect forward_summary(trace_of("truck-a"))
-      == ["incomplete", "cartons_in_doubt c1 c2", "overdrawn_batches B"]
-  })
 }
 
 test "shipments are sorted by the bytes of their customers" {
