@@ -1,4 +1,4 @@
-// What the tests that call the code directly share.
+// What the tests that call the code directly share. Those of the whole server are in scenes/.
 import ./access { station_role }
 import ./recording
 import ./state { State, Version, VersionKey }
