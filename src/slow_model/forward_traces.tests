@@ -1,6 +1,9 @@
-// The slow model of a forward trace.
+// The slow model of a forward trace. Each field of the reply has a method of the same name, so that
+// it can be read against that field's rule in README.md.
 import /src/balance { Range }
-import /src/forward_trace
+import /src/certain { Stock }
+import /src/forward_trace { Forward }
+import /src/shipments { Shipment }
 import /src/work { Addition }
 import ./paths { cartons_from, descendants, is_circular, made_by, rivals_among, shipments_of }
 import ./sheets { batch_names, entry_names, Sent, spellings }
@@ -33,117 +36,207 @@ pub fn Start.batches_among(self, versions: [Sent]) -> List<Text> {
   if self is :batch(batch) { [copy batch] } else { made_by(@versions_among(versions)) }
 }
 
-// Standing versions lead to `reached`, and unsettled ones may lead on from `doubts`.
-fn expect_shipments(
-  forward: forward_trace.Forward,
-  sheet: [Sent],
-  reached: [Text],
-  doubts: [Text],
-) {
-  (versions, possible) = (standing(sheet), unsettled(sheet))
-  expect forward.shipments == shipments_of(versions, (_, batch) => reached.has(batch))
-  expect forward.shipments_in_doubt == shipments_of(possible, (sent, batch) => {
-    not (versions.has(sent) and reached.has(batch))
-      and doubts.any(doubt => descendants(possible, doubt).has(batch))
-  })
+// `ways` has each way of settling the rivals. `reached` has the batches that standing versions lead
+// to from the start, which include its cartons.
+data Model {
+  start: Start,
+  tolerance: Int,
+  standing: List<Sent>,
+  unsettled: List<Sent>,
+  ways: List<List<Sent>>,
+  reached: List<Text>,
+}
 
-  expect forward.grams_shipped == spread(settlements(sheet), way => {
+fn model_of(sheet: [Sent], take start: Start, tolerance: Int) -> Model {
+  versions = standing(sheet)
+  reached = led_to(versions, start.batches_among(versions))
+  Model {
+    start,
+    tolerance,
+    standing: versions,
+    unsettled: unsettled(sheet),
+    ways: settlements(sheet),
+    reached,
+  }
+}
+
+// The batches that hold some of any of these sources.
+fn led_to(versions: [Sent], sources: [Text]) -> List<Text> {
+  found = sources.flat_map(source => descendants(versions, source).keys())
+  batch_names.filter(batch => found.has(batch))
+}
+
+fn is_packed(versions: [Sent], batch: Str) -> Bool {
+  made(versions.filter(sent => sent.version.work.step is :packing), batch) > 0
+}
+
+pub fn expect_forward(found: Forward, sheet: [Sent], start: Start, tolerance: Int) {
+  model = model_of(sheet, start, tolerance)
+  expect_where_it_went(found, model)
+  expect_doubts(found, model)
+  expect_verdict(found)
+}
+
+fn expect_where_it_went(found: Forward, model: Model) {
+  expect found.cartons == model.cartons()
+  expect found.batches == model.batches()
+  expect found.shipments == model.shipments()
+  expect found.cartons_in_plant == model.cartons_in_plant()
+  expect found.grams_shipped == model.grams_shipped()
+  expect found.grams_in_plant == model.grams_in_plant()
+  expect found.entries == model.entries()
+  expect found.rival_entries == model.rival_entries()
+
+  // However the rivals are settled, it has the cartons.
+  for source in model.start.batches_among(model.standing) {
+    expect model.ways.all(way => cartons_from(way, source).all(carton => found.cartons.has(carton)))
+  }
+}
+
+fn expect_doubts(found: Forward, model: Model) {
+  expect found.missing_sources == model.missing_sources()
+  expect found.circular_batches == model.circular_batches()
+  expect found.overdrawn_batches == model.overdrawn_batches()
+  expect found.unbalanced_entries == model.unbalanced_entries()
+  expect found.batches_made_twice == model.batches_made_twice()
+  expect found.unlabelled_entries == model.unlabelled_entries()
+  expect found.cartons_in_doubt == model.cartons_in_doubt()
+  expect found.shipments_in_doubt == model.shipments_in_doubt()
+}
+
+// It's complete just when all the lists that `expect_doubts` checks are empty.
+fn expect_verdict(found: Forward) {
+  gaps = found.missing_sources + found.circular_batches
+  discrepancies = found.overdrawn_batches + found.unbalanced_entries + found.batches_made_twice
+  in_doubt = found.cartons_in_doubt + (found.unlabelled_entries else [])
+  expect found.complete
+    == ((gaps + discrepancies + in_doubt).is_empty() and found.shipments_in_doubt.is_empty())
+}
+
+fn Model.cartons(self) -> List<Text> { @reached.filter(batch => is_packed(@standing, batch)) }
+
+fn Model.batches(self) -> List<Stock> {
+  @reached
+    .filter(batch => not is_packed(@standing, batch))
+    .map(batch => Stock { batch, left: spread(@ways, way => made(way, batch) - taken(way, batch)) })
+}
+
+fn Model.shipments(self) -> List<Shipment> {
+  shipments_of(@standing, (_, batch) => @reached.has(batch))
+}
+
+fn Model.cartons_in_plant(self) -> List<Text> {
+  @cartons().filter(batch => @ways.any(way => made(way, batch) > taken(way, batch)))
+}
+
+fn Model.grams_shipped(self) -> Range {
+  spread(@ways, way => {
     shippings = way.filter(sent => sent.version.work.step is :shipping)
-    reached.sum(batch => taken(shippings, batch))
+    @reached.sum(batch => taken(shippings, batch))
   })
 }
 
-pub fn expect_forward(forward: forward_trace.Forward, sheet: [Sent], first: Start, tolerance: Int) {
-  (ways, versions, possible) = (settlements(sheet), standing(sheet), unsettled(sheet))
-  (starts, sources) = (first.batches_among(versions), first.batches_among(possible))
-  for start in starts {
-    expect ways.all(way => cartons_from(way, start).all(carton => forward.cartons.has(carton)))
-  }
+// A batch that's overdrawn counts as 0.
+fn Model.grams_in_plant(self) -> Range {
+  lefts = @reached.map(batch => spread(@ways, way => max(made(way, batch) - taken(way, batch), 0)))
+  Range { least: lefts.sum(left => left.least), most: lefts.sum(left => left.most) }
+}
 
-  reached =
-    batch_names.filter(batch => starts.any(start => descendants(versions, start).has(batch)))
-  expect forward.cartons
-    == reached.filter(batch => starts.any(start => cartons_from(versions, start).has(batch)))
-  expect forward.batches.map(stock => copy stock.batch)
-    == reached.filter(batch => not forward.cartons.has(batch))
-  for stock in forward.batches {
-    expect stock.left == spread(ways, way => made(way, stock.batch) - taken(way, stock.batch))
-  }
+fn Model.entries(self) -> List<Text> { @entries_met(@standing) }
 
-  entries = entry_names.filter(entry => {
-    rivals = versions.filter(sent => sent.entry == entry)
-    first.versions_among(rivals).size > 0 or reached.any(batch => taken(rivals, batch) > 0)
+fn Model.rival_entries(self) -> List<Text> { rivals_among(@standing, @entries_met(@unsettled)) }
+
+// The entries that it starts from, or that take what it leads to, going only by these versions.
+fn Model.entries_met(self, versions: [Sent]) -> List<Text> {
+  batches = led_to(versions, @start.batches_among(versions))
+  entry_names.filter(entry => {
+    own = versions.filter(sent => sent.entry == entry)
+    @start.versions_among(own).size > 0 or batches.any(batch => taken(own, batch) > 0)
   })
+}
 
-  met = entry_names.filter(entry => {
-    own = possible.filter(sent => sent.entry == entry)
-    first.versions_among(own).size > 0
-      or sources.any(source => descendants(possible, source).any(batch => taken(own, batch) > 0))
-  })
-
-  expect forward.entries == entries and forward.rival_entries == rivals_among(versions, met)
-
-  missing = batch_names.filter(
-    batch => taken(possible, batch) > 0 and ways.any(way => made(way, batch) == 0)
+// All on the sheet count, even if only a replaced, unsettled version takes them.
+fn Model.missing_sources(self) -> List<Text> {
+  batch_names.filter(
+    batch => taken(@unsettled, batch) > 0 and @ways.any(way => made(way, batch) == 0)
   )
-  circular = batch_names.filter(batch => is_circular(versions, batch))
-  gaps = missing + circular
-  expect forward.missing_sources == missing and forward.circular_batches == circular
+}
 
-  has_left = forward.batches.any(stock => stock.left.most > 0)
-  in_plant = forward.cartons.filter(batch => ways.any(way => made(way, batch) > taken(way, batch)))
-  lefts = reached.map(batch => spread(ways, way => max(made(way, batch) - taken(way, batch), 0)))
-  expect forward.cartons_in_plant == in_plant
-  expect forward.grams_in_plant
-    == Range { least: lefts.sum(left => left.least), most: lefts.sum(left => left.most) }
+fn Model.circular_batches(self) -> List<Text> {
+  batch_names.filter(batch => is_circular(@standing, batch))
+}
 
-  packings = versions.filter(sent => sent.version.work.step is :packing)
-  overdrawn = batch_names.filter(batch => {
-    may_be_misscanned = in_plant.size > 0 and made(packings, batch) > 0
-    is_overdrawn(ways, batch)
-      and (has_left or first is :lot(_, _) or may_be_misscanned or reached.has(batch))
+// Whether it doubts every overdrawn batch and gaining entry on the sheet.
+fn Model.doubts_whole_sheet(self) -> Bool {
+  @start is :lot(_, _) or @batches().any(stock => stock.left.most > 0)
+}
+
+fn Model.overdrawn_batches(self) -> List<Text> {
+  batch_names.filter(batch => is_overdrawn(@ways, batch)).filter(batch => {
+    @reached.has(batch)
+      or @doubts_whole_sheet()
+      or (is_packed(@standing, batch) and @cartons_in_plant().size > 0)
   })
+}
 
-  is_small = first is :lot(ingredient, lot) and possible.any(sent => {
+fn Model.unbalanced_entries(self) -> List<Text> {
+  (on_way, gaining) = (@entries(), @gaining_entries())
+  entry_names.filter(entry => {
+    gaining.has(entry) or (on_way.has(entry) and is_unbalanced(@standing, entry, @tolerance))
+  })
+}
+
+// The entries that it doubts for a gain, wherever they are.
+fn Model.gaining_entries(self) -> List<Text> {
+  if not @doubts_whole_sheet() { return [] }
+  allowed = if @drift_could_hide_lot() { 0 } else { @tolerance }
+  entry_names.filter(entry => @standing.any(sent => sent.entry == entry and gain(sent) > allowed))
+}
+
+fn Model.drift_could_hide_lot(self) -> Bool {
+  @start is :lot(ingredient, lot) and @unsettled.any(sent => {
     sent.version.work.additions.any(
-      added => is_lot(added, ingredient, lot) and added.grams <= 2 * tolerance
+      added => is_lot(added, ingredient, lot) and added.grams <= 2 * @tolerance
     )
   })
+}
 
-  gainers = entry_names.filter(entry => {
-    (has_left or first is :lot(_, _))
-      and versions.any(
-        sent => sent.entry == entry and gain(sent) > if is_small { 0 } else { tolerance }
-      )
+fn Model.batches_made_twice(self) -> List<Text> {
+  @reached.filter(batch => is_made_twice(@ways, batch))
+}
+
+// Only a lot's trace has this list.
+fn Model.unlabelled_entries(self) -> List<Text>? {
+  if @start is not :lot(_, _) { return none }
+  versions = @unlabelled_versions()
+  entry_names.filter(entry => versions.any(sent => sent.entry == entry))
+}
+
+fn Model.unlabelled_versions(self) -> List<Sent> {
+  :lot(ingredient, _) = @start else return []
+  @unsettled.filter(sent => {
+    sent.version.work.additions.any(
+      added => means(added.ingredient, ingredient) and added.lot is none
+    )
   })
+}
 
-  unbalanced = entry_names.filter(entry => {
-    gainers.has(entry) or (entries.has(entry) and is_unbalanced(versions, entry, tolerance))
+fn Model.cartons_in_doubt(self) -> List<Text> {
+  certain = @cartons()
+  @may_have_reached().filter(batch => is_packed(@unsettled, batch) and not certain.has(batch))
+}
+
+fn Model.shipments_in_doubt(self) -> List<Shipment> {
+  batches = @may_have_reached()
+  shipments_of(@unsettled, (sent, batch) => {
+    batches.has(batch) and not (@standing.has(sent) and @reached.has(batch))
   })
+}
 
-  made_twice = reached.filter(batch => is_made_twice(ways, batch))
-  expect forward.overdrawn_batches == overdrawn and forward.unbalanced_entries == unbalanced
-  expect forward.batches_made_twice == made_twice
-
-  unlabelled = possible.filter(sent => {
-    first is :lot(ingredient, _)
-      and sent.version.work.additions.any(
-        added => means(added.ingredient, ingredient) and added.lot is none
-      )
-  })
-
-  unlabelled_entries = entry_names.filter(entry => unlabelled.any(sent => sent.entry == entry))
-  expect (forward.unlabelled_entries is not none) == (first is :lot(_, _))
-  if forward.unlabelled_entries is some(listed) { expect listed == unlabelled_entries }
-
-  doubted = possible.filter(sent => gainers.has(sent.entry)) + unlabelled
-  doubts = sources + gaps + overdrawn + made_by(doubted)
-  expect forward.cartons_in_doubt == batch_names.filter(batch => {
-    not forward.cartons.has(batch) and doubts.any(doubt => cartons_from(possible, doubt).has(batch))
-  })
-
-  expect_shipments(forward, sheet, reached, doubts)
-  faults = gaps + overdrawn + made_twice + unbalanced + unlabelled_entries
-  expect forward.complete
-    == ((faults + forward.cartons_in_doubt).is_empty() and forward.shipments_in_doubt.is_empty())
+// The batches that unsettled versions lead to, from the start or from anything that it doubts.
+fn Model.may_have_reached(self) -> List<Text> {
+  gaining = @gaining_entries()
+  versions = @unsettled.filter(sent => gaining.has(sent.entry)) + @unlabelled_versions()
+  batches = @missing_sources() + @circular_batches() + @overdrawn_batches()
+  led_to(@unsettled, @start.batches_among(@unsettled) + batches + made_by(versions))
 }
