@@ -6,7 +6,7 @@
 // of its versions to arrive, so `record` notes the versions that may have closed one, and a trace
 // or the list of flags only searches from those.
 import graph
-import ./state { gains, State, VersionKey }
+import ./state { only_adds_version, State, VersionKey }
 import ./walking { is_closed, leads, next_stops, Stop, versions_among, walk, walk_within }
 import ./work { BatchId }
 

@@ -2,7 +2,7 @@
 // vanish.
 import graph
 import ./ledger { has_rivals }
-import ./state { gains, Replaced, replaces, stands, State, VersionKey, Versions }
+import ./state { only_adds_version, Replaced, replaces, stands, State, VersionKey, Versions }
 import ./work { EntryId, VersionId }
 
 part proofs/corrections
@@ -110,7 +110,7 @@ pub proof fn stations_never_settle(
 ) {
   require after.is_valid(), one.0 == other.0, one != other
   require stands(before.versions, one), stands(before.versions, other)
-  require has_no_gap(before.versions, one.0), gains_no_settlement(before.versions, after.versions)
+  require has_no_gap(before.versions, one.0), adds_no_settlement(before.versions, after.versions)
   claim after.has_flag(:rival_versions, one.0)
 
   recent = history_of(after.versions, one.0)
@@ -134,7 +134,7 @@ spec fn has_no_gap(versions: Versions, entry: EntryId) -> Bool {
   }
 }
 
-spec fn gains_no_settlement(before: Versions, after: Versions) -> Bool {
+spec fn adds_no_settlement(before: Versions, after: Versions) -> Bool {
   every key: VersionKey {
     if before.row(key) is none {
       is_no_settlement(after, key)

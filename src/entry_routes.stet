@@ -5,7 +5,7 @@ import json { Json }
 import server/http { Request, Response }
 import server/verbs { Verbs }
 import ./access { Reader, Recorder }
-import ./reading
+import ./reading { default_page_size, PageSize }
 import ./recording
 import ./state { database, Replaced, State, Version, VersionKey }
 import ./work { EntryId, Totals, VersionId, Work }
@@ -87,8 +87,7 @@ fn show_entry(_: Reader, request: Request, entry: EntryId) -> Response {
   })
 }
 
-type PageSize = Int where 1 <= it <= 200
-data Wanted is http.Query { from: Text = "", limit: PageSize = 50 }
+data Wanted is http.Query { from: Text = "", limit: PageSize = default_page_size }
 
 data SheetPage { versions: List<VersionView>, next: Text? }
 SheetPage is Json { writes_null = true }

@@ -8,7 +8,7 @@ import ./balance { Range }
 import ./circles
 import ./discrepancies
 import ./flags { Flag }
-import ./reading
+import ./reading { default_page_size, PageSize }
 import ./state { FlagKey, State }
 import ./walking { batches_among }
 import ./work { BatchId, EntryId, Tolerance, VersionId }
@@ -33,8 +33,11 @@ data FlagView is Json {
 data FlagsPage { flags: List<FlagView>, next: Text? }
 FlagsPage is Json { writes_null = true }
 
-type PageSize = Int where 1 <= it <= 200
-data Wanted is http.Query { flag: Flag? = none, from: Text = "", limit: PageSize = 50 }
+data Wanted is http.Query {
+  flag: Flag? = none,
+  from: Text = "",
+  limit: PageSize = default_page_size,
+}
 
 fn list_flags(_: Reader, request: Request, wanted: Wanted) -> Response {
   tolerance = reading.tolerance()

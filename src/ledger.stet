@@ -2,7 +2,7 @@
 // runs. It's what the claims hold those tables to, so it calls none of the code that keeps them.
 import ./balance { Balance, Column, Figure }
 import ./flags { Flag }
-import ./state { gains, stands, State, VersionKey, Versions }
+import ./state { only_adds_version, stands, State, VersionKey, Versions }
 import ./work { BatchId, EntryId, Label, Work }
 
 part proofs/ledger
@@ -33,7 +33,7 @@ pub spec fn batch_flags_match(state: State) -> Bool {
 pub spec fn entry_flags_match(state: State) -> Bool {
   every entry: EntryId {
     state.has_flag(:rival_versions, entry) == has_rivals(state.versions, entry)
-      and state.has_flag(:unbalanced, entry) == is_unbalanced(state.versions, entry)
+      and state.has_flag(:unbalanced, entry) == has_discrepancy(state.versions, entry)
   }
 }
 
@@ -47,7 +47,8 @@ pub spec fn has_rivals(versions: Versions, entry: EntryId) -> Bool {
   }
 }
 
-pub spec fn is_unbalanced(versions: Versions, entry: EntryId) -> Bool {
+// Whether one of its standing versions is out by any weight at all, whatever the tolerance.
+pub spec fn has_discrepancy(versions: Versions, entry: EntryId) -> Bool {
   any key: VersionKey {
     key.0 == entry
       and stands(versions, key)

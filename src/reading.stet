@@ -7,6 +7,9 @@ import server/http { Request, Response }
 import ./state { database, State }
 import ./work { Tolerance }
 
+pub type PageSize = Int where 1 <= it <= 200
+pub const default_page_size = 50
+
 // The JSON is written inside the read, where other requests get their turns. Outside it, a handler
 // is stopped after 250 ms, which isn't enough for a large reply.
 pub fn reply<T: Json>(request: Request, view: pure fn(State) -> T fails error.Error) -> Response {

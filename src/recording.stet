@@ -1,4 +1,4 @@
-// The one way that the sheet changes, which is by gaining a version of an entry.
+// The one way that the sheet changes, which is by adding a version of an entry.
 import error
 import ./access { supervisor_role }
 import ./balance { Balance, Column, movement, share }
@@ -8,7 +8,7 @@ import ./flags { batch_flags, entry_flags, Flag }
 import ./ledger { amount, batch_flags_match, has_no_empty_row, stored }
 import ./shortlists
 import ./state {
-  gains, max_rivals, Replaced, replaces, stands, State, Version, VersionKey, Versions,
+  only_adds_version, max_rivals, Replaced, replaces, stands, State, Version, VersionKey, Versions,
 }
 import ./work { BatchId, EntryId, Flaw, Label, VersionId }
 
@@ -122,7 +122,7 @@ fn standing_versions(state: State, entry: EntryId) -> List<Frozen<Version>> {
   claim result.size <= rivals_left(state.versions, entry, Set()).size
   claim (result.size > 1) == ledger.has_rivals(state.versions, entry)
   claim (any rival in result { not rival.work.is_balanced() })
-    == ledger.is_unbalanced(state.versions, entry)
+    == ledger.has_discrepancy(state.versions, entry)
 
   keys = state.standing(entry)
   rivals = keys.map(key => state.version(key))

@@ -7,7 +7,7 @@
 // there's no room to fill them, each reader gets the same answer from what's saved.
 import server/store
 import ./ledger { stored }
-import ./state { gains, stands, State, Version, VersionKey }
+import ./state { only_adds_version, stands, State, Version, VersionKey }
 import ./work { BatchId, folded, Tolerance }
 
 pub data ByIngredient { ingredient: store.Index<Text> }
@@ -119,7 +119,8 @@ spec fn are_others_noted(state: State, key: VersionKey, remade: [BatchId]) -> Bo
 }
 
 pub proof fn others_stay_noted(was: State, now: State, key: VersionKey, remade: [BatchId]) {
-  require gains(was.versions, now.versions, key), identical(was.shortlists, now.shortlists)
+  require only_adds_version(was.versions, now.versions, key),
+    identical(was.shortlists, now.shortlists)
   require every batch: BatchId {
     remade.has(batch) or stored(now, batch).made.least == stored(was, batch).made.least
   }

@@ -132,7 +132,7 @@ pub spec fn stands(versions: Versions, key: VersionKey) -> Bool {
 }
 
 // Whether the only difference is a new version under this key.
-pub spec fn gains(before: Versions, after: Versions, key: VersionKey) -> Bool {
+pub spec fn only_adds_version(before: Versions, after: Versions, key: VersionKey) -> Bool {
   before.row(key) is none and after.row(key) is not none and every other: VersionKey {
     other == key or identical(after.row(other), before.row(other))
   }

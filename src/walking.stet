@@ -1,5 +1,6 @@
-// Following batches through the entries that mix and divide them. A walk goes through every
-// standing version, so it covers each way in which the rivals could be settled.
+// Following batches through the entries that mix and divide them. Every walk goes through each
+// standing version, so it covers each way in which the rivals could be settled. A forward trace
+// also walks through the replaced versions of entries that have rivals, since they're unsettled.
 import ./state { State, VersionKey }
 import ./work { BatchId, EntryId, Weights }
 
@@ -7,7 +8,7 @@ import ./work { BatchId, EntryId, Weights }
 // followed once.
 pub type Stop = batch(BatchId) | version(VersionKey)
 
-// The last also goes through the replaced versions of entries that have rivals.
+// The first two only go through standing versions, and the last through all that are unsettled.
 pub type Direction = downstream | upstream | downstream_unsettled
 
 spec fn flows(state: State, earlier: Stop, later: Stop) -> Bool {

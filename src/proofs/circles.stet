@@ -22,7 +22,7 @@ spec fn holds_sources(state: State, key: VersionKey, earlier: Set<Stop>) -> Bool
 
 // A circle that leaves out the new version was already there.
 pub proof fn others_stay_suspected(before: State, after: State, key: VersionKey) {
-  require are_all_suspected(before), gains(before.versions, after.versions, key)
+  require are_all_suspected(before), only_adds_version(before.versions, after.versions, key)
   require identical(before.suspects, after.suspects)
   claim are_others_suspected(after, key)
 }

@@ -23,7 +23,9 @@ spec fn history_of(versions: Versions, entry: EntryId) -> [VersionKey] {
 }
 
 pub proof fn order_is_kept(before: Versions, after: Versions, key: VersionKey, replaced: Replaced) {
-  require are_in_order(before), gains(before, after, key), keeps_order(before, key, replaced)
+  require are_in_order(before),
+    only_adds_version(before, after, key),
+    keeps_order(before, key, replaced)
   require after.row(key) is some(version) and identical(version.replaces, replaced)
   claim are_in_order(after)
 

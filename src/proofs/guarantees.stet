@@ -69,7 +69,7 @@ proof fn same_total(one: Versions, other: Versions, batch: BatchId, column: Colu
 proof fn same_entry_flags(one: Versions, other: Versions, entry: EntryId) {
   require say_the_same(one, other)
   claim if has_rivals(one, entry) { has_rivals(other, entry) }
-  claim if ledger.is_unbalanced(one, entry) { ledger.is_unbalanced(other, entry) }
+  claim if ledger.has_discrepancy(one, entry) { ledger.has_discrepancy(other, entry) }
 
   same_standing(one, other)
   prove every key: VersionKey {

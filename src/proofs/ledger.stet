@@ -2,7 +2,7 @@ part of ledger
 
 // A new version only moves the totals by its own entry's share, and leaves other entries' flags.
 pub proof fn only_its_entry_changes(before: Versions, after: Versions, key: VersionKey) {
-  require gains(before, after, key)
+  require only_adds_version(before, after, key)
   claim every batch: BatchId, column: Column {
     total(after, batch, column) - total(before, batch, column)
       == share(after, key.0, batch, column) - share(before, key.0, batch, column)
@@ -13,7 +13,7 @@ pub proof fn only_its_entry_changes(before: Versions, after: Versions, key: Vers
   claim every entry: EntryId {
     if entry != key.0 {
       has_rivals(after, entry) == has_rivals(before, entry)
-        and is_unbalanced(after, entry) == is_unbalanced(before, entry)
+        and has_discrepancy(after, entry) == has_discrepancy(before, entry)
     }
   } by {
     other_entries_stay(before, after, key, entry)
@@ -27,7 +27,7 @@ proof fn total_after_arrival(
   batch: BatchId,
   column: Column,
 ) {
-  require gains(before, after, key)
+  require only_adds_version(before, after, key)
   claim total(after, batch, column) - total(before, batch, column)
     == share(after, key.0, batch, column) - share(before, key.0, batch, column)
 
@@ -47,9 +47,9 @@ proof fn total_after_arrival(
 }
 
 proof fn other_entries_stay(before: Versions, after: Versions, key: VersionKey, entry: EntryId) {
-  require gains(before, after, key), entry != key.0
+  require only_adds_version(before, after, key), entry != key.0
   claim has_rivals(after, entry) == has_rivals(before, entry)
-  claim is_unbalanced(after, entry) == is_unbalanced(before, entry)
+  claim has_discrepancy(after, entry) == has_discrepancy(before, entry)
 }
 
 // Two lists without repeats have the same items, in any order, but for `item`.

@@ -1,7 +1,7 @@
 part of recording
 
 proof fn one_more_rival(before: Versions, after: Versions, key: VersionKey, replaced: Replaced) {
-  require gains(before, after, key)
+  require only_adds_version(before, after, key)
   require after.row(key) is some(version) and identical(version.replaces, replaced)
   claim rivals_left(after, key.0, Set()).size <= rivals_left(before, key.0, replaced).size + 1
 
