@@ -192,7 +192,7 @@ fn unexplained(
     return Unexplained {
       overdrawn: state.flagged(Flag.overdrawn),
       gaining: gaining_entries(state, tolerance_for_lot(state, lot, starts, tolerance)),
-      unlabelled: lots.adders_without_lot(state, lot.0),
+      unlabelled: lots.adders_without_lot(state, lot.ingredient),
     }
   }
 

@@ -124,7 +124,7 @@ pub fn from_lot(state: State, lot: Lot, tolerance: Tolerance) -> Forward? {
 
   claim every key: VersionKey {
     if state.is_valid()
-        and state.adds_unlabelled(key, lot.0)
+        and state.adds_unlabelled(key, lot.ingredient)
         and state.may_be_true(key)
         and result is some(found) {
       found.admits_unlabelled(state, key) and not found.complete

@@ -153,7 +153,7 @@ test "a dose that's left out never drops a carton from its lot's trace" (seed: u
     record_work(edit state, ("e{i}", "v1"), work)
   }
 
-  found = from_lot(state, ("ginger", "g-1"), tolerance) else panic("the lot has no trace")
+  found = from_lot(state, Lot.of("ginger", "g-1"), tolerance) else panic("the lot has no trace")
   var cartons = true_cartons(history, careless)
   if history[careless].step is :packing { cartons.append(history[careless].makes.keys()) }
   expect cartons.all(carton => found.cartons.has(carton) or found.cartons_in_doubt.has(carton))

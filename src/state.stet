@@ -35,10 +35,10 @@ pub data VersionIndexes {
 
 // An index's key can't have more than 8,192 bytes, and NFKC can turn 200 characters into 6,600. No
 // real lot is anywhere near so long, so those that are share one key.
-const overlong: Lot = ("", "")
+const overlong = Lot { ingredient: "", code: "" }
 
 fn lot_key(take lot: Lot) -> Lot {
-  if lot.0.size <= 2_000 and lot.1.size <= 2_000 { lot } else { overlong }
+  if lot.ingredient.size <= 2_000 and lot.code.size <= 2_000 { lot } else { overlong }
 }
 
 pub VersionIndexes is store.Indexes<VersionKey, Frozen<Version>> {
@@ -77,7 +77,7 @@ pub VersionIndexes is store.Indexes<VersionKey, Frozen<Version>> {
     for batch, _ in version.work.makes { @makes.add(batch) }
     for added in version.work.additions {
       match added.lot {
-        some(lot) => @lots.add(lot_key((folded(added.ingredient), folded(lot))))
+        some(code) => @lots.add(lot_key(Lot.of(added.ingredient, code)))
         none => @unlabelled.add(folded(added.ingredient))
       }
     }

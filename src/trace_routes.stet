@@ -6,7 +6,7 @@ import ./access { Reader }
 import ./back_trace
 import ./forward_trace
 import ./reading
-import ./work { BatchId, EntryId, folded }
+import ./work { BatchId, EntryId, Lot }
 
 pub fn add_routes(edit router: http.Router<Text>) {
   router.with(reading.unbounded(), group => {
@@ -32,7 +32,7 @@ type Typed = Text where not it.is_blank(), "can't be blank"
 data Recalled is http.Query { ingredient: Typed, lot: Typed }
 
 fn lot_forward(_: Reader, request: Request, recalled: Recalled) -> Response {
-  lot = (folded(recalled.ingredient), folded(recalled.lot))
+  lot = Lot.of(recalled.ingredient, recalled.lot)
   tolerance = reading.tolerance()
   reading.reply(request, state => {
     forward_trace.from_lot(state, lot, tolerance)

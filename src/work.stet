@@ -47,17 +47,22 @@ pub data Loss { reason: Description, grams: Grams }
 // in this form.
 pub fn folded(typed: Str) -> Text { unicode.trim(unicode.nfkc(typed)).lower_ascii() }
 
-// An ingredient and one of its lots, both folded.
-pub type Lot = (Text, Text)
+// An ingredient and the code of one of its lots, both folded.
+pub data Lot { ingredient: Text, code: Text }
+pub Lot is Ordered
+
+pub fn Lot.of(ingredient: Str, code: Str) -> Lot {
+  Lot { ingredient: folded(ingredient), code: folded(code) }
+}
 
 pub spec fn Addition.is_of(self, lot: Lot) -> Bool {
-  folded(@ingredient) == lot.0 and @lot is some(typed) and folded(typed) == lot.1
+  folded(@ingredient) == lot.ingredient and @lot is some(typed) and folded(typed) == lot.code
 }
 
 pub fn Addition.has_lot(self, lot: Lot) -> Bool {
   claim result == @is_of(lot)
 
-  @lot is some(typed) and folded(typed) == lot.1 and folded(@ingredient) == lot.0
+  @lot is some(typed) and folded(typed) == lot.code and folded(@ingredient) == lot.ingredient
 }
 
 pub spec fn Addition.is_unlabelled(self, ingredient: Text) -> Bool {

@@ -7,7 +7,7 @@ import /src/discrepancies
 import /src/forward_trace
 import /src/shortlists
 import /src/state { State }
-import /src/work { Tolerance, VersionId, Work }
+import /src/work { Lot, Tolerance, VersionId, Work }
 import ./back_traces { expect_back }
 import ./forward_traces { expect_forward, Start }
 import ./paths { cartons_from, descendants, is_withdrawn, shipments_of }
@@ -38,7 +38,7 @@ fn expect_traces(state: State, sheet: [Sent], tolerance: Tolerance) {
   }
 
   for (ingredient, lot) in lots {
-    forward = forward_trace.from_lot(state, (ingredient, lot), tolerance)
+    forward = forward_trace.from_lot(state, Lot { ingredient, code: lot }, tolerance)
     start = Start.lot(ingredient, lot)
     expect (forward is none) == start.versions_among(unsettled(sheet)).is_empty()
     if forward is some(found) { expect_forward(found, sheet, start, tolerance) }
@@ -104,8 +104,8 @@ test "a forward trace lists every carton and shipment that unsettled versions le
 
   for (ingredient, lot) in lots {
     for batch in Start.lot(ingredient, lot).batches_among(versions) {
-      forward =
-        forward_trace.from_lot(state, (ingredient, lot), tolerance) else panic("a lot has no trace")
+      forward = forward_trace.from_lot(state, Lot { ingredient, code: lot }, tolerance)
+        else panic("a lot has no trace")
       expect_all_listed(forward, versions, batch)
     }
   }

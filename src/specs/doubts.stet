@@ -55,5 +55,5 @@ pub spec fn drift_could_hide(state: State, lot: Lot, tolerance: Tolerance) -> Bo
 
 // Whether this version is unsettled, and adds the traced lot's ingredient with no lot.
 pub spec fn may_have_added(state: State, origin: Origin, key: VersionKey) -> Bool {
-  origin is :lot(lot) and state.adds_unlabelled(key, lot.0) and state.may_be_true(key)
+  origin is :lot(lot) and state.adds_unlabelled(key, lot.ingredient) and state.may_be_true(key)
 }
