@@ -1,12 +1,12 @@
 // The supervisor's list of flags.
 import json { Json }
 import server/http { Request, Response }
-import server/store
 import server/verbs { Verbs }
 import ./access { Reader }
 import ./balance { Range }
 import ./circles
 import ./discrepancies
+import ./flag_cursors { FlagCursors, of_kind }
 import ./flags { Flag }
 import ./reading { default_page_size, PageSize }
 import ./state { FlagKey, State }
@@ -44,58 +44,68 @@ fn list_flags(_: Reader, request: Request, wanted: Wanted) -> Response {
   reading.reply(request, state => page_of(state, wanted, tolerance))
 }
 
-// There can be any amount of drift between two flags that are shown, so this doesn't walk the
-// table. It only has the table read the cursor and write the next one.
+// The flags come from three places, and in this order of their names. The circles are searched for,
+// most flags are read as they're stored, and the unbalanced entries go by the tolerance.
 fn page_of(state: State, wanted: Wanted, tolerance: Tolerance) -> FlagsPage {
-  listed = if may_show_circles(state, wanted) { with_circles(state) } else { copy state.flags }
-  [first] = of_kind(listed, wanted.flag).page<FlagKey>(wanted.from, 1, (key, _) => copy key).items
-    else return FlagsPage { flags: [], next: none }
+  circular = circular_batches(state, wanted)
+  cursors = FlagCursors(state, wanted.flag, circular)
+  first = cursors.read(wanted.from) else return FlagsPage { flags: [], next: none }
 
-  // The `unbalanced` flags sort last. One flag past the page shows that there's another page.
-  (unbalanced, room) = (Flag.unbalanced.name, wanted.limit + 1)
-  var keys = of_kind(listed, wanted.flag).from(first).before(unbalanced).limit(room).keys()
-  if wanted.flag is none or wanted.flag is some(:unbalanced) {
-    from = if first.0 == unbalanced { first.1[..] } else { "" }
-    for entry in discrepancies.unbalanced_from(state, from, room - keys.size, tolerance) {
-      keys.push((unbalanced, entry))
-    }
+  // One flag past the page shows that there's another page.
+  room = wanted.limit + 1
+  var keys = circle_keys(circular, first, room)
+  keys += stored_keys(state, wanted.flag, first, room - keys.size)
+  keys += unbalanced_keys(state, wanted.flag, first, room - keys.size, tolerance)
+  FlagsPage {
+    flags: keys.first_items(wanted.limit).map(key => view(state, key)),
+    next: if keys.size == room { cursors.write(keys[wanted.limit - 1]) } else { none },
+  }
+}
+
+// The search for circles can be slow, so it's left out for a page that can't show any.
+fn circular_batches(state: State, wanted: Wanted) -> List<BatchId> {
+  may_show = match wanted.flag {
+    some(kind) => kind is :circular
+    none => not has_passed_stored_flag(state, wanted.from)
   }
 
-  flags = keys.first_items(wanted.limit).map(key => {
-    view(state, key, listed.get(key) else panic("a flag that was found has no row"))
-  })
-
-  if keys.size < room { return FlagsPage { flags, next: none } }
-  from_last = of_kind(listed, wanted.flag).from(keys[wanted.limit - 1])
-  FlagsPage { flags, next: from_last.page<Moment>("", 1, (_, at) => at).next }
+  if may_show { batches_among(circles.on_sheet(state)) } else { [] }
 }
 
-fn of_kind(listed: store.Table<FlagKey, Moment>, flag: Flag?) -> store.Iter<FlagKey, Moment> {
-  if flag is some(kind) { listed.all().under(kind.name) } else { listed.all() }
+fn has_passed_stored_flag(state: State, cursor: Str) -> Bool {
+  stored = FlagCursors(state, kind: none, circular: [])
+  stored.read(cursor) != stored.read("")
 }
 
-// The search for circles can be slow. Their flags sort first, so a page that has passed a stored
-// flag has none.
-fn may_show_circles(state: State, wanted: Wanted) -> Bool {
-  if wanted.flag is some(flag) { return flag is :circular }
-  rest = state.flags.all().page<FlagKey>(wanted.from, 1, (key, _) => copy key)
-  rest.items == state.flags.all().limit(1).keys()
+// This and the next two give at most `limit` keys, from `first` on.
+fn circle_keys(circular: [BatchId], first: FlagKey, limit: Int) -> List<FlagKey> {
+  if first.0 != Flag.circular.name { return [] }
+  rest = circular[circular.partition_point(batch => batch < first.1)..]
+  rest.first_items(limit).map(batch => (copy Flag.circular.name, copy batch))
 }
 
-// With the circles' flags in a copy of the table, one cursor serves for every kind.
-fn with_circles(state: State) -> store.Table<FlagKey, Moment> {
-  var listed = copy state.flags
-  for batch in batches_among(circles.on_sheet(state)) {
-    listed.put((Flag.circular.name, batch), Moment.epoch())
-  }
-
-  listed
+// It stops short of the stored `unbalanced` flags, since any number of those may be mere drift.
+fn stored_keys(state: State, kind: Flag?, first: FlagKey, limit: Int) -> List<FlagKey> {
+  of_kind(state.flags, kind).from(first).before(Flag.unbalanced.name).limit(limit).keys()
 }
 
-fn view(state: State, key: FlagKey, raised: Moment) -> FlagView {
+fn unbalanced_keys(
+  state: State,
+  kind: Flag?,
+  first: FlagKey,
+  limit: Int,
+  tolerance: Tolerance,
+) -> List<FlagKey> {
+  if kind is some(flag) and flag is not :unbalanced { return [] }
+  name = Flag.unbalanced.name
+  from = if first.0 == name { first.1[..] } else { "" }
+  discrepancies.unbalanced_from(state, from, limit, tolerance).map(entry => (copy name, copy entry))
+}
+
+fn view(state: State, key: FlagKey) -> FlagView {
   (name, subject) = key
   flag = Flag.from_name(name) else panic("a stored flag has an unknown name")
-  since = if flag is :circular { none } else { some(raised) }
+  since = state.flags.get(key)
   match flag.subject() {
     :batch => FlagView { flag, since, batch: subject, left: state.balance(subject).left }
     :entry => {
