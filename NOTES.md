@@ -13,10 +13,11 @@ None.
    - No trace is complete while a source that could matter to it is missing or is hidden by a circle
      of batches, or while it has a carton or a shipment in doubt. Nor is it while it has on its way
      an unbalanced entry, or a batch that's overdrawn or made twice.
-   - No forward trace is complete while any unsettled version, replaced or not, has a missing source.
-   - No lot's trace is complete while an unsettled version adds its ingredient with no lot, any batch
-     is overdrawn, or any standing version gains more than the tolerance. Any gain at all counts if
-     an unsettled version has an addition of that lot of at most twice the tolerance.
+   - No forward trace is complete while any unsettled version, replaced or not, has a missing
+     source.
+   - No lot's trace is complete while an unsettled version adds its ingredient with no lot, any
+     batch is overdrawn, or any standing version gains more than the tolerance. Any gain at all
+     counts if an unsettled version has an addition of that lot of at most twice the tolerance.
 3. What a station recorded is never lost or rewritten, even if its source is missing, overdrawn or
    on a circle. A sound entry is never refused because of how much lies behind its sources.
 4. The order in which entries arrive makes no difference, apart from the 409s below, and neither
@@ -55,7 +56,8 @@ Batches and flags:
 - An entry's flag shows the exact discrepancy of each standing version, even one that only drifts.
 
 Traces:
-- A trace may mix the rivals of one entry, so it can list more cartons than any one settlement gives.
+- A trace may mix the rivals of one entry, so it can list more cartons than any one settlement
+  gives.
 - If a trace doubts an entry for one rival's gain, the cartons of all of them are in doubt. A carton
   that's overdrawn is in doubt itself, along with what it was repacked into.
 - A batch that only a replaced, unsettled version packs counts as a carton for `cartons_in_doubt`,

@@ -1,48 +1,85 @@
 # Kimchi Batch Sheet
 
-An HTTP service where a kimchi plant's stations fill in one production sheet, in any order. It
-balances each entry and batch to the gram, flags problems for a supervisor, and traces a delivery or
-a supplier's lot forward to its cartons and their customers, or a carton back to its ingredients.
+This is an HTTP service that keeps a kimchi plant's production sheet, so that the plant can recall
+the right cartons when an ingredient turns out to be bad.
 
-## Running it
+Workers record each delivery, salting, rinsing, seasoning, packing and shipping on their own
+tablets, and those entries may arrive in any order. The service joins them up, balances every weight
+to the gram, and flags problems for a supervisor. Quality staff can trace a delivery or a supplier's
+lot forward to its cartons and their customers, or a carton back to its ingredients. Each trace says
+whether it's complete, and if it isn't, why not. Before you rely on one, read
+[what a complete trace can still miss](#what-a-complete-trace-can-still-miss).
 
-Build it with `stet build`, which writes tmp/main, or for shipping with `stet release`. Each of the
-three settings below is a list of `name:token` pairs, with commas between them. Use long, random
-tokens. `HOST`, `PORT` and `DATA` default to 127.0.0.1, 8080 and data/. `TOLERANCE` allows for
-[drift in the scales](#drift-in-the-scales).
+## From a delivery to a recall
 
+Build the server, and start it with a token for each role. It keeps the sheet in data/, and this
+example needs that to be new.
+
+    stet build
     STATION_TOKENS=packing-1:example-station-token \
     SUPERVISOR_TOKENS=mina:example-supervisor-token \
     QUALITY_TOKENS=joon:example-quality-token tmp/main
 
-Here the packing arrives before the delivery that it takes from, so the first trace is incomplete.
+Run the rest in another shell. The comments show the parts of each reply that matter.
 
-    call() { curl -s -H 'Authorization: Bearer example-station-token' "$@"; echo; }
     at=127.0.0.1:8080
+    record() { curl -s -X PUT -H 'Authorization: Bearer example-station-token' "$at$1" --json "$2"; echo; }
+    ask() { curl -s -H 'Authorization: Bearer example-quality-token' "$at$1"; echo; }
 
-    call -X PUT $at/entries/pack-1/versions/packing-1.1 --json '{"step": "packing",
-      "takes": {"cabbage-7": 20500}, "makes": {"carton-1": 10000, "carton-2": 10000},
-      "losses": [{"reason": "spilled", "grams": 500}]}'
-    call $at/batches/carton-1/back
+A truck delivers 20 kg of cabbage from the lot "Farm 7", which becomes the batch cabbage-7. The path
+names the entry, and this version of it.
 
-    call -X PUT $at/entries/truck-7/versions/dock.1 --json '{"step": "delivery",
+    record /entries/truck-7/versions/dock.1 '{"step": "delivery",
       "additions": [{"ingredient": "cabbage", "lot": "Farm 7", "grams": 20000}],
       "makes": {"cabbage-7": 20000}}'
-    call $at/entries/truck-7/forward
-    call $at/flags
+    # "totals":{"taken":0,"added":20000,"made":20000,"lost":0,"shipped":0,"discrepancy":0}
 
-That flags cabbage-7 as overdrawn by 500 g. A correction clears the flag.
+The cabbage is salted, but that tablet is offline. Meanwhile the tub is packed into two cartons, and
+one of them is shipped.
 
-    call -X PUT $at/entries/pack-1/versions/packing-1.2 --json '{"step": "packing",
-      "replaces": ["packing-1.1"],
-      "takes": {"cabbage-7": 20000}, "makes": {"carton-1": 10000, "carton-2": 10000}}'
-    call $at/batches/cabbage-7
+    record /entries/pack-1/versions/packing-1.1 '{"step": "packing",
+      "takes": {"tub-1": 18000}, "makes": {"carton-1": 9000, "carton-2": 9000}}'
+    record /entries/ship-1/versions/dock.1 '{"step": "shipping",
+      "customer": "Seoul Mart", "takes": {"carton-1": 9000}}'
 
-If the farm recalls its lot, the trace says who got one carton, and that the other is in the plant.
+Now the farm recalls its lot. Nothing says yet where tub-1 came from, so the trace is incomplete,
+and has both cartons in doubt.
 
-    call -X PUT $at/entries/ship-1/versions/dock.1 --json '{"step": "shipping",
-      "customer": "Seoul Mart", "takes": {"carton-1": 10000}}'
-    call "$at/lots/forward?ingredient=cabbage&lot=Farm%207"
+    ask '/lots/forward?ingredient=cabbage&lot=Farm%207'
+    # "complete":false,"cartons":[]
+    # "missing_sources":["tub-1"]
+    # "cartons_in_doubt":["carton-1","carton-2"]
+
+The salting arrives, with a mistake. It takes 500 g more cabbage than was delivered, which is
+flagged for the supervisor.
+
+    record /entries/salt-1/versions/salting-1.1 '{"step": "salting",
+      "takes": {"cabbage-7": 20500}, "additions": [{"ingredient": "salt", "grams": 1000}],
+      "makes": {"tub-1": 18000}, "losses": [{"reason": "water", "grams": 3500}]}'
+    ask /flags
+    # "flag":"overdrawn"
+    # "batch":"cabbage-7","left":{"least":-500,"most":-500}
+
+A correction replaces that version, and clears the flag.
+
+    record /entries/salt-1/versions/salting-1.2 '{"step": "salting", "replaces": ["salting-1.1"],
+      "takes": {"cabbage-7": 20000}, "additions": [{"ingredient": "salt", "grams": 1000}],
+      "makes": {"tub-1": 18000}, "losses": [{"reason": "water", "grams": 3000}]}'
+    ask /flags
+    # {"flags":[],"next":null}
+
+The recall is now complete. Seoul Mart has one carton, and the other is still in the plant.
+
+    ask '/lots/forward?ingredient=cabbage&lot=Farm%207'
+    # "complete":true,"cartons":["carton-1","carton-2"]
+    # "shipments":[{"customer":"Seoul Mart","entry":"ship-1","version":"dock.1","takes":{"carton-1":9000}}]
+    # "cartons_in_plant":["carton-2"]
+
+A trace back from either carton shows all that went into it.
+
+    ask /batches/carton-2/back
+    # {"ingredient":"salt","grams":1000,"entry":"salt-1"
+    # {"ingredient":"cabbage","lot":"Farm 7","grams":20000,"entry":"truck-7"
 
 ## Entries
 
@@ -53,8 +90,10 @@ takes nothing, and lists what came as additions. What packing makes are cartons.
 show all of that as `shipped`. To trace an ingredient such as salt forward, give each addition of it
 a `lot`, or record its delivery and take from that batch.
 
-Tablets choose all names, so they can work offline, and may safely send a version again. Two tablets
-mustn't choose the same name for different versions, so put the tablet's name in it.
+Tablets choose all names, so they can work offline, and may safely send a version again. A repeat
+has to match what was typed exactly, and list its additions in the same order, though its batches
+may come in any order. Two tablets mustn't choose the same name for different versions, so put the
+tablet's name in it.
 
 **Give each filling of a tank its own name,** such as `tank-3.0412`, and each top-up too. A batch
 that two entries make looks like a wrong scan, so every trace through it is incomplete.
@@ -66,28 +105,40 @@ batch's `least` and `most` weights may differ, and traces follow every rival. Al
 versions are *unsettled* meanwhile, so a forward trace follows the replaced ones too. Those only add
 to what it has in doubt, and to its `rival_entries`, the entries with rivals that it meets.
 
-| Route | What it does |
-|-|-|
-| `PUT /entries/:entry/versions/:version` | Records a version: 201, 200 for a repeat, or 409 if it already says something else. Quality staff can't call this, and only a supervisor can replace several versions. That gets 409 `unknown_version` until they've all arrived |
-| `GET /entries/:entry/versions/:version` | A version, its totals and its `discrepancy`, which is what went in less what came out |
-| `GET /entries/:entry` | The standing versions, and the names of the replaced ones |
-| `GET /sheet` | Every standing version |
-| `GET /batches/:batch` | The grams `made`, `taken` and `left`, and the entries behind them |
-| `GET /flags` | Batches that are `overdrawn`, `made_twice`, `circular` or a `missing_source`, and entries that have `rival_versions` or are `unbalanced`. `?flag=overdrawn` lists one kind. All but `circular` say `since` when |
-| `GET /batches/:batch/forward`, `GET /entries/:entry/forward` | The `cartons` that it reached, and what's left of the batches on the way. An entry whose only standing version is a withdrawal gets 404 `withdrawn` |
-| `GET /lots/forward?ingredient=chili&lot=C-2` | A forward trace from each unsettled version that adds that lot, or 404 `unknown_lot`. Both are needed |
-| `GET /batches/:batch/back` | Its `ingredients`, with the whole weight of each delivery or addition |
-| `GET /healthz` | Says that the server is up, and needs no token |
-
-/sheet and /flags come in pages: pass `limit` (up to 200), and the last page's `next` as `from`.
-
 Ingredients and lots are compared in Unicode's NFKC form, and then ignoring ASCII letter case and
 any white space at either end. So decomposed Hangul, and full-width or no-break characters, make no
 difference. **Any other difference makes another lot,** such as "C 2" for "C-2", "É" for "é", or
 even the word "unknown". If nobody knows the lot, leave `lot` out, and each trace of that ingredient
-will doubt it. A version is kept as it was typed, and a repeat has to match it exactly.
+will doubt it. A version is kept as it was typed.
 
-Every forward trace also says where things went.
+A name has 1 to 64 ASCII letters, digits or `-_.:`, and begins with a letter or a digit. A weight is
+1 to 1,000,000,000 whole grams. A version can take 1,000 batches and make 1,000, and have 100
+additions and 100 losses, each described in up to 200 characters, as a customer is. An entry can
+have 10 rivals, and an eleventh gets 409 until they're settled.
+
+## Routes
+
+Send a token as `Authorization: Bearer TOKEN`. Everyone who has one may read the whole sheet.
+
+| Route | What it does |
+|-|-|
+| `PUT /entries/:entry/versions/:version` | Records a version. It gets 201, or 200 if it's a repeat, or 409 if that name already says something else. Quality staff can't call this. Only a supervisor can replace several versions, and gets 409 `unknown_version` until they've all arrived |
+| `GET /entries/:entry/versions/:version` | Shows a version, its totals and its `discrepancy`, which is what went in less what came out |
+| `GET /entries/:entry` | Shows the standing versions, and the names of the replaced ones |
+| `GET /sheet` | Lists every standing version |
+| `GET /batches/:batch` | Shows the grams `made`, `taken` and `left`, and the entries behind them |
+| `GET /flags` | Lists the batches that are `overdrawn`, `made_twice`, `circular` or a `missing_source`, and the entries that have `rival_versions` or are `unbalanced`. `?flag=overdrawn` lists one kind. All but `circular` say `since` when |
+| `GET /batches/:batch/forward`, `GET /entries/:entry/forward` | Traces it to its `cartons`, and shows what's left of the other `batches` on the way. An entry whose only standing version is a withdrawal gets 404 `withdrawn` |
+| `GET /lots/forward?ingredient=chili&lot=C-2` | Traces forward from each unsettled version that adds that lot. It needs both parameters, and gets 404 `unknown_lot` if there's no such version |
+| `GET /batches/:batch/back` | Traces it back to its `ingredients`, with the whole weight of each delivery or addition |
+| `GET /healthz` | Says that the server is up, and needs no token |
+
+/sheet and /flags come in pages. Pass a `limit` from 1 to 200 if you don't want 50, and pass the
+last page's `next` as `from`. A page can be shorter than `limit`, so go on until `next` is null.
+
+## Reading a trace
+
+Beside its `cartons` and `batches`, a forward trace has these fields to say where things went.
 
 | Field | What it has |
 |-|-|
@@ -96,7 +147,9 @@ Every forward trace also says where things went.
 | `grams_shipped` | The `least` and the `most` in `shipments`, however the rivals are settled |
 | `grams_in_plant` | The `least` and the `most` that's left of its `cartons` and `batches`. One that's overdrawn counts as 0 |
 
-A trace is `complete` only if all of these sorted lists are empty.
+The next table gives what each trace doubts. It's `complete` only if all of these sorted lists are
+empty. A batch is *overdrawn* if more may have been taken than was made, and *circular* if it's
+recorded as coming from itself.
 
 | List | In a trace back | In a forward trace |
 |-|-|-|
@@ -164,52 +217,69 @@ go unseen if drift cancels it, so that its entry doesn't gain, or if no addition
 recorded as so small. So keep the tolerance well below the smallest addition, source or carton that
 you may need to trace.
 
-## Limits and speed
+## Running the server
 
-A name has 1 to 64 ASCII letters, digits or `-_.:`, and begins with a letter or a digit. A weight is
-1 to 1,000,000,000 whole grams. A version can take 1,000 batches and make 1,000, and have 100
-additions and 100 losses, each described in up to 200 characters, as a customer is. An entry can
-have 10 rivals, and an eleventh gets 409 until they're settled.
+For a real plant, build it with `stet release`, which writes to out/. It's set up by these
+environment variables.
 
-The sheet is held in memory and journaled to disk. With a million cartons it took about 200 MB, and
-tracing all of them at once took 3 s and up to 550 MB more. A trace is never cut short: it gets an
-error if it needs more than the server's memory or ten minutes. One that meets a replaced,
-unsettled version takes nearly twice as long. Even a small forward trace can have all the cartons
-of a missing or overdrawn source in doubt, so size the server for the whole sheet.
+| Setting | What it does |
+|-|-|
+| `STATION_TOKENS`, `SUPERVISOR_TOKENS`, `QUALITY_TOKENS` | Each lists a role's `name:token` pairs, with commas between them. Give each tablet and person a long, random token of their own |
+| `HOST`, `PORT` | The server listens there, or else on 127.0.0.1 and 8080 |
+| `DATA` | The sheet is saved in this folder, or else in data/ |
+| `TOLERANCE` | It allows for [drift in the scales](#drift-in-the-scales) |
 
-A forward trace also searches back from each entry that closed a circle, or that came late or was
-corrected with a very long history behind it. So does each page of /flags that could have a
-`circular` one. That took 0.1 s for a circle of 10,000 entries, and 3 s for a brine that had been
-reused 150,000 times. A sheet from a release that didn't note those entries is searched once at
-startup, and that release can't then open it. Nor can a release from before shipping open a sheet
-that has one.
+**Keep backups of the data folder.** If the server is killed and its journal is then cut short, the
+store takes that for a torn write. It logs that, and starts without the entries that were cut off.
 
-A lot's trace costs about what a delivery's of the same reach does. Both took 0.2 ms on sheets of
-100,000 versions, and a million shipped cartons took 3 s and 1.1 GB in all. It only does more on a
-sheet that has both many entries with rivals and many versions that ever added its ingredient with
-no lot, when it reads whichever are fewer. To keep it quick, each start notes the standing versions
-that add something with no lot, or are beyond the tolerance. Two million such additions took 6 s,
-130 MB, and 550 MB more meanwhile, and half a million unbalanced versions took about 70 MB. If
-memory is too short, the server logs that and starts without them, and traces and /flags give the
-same answers more slowly.
+**Stop the server before you restore a backup.** If you move the folder while it runs and put
+another in its place, the server goes on writing to the one that you moved.
 
-To find the missing sources of replaced rivals, a forward trace reads either the entries with rivals
-or the batches that were ever taken and may have no maker, whichever is less. With 20,000 entries
-that have rivals, or 20,000 mistyped sources that were put right, a small trace took 0.1 ms. With
-both it took 26 ms, so don't let rivals pile up.
+**To upgrade,** take a backup, and start the new release on the same folder. It opens any earlier
+release's sheet, but you may not be able to go back. A sheet from before circles were noted is
+searched once at startup, and its old release can't open it after that. Nor can a release from
+before shipping open a sheet that has a shipping.
 
-Drift elsewhere on the sheet slows neither traces nor /flags. With half a million entries that
-drift, a page of /flags and a small trace each took under 1 ms. But the trace of a lot that drift
-could hide reads every entry that drifts, and follows each one that gains.
+### Memory and speed
+
+The sheet is held in memory and journaled to disk. A trace is never cut short, so it gets an error
+if it needs more than the server's memory or ten minutes. Even a small forward trace can have all
+the cartons of a missing or overdrawn source in doubt, so **size the server for a trace of the whole
+sheet.** These figures were measured by hand.
+
+| Job | Time | Memory |
+|-|-|-|
+| Holding a million cartons | | 200 MB |
+| Tracing all of them at once | 3 s | Up to 550 MB more, or 1.1 GB in all if they've been shipped |
+| A small trace or a page of /flags, on a large sheet | Under 1 ms | |
+| Starting with two million additions that have no lot | 6 s | 130 MB more, and another 550 MB while it starts |
+| Starting with half a million unbalanced versions | | 70 MB more |
+
+The last two are for lists that each start makes, to keep reads quick. If memory is too short for
+them, the server logs that and starts anyway, and gives the same answers more slowly.
+
+A few things make reads slower.
+- **Rivals do, so don't let them pile up.** A trace that meets a replaced, unsettled version takes
+  nearly twice as long. Every forward trace slows down if many entries have rivals and many sources
+  were ever mistyped, to 26 ms with 20,000 of each. A lot's trace also does if many have rivals and
+  its ingredient was often added with no lot.
+- **Circles and long histories do.** Each forward trace, and each page of /flags that could show a
+  circle, searches back from every entry that closed one, or that came late or was corrected with a
+  very long history behind it. That takes 0.1 s for a circle of 10,000 entries, and 3 s for a brine
+  that's been reused 150,000 times.
+- **Drift only slows the trace of a lot that it could hide,** which reads every entry that drifts.
 
 ## What's proved, and what's tested
+
+A proof covers every input, under the assumptions below, and a test only covers those that it tries.
+`stet prove --thorough` checks the proofs, and `stet test --thorough --scripts` runs the tests.
 
 The proofs show that a new sheet's totals and flags agree with its versions, and that every change
 keeps them so (`State.is_valid`). They assume that of a sheet which an earlier release saved, and
 nothing checks it as the server runs. They also assume that the store and the graph and Unicode
 libraries work as they say, and that a request doesn't run out of time or memory.
 
-Proved of the weights and the flags:
+These are proved of the weights and the flags.
 - A version's discrepancy is exactly what it takes and adds, less what it makes, loses and ships. A
   shipping that's accepted ships all that it takes, and has no discrepancy.
 - A batch's totals are the sums, over all entries, of the least and the most that their standing
@@ -223,7 +293,7 @@ Proved of the weights and the flags:
 - Two sheets with the same versions have the same totals and the same stored flags, whatever order
   they came in. Only a flag's `since` may differ.
 
-Proved of the traces:
+These are proved of the traces.
 - A forward trace's `cartons` include all that standing versions lead to from its batch, its entry
   or its lot. Its `shipments` include all that standing versions ship of its cartons and batches,
   with the customer and the grams. Its `cartons_in_plant` are just those cartons that may have grams
@@ -232,7 +302,7 @@ Proved of the traces:
   the way.
 - A forward trace lists, as certain or as in doubt, every carton and shipment that unsettled
   versions lead to from its start. It does the same from each missing source and circular batch that
-  it lists, and from the overdrawn batches and gaining entries that the last table above has it list
+  it lists, and from the overdrawn batches and gaining entries that the table of doubts has it list
   from elsewhere on the sheet.
 - A lot's trace starts from every unsettled version that adds the lot. It also follows each one that
   adds the ingredient with no lot, lists its entry, and is then incomplete. Which spellings count as
@@ -252,7 +322,7 @@ Proved of the traces:
 
 These proofs don't rule out [the limits above](#what-a-complete-trace-can-still-miss).
 
-Proved of recording:
+These are proved of recording.
 - A well-formed version is accepted and stored as it was sent, whether or not it balances and its
   sources are missing or overdrawn. The sender has to be allowed to send it, and it mustn't reuse a
   name, settle a version that hasn't arrived, replace itself or be an eleventh rival. A repeat is
@@ -266,24 +336,30 @@ Proved of recording:
   entry's corrections replace has arrived. Otherwise a station may be able to lower the flag, by
   sending a version that's still awaited and having it replace a rival.
 
-Only tested, against a model that tries every way of settling the rivals: that a trace lists nothing
-extra, and so reports no circle where there's none; that it lists all of a circle's batches; its
-`rival_entries`, what's `left`, `grams_shipped`, `grams_in_plant` and the order of its lists; and
-which error a refusal gets.
+The rest is only tested. A slow model, which tries every way of settling the rivals, checks these.
+- A trace lists nothing extra, so it reports no circle where there's none. It lists all of a
+  circle's batches.
+- Its `rival_entries`, what's `left`, `grams_shipped`, `grams_in_plant` and the order of its lists
+  are right.
+- Each refusal gets the right error.
 
-Only tested, against random histories of what really happened: that one source or product that's
-mis-scanned or left out never leaves a carton out of a complete trace if it shows in a batch's
-weights or is beyond the tolerance. Those histories have no repacking, and no other drift. Also,
-that a shipment is still listed if its loader scanned a carton that another shipping takes whole,
-and that a lot's trace has the cartons of an entry which leaves out the dose that another records,
-unless drift cancels it.
+Random histories of what really happened in a plant check these.
+- One source or product that's mis-scanned or left out never leaves a carton out of a complete
+  trace, if it shows in a batch's weights or is beyond the tolerance. Those histories have no
+  repacking, and no other drift.
+- A shipment is still listed if its loader scanned a carton that another shipping takes whole.
+- A lot's trace has the cartons of an entry which leaves out the dose that another records, unless
+  drift cancels it.
 
-Only tested, on the whole server: that the routes pass on what was sent and reply with what was
-worked out, including their JSON, pages and 404s; that /flags has the `circular` batches that traces
-report; sign-in, and that quality staff can't record; that `TOLERANCE` is checked, and reaches the
-routes; when a flag was raised; that an eleventh rival is refused; races, crashes and disk faults;
-and that the largest entries, late entries with long histories behind them, and large traces fit in
-the limits of a request and of the store. The times above were measured by hand.
+Tests of the whole server check these.
+- The routes pass on what was sent and reply with what was worked out, including their JSON, pages
+  and 404s.
+- /flags has the `circular` batches that traces report, and says when each other flag was raised.
+- Callers have to sign in, quality staff can't record, and an eleventh rival is refused.
+- `TOLERANCE` is checked, and reaches the routes.
+- Races, crashes and disk faults lose nothing that was acknowledged, and count nothing twice.
+- The largest entries, late entries with long histories behind them, and large traces fit in the
+  limits of a request and of the store.
 
 The trace of six million cartons is too slow for `stet test --scripts`. After `stet build`, run:
 
