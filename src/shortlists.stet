@@ -2,9 +2,9 @@
 // the sheet. This module only keeps them, and each says which module answers from it.
 //
 // The saved indexes still have the versions that were put right long ago, and the stored flags have
-// mere drift, so reading either takes longer as the sheet grows. The shortlists have neither.
-// `main` fills them at each start, for its tolerance, and `record` keeps them up to date. If
-// there's no room to fill them, each reader gets the same answer from what's saved.
+// mere drift, so reading either takes longer as the sheet grows. The lists of versions have
+// neither. `main` fills them at each start, for its tolerance, and `record` keeps them up to date.
+// If there's no room to fill them, each reader gets the same answer from what's saved.
 import server/store
 import ./ledger { stored }
 import ./state { only_adds_version, stands, State, Version, VersionKey }
